@@ -1,0 +1,140 @@
+// What a subscription holds, and what each kind of event does to it.
+import json { Json }
+import time
+
+pub table Status | label: Str {
+  active         | "Active"
+  past_due       | "Past due"
+  canceled       | "Canceled"
+}
+
+pub Status is Json
+
+pub type SeatCount = Int where it >= 0
+
+// A log may begin long after a subscription did. Until it gives a total, all that's known is how
+// far the number of seats has shifted.
+pub type Seats = total(SeatCount) | shift(Int)
+
+pub Seats is Json
+
+pub fn Seats.then(self, next: Seats) -> Seats {
+  match (self, next) {
+    (_, :total(count)) => :total(count)
+    (:total(count), :shift(change)) => :total(max(0, count + change))
+    (:shift(earlier), :shift(change)) => :shift(earlier + change)
+  }
+}
+
+// A value is none for as long as the log hasn't mentioned it.
+pub data Subscription {
+  status: Status? = none,
+  plan: Text? = none,
+  seats: Seats = :shift(0),
+  paid_through: time.Date? = none,
+}
+
+// The values that an event writes. Its defaults leave a subscription as it is.
+pub data Patch {
+  status: Status? = none,
+  plan: Text? = none,
+  seats: Seats = :shift(0),
+  paid_through: time.Date? = none,
+}
+
+pub Patch is Json
+
+pub fn Patch.is_empty(self) -> Bool { self == Patch {} }
+
+pub table Kind   | label: Str {
+  created        | "Signup"
+  upgraded       | "Upgrade"
+  downgraded     | "Downgrade"
+  seats_changed  | "Seat change"
+  renewed        | "Renewal"
+  payment_failed | "Missed payment"
+  canceled       | "Cancellation"
+  reactivated    | "Reactivation"
+  corrected      | "Correction"
+}
+
+// Only a correction names a status. For the other kinds, it follows from the kind.
+pub data Change { kind: Kind, patch: Patch = Patch {} }
+  where kind == :corrected or patch.status is none
+
+pub fn correction(patch: Patch) -> Change { Change { kind: :corrected, patch } }
+
+pub fn Change.cancels(self) -> Bool { @kind == :canceled or @patch.status == Status.canceled }
+
+// A handler doesn't look at an event's date, which is what makes a late replay dangerous.
+table status_after(kind: Kind, status: Status?) -> Status? {
+  :created or :renewed or :reactivated | _               => Status.active
+  :upgraded or :downgraded             | some(:past_due) => Status.past_due
+  :upgraded or :downgraded             | _               => Status.active
+  :payment_failed                      | some(:canceled) => Status.canceled
+  :payment_failed                      | _               => Status.past_due
+  :canceled                            | _               => Status.canceled
+  :seats_changed or :corrected         | _               => status
+}
+
+pub fn Subscription.is_canceled(self) -> Bool { @status == Status.canceled }
+
+pub fn Subscription.after(self, change: Change) -> Subscription {
+  claim if change.cancels() { result.is_canceled() }
+
+  // Nothing else cancels a subscription.
+  claim if result.is_canceled() { change.cancels() or @is_canceled() }
+
+  patch = change.patch
+  Subscription {
+    status: patch.status else status_after(change.kind, @status),
+    plan: patch.plan else @plan,
+    seats: @seats.then(patch.seats),
+    paid_through: patch.paid_through else @paid_through,
+  }
+}
+
+pub fn Subscription.is_revived_by(self, change: Change) -> Bool {
+  @is_canceled() and not @after(change).is_canceled()
+}
+
+// What it means to apply some changes in order.
+pub spec fn applied(start: Subscription, changes: [Change]) -> Subscription {
+  last = changes.last() else return start
+  applied(start, changes[..changes.size - 1]).after(last)
+}
+
+pub fn Subscription.after_all(self, changes: [Change]) -> Subscription {
+  claim result == applied(self, changes)
+
+  var state = self
+  for done, change in changes {
+    invariant state == applied(self, changes[..done])
+
+    state = state.after(change)
+  }
+
+  state
+}
+
+pub table Field | label: Str {
+  status        | "Status"
+  plan          | "Plan"
+  seats         | "Seats"
+  paid_through  | "Paid through"
+}
+
+pub fn Subscription.agrees_on(self, field: Field, other: Subscription) -> Bool {
+  match field {
+    :status => @status == other.status
+    :plan => @plan == other.plan
+    :seats => @seats == other.seats
+    :paid_through => @paid_through == other.paid_through
+  }
+}
+
+pub fn Subscription.differences(self, other: Subscription) -> List<Field> {
+  claim result.is_empty() == (self == other)
+
+  Field.all.filter(field => not @agrees_on(field, other))
+}
