@@ -1,0 +1,64 @@
+// A log has a line for each attempt to deliver an event. This gathers those lines into events.
+import ./subscription { Change }
+
+pub data Delivery {
+  id: Text,
+  account: Text,
+  happened: Moment,
+  processed: Moment,
+  change: Change,
+  has_succeeded: Bool,
+}
+
+pub data Event {
+  key id: Text,
+  account: Text,
+  happened: Moment,
+  change: Change,
+  failures: Size = 0,
+  successes: Size = 0,
+}
+
+pub spec fn has_succeeded(log: [Delivery], id: Str) -> Bool {
+  any delivery in log { delivery.id == id and delivery.has_succeeded }
+}
+
+pub spec fn have_distinct_ids(events: [Event]) -> Bool {
+  every later in 0..events.size {
+    every earlier in 0..later { events[earlier].id != events[later].id }
+  }
+}
+
+pub spec fn are_in_time_order(events: [Event]) -> Bool {
+  every later in 0..events.size {
+    every earlier in 0..later { events[earlier].happened <= events[later].happened }
+  }
+}
+
+// Gives each event once, in the proper order. Events of the same instant keep the log's order.
+pub fn gather(log: [Delivery]) -> List<Event> {
+  claim have_distinct_ids(result)
+  claim are_in_time_order(result)
+  claim every event in result { (event.successes > 0) == has_succeeded(log, event.id) }
+  claim every delivery in log {
+    any event in result { event.id == delivery.id }
+  }
+
+  attempts = log.group_by(delivery => delivery.id)
+  events = attempts.keys().map(id => merge(attempts[id]))
+  prove every delivery in log { any event in events { event.id == delivery.id } }
+  events.sorted_by(event => event.happened)
+}
+
+// Some logs stamp a retry with its own time, so an event dates from its earliest attempt.
+fn merge(attempts: [Delivery]) -> Event {
+  first = attempts.min_by(attempt => attempt.happened) else panic("an event has an attempt")
+  Event {
+    id: first.id,
+    account: first.account,
+    happened: first.happened,
+    change: first.change,
+    failures: attempts.count(attempt => not attempt.has_succeeded),
+    successes: attempts.count(attempt => attempt.has_succeeded),
+  }
+}

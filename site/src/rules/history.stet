@@ -1,0 +1,59 @@
+// One account's events, as they were applied and as they should have been.
+import ./events { Delivery, Event, are_in_time_order }
+import ./subscription { Change, Subscription, applied }
+
+pub type History {
+  pub readonly account: Text,
+  // Each event once, in the order in which they happened.
+  pub readonly events: List<Event>,
+  // Each delivery that succeeded, in the order in which they were processed.
+  pub readonly successes: List<Delivery>,
+  pub readonly present: Subscription,
+  pub readonly proper: Subscription,
+}
+  claim are_in_time_order(@events)
+  claim @successes.is_sorted_by(delivery => delivery.processed)
+  claim @present == applied(Subscription {}, @successes.map(delivery => delivery.change))
+  claim @proper == applied(Subscription {}, @events.map(event => event.change).filter(is_history))
+
+pub fn History.new(account: Str, take events: List<Event>, deliveries: [Delivery]) -> History {
+  proved require are_in_time_order(events)
+  claim result.account == account and result.events == events
+  claim is_permutation(result.successes, deliveries.filter(delivery => delivery.has_succeeded))
+
+  successes =
+    deliveries.filter(delivery => delivery.has_succeeded).sorted_by(delivery => delivery.processed)
+  present = Subscription {}.after_all(successes.map(delivery => delivery.change))
+  proper = state_from(events)
+  History { account, events, successes, present, proper }
+}
+
+// A correction from an earlier repair has changed the account, but it isn't something that the
+// customer did, so it has no say in what the account should hold.
+pub fn is_history(change: Change) -> Bool { change.kind != :corrected }
+
+// What these events give a new account, when each is applied once and in this order.
+pub fn state_from(events: [Event]) -> Subscription {
+  claim result == applied(Subscription {}, events.map(event => event.change).filter(is_history))
+
+  Subscription {}.after_all(events.map(event => event.change).filter(is_history))
+}
+
+// The events that were applied only after one that happened later.
+pub fn History.overtaken(self) -> List<Event> {
+  var position_of = Map<Text, Int>()
+  for position, event in @events { position_of[event.id] = position }
+
+  var latest = 0, seen = Set<Text>(), late = List<Event>()
+  for delivery in @successes {
+    if seen.has(delivery.id) or not is_history(delivery.change) { continue }
+    seen.add(delivery.id)
+    position = position_of.get(delivery.id) else continue
+    if position < latest { late.push(@events[position]) }
+    latest = max(latest, position)
+  }
+
+  late
+}
+
+pub fn History.repeated(self) -> List<Event> { @events.filter(event => event.successes > 1) }
