@@ -46,7 +46,10 @@ pub fn gather(log: [Delivery]) -> List<Event> {
 
   attempts = log.group_by(delivery => delivery.id)
   events = attempts.keys().map(id => merge(attempts[id]))
-  prove every delivery in log { any event in events { event.id == delivery.id } }
+  prove every delivery in log {
+    any event in events { event.id == delivery.id }
+  }
+
   events.sorted_by(event => event.happened)
 }
 

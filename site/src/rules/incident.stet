@@ -1,0 +1,87 @@
+// Everything that follows from a log alone, before anyone has decided anything.
+import ./events { Delivery, Event, are_in_time_order, gather, has_succeeded, have_distinct_ids }
+import ./history { History, state_from }
+import ./subscription { Subscription }
+
+// An event that failed at least once, with what there is to know about its account.
+pub data Failure {
+  event: Event,
+  present: Subscription,
+  proper: Subscription,
+  // What the account would hold if every failure before this one had gone through on time.
+  without_it: Subscription,
+  // What it would hold if this one had too.
+  with_it: Subscription,
+  later_cancellation: Event?,
+}
+
+// A log can't say which of two events at the same instant came first, so a tie counts as later.
+pub fn is_canceled_by(event: Event, other: Event) -> Bool {
+  other.account == event.account and other.happened >= event.happened and other.change.cancels()
+}
+
+pub type Incident {
+  pub readonly log: List<Delivery>,
+  pub readonly events: List<Event>,
+  pub readonly histories: Map<Text, History>,
+  pub readonly failures: List<Failure>,
+}
+  claim have_distinct_ids(@events) and are_in_time_order(@events)
+  claim every event in @events { (event.successes > 0) == has_succeeded(@log, event.id) }
+  // An account's history has all of its events, and nobody else's.
+  claim every account, history in @histories {
+    history.account == account and history.events == @events.filter(it => it.account == account)
+  }
+  claim every event in @events { @histories.has(event.account) }
+  // The queue has every event that failed, in the proper order.
+  claim @failures.map(failure => failure.event) == @events.filter(event => event.failures > 0)
+  claim every failure in @failures {
+    (failure.later_cancellation is not none) == @events.any(it => is_canceled_by(failure.event, it))
+  }
+
+pub fn Incident.new(take log: List<Delivery>) -> Incident {
+  claim result.log == log and result.events == gather(log)
+
+  events = gather(log)
+  histories = histories_of(events, log)
+  failures = events
+    .filter(event => event.failures > 0)
+    .map(event => failure_of(event, histories[event.account]))
+  Incident { log, events, histories, failures }
+}
+
+fn histories_of(events: [Event], log: [Delivery]) -> Map<Text, History> {
+  proved require are_in_time_order(events)
+  claim every event in events { result.has(event.account) }
+  claim every account, history in result {
+    history.account == account and history.events == events.filter(it => it.account == account)
+  }
+
+  deliveries = log.group_by(delivery => delivery.account)
+  var histories = Map<Text, History>()
+  for account, own_events in events.group_by(event => event.account) {
+    histories[account] = History(account, own_events, deliveries[account])
+  }
+
+  histories
+}
+
+fn failure_of(event: Event, history: History) -> Failure {
+  claim result.event == event
+  claim result.present == history.present and result.proper == history.proper
+  claim (result.later_cancellation is not none)
+    == history.events.any(it => is_canceled_by(event, it))
+
+  position = history.events.find_where(it => it.id == event.id) else panic("it's in its history")
+  earlier = history.events[..position].list()
+  later_successes = history.events[position + 1..].filter(it => it.successes > 0)
+  with_it = state_from(earlier + [event] + later_successes)
+  Failure {
+    event,
+    present: history.present,
+    proper: history.proper,
+    without_it: if event.successes > 0 { with_it } else { state_from(earlier + later_successes) },
+    with_it,
+    later_cancellation: history.events.first_where(it => is_canceled_by(event, it)),
+  }
+}
