@@ -18,6 +18,13 @@ pub type Seats = total(SeatCount) | shift(Int)
 
 pub Seats is Json
 
+pub fn Seats.number(self) -> Int {
+  match self {
+    :total(count) => count
+    :shift(change) => change
+  }
+}
+
 pub fn Seats.then(self, next: Seats) -> Seats {
   match (self, next) {
     (_, :total(count)) => :total(count)
