@@ -27,6 +27,9 @@ pub type Incident {
   pub readonly failures: List<Failure>,
 }
   claim have_distinct_ids(@events) and are_in_time_order(@events)
+  claim every delivery in @log {
+    any event in @events { event.id == delivery.id }
+  }
   claim every event in @events { (event.successes > 0) == has_succeeded(@log, event.id) }
   // An account's history has all of its events, and nobody else's.
   claim every account, history in @histories {

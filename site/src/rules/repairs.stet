@@ -1,0 +1,134 @@
+// Turns decisions into the repair list, and judges each account by what that list would leave.
+import ./advice { Choice, change_for }
+import ./events { Event, are_in_time_order, has_succeeded, have_distinct_ids }
+import ./history { History }
+import ./incident { Failure, Incident }
+import ./subscription { Change, Subscription, applied }
+
+// What has been chosen for each failure, by its event's id.
+pub type Decisions = Map<Text, Choice>
+
+pub type Repair {
+  // The id to send it under. A replay keeps the event's own, and a correction has a new one.
+  pub readonly id: Text,
+  pub readonly event: Event,
+  pub readonly change: Change,
+  pub readonly is_replay: Bool,
+}
+  claim if @is_replay { @id == @event.id and @change == @event.change }
+  claim if not @is_replay { @change.kind == :corrected }
+
+pub fn repair_list(incident: Incident, decisions: Decisions) -> List<Repair> {
+  // Whatever has been decided, nothing is sent under an id that has succeeded, or sent twice.
+  claim every repair in result { not has_succeeded(incident.log, repair.id) }
+  claim every later in 0..result.size {
+    every earlier in 0..later { result[earlier].id != result[later].id }
+  }
+
+  claim every later in 0..result.size {
+    every earlier in 0..later {
+      result[earlier].event.happened <= result[later].event.happened
+    }
+  }
+
+  // The list has what was chosen, and nothing else.
+  claim every repair in result {
+    decisions.get(repair.event.id)
+      == if repair.is_replay { Choice.replay } else { Choice.correct(repair.change.patch) }
+  }
+
+  claim every failure in incident.failures {
+    if decisions.get(failure.event.id) is some(choice)
+        and change_for(failure, choice) is some(change) {
+      any repair in result { repair.event == failure.event and repair.change == change }
+    }
+  }
+
+  prefix = unused_prefix(incident.events)
+  failures = incident.failures
+  prove have_distinct_ids(failures.map(failure => failure.event))
+  prove are_in_time_order(failures.map(failure => failure.event))
+  prove every failure in failures { not failure.event.id.starts_with(prefix) }
+  failures.filter_map(failure => repair_for(failure, decisions, prefix))
+}
+
+fn repair_for(failure: Failure, decisions: Decisions, prefix: Str) -> Repair? {
+  event = failure.event
+  choice = try decisions.get(event.id)
+  change = try change_for(failure, choice)
+  is_replay = choice == :replay
+  Repair { id: if is_replay { event.id } else { prefix + event.id }, event, change, is_replay }
+}
+
+// The log may hold corrections from an earlier round, whose ids mustn't be used again.
+fn unused_prefix(events: [Event]) -> Text {
+  claim every event in events { not event.id.starts_with(result) }
+
+  var round = 1
+  loop {
+    prefix = "fix{round}_"
+    if not events.any(event => event.id.starts_with(prefix)) { return prefix }
+    round += 1
+  }
+}
+
+pub table Verdict | label: Str {
+  differs         | "Still differs"
+  repaired        | "Repaired"
+  already_right   | "Already right"
+}
+
+// Where an account stands once its repairs have run.
+pub type Outcome {
+  pub readonly account: Text,
+  pub readonly present: Subscription,
+  pub readonly repairs: List<Repair>,
+  pub readonly final: Subscription,
+  pub readonly proper: Subscription,
+  pub readonly verdict: Verdict,
+}
+  claim @final == applied(@present, @repairs.map(repair => repair.change))
+  claim (@verdict == :differs) == (@final != @proper)
+  claim (@verdict == :already_right) == (@present == @proper and @final == @proper)
+
+fn judge(history: History, take repairs: List<Repair>) -> Outcome {
+  claim result.account == history.account and result.repairs == repairs
+  claim result.present == history.present and result.proper == history.proper
+
+  (present, proper) = (history.present, history.proper)
+  final = present.after_all(repairs.map(repair => repair.change))
+  verdict: Verdict = if final != proper {
+    :differs
+  } else if present != proper {
+    :repaired
+  } else {
+    :already_right
+  }
+
+  Outcome { account: history.account, present, repairs, final, proper, verdict }
+}
+
+pub fn outcomes(incident: Incident, repairs: [Repair]) -> List<Outcome> {
+  claim result.map(outcome => outcome.account) == incident.histories.keys()
+  claim every outcome in result {
+    outcome.present == incident.histories[outcome.account].present
+      and outcome.proper == incident.histories[outcome.account].proper
+      and outcome.repairs == repairs.filter(repair => repair.event.account == outcome.account)
+  }
+
+  by_account = repairs.group_by(repair => repair.event.account)
+  incident.histories.keys()
+    .map(account => judge(incident.histories[account], by_account.get(account) else []))
+}
+
+// Where a failure's account would stand with this choice, and the other decisions as they are.
+pub fn foresee(
+  incident: Incident,
+  take decisions: Decisions,
+  event: Event,
+  choice: Choice,
+) -> Outcome {
+  decisions[event.id] = choice
+  repairs = repair_list(incident, decisions).filter(repair => repair.event.account == event.account)
+  judge(incident.histories[event.account], repairs)
+}

@@ -1,0 +1,59 @@
+import ./fixtures { cancellation, failed, month, more_seats, ok, renewal, signup, upgrade }
+import ./subscription { Patch }
+
+fn decided(choices: [(Text, Choice)]) -> Decisions { Map.of(choices, pair => pair) }
+
+fn verdicts(incident: Incident, choices: [(Text, Choice)]) -> List<Verdict> {
+  outcomes(incident, repair_list(incident, decided(choices))).map(outcome => outcome.verdict)
+}
+
+test "the list is in the order of the events, whatever order they were decided in" {
+  incident = Incident([
+    failed("c", 3, more_seats(1)),
+    failed("a", 1, upgrade("Pro")),
+    failed("d", 4, cancellation),
+    failed("e", 5, renewal(3)),
+    failed("b", 2, renewal(2), account: "zed"),
+  ])
+  decisions =
+    decided([("c", :replay), ("d", :drop), ("b", :correct(Patch { plan: "Pro" })), ("a", :replay)])
+  expect repair_list(incident, decisions).map(repair => repair.id) == ["a", "fix1_b", "c"]
+}
+
+test "a decision to replay an event that has succeeded sends nothing" {
+  incident = Incident([failed("a", 1, more_seats(2)), ok("a", 2, more_seats(2))])
+  expect repair_list(incident, decided([("a", :replay)])).is_empty()
+}
+
+test "a correction doesn't take the id of an earlier one" {
+  incident = Incident([failed("a", 1, renewal(2)), ok("fix1_a", 2, upgrade("Pro"))])
+  decisions = decided([("a", :correct(Patch { paid_through: month(2) }))])
+  expect repair_list(incident, decisions).map(repair => repair.id) == ["fix2_a"]
+}
+
+test "an account is repaired only if every value matches" {
+  incident = Incident([ok("a", 1, signup), failed("b", 2, renewal(2)), ok("c", 3, cancellation)])
+  expect verdicts(incident, []) == [:differs]
+  expect verdicts(incident, [("b", :drop)]) == [:differs]
+  expect verdicts(incident, [("b", :replay)]) == [:differs]
+  expect verdicts(incident, [("b", :correct(Patch { paid_through: month(3) }))]) == [:differs]
+  expect verdicts(incident, [("b", :correct(Patch { paid_through: month(2) }))]) == [:repaired]
+}
+
+test "a replay can spoil an account that was right" {
+  incident = Incident([failed("a", 1, upgrade("Pro")), ok("b", 2, upgrade("Max"))])
+  expect verdicts(incident, []) == [:already_right]
+  expect verdicts(incident, [("a", :replay)]) == [:differs]
+}
+
+test "a preview includes the account's other repairs, and no other account's" {
+  incident = Incident([
+    ok("a", 1, signup),
+    failed("b", 2, more_seats(1)),
+    failed("c", 3, more_seats(10)),
+    failed("d", 4, more_seats(100), account: "zed"),
+  ])
+  decisions = decided([("b", :drop), ("c", :replay), ("d", :replay)])
+  outcome = foresee(incident, decisions, incident.failures[0].event, :replay)
+  expect outcome.final.seats == :total(16) and outcome.verdict == :repaired
+}
