@@ -1,0 +1,58 @@
+// Reads what's in one cell of a log. Each function gives none for text that it doesn't understand.
+import time
+import ./rows { plain_name }
+import ../rules/subscription { Kind, Seats }
+
+// No subscription comes near this, and it keeps every sum of seats far from overflowing.
+const max_seats = 1_000_000_000
+
+// As seconds, this would be in the year 5138, so a larger number has to be milliseconds.
+const least_milliseconds = 100_000_000_000
+
+// A time with no zone is in UTC. A number is Unix time, if it's too long to be a date like
+// 20270104.
+pub fn moment(text: Str) -> Moment? {
+  if text.parse_digits(10) is some(number) {
+    if text.size < 9 or text.size > 13 { return none }
+    count = Int(number)
+    return Moment.checked_from_ms(if count < least_milliseconds { count * 1000 } else { count })
+  }
+
+  stamp = (text.strip_suffix(" UTC") else text).replace(" ", "T")
+  for ending in ["", "Z", ":00Z", "T00:00:00Z"] {
+    if time.parse(stamp + ending) is some(found) { return found }
+  }
+
+  none
+}
+
+pub fn date(text: Str) -> time.Date? { moment(text).map(found => time.date(found)) }
+
+// A bare number is a total, and one with a sign adds or removes seats.
+pub fn seats(text: Str) -> Seats? {
+  number = try text.to_int()
+  if not -max_seats <= number <= max_seats { return none }
+  if text.starts_with("+") or text.starts_with("-") { :shift(number) } else { :total(number) }
+}
+
+pub fn has_succeeded(text: Str) -> Bool? {
+  match plain_name(text) {
+    "ok" | "success" | "succeeded" | "processed" => true
+    "failed" | "failure" | "error" | "timeout" | "unprocessed" => false
+    else => none
+  }
+}
+
+// Only a subscription's prefix is taken off, since "invoice.created" isn't a signup.
+pub fn kind(text: Str) -> Kind? {
+  name = plain_name(text).replace(".", "_")
+  short =
+    name.strip_prefix("subscription_") else name.strip_prefix("customer_subscription_") else name
+  match short {
+    "cancelled" | "deleted" => :canceled
+    "resumed" => :reactivated
+    "invoice_paid" => :renewed
+    "invoice_payment_failed" => :payment_failed
+    else => Kind.from_name(short)
+  }
+}

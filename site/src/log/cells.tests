@@ -1,0 +1,37 @@
+test "a time may be written in several ways" {
+  for text in [
+    "2027-01-04T09:30:00Z",
+    "2027-01-04T10:30:00+01:00",
+    "2027-01-04 09:30",
+    "2027-01-04 09:30:00 UTC",
+    "1799055000",
+    "1799055000000",
+  ] {
+    expect moment(text) == Moment.from_ms(1_799_055_000_000)
+  }
+}
+
+test "a time that could be misread is refused" {
+  for text in ["", "04/01/2027", "20270104", "20270104093000", "2027-02-30", "noon"] {
+    expect moment(text) is none
+  }
+}
+
+expect date("2027-02-01") == time.Date.of(2027, 2, 1)
+
+test "a sign tells a change of seats from a total" {
+  expect (seats("5"), seats("+5"), seats("-5")) == (Seats.total(5), Seats.shift(5), Seats.shift(-5))
+  expect seats("5.5") is none and seats("9223372036854775807") is none
+}
+
+test "a result that might mean either is refused" {
+  expect has_succeeded("OK") == true and has_succeeded("Failed") == false
+  expect has_succeeded("pending") is none
+}
+
+test "only a subscription's own events are recognized" {
+  expect kind("customer.subscription.deleted") == Kind.canceled
+  expect kind("Subscription Cancelled") == Kind.canceled
+  expect kind("invoice.paid") == Kind.renewed
+  expect kind("invoice.created") is none and kind("customer.deleted") is none
+}
