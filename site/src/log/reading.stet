@@ -1,0 +1,116 @@
+// Reads a pasted log into deliveries, and says what's wrong with each line that it can't read.
+import ./cells
+import ./rows { Column, Problem, Row, rows_in }
+import ../rules/events { Delivery }
+import ../rules/subscription { Change, Kind, Patch, Seats, Status }
+
+pub data Reading {
+  deliveries: List<Delivery> = [],
+  problems: List<Problem> = [],
+  // How many lines there are of each type that the page doesn't know.
+  unknown_types: Map<Text, Int> = Map(),
+}
+
+// A line that's skipped could be the one success or cancellation that matters, so one that can't
+// be read holds up the whole log.
+pub fn Reading.is_usable(self) -> Bool { @problems.is_empty() and not @deliveries.is_empty() }
+
+data Unreadable { message: Text }
+
+// What every line with one id has to agree on. Both are none for a type that isn't known.
+data Content { account: Text?, change: Change? }
+
+pub fn read_log(text: Str) -> Reading {
+  var reading = Reading {}, first_lines = Map<Text, (Size, Content)>()
+  for row in rows_in(text, edit reading.problems) {
+    reading.add(row, edit first_lines) catch e {
+      reading.problems.push(Problem { line: row.line, message: e.message })
+    }
+  }
+
+  reading.problems.sort_by(problem => problem.line)
+  if is_newest_first(reading.deliveries) { reading.deliveries.reverse() }
+  reading
+}
+
+fn Reading.add(edit self, row: Row, edit first_lines: Map<Text, (Size, Content)>) {
+  (id, type_name) = (required(row, :id), required(row, :event_type))
+  delivery: Delivery? = if cells.kind(type_name) is some(kind) {
+    delivery_in(row, id, kind)
+  } else {
+    none
+  }
+
+  content = Content { account: delivery?.account, change: delivery?.change }
+  (first_line, first_content) = first_lines.get_or_insert(id, (row.line, content))
+  if content != first_content {
+    fail Unreadable { message: "Line {first_line} has a different event with the same id, {id}." }
+  }
+
+  if delivery is some(known) {
+    @deliveries.push(known)
+  } else {
+    @unknown_types.get_or_insert(type_name, 0) += 1
+  }
+}
+
+fn delivery_in(row: Row, id: Str, kind: Kind) -> Delivery {
+  a_time = "a time such as 2027-01-04T09:30:00Z"
+  happened = optional(row, :time, a_time, cells.moment) else fail missing(:time)
+  Delivery {
+    id,
+    account: required(row, :account),
+    happened,
+    processed: optional(row, :processed_at, a_time, cells.moment) else happened,
+    change: change_in(row, kind),
+    has_succeeded: optional(row, :outcome, "ok or failed", cells.has_succeeded)
+      else fail missing(:outcome),
+  }
+}
+
+table essential_column(kind: Kind) -> Column? {
+  :upgraded or :downgraded => Column.plan
+  :seats_changed           => Column.seats
+  :renewed                 => Column.paid_through
+  else                     => none
+}
+
+fn change_in(row: Row, kind: Kind) -> Change {
+  if essential_column(kind) is some(column) and row.get(column) is none { fail missing(column) }
+  patch = Patch {
+    status: if kind == :corrected {
+      optional(row, :state, "active, past_due or canceled", it => Status.from_name(it))
+    } else {
+      none
+    },
+    plan: row.get(:plan),
+    seats: optional(row, :seats, "a number such as 5, +2 or -1", cells.seats) else Seats.shift(0),
+    paid_through: optional(row, :paid_through, "a date such as 2027-02-04", cells.date),
+  }
+
+  Change { kind, patch }
+}
+
+fn missing(column: Column) -> Unreadable { Unreadable { message: "It has no {column.title()}." } }
+
+fn required(row: Row, column: Column) -> Text { row.get(column) else fail missing(column) }
+
+fn optional<T: Owned>(row: Row, column: Column, expected: Str, parse: fn(Str) -> T?) -> T? {
+  text = try row.get(column)
+  value = parse(text) else fail Unreadable {
+    message: "“{text.first_bytes(40)}” in {column.title()} isn't {expected}.",
+  }
+
+  value
+}
+
+// The order of the lines settles ties, so a log that mostly runs backward has to be turned round.
+fn is_newest_first(deliveries: [Delivery]) -> Bool {
+  var lean = 0
+  for next in 1..deliveries.size {
+    (above, below) = (deliveries[next - 1].processed, deliveries[next].processed)
+    if above > below { lean += 1 } else if above < below { lean -= 1 }
+  }
+
+  lean > 0
+}

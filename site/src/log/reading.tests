@@ -1,0 +1,88 @@
+import time
+
+fn read_lines(lines: [Text]) -> Reading {
+  read_log(
+    "id,time,account,type,result,plan,seats,paid_through,processed_at,state\n" + lines.join("\n")
+  )
+}
+
+fn problems_in(lines: [Text]) -> List<Text> {
+  reading = read_lines(lines)
+  expect not reading.is_usable()
+  reading.problems.map(problem => "{problem.line}: {problem.message}")
+}
+
+test "every column reaches the delivery" {
+  reading = read_lines(["a,1799055000,acme,created,failed,Pro,5,2027-02-04,1799055060"])
+  patch = Patch { plan: "Pro", seats: :total(5), paid_through: time.Date.of(2027, 2, 4) }
+  expect reading.is_usable()
+  expect reading.deliveries == [
+    Delivery {
+      id: "a",
+      account: "acme",
+      happened: Moment.from_ms(1_799_055_000_000),
+      processed: Moment.from_ms(1_799_055_060_000),
+      change: Change { kind: :created, patch },
+      has_succeeded: false,
+    },
+  ]
+}
+
+test "only a correction takes its status from the log" {
+  reading = read_lines([
+    "a,2027-01-04,acme,canceled,ok,,,,,active", "b,2027-01-05,acme,corrected,ok,,,,,past_due",
+  ])
+  expect reading.deliveries.map(it => it.change.patch.status) == [none, Status.past_due]
+}
+
+test "each line that can't be read is reported, and holds up the rest" {
+  expect problems_in([
+    "a,2027-01-04,acme,canceled,ok",
+    "b,yesterday,acme,canceled,ok",
+    "c,2027-01-04,,canceled,ok",
+    "d,2027-01-04,acme,canceled,pending",
+    "e,2027-01-04,acme,upgraded,ok",
+    "f,2027-01-04,acme,seats_changed,ok,,many",
+    "g,2027-01-04,acme,renewed,ok",
+  ])
+    == [
+      "3: “yesterday” in time isn't a time such as 2027-01-04T09:30:00Z.",
+      "4: It has no account.",
+      "5: “pending” in result isn't ok or failed.",
+      "6: It has no plan.",
+      "7: “many” in seats isn't a number such as 5, +2 or -1.",
+      "8: It has no paid_through.",
+    ]
+}
+
+test "one id can't stand for two events" {
+  for other in [
+    "a,2027-01-05,zed,upgraded,ok,Pro", "a,2027-01-05,acme,upgraded,ok,Max",
+    "a,2027-01-05,acme,mystery,ok",
+  ] {
+    expect problems_in(["a,2027-01-04,acme,upgraded,failed,Pro", other])
+      == ["3: Line 2 has a different event with the same id, a."]
+  }
+}
+
+test "lines of an unknown type are counted and left out" {
+  reading = read_lines(["a,2027-01-04,acme,canceled,ok", "b,,,invoice.sent", "c,,,invoice.sent"])
+  expect reading.is_usable() and reading.deliveries.size == 1
+  expect reading.unknown_types.get("invoice.sent") == 2
+}
+
+test "a log that's newest first is turned round, so its ties are too" {
+  lines: List<Text> = [
+    "a,2027-01-01,acme,created,ok", "b,2027-01-02,acme,canceled,ok",
+    "c,2027-01-02,acme,reactivated,ok",
+  ]
+  expect read_lines(lines.reversed()).deliveries.map(it => it.id) == ["a", "b", "c"]
+  expect read_lines(lines).deliveries.map(it => it.id) == ["a", "b", "c"]
+}
+
+test "no text makes the reader panic" (text: Text, cells: List<Text>) {
+  _ = read_log(text)
+  _ = read_lines([cells.join(",")])
+}
+
+expect not read_log("").is_usable() and not read_lines([]).is_usable()
