@@ -1,0 +1,28 @@
+.app {
+  display: grid;
+  grid-template: auto minmax(0, 1fr) / minmax(0, 1fr);
+  height: 100dvh;
+}
+
+.top {
+  display: flex;
+  align-items: center;
+  gap: 0 2rem;
+  min-height: 3.25rem;
+  padding-inline: var(--gutter);
+  border-bottom: 1px solid var(--border);
+  background: var(--sidebar);
+}
+
+.name {
+  display: flex;
+  align-items: center;
+  gap: 0.5rem;
+  font-size: 1.05rem;
+  font-weight: 650;
+  white-space: nowrap;
+}
+
+.name :global(svg) { color: var(--primary-text) }
+
+main { overflow: auto }

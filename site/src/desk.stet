@@ -1,0 +1,24 @@
+// The page's state: a log, and what has been decided about it. Everything else is derived.
+import json { Json }
+import storage
+import ./log/reading { read_log }
+import ./rules/incident { Incident }
+import ./rules/repairs { Decisions }
+
+data Work { log: Text = "", decisions: Decisions = Map() }
+
+Work is Json
+
+live work = storage.slot("work", Work {})
+
+pub live log = @work.value.log
+pub live decisions = @work.value.decisions
+pub live reading = read_log(@log)
+pub live is_open = @reading.is_usable()
+pub live incident = Incident(if @is_open { @reading.deliveries } else { [] })
+
+// Decisions belong to the log that they were made about, so another log starts with none.
+pub fn open(text: Str) {
+  if text == @log { return }
+  @work.set(Work { log: text })
+}

@@ -1,0 +1,13 @@
+import ./reading { read_log }
+import ../rules/incident { Incident }
+import ../rules/queue { with_advice }
+import ../rules/repairs { outcomes, repair_list }
+
+test "the advice repairs the whole sample, but for the accounts that a retry spoiled" {
+  reading = read_log(sample_log())
+  expect reading.is_usable() and reading.unknown_types.is_empty()
+  incident = Incident(reading.deliveries)
+  expect (incident.histories.size, incident.failures.size) == (180, 210)
+  results = outcomes(incident, repair_list(incident, with_advice(incident, Map())))
+  expect results.count(outcome => outcome.verdict == :differs) == 4
+}

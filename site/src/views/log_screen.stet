@@ -1,0 +1,168 @@
+// The first screen, where a log is pasted and checked.
+import icons { Icon }
+import uploads
+import extra/code_view
+import widgets/dialog
+import widgets/toasts
+import ./format_guide { FormatGuide }
+import ../desk
+import ../log/reading { Reading, read_log }
+import ../log/rows { Problem }
+import ../log/sample { sample_log }
+
+const most_problems_shown = 8
+
+// It's kept outside the view, so that a look at another screen doesn't lose it.
+var draft = desk.log
+
+// The unknown types that she has agreed to leave out.
+var left_out: List<Text> = desk.reading.unknown_types.keys()
+
+live reading = read_log(@draft)
+live is_agreed = @reading.unknown_types.all((name, _) => @left_out.has(name))
+
+action open_file(file: File) {
+  queue if running
+
+  if await Files.read_text(file) is some(text) {
+    @draft = text
+  } else {
+    toasts.show("That file isn't UTF-8 text.", kind: :error)
+  }
+}
+
+fn may_replace_log() -> Bool {
+  if desk.decisions.is_empty() { return true }
+  await dialog.confirm(
+    "Start over with this log?",
+    detail: "You'll lose {desk.decisions.size.with_noun("decision", "decisions")} about the last one.",
+    accept: "Start over",
+    is_destructive: true,
+  )
+}
+
+action forget() {
+  skip if running
+
+  is_sure = await dialog.confirm(
+    "Forget this log?",
+    detail: "The log and your decisions will be erased from this browser.",
+    accept: "Forget it",
+    is_destructive: true,
+  )
+  if not is_sure { return }
+  desk.open("")
+  @draft = ""
+}
+
+pub view LogScreen(on.open) {
+  action compare(text: Text) {
+    skip if running
+
+    if text != desk.log and not await may_replace_log() { return }
+    @draft = text
+    desk.open(text)
+    await on.open()
+  }
+
+  <div class="log-screen">
+    <section class="intro">
+      <div>
+        <h1>"The outage is over. The accounts have moved on."</h1>
+        <p>
+          "Replaying a failed event isn't safe once later ones have changed the account. "
+          "Paste your log, see what each replay would do, and leave with a repair list."
+        </p>
+        if @draft.is_blank() {
+          <button class="primary" on.click={compare(sample_log())}>
+            "Try a sample outage" <Icon name={icons.arrow_right}/>
+          </button>
+        }
+      </div>
+    </section>
+    <uploads.DropZone class="paste" on.files={if value.first() is some(file) { open_file(file) }}>
+      <header class="row">
+        <h2>"Event log"</h2>
+        <small class="muted">"CSV, TSV or JSON lines. It stays in this browser."</small>
+        <div class="row end">
+          if desk.is_open {
+            <button class="ghost" on.click={forget()}>"Forget this log"</button>
+          }
+          <uploads.FileButton
+            multiple={false}
+            on.files={if value.first() is some(file) { open_file(file) }}
+          >
+            <Icon name={icons.file_up}/> "Open a file"
+          </uploads.FileButton>
+        </div>
+      </header>
+      <code_view.CodeField
+        aria-label="Event log"
+        placeholder="id,time,account,type,result,plan,seats,paid_through"
+        value={edit @draft}
+        marks={marks_for(@reading.problems, @draft)}
+      />
+      <Findings/>
+      <footer class="row">
+        <p class="muted summary" role="status">{summary(@reading, @draft.is_blank())}</p>
+        <button
+          class="end"
+          class.primary={not @draft.is_blank()}
+          disabled={not @reading.is_usable() or not @is_agreed}
+          on.click={compare(@draft)}
+        >
+          "Compare accounts"
+        </button>
+      </footer>
+    </uploads.DropZone>
+    <FormatGuide/>
+  </div>
+}
+
+view Findings() {
+  if not @reading.problems.is_empty() {
+    <ul class="problems" aria-label="Problems">
+      for position, problem in @reading.problems.first_items(most_problems_shown) key position {
+        <li><strong>"Line {problem.line}: "</strong> {problem.message}</li>
+      }
+    </ul>
+  }
+
+  if not @reading.unknown_types.is_empty() {
+    <label class="unknown-types">
+      <input
+        type="checkbox"
+        checked={@is_agreed}
+        on.change={@left_out = if checked { @reading.unknown_types.keys() } else { [] }}
+      />
+      <span>
+        "Leave out these unknown types, since they don't change a subscription: "
+        <strong>
+          {@reading.unknown_types.map((name, count) => "{name} ({count})").join(", ")}
+        </strong>
+      </span>
+    </label>
+  }
+}
+
+fn summary(found: Reading, is_blank: Bool) -> Text {
+  if is_blank { return "Paste a log above, or drop a file on it." }
+  if not found.problems.is_empty() {
+    return "Mend {found.problems.size.with_noun("line", "lines")} first. "
+      + "One that was skipped could hide a cancellation."
+  }
+
+  if found.deliveries.is_empty() { return "There are no subscription events here yet." }
+  failed = found.deliveries.count(delivery => not delivery.has_succeeded)
+  "{found.deliveries.size.with_noun("delivery", "deliveries")}, of which {failed.with_commas()} failed."
+}
+
+fn marks_for(problems: [Problem], text: Str) -> List<code_view.Mark> {
+  if problems.is_empty() { return [] }
+  lines = text.lines()
+  problems.filter_map(problem => code_view.Mark {
+    line: problem.line,
+    start: 0,
+    end: (try lines.get(problem.line - 1)).size,
+  })
+}

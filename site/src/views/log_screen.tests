@@ -1,0 +1,61 @@
+import test_tabs { css, open_tab }
+import ./helpers { header, open_log, paste_log, small_log }
+
+with test_tabs
+
+test "a pasted log is counted before it's compared" {
+  tab = open_tab("/")
+  expect tab.is_disabled("Compare accounts")
+  paste_log(tab, small_log)
+  expect tab.texts(css(".summary")) == ["15 deliveries, of which 5 failed."]
+  expect not tab.is_disabled("Compare accounts")
+}
+
+test "a line that can't be read holds up the log until it's mended" {
+  tab = open_tab("/")
+  paste_log(tab, small_log.replace("2027-01-06 09:00", "Wednesday"))
+  expect tab.texts(css(".problems li"))
+    == ["Line 13: “Wednesday” in time isn't a time such as 2027-01-04T09:30:00Z."]
+  expect tab.is_disabled("Compare accounts")
+  paste_log(tab, small_log)
+  expect tab.count(css(".problems")) == 0 and not tab.is_disabled("Compare accounts")
+}
+
+test "a header alone isn't a log" {
+  tab = open_tab("/")
+  paste_log(tab, header)
+  expect tab.is_visible("There are no subscription events here yet.")
+  expect tab.is_disabled("Compare accounts")
+}
+
+test "each unknown type has to be agreed to" {
+  tab = open_tab("/")
+  paste_log(tab, small_log + "\nx,,,invoice.sent")
+  expect tab.is_disabled("Compare accounts")
+  tab.click(css(".unknown-types input"))
+  expect not tab.is_disabled("Compare accounts")
+  paste_log(tab, small_log + "\nx,,,invoice.sent\ny,,,cancled")
+  expect tab.texts(css(".unknown-types strong")) == ["invoice.sent (1), cancled (1)"]
+  expect tab.is_disabled("Compare accounts")
+}
+
+test "a dropped file fills the field, unless it isn't text" {
+  tab = open_tab("/")
+  tab.add_file("log.csv", "text/csv", small_log.bytes)
+  tab.add_file("log.bin", "text/csv", [255, 254, 0])
+  tab.drop_files(css(".paste"), ["log.csv"])
+  expect tab.value("Event log") == small_log
+  tab.drop_files(css(".paste"), ["log.bin"])
+  expect tab.is_visible("That file isn't UTF-8 text.") and tab.value("Event log") == small_log
+}
+
+test "a log is kept until it's forgotten" {
+  tab = open_log()
+  tab.reload()
+  expect tab.value("Event log") == small_log
+  tab.click("Forget this log")
+  tab.click("Forget it")
+  tab.reload()
+  expect tab.value("Event log") == ""
+  expect not (tab.stored(:local, "work") else "").contains("acme")
+}
