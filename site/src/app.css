@@ -25,4 +25,7 @@
 
 .name :global(svg) { color: var(--primary-text) }
 
-main { overflow: auto }
+.top :global([role="tablist"]) { align-self: stretch; margin: 0; border: 0; box-shadow: none }
+
+main { display: grid; grid-template: minmax(0, 1fr) / minmax(0, 1fr) }
+.screen { margin: 0; padding: 0; overflow: auto }

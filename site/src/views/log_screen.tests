@@ -52,6 +52,7 @@ test "a dropped file fills the field, unless it isn't text" {
 test "a log is kept until it's forgotten" {
   tab = open_log()
   tab.reload()
+  tab.click("Log")
   expect tab.value("Event log") == small_log
   tab.click("Forget this log")
   tab.click("Forget it")

@@ -1,0 +1,98 @@
+// The three choices side by side, between the account as it is and as it should be.
+import icons { Icon }
+import ./state_list { StateList, VerdictLine }
+import ../deciding
+import ../desk
+import ../rules/advice { Choice }
+import ../rules/queue { Entry }
+import ../rules/repairs { foresee }
+import ../rules/subscription { Field }
+import ../selection
+import ../words
+
+pub view Choices(entry: Entry) {
+  failure = entry.failure
+  patch = if entry.choice is some(:correct(own)) { own } else { entry.advice.missing }
+
+  <div class="choices">
+    <div class="column labels" aria-hidden="true">
+      <span></span>
+      for field in Field.all { <span>{field.label}</span> }
+    </div>
+    <section class="column now">
+      <h2>"Now"</h2>
+      <StateList state={failure.present} proper={failure.proper}/>
+    </section>
+    <section class="column proper">
+      <h2>"Proper order"</h2>
+      <StateList state={failure.proper} proper={failure.proper}/>
+    </section>
+    if failure.event.successes > 0 {
+      <section class="column option replay closed">
+        <h2>"Replay"</h2>
+        <p><Icon name={icons.lock}/> "This id has already succeeded, so it can't be replayed."</p>
+      </section>
+    } else {
+      <Option entry={entry} choice={:replay} class="replay"/>
+    }
+    <Option entry={entry} choice={:drop} class="drop"/>
+    if patch.is_empty() {
+      <section class="column option substitute closed">
+        <h2>"Substitute"</h2>
+        <p>"This event has left nothing to correct."</p>
+      </section>
+    } else {
+      <Option entry={entry} choice={:correct(patch)} class="substitute"/>
+    }
+  </div>
+  <Footnote entry={entry}/>
+}
+
+view Option(entry: Entry, choice: Choice, ...section) {
+  live outcome = foresee(desk.incident, copy desk.decisions, entry.failure.event, choice)
+  live is_advised = entry.advice.choice == choice
+  live is_chosen = entry.choice == choice
+
+  <section class="column option" class.advised={@is_advised} class.chosen={@is_chosen} ...>
+    <h2>
+      {words.verb(choice)}
+      if @is_advised { <span class="badge primary">"Advised"</span> }
+      if entry.revives(choice) { <span class="badge danger">"Revives"</span> }
+    </h2>
+    <StateList state={@outcome.final} proper={@outcome.proper}/>
+    <VerdictLine outcome={@outcome}/>
+    <footer>
+      <button
+        class.primary={if entry.choice is none { @is_advised } else { @is_chosen }}
+        aria-label={words.verb(choice)}
+        aria-pressed={@is_chosen}
+        on.click={deciding.choose(entry, choice)}
+      >
+        if @is_chosen { <Icon name={icons.check}/> "Chosen" } else { {words.verb(choice)} }
+      </button>
+    </footer>
+  </section>
+}
+
+view Footnote(entry: Entry) {
+  others = desk.entries.filter(
+    other => other.failure.event.account == entry.failure.event.account and other.id() != entry.id()
+  )
+  undecided = others.count(other => other.choice is none)
+
+  <div class="row footnote">
+    <small class="muted">
+      "Each choice shows where the account ends up"
+      if others.size > undecided { ", with its other decisions" }
+      "."
+      if undecided > 0 {
+        " It has {undecided.with_noun("more failure", "more failures")} to decide, so it may still differ."
+      }
+    </small>
+    if entry.choice is not none {
+      <button class="small ghost end" on.click={desk.clear_decision(entry.id())}>
+        "Clear decision"
+      </button>
+    }
+  </div>
+}

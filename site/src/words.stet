@@ -1,0 +1,108 @@
+// How values, events and advice are put into words. Every time is in UTC, as a log's is.
+import time
+import ./rules/advice { Choice, state_after }
+import ./rules/queue { Entry }
+import ./rules/repairs { Outcome }
+import ./rules/subscription { Change, Field, Patch, Seats, Subscription }
+
+fn day(date: time.Date) -> Text { "{date.day} {time.month_names[date.month - 1][..3]}" }
+
+pub fn full_date(date: time.Date) -> Text { "{day(date)} {date.year}" }
+
+pub fn moment(at: Moment) -> Text {
+  clock = time.time_of_day(at)
+  "{day(time.date(at))}, {clock.hour.zero_pad(2)}:{clock.minute.zero_pad(2)}"
+}
+
+pub fn listed(items: [Text]) -> Text {
+  last = items.last() else return ""
+  most = items[..items.size - 1]
+  if most.is_empty() { last } else { "{most.join(", ")} and {last}" }
+}
+
+pub fn field_names(fields: [Field]) -> Text {
+  listed(fields.map(field => field.label.lower_ascii()))
+}
+
+fn signed(number: Int) -> Text {
+  if number > 0 { "+{number}" } else { "{number}" }
+}
+
+pub fn value(state: Subscription, field: Field) -> Text {
+  known: Text? = match field {
+    :status => state.status.map(status => "{status.label}")
+    :plan => state.plan
+    :seats => match state.seats {
+      :total(count) => "{count}"
+      :shift(0) => none
+      :shift(change) => "Unknown {signed(change)}"
+    }
+    :paid_through => state.paid_through.map(full_date)
+  }
+
+  known else "Unknown"
+}
+
+// Each value that a patch writes, such as "Team", "+2 seats" or "paid to 4 Feb 2027".
+pub fn patch_parts(patch: Patch) -> List<Text> {
+  var parts = List<Text>()
+  if patch.status is some(status) { parts.push(status.label.lower_ascii()) }
+  if patch.plan is some(plan) { parts.push(plan) }
+  match patch.seats {
+    :total(count) => parts.push(count.with_noun("seat", "seats"))
+    :shift(0) => {}
+    :shift(change) =>
+      parts.push("{signed(change)} {if change.abs() == 1 { "seat" } else { "seats" }}")
+  }
+
+  if patch.paid_through is some(date) { parts.push("paid to {full_date(date)}") }
+  parts
+}
+
+pub fn change(it: Change) -> Text {
+  if it.patch.is_empty() { return it.kind.label }
+  "{it.kind.label}: {patch_parts(it.patch).join(", ")}"
+}
+
+pub table verb(choice: Choice) -> Str {
+  :replay     => "Replay"
+  :drop       => "Drop"
+  :correct(_) => "Substitute"
+}
+
+pub fn verdict(outcome: Outcome) -> Text {
+  if outcome.verdict != :differs { return outcome.verdict.label }
+  "Differs in {field_names(outcome.final.differences(outcome.proper))}"
+}
+
+pub table headline(choice: Choice) -> Str {
+  :replay     => "Replay it."
+  :drop       => "Drop it."
+  :correct(_) => "Substitute a correction."
+}
+
+pub fn reason(entry: Entry) -> Text {
+  event = entry.failure.event
+  match entry.advice.reason {
+    :already_succeeded => "Another delivery of {event.id} succeeded, so it's never applied again."
+    :would_revive => revival(entry)
+    :overtaken(fields) => {
+      replayed = state_after(entry.failure, entry.before, :replay)
+      values = fields.map(field => "{field.label.lower_ascii()} at {value(replayed, field)}")
+      "Later events have overtaken it. A replay would wrongly leave {listed(values)}."
+    }
+    :changes_nothing => "A replay would change nothing."
+    :still_fits => "It brings back what was lost, and undoes nothing that happened afterward."
+  }
+}
+
+pub fn revival(entry: Entry) -> Text {
+  cancellation = entry.failure.later_cancellation else return ""
+  when = if cancellation.happened == entry.failure.event.happened {
+    "at the same instant"
+  } else {
+    "on {moment(cancellation.happened)}"
+  }
+
+  "A replay would revive a subscription that {cancellation.id} canceled {when}."
+}
