@@ -8,12 +8,12 @@ const second_words = "labs studio freight health books works"
 
 // What befell an account, and how many accounts it befell. They add up to the number of names.
 table Story                | accounts: Int {
+  upgraded_then_canceled   | 12
   busy_then_canceled       | 6
   busy_then_missed_payment | 14
   lost_renewal             | 36
   lost_upgrade             | 16
   lost_cancellation        | 12
-  upgraded_then_canceled   | 12
   renewed_then_canceled    | 8
   upgraded_twice           | 12
   canceled_then_returned   | 8
@@ -91,6 +91,7 @@ fn Teller.tell(edit self, story: Story, delay: Duration) {
     :lost_cancellation => @lose(:canceled)
     :upgraded_then_canceled => {
       @lose(:upgraded, "Team,,")
+      @recover(:renewed, next_month)
       @recover(:canceled)
     }
     :renewed_then_canceled => {

@@ -10,7 +10,7 @@ import ../rules/subscription { Field }
 import ../selection
 import ../words
 
-pub view Choices(entry: Entry) {
+pub view Choices(entry: Entry, on.consider: Choice?) {
   failure = entry.failure
   patch = if entry.choice is some(:correct(own)) { own } else { entry.advice.missing }
 
@@ -33,27 +33,41 @@ pub view Choices(entry: Entry) {
         <p><Icon name={icons.lock}/> "This id has already succeeded, so it can't be replayed."</p>
       </section>
     } else {
-      <Option entry={entry} choice={:replay} class="replay"/>
+      <Option entry={entry} choice={:replay} class="replay" on.consider={on.consider(value)}/>
     }
-    <Option entry={entry} choice={:drop} class="drop"/>
+    <Option entry={entry} choice={:drop} class="drop" on.consider={on.consider(value)}/>
     if patch.is_empty() {
       <section class="column option substitute closed">
         <h2>"Substitute"</h2>
         <p>"This event has left nothing to correct."</p>
       </section>
     } else {
-      <Option entry={entry} choice={:correct(patch)} class="substitute"/>
+      <Option
+        entry={entry}
+        choice={:correct(patch)}
+        class="substitute"
+        on.consider={on.consider(value)}
+      />
     }
   </div>
   <Footnote entry={entry}/>
 }
 
-view Option(entry: Entry, choice: Choice, ...section) {
+view Option(entry: Entry, choice: Choice, on.consider: Choice?, ...section) {
   live outcome = foresee(desk.incident, copy desk.decisions, entry.failure.event, choice)
   live is_advised = entry.advice.choice == choice
   live is_chosen = entry.choice == choice
 
-  <section class="column option" class.advised={@is_advised} class.chosen={@is_chosen} ...>
+  <section
+    class="column option"
+    class.advised={@is_advised}
+    class.chosen={@is_chosen}
+    on.pointerenter={on.consider(choice)}
+    on.pointerleave={on.consider(none)}
+    on.focusin={on.consider(choice)}
+    on.focusout={on.consider(none)}
+    ...
+  >
     <h2>
       {words.verb(choice)}
       if @is_advised { <span class="badge primary">"Advised"</span> }

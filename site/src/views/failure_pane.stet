@@ -1,12 +1,21 @@
 // One failure: the advice, and where its account would end up with each choice.
 import icons { Icon }
 import ./choices { Choices }
+import ./timeline { Timeline }
 import ../desk
+import ../rules/advice { Choice }
 import ../rules/queue { Entry }
+import ../rules/repairs { foresee }
 import ../selection
 import ../words
 
 pub view FailurePane(entry: Entry) {
+  // The choice that the pointer or the focus is on.
+  var considered: Choice? = none
+
+  live shown = @considered else entry.choice else entry.advice.choice
+  live outcome = foresee(desk.incident, copy desk.decisions, entry.failure.event, @shown)
+
   event = entry.failure.event
 
   <article class="pane">
@@ -28,7 +37,15 @@ pub view FailurePane(entry: Entry) {
       />
       <span><strong>{words.headline(entry.advice.choice)}</strong> " {words.reason(entry)}"</span>
     </p>
-    <Choices entry={entry}/>
+    <Choices entry={entry} on.consider={@considered = value}/>
+    <Timeline
+      history={desk.incident.histories[event.account]}
+      repairs={@outcome.repairs}
+      marked={event.id}
+    />
+    <small class="muted caption">
+      "The timeline shows “{words.verb(@shown)}”. Point at another choice to see that one."
+    </small>
   </article>
 }
 

@@ -4,6 +4,7 @@ import uploads
 import extra/code_view
 import widgets/dialog
 import widgets/toasts
+import ./example { Example }
 import ./format_guide { FormatGuide }
 import ../desk
 import ../log/reading { Reading, read_log }
@@ -79,6 +80,7 @@ pub view LogScreen(on.open) {
           </button>
         }
       </div>
+      <Example/>
     </section>
     <uploads.DropZone class="paste" on.files={if value.first() is some(file) { open_file(file) }}>
       <header class="row">

@@ -1,0 +1,84 @@
+// Lays out an account's two histories in columns, for the timeline to draw: the proper order on
+// one track, and on the other what was applied, followed by the repairs.
+import ./rules/history { History, is_history }
+import ./rules/repairs { Repair }
+import ./rules/subscription { Change, Status, Subscription }
+
+pub table Arrival | label: Str {
+  on_time         | ""
+  late            | "Late"
+  again           | "Again"
+  replayed        | "Replay"
+  substituted     | "Substitute"
+}
+
+// An event being applied. `from` is its column in the proper order.
+pub data Landing { id: Text, change: Change, arrival: Arrival, from: Int, column: Int }
+
+// A run of columns over which the subscription has one status.
+pub data Band { status: Status?, start: Int, end: Int }
+
+pub data Tracks {
+  landings: List<Landing>,
+  proper_bands: List<Band>,
+  applied_bands: List<Band>,
+  // The first column after the log's end.
+  now: Int,
+  width: Int,
+}
+
+pub fn lay_out(history: History, repairs: [Repair]) -> Tracks {
+  var column_of = Map<Text, Int>(), proper = List<(Int, Change)>()
+  for column, event in history.events {
+    column_of[event.id] = column
+    if is_history(event.change) { proper.push((column, event.change)) }
+  }
+
+  var landings = past_landings(history, column_of)
+  now = max(history.events.size, landings.last().map(last => last.column + 1) else 0)
+  for step, repair in repairs {
+    landings.push(Landing {
+      id: repair.event.id,
+      change: repair.change,
+      arrival: if repair.is_replay { :replayed } else { :substituted },
+      from: column_of[repair.event.id],
+      column: now + step,
+    })
+  }
+
+  // Each failure has a column kept for it, so that the drawing holds still as choices are tried.
+  width = now + max(1, history.events.count(event => event.failures > 0))
+  applied_bands = bands(landings.map(landing => (landing.column, landing.change)), width)
+  Tracks { landings, proper_bands: bands(proper, width), applied_bands, now, width }
+}
+
+// A delivery lands under its event, unless an earlier delivery has already got that far.
+fn past_landings(history: History, column_of: Map<Text, Int>) -> List<Landing> {
+  late = Set.of(history.overtaken().map(event => event.id))
+  var landings = List<Landing>(), seen = Set<Text>(), next_free = 0
+  for delivery in history.successes {
+    id = delivery.id
+    arrival: Arrival = if seen.has(id) { :again } else if late.has(id) { :late } else { :on_time }
+    column = max(column_of[id], next_free)
+    landings.push(Landing { id, change: delivery.change, arrival, from: column_of[id], column })
+    seen.add(id)
+    next_free = column + 1
+  }
+
+  landings
+}
+
+fn bands(changes: [(Int, Change)], width: Int) -> List<Band> {
+  var state = Subscription {}, found = List<Band>()
+  for (column, change) in changes {
+    state = state.after(change)
+    if edit found.last() is some(last) {
+      if last.status == state.status { continue }
+      last.end = column
+    }
+
+    found.push(Band { status: state.status, start: column, end: width })
+  }
+
+  found
+}

@@ -1,0 +1,27 @@
+// The danger in one picture, for the first screen. It's worked out as any other log would be.
+import ./timeline { Timeline }
+import ../log/reading { read_log }
+import ../rules/incident { Incident }
+import ../rules/repairs { foresee }
+
+const example_log = """
+  id,time,account,type,result,plan
+  evt_1,2026-12-04 09:00,acme,created,ok,Starter
+  evt_2,2027-01-04 09:30,acme,upgraded,failed,Team
+  evt_3,2027-01-06 16:10,acme,canceled,ok
+  """
+
+pub view Example() {
+  incident = Incident(read_log(example_log).deliveries)
+  upgrade = incident.failures[0].event
+
+  <div class="stack">
+    <Timeline
+      history={incident.histories[upgrade.account]}
+      repairs={foresee(incident, Map(), upgrade, :replay).repairs}
+    />
+    <small class="muted">
+      "Replay this upgrade, and a customer who has canceled is active again."
+    </small>
+  </div>
+}
