@@ -1,14 +1,13 @@
 // The one way in which a choice is made for a single failure.
 import widgets/dialog
 import ./desk
-import ./rules/advice { Choice, change_for }
+import ./rules/advice { Choice }
 import ./rules/queue { Entry }
 import ./selection
 
-pub action choose(entry: Entry, choice: Choice) {
-  skip if running
-
-  if choice == :replay and entry.failure.event.successes > 0 { return }
+// Returns whether the choice was made.
+pub fn try_choice(entry: Entry, choice: Choice) -> Bool {
+  if choice == :replay and entry.failure.event.successes > 0 { return false }
   selection.open(entry.id())
   if entry.revives(choice) and entry.choice != choice {
     is_sure = await dialog.confirm(
@@ -17,8 +16,17 @@ pub action choose(entry: Entry, choice: Choice) {
       accept: "Revive it anyway",
       is_destructive: true,
     )
-    if not is_sure { return }
+
+    // Another tab may have changed things while the question was open.
+    if not is_sure or not desk.entries.has(entry) { return false }
   }
 
   desk.decide(entry.id(), choice)
+  true
+}
+
+pub action choose(entry: Entry, choice: Choice) {
+  skip if running
+
+  _ = await try_choice(entry, choice)
 }

@@ -35,6 +35,15 @@ pub fn seats(text: Str) -> Seats? {
   if text.starts_with("+") or text.starts_with("-") { :shift(number) } else { :total(number) }
 }
 
+// The reverse of `seats`. No change at all is a blank cell.
+pub fn write_seats(value: Seats) -> Text? {
+  match value {
+    :total(count) => "{count}"
+    :shift(0) => none
+    :shift(change) => if change > 0 { "+{change}" } else { "{change}" }
+  }
+}
+
 pub fn has_succeeded(text: Str) -> Bool? {
   match plain_name(text) {
     "ok" | "success" | "succeeded" | "processed" => true

@@ -2,7 +2,7 @@
 import ./advice { Advice, Choice, advise, revives, state_after }
 import ./incident { Failure, Incident }
 import ./repairs { Decisions }
-import ./subscription { Subscription }
+import ./subscription { Patch, Subscription }
 
 pub type Entry {
   pub readonly failure: Failure,
@@ -16,6 +16,11 @@ pub type Entry {
 pub fn Entry.id(self) -> Str { @failure.event.id }
 
 pub fn Entry.revives(self, choice: Choice) -> Bool { revives(@failure, @before, choice) }
+
+// The correction that has been chosen, or else the one that would make up for the failure.
+pub fn Entry.correction(self) -> Patch {
+  if @choice is some(:correct(patch)) { patch } else { @advice.missing }
+}
 
 // An undecided failure is left out of the accounts, unless `takes_advice` decides it.
 pub fn entries(

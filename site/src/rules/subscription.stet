@@ -145,3 +145,17 @@ pub fn Subscription.differences(self, other: Subscription) -> List<Field> {
 
   Field.all.filter(field => not @agrees_on(field, other))
 }
+
+// The patch that writes just the values in which `goal` differs.
+pub fn Subscription.patch_to(self, goal: Subscription) -> Patch {
+  Patch {
+    status: if @status == goal.status { none } else { goal.status },
+    plan: if @plan == goal.plan { none } else { goal.plan },
+    seats: if @seats != goal.seats and goal.seats is :total(_) {
+      goal.seats
+    } else {
+      :shift(goal.seats.number() - @seats.number())
+    },
+    paid_through: if @paid_through == goal.paid_through { none } else { goal.paid_through },
+  }
+}

@@ -43,3 +43,11 @@ test "the order of two events decides the result" {
   expect Subscription {}.after_all([renewal, cancellation]).is_canceled()
   expect not Subscription {}.after_all([cancellation, renewal]).is_canceled()
 }
+
+test "a patch toward a goal writes only what differs" {
+  start = Subscription { status: :active, plan: "Team", seats: :shift(4) }
+  expect start.patch_to(start).is_empty()
+  expect start.patch_to(Subscription { ..start, seats: :shift(1) }) == Patch { seats: :shift(-3) }
+  expect start.patch_to(Subscription { ..start, plan: "Pro", seats: :total(4) })
+    == Patch { plan: "Pro", seats: :total(4) }
+}

@@ -10,9 +10,9 @@ import ../rules/subscription { Field }
 import ../selection
 import ../words
 
-pub view Choices(entry: Entry, on.consider: Choice?) {
+pub view Choices(entry: Entry, on.consider: Choice?, on.write) {
   failure = entry.failure
-  patch = if entry.choice is some(:correct(own)) { own } else { entry.advice.missing }
+  patch = entry.correction()
 
   <div class="choices">
     <div class="column labels" aria-hidden="true">
@@ -40,6 +40,9 @@ pub view Choices(entry: Entry, on.consider: Choice?) {
       <section class="column option substitute closed">
         <h2>"Substitute"</h2>
         <p>"This event has left nothing to correct."</p>
+        <footer>
+          <button aria-label="Write a correction" on.click={on.write()}>"Write your own…"</button>
+        </footer>
       </section>
     } else {
       <Option
@@ -47,13 +50,22 @@ pub view Choices(entry: Entry, on.consider: Choice?) {
         choice={:correct(patch)}
         class="substitute"
         on.consider={on.consider(value)}
-      />
+      >
+        <button
+          class="icon"
+          aria-label="Edit the correction"
+          data-tip="Edit the correction"
+          on.click={on.write()}
+        >
+          <Icon name={icons.pencil}/>
+        </button>
+      </Option>
     }
   </div>
   <Footnote entry={entry}/>
 }
 
-view Option(entry: Entry, choice: Choice, on.consider: Choice?, ...section) {
+view Option(entry: Entry, choice: Choice, on.consider: Choice?, children: view(), ...section) {
   live outcome = foresee(desk.incident, copy desk.decisions, entry.failure.event, choice)
   live is_advised = entry.advice.choice == choice
   live is_chosen = entry.choice == choice
@@ -84,6 +96,7 @@ view Option(entry: Entry, choice: Choice, on.consider: Choice?, ...section) {
       >
         if @is_chosen { <Icon name={icons.check}/> "Chosen" } else { {words.verb(choice)} }
       </button>
+      children()
     </footer>
   </section>
 }

@@ -1,6 +1,7 @@
 // One failure: the advice, and where its account would end up with each choice.
 import icons { Icon }
 import ./choices { Choices }
+import ./correction_form { CorrectionForm }
 import ./timeline { Timeline }
 import ../desk
 import ../rules/advice { Choice }
@@ -12,6 +13,7 @@ import ../words
 pub view FailurePane(entry: Entry) {
   // The choice that the pointer or the focus is on.
   var considered: Choice? = none
+  var is_writing = false
 
   live shown = @considered else entry.choice else entry.advice.choice
   live outcome = foresee(desk.incident, copy desk.decisions, entry.failure.event, @shown)
@@ -37,7 +39,7 @@ pub view FailurePane(entry: Entry) {
       />
       <span><strong>{words.headline(entry.advice.choice)}</strong> " {words.reason(entry)}"</span>
     </p>
-    <Choices entry={entry} on.consider={@considered = value}/>
+    <Choices entry={entry} on.consider={@considered = value} on.write={@is_writing = true}/>
     <Timeline
       history={desk.incident.histories[event.account]}
       repairs={@outcome.repairs}
@@ -46,6 +48,9 @@ pub view FailurePane(entry: Entry) {
     <small class="muted caption">
       "The timeline shows “{words.verb(@shown)}”. Point at another choice to see that one."
     </small>
+    if @is_writing {
+      <CorrectionForm entry={entry} on.close={@is_writing = false}/>
+    }
   </article>
 }
 
