@@ -27,5 +27,7 @@
 
 .top :global([role="tablist"]) { align-self: stretch; margin: 0; border: 0; box-shadow: none }
 
-main { display: grid; grid-template: minmax(0, 1fr) / minmax(0, 1fr) }
-.screen { margin: 0; padding: 0; overflow: auto }
+.tools { display: flex; margin-inline-start: auto }
+
+main { display: flex; flex-direction: column }
+.screen { flex: 1 1 0; margin: 0; padding: 0; overflow: auto }

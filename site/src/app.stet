@@ -6,6 +6,7 @@ import widgets/tooltips
 import ./desk
 import ./selection
 import ./views/log_screen { LogScreen }
+import ./views/progress { Progress }
 import ./views/queue_screen { QueueScreen }
 
 table Screen | label: Str {
@@ -35,8 +36,10 @@ view Page() {
       >
         view label(item) { {item.label} }
       </tabs.Tabs>
+      if @screen != :log { <Tools/> }
     </header>
     <main>
+      if @screen != :log { <Progress/> }
       <tabs.Panel id="screens" class="screen">
         match @screen {
           :log => <LogScreen on.open={show_queue()}/>
@@ -47,5 +50,28 @@ view Page() {
     <dialog.ConfirmDialog/>
     <toasts.ToastList/>
     <tooltips.Tooltips/>
+  </div>
+}
+
+view Tools() {
+  <div class="tools">
+    <button
+      class="ghost icon"
+      aria-label="Undo"
+      data-tip="Undo"
+      disabled={not desk.history.can_undo()}
+      on.click={desk.undo()}
+    >
+      <Icon name={icons.undo_2}/>
+    </button>
+    <button
+      class="ghost icon"
+      aria-label="Redo"
+      data-tip="Redo"
+      disabled={not desk.history.can_redo()}
+      on.click={desk.redo()}
+    >
+      <Icon name={icons.redo_2}/>
+    </button>
   </div>
 }

@@ -1,6 +1,7 @@
 // The page's state: a log, and what has been decided about it. Everything else is derived.
 import json { Json }
 import storage
+import extra/undo { History }
 import ./log/reading { read_log }
 import ./rules/incident { Incident }
 import ./rules/advice { Choice }
@@ -11,7 +12,10 @@ data Work { log: Text = "", decisions: Decisions = Map() }
 
 Work is Json
 
-live work = storage.slot("work", Work {})
+pub var history = History<Decisions>.new(max_steps: 200)
+
+// Undoing past another tab's change would erase it.
+live work = storage.slot("work", Work {}, on.outside_change: @history.clear())
 
 pub live log = @work.value.log
 pub live decisions = @work.value.decisions
@@ -26,9 +30,44 @@ pub live outcomes = repairs.outcomes(@incident, @repair_steps)
 // Decisions belong to the log that they were made about, so another log starts with none.
 pub fn open(text: Str) {
   if text == @log { return }
+  @history.clear()
   @work.set(Work { log: text })
 }
 
-pub fn decide(id: Str, choice: Choice) { @work.change(it => it.decisions[id] = choice) }
+pub fn decide(id: Str, choice: Choice) { revise(it => it[id] = choice) }
 
-pub fn clear_decision(id: Str) { @work.change(it => _ = it.decisions.swap_remove(id)) }
+pub fn clear_decision(id: Str) { revise(it => _ = it.swap_remove(id)) }
+
+pub fn take_advice() {
+  advised = queue.with_advice(@incident, @decisions)
+  revise(it => it = advised)
+}
+
+pub fn undo() {
+  if not is_up_to_date() { return }
+  var next = copy @decisions
+  if @history.undo(edit next) { save(next) }
+}
+
+pub fn redo() {
+  if not is_up_to_date() { return }
+  var next = copy @decisions
+  if @history.redo(edit next) { save(next) }
+}
+
+fn revise(change: fn(edit Decisions)) {
+  if not is_up_to_date() { return }
+  var next = copy @decisions
+  @history.change(edit next, change)
+  save(next)
+}
+
+// A tab that was asleep may have missed another's saves. If so, it catches up and does no more,
+// since what she saw was out of date.
+fn is_up_to_date() -> Bool {
+  shown = copy @work.value
+  @work.read_again()
+  @work.value == shown
+}
+
+fn save(next: Decisions) { @work.set(Work { log: @log, decisions: next }) }

@@ -1,0 +1,99 @@
+import test_tabs { BrowserTab, css, open_tab }
+import ./helpers { open_log, paste_log, small_log }
+
+with test_tabs
+
+fn figures(tab: BrowserTab) -> List<Text> {
+  tab.texts(css(".decided strong, .progress > .tally strong"))
+}
+
+test "the figures follow each decision" {
+  tab = open_log()
+  expect tab.texts(css(".tally li")) == ["2 accounts already right", "0 repaired", "3 still differ"]
+  tab.click("Drop")
+  expect figures(tab) == ["1 of 5", "2", "0", "3"]
+  tab.click("Substitute")
+  expect figures(tab) == ["1 of 5", "2", "1", "2"]
+  tab.click("Open d2 of dune")
+  tab.click("Replay")
+  expect figures(tab) == ["2 of 5", "1", "1", "3"]
+}
+
+test "all the advice is previewed before it's taken, and leaves her own decisions" {
+  tab = open_log()
+  tab.click("Drop")
+  tab.click("Take all the advice…")
+  expect tab.texts(css(".preview dd")) == ["2", "2", "0"]
+  expect tab.texts(css(".preview .tally strong")) == ["2", "1", "2"]
+  tab.click("Not now")
+  expect figures(tab) == ["1 of 5", "2", "0", "3"]
+  tab.click("Take all the advice…")
+  tab.click("Take the advice")
+  expect figures(tab) == ["5 of 5", "2", "1", "2"]
+  expect tab.texts(css(".failure .badge")) == ["Drop", "Replay", "Drop", "Drop", "Replay"]
+}
+
+test "undo takes back one step at a time, and a repeated click isn't a step" {
+  tab = open_log()
+  tab.double_click("Drop")
+  tab.click("Take all the advice…")
+  tab.click("Take the advice")
+  tab.click("Undo")
+  expect figures(tab)[0] == "1 of 5"
+  tab.click("Undo")
+  expect figures(tab)[0] == "0 of 5" and tab.is_disabled("Undo")
+  tab.click("Redo")
+  expect tab.count(css(".drop.chosen")) == 1
+}
+
+test "undo can't carry decisions over to another log" {
+  tab = open_log()
+  tab.click("Drop")
+  tab.click("Clear decision")
+  tab.click("Log")
+  paste_log(tab, small_log.replace("acme", "apex"))
+  tab.click("Compare accounts")
+  expect tab.is_disabled("Undo")
+}
+
+test "two tabs share their decisions, and neither can undo the other's" {
+  first = open_log()
+  second = open_tab("/")
+  first.click("Substitute")
+  second.click("Open b2 of birch")
+  second.click("Replay")
+  expect figures(first)[0] == "2 of 5" and figures(second)[0] == "2 of 5"
+  expect first.is_disabled("Undo")
+}
+
+test "a revival isn't confirmed for a log that another tab has replaced meanwhile" {
+  first = open_log()
+  second = open_tab("/")
+  first.click("Replay")
+  second.click("Log")
+  paste_log(second, small_log.replace("acme", "apex"))
+  second.click("Compare accounts")
+  first.click("Revive it anyway")
+  expect figures(first)[0] == "0 of 5"
+}
+
+test "the work goes on when the browser has no room to save it" {
+  tab = open_tab("/")
+  tab.set_storage_full(true)
+  paste_log(tab, small_log)
+  tab.click("Compare accounts")
+  tab.click("Substitute")
+  tab.click("Open b2 of birch")
+  tab.click("Replay")
+  expect figures(tab) == ["2 of 5", "2", "1", "2"]
+}
+
+test "a tab that missed another's save catches up, and doesn't overwrite it" {
+  tab = open_log()
+  tab.click("Drop")
+  saved = tab.stored(:local, "work") else ""
+  tab.store(:local, "work", saved.replace(`"a2"`, `"d2"`), is_heard: false)
+  tab.click("Substitute")
+  expect tab.texts(css(".failure:has(.badge) strong")) == ["dune"]
+  expect tab.is_disabled("Undo")
+}
