@@ -4,24 +4,11 @@ import widgets/tabs
 import widgets/toasts
 import widgets/tooltips
 import ./desk
-import ./selection
+import ./screens
+import ./views/accounts_screen { AccountsScreen }
 import ./views/log_screen { LogScreen }
 import ./views/progress { Progress }
 import ./views/queue_screen { QueueScreen }
-
-table Screen | label: Str {
-  log        | "Log"
-  queue      | "Queue"
-}
-
-var chosen_screen: Screen = if desk.is_open { :queue } else { :log }
-
-live screen = if desk.is_open { @chosen_screen } else { Screen.log }
-
-fn show_queue() {
-  selection.narrow(:everything, "")
-  @chosen_screen = :queue
-}
 
 view Page() {
   <div class="app">
@@ -30,20 +17,21 @@ view Page() {
       <tabs.Tabs
         id="screens"
         aria-label="Screens"
-        items={if desk.is_open { Screen.all } else { Screen.all[..1] }}
-        selected={@screen}
-        on.select={@chosen_screen = value}
+        items={screens.available}
+        selected={screens.current}
+        on.select={screens.show(value)}
       >
         view label(item) { {item.label} }
       </tabs.Tabs>
-      if @screen != :log { <Tools/> }
+      if screens.current != :log { <Tools/> }
     </header>
     <main>
-      if @screen != :log { <Progress/> }
+      if screens.current != :log { <Progress/> }
       <tabs.Panel id="screens" class="screen">
-        match @screen {
-          :log => <LogScreen on.open={show_queue()}/>
+        match screens.current {
+          :log => <LogScreen on.open={screens.show_whole_queue()}/>
           :queue => <QueueScreen/>
+          :accounts => <AccountsScreen/>
         }
       </tabs.Panel>
     </main>

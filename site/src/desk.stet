@@ -27,6 +27,10 @@ pub live undecided = @entries.count(entry => entry.choice is none)
 pub live repair_steps = repair_list(@incident, @decisions)
 pub live outcomes = repairs.outcomes(@incident, @repair_steps)
 
+pub fn entries_of(account: Str) -> List<queue.Entry> {
+  @entries.filter(entry => entry.failure.event.account == account)
+}
+
 // Decisions belong to the log that they were made about, so another log starts with none.
 pub fn open(text: Str) {
   if text == @log { return }

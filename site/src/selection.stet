@@ -43,7 +43,5 @@ pub fn narrow(by: Filter, typed: Str) { (@filter, @search, @open_id) = (by, type
 
 pub fn step(distance: Int) {
   next = @listed.get(@position + distance) else return
-  id: Text = next.id()
-  open(id)
-  Window.reveal_row("queue", id)
+  open(next.id())
 }

@@ -43,6 +43,12 @@ pub fn value(state: Subscription, field: Field) -> Text {
   known else "Unknown"
 }
 
+// The same, for where there's no label to say that a bare number is of seats.
+pub fn labeled_value(state: Subscription, field: Field) -> Text {
+  if field == :seats and state.seats is :total(count) { return count.with_noun("seat", "seats") }
+  value(state, field)
+}
+
 // Each value that a patch writes, such as "Team", "+2 seats" or "paid to 4 Feb 2027".
 pub fn patch_parts(patch: Patch) -> List<Text> {
   var parts = List<Text>()
@@ -96,9 +102,9 @@ pub fn reason(entry: Entry) -> Text {
   }
 }
 
-pub fn revival(entry: Entry) -> Text {
+fn revival(entry: Entry) -> Text {
   cancellation = entry.failure.later_cancellation else return ""
-  when = if cancellation.happened == entry.failure.event.happened {
+  when = if entry.failure.is_tied_with_cancellation() {
     "at the same instant"
   } else {
     "on {moment(cancellation.happened)}"

@@ -20,6 +20,10 @@ pub fn is_canceled_by(event: Event, other: Event) -> Bool {
   other.account == event.account and other.happened >= event.happened and other.change.cancels()
 }
 
+pub fn Failure.is_tied_with_cancellation(self) -> Bool {
+  @later_cancellation?.happened == @event.happened
+}
+
 pub type Incident {
   pub readonly log: List<Delivery>,
   pub readonly events: List<Event>,

@@ -102,9 +102,7 @@ view Option(entry: Entry, choice: Choice, on.consider: Choice?, children: view()
 }
 
 view Footnote(entry: Entry) {
-  others = desk.entries.filter(
-    other => other.failure.event.account == entry.failure.event.account and other.id() != entry.id()
-  )
+  others = desk.entries_of(entry.failure.event.account).filter(other => other.id() != entry.id())
   undecided = others.count(other => other.choice is none)
 
   <div class="row footnote">

@@ -7,6 +7,14 @@ import ../selection { Filter }
 import ../words
 
 pub view QueueScreen() {
+  live open_id = selection.current?.failure.event.id
+
+  task keep_in_sight {
+    restart on @open_id
+
+    if @open_id is some(id) { Window.reveal_row("queue", id) }
+  }
+
   if desk.entries.is_empty() {
     <div class="empty">
       <Icon name={icons.circle_check}/>

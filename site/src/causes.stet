@@ -1,0 +1,44 @@
+// Why an account might still differ from its proper order, in sentences.
+import ./rules/history { History, is_history }
+import ./rules/queue { Entry }
+import ./rules/repairs { Outcome }
+import ./words
+
+// Each value that's wrong, such as "Seats: 26, should be 23".
+pub fn gaps(outcome: Outcome) -> List<Text> {
+  outcome.final.differences(outcome.proper).map(
+    field => "{field.label}: {words.value(outcome.final, field)}, should be {words.value(outcome.proper, field)}"
+  )
+}
+
+// `entries` are the account's own.
+pub fn likely_causes(history: History, entries: [Entry]) -> List<Text> {
+  var found = List<Text>()
+  undecided = entries.count(entry => entry.choice is none)
+  if undecided > 0 {
+    found.push("{undecided.with_noun("failure is", "failures are")} undecided.")
+  }
+
+  for entry in entries {
+    if entry.choice is some(choice) and choice != entry.advice.choice {
+      found.push("The choice for {entry.id()} isn't the advised one.")
+    }
+
+    if entry.advice.reason == :would_revive and entry.failure.is_tied_with_cancellation() {
+      found.push("{entry.id()} has the same time as a cancellation, so check which came first.")
+    }
+  }
+
+  for event in history.repeated() {
+    found.push("{event.id} was applied {event.successes} times.")
+  }
+
+  for event in history.overtaken() { found.push("{event.id} was applied after later events.") }
+  for event in history.events {
+    if event.successes > 0 and not is_history(event.change) {
+      found.push("{event.id} is an earlier correction.")
+    }
+  }
+
+  found
+}
