@@ -3,6 +3,7 @@ import widgets/dialog
 import widgets/tabs
 import widgets/toasts
 import widgets/tooltips
+import ./views/repairs_screen { RepairsScreen }
 import ./desk
 import ./screens
 import ./views/accounts_screen { AccountsScreen }
@@ -32,6 +33,7 @@ view Page() {
           :log => <LogScreen on.open={screens.show_whole_queue()}/>
           :queue => <QueueScreen/>
           :accounts => <AccountsScreen/>
+          :repairs => <RepairsScreen/>
         }
       </tabs.Panel>
     </main>

@@ -6,6 +6,7 @@ pub table Screen | label: Str {
   log            | "Log"
   queue          | "Queue"
   accounts       | "Accounts"
+  repairs        | "Repair list"
 }
 
 var chosen: Screen = if desk.is_open { :queue } else { :log }

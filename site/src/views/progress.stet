@@ -4,6 +4,7 @@ import widgets/dialog
 import ../desk
 import ../rules/queue { with_advice }
 import ../rules/repairs { Outcome, Verdict, outcomes, repair_list }
+import ../screens
 import ../words
 
 pub view Progress() {
@@ -20,6 +21,10 @@ pub view Progress() {
     if desk.undecided > 0 {
       <button on.click={@is_asking = true}>
         <Icon name={icons.list_checks}/> "Take all the advice…"
+      </button>
+    } else if screens.current != :repairs {
+      <button on.click={screens.show(:repairs)}>
+        "See the repair list" <Icon name={icons.arrow_right}/>
       </button>
     }
     if @is_asking { <AdvicePreview on.close={@is_asking = false}/> }

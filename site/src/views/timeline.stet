@@ -80,9 +80,9 @@ view LandingMark(landing: Landing) {
 view StatusBand(band: Band, ...div) {
   <div
     class="band"
-    class.is-active={band.status == some(:active)}
-    class.is-past-due={band.status == some(:past_due)}
-    class.is-canceled={band.status == some(:canceled)}
+    class.is-active={band.status is some(:active)}
+    class.is-past-due={band.status is some(:past_due)}
+    class.is-canceled={band.status is some(:canceled)}
     style.--start="{band.start}"
     style.--end="{band.end}"
     ...

@@ -1,0 +1,65 @@
+// The two files that she leaves with.
+import csv
+import json { Json }
+import time
+import ./log/cells { write_seats }
+import ./rules/repairs { Outcome, Repair }
+import ./rules/subscription { Status }
+import ./words
+
+type Action = replay | correct
+
+// The names are a log's own, so a step that has run needs only a time and a result to be read back.
+data Step {
+  step: Int,
+  action: Action,
+  id: Text,
+  replaces: Text?,
+  account: Text,
+  event_type: Text,
+  state: Status?,
+  plan: Text?,
+  seats: Text?,
+  paid_through: time.Date?,
+}
+
+Action is Json
+Step is Json { event_type as "type" }
+
+// One JSON object on each line, for a script to run from the top.
+pub fn repair_script(repairs: [Repair]) -> Text {
+  var text = ""
+  for position, repair in repairs { text.add("{json.encode(step_for(repair, position + 1))}\n") }
+
+  text
+}
+
+fn step_for(repair: Repair, step: Int) -> Step {
+  patch = repair.change.patch
+  Step {
+    step,
+    action: if repair.is_replay { :replay } else { :correct },
+    id: repair.id,
+    replaces: if repair.is_replay { none } else { repair.event.id },
+    account: repair.event.account,
+    event_type: repair.change.kind.name,
+    state: patch.status,
+    plan: patch.plan,
+    seats: write_seats(patch.seats),
+    paid_through: patch.paid_through,
+  }
+}
+
+// A row for each value that the repairs leave wrong, for a spreadsheet.
+pub fn differences_sheet(outcomes: [Outcome]) -> Text {
+  var sheet = csv.Writer.for_people(',', [:words])
+  sheet.write_row(["account", "field", "after_repairs", "proper"])
+  for outcome in outcomes {
+    for field in outcome.final.differences(outcome.proper) {
+      (final, proper) = (words.value(outcome.final, field), words.value(outcome.proper, field))
+      sheet.write_row([outcome.account, field.name, final, proper])
+    }
+  }
+
+  sheet.take_text()
+}

@@ -1,0 +1,26 @@
+import ./log/reading { read_log }
+import ./log/sample { sample_log }
+import ./rules/fixtures { failed, ok, signup, upgrade }
+import ./rules/incident { Incident }
+import ./rules/queue { with_advice }
+import ./rules/repairs { outcomes, repair_list }
+
+test "once the script has run, the new log shows what was promised and needs nothing more" {
+  before = Incident(read_log(sample_log()).deliveries)
+  repairs = repair_list(before, with_advice(before, Map()))
+  promised = outcomes(before, repairs).map(outcome => (outcome.final, outcome.proper))
+
+  ran = read_log(
+    repair_script(repairs).replace("}\n", `,"time":"2027-01-09","result":"ok"}` + "\n")
+  )
+  expect ran.is_usable() and ran.deliveries.size == repairs.size
+  after = Incident(before.log + ran.deliveries)
+  expect outcomes(after, []).map(outcome => (outcome.present, outcome.proper)) == promised
+  expect repair_list(after, with_advice(after, Map())).is_empty()
+}
+
+test "a spreadsheet won't run an account's name as a formula" {
+  incident =
+    Incident([ok("a", 1, signup, account: "=1+1"), failed("b", 2, upgrade("Pro"), account: "=1+1")])
+  expect differences_sheet(outcomes(incident, [])).lines()[1] == `"'=1+1","plan","Basic","Pro"`
+}

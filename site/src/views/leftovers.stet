@@ -1,0 +1,57 @@
+// The accounts that the repair list leaves different from their proper order.
+import browser
+import icons { Icon }
+import ./account_dialog { AccountDialog }
+import ../causes
+import ../desk
+import ../exports
+import ../rules/repairs { Outcome }
+
+pub view Leftovers() {
+  var opened: Text? = none
+
+  live differing = desk.outcomes.filter(outcome => outcome.verdict == :differs)
+
+  <section class="leftovers" aria-label="Accounts that still differ">
+    if @differing.is_empty() {
+      <div class="empty">
+        <Icon name={icons.circle_check}/>
+        <h2>"No account still differs"</h2>
+        <p>"Once this list has run, each one matches its proper order."</p>
+      </div>
+    } else {
+      <header class="row">
+        <h2>{@differing.size.with_noun("account still differs", "accounts still differ")}</h2>
+        <button
+          class="small end"
+          aria-label="Download CSV"
+          on.click={Files.download(
+            File([exports.differences_sheet(@differing)], "differences.csv")
+          )}
+        >
+          <Icon name={icons.download}/> "CSV"
+        </button>
+      </header>
+      <ul>
+        for outcome in @differing key outcome.account row_height 90 {
+          <Leftover outcome={outcome} on.open={@opened = outcome.account}/>
+        }
+      </ul>
+    }
+    if @opened is some(account) {
+      <AccountDialog account={account} on.close={@opened = none}/>
+    }
+  </section>
+}
+
+view Leftover(outcome: Outcome, on.open) {
+  history = desk.incident.histories.get(outcome.account) else return
+
+  <li>
+    <button class="link" on.click={on.open()}>{outcome.account}</button>
+    for gap in causes.gaps(outcome) { <span class="gap">{gap}</span> }
+    <small class="muted">
+      {causes.likely_causes(history, desk.entries_of(outcome.account)).join(" ")}
+    </small>
+  </li>
+}

@@ -1,0 +1,142 @@
+// The repair list, in the order in which to run it.
+import browser
+import fields
+import icons { Icon }
+import extra/data_table { column }
+import widgets/toasts
+import ./leftovers { Leftovers }
+import ../desk
+import ../exports
+import ../screens
+import ../selection
+import ../words
+
+data Line {
+  step: Int,
+  action: Text,
+  account: Text,
+  event: Text,
+  id: Text,
+  failure: Text,
+  revives: Bool,
+}
+
+Line is fields.Fields
+
+live reviving = Set.of(
+  desk.entries
+    .filter(entry => entry.revives(entry.choice else :drop))
+    .map(entry => entry.failure.event.id)
+)
+
+live lines = List.filled_by(desk.repair_steps.size, position => {
+  repair = desk.repair_steps[position]
+  Line {
+    step: position + 1,
+    action: if repair.is_replay { "Replay" } else { "Substitute" },
+    account: repair.event.account,
+    event: words.change(repair.change),
+    id: repair.id,
+    failure: repair.event.id,
+    revives: @reviving.has(repair.event.id),
+  }
+})
+
+action copy_script() {
+  skip if running
+
+  if await Clipboard.write(exports.repair_script(desk.repair_steps)) {
+    toasts.show("The repair list is copied.", kind: :success)
+  } else {
+    toasts.show("This browser wouldn't copy it. Download it instead.", kind: :error)
+  }
+}
+
+fn download_script() {
+  Files.download(File([exports.repair_script(desk.repair_steps)], "repairs.jsonl"))
+}
+
+pub view RepairsScreen() {
+  dropped = desk.entries.count(entry => entry.choice is some(:drop))
+
+  <div class="repairs-screen">
+    <section class="steps">
+      <header class="row">
+        <hgroup>
+          <h1>{@lines.size.with_noun("repair", "repairs")}</h1>
+          <p>
+            "Run them from the top. {dropped.with_noun("dropped event is", "dropped events are")} left out."
+          </p>
+        </hgroup>
+        <button class="end" disabled={@lines.is_empty()} on.click={copy_script()}>
+          <Icon name={icons.clipboard_copy}/> "Copy"
+        </button>
+        <button class="primary" disabled={@lines.is_empty()} on.click={download_script()}>
+          <Icon name={icons.download}/> "Download JSON lines"
+        </button>
+      </header>
+      <Warnings/>
+      <Steps/>
+    </section>
+    <Leftovers/>
+  </div>
+}
+
+view Warnings() {
+  fn show_undecided() {
+    selection.narrow(:undecided, "")
+    screens.show(:queue)
+  }
+
+  if desk.undecided > 0 {
+    <p class="alert warning">
+      <span>
+        "{desk.undecided.with_noun("failure is", "failures are")} undecided, and not on this list. "
+        <button class="link" on.click={show_undecided()}>"Go on deciding"</button>
+      </span>
+    </p>
+  }
+  if not @reviving.is_empty() {
+    <p class="alert danger">
+      "{@reviving.size.with_noun("step revives", "steps revive")} a subscription that was canceled later."
+    </p>
+  }
+}
+
+// The order is the point, so no column can be sorted.
+view Steps() {
+  live columns = [
+    column("step", "Step", sortable: false),
+    column("action", "Action", sortable: false),
+    column("account", "Account", sortable: false),
+    column("event", "Event", sortable: false, cell_class: "wrap"),
+    column("id", "Sent as", sortable: false),
+  ]
+  live table = data_table.table(@lines, line => line.id, @columns)
+
+  <data_table.Table
+    table={@table}
+    label="Repair list"
+    empty="There's nothing to replay or substitute."
+  >
+    view cell(line, field) {
+      match field {
+        "action" => {
+          <span
+            class="badge"
+            class.primary={line.action == "Replay"}
+            class.hue-3={line.action != "Replay"}
+          >
+            {line.action}
+          </span>
+          if line.revives { " " <span class="badge danger">"Revives"</span> }
+        }
+        "id" => <button class="link id" on.click={screens.show_failure(line.failure)}>
+          {line.id}
+        </button>
+        else => "{@table.cell_text(line, field)}"
+      }
+    }
+  </data_table.Table>
+  <data_table.Footer table={@table}/>
+}
