@@ -2,7 +2,6 @@
 import time
 import ./rules/advice { Choice, state_after }
 import ./rules/queue { Entry }
-import ./rules/repairs { Outcome }
 import ./rules/subscription { Change, Field, Patch, Seats, Subscription }
 
 fn day(date: time.Date) -> Text { "{date.day} {time.month_names[date.month - 1][..3]}" }
@@ -74,11 +73,6 @@ pub table verb(choice: Choice) -> Str {
   :replay     => "Replay"
   :drop       => "Drop"
   :correct(_) => "Substitute"
-}
-
-pub fn verdict(outcome: Outcome) -> Text {
-  if outcome.verdict != :differs { return outcome.verdict.label }
-  "Differs in {field_names(outcome.final.differences(outcome.proper))}"
 }
 
 pub table headline(choice: Choice) -> Str {

@@ -1,8 +1,9 @@
 // Goes through the failures in order, so that each is seen after the repairs that precede it.
 import ./advice { Advice, Choice, advise, revives, state_after }
 import ./incident { Failure, Incident }
-import ./repairs { Decisions }
-import ./subscription { Patch, Subscription }
+import ./repairs { Decisions, foresee }
+import ./events { Event }
+import ./subscription { Field, Patch, Subscription }
 
 pub type Entry {
   pub readonly failure: Failure,
@@ -60,4 +61,25 @@ pub fn with_advice(incident: Incident, decisions: Decisions) -> Decisions {
   }
 
   all
+}
+
+// The values that this choice leaves wrong, but that the advice for the account's undecided
+// failures would go on to mend.
+pub fn left_to_others(
+  incident: Incident,
+  take decisions: Decisions,
+  event: Event,
+  choice: Choice,
+) -> List<Field> {
+  decisions[event.id] = choice
+  if not incident.failures.any(
+    it => it.event.account == event.account and not decisions.has(it.event.id)
+  ) {
+    return []
+  }
+
+  eventually = foresee(incident, with_advice(incident, decisions), event, choice)
+  for_now = foresee(incident, decisions, event, choice)
+  for_now.final.differences(for_now.proper)
+    .filter(field => eventually.final.agrees_on(field, eventually.proper))
 }

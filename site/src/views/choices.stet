@@ -4,7 +4,7 @@ import ./state_list { StateList, VerdictLine }
 import ../deciding
 import ../desk
 import ../rules/advice { Choice }
-import ../rules/queue { Entry }
+import ../rules/queue { Entry, left_to_others }
 import ../rules/repairs { foresee }
 import ../rules/subscription { Field }
 import ../selection
@@ -67,6 +67,7 @@ pub view Choices(entry: Entry, on.consider: Choice?, on.write) {
 
 view Option(entry: Entry, choice: Choice, on.consider: Choice?, children: view(), ...section) {
   live outcome = foresee(desk.incident, copy desk.decisions, entry.failure.event, choice)
+  live awaited = left_to_others(desk.incident, copy desk.decisions, entry.failure.event, choice)
   live is_advised = entry.advice.choice == choice
   live is_chosen = entry.choice == choice
 
@@ -85,8 +86,8 @@ view Option(entry: Entry, choice: Choice, on.consider: Choice?, children: view()
       if @is_advised { <span class="badge primary">"Advised"</span> }
       if entry.revives(choice) { <span class="badge danger">"Revives"</span> }
     </h2>
-    <StateList state={@outcome.final} proper={@outcome.proper}/>
-    <VerdictLine outcome={@outcome}/>
+    <StateList state={@outcome.final} proper={@outcome.proper} awaited={@awaited}/>
+    <VerdictLine outcome={@outcome} awaited={@awaited}/>
     <footer>
       <button
         class.primary={if entry.choice is none { @is_advised } else { @is_chosen }}
@@ -111,7 +112,7 @@ view Footnote(entry: Entry) {
       if others.size > undecided { ", with its other decisions" }
       "."
       if undecided > 0 {
-        " It has {undecided.with_noun("more failure", "more failures")} to decide, so it may still differ."
+        " It has {undecided.with_noun("more failure", "more failures")} to decide, and an hourglass marks what waits on that."
       }
     </small>
     if entry.choice is not none {

@@ -61,6 +61,9 @@ test "a preview follows the account's other decisions" {
   tab = open_log()
   tab.click("Open b3 of birch")
   expect values(tab, "replay") == ["Active", "Starter", "14", "4 Jan 2027"]
+  expect tab.texts(css(".replay .awaited dd")) == ["4 Jan 2027"]
+  expect tab.texts(css(".drop .wrong dd")) == ["10"]
+  expect tab.texts(css(".choices .verdict")) == ["Right so far", "Differs in seats", "Right so far"]
   expect tab.has_text(css(".footnote"), "It has 1 more failure to decide")
   tab.click("Open b2 of birch")
   tab.click("Replay")

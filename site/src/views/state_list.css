@@ -30,6 +30,8 @@ dd {
 .mark { display: flex }
 .wrong { background: var(--destructive-soft) }
 .wrong dd { color: var(--destructive); font-weight: 550 }
+.awaited { background: var(--warning-soft) }
+.awaited dd { color: var(--warning) }
 
 .verdict {
   display: grid;
@@ -39,13 +41,10 @@ dd {
   margin: 0.4rem 0 0;
   padding: 0.5rem 0.45rem;
   border-top: 1px solid var(--border);
-  color: var(--success);
   font-size: 0.85rem;
   font-weight: 550;
   line-height: 1.25;
 }
-
-.verdict.differs { color: var(--destructive) }
 
 /* With room for the choices in one row, a column of labels serves them all. */
 @container (width >= 52rem) {

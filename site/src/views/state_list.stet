@@ -4,16 +4,22 @@ import ../rules/repairs { Outcome }
 import ../rules/subscription { Field, Subscription }
 import ../words
 
-pub view StateList(state: Subscription, proper: Subscription) {
+// `awaited` are the fields that another failure has yet to put right.
+pub view StateList(state: Subscription, proper: Subscription, awaited: [Field] = []) {
   <dl>
     for field in Field.all {
-      is_wrong = not state.agrees_on(field, proper)
-      <div class.wrong={is_wrong}>
+      is_awaited = awaited.has(field)
+      is_wrong = not is_awaited and not state.agrees_on(field, proper)
+      <div class.wrong={is_wrong} class.awaited={is_awaited}>
         <dt>{field.label}</dt>
         <dd>
           {words.value(state, field)}
           if is_wrong {
             <span class="mark" role="img" aria-label="differs"><Icon name={icons.x}/></span>
+          } else if is_awaited {
+            <span class="mark" role="img" aria-label="waits on another failure">
+              <Icon name={icons.hourglass}/>
+            </span>
           }
         </dd>
       </div>
@@ -21,11 +27,18 @@ pub view StateList(state: Subscription, proper: Subscription) {
   </dl>
 }
 
-pub view VerdictLine(outcome: Outcome) {
-  differs = outcome.verdict == :differs
+pub view VerdictLine(outcome: Outcome, awaited: [Field] = []) {
+  wrong = outcome.final.differences(outcome.proper).filter(field => not awaited.has(field))
 
-  <p class="verdict" class.differs={differs}>
-    <Icon name={if differs { icons.equal_not } else { icons.circle_check }}/>
-    <span>{words.verdict(outcome)}</span>
-  </p>
+  if outcome.verdict != :differs {
+    <p class="verdict success">
+      <Icon name={icons.circle_check}/> <span>{outcome.verdict.label}</span>
+    </p>
+  } else if wrong.is_empty() {
+    <p class="verdict warning"><Icon name={icons.hourglass}/> <span>"Right so far"</span></p>
+  } else {
+    <p class="verdict danger">
+      <Icon name={icons.equal_not}/> <span>"Differs in {words.field_names(wrong)}"</span>
+    </p>
+  }
 }
