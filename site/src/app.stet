@@ -1,9 +1,11 @@
 import icons { Icon }
 import widgets/dialog
+import widgets/shortcuts
 import widgets/tabs
 import widgets/toasts
 import widgets/tooltips
 import ./views/repairs_screen { RepairsScreen }
+import ./commands
 import ./desk
 import ./screens
 import ./views/accounts_screen { AccountsScreen }
@@ -12,7 +14,7 @@ import ./views/progress { Progress }
 import ./views/queue_screen { QueueScreen }
 
 view Page() {
-  <div class="app">
+  <div class="app" on.keydown={commands.press(event)}>
     <header class="top">
       <span class="name"><Icon name={icons.history}/> "Replay or Drop"</span>
       <tabs.Tabs
@@ -37,6 +39,7 @@ view Page() {
         }
       </tabs.Panel>
     </main>
+    if commands.shows_help { <Help/> }
     <dialog.ConfirmDialog/>
     <toasts.ToastList/>
     <tooltips.Tooltips/>
@@ -63,5 +66,23 @@ view Tools() {
     >
       <Icon name={icons.redo_2}/>
     </button>
+    <button
+      class="ghost icon wide-only"
+      aria-label="Keys"
+      data-tip="Keys"
+      on.click={commands.show_help(true)}
+    >
+      <Icon name={icons.keyboard}/>
+    </button>
   </div>
+}
+
+view Help() {
+  <dialog.Dialog aria-label="Keys" on.close={commands.show_help(false)}>
+    <div class="stack">
+      <h2>"Keys"</h2>
+      <shortcuts.Sheet commands={commands.in_queue + commands.anywhere}/>
+      <button on.click={commands.show_help(false)}>"Close"</button>
+    </div>
+  </dialog.Dialog>
 }
