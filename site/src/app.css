@@ -31,3 +31,13 @@
 
 main { display: flex; flex-direction: column }
 .screen { flex: 1 1 0; margin: 0; padding: 0; overflow: auto }
+
+@media (width < 48rem) {
+  .top { flex-wrap: wrap; column-gap: 0.5rem; padding-top: 0.4rem }
+  .name { min-height: 2.5rem }
+  .top :global([role="tablist"]) { order: 1; width: 100% }
+
+  /* A phone has no room to keep the progress in sight, so it scrolls away with the rest. */
+  main { display: block; overflow: auto }
+  .screen { overflow: visible }
+}

@@ -28,7 +28,8 @@ view Page() {
       </tabs.Tabs>
       if screens.current != :log { <Tools/> }
     </header>
-    <main>
+    // The key starts each screen at its top.
+    <main key={screens.current}>
       if screens.current != :log { <Progress/> }
       <tabs.Panel id="screens" class="screen">
         match screens.current {

@@ -30,7 +30,7 @@ pub fn likely_causes(history: History, entries: [Entry]) -> List<Text> {
   }
 
   for event in history.repeated() {
-    found.push("{event.id} was applied {event.successes} times.")
+    found.push("{event.id} was applied {words.times(event.successes)}.")
   }
 
   for event in history.overtaken() { found.push("{event.id} was applied after later events.") }

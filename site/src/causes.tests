@@ -25,7 +25,7 @@ test "deliveries that succeeded at the wrong time are named" {
     ok("b", 3, cancellation),
     ok("a", 4, renewal(2)),
   ]
-  expect causes_in(log) == ["b was applied 2 times.", "a was applied after later events."]
+  expect causes_in(log) == ["b was applied twice.", "a was applied after later events."]
 }
 
 test "a tie that held back a revival is named" {

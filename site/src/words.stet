@@ -13,6 +13,14 @@ pub fn moment(at: Moment) -> Text {
   "{day(time.date(at))}, {clock.hour.zero_pad(2)}:{clock.minute.zero_pad(2)}"
 }
 
+pub fn times(count: Int) -> Text {
+  match count {
+    1 => "once"
+    2 => "twice"
+    else => "{count} times"
+  }
+}
+
 pub fn listed(items: [Text]) -> Text {
   last = items.last() else return ""
   most = items[..items.size - 1]

@@ -23,7 +23,7 @@ test "an account with no failure says why it differs" {
   tab = open_log()
   tab.click("Accounts")
   tab.click("elm")
-  expect tab.texts(css(".causes")) == ["e2 was applied 2 times."]
+  expect tab.texts(css(".causes")) == ["e2 was applied twice."]
   expect tab.texts(css(".landing strong")) == ["Again"]
 }
 

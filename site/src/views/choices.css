@@ -51,7 +51,8 @@ h2 {
   text-align: center;
 }
 
-.footnote { min-height: 1.75rem }
+.footnote { flex-wrap: nowrap; min-height: 1.75rem }
+.footnote button { flex: none }
 
 @container (width < 52rem) {
   .choices { grid-template-columns: repeat(auto-fit, minmax(11.5rem, 1fr)); row-gap: 0 }

@@ -2,7 +2,8 @@
   container-type: inline-size;
   display: grid;
   grid-template-columns: minmax(0, 1fr);
-  gap: 0.9rem;
+  grid-auto-rows: max-content;
+  gap: 0.75rem;
   align-content: start;
   padding: 1.1rem var(--gutter) 2rem;
   overflow: auto;

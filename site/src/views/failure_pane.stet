@@ -26,7 +26,7 @@ pub view FailurePane(entry: Entry) {
         <h1>{words.change(event.change)}</h1>
         <p>
           <strong>{event.account}</strong> " · " <code>{event.id}</code>
-          " · {words.moment(event.happened)} UTC · failed {event.failures.with_noun("time", "times")}"
+          " · {words.moment(event.happened)} UTC · failed {words.times(event.failures)}"
         </p>
       </hgroup>
       <Pager/>

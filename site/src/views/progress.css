@@ -12,6 +12,7 @@
 .decided { margin: 0; color: var(--muted-foreground) }
 .decided strong { color: var(--foreground); font-size: 1.15rem }
 .tally { display: grid; flex: 1 1 22rem; gap: 0.3rem }
+.preview .stats { display: grid; grid-template-columns: repeat(3, 1fr); gap: 1rem }
 .preview .tally { flex: none }
 
 ul { display: flex; flex-wrap: wrap; gap: 0 1.1rem; margin: 0; padding: 0; list-style: none }

@@ -42,6 +42,7 @@ li { margin: 0 }
 .failure[aria-current="true"] { background: var(--selected); box-shadow: inset 3px 0 var(--primary) }
 .failure strong, .failure small { overflow: hidden; text-overflow: ellipsis; white-space: nowrap }
 .failure small { color: var(--muted-foreground) }
+.failure[aria-current="true"] .badge { background: var(--card) }
 .badge, .hint, .when { justify-self: end }
 .hint { color: var(--muted-foreground); font-size: 0.8rem }
 .hint.danger { color: var(--destructive); font-weight: 550 }

@@ -88,7 +88,6 @@
   place-self: start;
   translate: -100%;
   padding: 0.2rem 0.3rem;
-  color: var(--destructive);
   font-size: 0.75rem;
 }
 

@@ -1,7 +1,7 @@
 // An account's proper order above what was really applied, with a line from each event to where it
 // landed. A line that crosses others is an event landing on top of later ones.
 import ../rules/events { Event }
-import ../rules/history { History }
+import ../rules/history { History, is_history }
 import ../rules/repairs { Repair }
 import ../tracks { Band, Landing, lay_out }
 import ../words
@@ -58,7 +58,11 @@ view EventMark(event: Event, column: Int, is_marked: Bool) {
     <small>{words.moment(event.happened)}</small>
   </div>
   <i class="dot proper" class.lost={is_lost} style.--start="{column}"></i>
-  if is_lost { <span class="stub" style.--start="{column}">"Failed"</span> }
+  if is_lost {
+    <span class="stub danger" style.--start="{column}">"Failed"</span>
+  } else if not is_history(event.change) {
+    <span class="stub muted" style.--start="{column}">"Left out"</span>
+  }
 }
 
 view LandingMark(landing: Landing) {
