@@ -89,6 +89,10 @@ pub table headline(choice: Choice) -> Str {
   :correct(_) => "Substitute a correction."
 }
 
+// The log can't tell a customer who came back from one who went on being billed.
+const comeback_caution =
+  " Check that the customer came back, and wasn't billed only because this was lost."
+
 pub fn reason(entry: Entry) -> Text {
   event = entry.failure.event
   match entry.advice.reason {
@@ -97,7 +101,8 @@ pub fn reason(entry: Entry) -> Text {
     :overtaken(fields) => {
       replayed = state_after(entry.failure, entry.before, :replay)
       values = fields.map(field => "{field.label.lower_ascii()} at {value(replayed, field)}")
-      "Later events have overtaken it. A replay would wrongly leave {listed(values)}."
+      caution = if event.change.cancels() and fields.has(:status) { comeback_caution } else { "" }
+      "Later events have overtaken it. A replay would wrongly leave {listed(values)}.{caution}"
     }
     :changes_nothing => "A replay would change nothing."
     :still_fits => "It brings back what was lost, and undoes nothing that happened afterward."

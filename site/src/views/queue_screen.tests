@@ -126,3 +126,11 @@ test "the sample opens on a replay that would revive a subscription" {
   expect tab.texts(css(".pager small")) == ["1 of 210"]
   expect tab.count(css(".advice.revives")) == 1
 }
+
+test "dropping a cancellation that a renewal followed comes with a caution" {
+  tab = open_log(
+    "{header}\na,2027-01-04,acme,canceled,failed\nb,2027-01-06,acme,renewed,ok,,,2027-02-06"
+  )
+  expect tab.has_text(css(".advice"), "Drop it.")
+  expect tab.has_text(css(".advice"), "Check that the customer came back")
+}
