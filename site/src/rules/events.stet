@@ -40,6 +40,26 @@ pub fn gather(log: [Delivery]) -> List<Event> {
   claim have_distinct_ids(result)
   claim are_in_time_order(result)
   claim every event in result { (event.successes > 0) == has_succeeded(log, event.id) }
+  claim every event in result {
+    (event.failures > 0) == log.any(it => it.id == event.id and not it.has_succeeded)
+  }
+
+  // An event says what its earliest line says.
+  claim every event in result {
+    any line in log {
+      line.id == event.id
+        and line.account == event.account
+        and line.change == event.change
+        and line.happened == event.happened
+    }
+  }
+
+  claim every event in result {
+    every line in log {
+      if line.id == event.id { event.happened <= line.happened }
+    }
+  }
+
   claim every delivery in log {
     any event in result { event.id == delivery.id }
   }

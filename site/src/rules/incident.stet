@@ -24,6 +24,11 @@ pub fn Failure.is_tied_with_cancellation(self) -> Bool {
   @later_cancellation?.happened == @event.happened
 }
 
+spec fn has_own_successes(history: History, log: [Delivery]) -> Bool {
+  own = log.filter(it => it.account == history.account)
+  is_permutation(history.successes, own.filter(it => it.has_succeeded))
+}
+
 pub type Incident {
   pub readonly log: List<Delivery>,
   pub readonly events: List<Event>,
@@ -39,9 +44,14 @@ pub type Incident {
   claim every account, history in @histories {
     history.account == account and history.events == @events.filter(it => it.account == account)
   }
+  claim every _, history in @histories { has_own_successes(history, @log) }
   claim every event in @events { @histories.has(event.account) }
   // The queue has every event that failed, in the proper order.
   claim @failures.map(failure => failure.event) == @events.filter(event => event.failures > 0)
+  claim every failure in @failures {
+    failure.present == @histories[failure.event.account].present
+      and failure.proper == @histories[failure.event.account].proper
+  }
   claim every failure in @failures {
     (failure.later_cancellation is not none) == @events.any(it => is_canceled_by(failure.event, it))
   }
@@ -60,6 +70,7 @@ pub fn Incident.new(take log: List<Delivery>) -> Incident {
 fn histories_of(events: [Event], log: [Delivery]) -> Map<Text, History> {
   proved require are_in_time_order(events)
   claim every event in events { result.has(event.account) }
+  claim every _, history in result { has_own_successes(history, log) }
   claim every account, history in result {
     history.account == account and history.events == events.filter(it => it.account == account)
   }
