@@ -82,7 +82,7 @@ view Help() {
   <dialog.Dialog aria-label="Keys" on.close={commands.show_help(false)}>
     <div class="stack">
       <h2>"Keys"</h2>
-      <shortcuts.Sheet commands={commands.in_queue + commands.anywhere}/>
+      <shortcuts.Sheet commands={commands.all}/>
       <button on.click={commands.show_help(false)}>"Close"</button>
     </div>
   </dialog.Dialog>

@@ -8,7 +8,7 @@ import ./selection
 
 pub type Key = next | previous | take_advice | replay | drop | substitute | undo | redo | help
 
-pub const in_queue: List<Command<Key>> = [
+const in_queue: List<Command<Key>> = [
   Command { id: :next, label: "Next failure", keys: "j" },
   Command { id: :previous, label: "Previous failure", keys: "k" },
   Command { id: :take_advice, label: "Take the advice and go on", keys: "a" },
@@ -17,18 +17,20 @@ pub const in_queue: List<Command<Key>> = [
   Command { id: :substitute, label: "Substitute", keys: "s" },
 ]
 
-pub const anywhere: List<Command<Key>> = [
+const anywhere: List<Command<Key>> = [
   Command { id: :undo, label: "Undo", keys: "mod+z" },
   Command { id: :redo, label: "Redo", keys: "mod+shift+z" },
   Command { id: :help, label: "Show these keys", keys: "?" },
 ]
+
+pub const all = in_queue + anywhere
 
 pub var shows_help = false
 var listener = Listener()
 
 live available: List<Command<Key>> = match screens.current {
   :log => []
-  :queue => in_queue + anywhere
+  :queue => all
   :accounts | :repairs => anywhere
 }
 
