@@ -115,11 +115,7 @@ pub fn Subscription.after_all(self, changes: [Change]) -> Subscription {
   claim result == applied(self, changes)
 
   var state = self
-  for done, change in changes {
-    invariant state == applied(self, changes[..done])
-
-    state = state.after(change)
-  }
+  for change in changes { state = state.after(change) }
 
   state
 }
