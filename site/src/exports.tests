@@ -1,6 +1,8 @@
 import ./log/reading { read_log }
 import ./log/sample { sample_log }
-import ./rules/fixtures { failed, ok, signup, upgrade }
+import ./rules/advice { Choice }
+import ./rules/subscription { Patch }
+import ./rules/fixtures { failed, month, ok, signup, upgrade }
 import ./rules/incident { Incident }
 import ./rules/queue { with_advice }
 import ./rules/repairs { outcomes, repair_list }
@@ -23,4 +25,13 @@ test "a spreadsheet won't run an account's name as a formula" {
   incident =
     Incident([ok("a", 1, signup, account: "=1+1"), failed("b", 2, upgrade("Pro"), account: "=1+1")])
   expect differences_sheet(outcomes(incident, [])).lines()[1] == `"'=1+1","plan","Basic","Pro"`
+}
+
+test "a correction is written with every value that it sets" {
+  patch = Patch { status: :past_due, plan: "Pro", seats: :total(0), paid_through: month(2) }
+  incident = Incident([failed("a", 1, upgrade("Pro"))])
+  expect repair_script(repair_list(incident, Map.of(["a"], id => (id, Choice.correct(patch)))))
+    == `{"step":1,"action":"correct","id":"fix1_a","replaces":"a","account":"acme","type":"corrected",`
+      + `"state":"past_due","plan":"Pro","seats":"0","paid_through":"2027-02-01"}`
+      + "\n"
 }

@@ -15,6 +15,7 @@ test "accounts that differ come first, with each wrong value marked" {
     "Canceled · Team · 5 seats · 4 Jan 2027",
     "Canceled · Team · 5 seats · 4 Jan 2027",
   ]
+  expect tab.texts(css("tbody tr > :nth-child(4)")) == ["0", "0", "1", "0", "0"]
   expect tab.texts(css("tbody mark"))
     == ["10 seats", "4 Jan 2027", "10 seats", "4 Jan 2027", "26 seats", "26 seats", "Starter"]
 }

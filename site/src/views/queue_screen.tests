@@ -134,3 +134,13 @@ test "dropping a cancellation that a renewal followed comes with a caution" {
   expect tab.has_text(css(".advice"), "Drop it.")
   expect tab.has_text(css(".advice"), "Check that the customer came back")
 }
+
+test "a failure is dated in UTC from its first attempt, and its attempts are counted" {
+  tab = open_log("""
+    {header}
+    a,2027-01-04T10:05:00+01:00,acme,canceled,failed
+    a,2027-01-05T12:00:00Z,acme,canceled,failed
+    """)
+  expect tab.texts(css(".pane hgroup p")) == ["acme · a · 4 Jan, 09:05 UTC · failed twice"]
+  expect tab.texts(css(".failure small")) == ["Cancellation", "4 Jan, 09:05"]
+}

@@ -1,5 +1,5 @@
 import test_tabs { css, open_tab }
-import ./helpers { open_log }
+import ./helpers { header, open_log }
 
 with test_tabs
 
@@ -21,4 +21,26 @@ test "the timeline draws the advice, and then whichever choice is pointed at" {
 test "the first screen shows a revival" {
   tab = open_tab("/")
   expect tab.texts(css(".band.applied")) == ["Active", "Canceled", "Active"]
+}
+
+test "the timeline keeps to her choice once it's made" {
+  tab = open_log()
+  tab.press_in("Next failure", "d")
+  tab.hover(css(".advice"))
+  expect tab.has_text(css(".caption"), "“Drop”") and tab.count(css(".landing")) == 0
+}
+
+test "each status has its color, and only an event that never succeeded is marked as failed" {
+  tab = open_log("""
+    {header}
+    a,2027-01-01,acme,created,failed
+    a,2027-01-02,acme,created,ok
+    b,2027-01-03,acme,payment_failed,ok
+    c,2027-01-04,acme,canceled,failed
+    d,2027-01-05,acme,corrected,ok,Team
+    """)
+  expect tab.texts(css(".proper.is-active")) == ["Active"]
+  expect tab.texts(css(".proper.is-past-due")) == ["Past due"]
+  expect tab.texts(css(".proper.is-canceled")) == ["Canceled"]
+  expect tab.texts(css(".stub")) == ["Failed", "Left out"]
 }
