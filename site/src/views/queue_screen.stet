@@ -3,6 +3,7 @@ import icons { Icon }
 import ./failure_pane { FailurePane }
 import ../desk
 import ../rules/queue { Entry }
+import ../screens
 import ../selection { Filter }
 import ../words
 
@@ -19,7 +20,8 @@ pub view QueueScreen() {
     <div class="empty">
       <Icon name={icons.circle_check}/>
       <h2>"No event in this log failed"</h2>
-      <p>"There's nothing to decide."</p>
+      <p>"There's nothing to decide, but a late or repeated event can still spoil an account."</p>
+      <button on.click={screens.show(:accounts)}>"See the accounts"</button>
     </div>
     return
   }

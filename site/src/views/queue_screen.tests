@@ -118,6 +118,8 @@ test "another log asks before it throws decisions away, and the same one keeps t
 test "a log with no failures says so" {
   tab = open_log("{header}\na,2027-01-04,acme,canceled,ok")
   expect tab.is_visible("No event in this log failed")
+  tab.click("See the accounts")
+  expect tab.texts(css("tbody .badge")) == ["Already right"]
 }
 
 test "the sample opens on a replay that would revive a subscription" {
