@@ -138,7 +138,7 @@ view Findings() {
         on.change={@left_out = if checked { @reading.unknown_types.keys() } else { [] }}
       />
       <span>
-        "Leave out these unknown types, since they don't change a subscription: "
+        "The page doesn't know these types. If they don't change a subscription, leave them out: "
         <strong>
           {@reading.unknown_types.map((name, count) => "{name} ({count})").join(", ")}
         </strong>
