@@ -1,10 +1,8 @@
 import ./events { Delivery }
-import ./fixtures {
-  cancellation, failed, missed_payment, month, more_seats, ok, reactivation, renewal, signup,
-  upgrade,
-}
+import ./fixtures { cancellation, failed, month, more_seats, ok, renewal, signup }
+import ./outages { Deed, change_of }
 import ./repairs { outcomes, repair_list }
-import ./subscription { Change, Patch }
+import ./subscription { Patch }
 
 test "an earlier decision changes the advice for a later failure" {
   incident = Incident([
@@ -26,36 +24,8 @@ test "taking the advice keeps what was already decided" {
   expect decisions.values() == [:drop, :replay]
 }
 
-// Few values are drawn, so that events often overwrite and undo each other.
-type Small = Int where 1 <= it <= 3
-
-type Deed =
-  | signs_up
-  | upgrades(Bool)
-  | renews(Small)
-  | adds(Small)
-  | removes(Small)
-  | sets(Small)
-  | misses
-  | cancels
-  | comes_back
-
 type Fate = goes_through | is_lost | is_retried
 data Happening { deed: Deed, fate: Fate, is_acme: Bool, replays_anyway: Bool }
-
-fn change_of(deed: Deed) -> Change {
-  match deed {
-    :signs_up => signup
-    :upgrades(is_large) => upgrade(if is_large { "Max" } else { "Pro" })
-    :renews(until_month) => renewal(until_month)
-    :adds(count) => more_seats(count)
-    :removes(count) => more_seats(-count)
-    :sets(count) => Change { kind: :seats_changed, patch: Patch { seats: :total(count) } }
-    :misses => missed_payment
-    :cancels => cancellation
-    :comes_back => reactivation
-  }
-}
 
 fn log_of(happenings: [Happening]) -> List<Delivery> {
   var log = List<Delivery>()

@@ -1,0 +1,66 @@
+// The brief's rules, tried against the plain model on logs in which anything may have gone wrong.
+import ./advice { Choice }
+import ./incident { Incident }
+import ./model
+import ./outages { Outage, deliveries_of, whims_of }
+import ./queue { with_advice }
+import ./repairs { foresee, outcomes, repair_list }
+
+test "the queue has each event that failed, in order of time and then of the log's lines" (
+  outage: Outage,
+) {
+  log = deliveries_of(outage)
+  failed = model.first_lines(log)
+    .filter(event => log.any(line => line.id == event.id and not line.has_succeeded))
+  expect Incident(log).failures.map(failure => failure.event.id) == failed.map(event => event.id)
+}
+
+test "whatever is decided, no step repeats an event that has succeeded" (outage: Outage) {
+  log = deliveries_of(outage)
+  incident = Incident(log)
+  steps = repair_list(incident, with_advice(incident, whims_of(outage)))
+  for step in steps {
+    expect not model.went_through(log, step.id)
+    expect steps.count(other => other.id == step.id) == 1
+  }
+}
+
+test "no advised step revives a later cancellation, from the top or by itself" (outage: Outage) {
+  (log, whims) = (deliveries_of(outage), whims_of(outage))
+  incident = Incident(log)
+  steps = repair_list(incident, with_advice(incident, whims))
+  for position, step in steps {
+    if whims.has(step.event.id) { continue }
+    expect not model.revives_after(log, steps[..position], step)
+    expect not model.revives_after(log, [], step)
+  }
+}
+
+test "each verdict is what running the list would show" (outage: Outage, takes_advice: Bool) {
+  (log, whims) = (deliveries_of(outage), whims_of(outage))
+  incident = Incident(log)
+  steps = repair_list(incident, if takes_advice { with_advice(incident, whims) } else { whims })
+  results = outcomes(incident, steps)
+  expect results.size == Set.of(log.map(line => line.account)).size
+  for outcome in results {
+    (present, proper) = (model.present(log, outcome.account), model.proper(log, outcome.account))
+    final = model.after_running(log, steps, outcome.account)
+    expect (outcome.present, outcome.final, outcome.proper) == (present, final, proper)
+    expect (outcome.verdict is :repaired) == (final == proper and present != proper)
+    expect (outcome.verdict is :differs) == (final != proper)
+  }
+}
+
+test "each preview is what running the list would show after that choice" (outage: Outage) {
+  (log, whims) = (deliveries_of(outage), whims_of(outage))
+  incident = Incident(log)
+  for entry in queue.entries(incident, whims) {
+    event = entry.failure.event
+    for choice in [Choice.replay, :drop, :correct(entry.correction())] {
+      var chosen = copy whims
+      chosen[event.id] = choice
+      expect foresee(incident, whims, event, choice).final
+        == model.after_running(log, repair_list(incident, chosen), event.account)
+    }
+  }
+}

@@ -1,0 +1,91 @@
+// A slow, plain model of the vendor, written from the brief and the first screen's guide. It shares
+// the rules' types and none of their functions, so that one slip can't change both.
+import ./events { Delivery }
+import ./repairs { Repair }
+import ./subscription { Change, Status, Subscription }
+
+pub fn handled(take state: Subscription, change: Change) -> Subscription {
+  match change.kind {
+    :created | :renewed | :reactivated => state.status = Status.active
+    :upgraded | :downgraded =>
+      if state.status is not some(:past_due) { state.status = Status.active }
+    :payment_failed => if not is_canceled(state) { state.status = Status.past_due }
+    :canceled => state.status = Status.canceled
+    :corrected => if change.patch.status is some(status) { state.status = status }
+    :seats_changed => {}
+  }
+
+  if change.patch.plan is some(plan) { state.plan = plan }
+  if change.patch.paid_through is some(date) { state.paid_through = date }
+  state.seats = match (state.seats, change.patch.seats) {
+    (:total(held), :shift(more)) => :total(if held + more < 0 { 0 } else { held + more })
+    (:shift(held), :shift(more)) => :shift(held + more)
+    (_, :total(count)) => :total(count)
+  }
+
+  state
+}
+
+pub fn is_canceled(state: Subscription) -> Bool { state.status is some(:canceled) }
+
+fn played(lines: [Delivery], account: Str) -> Subscription {
+  var state = Subscription {}
+  for line in lines {
+    if line.account == account { state = handled(state, line.change) }
+  }
+
+  state
+}
+
+// One line for each event, in the proper order.
+pub fn first_lines(log: [Delivery]) -> List<Delivery> {
+  var found = List<Delivery>()
+  for line in log {
+    if not found.any(it => it.id == line.id) {
+      found.push(log.filter(it => it.id == line.id).sorted_by(it => it.happened)[0])
+    }
+  }
+
+  found.sorted_by(line => line.happened)
+}
+
+pub fn went_through(log: [Delivery], id: Str) -> Bool {
+  log.any(line => line.id == id and line.has_succeeded)
+}
+
+pub fn present(log: [Delivery], account: Str) -> Subscription {
+  played(log.filter(line => line.has_succeeded).sorted_by(line => line.processed), account)
+}
+
+pub fn proper(log: [Delivery], account: Str) -> Subscription {
+  played(first_lines(log).filter(line => line.change.kind is not :corrected), account)
+}
+
+// What an account holds once these steps have run from the top.
+pub fn after_running(log: [Delivery], steps: [Repair], account: Str) -> Subscription {
+  var state = present(log, account)
+  for step in steps {
+    if step.event.account == account { state = handled(state, step.change) }
+  }
+
+  state
+}
+
+// Whether the event's account has a cancellation at its time or later, even one that failed.
+pub fn is_canceled_later(log: [Delivery], id: Str) -> Bool {
+  events = first_lines(log)
+  event = events.first_where(it => it.id == id) else panic("the event is in the log")
+  events.any(
+    it => it.account == event.account
+      and it.happened >= event.happened
+      and (it.change.kind is :canceled or it.change.patch.status is some(:canceled))
+  )
+}
+
+// Whether the step, run straight after these, revives a subscription that was canceled later.
+pub fn revives_after(log: [Delivery], earlier: [Repair], step: Repair) -> Bool {
+  before = after_running(log, earlier, step.event.account)
+  is_canceled_later(log, step.event.id)
+    and is_canceled(before)
+    and not is_canceled(handled(before, step.change))
+}

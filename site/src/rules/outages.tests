@@ -1,0 +1,122 @@
+// Makes up logs for the tests. Few values are drawn, so that events often overwrite and undo each
+// other.
+import ./advice { Choice }
+import ./events { Delivery }
+import ./fixtures {
+  cancellation, failed, minute, missed_payment, month, more_seats, ok, reactivation, renewal,
+  signup, upgrade,
+}
+import ./repairs { Decisions }
+import ./subscription { Change, Patch, Seats, Status, correction }
+
+pub type Small = Int where 1 <= it <= 3
+
+pub type Deed =
+  | signs_up
+  | upgrades(Bool)
+  | renews(Small)
+  | adds(Small)
+  | removes(Small)
+  | sets(Small)
+  | misses
+  | cancels
+  | comes_back
+
+pub fn change_of(deed: Deed) -> Change {
+  match deed {
+    :signs_up => signup
+    :upgrades(is_large) => upgrade(if is_large { "Max" } else { "Pro" })
+    :renews(until_month) => renewal(until_month)
+    :adds(count) => more_seats(count)
+    :removes(count) => more_seats(-count)
+    :sets(count) => Change { kind: :seats_changed, patch: Patch { seats: :total(count) } }
+    :misses => missed_payment
+    :cancels => cancellation
+    :comes_back => reactivation
+  }
+}
+
+// One value that an event carries beside its own, or that a correction writes.
+pub type Extra = plan | seats_added(Small) | seats_total(Small) | date(Small)
+
+fn with_extra(patch: Patch, extra: Extra?) -> Patch {
+  match (extra else return patch) {
+    :plan => Patch { ..patch, plan: "Team" }
+    :seats_added(count) => Patch { ..patch, seats: :shift(count) }
+    :seats_total(count) => Patch { ..patch, seats: :total(count) }
+    :date(number) => Patch { ..patch, paid_through: month(number) }
+  }
+}
+
+pub type Source = customer(Deed) | earlier_repair(Status?)
+
+// What the log has of one event. A late delivery comes after as many more events as it says.
+pub type Luck =
+  | on_time
+  | lost
+  | lost_twice(Small)
+  | retried(Small)
+  | late(Small)
+  | repeated(Small)
+  | failed_after_succeeding
+
+pub type Whim = replays | drops | writes(Status?, Extra?)
+
+pub data Twist {
+  source: Source,
+  extra: Extra? = none,
+  luck: Luck = :lost,
+  is_acme: Bool = true,
+  is_tied_with_previous: Bool = false,
+  // What she decides about it, whatever the advice is.
+  whim: Whim? = none,
+}
+
+// A log with all that can go wrong: ties, late and repeated successes, and earlier corrections.
+pub type Outage = List<Twist> where it.size <= 12
+
+pub fn deliveries_of(outage: [Twist]) -> List<Delivery> {
+  var log = List<Delivery>(), at = 0
+  for position, twist in outage {
+    if not twist.is_tied_with_previous { at += 10 }
+    change = match twist.source {
+      :customer(deed) =>
+        Change { ..change_of(deed), patch: with_extra(change_of(deed).patch, twist.extra) }
+      :earlier_repair(status) => correction(with_extra(Patch { status }, twist.extra))
+    }
+
+    account = if twist.is_acme { "acme" } else { "zed" }
+    success = ok("e{position}", at, change, account)
+    failure = failed("e{position}", at, change, account)
+    log.append(match twist.luck {
+      :on_time => [success]
+      :lost => [failure]
+      :lost_twice(delay) => [failure, restamped(failure, at + delay * 10 + 5)]
+      :retried(delay) => [failure, restamped(success, at + delay * 10 - 5)]
+      :late(delay) => [Delivery { ..success, processed: minute(at + delay * 10 + 5) }]
+      :repeated(delay) => [success, restamped(success, at + delay * 10 - 5)]
+      :failed_after_succeeding => [success, failure]
+    })
+  }
+
+  log
+}
+
+fn restamped(delivery: Delivery, at: Int) -> Delivery {
+  Delivery { ..delivery, happened: minute(at), processed: minute(at) }
+}
+
+// Some of these are about events that never failed, or that succeeded in the end.
+pub fn whims_of(outage: [Twist]) -> Decisions {
+  var decisions = Decisions()
+  for position, twist in outage {
+    whim = twist.whim else continue
+    decisions["e{position}"] = match whim {
+      :replays => Choice.replay
+      :drops => Choice.drop
+      :writes(status, extra) => Choice.correct(with_extra(Patch { status }, extra))
+    }
+  }
+
+  decisions
+}
