@@ -101,15 +101,8 @@ fn lacks(field: Field, before: Subscription, failure: Failure) -> Bool {
     and not before.agrees_on(field, failure.proper)
 }
 
-// An event that adds seats is owed only its own, whatever has become of the other failures.
 fn missing_seats(before: Seats, failure: Failure) -> Seats {
-  gain = Seats.shift(failure.with_it.seats.number() - failure.without_it.seats.number())
-  goal = if failure.event.change.patch.seats is :total(_) {
-    failure.with_it.seats
-  } else {
-    before.then(gain)
-  }
-
+  goal = before.then(failure.owed_seats)
   if before == goal or before == failure.proper.seats { return :shift(0) }
-  if goal is :total(_) { goal } else { gain }
+  if goal is :total(_) { goal } else { failure.owed_seats }
 }

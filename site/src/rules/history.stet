@@ -1,5 +1,6 @@
 // One account's events, as they were applied and as they should have been.
 import ./events { Delivery, Event, are_in_time_order }
+import ./owed { first_owed }
 import ./subscription { Change, Subscription, applied }
 
 pub type History {
@@ -10,6 +11,8 @@ pub type History {
   pub readonly successes: List<Delivery>,
   pub readonly present: Subscription,
   pub readonly proper: Subscription,
+  // If a repair has touched the seats, the position of the first event that it hasn't made up for.
+  pub readonly seats_owed_from: Int?,
 }
   claim are_in_time_order(@events)
   claim @successes.is_sorted_by(delivery => delivery.processed)
@@ -25,7 +28,8 @@ pub fn History.new(account: Str, take events: List<Event>, deliveries: [Delivery
     deliveries.filter(delivery => delivery.has_succeeded).sorted_by(delivery => delivery.processed)
   present = Subscription {}.after_all(successes.map(delivery => delivery.change))
   proper = state_from(events)
-  History { account, events, successes, present, proper }
+  seats_owed_from = first_owed(events, present.seats)
+  History { account, events, successes, present, proper, seats_owed_from }
 }
 
 // A correction from an earlier repair has changed the account, but it isn't something that the
@@ -37,6 +41,18 @@ pub fn state_from(events: [Event]) -> Subscription {
   claim result == applied(Subscription {}, events.map(event => event.change).filter(is_history))
 
   Subscription {}.after_all(events.map(event => event.change).filter(is_history))
+}
+
+// The same, if the events that were lost from position `cut` onward are left out.
+pub fn state_restored(events: [Event], cut: Int) -> Subscription {
+  var state = Subscription {}
+  for position, event in events {
+    if is_history(event.change) and (position < cut or event.successes > 0) {
+      state = state.after(event.change)
+    }
+  }
+
+  state
 }
 
 // The events that were applied only after one that happened later.

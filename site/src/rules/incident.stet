@@ -1,7 +1,8 @@
 // Everything that follows from a log alone, before anyone has decided anything.
 import ./events { Delivery, Event, are_in_time_order, gather, has_succeeded, have_distinct_ids }
-import ./history { History, state_from }
-import ./subscription { Subscription }
+import ./history { History, state_restored }
+import ./owed { owed_seats }
+import ./subscription { Seats, Subscription }
 
 // An event that failed at least once, with what there is to know about its account.
 pub data Failure {
@@ -12,6 +13,8 @@ pub data Failure {
   without_it: Subscription,
   // What it would hold if this one had too.
   with_it: Subscription,
+  // The change of seats that would make up for it, and that no earlier repair has made.
+  owed_seats: Seats,
   later_cancellation: Event?,
 }
 
@@ -91,15 +94,15 @@ fn failure_of(event: Event, history: History) -> Failure {
     == history.events.any(it => is_canceled_by(event, it))
 
   position = history.events.find_where(it => it.id == event.id) else panic("it's in its history")
-  earlier = history.events[..position].list()
-  later_successes = history.events[position + 1..].filter(it => it.successes > 0)
-  with_it = state_from(earlier + [event] + later_successes)
+  without_it = state_restored(history.events, position)
+  with_it = state_restored(history.events, position + 1)
   Failure {
     event,
     present: history.present,
     proper: history.proper,
-    without_it: if event.successes > 0 { with_it } else { state_from(earlier + later_successes) },
+    without_it,
     with_it,
+    owed_seats: owed_seats(history, position, without_it.seats, with_it.seats),
     later_cancellation: history.events.first_where(it => is_canceled_by(event, it)),
   }
 }

@@ -7,8 +7,9 @@ import ./subscription { Change, Status, Subscription }
 pub fn handled(take state: Subscription, change: Change) -> Subscription {
   match change.kind {
     :created | :renewed | :reactivated => state.status = Status.active
-    :upgraded | :downgraded =>
-      if state.status is not some(:past_due) { state.status = Status.active }
+    :upgraded | :downgraded => if state.status is not some(:past_due) {
+      state.status = Status.active
+    }
     :payment_failed => if not is_canceled(state) { state.status = Status.past_due }
     :canceled => state.status = Status.canceled
     :corrected => if change.patch.status is some(status) { state.status = status }

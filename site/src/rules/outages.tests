@@ -80,8 +80,10 @@ pub fn deliveries_of(outage: [Twist]) -> List<Delivery> {
   for position, twist in outage {
     if not twist.is_tied_with_previous { at += 10 }
     change = match twist.source {
-      :customer(deed) =>
-        Change { ..change_of(deed), patch: with_extra(change_of(deed).patch, twist.extra) }
+      :customer(deed) => Change {
+        ..change_of(deed),
+        patch: with_extra(change_of(deed).patch, twist.extra),
+      }
       :earlier_repair(status) => correction(with_extra(Patch { status }, twist.extra))
     }
 
