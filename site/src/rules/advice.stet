@@ -53,6 +53,11 @@ pub fn advise(failure: Failure, before: Subscription) -> Advice {
     }
   }
 
+  // Nor does it cancel, even for a moment, a subscription that should end up live.
+  claim if state_after(failure, before, result.choice).is_canceled() {
+    before.is_canceled() or failure.proper.is_canceled()
+  }
+
   // Taking the advice never spoils a value that's already right.
   claim every field: Field {
     if before.agrees_on(field, failure.proper) {
@@ -83,7 +88,14 @@ fn missing_from(before: Subscription, failure: Failure) -> Patch {
   goal = failure.with_it
   stays_canceled = failure.later_cancellation is not none
     and (before.is_canceled() or failure.present.is_canceled())
-  may_set_status = goal.is_canceled() or not stays_canceled
+
+  // A cancellation that a later step would have to undo is skipped, since that step may never run.
+  may_set_status = if goal.is_canceled() {
+    failure.proper.is_canceled()
+  } else {
+    not stays_canceled
+  }
+
   Patch {
     status: if may_set_status and lacks(:status, before, failure) { goal.status } else { none },
     plan: if lacks(:plan, before, failure) { goal.plan } else { none },

@@ -71,6 +71,14 @@ test "two failures that undo each other are both dropped" {
     == (:drop, :overtaken([:status]))
 }
 
+test "a lost cancellation isn't replayed for a customer who came back, whatever the status is now" {
+  expect advice_for([
+    ok("a", 1, missed_payment),
+    failed("b", 2, cancellation),
+    failed("c", 3, reactivation),
+  ]) == (:drop, :overtaken([:status]))
+}
+
 test "a renewal doesn't clear a later missed payment" {
   expect advice_for([failed("a", 1, renewal(2)), ok("b", 2, missed_payment)])
     == (:correct(Patch { paid_through: month(2) }), :overtaken([:status]))

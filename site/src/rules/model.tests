@@ -62,6 +62,11 @@ pub fn proper(log: [Delivery], account: Str) -> Subscription {
   played(first_lines(log).filter(line => line.change.kind is not :corrected), account)
 }
 
+// What it would hold now if its losses were all that had gone wrong.
+pub fn with_only_losses(log: [Delivery], account: Str) -> Subscription {
+  proper(log.filter(line => went_through(log, line.id)), account)
+}
+
 // What an account holds once these steps have run from the top.
 pub fn after_running(log: [Delivery], steps: [Repair], account: Str) -> Subscription {
   var state = present(log, account)

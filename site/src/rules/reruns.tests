@@ -1,12 +1,12 @@
 // She runs some of the list, and pastes the new log.
 import ./advice { Choice }
 import ./events { Delivery }
-import ./fixtures { failed, month, more_seats, ok, signup, upgrade }
+import ./fixtures { cancellation, failed, missed_payment, more_seats, ok, signup, upgrade }
 import ./incident { Incident }
 import ./model
 import ./outages { Outage, deliveries_of }
 import ./queue { with_advice }
-import ./repairs { Repair, repair_list }
+import ./repairs { Repair, outcomes, repair_list }
 import ./subscription { Change, Field, Patch, Seats, correction }
 
 type Run = succeeds | fails_again | is_skipped
@@ -129,4 +129,51 @@ test "whichever steps ran, any three changes of seats end right, and then need n
 fn all_runs(count: Int) -> List<List<Run>> {
   if count == 0 { return [[]] }
   all_runs(count - 1).flat_map(earlier => Run.all.map(run => earlier + [run]))
+}
+
+// A correction that cancels would count as a later cancellation in the new log, and block the
+// signup.
+test "a first round can't leave a customer who came back stuck as canceled" {
+  log = [
+    failed("a", 1, Change { kind: :canceled, patch: Patch { plan: "Pro" } }),
+    failed("b", 2, signup),
+    ok("c", 3, Change { kind: :seats_changed, patch: Patch { plan: "Max", seats: :total(1) } }),
+  ]
+  next_log = log_after(log, advised_steps(log), [each(Run.succeeds, Run.fails_again)])
+  expect model.after_running(next_log, advised_steps(next_log), "acme") == model.proper(log, "acme")
+}
+
+test "a status that no failure spoiled may be left wrong, and the account then still differs" {
+  log = [
+    failed("a", 1, missed_payment),
+    failed("b", 2, Change { kind: :payment_failed, patch: Patch { plan: "Pro" } }),
+    ok("c", 3, cancellation),
+    ok("mistake", 4, correction(Patch { status: :active })),
+  ]
+  next_log = log_after(log, advised_steps(log), [:is_skipped, :succeeds])
+  expect outcomes(Incident(next_log), advised_steps(next_log))[0].verdict is :differs
+}
+
+test "however much of the list ran, the next advice still gets each value that was promised" (
+  outage: Outage,
+  runs: [Run; 12],
+) {
+  log = deliveries_of(outage)
+  steps = advised_steps(log)
+  next_log = log_after(log, steps, runs)
+  next_steps = advised_steps(next_log)
+  for account in ["acme", "zed"] {
+    proper = model.proper(log, account)
+    promised = model.after_running(log, steps, account)
+    final = model.after_running(next_log, next_steps, account)
+    for field in Field.all {
+      // The advice only makes up for failures, so it mends any other wrong status only in passing.
+      if field is :status
+          and model.present(log, account).status != model.with_only_losses(log, account).status {
+        continue
+      }
+
+      if promised.agrees_on(field, proper) { expect final.agrees_on(field, proper) }
+    }
+  }
 }
