@@ -29,6 +29,10 @@ pub fn handled(take state: Subscription, change: Change) -> Subscription {
 
 pub fn is_canceled(state: Subscription) -> Bool { state.status is some(:canceled) }
 
+pub fn cancels(change: Change) -> Bool {
+  change.kind is :canceled or change.patch.status is some(:canceled)
+}
+
 fn played(lines: [Delivery], account: Str) -> Subscription {
   var state = Subscription {}
   for line in lines {
@@ -84,7 +88,7 @@ pub fn is_canceled_later(log: [Delivery], id: Str) -> Bool {
   events.any(
     it => it.account == event.account
       and it.happened >= event.happened
-      and (it.change.kind is :canceled or it.change.patch.status is some(:canceled))
+      and cancels(it.change)
   )
 }
 

@@ -32,6 +32,8 @@ pub fn first_owed(events: [Event], held: Seats) -> Int? {
 // `without_it` and `with_it` are the seats with the losses restored up to this event, and through
 // it.
 pub fn owed_seats(history: History, position: Int, without_it: Seats, with_it: Seats) -> Seats {
+  if history.seats_owed_from is some(first) and position < first { return :shift(0) }
+
   // An event that adds seats is owed only its own, whatever has become of the other failures.
   own = Seats.shift(with_it.number() - without_it.number())
   held = history.present.seats
@@ -44,7 +46,6 @@ pub fn owed_seats(history: History, position: Int, without_it: Seats, with_it: S
     return if is_overruled { :shift(0) } else { own }
   }
 
-  if history.seats_owed_from is some(first) and position < first { return :shift(0) }
   if history.events[position].change.patch.seats is :total(_) and with_it is :total(_) {
     return with_it
   }

@@ -101,6 +101,16 @@ test "a correction's total stands where the log has none, and only later seats a
   expect advised_steps(log).map(step => step.id) == ["b"]
 }
 
+test "a correction that gave a lost total has made up for the changes before that total" {
+  log = [
+    ok("fix", 1, correction(Patch { seats: :total(5) })),
+    failed("a", 2, more_seats(1)),
+    failed("b", 3, signup),
+    failed("c", 4, more_seats(2)),
+  ]
+  expect model.after_running(log, advised_steps(log), "acme").seats == :total(7)
+}
+
 test "whichever steps ran, any three changes of seats end right, and then need nothing more" {
   set_time_limit(120s)
   changes = [more_seats(2), more_seats(-6), upgrade_with("Team", 3), signup]
