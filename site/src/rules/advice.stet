@@ -1,7 +1,7 @@
 // What to recommend for one failure, given what its account holds when its turn comes.
 import json { Json }
 import ./incident { Failure }
-import ./subscription { Change, Field, Patch, Seats, Subscription, correction }
+import ./subscription { Change, Field, Patch, Seats, Subscription, brings_back, correction }
 
 pub type Choice = replay | drop | correct(Patch)
 
@@ -43,10 +43,21 @@ pub fn revives(failure: Failure, before: Subscription, choice: Choice) -> Bool {
     and (before.is_revived_by(change) or failure.present.is_revived_by(change))
 }
 
+// If a subscription was canceled later, and still is, this choice doesn't bring it back.
+pub spec fn keeps_canceled(failure: Failure, before: Subscription, choice: Choice) -> Bool {
+  change = change_for(failure, choice) else return true
+  if failure.later_cancellation is not none and brings_back(change) {
+    not before.is_canceled() and not failure.present.is_canceled()
+  } else {
+    true
+  }
+}
+
 pub fn advise(failure: Failure, before: Subscription) -> Advice {
   claim if failure.event.successes > 0 { result.choice == :drop }
 
   // No advice, whether a replay or a correction, revives a subscription that was canceled later.
+  claim keeps_canceled(failure, before, result.choice)
   claim every state in [before, failure.present] {
     if state_after(failure, state, result.choice) returns next {
       if failure.later_cancellation is not none and state.is_canceled() { next.is_canceled() }

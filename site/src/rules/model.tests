@@ -86,9 +86,7 @@ pub fn is_canceled_later(log: [Delivery], id: Str) -> Bool {
   events = first_lines(log)
   event = events.first_where(it => it.id == id) else panic("the event is in the log")
   events.any(
-    it => it.account == event.account
-      and it.happened >= event.happened
-      and cancels(it.change)
+    it => it.account == event.account and it.happened >= event.happened and cancels(it.change)
   )
 }
 

@@ -1,9 +1,10 @@
 // Goes through the failures in order, so that each is seen after the repairs that precede it.
-import ./advice { Advice, Choice, advise, revives, state_after }
+import ./advice { Advice, Choice, advise, change_for, keeps_canceled, revives, state_after }
 import ./incident { Failure, Incident }
-import ./repairs { Decisions, foresee }
-import ./events { Event }
-import ./subscription { Field, Patch, Subscription }
+import ./promises { added_steps_never_revive }
+import ./repairs { Decisions, foresee, repair_list, would_revive }
+import ./events { Event, have_distinct_ids }
+import ./subscription { Change, Field, Patch, Subscription, applied }
 
 pub type Entry {
   pub readonly failure: Failure,
@@ -13,6 +14,7 @@ pub type Entry {
   pub readonly choice: Choice?,
 }
   claim @advice == advise(@failure, @before)
+  claim keeps_canceled(@failure, @before, @advice.choice)
 
 pub fn Entry.id(self) -> Str { @failure.event.id }
 
@@ -23,6 +25,23 @@ pub fn Entry.correction(self) -> Patch {
   if @choice is some(:correct(patch)) { patch } else { @advice.missing }
 }
 
+// What these entries' choices send to one account, in order.
+pub spec fn changes_for(queue: [Entry], account: Str) -> [Change] {
+  last = queue.last() else return []
+  earlier = changes_for(queue[..queue.size - 1], account)
+  if last.failure.event.account != account { return earlier }
+  change = change_for(last.failure, last.choice else :drop) else return earlier
+  earlier + [change]
+}
+
+// Each failure is shown its account's present state, followed by what was chosen above it.
+pub spec fn are_in_turn(queue: [Entry]) -> Bool {
+  every turn, entry in queue {
+    entry.before
+      == applied(entry.failure.present, changes_for(queue[..turn], entry.failure.event.account))
+  }
+}
+
 // An undecided failure is left out of the accounts, unless `takes_advice` decides it.
 pub fn entries(
   incident: Incident,
@@ -30,6 +49,7 @@ pub fn entries(
   takes_advice: Bool = false,
 ) -> List<Entry> {
   claim result.map(entry => entry.failure) == incident.failures
+  claim are_in_turn(result)
   claim every entry in result {
     entry.choice
       == if takes_advice and not decisions.has(entry.id()) {
@@ -41,6 +61,12 @@ pub fn entries(
 
   var states = Map<Text, Subscription>(), found = List<Entry>()
   for failure in incident.failures {
+    invariant are_in_turn(found)
+    invariant every account, history in incident.histories {
+      (states.get(account) else history.present)
+        == applied(history.present, changes_for(found, account))
+    }
+
     before = states.get(failure.event.account) else failure.present
     advice = advise(failure, before)
     var choice: Choice? = decisions.get(failure.event.id)
@@ -55,8 +81,31 @@ pub fn entries(
 
 // These decisions, with the advice taken for every failure that has none.
 pub fn with_advice(incident: Incident, decisions: Decisions) -> Decisions {
+  // Whatever she had decided, no step that this adds revives a later cancellation.
+  claim if repair_list(incident, result) returns steps {
+    every position, step in steps {
+      if not decisions.has(step.event.id) {
+        not would_revive(incident, steps[..position], step) and not would_revive(incident, [], step)
+      }
+    }
+  }
+
+  queue = entries(incident, decisions, takes_advice: true)
+  all = choices_of(queue)
+  proof added_steps_never_revive(incident, decisions, all, queue)
+  all
+}
+
+fn choices_of(queue: [Entry]) -> Decisions {
+  proved require have_distinct_ids(queue.map(entry => entry.failure.event))
+  claim every entry in queue { result.get(entry.failure.event.id) == entry.choice }
+
   var all = Decisions()
-  for entry in entries(incident, decisions, takes_advice: true) {
+  for done, entry in queue {
+    invariant every turn, it in queue {
+      all.get(it.failure.event.id) == if turn < done { it.choice } else { none }
+    }
+
     if entry.choice is some(choice) { all[entry.id()] = choice }
   }
 

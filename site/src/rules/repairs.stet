@@ -3,7 +3,7 @@ import ./advice { Choice, change_for }
 import ./events { Event, are_in_time_order, has_succeeded, have_distinct_ids }
 import ./history { History }
 import ./incident { Failure, Incident }
-import ./subscription { Change, Subscription, applied }
+import ./subscription { Change, Status, Subscription, applied, brings_back }
 
 // What has been chosen for each failure, by its event's id.
 pub type Decisions = Map<Text, Choice>
@@ -17,6 +17,17 @@ pub type Repair {
 }
   claim if @is_replay { @id == @event.id and @change == @event.change }
   claim if not @is_replay { @change.kind == :corrected }
+
+// An event, and what's sent to its account in order to repair it.
+pub spec data Sending { event: Event, change: Change }
+
+// What these decisions send for these failures, in order.
+pub spec fn sendings(failures: [Failure], decisions: Decisions) -> [Sending] {
+  last = failures.last() else return []
+  earlier = sendings(failures[..failures.size - 1], decisions)
+  change = change_for(last, decisions.get(last.event.id) else :drop) else return earlier
+  earlier + [Sending { event: last.event, change }]
+}
 
 pub fn repair_list(incident: Incident, decisions: Decisions) -> List<Repair> {
   // Whatever has been decided, nothing is sent under an id that has succeeded, or sent twice.
@@ -44,6 +55,9 @@ pub fn repair_list(incident: Incident, decisions: Decisions) -> List<Repair> {
     }
   }
 
+  claim result.map(repair => Sending { event: repair.event, change: repair.change })
+    == sendings(incident.failures, decisions)
+
   prefix = unused_prefix(incident.events)
   failures = incident.failures
   prove have_distinct_ids(failures.map(failure => failure.event))
@@ -70,6 +84,25 @@ fn unused_prefix(events: [Event]) -> Text {
     if not events.any(event => event.id.starts_with(prefix)) { return prefix }
     round += 1
   }
+}
+
+// What an account holds once these steps have run from the top.
+pub spec fn after_running(incident: Incident, steps: [Repair], account: Str) -> Subscription {
+  own = steps.filter(step => step.event.account == account)
+  present = incident.histories.get(account)?.present else Subscription {}
+  applied(present, own.map(step => step.change))
+}
+
+// Whether a step, run straight after `earlier`, revives a subscription that was canceled later.
+// This spells the rule out from the log's events, and shares none of the advice's helpers.
+pub spec fn would_revive(incident: Incident, earlier: [Repair], step: Repair) -> Bool {
+  after_running(incident, earlier, step.event.account).status == Status.canceled
+    and brings_back(step.change)
+    and any other in incident.events {
+      other.account == step.event.account
+        and other.happened >= step.event.happened
+        and (other.change.kind == :canceled or other.change.patch.status == Status.canceled)
+    }
 }
 
 pub table Verdict | label: Str {

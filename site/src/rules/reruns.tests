@@ -1,5 +1,4 @@
 // She runs some of the list, and pastes the new log.
-import ./advice { Choice }
 import ./events { Delivery }
 import ./fixtures { cancellation, failed, missed_payment, more_seats, ok, signup, upgrade }
 import ./incident { Incident }

@@ -86,11 +86,18 @@ table status_after(kind: Kind, status: Status?) -> Status? {
 
 pub fn Subscription.is_canceled(self) -> Bool { @status == Status.canceled }
 
+// The changes that bring a canceled subscription back, said without the handler's table.
+pub spec fn brings_back(change: Change) -> Bool {
+  change.kind is :created | :upgraded | :downgraded | :renewed | :reactivated
+    or change.patch.status is some(:active | :past_due)
+}
+
 pub fn Subscription.after(self, change: Change) -> Subscription {
   claim if change.cancels() { result.is_canceled() }
 
   // Nothing else cancels a subscription.
   claim if result.is_canceled() { change.cancels() or @is_canceled() }
+  claim if @is_canceled() { result.is_canceled() == not brings_back(change) }
 
   patch = change.patch
   Subscription {

@@ -1,0 +1,144 @@
+// What's proved of the repair list that she runs. Each rule here ties several functions together.
+import ./advice { change_for }
+import ./events { have_distinct_ids }
+import ./incident { Incident }
+import ./queue { Entry, are_in_turn, changes_for, entries, with_advice }
+import ./repairs { Decisions, Repair, Sending, repair_list, sendings, would_revive, after_running }
+
+// Each step of the list finds its account in just the state that the queue showed for its failure.
+pub proof fn steps_find_what_was_shown(incident: Incident, decisions: Decisions) {
+  claim if entries(incident, decisions) returns queue {
+    if repair_list(incident, decisions) returns steps { are_as_shown(incident, queue, steps) }
+  }
+
+  if entries(incident, decisions) returns queue {
+    if repair_list(incident, decisions) returns steps {
+      list_follows_queue(incident, decisions, queue, steps)
+    }
+  }
+}
+
+spec fn are_as_shown(incident: Incident, queue: [Entry], steps: [Repair]) -> Bool {
+  every position, step in steps {
+    any entry in queue {
+      entry.failure.event == step.event
+        and change_for(entry.failure, entry.choice else :drop) == step.change
+        and entry.before == after_running(incident, steps[..position], step.event.account)
+    }
+  }
+}
+
+proof fn list_follows_queue(
+  incident: Incident,
+  decisions: Decisions,
+  queue: [Entry],
+  steps: [Repair],
+) {
+  require are_in_turn(queue)
+  require every entry in queue {
+    entry.choice == decisions.get(entry.failure.event.id)
+      and incident.histories.has(entry.failure.event.account)
+      and entry.failure.present == incident.histories[entry.failure.event.account].present
+  }
+
+  require steps.map(step => Sending { event: step.event, change: step.change })
+    == sendings(queue.map(entry => entry.failure), decisions)
+  claim are_as_shown(incident, queue, steps)
+  claim every account, _ in incident.histories {
+    steps.filter(step => step.event.account == account).map(step => step.change)
+      == changes_for(queue, account)
+  }
+
+  if queue.last() is some(last) {
+    is_sent = change_for(last.failure, last.choice else :drop) is not none
+    list_follows_queue(
+      incident,
+      decisions,
+      queue[..queue.size - 1],
+      if is_sent { steps[..steps.size - 1] } else { steps },
+    )
+  }
+}
+
+// A step that's the advised one for its failure revives nothing that was canceled later, whether
+// the list is run from the top or that step is run alone.
+pub proof fn advised_steps_never_revive(incident: Incident, decisions: Decisions) {
+  claim if entries(incident, decisions) returns queue {
+    if repair_list(incident, decisions) returns steps { is_advice_safe(incident, queue, steps) }
+  }
+
+  if entries(incident, decisions) returns queue {
+    if repair_list(incident, decisions) returns steps {
+      list_follows_queue(incident, decisions, queue, steps)
+      advice_holds_on_list(incident, queue, steps)
+    }
+  }
+}
+
+spec fn is_advice_safe(incident: Incident, queue: [Entry], steps: [Repair]) -> Bool {
+  every position, step in steps {
+    every entry in queue {
+      if entry.failure.event.id == step.event.id and entry.choice == entry.advice.choice {
+        not would_revive(incident, steps[..position], step) and not would_revive(incident, [], step)
+      }
+    }
+  }
+}
+
+proof fn advice_holds_on_list(incident: Incident, queue: [Entry], steps: [Repair]) {
+  require queue.map(entry => entry.failure) == incident.failures
+  require are_as_shown(incident, queue, steps)
+  claim is_advice_safe(incident, queue, steps)
+
+  prove have_distinct_ids(incident.failures.map(failure => failure.event))
+  prove every a, first in queue {
+    every b, second in queue {
+      if first.failure.event.id == second.failure.event.id { a == b }
+    }
+  }
+
+  prove every position, step in steps {
+    every entry in queue {
+      if entry.failure.event.id == step.event.id and entry.choice == entry.advice.choice {
+        not would_revive(incident, steps[..position], step) and not would_revive(incident, [], step)
+      }
+    }
+  } by {
+    advice_holds_for_step(incident, entry, steps[..position], step)
+  }
+}
+
+proof fn advice_holds_for_step(incident: Incident, entry: Entry, earlier: [Repair], step: Repair) {
+  require incident.failures.has(entry.failure) and entry.failure.event == step.event
+  require change_for(entry.failure, entry.advice.choice) == step.change
+  require entry.before == after_running(incident, earlier, step.event.account)
+  claim not would_revive(incident, earlier, step)
+  claim not would_revive(incident, [], step)
+}
+
+// The lemma behind `with_advice`'s claim. `all` has her decisions and the advice for the rest.
+pub proof fn added_steps_never_revive(
+  incident: Incident,
+  hers: Decisions,
+  all: Decisions,
+  queue: [Entry],
+) {
+  require queue.map(entry => entry.failure) == incident.failures and are_in_turn(queue)
+  require every entry in queue {
+    entry.choice == all.get(entry.failure.event.id)
+      and (hers.has(entry.failure.event.id) or entry.choice == entry.advice.choice)
+  }
+
+  claim if repair_list(incident, all) returns steps {
+    every position, step in steps {
+      if not hers.has(step.event.id) {
+        not would_revive(incident, steps[..position], step) and not would_revive(incident, [], step)
+      }
+    }
+  }
+
+  if repair_list(incident, all) returns steps {
+    list_follows_queue(incident, all, queue, steps)
+    advice_holds_on_list(incident, queue, steps)
+  }
+}
