@@ -7,6 +7,7 @@ import widgets/toasts
 import ./leftovers { Leftovers }
 import ../desk
 import ../exports
+import ../rules/marks { marked }
 import ../screens
 import ../selection
 import ../words
@@ -18,19 +19,16 @@ data Line {
   event: Text,
   id: Text,
   failure: Text,
-  revives: Bool,
+  mark: Text?,
 }
 
 Line is fields.Fields
 
-live reviving = Set.of(
-  desk.entries
-    .filter(entry => entry.revives(entry.choice else :drop))
-    .map(entry => entry.failure.event.id)
-)
+live steps = marked(desk.incident, desk.repair_steps)
+live reviving = @steps.count(step => step.mark is some(:revives))
 
-live lines = List.filled_by(desk.repair_steps.size, position => {
-  repair = desk.repair_steps[position]
+live lines = List.filled_by(@steps.size, position => {
+  repair = @steps[position].repair
   Line {
     step: position + 1,
     action: if repair.is_replay { "Replay" } else { "Substitute" },
@@ -38,7 +36,7 @@ live lines = List.filled_by(desk.repair_steps.size, position => {
     event: words.change(repair.change),
     id: repair.id,
     failure: repair.event.id,
-    revives: @reviving.has(repair.event.id),
+    mark: @steps[position].mark.map(mark => "{mark.label}"),
   }
 })
 
@@ -96,9 +94,9 @@ view Warnings() {
       </span>
     </p>
   }
-  if not @reviving.is_empty() {
+  if @reviving > 0 {
     <p class="alert danger">
-      "{@reviving.size.with_noun("step revives", "steps revive")} a subscription that was canceled later."
+      "{@reviving.with_noun("step revives", "steps revive")} a subscription that was canceled later."
     </p>
   }
 }
@@ -129,7 +127,7 @@ view Steps() {
           >
             {line.action}
           </span>
-          if line.revives { " " <span class="badge danger">"Revives"</span> }
+          if line.mark is some(mark) { " " <span class="badge danger">{mark}</span> }
         }
         "id" => <button class="link id" on.click={screens.show_failure(line.failure)}>
           {line.id}

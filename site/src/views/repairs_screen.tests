@@ -1,5 +1,5 @@
 import test_tabs { BrowserTab, css, open_tab }
-import ./helpers { open_log, small_log }
+import ./helpers { header, open_log, small_log }
 
 with test_tabs
 
@@ -55,6 +55,25 @@ test "the list warns of undecided failures, and of a revival" {
   expect tab.texts(css(".leftovers .gap"))[0] == "Status: Active, should be Canceled"
   tab.click("Go on deciding")
   expect tab.texts(css(".pager small")) == ["1 of 4"]
+}
+
+test "a second replay before one cancellation is marked, but isn't counted as a revival" {
+  tab = open_log("""
+    {header}
+    a,2027-01-04,acme,renewed,failed,,,2027-02-04
+    b,2027-01-05,acme,upgraded,failed,Team
+    c,2027-01-06,acme,canceled,ok
+    """)
+  for id in ["a", "b"] {
+    tab.click("Open {id} of acme")
+    tab.click("Replay")
+    tab.click("Revive it anyway")
+  }
+
+  tab.click("Repair list")
+  expect tab.texts(css("tbody .badge")) == ["Replay", "Revives", "Replay", "Could revive"]
+  expect tab.texts(css(".steps .alert"))
+    == ["1 step revives a subscription that was canceled later."]
 }
 
 test "a step leads back to its failure" {
