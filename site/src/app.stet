@@ -7,11 +7,17 @@ import widgets/tooltips
 import ./views/repairs_screen { RepairsScreen }
 import ./commands
 import ./desk
+import ./rules/queue { Entry }
 import ./screens
 import ./views/accounts_screen { AccountsScreen }
 import ./views/log_screen { LogScreen }
 import ./views/progress { Progress }
 import ./views/queue_screen { QueueScreen }
+
+// No screen or key can go around the question that comes before a revival.
+claim before desk.decide(_, made) {
+  Entry.needs_asking(_, made) returned false or dialog.confirm returned true
+}
 
 view Page() {
   <div class="app" on.keydown={commands.press(event)}>

@@ -9,7 +9,7 @@ import ./selection
 pub fn try_choice(entry: Entry, choice: Choice) -> Bool {
   if choice == :replay and entry.failure.event.successes > 0 { return false }
   selection.open(entry.id())
-  if entry.revives(choice) and entry.choice != choice {
+  if entry.needs_asking(choice) {
     is_sure = await dialog.confirm(
       "Revive a canceled subscription?",
       detail: "{entry.failure.event.account} canceled after this event, and could be billed again.",

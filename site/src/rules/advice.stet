@@ -38,6 +38,8 @@ pub fn state_after(failure: Failure, before: Subscription, choice: Choice) -> Su
 
 // The present state counts as well as `before`, since the repairs between them may yet be undone.
 pub fn revives(failure: Failure, before: Subscription, choice: Choice) -> Bool {
+  claim result == not keeps_canceled(failure, before, choice)
+
   change = change_for(failure, choice) else return false
   failure.later_cancellation is not none
     and (before.is_revived_by(change) or failure.present.is_revived_by(change))

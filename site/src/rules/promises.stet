@@ -1,5 +1,5 @@
 // What's proved of the repair list that she runs. Each rule here ties several functions together.
-import ./advice { change_for }
+import ./advice { change_for, keeps_canceled }
 import ./events { have_distinct_ids }
 import ./incident { Incident }
 import ./queue { Entry, are_in_turn, changes_for, entries, with_advice }
@@ -64,31 +64,59 @@ proof fn list_follows_queue(
 // the list is run from the top or that step is run alone.
 pub proof fn advised_steps_never_revive(incident: Incident, decisions: Decisions) {
   claim if entries(incident, decisions) returns queue {
-    if repair_list(incident, decisions) returns steps { is_advice_safe(incident, queue, steps) }
+    if repair_list(incident, decisions) returns steps {
+      every position, step in steps {
+        every entry in queue {
+          if entry.failure.event.id == step.event.id and entry.choice == entry.advice.choice {
+            is_harmless(incident, steps[..position], step)
+          }
+        }
+      }
+    }
   }
 
   if entries(incident, decisions) returns queue {
     if repair_list(incident, decisions) returns steps {
       list_follows_queue(incident, decisions, queue, steps)
-      advice_holds_on_list(incident, queue, steps)
+      warnings_hold_on_list(incident, queue, steps)
     }
   }
 }
 
-spec fn is_advice_safe(incident: Incident, queue: [Entry], steps: [Repair]) -> Bool {
+// The queue warns of a choice just when its step is marked on the list. `revives` gives the
+// warning, and claims to be the opposite of `keeps_canceled`.
+pub proof fn queue_warns_of_marked_steps(incident: Incident, decisions: Decisions) {
+  claim if entries(incident, decisions) returns queue {
+    if repair_list(incident, decisions) returns steps { are_warnings_true(incident, queue, steps) }
+  }
+
+  if entries(incident, decisions) returns queue {
+    if repair_list(incident, decisions) returns steps {
+      list_follows_queue(incident, decisions, queue, steps)
+      warnings_hold_on_list(incident, queue, steps)
+    }
+  }
+}
+
+spec fn is_harmless(incident: Incident, earlier: [Repair], step: Repair) -> Bool {
+  not would_revive(incident, earlier, step) and not would_revive(incident, [], step)
+}
+
+spec fn are_warnings_true(incident: Incident, queue: [Entry], steps: [Repair]) -> Bool {
   every position, step in steps {
     every entry in queue {
-      if entry.failure.event.id == step.event.id and entry.choice == entry.advice.choice {
-        not would_revive(incident, steps[..position], step) and not would_revive(incident, [], step)
+      if entry.failure.event.id == step.event.id {
+        keeps_canceled(entry.failure, entry.before, entry.choice else :drop)
+          == is_harmless(incident, steps[..position], step)
       }
     }
   }
 }
 
-proof fn advice_holds_on_list(incident: Incident, queue: [Entry], steps: [Repair]) {
+proof fn warnings_hold_on_list(incident: Incident, queue: [Entry], steps: [Repair]) {
   require queue.map(entry => entry.failure) == incident.failures
   require are_as_shown(incident, queue, steps)
-  claim is_advice_safe(incident, queue, steps)
+  claim are_warnings_true(incident, queue, steps)
 
   prove have_distinct_ids(incident.failures.map(failure => failure.event))
   prove every a, first in queue {
@@ -99,21 +127,22 @@ proof fn advice_holds_on_list(incident: Incident, queue: [Entry], steps: [Repair
 
   prove every position, step in steps {
     every entry in queue {
-      if entry.failure.event.id == step.event.id and entry.choice == entry.advice.choice {
-        not would_revive(incident, steps[..position], step) and not would_revive(incident, [], step)
+      if entry.failure.event.id == step.event.id {
+        keeps_canceled(entry.failure, entry.before, entry.choice else :drop)
+          == is_harmless(incident, steps[..position], step)
       }
     }
   } by {
-    advice_holds_for_step(incident, entry, steps[..position], step)
+    warning_holds_for_step(incident, entry, steps[..position], step)
   }
 }
 
-proof fn advice_holds_for_step(incident: Incident, entry: Entry, earlier: [Repair], step: Repair) {
+proof fn warning_holds_for_step(incident: Incident, entry: Entry, earlier: [Repair], step: Repair) {
   require incident.failures.has(entry.failure) and entry.failure.event == step.event
-  require change_for(entry.failure, entry.advice.choice) == step.change
+  require change_for(entry.failure, entry.choice else :drop) == step.change
   require entry.before == after_running(incident, earlier, step.event.account)
-  claim not would_revive(incident, earlier, step)
-  claim not would_revive(incident, [], step)
+  claim keeps_canceled(entry.failure, entry.before, entry.choice else :drop)
+    == is_harmless(incident, earlier, step)
 }
 
 // The lemma behind `with_advice`'s claim. `all` has her decisions and the advice for the rest.
@@ -139,6 +168,6 @@ pub proof fn added_steps_never_revive(
 
   if repair_list(incident, all) returns steps {
     list_follows_queue(incident, all, queue, steps)
-    advice_holds_on_list(incident, queue, steps)
+    warnings_hold_on_list(incident, queue, steps)
   }
 }

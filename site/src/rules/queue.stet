@@ -20,6 +20,13 @@ pub fn Entry.id(self) -> Str { @failure.event.id }
 
 pub fn Entry.revives(self, choice: Choice) -> Bool { revives(@failure, @before, choice) }
 
+// Whether to ask her first. She has already been asked about the choice that stands.
+pub fn Entry.needs_asking(self, choice: Choice) -> Bool {
+  claim result == not (keeps_canceled(@failure, @before, choice) or @choice == choice)
+
+  @revives(choice) and @choice != choice
+}
+
 // The correction that has been chosen, or else the one that would make up for the failure.
 pub fn Entry.correction(self) -> Patch {
   if @choice is some(:correct(patch)) { patch } else { @advice.missing }
