@@ -6,7 +6,7 @@ import ./log/reading { read_log }
 import ./rules/incident { Incident }
 import ./rules/advice { Choice }
 import ./rules/queue
-import ./rules/repairs { Decisions, repair_list }
+import ./rules/repairs { Decisions, repair_list, with_choice }
 
 data Work { log: Text = "", decisions: Decisions = Map() }
 
@@ -38,7 +38,7 @@ pub fn open(text: Str) {
   @work.set(Work { log: text })
 }
 
-pub fn decide(id: Str, choice: Choice) { revise(it => it[id] = choice) }
+pub fn decide(id: Str, choice: Choice) { revise(it => it = with_choice(it, id, choice)) }
 
 pub fn clear_decision(id: Str) { revise(it => _ = it.swap_remove(id)) }
 

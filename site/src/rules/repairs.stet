@@ -154,6 +154,17 @@ pub fn outcomes(incident: Incident, repairs: [Repair]) -> List<Outcome> {
     .map(account => judge(incident.histories[account], by_account.get(account) else []))
 }
 
+// Makes a choice. The page and its previews both go through this.
+pub fn with_choice(take decisions: Decisions, id: Str, choice: Choice) -> Decisions {
+  claim result.get(id) == choice
+  claim every other: Text {
+    if other != id { result.get(other) == (old decisions).get(other) }
+  }
+
+  decisions[id] = choice
+  decisions
+}
+
 // Where a failure's account would stand with this choice, and the other decisions as they are.
 pub fn foresee(
   incident: Incident,
@@ -161,7 +172,13 @@ pub fn foresee(
   event: Event,
   choice: Choice,
 ) -> Outcome {
-  decisions[event.id] = choice
-  repairs = repair_list(incident, decisions).filter(repair => repair.event.account == event.account)
+  // It's the very outcome that the account has once the choice is made.
+  claim result.account == event.account
+  claim if repair_list(incident, with_choice(old decisions, event.id, choice)) returns list {
+    if outcomes(incident, list) returns all { all.has(result) }
+  }
+
+  steps = repair_list(incident, with_choice(decisions, event.id, choice))
+  repairs = steps.filter(repair => repair.event.account == event.account)
   judge(incident.histories[event.account], repairs)
 }

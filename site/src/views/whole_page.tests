@@ -1,0 +1,141 @@
+// Works through a tangled log on the page, which runs as JavaScript, and compares what it shows
+// with the plain model, which runs here as native code.
+import test_tabs { BrowserTab, css }
+import time
+import ./helpers { open_log }
+import ../exports
+import ../log/cells { write_seats }
+import ../rules/advice { Choice }
+import ../rules/events { Delivery }
+import ../rules/incident { Incident }
+import ../rules/model
+import ../rules/outages { Twist, deliveries_of }
+import ../rules/queue { Entry, entries }
+import ../rules/repairs { Decisions, repair_list }
+import ../rules/subscription { Field, Subscription }
+import ../words
+
+with test_tabs
+
+fn csv_line(line: Delivery) -> Text {
+  patch = line.change.patch
+  cells: List<Text> = [
+    line.id,
+    time.format(line.happened),
+    time.format(line.processed),
+    line.account,
+    line.change.kind.name,
+    if line.has_succeeded { "ok" } else { "failed" },
+    patch.status.map(status => "{status.name}") else "",
+    patch.plan else "",
+    write_seats(patch.seats) else "",
+    patch.paid_through.map(date => "{date}") else "",
+  ]
+  cells.join(",")
+}
+
+fn csv_of(log: [Delivery]) -> Text {
+  "id,time,processed_at,account,type,result,state,plan,seats,paid_through\n"
+    + log.map(csv_line).join("\n")
+}
+
+fn values_of(state: Subscription) -> List<Text> {
+  Field.all.map(field => words.value(state, field))
+}
+
+// Each choice that has a button, with its column's class.
+fn offered(entry: Entry) -> List<(Text, Choice)> {
+  var found: List<(Text, Choice)> = [("drop", :drop)]
+  if not entry.correction().is_empty() { found.push(("substitute", :correct(entry.correction()))) }
+  if entry.failure.event.successes == 0 { found.push(("replay", :replay)) }
+  found
+}
+
+// Which of the choices on offer she ends on.
+type Pick = first | last | advised
+
+// Makes each choice in turn for each failure, and then the one that she ends on.
+fn work_through(log: [Delivery], pick: Pick) {
+  incident = Incident(log)
+  tab = open_log(csv_of(log))
+  var decisions = Decisions()
+  for turn, failure in incident.failures {
+    event = failure.event
+    entry = entries(incident, decisions)[turn]
+    tab.click("Open {event.id} of {event.account}")
+    expect tab.texts(css(".option.advised button[aria-pressed]"))
+      == [words.verb(entry.advice.choice)]
+    choices = offered(entry)
+    previews = choices.map(((column, _)) => tab.texts(css(".choices .{column} dd")))
+    picked = match pick {
+      :first => 0
+      :last => choices.size - 1
+      :advised =>
+        choices.find_where(((_, it)) => it == entry.advice.choice) else panic("it's offered")
+    }
+
+    for position in List.filled_by(choices.size, it => it).filter(it => it != picked) + [picked] {
+      (column, choice) = choices[position]
+      tab.click(words.verb(choice))
+      if entry.revives(choice) { tab.click("Revive it anyway") }
+      expect tab.count(css(".chosen")) == 1 and tab.count(css(".{column}.chosen")) == 1
+      decisions[event.id] = choice
+      final = model.after_running(log, repair_list(incident, decisions), event.account)
+      expect previews[position] == values_of(final)
+    }
+  }
+
+  expect_result(tab, log, decisions)
+}
+
+fn expect_result(tab: BrowserTab, log: [Delivery], decisions: Decisions) {
+  steps = repair_list(Incident(log), decisions)
+  tab.click("Repair list")
+  var badges = List<Text>()
+  for position, step in steps {
+    badges.push(if step.is_replay { "Replay" } else { "Substitute" })
+    if model.revives_after(log, steps[..position], step) {
+      badges.push("Revives")
+    } else if model.revives_after(log, [], step) {
+      badges.push("Could revive")
+    }
+  }
+
+  expect tab.texts(css("tbody .badge")) == badges
+  if not steps.is_empty() {
+    tab.click("Copy")
+    expect tab.copied() == exports.repair_script(steps)
+  }
+
+  tab.click("Accounts")
+  for account in Set.of(log.map(line => line.account)) {
+    (final, proper) = (model.after_running(log, steps, account), model.proper(log, account))
+    tab.click(account)
+    expect tab.texts(css(".states section:nth-child(2) dd")) == values_of(final)
+    expect tab.has_text(css(".states .verdict"), "Differs") == (final != proper)
+    tab.click("Close")
+  }
+}
+
+const outage: List<Twist> = [
+  Twist { source: :customer(:signs_up), luck: :on_time },
+  Twist { source: :customer(:renews(2)) },
+  Twist { source: :customer(:upgrades(false)), extra: :seats_added(2), luck: :lost_twice(1) },
+  Twist { source: :customer(:adds(3)), luck: :retried(2) },
+  Twist { source: :customer(:cancels), luck: :on_time },
+  Twist { source: :customer(:comes_back), is_tied_with_previous: true },
+  Twist { source: :customer(:adds(1)), is_acme: false, luck: :repeated(1) },
+  Twist { source: :customer(:cancels), is_acme: false },
+  Twist { source: :customer(:upgrades(true)), is_acme: false, luck: :late(1) },
+  Twist { source: :customer(:removes(3)), is_acme: false },
+  Twist { source: :earlier_repair(:past_due), extra: :plan, is_acme: false, luck: :on_time },
+  Twist { source: :earlier_repair(none), extra: :seats_total(1) },
+]
+
+test "the previews, the marks and the results are the model's" {
+  set_time_limit(120s)
+  work_through(
+    deliveries_of(outage).sorted_by(line => line.processed),
+    each(Pick.first, Pick.last, Pick.advised),
+  )
+}
