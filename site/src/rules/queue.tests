@@ -100,3 +100,29 @@ test "whatever else is chosen, the advice revives nothing that was canceled late
     }
   }
 }
+
+// As JavaScript, `x == some(:drop)` has been true of every choice. These are the comparisons that
+// the page makes in its place, and test/as_javascript.sh runs them there.
+test "a choice is told from every other, and from no choice" {
+  choices: List<Choice> = [
+    :replay,
+    :drop,
+    :correct(Patch { plan: "Pro" }),
+    :correct(Patch { plan: "Max" }),
+    :correct(Patch { seats: :total(2) }),
+    :correct(Patch { seats: :shift(2) }),
+  ]
+  incident = Incident([failed("a", 1, renewal(2)), ok("b", 2, cancellation)])
+  undecided = entries(incident, Map())[0]
+  for made, chosen in choices {
+    entry = entries(incident, Map.of(["a"], id => (id, chosen)))[0]
+    expect (entry.choice is some(:drop)) == (made == 1)
+    expect entry.needs_asking(:replay) == (made != 0)
+    expect undecided.choice != chosen
+    for position, choice in choices {
+      expect (chosen == choice) == (made == position)
+      expect (entry.choice == choice) == (made == position)
+      expect (entry.choice != choice) == (made != position)
+    }
+  }
+}
