@@ -1,7 +1,9 @@
 // What to recommend for one failure, given what its account holds when its turn comes.
 import json { Json }
 import ./incident { Failure }
-import ./subscription { Change, Field, Patch, Seats, Subscription, brings_back, correction }
+import ./subscription {
+  Change, Field, Patch, Seats, Subscription, adds_up, brings_back, correction,
+}
 
 pub type Choice = replay | drop | correct(Patch)
 
@@ -55,6 +57,32 @@ pub spec fn keeps_canceled(failure: Failure, before: Subscription, choice: Choic
   }
 }
 
+// Whether an account that went from `before` to `after` got back what this loss took from it: each
+// value that the event has a bearing on, unless that's proper already.
+pub spec fn makes_up_for(failure: Failure, before: Subscription, after: Subscription) -> Bool {
+  (goal, proper) = (failure.with_it, failure.proper)
+  is_held_back = if goal.is_canceled() {
+    not proper.is_canceled()
+  } else {
+    failure.later_cancellation is not none
+      and (before.is_canceled() or failure.present.is_canceled())
+  }
+
+  every field: Field {
+    if before.agrees_on(field, proper) {
+      after.agrees_on(field, proper)
+    } else if field == :seats {
+      adds_up(before.seats, failure.owed_seats, after.seats)
+    } else if field == :status and is_held_back {
+      after.status == before.status
+    } else if goal.agrees_on(field, failure.without_it) or goal.agrees_on(field, Subscription {}) {
+      after.agrees_on(field, goal) or after.agrees_on(field, before)
+    } else {
+      after.agrees_on(field, goal)
+    }
+  }
+}
+
 pub fn advise(failure: Failure, before: Subscription) -> Advice {
   claim if failure.event.successes > 0 { result.choice == :drop }
 
@@ -76,6 +104,16 @@ pub fn advise(failure: Failure, before: Subscription) -> Advice {
     if before.agrees_on(field, failure.proper) {
       state_after(failure, before, result.choice).agrees_on(field, failure.proper)
     }
+  }
+
+  // It makes up for the loss, and by a replay whenever one would safely do just as well.
+  claim if failure.event.successes == 0 {
+    makes_up_for(failure, before, state_after(failure, before, result.choice))
+  }
+
+  claim if result.choice is :correct(_) {
+    revives(failure, before, :replay)
+      or state_after(failure, before, :replay) != state_after(failure, before, result.choice)
   }
 
   if failure.event.successes > 0 {

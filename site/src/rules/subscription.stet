@@ -25,7 +25,20 @@ pub fn Seats.number(self) -> Int {
   }
 }
 
+// A total replaces the seats, and a shift is added to them, though a total never goes below zero.
+pub spec fn adds_up(before: Seats, change: Seats, after: Seats) -> Bool {
+  if change is :total(_) { return after == change }
+  sum = before.number() + change.number()
+  if before is :total(_) {
+    after is :total(_) and after.number() == max(0, sum)
+  } else {
+    after is :shift(_) and after.number() == sum
+  }
+}
+
 pub fn Seats.then(self, next: Seats) -> Seats {
+  claim adds_up(self, next, result)
+
   match (self, next) {
     (_, :total(count)) => :total(count)
     (:total(count), :shift(change)) => :total(max(0, count + change))
