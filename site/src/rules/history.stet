@@ -1,6 +1,7 @@
 // One account's events, as they were applied and as they should have been.
 import ./events { Delivery, Event, are_in_time_order }
-import ./owed { first_owed }
+import ./owed { first_owed, is_first_owed }
+import ./restoring { history_of, is_restored_in_turn, restored_in_turn }
 import ./subscription { Change, Subscription, applied }
 
 pub type History {
@@ -11,6 +12,8 @@ pub type History {
   pub readonly successes: List<Delivery>,
   pub readonly present: Subscription,
   pub readonly proper: Subscription,
+  // What it would hold with its losses restored up to each position, from none of them to all.
+  pub readonly restored: List<Subscription>,
   // If a repair has touched the seats, the position of the first event that it hasn't made up for.
   pub readonly seats_owed_from: Int?,
 }
@@ -18,6 +21,10 @@ pub type History {
   claim @successes.is_sorted_by(delivery => delivery.processed)
   claim @present == applied(Subscription {}, @successes.map(delivery => delivery.change))
   claim @proper == applied(Subscription {}, @events.map(event => event.change).filter(is_history))
+  claim is_restored_in_turn(@events, @restored) and @restored[@events.size] == @proper
+  claim @restored[0]
+    == applied(Subscription {}, history_of(@events.filter(event => event.successes > 0)))
+  claim is_first_owed(@events, @restored, @present.seats, @seats_owed_from)
 
 pub fn History.new(account: Str, take events: List<Event>, deliveries: [Delivery]) -> History {
   proved require are_in_time_order(events)
@@ -28,8 +35,9 @@ pub fn History.new(account: Str, take events: List<Event>, deliveries: [Delivery
     deliveries.filter(delivery => delivery.has_succeeded).sorted_by(delivery => delivery.processed)
   present = Subscription {}.after_all(successes.map(delivery => delivery.change))
   proper = state_from(events)
-  seats_owed_from = first_owed(events, present.seats)
-  History { account, events, successes, present, proper, seats_owed_from }
+  restored = restored_in_turn(events)
+  seats_owed_from = first_owed(events, restored, present.seats)
+  History { account, events, successes, present, proper, restored, seats_owed_from }
 }
 
 // A correction from an earlier repair has changed the account, but it isn't something that the
@@ -41,18 +49,6 @@ pub fn state_from(events: [Event]) -> Subscription {
   claim result == applied(Subscription {}, events.map(event => event.change).filter(is_history))
 
   Subscription {}.after_all(events.map(event => event.change).filter(is_history))
-}
-
-// The same, if the events that were lost from position `cut` onward are left out.
-pub fn state_restored(events: [Event], cut: Int) -> Subscription {
-  var state = Subscription {}
-  for position, event in events {
-    if is_history(event.change) and (position < cut or event.successes > 0) {
-      state = state.after(event.change)
-    }
-  }
-
-  state
 }
 
 // The events that were applied only after one that happened later.

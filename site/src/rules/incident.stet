@@ -1,6 +1,6 @@
 // Everything that follows from a log alone, before anyone has decided anything.
 import ./events { Delivery, Event, are_in_time_order, gather, has_succeeded, have_distinct_ids }
-import ./history { History, state_restored }
+import ./history { History }
 import ./owed { owed_seats }
 import ./subscription { Seats, Subscription }
 
@@ -94,15 +94,13 @@ fn failure_of(event: Event, history: History) -> Failure {
     == history.events.any(it => is_canceled_by(event, it))
 
   position = history.events.find_where(it => it.id == event.id) else panic("it's in its history")
-  without_it = state_restored(history.events, position)
-  with_it = state_restored(history.events, position + 1)
   Failure {
     event,
     present: history.present,
     proper: history.proper,
-    without_it,
-    with_it,
-    owed_seats: owed_seats(history, position, without_it.seats, with_it.seats),
+    without_it: history.restored[position],
+    with_it: history.restored[position + 1],
+    owed_seats: owed_seats(history, position),
     later_cancellation: history.events.first_where(it => is_canceled_by(event, it)),
   }
 }

@@ -1,8 +1,9 @@
 // How many seats an account is still owed for a lost event. Writing a plan or a date twice does no
 // harm, but adding seats twice does, so this has to see what earlier repairs have made up for.
 import ./events { Event }
-import ./history { History, is_history, state_restored }
-import ./subscription { Seats }
+import ./history { History, is_history }
+import ./restoring { is_restored_in_turn }
+import ./subscription { Seats, Subscription }
 
 fn touches_seats(event: Event) -> Bool { event.change.patch.seats != :shift(0) }
 
@@ -16,25 +17,36 @@ fn is_lost_seats(event: Event) -> Bool { event.successes == 0 and touches_seats(
 // The position of the first event whose seats the repairs haven't made up for, or none if no repair
 // has touched the seats. A correction's total makes up for every failure up to its own, whether or
 // not their steps ran, so this goes by the seats that are held and not by ids.
-pub fn first_owed(events: [Event], held: Seats) -> Int? {
-  if not events.any(event => is_repair(event) and touches_seats(event)) { return none }
-  var first = events.size
-  if state_restored(events, first).seats == held { return first }
-  for position, event in reverse events {
-    if not is_lost_seats(event) { continue }
-    first = position
-    if state_restored(events, position).seats == held { break }
-  }
+pub fn first_owed(events: [Event], restored: [Subscription], held: Seats) -> Int? {
+  proved require is_restored_in_turn(events, restored)
+  claim is_first_owed(events, restored, held, result)
 
-  first
+  if not events.any(event => is_repair(event) and touches_seats(event)) { return none }
+  restored.find_last_where(state => state.seats == held)
+    else events.find_where(is_lost_seats)
+    else events.size
 }
 
-// `without_it` and `with_it` are the seats with the losses restored up to this event, and through
-// it.
-pub fn owed_seats(history: History, position: Int, without_it: Seats, with_it: Seats) -> Seats {
+// There's a lost event to take up what's owed, unless the seats are proper or none touches them.
+pub spec fn is_first_owed(
+  events: [Event],
+  restored: [Subscription],
+  held: Seats,
+  found: Int?,
+) -> Bool {
+  first = found else return not events.any(event => is_repair(event) and touches_seats(event))
+  if 0 <= first < events.size { return events[first].successes == 0 }
+  first == events.size and (restored.last()?.seats == held or not events.any(is_lost_seats))
+}
+
+// The change of seats that would make up for the event at this position.
+pub fn owed_seats(history: History, position: Int) -> Seats {
+  proved require 0 <= position < history.events.size
+
   if history.seats_owed_from is some(first) and position < first { return :shift(0) }
 
   // An event that adds seats is owed only its own, whatever has become of the other failures.
+  (without_it, with_it) = (history.restored[position].seats, history.restored[position + 1].seats)
   own = Seats.shift(with_it.number() - without_it.number())
   held = history.present.seats
 

@@ -156,6 +156,25 @@ pub fn Subscription.agrees_on(self, field: Field, other: Subscription) -> Bool {
   }
 }
 
+// Whether the log has given this value. For the seats, that takes a total.
+pub spec fn is_known(state: Subscription, field: Field) -> Bool {
+  match field {
+    :status => state.status is not none
+    :plan => state.plan is not none
+    :seats => state.seats is :total(_)
+    :paid_through => state.paid_through is not none
+  }
+}
+
+pub spec fn gives(change: Change, field: Field) -> Bool {
+  match field {
+    :status => change.patch.status is not none or change.kind is not :seats_changed | :corrected
+    :plan => change.patch.plan is not none
+    :seats => change.patch.seats is :total(_)
+    :paid_through => change.patch.paid_through is not none
+  }
+}
+
 pub fn Subscription.differences(self, other: Subscription) -> List<Field> {
   claim result.is_empty() == (self == other)
 
