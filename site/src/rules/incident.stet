@@ -1,12 +1,14 @@
 // Everything that follows from a log alone, before anyone has decided anything.
 import ./events { Delivery, Event, are_in_time_order, gather, has_succeeded, have_distinct_ids }
 import ./history { History }
-import ./owed { owed_seats }
+import ./owed { is_owed, owed_seats }
 import ./subscription { Seats, Subscription }
 
 // An event that failed at least once, with what there is to know about its account.
 pub data Failure {
   event: Event,
+  // Where it comes among its account's events.
+  position: Size,
   present: Subscription,
   proper: Subscription,
   // What the account would hold if every failure before this one had gone through on time.
@@ -30,6 +32,13 @@ pub fn Failure.is_tied_with_cancellation(self) -> Bool {
 spec fn has_own_successes(history: History, log: [Delivery]) -> Bool {
   own = log.filter(it => it.account == history.account)
   is_permutation(history.successes, own.filter(it => it.has_succeeded))
+}
+
+pub spec fn is_weighed_in(failure: Failure, history: History) -> Bool {
+  history.events.get(failure.position)?.id == failure.event.id
+    and history.restored.get(failure.position) == failure.without_it
+    and history.restored.get(failure.position + 1) == failure.with_it
+    and is_owed(history, failure.position, failure.owed_seats)
 }
 
 pub type Incident {
@@ -58,6 +67,8 @@ pub type Incident {
   claim every failure in @failures {
     (failure.later_cancellation is not none) == @events.any(it => is_canceled_by(failure.event, it))
   }
+  claim every event in @events { event.successes > 0 or event.failures > 0 }
+  claim every failure in @failures { is_weighed_in(failure, @histories[failure.event.account]) }
 
 pub fn Incident.new(take log: List<Delivery>) -> Incident {
   claim result.log == log and result.events == gather(log)
@@ -88,7 +99,7 @@ fn histories_of(events: [Event], log: [Delivery]) -> Map<Text, History> {
 }
 
 fn failure_of(event: Event, history: History) -> Failure {
-  claim result.event == event
+  claim result.event == event and is_weighed_in(result, history)
   claim result.present == history.present and result.proper == history.proper
   claim (result.later_cancellation is not none)
     == history.events.any(it => is_canceled_by(event, it))
@@ -96,6 +107,7 @@ fn failure_of(event: Event, history: History) -> Failure {
   position = history.events.find_where(it => it.id == event.id) else panic("it's in its history")
   Failure {
     event,
+    position,
     present: history.present,
     proper: history.proper,
     without_it: history.restored[position],

@@ -34,14 +34,31 @@ pub spec fn is_first_owed(
   held: Seats,
   found: Int?,
 ) -> Bool {
-  first = found else return not events.any(event => is_repair(event) and touches_seats(event))
+  if not events.any(event => is_repair(event) and touches_seats(event)) { return found is none }
+  first = found else return false
   if 0 <= first < events.size { return events[first].successes == 0 }
   first == events.size and (restored.last()?.seats == held or not events.any(is_lost_seats))
+}
+
+// What's owed takes the seats to what they'd be with the event, unless a repair has got there.
+pub spec fn is_owed(history: History, position: Int, owed: Seats) -> Bool {
+  if not 0 <= position < history.events.size { return false }
+  (held, with_it) = (history.present.seats, history.restored[position + 1].seats)
+  first = history.seats_owed_from else -1
+  from = if position == first { held } else { history.restored[position].seats }
+  if position < first { return owed == :shift(0) }
+  if held is :total(_) and with_it is :shift(_) { return true }
+  if history.events[position].change.patch.seats is :total(_) and with_it is :total(_) {
+    return owed == with_it
+  }
+
+  owed is :shift(_) and from.number() + owed.number() == with_it.number()
 }
 
 // The change of seats that would make up for the event at this position.
 pub fn owed_seats(history: History, position: Int) -> Seats {
   proved require 0 <= position < history.events.size
+  claim is_owed(history, position, result)
 
   if history.seats_owed_from is some(first) and position < first { return :shift(0) }
 

@@ -2,7 +2,9 @@
 import ./advice { change_for, keeps_canceled }
 import ./events { have_distinct_ids }
 import ./incident { Incident }
+import ./mending { all_the_advice_mends, is_sure_to_mend, takes_all_advice }
 import ./queue { Entry, are_in_turn, changes_for, entries, with_advice }
+import ./subscription { Field }
 import ./repairs { Decisions, Repair, Sending, repair_list, sendings, would_revive, after_running }
 
 // Each step of the list finds its account in just the state that the queue showed for its failure.
@@ -169,5 +171,28 @@ pub proof fn added_steps_never_revive(
   if repair_list(incident, all) returns steps {
     list_follows_queue(incident, all, queue, steps)
     warnings_hold_on_list(incident, queue, steps)
+  }
+}
+
+// If she takes the advice for each of an account's failures, the list leaves every value proper
+// that `is_sure_to_mend` names.
+pub proof fn advised_list_mends(
+  incident: Incident,
+  decisions: Decisions,
+  queue: [Entry],
+  account: Str,
+  field: Field,
+) {
+  require queue.map(entry => entry.failure) == incident.failures and are_in_turn(queue)
+  require every entry in queue { entry.choice == decisions.get(entry.failure.event.id) }
+  require incident.histories.has(account) and takes_all_advice(queue, account)
+  require is_sure_to_mend(incident.histories[account], field)
+  claim if repair_list(incident, decisions) returns steps {
+    after_running(incident, steps, account).agrees_on(field, incident.histories[account].proper)
+  }
+
+  all_the_advice_mends(incident, queue, incident.histories[account], field)
+  if repair_list(incident, decisions) returns steps {
+    list_follows_queue(incident, decisions, queue, steps)
   }
 }

@@ -1,8 +1,11 @@
 // Goes through the failures in order, so that each is seen after the repairs that precede it.
-import ./advice { Advice, Choice, advise, change_for, keeps_canceled, revives, state_after }
+import ./advice {
+  Advice, Choice, advise, change_for, keeps_canceled, makes_up_for, revives, state_after,
+}
 import ./incident { Failure, Incident }
-import ./promises { added_steps_never_revive }
-import ./repairs { Decisions, foresee, repair_list, would_revive }
+import ./promises { added_steps_never_revive, advised_list_mends }
+import ./mending { is_sure_to_mend }
+import ./repairs { Decisions, after_running, foresee, repair_list, would_revive }
 import ./events { Event, have_distinct_ids }
 import ./subscription { Change, Field, Patch, Subscription, applied }
 
@@ -12,9 +15,17 @@ pub type Entry {
   pub readonly before: Subscription,
   pub readonly advice: Advice,
   pub readonly choice: Choice?,
+  pub readonly after: Subscription,
 }
   claim @advice == advise(@failure, @before)
   claim keeps_canceled(@failure, @before, @advice.choice)
+  claim if @choice == @advice.choice {
+    if @failure.event.successes > 0 {
+      @after == @before
+    } else {
+      makes_up_for(@failure, @before, @after)
+    }
+  }
 
 pub fn Entry.id(self) -> Str { @failure.event.id }
 
@@ -44,8 +55,9 @@ pub spec fn changes_for(queue: [Entry], account: Str) -> [Change] {
 // Each failure is shown its account's present state, followed by what was chosen above it.
 pub spec fn are_in_turn(queue: [Entry]) -> Bool {
   every turn, entry in queue {
-    entry.before
-      == applied(entry.failure.present, changes_for(queue[..turn], entry.failure.event.account))
+    (present, account) = (entry.failure.present, entry.failure.event.account)
+    entry.before == applied(present, changes_for(queue[..turn], account))
+      and entry.after == applied(present, changes_for(queue[..turn + 1], account))
   }
 }
 
@@ -79,7 +91,7 @@ pub fn entries(
     var choice: Choice? = decisions.get(failure.event.id)
     if takes_advice and choice is none { choice = advice.choice }
     after = state_after(failure, before, choice else :drop)
-    found.push(Entry { failure, before, advice, choice })
+    found.push(Entry { failure, before, advice, choice, after })
     states[failure.event.account] = after
   }
 
@@ -97,9 +109,32 @@ pub fn with_advice(incident: Incident, decisions: Decisions) -> Decisions {
     }
   }
 
+  // For an account about which she had decided nothing, the list mends all that's sure to be.
+  claim if repair_list(incident, result) returns steps {
+    every account, history in incident.histories {
+      every field: Field {
+        if is_sure_to_mend(history, field) and not history.events.any(it => decisions.has(it.id)) {
+          after_running(incident, steps, account).agrees_on(field, history.proper)
+        }
+      }
+    }
+  }
+
   queue = entries(incident, decisions, takes_advice: true)
   all = choices_of(queue)
   proof added_steps_never_revive(incident, decisions, all, queue)
+  prove every account, history in incident.histories {
+    every field: Field {
+      if is_sure_to_mend(history, field) and not history.events.any(it => decisions.has(it.id)) {
+        if repair_list(incident, all) returns steps {
+          after_running(incident, steps, account).agrees_on(field, history.proper)
+        }
+      }
+    }
+  } by {
+    advised_list_mends(incident, all, queue, account, field)
+  }
+
   all
 }
 
