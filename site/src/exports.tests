@@ -4,8 +4,9 @@ import ./rules/advice { Choice }
 import ./rules/subscription { Patch }
 import ./rules/fixtures { failed, month, ok, signup, upgrade }
 import ./rules/incident { Incident }
+import ./rules/outages { Outage, deliveries_of, whims_of }
 import ./rules/queue { with_advice }
-import ./rules/repairs { outcomes, repair_list }
+import ./rules/repairs { is_correction_id, outcomes, repair_list }
 
 test "once the script has run, the new log shows what was promised and needs nothing more" {
   before = Incident(read_log(sample_log()).deliveries)
@@ -19,6 +20,17 @@ test "once the script has run, the new log shows what was promised and needs not
   after = Incident(before.log + ran.deliveries)
   expect outcomes(after, []).map(outcome => (outcome.present, outcome.proper)) == promised
   expect repair_list(after, with_advice(after, Map())).is_empty()
+}
+
+test "the script has each step of the list, in order, under its id" (outage: Outage) {
+  incident = Incident(deliveries_of(outage))
+  repairs = repair_list(incident, with_advice(incident, whims_of(outage)))
+  ran = read_log(
+    repair_script(repairs).replace("}\n", `,"time":"2027-01-09","result":"ok"}` + "\n")
+  )
+  expect ran.deliveries.map(line => (line.id, line.account, line.change))
+    == repairs.map(repair => (repair.id, repair.event.account, repair.change))
+  expect repairs.all(repair => is_correction_id(repair.id) == not repair.is_replay)
 }
 
 test "a spreadsheet won't run an account's name as a formula" {

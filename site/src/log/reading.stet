@@ -2,6 +2,7 @@
 import ./cells
 import ./rows { Column, Problem, Row, rows_in }
 import ../rules/events { Delivery }
+import ../rules/repairs { is_correction_id }
 import ../rules/subscription { Change, Kind, Patch, Seats, Status }
 
 pub data Reading {
@@ -49,6 +50,9 @@ fn Reading.add(edit self, row: Row, edit first_lines: Map<Text, (Size, Content)>
 
   if delivery is some(known) {
     @deliveries.push(known)
+  } else if is_correction_id(id) {
+    // If it were left out, the next list would send it again under the same id.
+    fail Unreadable { message: "{id} is an earlier correction, so give it the type corrected." }
   } else {
     @unknown_types.get_or_insert(type_name, 0) += 1
   }

@@ -1,4 +1,5 @@
 import time
+import ../rules/outages { Outage, csv_of, deliveries_of }
 
 fn read_lines(lines: [Text]) -> Reading {
   read_log(
@@ -69,6 +70,21 @@ test "lines of an unknown type are counted and left out" {
   reading = read_lines(["a,2027-01-04,acme,canceled,ok", "b,,,invoice.sent", "c,,,invoice.sent"])
   expect reading.is_usable() and reading.deliveries.size == 1
   expect reading.unknown_types.get("invoice.sent") == 2
+}
+
+test "an earlier correction can't be left out as an unknown type" {
+  expect problems_in([
+    "a,2027-01-04,acme,upgraded,failed,Pro",
+    "fix1_a,2027-01-09,acme,subscription.updated,ok,Pro",
+    "fix_a,2027-01-09,acme,note,ok",
+    "fixture_2,2027-01-09,acme,note,ok",
+  ]) == ["3: fix1_a is an earlier correction, so give it the type corrected."]
+}
+
+test "a log reads back as the deliveries that it was written from" (outage: Outage) {
+  log = deliveries_of(outage).sorted_by(line => line.processed)
+  reading = read_log(csv_of(log))
+  expect reading.deliveries == log and reading.problems.is_empty()
 }
 
 test "a log that's newest first is turned round, so its ties are too" {

@@ -1,5 +1,7 @@
 // Makes up logs for the tests. Few values are drawn, so that events often overwrite and undo each
 // other.
+import time
+import ../log/cells { write_seats }
 import ./advice { Choice }
 import ./events { Delivery }
 import ./fixtures {
@@ -121,4 +123,26 @@ pub fn whims_of(outage: [Twist]) -> Decisions {
   }
 
   decisions
+}
+
+fn csv_line(line: Delivery) -> Text {
+  patch = line.change.patch
+  cells: List<Text> = [
+    line.id,
+    time.format(line.happened),
+    time.format(line.processed),
+    line.account,
+    line.change.kind.name,
+    if line.has_succeeded { "ok" } else { "failed" },
+    patch.status.map(status => "{status.name}") else "",
+    patch.plan else "",
+    write_seats(patch.seats) else "",
+    patch.paid_through.map(date => "{date}") else "",
+  ]
+  cells.join(",")
+}
+
+pub fn csv_of(log: [Delivery]) -> Text {
+  "id,time,processed_at,account,type,result,state,plan,seats,paid_through\n"
+    + log.map(csv_line).join("\n")
 }

@@ -86,6 +86,12 @@ fn unused_prefix(events: [Event]) -> Text {
   }
 }
 
+// Whether an id has the form that `repair_list` gives a correction.
+pub fn is_correction_id(id: Str) -> Bool {
+  (round, some(_)) = (id.strip_prefix("fix") else return false).cut('_') else return false
+  round.parse_digits(10) is not none
+}
+
 // What an account holds once these steps have run from the top.
 pub spec fn after_running(incident: Incident, steps: [Repair], account: Str) -> Subscription {
   own = steps.filter(step => step.event.account == account)

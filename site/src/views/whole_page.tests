@@ -1,43 +1,19 @@
 // Works through a tangled log on the page, which runs as JavaScript, and compares what it shows
 // with the plain model, which runs here as native code.
 import test_tabs { BrowserTab, css }
-import time
 import ./helpers { open_log }
 import ../exports
-import ../log/cells { write_seats }
 import ../rules/advice { Choice }
 import ../rules/events { Delivery }
 import ../rules/incident { Incident }
 import ../rules/model
-import ../rules/outages { Twist, deliveries_of }
+import ../rules/outages { Twist, csv_of, deliveries_of }
 import ../rules/queue { Entry, entries }
 import ../rules/repairs { Decisions, repair_list }
 import ../rules/subscription { Field, Subscription }
 import ../words
 
 with test_tabs
-
-fn csv_line(line: Delivery) -> Text {
-  patch = line.change.patch
-  cells: List<Text> = [
-    line.id,
-    time.format(line.happened),
-    time.format(line.processed),
-    line.account,
-    line.change.kind.name,
-    if line.has_succeeded { "ok" } else { "failed" },
-    patch.status.map(status => "{status.name}") else "",
-    patch.plan else "",
-    write_seats(patch.seats) else "",
-    patch.paid_through.map(date => "{date}") else "",
-  ]
-  cells.join(",")
-}
-
-fn csv_of(log: [Delivery]) -> Text {
-  "id,time,processed_at,account,type,result,state,plan,seats,paid_through\n"
-    + log.map(csv_line).join("\n")
-}
 
 fn values_of(state: Subscription) -> List<Text> {
   Field.all.map(field => words.value(state, field))
