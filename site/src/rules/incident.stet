@@ -78,7 +78,20 @@ pub fn Incident.new(take log: List<Delivery>) -> Incident {
   failures = events
     .filter(event => event.failures > 0)
     .map(event => failure_of(event, histories[event.account]))
+
+  // A cancellation is looked for in the account's own history, and there's none elsewhere.
+  prove every failure in failures {
+    (failure.later_cancellation is not none) == events.any(it => is_canceled_by(failure.event, it))
+  } by {
+    only_own_events_cancel(events, failure.event)
+  }
+
   Incident { log, events, histories, failures }
+}
+
+proof fn only_own_events_cancel(events: [Event], event: Event) {
+  claim events.filter(it => it.account == event.account).any(it => is_canceled_by(event, it))
+    == events.any(it => is_canceled_by(event, it))
 }
 
 fn histories_of(events: [Event], log: [Delivery]) -> Map<Text, History> {

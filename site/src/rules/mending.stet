@@ -49,12 +49,6 @@ spec fn is_on_course(history: History, position: Int, state: Subscription, field
   }
 }
 
-proof fn success_keeps_course(history: History, position: Int, state: Subscription, field: Field) {
-  require 0 <= position < history.events.size and history.events[position].successes > 0
-  require is_sure_to_mend(history, field) and is_on_course(history, position, state, field)
-  claim is_on_course(history, position + 1, state, field)
-}
-
 proof fn advice_keeps_course(
   history: History,
   failure: Failure,
@@ -147,7 +141,6 @@ proof fn stays_on_course(
     if event.account == history.account {
       kept_at(incident.events, done - 1, it => it.account == history.account)
       prove position < history.events.size and history.events[position] == event
-      if event.successes > 0 { success_keeps_course(history, position, state, field) }
       if event.failures > 0 {
         entry = queue[turn]
         state_is_applied(queue, turn, history)

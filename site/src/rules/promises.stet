@@ -121,30 +121,6 @@ proof fn warnings_hold_on_list(incident: Incident, queue: [Entry], steps: [Repai
   claim are_warnings_true(incident, queue, steps)
 
   prove have_distinct_ids(incident.failures.map(failure => failure.event))
-  prove every a, first in queue {
-    every b, second in queue {
-      if first.failure.event.id == second.failure.event.id { a == b }
-    }
-  }
-
-  prove every position, step in steps {
-    every entry in queue {
-      if entry.failure.event.id == step.event.id {
-        keeps_canceled(entry.failure, entry.before, entry.choice else :drop)
-          == is_harmless(incident, steps[..position], step)
-      }
-    }
-  } by {
-    warning_holds_for_step(incident, entry, steps[..position], step)
-  }
-}
-
-proof fn warning_holds_for_step(incident: Incident, entry: Entry, earlier: [Repair], step: Repair) {
-  require incident.failures.has(entry.failure) and entry.failure.event == step.event
-  require change_for(entry.failure, entry.choice else :drop) == step.change
-  require entry.before == after_running(incident, earlier, step.event.account)
-  claim keeps_canceled(entry.failure, entry.before, entry.choice else :drop)
-    == is_harmless(incident, earlier, step)
 }
 
 // The lemma behind `with_advice`'s claim. `all` has her decisions and the advice for the rest.
@@ -168,10 +144,7 @@ pub proof fn added_steps_never_revive(
     }
   }
 
-  if repair_list(incident, all) returns steps {
-    list_follows_queue(incident, all, queue, steps)
-    warnings_hold_on_list(incident, queue, steps)
-  }
+  if repair_list(incident, all) returns steps { list_follows_queue(incident, all, queue, steps) }
 }
 
 // If she takes the advice for each of an account's failures, the list leaves every value proper

@@ -63,7 +63,23 @@ pub fn repair_list(incident: Incident, decisions: Decisions) -> List<Repair> {
   prove have_distinct_ids(failures.map(failure => failure.event))
   prove are_in_time_order(failures.map(failure => failure.event))
   prove every failure in failures { not failure.event.id.starts_with(prefix) }
-  failures.filter_map(failure => repair_for(failure, decisions, prefix))
+  repairs = failures.filter_map(failure => repair_for(failure, decisions, prefix))
+
+  // Without this induction, the claim about `sendings` takes a long search.
+  proof sends_in_order(failures, decisions, prefix)
+  repairs
+}
+
+proof fn sends_in_order(failures: [Failure], decisions: Decisions, prefix: Str) {
+  require every failure in failures { repair_for(failure, decisions, prefix) returns _ }
+  claim failures
+      .filter_map(failure => repair_for(failure, decisions, prefix))
+      .map(repair => Sending { event: repair.event, change: repair.change })
+    == sendings(failures, decisions)
+
+  if failures.size > 0 {
+    sends_in_order(failures[..failures.size - 1], decisions, prefix)
+  }
 }
 
 fn repair_for(failure: Failure, decisions: Decisions, prefix: Str) -> Repair? {

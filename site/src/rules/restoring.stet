@@ -27,8 +27,6 @@ pub fn restored_in_turn(events: [Event]) -> List<Subscription> {
 
   var found: List<Subscription> = [state_restored(events, 0)]
   for position, event in events {
-    invariant is_restored_in_turn(events[..position], found)
-    invariant found[0] == applied(Subscription {}, counted(events, 0))
     invariant found[position] == applied(Subscription {}, counted(events, position))
     invariant knows_what_counts(events, position, found[position])
 
@@ -50,7 +48,6 @@ fn state_restored(events: [Event], cut: Size) -> Subscription {
   var state = Subscription {}
   for position, event in events {
     invariant state == applied(Subscription {}, counted(events[..position], cut))
-    invariant knows_what_counts(events[..position], cut, state)
 
     if is_history(event.change) and (position < cut or event.successes > 0) {
       state = state.after(event.change)
