@@ -4,8 +4,8 @@ import ./events { have_distinct_ids }
 import ./incident { Incident }
 import ./mending { all_the_advice_mends, is_sure_to_mend, takes_all_advice }
 import ./queue { Entry, are_in_turn, changes_for, entries, with_advice }
+import ./repairs { Decisions, Repair, Sending, after_running, repair_list, sendings, would_revive }
 import ./subscription { Field }
-import ./repairs { Decisions, Repair, Sending, repair_list, sendings, would_revive, after_running }
 
 // Each step of the list finds its account in just the state that the queue showed for its failure.
 pub proof fn steps_find_what_was_shown(incident: Incident, decisions: Decisions) {

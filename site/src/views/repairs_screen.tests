@@ -1,5 +1,5 @@
 import test_tabs { BrowserTab, css, open_tab }
-import ./helpers { header, open_log, small_log }
+import ./helpers { header, open_log, paste_log, small_log }
 
 with test_tabs
 
@@ -74,6 +74,28 @@ test "a second replay before one cancellation is marked, but isn't counted as a 
   expect tab.texts(css("tbody .badge")) == ["Replay", "Revives", "Replay", "Could revive"]
   expect tab.texts(css(".steps .alert"))
     == ["1 step revives a subscription that was canceled later."]
+}
+
+test "a new log in which only the correction has run is left with just the replay" {
+  log = """
+    {header}
+    a,2027-01-01,acme,created,ok,Starter,5
+    b,2027-01-04,acme,upgraded,failed,Team,+2
+    c,2027-01-05,acme,seats_changed,failed,,+3
+    d,2027-01-06,acme,upgraded,ok,Max
+    """
+  tab = finish(log)
+  expect tab.texts(css("tbody tr > :nth-child(4)"))
+    == ["Correction: 7 seats", "Seat change: +3 seats"]
+  tab.click("Log")
+  paste_log(tab, "{log}\nfix1_b,2027-01-09,acme,corrected,ok,,7")
+  tab.click("Compare accounts")
+  tab.click("Start over")
+  tab.click("Take all the advice…")
+  tab.click("Take the advice")
+  tab.click("See the repair list")
+  expect tab.texts(css("tbody tr > :nth-child(4)")) == ["Seat change: +3 seats"]
+  expect tab.is_visible("No account still differs")
 }
 
 test "a step leads back to its failure" {
