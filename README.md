@@ -11,6 +11,7 @@ only been tried in Chromium.
 
     stet run --watch    # serves it at http://127.0.0.1:8080
     stet test           # runs the tests, most of the page's in Chromium
+    stet test --scripts # also runs the rules' tests as JavaScript
     stet prove          # proves the claims
     stet release        # writes the site to site/dist
 
@@ -28,6 +29,9 @@ The brief doesn't settle these, so the page makes a choice.
 - **Which of two events at the same instant came first?** The proper order follows the log's lines.
   But the advice never revives a subscription across a tie with its cancellation, so such an account
   can be left differing, for you to decide.
+- **Does an earlier correction count as a cancellation, or as a total of seats?** One that cancels
+  does count, even if it failed, so no older event is advised to revive that account. A total of
+  seats stands only if the log has no other to check it against.
 
 ## Using it
 
@@ -44,60 +48,99 @@ The brief doesn't settle these, so the page makes a choice.
 3. **Accounts** has every account as it is, after the repairs, and in the proper order.
 4. **Repair list** has the steps to run, as JSON lines, and the accounts that still differ, as CSV.
    Once you've run them, you can paste the new log to check. Log a correction with the type
-   `corrected`, and it counts toward the present state but not toward the proper order.
+   `corrected`, and it counts toward the present state but not toward the proper order. Log each
+   step with the time at which it ran. It doesn't matter if only some ran, or if one failed again.
 
 Some things that you may notice:
 
 - A line that can't be read, or an id that stands for two different events, holds up the whole log.
-  Types that the page doesn't know are left out only once you agree.
+  Types that the page doesn't know are left out only once you agree, and never for a line with a
+  correction's id, such as `fix1_evt_2`.
 - An event dates from the earliest line with its id. A log that runs newest first is turned round.
   Times are shown in UTC, and one with no zone is read as UTC.
 - A value that the log never gives is "Unknown". Two such values match, since no event touched them.
 - "Repaired" means that the account differs now, and will match once the list has run. One that
   matches both now and afterward is "Already right". An undecided failure counts as not applied.
-- You can revive a subscription against the advice, after a question. The list marks that step.
+- You can revive a subscription against the advice, after a question. The list marks that step
+  "Revives". A later step that would do so if that one didn't run is marked "Could revive".
 - An event that succeeded twice, or late, can spoil an account too. The page says so, but its advice
   only makes up for failures. You can write a correction in place of any failure, so an account
   that has none is only reported.
+- Once a correction or a retry has changed an account's seats, the advice goes by the seats that it
+  holds. It skips the failures that those already make up for, and the next takes up any difference.
 - Comparing a different log clears the decisions, after asking.
 
 ## The rules, and how they're kept
 
-The proofs are about site/src/rules/. They start from the log's lines once those have been read, and
-cover calls that return.
+The proofs are about site/src/rules/, apart from the one about asking first. They start from the
+log's lines once those have been read, so they don't see a line that was left out. They end at the
+list and the figures that the screens are given, and cover calls that return. No rule rests on a
+check at run time.
 
 **An event that already succeeded under the same identifier is never applied again.** It's proved
 that, whatever is decided, no step of the repair list has an id that succeeded anywhere in the log,
 that no id is on the list twice, and that a replay keeps its event's id and content. The advice for
 such an event is proved to be a drop.
 
-**A replay that would revive a subscription canceled later is never recommended.** It's proved that
-if an account has a cancellation at or after a failure's time, even one that failed too, then the
-advice for that failure leaves a canceled subscription canceled. That covers advised corrections as
-well as replays. It holds both of the account as it is now, and of the state that the failure is
-shown at its turn. Working out that second state from the earlier decisions is only tested.
+**A replay that would revive a subscription canceled later is never recommended.** "Canceled later"
+means that the account has a cancellation at or after the failure's time, even one that failed too.
+These are proved, for corrections as well as replays:
+
+- Each failure is weighed against its account's present state, followed by that account's earlier
+  steps on the repair list.
+- No advised step revives such a subscription, whether the list is run from the top or that step is
+  run alone. That includes each step that "Take all the advice" adds, whatever you'd decided before.
+- A step is marked "Revives" exactly when it does so as the list is run from the top, and "Could
+  revive" exactly when it doesn't, but would if run alone. The queue warns of just those choices.
+- No button or key makes a choice for a failure without checking whether to ask you first, and
+  getting a yes if so. That it checks the right failure is only tested. Undo, or a change to an
+  earlier decision, can make a step revive with no question, and the step is then marked.
 
 **An account is called repaired only when it matches the properly ordered history.** It's proved
 that every account gets a verdict, and that it's "Still differs" exactly when its successful
 deliveries, in the order they were processed, and then its steps of the repair list, give something
 other than its events applied once each in time order.
 
-Also proved: the queue has every event that failed, the repair list has just what was chosen and is
-in time order, and taking the advice for a failure never spoils a value that's right at its turn.
+**You see the result first.** It's proved that the outcome previewed for a choice is the one that
+its account has once that choice is made, with the other decisions as they are.
+
+**The advice mends what was lost.** If you take all of it for an account, it's proved that the list
+leaves these as the proper order has them, on any log:
+
+- Each value that's right already.
+- The plan and the paid-through date, if the lost events make a difference to them.
+- The status likewise, unless the account is canceled now.
+- The seats, if no correction or retry has touched them and only the losses have put them out.
+- The seats after a correction or a retry, if a lost event carries seats and a successful event
+  other than a correction gave a total. So they aren't counted twice after a list that ran in part.
+
+Also proved: the queue has every event that failed, and the repair list has just what was chosen and
+is in time order. Taking the advice for a failure never spoils a value that's right at its turn, and
+never cancels a subscription that should end up live. A correction is advised only where a replay
+would revive, or would give something else.
 
 These are only tested:
 
-- What each type of event does to a subscription, beyond which ones cancel it. The proofs take that
-  as given.
-- That the advice is useful. On generated logs with no ties, and no late or repeated successes,
-  taking all of it leaves every account matching.
-- Reading a log, the order of ties, the previews, the two downloads, saving and undo, and all that
-  the page draws. The page tests read back its figures, lists and timeline.
+- What each type of event does to the status, beyond which ones cancel and which revive, and that it
+  writes its own plan and date. The proofs take that as given.
+- What all the advice achieves for an account that's canceled now, or whose seats have no total.
+- That the advice on a new log still gets each value that the first list would have, whichever steps
+  ran or failed again. A status that something other than a failure spoiled is the exception.
+- Reading a log, the order of ties, the hourglass, the reasons given, the two downloads, saving and
+  undo, and all that the page draws. The page tests read back its figures, lists and timeline.
+- That the page's JavaScript does what the proved code says. Stet has compared choices wrongly
+  there, so write `x is some(:drop)` and never `x == some(:drop)`. test/as_javascript.sh runs every
+  test that needs no browser as JavaScript, and a page test makes each choice on a tangled log.
+
+The rules are also tested against a plain model that shares no function with them, in
+rules/model.tests. Its generated logs have ties, late and repeated successes, failed retries, earlier
+corrections and choices against the advice.
 
 ## The code
 
 In site/src, rules/ has the rules, log/ reads a log, and views/ has the screens. desk.stet holds the
-log and the decisions, and the rest of what's shown is derived from those.
+log and the decisions, and the rest of what's shown is derived from those. rules/promises.stet and
+rules/mending.stet hold only proofs, about the list as a whole.
 
 It uses Stet's look, data_table, code_view's field, undo, uploads, icons, dialog, toasts, tabs,
 tooltips and shortcuts. It leaves out sortable, since the order of the repairs follows from the
