@@ -30,8 +30,8 @@ The brief doesn't settle these, so the page makes a choice.
   But the advice never revives a subscription across a tie with its cancellation, so such an account
   can be left differing, for you to decide.
 - **Does an earlier correction count as a cancellation, or as a total of seats?** One that cancels
-  does count, even if it failed, so no older event is advised to revive that account. A total of
-  seats stands only if the log has no other to check it against.
+  does count, even if it failed, so no older event is advised to revive that account. The advice
+  may overrule a correction's total of seats, unless the log has no other to check it against.
 
 ## Using it
 
@@ -111,8 +111,8 @@ leaves these as the proper order has them, on any log:
 - The plan and the paid-through date, if the lost events make a difference to them.
 - The status likewise, unless the account is canceled now.
 - The seats, if no correction or retry has touched them and only the losses have put them out.
-- The seats after a correction or a retry, if a lost event carries seats and a successful event
-  other than a correction gave a total. So they aren't counted twice after a list that ran in part.
+- The seats after a correction or a retry, if a lost event carries seats, and the account has a
+  total both with its corrections and without. So a list that ran in part isn't counted twice.
 
 Also proved: the queue has every event that failed, and the repair list has just what was chosen and
 is in time order. Taking the advice for a failure never spoils a value that's right at its turn, and
@@ -133,8 +133,8 @@ These are only tested:
   test that needs no browser as JavaScript, and a page test makes each choice on a tangled log.
 
 The rules are also tested against a plain model that shares no function with them, in
-rules/model.tests. Its generated logs have ties, late and repeated successes, failed retries, earlier
-corrections and choices against the advice.
+rules/model.tests. Its generated logs have ties, late and repeated successes, failed retries,
+earlier corrections and choices against the advice.
 
 ## The code
 
