@@ -1,0 +1,42 @@
+// A search, a filter or a click lets her take the failures in any order.
+import ./events { Delivery }
+import ./fixtures { cancellation, failed, more_seats, ok, signup, upgrade }
+import ./incident { Incident }
+import ./model
+import ./queue { entries, with_advice }
+import ./repairs { Decisions, Repair, repair_list }
+import ./subscription { Change, Patch }
+
+// The list, once she has taken the advice that's shown for this failure, and then all the rest.
+fn list_starting_with(id: Str, log: [Delivery]) -> List<Repair> {
+  incident = Incident(log)
+  var decisions = Decisions()
+  for entry in entries(incident, Map()) {
+    if entry.id() == id { decisions[id] = entry.advice.choice }
+  }
+
+  repair_list(incident, with_advice(incident, decisions))
+}
+
+test "a replay isn't advised if the advice for an earlier failure would make it a revival" {
+  log = [
+    ok("a", 1, signup),
+    failed("b", 2, cancellation),
+    failed("c", 3, upgrade("Team")),
+    failed("d", 4, cancellation),
+  ]
+  steps = list_starting_with("c", log)
+  for position, step in steps { expect not model.revives_after(log, steps[..position], step) }
+
+  expect model.after_running(log, steps, "acme") == model.proper(log, "acme")
+}
+
+test "a correction's total leaves room for the seats of an earlier failure that's undecided" {
+  log = [
+    ok("a", 1, signup),
+    failed("b", 2, more_seats(2)),
+    failed("c", 3, Change { kind: :upgraded, patch: Patch { plan: "Team", seats: :shift(3) } }),
+    ok("d", 4, cancellation),
+  ]
+  expect model.after_running(log, list_starting_with("c", log), "acme").seats == :total(10)
+}
