@@ -3,6 +3,7 @@ import ./events { Delivery }
 import ./fixtures { cancellation, failed, more_seats, ok, signup, upgrade }
 import ./incident { Incident }
 import ./model
+import ./outages { Outage, deliveries_of, whims_of }
 import ./queue { entries, with_advice }
 import ./repairs { Decisions, Repair, repair_list }
 import ./subscription { Change, Patch }
@@ -39,4 +40,22 @@ test "a correction's total leaves room for the seats of an earlier failure that'
     ok("d", 4, cancellation),
   ]
   expect model.after_running(log, list_starting_with("c", log), "acme").seats == :total(10)
+}
+
+// So all that holds of "Take all the advice" also holds of advice that she takes one at a time.
+test "advice that's taken in any order gives the list that taking it all at once does" (
+  outage: Outage,
+  picks: [u8; 12],
+) {
+  incident = Incident(deliveries_of(outage))
+  var decisions = whims_of(outage)
+  at_once = repair_list(incident, with_advice(incident, decisions))
+  for pick in picks {
+    undecided = entries(incident, decisions).filter(entry => entry.choice is none)
+    if undecided.is_empty() { break }
+    entry = undecided[Int(pick) % undecided.size]
+    decisions[entry.id()] = entry.advice.choice
+  }
+
+  expect repair_list(incident, decisions) == at_once
 }
