@@ -61,6 +61,8 @@ Some things that you may notice:
 - A value that the log never gives is "Unknown". Two such values match, since no event touched them.
 - "Repaired" means that the account differs now, and will match once the list has run. One that
   matches both now and afterward is "Already right". An undecided failure counts as not applied.
+- You can take the advice in any order. A failure's advice counts on your taking it for the
+  account's earlier failures that are undecided, and says so where that makes a difference.
 - You can revive a subscription against the advice, after a question. The list marks that step
   "Revives". A later step that would do so if that one didn't run is marked "Could revive".
 - An event that succeeded twice, or late, can spoil an account too. The page says so, but its advice
@@ -86,10 +88,12 @@ such an event is proved to be a drop.
 means that the account has a cancellation at or after the failure's time, even one that failed too.
 These are proved, for corrections as well as replays:
 
-- Each failure is weighed against its account's present state, followed by that account's earlier
-  steps on the repair list.
+- Each choice is checked for a revival against its account's present state, followed by that
+  account's earlier steps on the repair list.
 - No advised step revives such a subscription, whether the list is run from the top or that step is
   run alone. That includes each step that "Take all the advice" adds, whatever you'd decided before.
+- Taking the advice for some failures changes the advice for none, so an advised step stays advised
+  for as long as you take nothing but advice.
 - A step is marked "Revives" exactly when it does so as the list is run from the top, and "Could
   revive" exactly when it doesn't, but would if run alone. The queue warns of just those choices.
 - No button or key makes a choice for a failure without checking whether to ask you first, and
@@ -117,7 +121,8 @@ leaves these as the proper order has them, on any log:
 Also proved: the queue has every event that failed, and the repair list has just what was chosen and
 is in time order. Taking the advice for a failure never spoils a value that's right at its turn, and
 never cancels a subscription that should end up live. A correction is advised only where a replay
-would revive, or would give something else.
+would revive, or would give something else. The last two sentences take it that the account's
+earlier failures are decided, or will be given their advice.
 
 These are only tested:
 

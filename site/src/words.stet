@@ -93,13 +93,20 @@ pub table headline(choice: Choice) -> Str {
 const comeback_caution =
   " Check that the customer came back, and wasn't billed only because this was lost."
 
+const earlier_advice_note =
+  " This counts on your taking the advice for the account's earlier failures."
+
 pub fn reason(entry: Entry) -> Text {
+  grounds(entry) + if entry.counts_on_earlier_advice() { earlier_advice_note } else { "" }
+}
+
+fn grounds(entry: Entry) -> Text {
   event = entry.failure.event
   match entry.advice.reason {
     :already_succeeded => "Another delivery of {event.id} succeeded, so it's never applied again."
     :would_revive => revival(entry)
     :overtaken(fields) => {
-      replayed = state_after(entry.failure, entry.before, :replay)
+      replayed = state_after(entry.failure, entry.expected, :replay)
       values = fields.map(field => "{field.label.lower_ascii()} at {value(replayed, field)}")
       caution = if event.change.cancels() and fields.has(:status) { comeback_caution } else { "" }
       "Later events have overtaken it. A replay would wrongly leave {listed(values)}.{caution}"

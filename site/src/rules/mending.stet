@@ -92,7 +92,8 @@ proof fn state_is_applied(queue: [Entry], turn: Int, history: History) {
 
 pub spec fn takes_all_advice(queue: [Entry], account: Str) -> Bool {
   every entry in queue {
-    entry.failure.event.account != account or entry.choice == entry.advice.choice
+    entry.failure.event.account != account
+      or entry.choice == entry.advice.choice and entry.expected == entry.before
   }
 }
 

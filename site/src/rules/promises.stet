@@ -3,9 +3,11 @@ import ./advice { change_for, keeps_canceled }
 import ./events { have_distinct_ids }
 import ./incident { Incident }
 import ./mending { all_the_advice_mends, is_sure_to_mend, takes_all_advice }
-import ./queue { Entry, are_in_turn, changes_for, entries, with_advice }
+import ./queue {
+  Entry, are_advised_in_turn, are_in_turn, changes_for, entries, expected_after, with_advice,
+}
 import ./repairs { Decisions, Repair, Sending, after_running, repair_list, sendings, would_revive }
-import ./subscription { Field }
+import ./subscription { Field, Subscription }
 
 // Each step of the list finds its account in just the state that the queue showed for its failure.
 pub proof fn steps_find_what_was_shown(incident: Incident, decisions: Decisions) {
@@ -167,5 +169,44 @@ pub proof fn advised_list_mends(
   all_the_advice_mends(incident, queue, incident.histories[account], field)
   if repair_list(incident, decisions) returns steps {
     list_follows_queue(incident, decisions, queue, steps)
+  }
+}
+
+// Taking the advice for some failures changes the advice for none, so she can take it in any order.
+pub proof fn advice_stands(incident: Incident, earlier: Decisions, later: Decisions) {
+  claim if entries(incident, earlier) returns shown {
+    if entries(incident, later) returns next {
+      if has_only_taken_advice(shown, next) {
+        every turn, entry in shown { next[turn].advice == entry.advice }
+      }
+    }
+  }
+
+  if entries(incident, earlier) returns shown {
+    if entries(incident, later) returns next {
+      if has_only_taken_advice(shown, next) { expectations_agree(shown, next) }
+    }
+  }
+}
+
+spec fn has_only_taken_advice(shown: [Entry], next: [Entry]) -> Bool {
+  shown.size == next.size and every turn, entry in shown {
+    next[turn].choice == entry.choice or next[turn].choice == entry.choice_or_advice()
+  }
+}
+
+proof fn expectations_agree(shown: [Entry], next: [Entry]) {
+  require has_only_taken_advice(shown, next)
+  require every turn, entry in shown { next[turn].failure == entry.failure }
+  require are_advised_in_turn(shown) and are_advised_in_turn(next)
+  claim every turn, entry in shown { next[turn].advice == entry.advice }
+  claim every account: Text {
+    every present: Subscription {
+      expected_after(shown, account, present) == expected_after(next, account, present)
+    }
+  }
+
+  if shown.size > 0 {
+    expectations_agree(shown[..shown.size - 1], next[..shown.size - 1])
   }
 }

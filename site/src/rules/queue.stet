@@ -13,13 +13,15 @@ pub type Entry {
   pub readonly failure: Failure,
   // What the account holds when this failure's turn comes.
   pub readonly before: Subscription,
+  // What it will hold then, if the advice is taken for the undecided failures above.
+  pub readonly expected: Subscription,
   pub readonly advice: Advice,
   pub readonly choice: Choice?,
   pub readonly after: Subscription,
 }
-  claim @advice == advise(@failure, @before)
+  claim @advice == advise(@failure, @expected)
   claim keeps_canceled(@failure, @before, @advice.choice)
-  claim if @choice == @advice.choice {
+  claim if @choice == @advice.choice and @expected == @before {
     if @failure.event.successes > 0 {
       @after == @before
     } else {
@@ -28,6 +30,11 @@ pub type Entry {
   }
 
 pub fn Entry.id(self) -> Str { @failure.event.id }
+
+pub fn Entry.choice_or_advice(self) -> Choice { @choice else @advice.choice }
+
+// Whether the advice would be different if the undecided failures above were dropped.
+pub fn Entry.counts_on_earlier_advice(self) -> Bool { @advice != advise(@failure, @before) }
 
 pub fn Entry.revives(self, choice: Choice) -> Bool { revives(@failure, @before, choice) }
 
@@ -61,14 +68,31 @@ pub spec fn are_in_turn(queue: [Entry]) -> Bool {
   }
 }
 
-// An undecided failure is left out of the accounts, unless `takes_advice` decides it.
+// What an account holds after these entries, if each that's undecided takes its advice.
+pub spec fn expected_after(queue: [Entry], account: Str, present: Subscription) -> Subscription {
+  last = queue.last() else return present
+  earlier = expected_after(queue[..queue.size - 1], account, present)
+  if last.failure.event.account != account { return earlier }
+  state_after(last.failure, earlier, last.choice_or_advice())
+}
+
+pub spec fn are_advised_in_turn(queue: [Entry]) -> Bool {
+  every turn, entry in queue {
+    entry.expected
+      == expected_after(queue[..turn], entry.failure.event.account, entry.failure.present)
+  }
+}
+
+// An undecided failure is left out of the accounts, unless `takes_advice` decides it. The advice
+// below it counts on its advice either way, so that she can take them in any order.
 pub fn entries(
   incident: Incident,
   decisions: Decisions,
   takes_advice: Bool = false,
 ) -> List<Entry> {
   claim result.map(entry => entry.failure) == incident.failures
-  claim are_in_turn(result)
+  claim are_in_turn(result) and are_advised_in_turn(result)
+  claim if takes_advice { result.all(entry => entry.expected == entry.before) }
   claim every entry in result {
     entry.choice
       == if takes_advice and not decisions.has(entry.id()) {
@@ -78,21 +102,40 @@ pub fn entries(
       }
   }
 
-  var states = Map<Text, Subscription>(), found = List<Entry>()
-  for failure in incident.failures {
-    invariant are_in_turn(found)
+  var states = Map<Text, Subscription>(), expectations = Map<Text, Subscription>()
+  var found = List<Entry>()
+  for done, failure in incident.failures {
+    invariant found.map(entry => entry.failure) == incident.failures[..done]
+    invariant are_in_turn(found) and are_advised_in_turn(found)
+    invariant if takes_advice { expectations == states }
     invariant every account, history in incident.histories {
       (states.get(account) else history.present)
         == applied(history.present, changes_for(found, account))
     }
 
+    invariant every account, history in incident.histories {
+      (expectations.get(account) else history.present)
+        == expected_after(found, account, history.present)
+    }
+
+    // The advice that's counted on never hides a cancellation that a step could still undo.
+    invariant every turn, it in incident.failures {
+      if turn >= done
+          and it.later_cancellation is not none
+          and (states.get(it.event.account) else it.present).is_canceled() {
+        (expectations.get(it.event.account) else it.present).is_canceled()
+      }
+    }
+
     before = states.get(failure.event.account) else failure.present
-    advice = advise(failure, before)
+    expected = expectations.get(failure.event.account) else failure.present
+    advice = advise(failure, expected)
     var choice: Choice? = decisions.get(failure.event.id)
     if takes_advice and choice is none { choice = advice.choice }
     after = state_after(failure, before, choice else :drop)
-    found.push(Entry { failure, before, advice, choice, after })
+    found.push(Entry { failure, before, expected, advice, choice, after })
     states[failure.event.account] = after
+    expectations[failure.event.account] = state_after(failure, expected, choice else advice.choice)
   }
 
   found

@@ -11,7 +11,7 @@ test "an earlier decision changes the advice for a later failure" {
     failed("c", 3, renewal(2)),
     failed("d", 4, cancellation),
   ])
-  expect entries(incident, Map())[1].advice.choice == :replay
+  expect entries(incident, Map.of(["b"], id => (id, Choice.drop)))[1].advice.choice == :replay
   after_canceling = entries(incident, Map.of(["b"], id => (id, Choice.replay)))[1]
   expect after_canceling.advice.choice == :correct(Patch { paid_through: month(2) })
   expect after_canceling.revives(:replay)

@@ -146,3 +146,19 @@ test "a failure is dated in UTC from its first attempt, and its attempts are cou
   expect tab.texts(css(".pane hgroup p")) == ["acme · a · 4 Jan, 09:05 UTC · failed twice"]
   expect tab.texts(css(".failure small")) == ["Cancellation", "4 Jan, 09:05"]
 }
+
+test "advice that counts on an earlier failure's says so, until that one is decided" {
+  tab = open_log("""
+    {header}
+    a,2027-01-04,acme,canceled,failed
+    b,2027-01-05,acme,upgraded,failed,Team
+    c,2027-01-06,acme,canceled,failed
+    """)
+  advice =
+    "Substitute a correction. A replay would revive a subscription that c canceled on 6 Jan, 00:00."
+  tab.click("Open b of acme")
+  expect tab.texts(css(".advice"))
+    == ["{advice} This counts on your taking the advice for the account's earlier failures."]
+  for key in ["k", "a"] { tab.press(key) }
+  expect tab.texts(css(".advice")) == [advice]
+}
