@@ -1,0 +1,104 @@
+// Writes one log under other names for its columns, beside columns that could be taken for them.
+import ./reading { Reading, read_log }
+
+type Format = csv | json
+
+const plain: List<List<Text>> = [
+  ["id", "time", "account", "type", "result", "seats", "paid_through"],
+  ["a", "2027-01-04", "acme", "renewed", "failed", "+2", "2027-02-04"],
+  ["b", "2027-01-05", "acme", "canceled", "ok", "3", "2027-02-05"],
+]
+
+// For each of those columns, something else that would be read without complaint.
+const decoys: List<Text> = ["x", "2027-01-09", "zed", "created", "timeout", "9", "2027-09-09"]
+
+// Each column's names, with the better ones in the first group.
+const names: List<List<List<Text>>> = [
+  [["id", "event_id"]],
+  [["time", "occurred_at", "timestamp", "created_at", "created"]],
+  [["account", "account_id", "subscription", "subscription_id"], ["customer", "customer_id"]],
+  [["type", "event_type"], ["kind"]],
+  [["result", "outcome"], ["status"]],
+  [["seats"], ["quantity"]],
+  [["paid_through"], ["period_end", "current_period_end"]],
+]
+
+fn read_table(rows: [List<Text>], format: Format) -> Reading {
+  read_log(match format {
+    :csv => rows.map(row => row.join(",")).join("\n")
+    :json => rows[1..].map(row => json_line(rows[0], row)).join("\n")
+  })
+}
+
+fn json_line(header: [Text], row: [Text]) -> Text {
+  "\{" + List.filled_by(row.size, at => "\"{header[at]}\":\"{row[at]}\"").join(",") + "}"
+}
+
+// The plain log with the column moved to the end, as `name`, and a decoy in its place.
+fn beside_decoy(column: Int, name: Str, decoy_name: Str) -> List<List<Text>> {
+  var rows = copy plain
+  for position, row in plain {
+    rows[position][column] = if position == 0 { decoy_name } else { decoys[column] }
+    rows[position].push(if position == 0 { name } else { row[column] })
+  }
+
+  rows
+}
+
+fn is_read_truly(reading: Reading) -> Bool {
+  reading.is_usable() and reading.deliveries == read_table(plain, :csv).deliveries
+}
+
+test "a column is read under any of its names, or under two that agree" {
+  (column, format) = (each(0..names.size), each(Format.csv, Format.json))
+  for name in names[column].flat_map(group => group) {
+    var renamed = copy plain
+    renamed[0][column] = name
+    expect is_read_truly(read_table(renamed, format))
+    if name == plain[0][column] { continue }
+    for position, row in plain { renamed[position].push(row[column]) }
+
+    expect is_read_truly(read_table(renamed, format))
+  }
+}
+
+test "a log is held up if another column is just as likely to be the one" {
+  (column, format) = (each(0..names.size), each(Format.csv, Format.json))
+  for group in names[column] {
+    for name in group {
+      for rival in group.filter(it => it != name) {
+        expect not read_table(beside_decoy(column, name, rival), format).is_usable()
+      }
+    }
+  }
+}
+
+test "a lesser name is passed over, and can't then stand in on a line that lacks the better" {
+  (column, format) = (each(0..names.size), each(Format.csv, Format.json))
+  for name in names[column][0] {
+    for lesser in names[column].get(1) else [] {
+      var rows = beside_decoy(column, name, lesser)
+      expect is_read_truly(read_table(rows, format))
+      for line in 1..rows.size {
+        var short = copy rows
+        _ = short[line].pop()
+        expect not read_table(short, format).is_usable()
+      }
+    }
+  }
+}
+
+test "a JSON value is read only if it's text or a number" {
+  (column, value) = (each(0..names.size), each(`{"id":"x"}`, `["x"]`, "true"))
+  line = json_line(plain[0], plain[1]).replace("\"{plain[1][column]}\"", value)
+  expect not read_log(line).is_usable()
+}
+
+test "what isn't read can't hold up a log" {
+  expect read_log(
+    [
+      `{"id":"a","time":"2027-01-04","subscription":"s","customer":"c","type":"canceled","result":"ok","state":{}}`,
+      `{"id":"b","time":"2027-01-05","created":"2027-01-06","customer":"c","type":"note","plan":{}}`,
+    ].join("\n")
+  ).is_usable()
+}
