@@ -56,6 +56,10 @@ Some things that you may notice:
 - A line that can't be read, or an id that stands for two different events, holds up the whole log.
   Types that the page doesn't know are left out only once you agree, and never for a line with a
   correction's id, such as `fix1_evt_2`.
+- A column may go by another name, such as `event_id` or `subscription`. If two could be the same
+  column and they differ, the log is held up until you rename one. But `customer`, `kind`, `status`,
+  `quantity` and `period_end` just give way to a better name, and then can't stand in for it on
+  another line. A JSON value has to be text or a number.
 - An event dates from the earliest line with its id. A log that runs newest first is turned round.
   Times are shown in UTC, and one with no zone is read as UTC.
 - A value that the log never gives is "Unknown". Two such values match, since no event touched them.

@@ -1,6 +1,6 @@
 // Reads a pasted log into deliveries, and says what's wrong with each line that it can't read.
 import ./cells
-import ./rows { Column, Problem, Row, rows_in }
+import ./rows { Column, Problem, Row, Unclear, rows_in }
 import ../rules/events { Delivery }
 import ../rules/repairs { is_correction_id }
 import ../rules/subscription { Change, Kind, Patch, Seats, Status }
@@ -23,9 +23,17 @@ data Content { account: Text?, change: Change? }
 
 pub fn read_log(text: Str) -> Reading {
   var reading = Reading {}, first_lines = Map<Text, (Size, Content)>()
+  var doubts = Set<Text>()
   for row in rows_in(text, edit reading.problems) {
     reading.add(row, edit first_lines) catch e {
-      reading.problems.push(Problem { line: row.line, message: e.message })
+      match e {
+        Unreadable(it) => reading.problems.push(Problem { line: row.line, message: it.message })
+        // It's about a whole column, so once is enough.
+        Unclear(it) => if not doubts.has(it.message) {
+          doubts.add(it.message)
+          reading.problems.push(Problem { line: row.line, message: it.message })
+        }
+      }
     }
   }
 

@@ -4,33 +4,75 @@ import json
 
 pub data Problem { line: Size, message: Text }
 
-// A column may go by any of its names. If a log has several of them, the earliest here wins.
-pub table Column | names: Str                                   | is_required: Bool {
-  id             | "id event_id"                                | true
-  time           | "time occurred_at timestamp created_at created" | true
-  account        | "account account_id subscription subscription_id customer customer_id" | true
-  event_type     | "type event_type kind"                       | true
-  outcome        | "result outcome status"                      | true
-  plan           | "plan"                                       | false
-  seats          | "seats quantity"                             | false
-  paid_through   | "paid_through period_end current_period_end" | false
-  processed_at   | "processed_at"                               | false
-  state          | "state"                                      | false
+// A column may go by any of its names. A stand-in is read only if it has none of those.
+pub table Column | names: Str        | stand_ins: Str                   | is_required: Bool {
+  id             | "id event_id"     | ""                               | true
+  time           | "time occurred_at timestamp created_at created" | "" | true
+  account        | "account account_id subscription subscription_id" | "customer customer_id" | true
+  event_type     | "type event_type" | "kind"                           | true
+  outcome        | "result outcome"  | "status"                         | true
+  plan           | "plan"            | ""                               | false
+  seats          | "seats"           | "quantity"                       | false
+  paid_through   | "paid_through"    | "period_end current_period_end"  | false
+  processed_at   | "processed_at"    | ""                               | false
+  state          | "state"           | ""                               | false
 }
 
 pub fn Column.title(self) -> Str { @names.cut(' ').0 }
 
-pub data Row { line: Size, cells: Map<Text, Text> }
+fn Column.goes_by(self, name: Str) -> Bool {
+  "{@names} {@stand_ins}".words().list().any(it => it == name)
+}
+
+pub data Row {
+  line: Size,
+  cells: Map<Text, Text> = Map(),
+  // Why a cell can't be trusted, by its name. That only matters if it's read.
+  doubts: Map<Text, Text> = Map(),
+}
+
+// Reading a cell would take a guess, and a wrong one could hide a success or a cancellation.
+pub data Unclear { message: Text }
 
 // A blank cell is the same as a missing one.
 pub fn Row.get(self, column: Column) -> Text? {
-  for name in column.names.words() {
-    if @cells.get(name) is some(cell) {
-      return if cell.is_empty() { none } else { cell }
+  own = @among(column.names)
+  names = if own.is_empty() { @among(column.stand_ins) } else { own }
+  name = try names.first()
+  if @doubts.get(name) is some(message) { fail Unclear { message } }
+  if names.first_where(other => @contradicts(other, name)) is some(rival) {
+    fail Unclear {
+      message: "Either {name} or {rival} could be the {column.title()}. Rename the one that isn't.",
     }
   }
 
-  none
+  if @cells[name].is_empty() { none } else { @cells[name] }
+}
+
+fn Row.among(self, names: Str) -> List<Text> {
+  names.words().list().filter(name => @cells.has(name)).map(name => "{name}")
+}
+
+fn Row.contradicts(self, other: Str, name: Str) -> Bool {
+  not @cells[other].is_empty() and @cells[other] != @cells[name]
+}
+
+// Once any line shows that a stand-in means something else, it can't stand in on another.
+fn doubt_stand_ins(edit rows: [Row]) {
+  var doubts = Map<Text, Text>()
+  for row in rows {
+    for column in Column.all {
+      name = row.among(column.names).first() else continue
+      for stand_in in row.among(column.stand_ins) {
+        if doubts.has(stand_in) or not row.contradicts(stand_in, name) { continue }
+        doubts[stand_in] = "It has {stand_in} but no {name}, which line {row.line} goes by."
+      }
+    }
+  }
+
+  for edit row in rows {
+    for name, doubt in doubts { row.doubts[name] = doubt }
+  }
 }
 
 pub fn rows_in(text: Str, edit problems: List<Problem>) -> List<Row> {
@@ -44,11 +86,17 @@ pub fn rows_in(text: Str, edit problems: List<Problem>) -> List<Row> {
     return []
   }
 
-  if start.starts_with("\{") { return json_rows(text, edit problems) }
-  csv_rows(text, edit problems) catch e {
-    problems.push(Problem { line: e.line, message: "This isn't CSV: {e.kind.message()}." })
-    []
+  var rows = if start.starts_with("\{") {
+    json_rows(text, edit problems)
+  } else {
+    csv_rows(text, edit problems) catch e {
+      problems.push(Problem { line: e.line, message: "This isn't CSV: {e.kind.message()}." })
+      []
+    }
   }
+
+  doubt_stand_ins(edit rows)
+  rows
 }
 
 pub fn plain_name(name: Str) -> Text {
@@ -82,9 +130,7 @@ fn csv_rows(text: Str, edit problems: List<Problem>) -> List<Row> {
 
 fn header_fault(header: [Text]) -> Text? {
   missing = Column.all
-    .filter(
-      column => column.is_required and not column.names.words().list().any(it => header.has(it))
-    )
+    .filter(column => column.is_required and not header.any(name => column.goes_by(name)))
     .map(column => "{column.title()}")
   if not missing.is_empty() {
     return "The first line has to name the columns, and it lacks {missing.join(", ")}."
@@ -92,32 +138,39 @@ fn header_fault(header: [Text]) -> Text? {
 
   repeated =
     try header.first_where(name => not name.is_empty() and header.count(it => it == name) > 1)
-  "Two columns are called {repeated}."
+  named_twice(repeated)
 }
+
+fn named_twice(name: Str) -> Text { "Two columns are called {name}." }
 
 fn json_rows(text: Str, edit problems: List<Problem>) -> List<Row> {
   var rows = List<Row>()
   for index, line in text.lines() {
     if line.is_blank() { continue }
-    cells = json_cells(line) catch _ {
+    row = json_row(line, index + 1) catch _ {
       problems.push(Problem { line: index + 1, message: "This isn't a whole JSON object." })
       continue
     }
 
-    rows.push(Row { line: index + 1, cells })
+    rows.push(row)
   }
 
   rows
 }
 
-fn json_cells(line: Str) -> Map<Text, Text> {
-  var cells = Map<Text, Text>()
-  document = json.parse(line)
+fn json_row(text: Str, line: Size) -> Row {
+  var row = Row { line }
+  document = json.parse(text)
   for member in document.root().entries() {
-    (name, value) = (member.name, member.value)
+    (name, value) = (plain_name(member.name), member.value)
     if not value.has_value() { continue }
-    cells[plain_name(name)] = if value.as_text() is some(text) { text.trim() } else { value.json() }
+    if row.cells.has(name) { row.doubts[name] = named_twice(name) }
+    if value.value() is not :text(_) | :number(_) {
+      row.doubts[name] = "Its {name} isn't text or a number."
+    }
+
+    row.cells[name] = if value.as_text() is some(cell) { cell.trim() } else { value.json() }
   }
 
-  cells
+  row
 }
