@@ -63,3 +63,25 @@ test "a JSON line can't give two results" {
   expect answer_to([later_cancellation + `"account":"acme","Result":"failed"}`])
     == ["1: Two columns are called result."]
 }
+
+// In each of these, an upgrade and then a cancellation succeed on one day, after a lost renewal.
+test "a log that's grouped by account isn't turned round for the order of its accounts" {
+  expect answer_to([
+    "id,time,account,type,result,plan,paid_through",
+    "a,2027-01-04,acme,renewed,failed,,2027-02-04",
+    "b,2027-01-05,acme,upgraded,ok,Team,",
+    "c,2027-01-05,acme,canceled,ok,,",
+    "d,2027-01-03,birch,created,ok,,",
+    "e,2027-01-02,cedar,created,ok,,",
+  ]) == ["fix1_a"]
+}
+
+test "a log that's oldest first isn't turned round because its backlog ran newest first" {
+  expect answer_to([
+    "id,time,processed_at,account,type,result,plan,paid_through",
+    "z,2027-01-03,2027-01-08,acme,payment_failed,failed,,",
+    "a,2027-01-04,2027-01-07,acme,renewed,failed,,2027-02-04",
+    "b,2027-01-05,2027-01-06,acme,upgraded,ok,Team,",
+    "c,2027-01-05,2027-01-06,acme,canceled,ok,,",
+  ]) == ["fix1_a"]
+}
