@@ -1,4 +1,5 @@
 import time
+import ../rules/fixtures { ok, signup }
 import ../rules/outages { Outage, csv_of, deliveries_of }
 
 fn read_lines(lines: [Text]) -> Reading {
@@ -94,6 +95,29 @@ test "a log that's newest first is turned round, so its ties are too" {
   ]
   expect read_lines(lines.reversed()).deliveries.map(it => it.id) == ["a", "b", "c"]
   expect read_lines(lines).deliveries.map(it => it.id) == ["a", "b", "c"]
+}
+
+data Layout { is_by_processing: Bool, is_grouped: Bool, is_newest_first: Bool }
+
+test "however a log is laid out, its lines are read oldest first" (
+  outage: Outage,
+  signup_times: List<u8>,
+  layout: Layout,
+) {
+  var log = deliveries_of(outage)
+  for number, at in signup_times {
+    log.push(ok("s{number}", at, signup, account: "new{number}"))
+  }
+
+  log.sort_by(line => if layout.is_by_processing { line.processed } else { line.happened })
+  if layout.is_grouped { log.sort_by(line => line.account[..]) }
+  own = log.filter(line => line.account == "acme")
+
+  // It takes two lines with different times to show which way a log runs.
+  if own.any(one => own.any(it => one.happened < it.happened and one.processed < it.processed)) {
+    reading = read_log(csv_of(if layout.is_newest_first { log.reversed() } else { log }))
+    expect reading.deliveries == log
+  }
 }
 
 test "no text makes the reader panic" (text: Text, cells: List<Text>) {
