@@ -79,6 +79,7 @@ test "a log that's grouped by account isn't turned round for the order of its ac
 test "a log that's oldest first isn't turned round because its backlog ran newest first" {
   expect answer_to([
     "id,time,processed_at,account,type,result,plan,paid_through",
+    "y,2027-01-02,2027-01-02,acme,created,ok,,",
     "z,2027-01-03,2027-01-08,acme,payment_failed,failed,,",
     "a,2027-01-04,2027-01-07,acme,renewed,failed,,2027-02-04",
     "b,2027-01-05,2027-01-06,acme,upgraded,ok,Team,",

@@ -116,13 +116,29 @@ fn optional<T: Owned>(row: Row, column: Column, expected: Str, parse: fn(Str) ->
   value
 }
 
-// The order of the lines settles ties, so a log that mostly runs backward has to be turned round.
+// The order of the lines settles ties, so a log that runs backward has to be turned round. It may
+// be grouped by account, and sorted by either time, so the whole log only decides if no account
+// does.
 fn is_newest_first(deliveries: [Delivery]) -> Bool {
-  var lean = 0
-  for next in 1..deliveries.size {
-    (above, below) = (deliveries[next - 1].processed, deliveries[next].processed)
-    if above > below { lean += 1 } else if above < below { lean -= 1 }
+  accounts = deliveries.group_by(delivery => delivery.account).values()
+  happened = steps_in(accounts, delivery => delivery.happened)
+  processed = steps_in(accounts, delivery => delivery.processed)
+  whole = steps_in([deliveries.list()], delivery => delivery.processed)
+  (min(happened.back, processed.back), whole.back)
+    > (min(happened.forward, processed.forward), whole.forward)
+}
+
+// How often a time goes each way from one line to the next.
+data Steps { forward: Int = 0, back: Int = 0 }
+
+fn steps_in(runs: [List<Delivery>], time_of: fn(Delivery) -> Moment) -> Steps {
+  var steps = Steps {}
+  for run in runs {
+    for next in 1..run.size {
+      (above, below) = (time_of(run[next - 1]), time_of(run[next]))
+      if above < below { steps.forward += 1 } else if above > below { steps.back += 1 }
+    }
   }
 
-  lean > 0
+  steps
 }
