@@ -86,3 +86,12 @@ test "a log that's oldest first isn't turned round because its backlog ran newes
     "c,2027-01-05,2027-01-06,acme,canceled,ok,,",
   ]) == ["fix1_a"]
 }
+
+test "an earlier correction isn't taken for something that the customer did" {
+  expect answer_to([
+    "id,time,account,type,result,seats",
+    "a,2027-01-01,acme,created,ok,5",
+    "b,2027-01-04,acme,seats_changed,failed,+2",
+    "fix1_b,2027-01-09,acme,seats_changed,ok,+2",
+  ]) == ["4: fix1_b is an earlier correction, so give it the type corrected."]
+}
