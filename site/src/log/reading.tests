@@ -82,6 +82,15 @@ test "an earlier correction can't be left out as an unknown type" {
   ]) == ["3: fix1_a is an earlier correction, so give it the type corrected."]
 }
 
+test "a line with a correction's id is read as a correction or not at all, whatever its type" {
+  (type_name, result) = (each(Kind.all.map(kind => "{kind.name}") + ["note"]), each("ok", "failed"))
+  reading = read_lines([
+    "a,2027-01-04,acme,upgraded,failed,Pro",
+    "fix12_a,2027-01-09,acme,{type_name},{result},Pro,5,2027-02-04",
+  ])
+  expect reading.is_usable() == (type_name == "corrected")
+}
+
 test "a log reads back as the deliveries that it was written from" (outage: Outage) {
   log = deliveries_of(outage).sorted_by(line => line.processed)
   reading = read_log(csv_of(log))
