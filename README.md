@@ -54,8 +54,8 @@ The brief doesn't settle these, so the page makes a choice.
 Some things that you may notice:
 
 - A line that can't be read, or an id that stands for two different events, holds up the whole log.
-  Types that the page doesn't know are left out only once you agree, and never for a line with a
-  correction's id, such as `fix1_evt_2`.
+  Types that the page doesn't know are left out only once you agree. A line with a correction's id,
+  such as `fix1_evt_2`, has to have the type `corrected`.
 - A column may go by another name, such as `event_id` or `subscription`. If two could be the same
   column and they differ, the log is held up until you rename one. But `customer`, `kind`, `status`,
   `quantity` and `period_end` just give way to a better name, and then can't stand in for it on

@@ -44,12 +44,14 @@ pub fn read_log(text: Str) -> Reading {
 
 fn Reading.add(edit self, row: Row, edit first_lines: Map<Text, (Size, Content)>) {
   (id, type_name) = (required(row, :id), required(row, :event_type))
-  delivery: Delivery? = if cells.kind(type_name) is some(kind) {
-    delivery_in(row, id, kind)
-  } else {
-    none
+  kind = cells.kind(type_name)
+
+  // Left out, it would be sent again under the same id. As the customer's doing, it'd count twice.
+  if is_correction_id(id) and kind is not some(:corrected) {
+    fail Unreadable { message: "{id} is an earlier correction, so give it the type corrected." }
   }
 
+  delivery: Delivery? = if kind is some(known) { delivery_in(row, id, known) } else { none }
   content = Content { account: delivery?.account, change: delivery?.change }
   (first_line, first_content) = first_lines.get_or_insert(id, (row.line, content))
   if content != first_content {
@@ -58,9 +60,6 @@ fn Reading.add(edit self, row: Row, edit first_lines: Map<Text, (Size, Content)>
 
   if delivery is some(known) {
     @deliveries.push(known)
-  } else if is_correction_id(id) {
-    // If it were left out, the next list would send it again under the same id.
-    fail Unreadable { message: "{id} is an earlier correction, so give it the type corrected." }
   } else {
     @unknown_types.get_or_insert(type_name, 0) += 1
   }
