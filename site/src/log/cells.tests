@@ -17,6 +17,11 @@ test "a time that could be misread is refused" {
   }
 }
 
+test "twelve digits aren't taken for milliseconds in the 1970s" {
+  // One is 9999-12-31 in Unix seconds, as a plan with no end has. The other is 2027-01-04 09:30.
+  expect date("253402300799") is none and moment("202701040930") is none
+}
+
 expect date("2027-02-01") == time.Date.of(2027, 2, 1)
 
 test "a sign tells a change of seats from a total" {
