@@ -22,6 +22,16 @@ test "twelve digits aren't taken for milliseconds in the 1970s" {
   expect date("253402300799") is none and moment("202701040930") is none
 }
 
+test "a Unix time is read as itself or refused, and is never refused for a year like ours" {
+  for year in 2002..=9999 {
+    at = time.parse("{year}-01-01T00:00:00Z") else panic("it's a time")
+    for number in [at.ms() / 1000, at.ms()] {
+      found = moment("{number}")
+      expect found == at or found is none and year > 2286
+    }
+  }
+}
+
 expect date("2027-02-01") == time.Date.of(2027, 2, 1)
 
 test "a sign tells a change of seats from a total" {
