@@ -6,16 +6,15 @@ import ../rules/subscription { Kind, Seats }
 // No subscription comes near this, and it keeps every sum of seats far from overflowing.
 const max_seats = 1_000_000_000
 
-// As seconds, this would be in the year 5138, so a larger number has to be milliseconds.
-const least_milliseconds = 100_000_000_000
-
-// A time with no zone is in UTC. A number is Unix time, if it's too long to be a date like
-// 20270104.
+// A time with no zone is in UTC. A number is Unix time, in seconds or milliseconds by its length.
+// Other lengths are refused: 20270104 is a date, and twelve digits could be any of the three.
 pub fn moment(text: Str) -> Moment? {
   if text.parse_digits(10) is some(number) {
-    if text.size < 9 or text.size > 13 { return none }
-    count = Int(number)
-    return Moment.checked_from_ms(if count < least_milliseconds { count * 1000 } else { count })
+    return match text.size {
+      9..=11 => Moment.checked_from_ms(Int(number) * 1000)
+      13 => Moment.checked_from_ms(Int(number))
+      else => none
+    }
   }
 
   stamp = (text.strip_suffix(" UTC") else text).replace(" ", "T")
