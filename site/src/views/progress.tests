@@ -97,3 +97,34 @@ test "a tab that missed another's save catches up, and doesn't overwrite it" {
   expect tab.texts(css(".failure:has(.badge) strong")) == ["dune"]
   expect tab.is_disabled("Undo")
 }
+
+// Another tab drops d2, and this one is asleep and doesn't hear of it.
+fn miss_a_decision(tab: BrowserTab) {
+  saved = tab.stored(:local, "work") else ""
+  tab.store(
+    :local,
+    "work",
+    saved.replace(`"decisions":{}`, `"decisions":{"d2":"drop"}`),
+    is_heard: false,
+  )
+}
+
+test "a tab that missed another's decisions asks before a new log throws them away" {
+  tab = open_log()
+  tab.click("Log")
+  paste_log(tab, small_log.replace("acme", "apex"))
+  miss_a_decision(tab)
+  tab.click("Compare accounts")
+  expect tab.is_visible("You'll lose 1 decision about the last one.")
+}
+
+test "a correction that she has typed stays in its form while the tab catches up" {
+  tab = open_log()
+  tab.click("Edit the correction")
+  tab.type("Plan", "Hers")
+  miss_a_decision(tab)
+  tab.click("Substitute this")
+  expect tab.is_visible("Substitute this") and tab.value("Plan") == "Hers"
+  tab.click("Substitute this")
+  expect tab.texts(css(".substitute.chosen dd"))[1] == "Hers" and figures(tab)[0] == "2 of 5"
+}
