@@ -101,12 +101,9 @@ test "a tab that missed another's save catches up, and doesn't overwrite it" {
 // Another tab drops d2, and this one is asleep and doesn't hear of it.
 fn miss_a_decision(tab: BrowserTab) {
   saved = tab.stored(:local, "work") else ""
-  tab.store(
-    :local,
-    "work",
-    saved.replace(`"decisions":{}`, `"decisions":{"d2":"drop"}`),
-    is_heard: false,
-  )
+  start = `"decisions":{`
+  added = if saved.contains(start + "}") { `"d2":"drop"` } else { `"d2":"drop",` }
+  tab.store(:local, "work", saved.replace(start, start + added), is_heard: false)
 }
 
 test "a tab that missed another's decisions asks before a new log throws them away" {
@@ -127,4 +124,29 @@ test "a correction that she has typed stays in its form while the tab catches up
   expect tab.is_visible("Substitute this") and tab.value("Plan") == "Hers"
   tab.click("Substitute this")
   expect tab.texts(css(".substitute.chosen dd"))[1] == "Hers" and figures(tab)[0] == "2 of 5"
+}
+
+test "no button that saves can erase a decision that its tab has missed" {
+  set_time_limit(120s)
+  ways: List<(List<Text>, Text)> = [
+    ([], "Drop"),
+    (["Drop"], "Clear decision"),
+    (["Drop"], "Undo"),
+    (["Drop", "Undo"], "Redo"),
+    (["Take all the advice…"], "Take the advice"),
+    (["Log"], "Compare accounts"),
+    (["Log"], "Try a sample outage"),
+    (["Log"], "Forget this log"),
+  ]
+  (before, button) = ways[each(0..ways.size)]
+  tab = open_log(small_log + "\n")
+  for step in before { tab.click(step) }
+
+  if before == ["Log"] {
+    paste_log(tab, if button == "Compare accounts" { small_log } else { " " })
+  }
+
+  miss_a_decision(tab)
+  tab.click(button)
+  expect (tab.stored(:local, "work") else "").contains(`"d2":"drop"`)
 }
