@@ -74,7 +74,8 @@ Some things that you may notice:
   that has none is only reported.
 - Once a correction or a retry has changed an account's seats, the advice goes by the seats that it
   holds. It skips the failures that those already make up for, and the next takes up any difference.
-- Comparing a different log clears the decisions, after asking.
+- Comparing a different log clears the decisions, after asking. It's proved that nothing replaces
+  the log without checking for decisions first, and getting a yes if there are any.
 
 ## The rules, and how they're kept
 

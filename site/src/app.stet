@@ -19,6 +19,11 @@ claim before desk.decide(_, made) {
   Entry.needs_asking(_, made) returned false or dialog.confirm returned true
 }
 
+// Nor can any throw her decisions away with their log, unless she says so.
+claim before desk.open(text) {
+  desk.would_lose_decisions(text) returned false or dialog.confirm returned true
+}
+
 view Page() {
   <div class="app" on.keydown={commands.press(event)}>
     <header class="top">

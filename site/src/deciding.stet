@@ -22,7 +22,6 @@ pub fn try_choice(entry: Entry, choice: Choice) -> Bool {
   }
 
   desk.decide(entry.id(), choice)
-  true
 }
 
 pub action choose(entry: Entry, choice: Choice) {

@@ -31,6 +31,12 @@ pub fn entries_of(account: Str) -> List<queue.Entry> {
   @entries.filter(entry => entry.failure.event.account == account)
 }
 
+// This goes by what's saved, since the tab may have missed decisions that another has made.
+pub fn would_lose_decisions(text: Str) -> Bool {
+  @work.read_again()
+  text != @log and not @decisions.is_empty()
+}
+
 // Decisions belong to the log that they were made about, so another log starts with none.
 pub fn open(text: Str) {
   if text == @log { return }
@@ -38,13 +44,14 @@ pub fn open(text: Str) {
   @work.set(Work { log: text })
 }
 
-pub fn decide(id: Str, choice: Choice) { revise(it => it = with_choice(it, id, choice)) }
+// Returns false if the tab had to catch up instead.
+pub fn decide(id: Str, choice: Choice) -> Bool { revise(it => it = with_choice(it, id, choice)) }
 
-pub fn clear_decision(id: Str) { revise(it => _ = it.swap_remove(id)) }
+pub fn clear_decision(id: Str) { _ = revise(it => _ = it.swap_remove(id)) }
 
 pub fn take_advice() {
   advised = queue.with_advice(@incident, @decisions)
-  revise(it => it = advised)
+  _ = revise(it => it = advised)
 }
 
 pub fn undo() {
@@ -59,11 +66,12 @@ pub fn redo() {
   if @history.redo(edit next) { save(next) }
 }
 
-fn revise(change: fn(edit Decisions)) {
-  if not is_up_to_date() { return }
+fn revise(change: fn(edit Decisions)) -> Bool {
+  if not is_up_to_date() { return false }
   var next = copy @decisions
   @history.change(edit next, change)
   save(next)
+  true
 }
 
 // A tab that was asleep may have missed another's saves. If so, it catches up and does no more,

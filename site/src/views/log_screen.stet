@@ -32,8 +32,8 @@ action open_file(file: File) {
   }
 }
 
-fn may_replace_log() -> Bool {
-  if desk.decisions.is_empty() { return true }
+fn may_replace_log(text: Str) -> Bool {
+  if not desk.would_lose_decisions(text) { return true }
   await dialog.confirm(
     "Start over with this log?",
     detail: "You'll lose {desk.decisions.size.with_noun("decision", "decisions")} about the last one.",
@@ -60,7 +60,7 @@ pub view LogScreen(on.open) {
   action compare(text: Text) {
     skip if running
 
-    if text != desk.log and not await may_replace_log() { return }
+    if not await may_replace_log(text) { return }
     @draft = text
     desk.open(text)
     await on.open()
