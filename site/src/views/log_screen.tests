@@ -60,3 +60,23 @@ test "a log is kept until it's forgotten" {
   expect tab.value("Event log") == ""
   expect not (tab.stored(:local, "work") else "").contains("acme")
 }
+
+test "a log that she's still mending isn't lost to a reload without a word" {
+  tab = open_tab("/")
+  paste_log(tab, small_log.replace("2027-01-06 09:00", "Wednesday"))
+  tab.reload()
+  expect tab.browser_messages() == ["Leave site?"]
+}
+
+test "nor to a file that's dropped on it" {
+  tab = open_tab("/")
+  paste_log(tab, header)
+  tab.add_file("log.csv", "text/csv", small_log.bytes)
+  tab.drop_files(css(".paste"), ["log.csv"])
+  expect tab.value("Event log") == header
+  tab.click("Cancel")
+  expect tab.value("Event log") == header
+  tab.drop_files(css(".paste"), ["log.csv"])
+  tab.click("Replace it")
+  expect tab.value("Event log") == small_log
+}
