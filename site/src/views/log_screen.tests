@@ -1,4 +1,4 @@
-import test_tabs { css, open_tab }
+import test_tabs { BrowserTab, css, open_tab }
 import ./helpers { header, open_log, paste_log, small_log }
 
 with test_tabs
@@ -79,4 +79,53 @@ test "nor to a file that's dropped on it" {
   tab.drop_files(css(".paste"), ["log.csv"])
   tab.click("Replace it")
   expect tab.value("Event log") == small_log
+}
+
+type Work =
+  | nothing
+  | edited
+  | edited_and_left
+  | edited_back
+  | decided
+  | decided_with_no_room
+  | forgotten_elsewhere
+  | replaced_elsewhere
+
+fn do_work(tab: BrowserTab, work: Work) {
+  if work is :edited | :edited_and_left | :edited_back {
+    tab.click("Log")
+    paste_log(tab, small_log + "\nhalf a line")
+  }
+
+  match work {
+    :nothing | :edited | :edited_and_left => {}
+    :edited_back => paste_log(tab, small_log)
+    :decided | :decided_with_no_room => {
+      tab.set_storage_full(work is :decided_with_no_room)
+      tab.click("Drop")
+    }
+    :forgotten_elsewhere => tab.store(:local, "work", `{"log":"","decisions":{}}`)
+    :replaced_elsewhere =>
+      tab.store(:local, "work", (tab.stored(:local, "work") else "").replace("acme", "apex"))
+  }
+}
+
+// The log as it is in the field, and how many failures are decided.
+fn work_in(tab: BrowserTab) -> (Text, List<Text>) {
+  if tab.is_visible("Queue") { tab.click("Queue") }
+  decided = tab.texts(css(".decided strong"))
+  tab.click("Log")
+  (tab.value("Event log"), decided)
+}
+
+test "the browser asks before a reload just when that would lose something" {
+  set_time_limit(120s)
+  work = Work.all[each(0..Work.all.size)]
+  tab = open_log()
+  do_work(tab, work)
+  before = work_in(tab)
+  if work is :edited_and_left { tab.click("Accounts") }
+  tab.reload()
+  expect tab.browser_messages().is_empty() == (work_in(tab) == before)
+  if work is :forgotten_elsewhere { expect before.0 == "" }
 }
