@@ -6,8 +6,9 @@ replay it, drop it or substitute a correction, and see the result first. You lea
 repair list, and the accounts that still differ.
 
 It has no server, and sends nothing anywhere. The log and your decisions are kept in the browser
-until you press "Forget this log". It's written in Stet, whose pages are experimental, and it has
-only been tried in Chromium.
+from when you compare it until you press "Forget this log", and the page asks before it loses
+anything that isn't saved, apart from an open correction form. It's written in Stet, whose pages are
+experimental, and it has only been tried in Chromium.
 
     stet run --watch    # serves it at http://127.0.0.1:8080
     stet test           # runs the tests, most of the page's in Chromium

@@ -19,6 +19,7 @@ live work = storage.slot("work", Work {}, on.outside_change: @history.clear())
 
 pub live log = @work.value.log
 pub live decisions = @work.value.decisions
+pub live has_failed_to_save = @work.has_failed
 pub live reading = read_log(@log)
 pub live is_open = @reading.is_usable()
 pub live incident = Incident(if @is_open { @reading.deliveries } else { [] })

@@ -1,5 +1,6 @@
 // The first screen, where a log is pasted and checked.
 import icons { Icon }
+import router
 import uploads
 import extra/code_view
 import widgets/dialog
@@ -16,6 +17,25 @@ const most_problems_shown = 8
 // It's kept outside the view, so that a look at another screen doesn't lose it.
 var draft = desk.log
 
+// The saved log that the draft began as.
+var original = desk.log
+
+live has_unsaved_draft = @draft != @original and not @draft.is_blank()
+
+// Another tab may replace the log or forget it, and a draft that she hasn't touched goes with it.
+task follow_saved_log {
+  restart on desk.log
+
+  if @draft == @original { @draft = desk.log }
+  @original = desk.log
+}
+
+task guard_unsaved_work {
+  run while @has_unsaved_draft or desk.has_failed_to_save
+
+  await router.ask_before_leaving("Leave, and lose what hasn't been saved?")
+}
+
 // The unknown types that she has agreed to leave out.
 var left_out: List<Text> = desk.reading.unknown_types.keys()
 
@@ -26,10 +46,20 @@ action open_file(file: File) {
   queue if running
 
   if await Files.read_text(file) is some(text) {
-    @draft = text
+    if await may_replace_draft(text) { @draft = text }
   } else {
     toasts.show("That file isn't UTF-8 text.", kind: :error)
   }
+}
+
+fn may_replace_draft(text: Str) -> Bool {
+  if not @has_unsaved_draft or text == @draft { return true }
+  await dialog.confirm(
+    "Replace what's in the field?",
+    detail: "It hasn't been compared yet, so it isn't saved.",
+    accept: "Replace it",
+    is_destructive: true,
+  )
 }
 
 fn may_replace_log(text: Str) -> Bool {
