@@ -1,4 +1,4 @@
-import test_tabs { css, open_tab }
+import test_tabs { css, open_tab, role, wait }
 import ./helpers { header, open_log }
 
 with test_tabs
@@ -43,4 +43,12 @@ test "each status has its color, and only an event that never succeeded is marke
   expect tab.texts(css(".proper.is-past-due")) == ["Past due"]
   expect tab.texts(css(".proper.is-canceled")) == ["Canceled"]
   expect tab.texts(css(".stub")) == ["Failed", "Left out"]
+}
+
+test "the keyboard can find out an event's id and all that it wrote" {
+  tab = open_log()
+  tab.focus("Timeline of acme")
+  tab.press("tab")
+  wait(1s)
+  expect tab.texts(role(:tooltip)) == ["a1 · Signup: Starter, 5 seats, paid to 4 Jan 2027"]
 }
