@@ -14,6 +14,15 @@ test "every screen fits a phone, even with a long name" {
   }
 }
 
+test "the keyboard can reach every tooltip" {
+  tab = open_log()
+  for screen in ["Log", "Queue", "Repair list", "Accounts", "elm"] {
+    tab.click(screen)
+    expect tab.count(css("[data-tip]")) > 0
+    expect tab.count(css("[data-tip]:not(button, [tabindex='0'])")) == 0
+  }
+}
+
 test "nothing that's clicked at random makes the page panic" {
   set_time_limit(120s)
   open_log().run_random_steps(80)
