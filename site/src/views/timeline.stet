@@ -50,6 +50,7 @@ view EventMark(event: Event, column: Int, is_marked: Bool) {
   <div
     class="event"
     class.marked={is_marked}
+    tabindex="0"
     style.--start="{column}"
     data-tip="{event.id} · {words.change(event.change)}"
   >
