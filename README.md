@@ -125,7 +125,8 @@ leaves these as the proper order has them, on any log:
   total both with its corrections and without. So a list that ran in part isn't counted twice.
 
 Also proved: the queue has every event that failed, and the repair list has just what was chosen and
-is in time order. Taking the advice for a failure never spoils a value that's right at its turn, and
+is in time order. "Take all the advice" decides every other failure and leaves your own decisions.
+Taking the advice for a failure never spoils a value that's right at its turn, and
 never cancels a subscription that should end up live. A correction is advised only where a replay
 would revive, or would give something else. The last two sentences take it that the account's
 earlier failures are decided, or will be given their advice.

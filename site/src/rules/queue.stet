@@ -143,6 +143,12 @@ pub fn entries(
 
 // These decisions, with the advice taken for every failure that has none.
 pub fn with_advice(incident: Incident, decisions: Decisions) -> Decisions {
+  // What she had decided stands, and every other failure gets a choice.
+  claim every failure in incident.failures {
+    id = failure.event.id
+    result.has(id) and (not decisions.has(id) or result.get(id) == decisions.get(id))
+  }
+
   // Whatever she had decided, no step that this adds revives a later cancellation.
   claim if repair_list(incident, result) returns steps {
     every position, step in steps {
