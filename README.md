@@ -26,13 +26,24 @@ The brief doesn't settle these, so the page makes a choice.
   site/src/rules/subscription.stet. Invoices, emails and other side effects aren't modeled.
 - **Does a renewal after a lost cancellation mean that the customer came back?** The proper order
   says so, and the advice is to drop the cancellation. It comes with a caution, since they may have
-  been billed only because it was lost. "Take all the advice" doesn't stop for that caution.
+  been billed only because it was lost. "Take all the advice" doesn't stop for that caution,
+  and the account is then "Already right". The alternative is to leave such failures undecided.
+- **When did a retry run, if it has the event's own time and no `processed_at`?** The page takes it
+  to have run on time. So a renewal that really succeeded after a cancellation, and revived it,
+  shows as canceled and "Already right". The alternative is to go by the order of the lines.
+- **Does a date with no time come first on its day?** It's read as midnight UTC. So in a log that
+  mixes the two, a cancellation with only a date comes before that day's failures, and a replay that
+  revives it can be advised. The alternative is to count the whole day as a tie.
+- **Should the page ask when one decision makes another step revive?** Advice alone never does that,
+  but it can happen once you've gone against the advice for the account. The step is marked and the
+  list warns of it, but there's no question, and the preview of all the advice doesn't mention it.
 - **Which of two events at the same instant came first?** The proper order follows the log's lines.
   But the advice never revives a subscription across a tie with its cancellation, so such an account
   can be left differing, for you to decide.
 - **Does an earlier correction count as a cancellation, or as a total of seats?** One that cancels
   does count, even if it failed, so no older event is advised to revive that account. The advice
-  may overrule a correction's total of seats, unless the log has no other to check it against.
+  may overrule what a correction wrote, even a plan or a total of seats that you chose on purpose.
+  A total stands only if the log has no other to check it against.
 
 ## Using it
 
@@ -80,10 +91,10 @@ Some things that you may notice:
 
 ## The rules, and how they're kept
 
-The proofs are about site/src/rules/, apart from the one about asking first. They start from the
-log's lines once those have been read, so they don't see a line that was left out. They end at the
-list and the figures that the screens are given, and cover calls that return. No rule rests on a
-check at run time.
+The proofs are about site/src/rules/, apart from the two about asking first. They start from the
+log's lines once those have been read, so they don't see a line that was left out or misread. They
+end at the list and the figures that the screens are given, and cover calls that return. No rule
+rests on a check at run time.
 
 **An event that already succeeded under the same identifier is never applied again.** It's proved
 that, whatever is decided, no step of the repair list has an id that succeeded anywhere in the log,
@@ -103,8 +114,8 @@ These are proved, for corrections as well as replays:
 - A step is marked "Revives" exactly when it does so as the list is run from the top, and "Could
   revive" exactly when it doesn't, but would if run alone. The queue warns of just those choices.
 - No button or key makes a choice for a failure without checking whether to ask you first, and
-  getting a yes if so. That it checks the right failure is only tested. Undo, or a change to an
-  earlier decision, can make a step revive with no question, and the step is then marked.
+  getting a yes if so. That it checks the right failure is only tested. Undo, or a decision about
+  an earlier failure, can make a step revive with no question, and the step is then marked.
 
 **An account is called repaired only when it matches the properly ordered history.** It's proved
 that every account gets a verdict, and that it's "Still differs" exactly when its successful
@@ -126,10 +137,10 @@ leaves these as the proper order has them, on any log:
 
 Also proved: the queue has every event that failed, and the repair list has just what was chosen and
 is in time order. "Take all the advice" decides every other failure and leaves your own decisions.
-Taking the advice for a failure never spoils a value that's right at its turn, and
-never cancels a subscription that should end up live. A correction is advised only where a replay
-would revive, or would give something else. The last two sentences take it that the account's
-earlier failures are decided, or will be given their advice.
+Taking the advice for a failure never spoils a value that's right at its turn, and never cancels a
+subscription that should end up live. A correction is advised only where a replay would revive, or
+would give something else. The last two sentences take it that the account's earlier failures are
+decided, or will be given their advice.
 
 These are only tested:
 
