@@ -117,7 +117,7 @@ pub view LogScreen(on.open) {
         <h2>"Event log"</h2>
         <small class="muted">"CSV, TSV or JSON lines. It stays in this browser."</small>
         <div class="row end">
-          if desk.is_open {
+          if not desk.log.is_empty() {
             <button class="ghost" on.click={forget()}>"Forget this log"</button>
           }
           <uploads.FileButton

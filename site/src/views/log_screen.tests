@@ -61,6 +61,17 @@ test "a log is kept until it's forgotten" {
   expect not (tab.stored(:local, "work") else "").contains("acme")
 }
 
+test "a saved log that can no longer be read says why, and can still be forgotten" {
+  tab = open_log()
+  tab.click("Drop")
+  tab.store(:local, "work", (tab.stored(:local, "work") else "").replace(",plan,", ",event_id,"))
+  tab.reload()
+  expect tab.has_text(css(".problems"), "Either id or event_id could be the id.")
+  tab.click("Forget this log")
+  tab.click("Forget it")
+  expect not (tab.stored(:local, "work") else "").contains("acme")
+}
+
 test "a log that she's still mending isn't lost to a reload without a word" {
   tab = open_tab("/")
   paste_log(tab, small_log.replace("2027-01-06 09:00", "Wednesday"))
