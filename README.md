@@ -16,34 +16,37 @@ experimental, and it has only been tried in Chromium.
     stet prove          # proves the claims
     stet release        # writes the site to site/dist
 
-## Open questions
+## What it takes a log to mean
 
-The brief doesn't settle these, so the page makes a choice.
-
-- **What does the vendor's handler do?** The page assumes one that ignores dates. An event writes
-  whatever plan, seats or date it carries, and a signup, renewal, reactivation or change of plan
-  makes a canceled subscription active. If yours differs, change `status_after` in
-  site/src/rules/subscription.stet. Invoices, emails and other side effects aren't modeled.
-- **Does a renewal after a lost cancellation mean that the customer came back?** The proper order
-  says so, and the advice is to drop the cancellation. It comes with a caution, since they may have
-  been billed only because it was lost. "Take all the advice" doesn't stop for that caution,
-  and the account is then "Already right". The alternative is to leave such failures undecided.
-- **When did a retry run, if it has the event's own time and no `processed_at`?** The page takes it
-  to have run on time. So a renewal that really succeeded after a cancellation, and revived it,
-  shows as canceled and "Already right". The alternative is to go by the order of the lines.
-- **Does a date with no time come first on its day?** It's read as midnight UTC. So in a log that
-  mixes the two, a cancellation with only a date comes before that day's failures, and a replay that
-  revives it can be advised. The alternative is to count the whole day as a tie.
-- **Should the page ask when one decision makes another step revive?** Advice alone never does that,
-  but it can happen once you've gone against the advice for the account. The step is marked and the
-  list warns of it, but there's no question, and the preview of all the advice doesn't mention it.
-- **Which of two events at the same instant came first?** The proper order follows the log's lines.
-  But the advice never revives a subscription across a tie with its cancellation, so such an account
-  can be left differing, for you to decide.
-- **Does an earlier correction count as a cancellation, or as a total of seats?** One that cancels
-  does count, even if it failed, so no older event is advised to revive that account. The advice
-  may overrule what a correction wrote, even a plan or a total of seats that you chose on purpose.
-  A total stands only if the log has no other to check it against.
+- **The vendor's handler ignores dates.** An event writes whatever plan, seats or date it carries,
+  and a signup, renewal, reactivation or change of plan makes a canceled subscription active. If
+  yours differs, change `status_after` in site/src/rules/subscription.stet. Invoices, emails and
+  other side effects aren't modeled.
+- **A renewal after a cancellation is yours to judge,** since the log can't say whether the customer
+  came back. An account is *renewed after canceling* if, in its proper order, a renewal finds the
+  subscription canceled, and either that renewal or the last cancellation before it has never
+  succeeded. Each of its failures has a caution that names the first such pair. "Take all the
+  advice" decides none of them, whatever you've decided for the account, and the repair list's
+  screen names it for as long as one is undecided. Its advice and its verdict are as for any other.
+- **A retry ran where its line stands.** A success that has no `processed_at`, and has the same time
+  as an earlier line with its id, ran after every success of its account on an earlier line, and
+  otherwise as early as its time allows. "Earlier" means once the log runs oldest first. The event
+  keeps its place in the proper order. In a log that was sorted by the events' times, only
+  `processed_at` can show a late retry.
+- **A cancellation with only a date could be at any hour.** It counts as canceled later for every
+  failure of its account on that UTC day, as a tie does. It keeps its place at midnight in the order
+  of events, so such an account can be left differing. A time written out as midnight is exact.
+- **Events at the same instant follow the log's lines** in the proper order. But the advice never
+  revives a subscription across a tie with its cancellation, so such an account can be left
+  differing, for you to decide.
+- **A step that another decision makes revive is marked, with no question.** Advice alone never does
+  that, but it can happen once you've gone against the advice for the account. The list warns of the
+  step, and the preview of all the advice doesn't mention it.
+- **An earlier correction that cancels counts as a cancellation,** even if it failed, so no older
+  event is advised to revive that account. The advice may overrule what a correction wrote, even a
+  plan or a total of seats that you chose on purpose. A total stands only if the log has no other to
+  check it against.
+- **An account that's left differing gets no extra step.** The advice only makes up for failures.
 
 ## Using it
 
