@@ -73,6 +73,7 @@ fn delivery_in(row: Row, id: Str, kind: Kind) -> Delivery {
     account: required(row, :account),
     happened,
     processed: optional(row, :processed_at, a_time, cells.moment) else happened,
+    has_processed_at: row.get(:processed_at) is not none,
     change: change_in(row, kind),
     has_succeeded: optional(row, :outcome, "ok or failed", cells.has_succeeded)
       else fail missing(:outcome),

@@ -24,6 +24,7 @@ test "every column reaches the delivery" {
       account: "acme",
       happened: Moment.from_ms(1_799_055_000_000),
       processed: Moment.from_ms(1_799_055_060_000),
+      has_processed_at: true,
       change: Change { kind: :created, patch },
       has_succeeded: false,
     },

@@ -5,7 +5,9 @@ pub data Delivery {
   id: Text,
   account: Text,
   happened: Moment,
+  // If the line has no processed_at, it's read as the time at which the event happened.
   processed: Moment,
+  has_processed_at: Bool,
   change: Change,
   has_succeeded: Bool,
 }

@@ -27,9 +27,22 @@ pub fn more_seats(count: Int) -> Change {
 }
 
 pub fn ok(id: Str, at: Int, change: Change, account: Str = "acme") -> Delivery {
-  Delivery { id, account, happened: minute(at), processed: minute(at), change, has_succeeded: true }
+  Delivery {
+    id,
+    account,
+    happened: minute(at),
+    processed: minute(at),
+    has_processed_at: true,
+    change,
+    has_succeeded: true,
+  }
 }
 
 pub fn failed(id: Str, at: Int, change: Change, account: Str = "acme") -> Delivery {
   Delivery { ..ok(id, at, change, account), has_succeeded: false }
+}
+
+// The same line, with no processed_at.
+pub fn untimed(line: Delivery) -> Delivery {
+  Delivery { ..line, processed: line.happened, has_processed_at: false }
 }

@@ -2,6 +2,7 @@
 import ./events { Delivery, Event, are_in_time_order, gather, has_succeeded, have_distinct_ids }
 import ./history { History }
 import ./owed { is_owed, owed_seats }
+import ./retries { has_retries_placed, with_retries_placed }
 import ./subscription { Seats, Subscription }
 
 // An event that failed at least once, with what there is to know about its account.
@@ -70,9 +71,10 @@ pub type Incident {
   claim every event in @events { event.successes > 0 or event.failures > 0 }
   claim every failure in @failures { is_weighed_in(failure, @histories[failure.event.account]) }
 
-pub fn Incident.new(take log: List<Delivery>) -> Incident {
-  claim result.log == log and result.events == gather(log)
+pub fn Incident.new(lines: [Delivery]) -> Incident {
+  claim has_retries_placed(lines, result.log) and result.events == gather(result.log)
 
+  log = with_retries_placed(lines)
   events = gather(log)
   histories = histories_of(events, log)
   failures = events

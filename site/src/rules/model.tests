@@ -58,8 +58,27 @@ pub fn went_through(log: [Delivery], id: Str) -> Bool {
   log.any(line => line.id == id and line.has_succeeded)
 }
 
+// An account's successes in the order they ran. The retries that have no time of their own are put
+// in among the rest, each just after the last that's on an earlier line or has an earlier time.
+pub fn as_run(log: [Delivery], account: Str) -> List<Delivery> {
+  var order = List<Int>(), retries = List<Int>()
+  for number, line in log {
+    if line.account != account or not line.has_succeeded { continue }
+    is_repeat = log[..number].any(it => it.id == line.id and it.happened == line.happened)
+    if is_repeat and not line.has_processed_at { retries.push(number) } else { order.push(number) }
+  }
+
+  order.sort_by(number => log[number].processed)
+  for retry in retries {
+    last = order.find_last_where(it => it < retry or log[it].processed < log[retry].happened)
+    order.insert((last else -1) + 1, retry)
+  }
+
+  order.map(number => log[number])
+}
+
 pub fn present(log: [Delivery], account: Str) -> Subscription {
-  played(log.filter(line => line.has_succeeded).sorted_by(line => line.processed), account)
+  played(as_run(log, account), account)
 }
 
 pub fn proper(log: [Delivery], account: Str) -> Subscription {

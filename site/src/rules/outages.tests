@@ -6,7 +6,7 @@ import ./advice { Choice }
 import ./events { Delivery }
 import ./fixtures {
   cancellation, failed, minute, missed_payment, month, more_seats, ok, reactivation, renewal,
-  signup, upgrade,
+  signup, untimed, upgrade,
 }
 import ./repairs { Decisions }
 import ./subscription { Change, Patch, Seats, Status, correction }
@@ -61,6 +61,8 @@ pub type Luck =
   | late(Small)
   | repeated(Small)
   | failed_after_succeeding
+  // Its success has the event's own time and no processed_at, and is at the end of the log.
+  | retried_at_the_end
 
 pub type Whim = replays | drops | writes(Status?, Extra?)
 
@@ -78,7 +80,7 @@ pub data Twist {
 pub type Outage = List<Twist> where it.size <= 12
 
 pub fn deliveries_of(outage: [Twist]) -> List<Delivery> {
-  var log = List<Delivery>(), at = 0
+  var log = List<Delivery>(), backlog = List<Delivery>(), at = 0
   for position, twist in outage {
     if not twist.is_tied_with_previous { at += 10 }
     change = match twist.source {
@@ -100,10 +102,13 @@ pub fn deliveries_of(outage: [Twist]) -> List<Delivery> {
       :late(delay) => [Delivery { ..success, processed: minute(at + delay * 10 + 5) }]
       :repeated(delay) => [success, restamped(success, at + delay * 10 - 5)]
       :failed_after_succeeding => [success, failure]
+      :retried_at_the_end => [untimed(failure)]
     })
+
+    if twist.luck is :retried_at_the_end { backlog.push(untimed(success)) }
   }
 
-  log
+  log + backlog
 }
 
 fn restamped(delivery: Delivery, at: Int) -> Delivery {
@@ -130,7 +135,7 @@ fn csv_line(line: Delivery) -> Text {
   cells: List<Text> = [
     line.id,
     time.format(line.happened),
-    time.format(line.processed),
+    if line.has_processed_at { time.format(line.processed) } else { "" },
     line.account,
     line.change.kind.name,
     if line.has_succeeded { "ok" } else { "failed" },

@@ -32,7 +32,10 @@ pub view FormatGuide() {
         <dt>"seats"</dt>
         <dd>"A total such as 5, or a change such as +2 or -1."</dd>
         <dt>"processed_at"</dt>
-        <dd>"Optional. When it was applied, if that was later."</dd>
+        <dd>
+          "Optional. When it was applied, if that was later. "
+          "Without it, a retry that has its event's time ran where its line stands."
+        </dd>
       </dl>
     </div>
     <div>
