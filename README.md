@@ -76,7 +76,9 @@ Some things that you may notice:
   `quantity` and `period_end` just give way to a better name, and then can't stand in for it on
   another line. A JSON value has to be text or a number.
 - An event dates from the earliest line with its id. A log is turned round if its accounts' own
-  lines mostly run newest first. Times are shown in UTC, and one with no zone is read as UTC.
+  lines mostly run newest first, not counting retries that only repeat their event's time. One that
+  reads as well either way is taken as it stands. Times are shown in UTC, and one with no zone is
+  read as UTC.
 - A value that the log never gives is "Unknown". Two such values match, since no event touched them.
 - "Repaired" means that the account differs now, and will match once the list has run. One that
   matches both now and afterward is "Already right". An undecided failure counts as not applied.

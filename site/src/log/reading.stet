@@ -120,23 +120,33 @@ fn optional<T: Owned>(row: Row, column: Column, expected: Str, parse: fn(Str) ->
 // be grouped by account, and sorted by either time, so the whole log only decides if no account
 // does.
 fn is_newest_first(deliveries: [Delivery]) -> Bool {
-  accounts = deliveries.group_by(delivery => delivery.account).values()
-  happened = steps_in(accounts, delivery => delivery.happened)
-  processed = steps_in(accounts, delivery => delivery.processed)
-  whole = steps_in([deliveries.list()], delivery => delivery.processed)
-  (min(happened.back, processed.back), whole.back)
-    > (min(happened.forward, processed.forward), whole.forward)
+  disorder(deliveries) > disorder(deliveries.reversed())
 }
 
-// How often a time goes each way from one line to the next.
-data Steps { forward: Int = 0, back: Int = 0 }
+// How often time would run backward if these lines were oldest first: within accounts, and in all.
+// A retry that only repeats its event's time is out of order by nature, so it's left out.
+fn disorder(deliveries: [Delivery]) -> (Int, Int) {
+  var seen = Set<(Text, Moment)>(), lines = List<Delivery>()
+  for line in deliveries {
+    if not line.has_processed_at {
+      if seen.has((line.id, line.happened)) { continue }
+      seen.add((line.id, line.happened))
+    }
 
-fn steps_in(runs: [List<Delivery>], time_of: fn(Delivery) -> Moment) -> Steps {
-  var steps = Steps {}
+    lines.push(line)
+  }
+
+  accounts = lines.group_by(line => line.account).values()
+  happened = steps_back(accounts, line => line.happened)
+  processed = steps_back(accounts, line => line.processed)
+  (min(happened, processed), steps_back([lines], line => line.processed))
+}
+
+fn steps_back(runs: [List<Delivery>], time_of: fn(Delivery) -> Moment) -> Int {
+  var steps = 0
   for run in runs {
     for next in 1..run.size {
-      (above, below) = (time_of(run[next - 1]), time_of(run[next]))
-      if above < below { steps.forward += 1 } else if above > below { steps.back += 1 }
+      if time_of(run[next - 1]) > time_of(run[next]) { steps += 1 }
     }
   }
 

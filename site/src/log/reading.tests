@@ -1,5 +1,5 @@
 import time
-import ../rules/fixtures { ok, signup }
+import ../rules/fixtures { cancellation, failed, more_seats, ok, signup, untimed }
 import ../rules/outages { Outage, csv_of, deliveries_of }
 
 fn read_lines(lines: [Text]) -> Reading {
@@ -105,6 +105,23 @@ test "a log that's newest first is turned round, so its ties are too" {
   ]
   expect read_lines(lines.reversed()).deliveries.map(it => it.id) == ["a", "b", "c"]
   expect read_lines(lines).deliveries.map(it => it.id) == ["a", "b", "c"]
+}
+
+test "retries that keep their events' times don't make a log seem to run the other way" {
+  lost = List.filled_by(3, at => untimed(failed("e{at}", at + 1, more_seats(1))))
+  retries = lost.reversed()
+  log = [ok("a", 0, signup)]
+    + lost
+    + [ok("b", 5, more_seats(1))]
+    + retries
+    + [ok("c", 6, cancellation)]
+    + retries.map(line => Delivery { ..line, has_succeeded: true })
+  expect read_log(csv_of(each(log, log.reversed()))).deliveries == log
+}
+
+test "a first attempt isn't taken for such a retry when it's the retry that has a processed_at" {
+  lines = [untimed(failed("a", 1, signup)), ok("b", 2, cancellation), ok("a", 1, signup)]
+  expect read_log(csv_of(lines)).deliveries == lines
 }
 
 data Layout { is_by_processing: Bool, is_grouped: Bool, is_newest_first: Bool }
