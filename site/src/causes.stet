@@ -24,7 +24,10 @@ pub fn likely_causes(history: History, entries: [Entry]) -> List<Text> {
       found.push("The choice for {entry.id()} isn't the advised one.")
     }
 
-    if entry.advice.reason == :would_revive and entry.failure.is_tied_with_cancellation() {
+    if entry.advice.reason != :would_revive { continue }
+    if entry.failure.is_canceled_sometime_that_day() {
+      found.push("{entry.id()} is on the same day as a cancellation, so check which came first.")
+    } else if entry.failure.is_tied_with_cancellation() {
       found.push("{entry.id()} has the same time as a cancellation, so check which came first.")
     }
   }

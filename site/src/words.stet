@@ -118,7 +118,9 @@ fn grounds(entry: Entry) -> Text {
 
 fn revival(entry: Entry) -> Text {
   cancellation = entry.failure.later_cancellation else return ""
-  when = if entry.failure.is_tied_with_cancellation() {
+  when = if entry.failure.is_canceled_sometime_that_day() {
+    "the same day"
+  } else if entry.failure.is_tied_with_cancellation() {
     "at the same instant"
   } else {
     "on {moment(cancellation.happened)}"

@@ -17,13 +17,18 @@ pub fn moment(text: Str) -> Moment? {
     }
   }
 
-  stamp = (text.strip_suffix(" UTC") else text).replace(" ", "T")
+  stamp = stamp_in(text)
   for ending in ["", "Z", ":00Z", "T00:00:00Z"] {
     if time.parse(stamp + ending) is some(found) { return found }
   }
 
   none
 }
+
+fn stamp_in(text: Str) -> Text { (text.strip_suffix(" UTC") else text).replace(" ", "T") }
+
+// Whether `moment` has had to make up the hour.
+pub fn is_date_only(text: Str) -> Bool { time.Date.parse(stamp_in(text)) is not none }
 
 pub fn date(text: Str) -> time.Date? { moment(text).map(found => time.date(found)) }
 

@@ -32,6 +32,14 @@ test "a Unix time is read as itself or refused, and is never refused for a year 
   }
 }
 
+test is_date_only {
+  "2027-01-05"           => true
+  "2027-01-05 UTC"       => true
+  "2027-01-05T00:00:00Z" => false
+  "2027-01-05 00:00"     => false
+  "1799107200"           => false
+}
+
 expect date("2027-02-01") == time.Date.of(2027, 2, 1)
 
 test "a sign tells a change of seats from a total" {

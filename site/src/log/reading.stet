@@ -72,6 +72,7 @@ fn delivery_in(row: Row, id: Str, kind: Kind) -> Delivery {
     id,
     account: required(row, :account),
     happened,
+    is_date_only: cells.is_date_only(required(row, :time)),
     processed: optional(row, :processed_at, a_time, cells.moment) else happened,
     has_processed_at: row.get(:processed_at) is not none,
     change: change_in(row, kind),

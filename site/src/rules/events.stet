@@ -5,6 +5,8 @@ pub data Delivery {
   id: Text,
   account: Text,
   happened: Moment,
+  // The log gives just the day, which is read as its midnight.
+  is_date_only: Bool = false,
   // If the line has no processed_at, it's read as the time at which the event happened.
   processed: Moment,
   has_processed_at: Bool,
@@ -16,6 +18,7 @@ pub data Event {
   key id: Text,
   account: Text,
   happened: Moment,
+  is_date_only: Bool,
   change: Change,
   failures: Size = 0,
   successes: Size = 0,
@@ -62,6 +65,12 @@ pub fn gather(log: [Delivery]) -> List<Event> {
     }
   }
 
+  // If its earliest lines disagree on whether the hour is known, it isn't.
+  claim every event in result {
+    event.is_date_only
+      == log.any(it => it.id == event.id and it.happened == event.happened and it.is_date_only)
+  }
+
   claim every delivery in log {
     any event in result { event.id == delivery.id }
   }
@@ -82,6 +91,7 @@ fn merge(attempts: [Delivery]) -> Event {
     id: first.id,
     account: first.account,
     happened: first.happened,
+    is_date_only: attempts.any(it => it.happened == first.happened and it.is_date_only),
     change: first.change,
     failures: attempts.count(attempt => not attempt.has_succeeded),
     successes: attempts.count(attempt => attempt.has_succeeded),

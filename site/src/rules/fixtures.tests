@@ -42,6 +42,15 @@ pub fn failed(id: Str, at: Int, change: Change, account: Str = "acme") -> Delive
   Delivery { ..ok(id, at, change, account), has_succeeded: false }
 }
 
+pub const minutes_a_day = 24 * 60
+
+// The same line, with just the date for its time.
+pub fn date_only(line: Delivery) -> Delivery {
+  midnight = minute(line.happened.ms() / 60_000 / minutes_a_day * minutes_a_day)
+  processed = if line.has_processed_at { line.processed } else { midnight }
+  Delivery { ..line, happened: midnight, is_date_only: true, processed }
+}
+
 // The same line, with no processed_at.
 pub fn untimed(line: Delivery) -> Delivery {
   Delivery { ..line, processed: line.happened, has_processed_at: false }

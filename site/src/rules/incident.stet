@@ -1,4 +1,5 @@
 // Everything that follows from a log alone, before anyone has decided anything.
+import time
 import ./events { Delivery, Event, are_in_time_order, gather, has_succeeded, have_distinct_ids }
 import ./history { History }
 import ./owed { is_owed, owed_seats }
@@ -22,8 +23,19 @@ pub data Failure {
 }
 
 // A log can't say which of two events at the same instant came first, so a tie counts as later.
+// So does the same day, if the cancellation could have been at any hour of it.
 pub fn is_canceled_by(event: Event, other: Event) -> Bool {
-  other.account == event.account and other.happened >= event.happened and other.change.cancels()
+  other.account == event.account
+    and (other.happened >= event.happened or is_sometime_that_day(event, other))
+    and other.change.cancels()
+}
+
+fn is_sometime_that_day(event: Event, other: Event) -> Bool {
+  other.is_date_only and time.date(other.happened) == time.date(event.happened)
+}
+
+pub fn Failure.is_canceled_sometime_that_day(self) -> Bool {
+  is_sometime_that_day(@event, @later_cancellation else return false)
 }
 
 pub fn Failure.is_tied_with_cancellation(self) -> Bool {

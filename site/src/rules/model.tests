@@ -100,12 +100,21 @@ pub fn after_running(log: [Delivery], steps: [Repair], account: Str) -> Subscrip
   state
 }
 
-// Whether the event's account has a cancellation at its time or later, even one that failed.
+// The last instant at which an event could have happened, going by the lines that it dates from.
+pub fn at_the_latest(log: [Delivery], event: Delivery) -> Moment {
+  is_vague = log.any(it => it.id == event.id and it.happened == event.happened and it.is_date_only)
+  if is_vague { event.happened + 24h - 1ms } else { event.happened }
+}
+
+// Whether the event's account has a cancellation that could be at its time or later, even one that
+// failed.
 pub fn is_canceled_later(log: [Delivery], id: Str) -> Bool {
   events = first_lines(log)
   event = events.first_where(it => it.id == id) else panic("the event is in the log")
   events.any(
-    it => it.account == event.account and it.happened >= event.happened and cancels(it.change)
+    it => it.account == event.account
+      and cancels(it.change)
+      and at_the_latest(log, it) >= event.happened
   )
 }
 

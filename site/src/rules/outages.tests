@@ -5,8 +5,8 @@ import ../log/cells { write_seats }
 import ./advice { Choice }
 import ./events { Delivery }
 import ./fixtures {
-  cancellation, failed, minute, missed_payment, month, more_seats, ok, reactivation, renewal,
-  signup, untimed, upgrade,
+  cancellation, date_only, minute, minutes_a_day, missed_payment, month, more_seats, ok,
+  reactivation, renewal, signup, untimed, upgrade,
 }
 import ./repairs { Decisions }
 import ./subscription { Change, Patch, Seats, Status, correction }
@@ -64,6 +64,8 @@ pub type Luck =
   // Its success has the event's own time and no processed_at, and is at the end of the log.
   | retried_at_the_end
 
+pub type Dating = exact | next_day | only_the_date
+
 pub type Whim = replays | drops | writes(Status?, Extra?)
 
 pub data Twist {
@@ -72,6 +74,7 @@ pub data Twist {
   luck: Luck = :lost,
   is_acme: Bool = true,
   is_tied_with_previous: Bool = false,
+  dating: Dating = :exact,
   // What she decides about it, whatever the advice is.
   whim: Whim? = none,
 }
@@ -83,6 +86,7 @@ pub fn deliveries_of(outage: [Twist]) -> List<Delivery> {
   var log = List<Delivery>(), backlog = List<Delivery>(), at = 0
   for position, twist in outage {
     if not twist.is_tied_with_previous { at += 10 }
+    if twist.dating is :next_day { at += minutes_a_day }
     change = match twist.source {
       :customer(deed) => Change {
         ..change_of(deed),
@@ -92,8 +96,9 @@ pub fn deliveries_of(outage: [Twist]) -> List<Delivery> {
     }
 
     account = if twist.is_acme { "acme" } else { "zed" }
-    success = ok("e{position}", at, change, account)
-    failure = failed("e{position}", at, change, account)
+    exact = ok("e{position}", at, change, account)
+    success = if twist.dating is :only_the_date { date_only(exact) } else { exact }
+    failure = Delivery { ..success, has_succeeded: false }
     log.append(match twist.luck {
       :on_time => [success]
       :lost => [failure]
@@ -112,7 +117,7 @@ pub fn deliveries_of(outage: [Twist]) -> List<Delivery> {
 }
 
 fn restamped(delivery: Delivery, at: Int) -> Delivery {
-  Delivery { ..delivery, happened: minute(at), processed: minute(at) }
+  Delivery { ..delivery, happened: minute(at), is_date_only: false, processed: minute(at) }
 }
 
 // Some of these are about events that never failed, or that succeeded in the end.
@@ -134,7 +139,7 @@ fn csv_line(line: Delivery) -> Text {
   patch = line.change.patch
   cells: List<Text> = [
     line.id,
-    time.format(line.happened),
+    if line.is_date_only { "{time.date(line.happened)}" } else { time.format(line.happened) },
     if line.has_processed_at { time.format(line.processed) } else { "" },
     line.account,
     line.change.kind.name,

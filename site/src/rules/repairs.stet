@@ -1,4 +1,5 @@
 // Turns decisions into the repair list, and judges each account by what that list would leave.
+import time
 import ./advice { Choice, change_for }
 import ./events { Event, are_in_time_order, has_succeeded, have_distinct_ids }
 import ./history { History }
@@ -122,7 +123,8 @@ pub spec fn would_revive(incident: Incident, earlier: [Repair], step: Repair) ->
     and brings_back(step.change)
     and any other in incident.events {
       other.account == step.event.account
-        and other.happened >= step.event.happened
+        and (other.happened >= step.event.happened
+          or other.is_date_only and time.date(other.happened) == time.date(step.event.happened))
         and (other.change.kind == :canceled or other.change.patch.status == Status.canceled)
     }
 }

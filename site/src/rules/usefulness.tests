@@ -21,7 +21,7 @@ fn may_stay_canceled(log: [Delivery], account: Str) -> Bool {
       and events.any(
         other => other.id != lost.id
           and model.cancels(other.change)
-          and (other.happened == lost.happened
+          and (other.happened <= lost.happened <= model.at_the_latest(log, other)
             or other.happened > lost.happened and other.change.kind is :corrected)
       )
   )

@@ -6,6 +6,8 @@ with test_tabs
 
 const signup = "e1,2026-12-04T09:00:00Z,acme,created,ok,Starter,5,2027-01-04"
 
+fn open_lines(lines: [Text]) -> BrowserTab { open_log("{header}\n{signup}\n{lines.join("\n")}") }
+
 // The status of acme now, after the repairs and in the proper order, and then the verdict.
 fn standing(tab: BrowserTab) -> List<Text> {
   tab.click("Accounts")
@@ -47,4 +49,45 @@ test "it hasn't if its line or its processed_at comes first, or another cancella
   ]
   tab = open_log(logs[each(0..logs.size)].join("\n"))
   expect standing(tab) == ["Canceled", "Canceled", "Canceled", "Already right"]
+}
+
+fn open_upgrade(upgraded: Str, canceled: Str) -> BrowserTab {
+  open_lines(["e2,{upgraded},acme,upgraded,failed,Team,,", "e3,{canceled},acme,canceled,ok,,,"])
+}
+
+test "a cancellation with only a date isn't revived by the advice for a failure of that day" {
+  tab = open_upgrade(each("2027-01-05T09:30:00Z", "2027-01-05T23:59:59.999Z"), "2027-01-05")
+  expect tab.texts(css(".advice")) == [
+    "Substitute a correction. A replay would revive a subscription that e3 canceled the same day.",
+  ]
+  tab.click("Substitute")
+  expect standing(tab) == ["Canceled", "Canceled", "Active", "Still differs"]
+  tab.click("Repair list")
+  expect tab.texts(css("tbody tr > *"))
+    == ["1", "Substitute", "acme", "Correction: Team", "fix1_e2"]
+  expect tab.texts(css(".leftovers li > *")) == [
+    "acme",
+    "Status: Canceled, should be Active",
+    "e2 is on the same day as a cancellation, so check which came first.",
+  ]
+}
+
+test "a replay from that day asks first, and is marked" {
+  tab = open_upgrade("2027-01-05T09:30:00Z", "2027-01-05")
+  tab.click("Replay")
+  expect tab.count(css(".chosen")) == 0
+  tab.click("Revive it anyway")
+  tab.click("Repair list")
+  expect tab.texts(css("tbody .badge")) == ["Replay", "Revives"]
+}
+
+test "a replay is advised from the next day on, or if midnight is written out" {
+  (upgraded, canceled) =
+    each(("2027-01-06T00:00:00Z", "2027-01-05"), ("2027-01-05T09:30:00Z", "2027-01-05T00:00:00Z"))
+  tab = open_upgrade(upgraded, canceled)
+  expect tab.count(css(".replay.advised")) == 1
+  tab.click("Replay")
+  expect standing(tab) == ["Canceled", "Active", "Active", "Repaired"]
+  tab.click("Repair list")
+  expect tab.texts(css("tbody .badge")) == ["Replay"]
 }
