@@ -2,6 +2,7 @@
 import time
 import ./rules/advice { Choice, state_after }
 import ./rules/queue { Entry }
+import ./rules/renewals { DoubtfulRenewal }
 import ./rules/subscription { Change, Field, Patch, Seats, Subscription }
 
 fn day(date: time.Date) -> Text { "{date.day} {time.month_names[date.month - 1][..3]}" }
@@ -93,6 +94,10 @@ pub table headline(choice: Choice) -> Str {
 const comeback_caution =
   " Check that the customer came back, and wasn't billed only because this was lost."
 
+pub fn doubt(pair: DoubtfulRenewal) -> Text {
+  "renewed by {pair.renewal.id} after {pair.cancellation.id} canceled it"
+}
+
 const earlier_advice_note =
   " This counts on your taking the advice for the account's earlier failures."
 
@@ -108,7 +113,11 @@ fn grounds(entry: Entry) -> Text {
     :overtaken(fields) => {
       replayed = state_after(entry.failure, entry.expected, :replay)
       values = fields.map(field => "{field.label.lower_ascii()} at {value(replayed, field)}")
-      caution = if event.change.cancels() and fields.has(:status) { comeback_caution } else { "" }
+
+      // A doubtful renewal has a caution of its own, which says the same of its cancellation.
+      is_cautioned = entry.failure.doubtful_renewal?.cancellation.id == event.id
+      needs_caution = event.change.cancels() and fields.has(:status) and not is_cautioned
+      caution = if needs_caution { comeback_caution } else { "" }
       "Later events have overtaken it. A replay would wrongly leave {listed(values)}.{caution}"
     }
     :changes_nothing => "A replay would change nothing."

@@ -1,6 +1,7 @@
 // One account's events, as they were applied and as they should have been.
 import ./events { Delivery, Event, are_in_time_order }
 import ./owed { first_owed, is_first_owed }
+import ./renewals { DoubtfulRenewal, first_doubtful_renewal, is_first_doubtful }
 import ./restoring { history_of, is_restored_in_turn, restored_in_turn }
 import ./subscription { Change, Subscription, applied }
 
@@ -16,6 +17,7 @@ pub type History {
   pub readonly restored: List<Subscription>,
   // If a repair has touched the seats, the position of the first event that it hasn't made up for.
   pub readonly seats_owed_from: Int?,
+  pub readonly doubtful_renewal: DoubtfulRenewal?,
 }
   claim are_in_time_order(@events)
   claim @successes.is_sorted_by(delivery => delivery.processed)
@@ -25,6 +27,7 @@ pub type History {
   claim @restored[0]
     == applied(Subscription {}, history_of(@events.filter(event => event.successes > 0)))
   claim is_first_owed(@events, @restored, @present.seats, @seats_owed_from)
+  claim is_first_doubtful(@events, @doubtful_renewal)
 
 pub fn History.new(account: Str, take events: List<Event>, deliveries: [Delivery]) -> History {
   proved require are_in_time_order(events)
@@ -37,7 +40,8 @@ pub fn History.new(account: Str, take events: List<Event>, deliveries: [Delivery
   proper = state_from(events)
   restored = restored_in_turn(events)
   seats_owed_from = first_owed(events, restored, present.seats)
-  History { account, events, successes, present, proper, restored, seats_owed_from }
+  doubtful_renewal = first_doubtful_renewal(events)
+  History { account, events, successes, present, proper, restored, seats_owed_from, doubtful_renewal }
 }
 
 // A correction from an earlier repair has changed the account, but it isn't something that the

@@ -3,6 +3,7 @@ import time
 import ./events { Delivery, Event, are_in_time_order, gather, has_succeeded, have_distinct_ids }
 import ./history { History }
 import ./owed { is_owed, owed_seats }
+import ./renewals { DoubtfulRenewal }
 import ./retries { has_retries_placed, with_retries_placed }
 import ./subscription { Seats, Subscription }
 
@@ -20,6 +21,8 @@ pub data Failure {
   // The change of seats that would make up for it, and that no earlier repair has made.
   owed_seats: Seats,
   later_cancellation: Event?,
+  // Its account's first, whether or not this event has a part in it.
+  doubtful_renewal: DoubtfulRenewal?,
 }
 
 // A log can't say which of two events at the same instant came first, so a tie counts as later.
@@ -76,6 +79,7 @@ pub type Incident {
   claim every failure in @failures {
     failure.present == @histories[failure.event.account].present
       and failure.proper == @histories[failure.event.account].proper
+      and failure.doubtful_renewal == @histories[failure.event.account].doubtful_renewal
   }
   claim every failure in @failures {
     (failure.later_cancellation is not none) == @events.any(it => is_canceled_by(failure.event, it))
@@ -128,6 +132,7 @@ fn histories_of(events: [Event], log: [Delivery]) -> Map<Text, History> {
 fn failure_of(event: Event, history: History) -> Failure {
   claim result.event == event and is_weighed_in(result, history)
   claim result.present == history.present and result.proper == history.proper
+  claim result.doubtful_renewal == history.doubtful_renewal
   claim (result.later_cancellation is not none)
     == history.events.any(it => is_canceled_by(event, it))
 
@@ -141,5 +146,6 @@ fn failure_of(event: Event, history: History) -> Failure {
     with_it: history.restored[position + 1],
     owed_seats: owed_seats(history, position),
     later_cancellation: history.events.first_where(it => is_canceled_by(event, it)),
+    doubtful_renewal: history.doubtful_renewal,
   }
 }

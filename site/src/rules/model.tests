@@ -125,3 +125,16 @@ pub fn revives_after(log: [Delivery], earlier: [Repair], step: Repair) -> Bool {
     and is_canceled(before)
     and not is_canceled(handled(before, step.change))
 }
+
+// The ids of the first cancellation and renewal that make an account "renewed after canceling".
+pub fn renewed_after_canceling(log: [Delivery], account: Str) -> List<Text> {
+  events = first_lines(log).filter(it => it.account == account and it.change.kind is not :corrected)
+  for position, event in events {
+    before = events[..position]
+    if event.change.kind is not :renewed or not is_canceled(played(before, account)) { continue }
+    last = before.last_where(it => cancels(it.change)) else panic("something canceled it")
+    if not (went_through(log, last.id) and went_through(log, event.id)) { return [last.id, event.id] }
+  }
+
+  []
+}

@@ -91,3 +91,45 @@ test "a replay is advised from the next day on, or if midnight is written out" {
   tab.click("Repair list")
   expect tab.texts(css("tbody .badge")) == ["Replay"]
 }
+
+const bolt: List<Text> = [
+  "b1,2026-12-05T09:00:00Z,bolt,created,ok,Starter,2,2027-01-05",
+  "b2,2027-01-03T09:00:00Z,bolt,upgraded,failed,Team,,",
+]
+
+const lost_cancellation: List<Text> = bolt + [
+  "e2,2027-01-03T10:00:00Z,acme,canceled,failed,,,",
+  "e3,2027-01-04T09:00:00Z,acme,renewed,ok,,,2027-02-04",
+]
+
+const lost_renewals: List<Text> = bolt + [
+  "e2,2027-01-03T10:00:00Z,acme,canceled,ok,,,",
+  "e3,2027-01-04T09:00:00Z,acme,renewed,failed,,,2027-02-04",
+  "e4,2027-02-04T09:00:00Z,acme,renewed,failed,,,2027-03-04",
+]
+
+const came_back: List<Text> = bolt + [
+  "e2,2027-01-03T10:00:00Z,acme,canceled,ok,,,",
+  "e5,2027-01-03T15:00:00Z,acme,reactivated,ok,,,",
+  "e3,2027-01-04T09:00:00Z,acme,renewed,failed,,,2027-02-04",
+]
+
+const caution = "Check that the customer came back. "
+  + "This subscription was renewed by e3 after e2 canceled it, so they may be billed by mistake."
+
+test "each failure of an account that was renewed after canceling has a caution, and its advice" {
+  (lines, ids, advised) =
+    each((lost_cancellation, "e2", "drop"), (lost_renewals, "e3 e4", "replay"))
+  tab = open_lines(lines)
+  expect tab.count(css(".caution")) == 0
+  for id in ids.words() {
+    tab.click("Open {id} of acme")
+    expect tab.texts(css(".caution")) == [caution] and tab.count(css(".{advised}.advised")) == 1
+  }
+}
+
+test "a renewal after a reactivation has no caution" {
+  tab = open_lines(came_back)
+  tab.click("Open e3 of acme")
+  expect tab.count(css(".caution")) == 0
+}

@@ -22,6 +22,8 @@ h1 { font-size: 1.35rem }
 hgroup strong { color: var(--foreground) }
 .pager { --gap: 0.5rem }
 
+.caution { margin: 0; overflow-wrap: anywhere }
+
 .advice {
   --tone: var(--primary-text);
   display: grid;

@@ -31,6 +31,14 @@ pub view FailurePane(entry: Entry) {
       </hgroup>
       <Pager/>
     </header>
+    if entry.failure.doubtful_renewal is some(pair) {
+      <p class="alert warning caution">
+        <span>
+          <strong>"Check that the customer came back."</strong>
+          " This subscription was {words.doubt(pair)}, so they may be billed by mistake."
+        </span>
+      </p>
+    }
     <p class="advice" class.revives={entry.advice.reason == :would_revive}>
       <Icon
         name={

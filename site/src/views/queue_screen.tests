@@ -134,7 +134,14 @@ test "dropping a cancellation that a renewal followed comes with a caution" {
     "{header}\na,2027-01-04,acme,canceled,failed\nb,2027-01-06,acme,renewed,ok,,,2027-02-06"
   )
   expect tab.has_text(css(".advice"), "Drop it.")
+  expect tab.has_text(css(".caution"), "Check that the customer came back")
+  expect not tab.has_text(css(".advice"), "Check that the customer came back")
+}
+
+test "so does dropping one that a reactivation followed" {
+  tab = open_log("{header}\na,2027-01-04,acme,canceled,failed\nb,2027-01-06,acme,reactivated,ok")
   expect tab.has_text(css(".advice"), "Check that the customer came back")
+  expect tab.count(css(".caution")) == 0
 }
 
 test "a failure is dated in UTC from its first attempt, and its attempts are counted" {

@@ -1,0 +1,52 @@
+// A renewal after a cancellation may be a customer who came back, or one who went on being billed.
+// If either event was lost, the log can't say which.
+import ./events { Event }
+import ./history { is_history }
+import ./restoring { history_of }
+import ./subscription { Subscription, applied }
+
+pub data DoubtfulRenewal { cancellation: Event, renewal: Event }
+
+spec fn last_cancellation(events: [Event]) -> Event? {
+  events.last_where(event => event.change.kind == :canceled)
+}
+
+spec fn is_doubtful(earlier: [Event], event: Event) -> Bool {
+  cancellation = last_cancellation(earlier) else return false
+  event.change.kind == :renewed
+    and applied(Subscription {}, history_of(earlier)).is_canceled()
+    and (event.successes == 0 or cancellation.successes == 0)
+}
+
+// The events are one account's, in the proper order.
+pub spec fn is_renewed_after_canceling(events: [Event]) -> Bool {
+  any position, event in events { is_doubtful(events[..position], event) }
+}
+
+pub spec fn is_first_doubtful(events: [Event], found: DoubtfulRenewal?) -> Bool {
+  pair = found else return not is_renewed_after_canceling(events)
+  any position, event in events {
+    event == pair.renewal
+      and is_doubtful(events[..position], event)
+      and last_cancellation(events[..position]) == pair.cancellation
+      and not is_renewed_after_canceling(events[..position])
+  }
+}
+
+pub fn first_doubtful_renewal(events: [Event]) -> DoubtfulRenewal? {
+  claim is_first_doubtful(events, result)
+
+  var state = Subscription {}, latest: Event? = none
+  for event in events {
+    if event.change.kind == :renewed and state.is_canceled() and latest is some(cancellation) {
+      if event.successes == 0 or cancellation.successes == 0 {
+        return DoubtfulRenewal { cancellation, renewal: event }
+      }
+    }
+
+    if event.change.kind == :canceled { latest = event }
+    if is_history(event.change) { state = state.after(event.change) }
+  }
+
+  none
+}
