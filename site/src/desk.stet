@@ -25,6 +25,7 @@ pub live is_open = @reading.is_usable()
 pub live incident = Incident(if @is_open { @reading.deliveries } else { [] })
 pub live entries = queue.entries(@incident, @decisions)
 pub live undecided = @entries.count(entry => entry.choice is none)
+pub live left_to_her = @entries.filter(entry => entry.is_left_to_her())
 pub live repair_steps = repair_list(@incident, @decisions)
 pub live outcomes = repairs.outcomes(@incident, @repair_steps)
 
@@ -51,7 +52,7 @@ pub fn decide(id: Str, choice: Choice) -> Bool { revise(it => it = with_choice(i
 pub fn clear_decision(id: Str) { _ = revise(it => _ = it.swap_remove(id)) }
 
 pub fn take_advice() {
-  advised = queue.with_advice(@incident, @decisions)
+  advised = queue.after_taking_all(@incident, @decisions)
   _ = revise(it => it = advised)
 }
 

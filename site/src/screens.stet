@@ -21,6 +21,11 @@ pub fn show_whole_queue() {
   show(:queue)
 }
 
+pub fn show_undecided() {
+  selection.narrow(:undecided, "")
+  show(:queue)
+}
+
 pub fn show_failure(id: Str) {
   show_whole_queue()
   selection.open(id)

@@ -1,6 +1,6 @@
 import ./reading { read_log }
 import ../rules/incident { Incident }
-import ../rules/queue { with_advice }
+import ../rules/queue { after_taking_all }
 import ../rules/repairs { outcomes, repair_list }
 
 test "the advice repairs the whole sample, but for the accounts that a retry spoiled" {
@@ -8,6 +8,8 @@ test "the advice repairs the whole sample, but for the accounts that a retry spo
   expect reading.is_usable() and reading.unknown_types.is_empty()
   incident = Incident(reading.deliveries)
   expect (incident.histories.size, incident.failures.size) == (180, 210)
-  results = outcomes(incident, repair_list(incident, with_advice(incident, Map())))
+  decisions = after_taking_all(incident, Map())
+  expect decisions.size == 210
+  results = outcomes(incident, repair_list(incident, decisions))
   expect results.count(outcome => outcome.verdict == :differs) == 4
 }

@@ -3,7 +3,7 @@ import ./advice { Choice }
 import ./incident { Incident }
 import ./model
 import ./outages { Outage, deliveries_of, whims_of }
-import ./queue { with_advice }
+import ./queue { after_taking_all, with_advice }
 import ./repairs { foresee, outcomes, repair_list }
 
 test "the queue has each event that failed, in order of time and then of the log's lines" (
@@ -33,6 +33,20 @@ test "no advised step revives a later cancellation, from the top or by itself" (
     if whims.has(step.event.id) { continue }
     expect not model.revives_after(log, steps[..position], step)
     expect not model.revives_after(log, [], step)
+  }
+}
+
+test "taking all the advice leaves just the accounts that were renewed after canceling" (
+  outage: Outage,
+) {
+  (log, whims) = (deliveries_of(outage), whims_of(outage))
+  incident = Incident(log)
+  taken = after_taking_all(incident, whims)
+  for entry in queue.entries(incident, whims) {
+    is_hers = not model.renewed_after_canceling(log, entry.failure.event.account).is_empty()
+    expected: Choice? = if is_hers { entry.choice } else { entry.choice_or_advice() }
+    expect taken.get(entry.id()) == expected
+    expect entry.is_left_to_her() == not taken.has(entry.id())
   }
 }
 

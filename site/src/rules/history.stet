@@ -41,7 +41,16 @@ pub fn History.new(account: Str, take events: List<Event>, deliveries: [Delivery
   restored = restored_in_turn(events)
   seats_owed_from = first_owed(events, restored, present.seats)
   doubtful_renewal = first_doubtful_renewal(events)
-  History { account, events, successes, present, proper, restored, seats_owed_from, doubtful_renewal }
+  History {
+    account,
+    events,
+    successes,
+    present,
+    proper,
+    restored,
+    seats_owed_from,
+    doubtful_renewal,
+  }
 }
 
 // A correction from an earlier repair has changed the account, but it isn't something that the

@@ -133,7 +133,9 @@ pub fn renewed_after_canceling(log: [Delivery], account: Str) -> List<Text> {
     before = events[..position]
     if event.change.kind is not :renewed or not is_canceled(played(before, account)) { continue }
     last = before.last_where(it => cancels(it.change)) else panic("something canceled it")
-    if not (went_through(log, last.id) and went_through(log, event.id)) { return [last.id, event.id] }
+    if not (went_through(log, last.id) and went_through(log, event.id)) {
+      return [last.id, event.id]
+    }
   }
 
   []

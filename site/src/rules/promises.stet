@@ -125,7 +125,7 @@ proof fn warnings_hold_on_list(incident: Incident, queue: [Entry], steps: [Repai
   prove have_distinct_ids(incident.failures.map(failure => failure.event))
 }
 
-// The lemma behind `with_advice`'s claim. `all` has her decisions and the advice for the rest.
+// The lemma behind `with_advice`'s claim. `all` has her decisions, and besides them only advice.
 pub proof fn added_steps_never_revive(
   incident: Incident,
   hers: Decisions,
@@ -135,7 +135,9 @@ pub proof fn added_steps_never_revive(
   require queue.map(entry => entry.failure) == incident.failures and are_in_turn(queue)
   require every entry in queue {
     entry.choice == all.get(entry.failure.event.id)
-      and (hers.has(entry.failure.event.id) or entry.choice == entry.advice.choice)
+      and (hers.has(entry.failure.event.id)
+        or entry.choice is none
+        or entry.choice == entry.advice.choice)
   }
 
   claim if repair_list(incident, all) returns steps {

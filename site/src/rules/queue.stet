@@ -5,6 +5,7 @@ import ./advice {
 import ./incident { Failure, Incident }
 import ./promises { added_steps_never_revive, advised_list_mends }
 import ./mending { is_sure_to_mend }
+import ./renewals { DoubtfulRenewal, is_renewed_after_canceling }
 import ./repairs { Decisions, after_running, foresee, repair_list, would_revive }
 import ./events { Event, have_distinct_ids }
 import ./subscription { Change, Field, Patch, Subscription, applied }
@@ -32,6 +33,11 @@ pub type Entry {
 pub fn Entry.id(self) -> Str { @failure.event.id }
 
 pub fn Entry.choice_or_advice(self) -> Choice { @choice else @advice.choice }
+
+// Whether it's undecided, and "Take all the advice" would leave it so.
+pub fn Entry.is_left_to_her(self) -> Bool {
+  @choice is none and @failure.doubtful_renewal is not none
+}
 
 // Whether the advice would be different if the undecided failures above were dropped.
 pub fn Entry.counts_on_earlier_advice(self) -> Bool { @advice != advise(@failure, @before) }
@@ -83,19 +89,31 @@ pub spec fn are_advised_in_turn(queue: [Entry]) -> Bool {
   }
 }
 
-// An undecided failure is left out of the accounts, unless `takes_advice` decides it. The advice
-// below it counts on its advice either way, so that she can take them in any order.
+// Whose undecided failures are given their advice.
+pub type Sweep = no_account | undoubted_accounts | every_account
+
+table reaches(sweep: Sweep, doubt: DoubtfulRenewal?) -> Bool {
+  :every_account      | _    => true
+  :undoubted_accounts | none => true
+  _                   | _    => false
+}
+
+// An undecided failure is left out of the accounts, unless the sweep decides it. The advice below
+// it counts on its advice either way, so that she can take them in any order.
 pub fn entries(
   incident: Incident,
   decisions: Decisions,
-  takes_advice: Bool = false,
+  sweep: Sweep = :no_account,
 ) -> List<Entry> {
   claim result.map(entry => entry.failure) == incident.failures
   claim are_in_turn(result) and are_advised_in_turn(result)
-  claim if takes_advice { result.all(entry => entry.expected == entry.before) }
+  claim every entry in result {
+    if reaches(sweep, entry.failure.doubtful_renewal) { entry.expected == entry.before }
+  }
+
   claim every entry in result {
     entry.choice
-      == if takes_advice and not decisions.has(entry.id()) {
+      == if reaches(sweep, entry.failure.doubtful_renewal) and not decisions.has(entry.id()) {
         some(entry.advice.choice)
       } else {
         decisions.get(entry.id())
@@ -107,7 +125,12 @@ pub fn entries(
   for done, failure in incident.failures {
     invariant found.map(entry => entry.failure) == incident.failures[..done]
     invariant are_in_turn(found) and are_advised_in_turn(found)
-    invariant if takes_advice { expectations == states }
+    invariant every account, history in incident.histories {
+      if reaches(sweep, history.doubtful_renewal) {
+        expectations.get(account) == states.get(account)
+      }
+    }
+
     invariant every account, history in incident.histories {
       (states.get(account) else history.present)
         == applied(history.present, changes_for(found, account))
@@ -131,7 +154,7 @@ pub fn entries(
     expected = expectations.get(failure.event.account) else failure.present
     advice = advise(failure, expected)
     var choice: Choice? = decisions.get(failure.event.id)
-    if takes_advice and choice is none { choice = advice.choice }
+    if choice is none and reaches(sweep, failure.doubtful_renewal) { choice = advice.choice }
     after = state_after(failure, before, choice else :drop)
     found.push(Entry { failure, before, expected, advice, choice, after })
     states[failure.event.account] = after
@@ -141,12 +164,38 @@ pub fn entries(
   found
 }
 
-// These decisions, with the advice taken for every failure that has none.
-pub fn with_advice(incident: Incident, decisions: Decisions) -> Decisions {
-  // What she had decided stands, and every other failure gets a choice.
+// What "Take all the advice" does, and what its preview shows.
+pub fn after_taking_all(incident: Incident, decisions: Decisions) -> Decisions {
+  claim result == with_advice(incident, decisions, sweep: :undoubted_accounts)
+
+  // It decides nothing for an account that was renewed after canceling, and all for any other.
   claim every failure in incident.failures {
     id = failure.event.id
-    result.has(id) and (not decisions.has(id) or result.get(id) == decisions.get(id))
+    if is_renewed_after_canceling(incident.histories[failure.event.account].events) {
+      result.get(id) == decisions.get(id)
+    } else {
+      result.has(id)
+    }
+  }
+
+  with_advice(incident, decisions, sweep: :undoubted_accounts)
+}
+
+// These decisions, with the advice taken for every failure that has none and that the sweep
+// reaches.
+pub fn with_advice(
+  incident: Incident,
+  decisions: Decisions,
+  sweep: Sweep = :every_account,
+) -> Decisions {
+  // What she had decided stands, and just those other failures get a choice.
+  claim every failure in incident.failures {
+    id = failure.event.id
+    if reaches(sweep, failure.doubtful_renewal) and not decisions.has(id) {
+      result.has(id)
+    } else {
+      result.get(id) == decisions.get(id)
+    }
   }
 
   // Whatever she had decided, no step that this adds revives a later cancellation.
@@ -158,23 +207,28 @@ pub fn with_advice(incident: Incident, decisions: Decisions) -> Decisions {
     }
   }
 
-  // For an account about which she had decided nothing, the list mends all that's sure to be.
+  // For an account that it reaches, and about which she had decided nothing, the list mends all
+  // that's sure to be.
   claim if repair_list(incident, result) returns steps {
     every account, history in incident.histories {
       every field: Field {
-        if is_sure_to_mend(history, field) and not history.events.any(it => decisions.has(it.id)) {
+        if reaches(sweep, history.doubtful_renewal)
+            and is_sure_to_mend(history, field)
+            and not history.events.any(it => decisions.has(it.id)) {
           after_running(incident, steps, account).agrees_on(field, history.proper)
         }
       }
     }
   }
 
-  queue = entries(incident, decisions, takes_advice: true)
+  queue = entries(incident, decisions, sweep)
   all = choices_of(queue)
   proof added_steps_never_revive(incident, decisions, all, queue)
   prove every account, history in incident.histories {
     every field: Field {
-      if is_sure_to_mend(history, field) and not history.events.any(it => decisions.has(it.id)) {
+      if reaches(sweep, history.doubtful_renewal)
+          and is_sure_to_mend(history, field)
+          and not history.events.any(it => decisions.has(it.id)) {
         if repair_list(incident, all) returns steps {
           after_running(incident, steps, account).agrees_on(field, history.proper)
         }

@@ -133,3 +133,69 @@ test "a renewal after a reactivation has no caution" {
   tab.click("Open e3 of acme")
   expect tab.count(css(".caution")) == 0
 }
+
+fn figures(tab: BrowserTab) -> List<Text> {
+  tab.texts(css(".decided strong, .progress > .tally strong"))
+}
+
+fn take_all(tab: BrowserTab) {
+  tab.click("Take all the advice…")
+  tab.click("Take the advice")
+}
+
+fn steps(tab: BrowserTab) -> List<Text> {
+  tab.click("Repair list")
+  tab.texts(css("tbody .badge, tbody .id"))
+}
+
+test "all the advice leaves such an account to her, as its preview says" {
+  tab = open_lines(lost_cancellation)
+  tab.click("Take all the advice…")
+  expect tab.texts(css(".preview h2")) == ["Take the advice for 1 failure?"]
+  expect tab.texts(css(".preview dd")) == ["1", "0", "0"]
+  expect tab.texts(css(".preview .tally strong")) == ["1", "1", "0"]
+  expect tab.texts(css(".preview .alert")) == [
+    "It leaves 1 failure to you. Where an account was renewed after canceling, "
+      + "the log can't say whether the customer came back.",
+  ]
+  tab.click("Take the advice")
+  expect figures(tab) == ["1 of 2", "1", "1", "0"] and steps(tab) == ["Replay", "b2"]
+  expect not tab.is_visible("Take all the advice…")
+  tab.click("See the 1 left to you")
+  expect tab.texts(css(".failure strong")) == ["acme"] and tab.texts(css(".caution")) == [caution]
+}
+
+test "she can then decide it either way, with no question" {
+  (button, after, verdict) =
+    each(("Drop", "Active", "Already right"), ("Replay", "Canceled", "Still differs"))
+  tab = open_lines(lost_cancellation)
+  take_all(tab)
+  tab.click("See the 1 left to you")
+  tab.click(button)
+  expect tab.is_visible("See the repair list")
+  expect standing(tab) == ["Active", after, "Active", verdict]
+}
+
+test "it leaves the account's other failures too, once she has decided one" {
+  tab = open_lines(lost_renewals)
+  tab.click("Open e3 of acme")
+  tab.click("Drop")
+  take_all(tab)
+  expect figures(tab) == ["2 of 3", "0", "1", "1"] and steps(tab) == ["Replay", "b2"]
+  expect standing(tab) == ["Canceled", "Canceled", "Active", "Still differs"]
+}
+
+test "the hourglass still marks what such an account's other failures would mend" {
+  tab = open_lines(lost_renewals)
+  tab.click("Open e3 of acme")
+  expect tab.texts(css(".replay .awaited dd")) == ["4 Feb 2027"]
+}
+
+test "all the advice replays a renewal that follows a reactivation" {
+  tab = open_lines(came_back)
+  tab.click("Take all the advice…")
+  expect tab.count(css(".preview .alert")) == 0
+  tab.click("Take the advice")
+  expect figures(tab) == ["2 of 2", "0", "2", "0"]
+  expect steps(tab) == ["Replay", "b2", "Replay", "e3"]
+}

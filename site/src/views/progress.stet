@@ -2,7 +2,7 @@
 import icons { Icon }
 import widgets/dialog
 import ../desk
-import ../rules/queue { with_advice }
+import ../rules/queue { after_taking_all }
 import ../rules/repairs { Outcome, Verdict, outcomes, repair_list }
 import ../screens
 import ../words
@@ -18,9 +18,13 @@ pub view Progress() {
       " failures decided"
     </p>
     <Tally results={desk.outcomes}/>
-    if desk.undecided > 0 {
+    if desk.undecided > desk.left_to_her.size {
       <button on.click={@is_asking = true}>
         <Icon name={icons.list_checks}/> "Take all the advice…"
+      </button>
+    } else if desk.undecided > 0 {
+      <button on.click={screens.show_undecided()}>
+        "See the {desk.undecided.with_commas()} left to you" <Icon name={icons.arrow_right}/>
       </button>
     } else if screens.current != :repairs {
       <button on.click={screens.show(:repairs)}>
@@ -61,7 +65,7 @@ table tally_label(verdict: Verdict, count: Int) -> Str {
 }
 
 view AdvicePreview(on.close) {
-  live advised = with_advice(desk.incident, desk.decisions)
+  live advised = after_taking_all(desk.incident, desk.decisions)
   live results = outcomes(desk.incident, repair_list(desk.incident, @advised))
   live new_verbs = @advised
     .filter((id, _) => not desk.decisions.has(id))
@@ -76,7 +80,7 @@ view AdvicePreview(on.close) {
   <dialog.Dialog class="preview" aria-label="Take all the advice" on.close={on.close()}>
     <div class="stack">
       <hgroup>
-        <h2>"Take the advice for {desk.undecided.with_noun("failure", "failures")}?"</h2>
+        <h2>"Take the advice for {@new_verbs.size.with_noun("failure", "failures")}?"</h2>
         <p>"What you've already decided stays as it is, and you can undo this."</p>
       </hgroup>
       <dl class="stats">
@@ -85,6 +89,12 @@ view AdvicePreview(on.close) {
         }
       </dl>
       <Tally results={@results}/>
+      if not desk.left_to_her.is_empty() {
+        <p class="alert warning">
+          "It leaves {desk.left_to_her.size.with_noun("failure", "failures")} to you. "
+          "Where an account was renewed after canceling, the log can't say whether the customer came back."
+        </p>
+      }
       <footer class="row">
         <button class="end" on.click={on.close()}>"Not now"</button>
         <button class="primary" on.click={accept()}>"Take the advice"</button>

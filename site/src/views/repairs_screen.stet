@@ -9,7 +9,6 @@ import ../desk
 import ../exports
 import ../rules/marks { marked }
 import ../screens
-import ../selection
 import ../words
 
 data Line {
@@ -81,16 +80,11 @@ pub view RepairsScreen() {
 }
 
 view Warnings() {
-  fn show_undecided() {
-    selection.narrow(:undecided, "")
-    screens.show(:queue)
-  }
-
   if desk.undecided > 0 {
     <p class="alert warning">
       <span>
         "{desk.undecided.with_noun("failure is", "failures are")} undecided, and not on this list. "
-        <button class="link" on.click={show_undecided()}>"Go on deciding"</button>
+        <button class="link" on.click={screens.show_undecided()}>"Go on deciding"</button>
       </span>
     </p>
   }
