@@ -199,3 +199,52 @@ test "all the advice replays a renewal that follows a reactivation" {
   expect figures(tab) == ["2 of 2", "0", "2", "0"]
   expect steps(tab) == ["Replay", "b2", "Replay", "e3"]
 }
+
+fn named(tab: BrowserTab) -> List<Text> {
+  tab.click("Repair list")
+  tab.texts(css(".doubts li"))
+}
+
+const acme_is_named: List<Text> = ["acme was renewed by e3 after e2 canceled it."]
+
+test "the repair list's screen names such an account until it's decided, though it looks right" {
+  tab = open_lines(lost_cancellation)
+  take_all(tab)
+  expect named(tab) == acme_is_named and tab.is_visible("No account still differs")
+  tab.click("acme")
+  tab.click("Drop")
+  expect named(tab) == [] and tab.count(css(".steps .alert")) == 0
+  tab.click("Undo")
+  expect named(tab) == acme_is_named
+}
+
+test "it names each account once, and leads to its first failure that's undecided" {
+  tab = open_lines(
+    lost_renewals + [
+      "b3,2027-01-06T09:00:00Z,bolt,canceled,failed,,,",
+      "b4,2027-01-07T09:00:00Z,bolt,renewed,ok,,,2027-02-07",
+    ]
+  )
+  both: List<Text> = ["bolt was renewed by b4 after b3 canceled it."] + acme_is_named
+  expect tab.is_visible("See the 4 left to you")
+  for id in ["e3", "e4"] {
+    expect named(tab) == both
+    tab.click(css(".doubts button", text: "acme"))
+    expect tab.texts(css(".pane code")) == [id]
+    tab.click("Drop")
+  }
+
+  expect named(tab) == both[..1]
+}
+
+test "what the advice decided for such an account before this rule still opens, and stands" {
+  tab = open_lines(lost_cancellation)
+  saved = tab.stored(:local, "work") else ""
+  tab.store(
+    :local,
+    "work",
+    saved.replace(`"decisions":{}`, `"decisions":{"b2":"replay","e2":"drop"}`),
+  )
+  tab.reload()
+  expect figures(tab) == ["2 of 2", "1", "1", "0"] and named(tab) == []
+}

@@ -88,11 +88,38 @@ view Warnings() {
       </span>
     </p>
   }
+  if not desk.left_to_her.is_empty() { <Doubts/> }
   if @reviving > 0 {
     <p class="alert danger">
       "{@reviving.with_noun("step revives", "steps revive")} a subscription that was canceled later."
     </p>
   }
+}
+
+// Such an account may well be "Already right", so nothing else on this screen would name it.
+view Doubts() {
+  live firsts = desk.left_to_her
+    .group_by(entry => entry.failure.event.account)
+    .map((_, entries) => entries[0].failure)
+
+  <div class="alert warning doubts">
+    <div>
+      <strong>
+        "Check that each of these customers came back, or they may be billed by mistake."
+      </strong>
+      <ul>
+        for failure in @firsts key failure.event.account row_height 24 {
+          pair = failure.doubtful_renewal else continue
+          <li>
+            <button class="link" on.click={screens.show_failure(failure.event.id)}>
+              {failure.event.account}
+            </button>
+            " was {words.doubt(pair)}."
+          </li>
+        }
+      </ul>
+    </div>
+  </div>
 }
 
 // The order is the point, so no column can be sorted.
