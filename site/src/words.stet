@@ -95,7 +95,7 @@ const comeback_caution =
   " Check that the customer came back, and wasn't billed only because this was lost."
 
 pub fn doubt(pair: DoubtfulRenewal) -> Text {
-  "renewed by {pair.renewal.id} after {pair.cancellation.id} canceled it"
+  "a renewal, {pair.renewal.id}, after the cancellation {pair.cancellation.id}"
 }
 
 const earlier_advice_note =

@@ -115,7 +115,7 @@ const came_back: List<Text> = bolt + [
 ]
 
 const caution = "Check that the customer came back. "
-  + "This subscription was renewed by e3 after e2 canceled it, so they may be billed by mistake."
+  + "This account has a renewal, e3, after the cancellation e2, and may be billed by mistake."
 
 test "each failure of an account that was renewed after canceling has a caution, and its advice" {
   (lines, ids, advised) =
@@ -205,7 +205,7 @@ fn named(tab: BrowserTab) -> List<Text> {
   tab.texts(css(".doubts li"))
 }
 
-const acme_is_named: List<Text> = ["acme was renewed by e3 after e2 canceled it."]
+const acme_is_named: List<Text> = ["acme has a renewal, e3, after the cancellation e2."]
 
 test "the repair list's screen names such an account until it's decided, though it looks right" {
   tab = open_lines(lost_cancellation)
@@ -225,7 +225,7 @@ test "it names each account once, and leads to its first failure that's undecide
       "b4,2027-01-07T09:00:00Z,bolt,renewed,ok,,,2027-02-07",
     ]
   )
-  both: List<Text> = ["bolt was renewed by b4 after b3 canceled it."] + acme_is_named
+  both: List<Text> = ["bolt has a renewal, b4, after the cancellation b3."] + acme_is_named
   expect tab.is_visible("See the 4 left to you")
   for id in ["e3", "e4"] {
     expect named(tab) == both

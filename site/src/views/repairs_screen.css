@@ -10,6 +10,7 @@
 header { --gap: 0.5rem }
 h1 { font-size: 1.35rem }
 .id { font-family: var(--font-code); font-size: 0.8rem }
+.alert { margin: 0 }
 .doubts > div { flex: 1; min-width: 0; overflow-wrap: anywhere }
 .doubts ul { max-height: 10rem; margin: 0.25rem 0 0; padding: 0; overflow: auto; list-style: none }
 .doubts li { margin: 0 }

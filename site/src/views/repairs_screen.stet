@@ -114,7 +114,7 @@ view Doubts() {
             <button class="link" on.click={screens.show_failure(failure.event.id)}>
               {failure.event.account}
             </button>
-            " was {words.doubt(pair)}."
+            " has {words.doubt(pair)}."
           </li>
         }
       </ul>
