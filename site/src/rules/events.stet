@@ -81,6 +81,12 @@ pub fn gather(log: [Delivery]) -> List<Event> {
     any event in events { event.id == delivery.id }
   }
 
+  prove every event in events { event == merge(attempts[event.id]) }
+  prove every event in events {
+    event.is_date_only
+      == log.any(it => it.id == event.id and it.happened == event.happened and it.is_date_only)
+  }
+
   events.sorted_by(event => event.happened)
 }
 

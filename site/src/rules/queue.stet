@@ -166,6 +166,7 @@ pub fn entries(
 
 // What "Take all the advice" does, and what its preview shows.
 pub fn after_taking_all(incident: Incident, decisions: Decisions) -> Decisions {
+  // This ties the button to all that's proved below about reviving and mending.
   claim result == with_advice(incident, decisions, sweep: :undoubted_accounts)
 
   // It decides nothing for an account that was renewed after canceling, and all for any other.

@@ -37,7 +37,11 @@ pub fn first_doubtful_renewal(events: [Event]) -> DoubtfulRenewal? {
   claim is_first_doubtful(events, result)
 
   var state = Subscription {}, latest: Event? = none
-  for event in events {
+  for done, event in events {
+    invariant state == applied(Subscription {}, history_of(events[..done]))
+    invariant latest == last_cancellation(events[..done])
+    invariant not is_renewed_after_canceling(events[..done])
+
     if event.change.kind == :renewed and state.is_canceled() and latest is some(cancellation) {
       if event.successes == 0 or cancellation.successes == 0 {
         return DoubtfulRenewal { cancellation, renewal: event }

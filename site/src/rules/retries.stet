@@ -31,7 +31,20 @@ pub fn with_retries_placed(log: [Delivery]) -> List<Delivery> {
   claim has_retries_placed(log, result)
 
   var seen = Set<(Text, Moment)>(), latest = Map<Text, Moment>(), placed = List<Delivery>()
-  for line in log {
+  for done, line in log {
+    invariant has_retries_placed(log[..done], placed)
+    invariant every id: Text {
+      every at: Moment { seen.has((id, at)) == placed.any(it => it.id == id and it.happened == at) }
+    }
+
+    invariant every it in placed {
+      if it.has_succeeded { latest.has(it.account) and it.processed <= latest[it.account] }
+    }
+
+    invariant every account, at in latest {
+      placed.any(it => it.has_succeeded and it.account == account and it.processed == at)
+    }
+
     is_retry = not line.has_processed_at and seen.has((line.id, line.happened))
     after_others = max(line.processed, latest.get(line.account) else line.processed)
     processed = if is_retry and line.has_succeeded { after_others } else { line.processed }
