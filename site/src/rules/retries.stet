@@ -34,11 +34,15 @@ pub fn with_retries_placed(log: [Delivery]) -> List<Delivery> {
   for done, line in log {
     invariant has_retries_placed(log[..done], placed)
     invariant every id: Text {
-      every at: Moment { seen.has((id, at)) == placed.any(it => it.id == id and it.happened == at) }
+      every at: Moment {
+        seen.has((id, at)) == placed.any(it => it.id == id and it.happened == at)
+      }
     }
 
     invariant every it in placed {
-      if it.has_succeeded { latest.has(it.account) and it.processed <= latest[it.account] }
+      if it.has_succeeded {
+        latest.has(it.account) and it.processed <= latest[it.account]
+      }
     }
 
     invariant every account, at in latest {
