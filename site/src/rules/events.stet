@@ -83,6 +83,12 @@ pub fn gather(log: [Delivery]) -> List<Event> {
 
   prove every event in events { event == merge(attempts[event.id]) }
   prove every event in events {
+    every line in log {
+      if line.id == event.id { event.happened <= line.happened }
+    }
+  }
+
+  prove every event in events {
     event.is_date_only
       == log.any(it => it.id == event.id and it.happened == event.happened and it.is_date_only)
   }

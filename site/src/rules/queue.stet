@@ -156,7 +156,11 @@ pub fn entries(
     var choice: Choice? = decisions.get(failure.event.id)
     if choice is none and reaches(sweep, failure.doubtful_renewal) { choice = advice.choice }
     after = state_after(failure, before, choice else :drop)
+    spec above = found
     found.push(Entry { failure, before, expected, advice, choice, after })
+    prove before == applied(failure.present, changes_for(above, failure.event.account))
+    prove after == applied(failure.present, changes_for(found, failure.event.account))
+    prove are_in_turn(found)
     states[failure.event.account] = after
     expectations[failure.event.account] = state_after(failure, expected, choice else advice.choice)
   }
