@@ -59,7 +59,8 @@ experimental, and it has only been tried in Chromium.
        evt_3,2027-01-06T16:10:00Z,acme,canceled,ok,,,
 
 2. **Queue.** Each failure shows where its account would end up with each choice, and which one is
-   advised. Decide one at a time, or take all the advice after a preview. Press `?` for the keys.
+   advised. Decide one at a time, or take all the advice after a preview, which leaves you the
+   accounts that were renewed after canceling. Press `?` for the keys.
 3. **Accounts** has every account as it is, after the repairs, and in the proper order.
 4. **Repair list** has the steps to run, as JSON lines, and the accounts that still differ, as CSV.
    Once you've run them, you can paste the new log to check. Log a correction with the type
@@ -75,10 +76,12 @@ Some things that you may notice:
   column and they differ, the log is held up until you rename one. But `customer`, `kind`, `status`,
   `quantity` and `period_end` just give way to a better name, and then can't stand in for it on
   another line. A JSON value has to be text or a number.
-- An event dates from the earliest line with its id. A log is turned round if its accounts' own
-  lines mostly run newest first, not counting retries that only repeat their event's time. One that
-  reads as well either way is taken as it stands. Times are shown in UTC, and one with no zone is
-  read as UTC.
+- An event dates from the earliest line with its id. If one such line has only a date and another
+  has that midnight written out, the hour counts as unknown. Times are shown in UTC, and one with no
+  zone is read as UTC.
+- A log is turned round if its accounts' own lines mostly run newest first, not counting retries
+  that only repeat their event's time. One that reads as well either way, such as just a failure, a
+  cancellation and that retry, is taken as it stands, so paste it oldest first.
 - A value that the log never gives is "Unknown". Two such values match, since no event touched them.
 - "Repaired" means that the account differs now, and will match once the list has run. One that
   matches both now and afterward is "Already right". An undecided failure counts as not applied.
@@ -107,8 +110,9 @@ that no id is on the list twice, and that a replay keeps its event's id and cont
 such an event is proved to be a drop.
 
 **A replay that would revive a subscription canceled later is never recommended.** "Canceled later"
-means that the account has a cancellation at or after the failure's time, even one that failed too.
-These are proved, for corrections as well as replays:
+means that the account has a cancellation at or after the failure's time, or one with only a date on
+the failure's UTC day, even one that failed too. These are proved, for corrections as well as
+replays:
 
 - Each choice is checked for a revival against its account's present state, followed by that
   account's earlier steps on the repair list.
@@ -125,13 +129,21 @@ These are proved, for corrections as well as replays:
 **An account is called repaired only when it matches the properly ordered history.** It's proved
 that every account gets a verdict, and that it's "Still differs" exactly when its successful
 deliveries, in the order they were processed, and then its steps of the repair list, give something
-other than its events applied once each in time order.
+other than its events applied once each in time order. A retry with no time of its own is proved to
+be given the earliest time that's no earlier than its event's, or than any success of its account
+above it, and no other line is changed. That it then runs after those at that same instant is only
+tested.
+
+**A renewal after a cancellation is yours to judge.** It's proved that each failure is given its
+account's first such pair, if there is one, and that "Take all the advice" never decides a failure
+of that account. It's proved to decide every other failure, and to leave your own decisions.
 
 **You see the result first.** It's proved that the outcome previewed for a choice is the one that
 its account has once that choice is made, with the other decisions as they are.
 
-**The advice mends what was lost.** If you take all of it for an account, it's proved that the list
-leaves these as the proper order has them, on any log:
+**The advice mends what was lost.** If you take all of it for an account, as "Take all the advice"
+does for each that it doesn't leave to you, it's proved that the list leaves these as the proper
+order has them, on any log:
 
 - Each value that's right already.
 - The plan and the paid-through date, if the lost events make a difference to them.
@@ -141,11 +153,10 @@ leaves these as the proper order has them, on any log:
   total both with its corrections and without. So a list that ran in part isn't counted twice.
 
 Also proved: the queue has every event that failed, and the repair list has just what was chosen and
-is in time order. "Take all the advice" decides every other failure and leaves your own decisions.
-Taking the advice for a failure never spoils a value that's right at its turn, and never cancels a
-subscription that should end up live. A correction is advised only where a replay would revive, or
-would give something else. The last two sentences take it that the account's earlier failures are
-decided, or will be given their advice.
+is in time order. Taking the advice for a failure never spoils a value that's right at its turn, and
+never cancels a subscription that should end up live. A correction is advised only where a replay
+would revive, or would give something else. The last two sentences take it that the account's
+earlier failures are decided, or will be given their advice.
 
 These are only tested:
 
@@ -154,15 +165,16 @@ These are only tested:
 - What all the advice achieves for an account that's canceled now, or whose seats have no total.
 - That the advice on a new log still gets each value that the first list would have, whichever steps
   ran or failed again. A status that something other than a failure spoiled is the exception.
-- Reading a log, the order of ties, the hourglass, the reasons given, the two downloads, saving and
+- Reading a log, which includes which way it runs and whether a time is only a date.
+- The order of ties, the hourglass, the reasons and cautions given, the two downloads, saving and
   undo, and all that the page draws. The page tests read back its figures, lists and timeline.
 - That the page's JavaScript does what the proved code says. Stet has compared choices wrongly
   there, so write `x is some(:drop)` and never `x == some(:drop)`. test/as_javascript.sh runs every
   test that needs no browser as JavaScript, and a page test makes each choice on a tangled log.
 
 The rules are also tested against a plain model that shares no function with them, in
-rules/model.tests. Its generated logs have ties, late and repeated successes, failed retries,
-earlier corrections and choices against the advice.
+rules/model.tests. Its generated logs have ties, dates with no time, late and repeated successes,
+retries that fail or have no time of their own, earlier corrections and choices against the advice.
 
 ## The code
 

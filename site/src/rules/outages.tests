@@ -79,7 +79,8 @@ pub data Twist {
   whim: Whim? = none,
 }
 
-// A log with all that can go wrong: ties, late and repeated successes, and earlier corrections.
+// A log with all that can go wrong: ties, bare dates, late and repeated successes, and earlier
+// corrections.
 pub type Outage = List<Twist> where it.size <= 12
 
 pub fn deliveries_of(outage: [Twist]) -> List<Delivery> {
