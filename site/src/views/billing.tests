@@ -235,6 +235,7 @@ test "it names each account once, and leads to its first failure that's undecide
   }
 
   expect named(tab) == both[..1]
+    and tab.has_text(css(".doubts strong"), "Check that 1 customer came back")
 }
 
 test "what the advice decided for such an account before this rule still opens, and stands" {

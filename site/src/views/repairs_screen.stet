@@ -105,7 +105,7 @@ view Doubts() {
   <div class="alert warning doubts">
     <div>
       <strong>
-        "Check that each of these customers came back, or they may be billed by mistake."
+        "Check that {@firsts.size.with_noun("customer", "customers")} came back, or they may be billed by mistake."
       </strong>
       <ul>
         for failure in @firsts key failure.event.account row_height 24 {
