@@ -16,6 +16,13 @@ experimental, and it has only been tried in Chromium.
     stet prove          # proves the claims
     stet release        # writes the site to site/dist
 
+## Open questions
+
+- **Should a closing correction set the status of an account that's canceled now, but that your own
+  earlier step revives?** Say the step leaves it Active and the proper order has Past due. If that
+  step didn't run, the closing correction would revive the account. So for now it leaves the status
+  alone there too, unless the customer came back.
+
 ## What it takes a log to mean
 
 - **The vendor's handler ignores dates.** An event writes whatever plan, seats or date it carries,
@@ -46,7 +53,42 @@ experimental, and it has only been tried in Chromium.
   event is advised to revive that account. The advice may overrule what a correction wrote, even a
   plan or a total of seats that you chose on purpose. A total stands only if the log has no other to
   check it against.
-- **An account that's left differing gets no extra step.** The advice only makes up for failures.
+- **An account that's left differing can have a closing correction,** as described below. The advice
+  only makes up for failures, and "Take all the advice" adds none.
+
+## Closing corrections
+
+- **One is offered** for an account that "Still differs" and has no undecided failure, even if it
+  never had one. Where a differing account can't have one, the page says why.
+- **It sets just the values that would differ** after the account's other steps, to what the proper
+  order gives. Seats are a total, or a change such as -3 if neither side has a total. A value that's
+  "Unknown" in the proper order is left alone, and so are seats that have a total only outside it.
+  It's never empty. Like the advice, it may overrule an earlier correction.
+- **It makes a canceled subscription live only if the customer came back.** That takes a signup,
+  reactivation or change of plan that isn't canceled later, whether or not it succeeded. A renewal
+  isn't enough. Otherwise it leaves the status alone, and says why.
+- **You see each value before and after,** and the verdict, and may leave values out. An account has
+  one at most, and you can remove it.
+- **Changing or clearing a decision for its account removes it,** and the page tells you. One undo
+  brings both back. So in the queue, only the chosen card shows the outcome with it.
+- **"Close them all"** adds one wherever it's offered and there's none yet, after a preview, and is
+  one undo. Of those accounts, it leaves to you the ones that were renewed after canceling, and the
+  ones where a decision goes against the advice.
+- **They follow all other steps,** in order of account name, with capitals before small letters. The
+  id is `close1_` and the name, or `close2_` and so on: the first that no line of the log has, even
+  one that was left out. In the download it's a `correct` step with no `replaces`.
+- **They're saved,** and count as decisions wherever the page asks before losing those.
+
+## Three limits
+
+Each of these can leave a canceled customer billed.
+
+- **A saved decision is kept even if its account was renewed after canceling.** Its failure has the
+  caution, but the repair list's screen only names an account while something is undecided.
+- **A cancellation with only a date stays at midnight,** so a success later that day overtakes it,
+  and the proper order can then have the account live.
+- **A log that reads as well either way is taken as pasted.** One such is just a failure, a
+  cancellation and a retry with the failure's time. So paste it oldest first.
 
 ## Using it
 
@@ -61,17 +103,20 @@ experimental, and it has only been tried in Chromium.
 2. **Queue.** Each failure shows where its account would end up with each choice, and which one is
    advised. Decide one at a time, or take all the advice after a preview, which leaves you the
    accounts that were renewed after canceling. Press `?` for the keys.
-3. **Accounts** has every account as it is, after the repairs, and in the proper order.
+3. **Accounts** has every account as it is, after the repairs, and in the proper order. Open one to
+   add or remove its closing correction.
 4. **Repair list** has the steps to run, as JSON lines, and the accounts that still differ, as CSV.
-   Once you've run them, you can paste the new log to check. Log a correction with the type
-   `corrected`, and it counts toward the present state but not toward the proper order. Log each
-   step with the time at which it ran. It doesn't matter if only some ran, or if one failed again.
+   You can close those here, one at a time or all at once. Once you've run the steps, you can paste
+   the new log to check. Log a correction, closing or not, with the type `corrected`, and it counts
+   toward the present state but not toward the proper order. Log each step with the time at which it
+   ran. It doesn't matter if only some ran, or if one failed again.
 
 Some things that you may notice:
 
 - A line that can't be read, or an id that stands for two different events, holds up the whole log.
   Types that the page doesn't know are left out only once you agree. A line with a correction's id,
-  such as `fix1_evt_2`, has to have the type `corrected`.
+  such as `fix1_evt_2`, or `close1_acme` for acme, has to have the type `corrected`. A log that was
+  saved before there were closing corrections still opens, whatever type it gives `close1_acme`.
 - A column may go by another name, such as `event_id` or `subscription`. If two could be the same
   column and they differ, the log is held up until you rename one. But `customer`, `kind`, `status`,
   `quantity` and `period_end` just give way to a better name, and then can't stand in for it on
@@ -80,8 +125,7 @@ Some things that you may notice:
   has that midnight written out, the hour counts as unknown. Times are shown in UTC, and one with no
   zone is read as UTC.
 - A log is turned round if its accounts' own lines mostly run newest first, not counting retries
-  that only repeat their event's time. One that reads as well either way, such as just a failure, a
-  cancellation and that retry, is taken as it stands, so paste it oldest first.
+  that only repeat their event's time.
 - A value that the log never gives is "Unknown". Two such values match, since no event touched them.
 - "Repaired" means that the account differs now, and will match once the list has run. One that
   matches both now and afterward is "Already right". An undecided failure counts as not applied.
@@ -90,8 +134,7 @@ Some things that you may notice:
 - You can revive a subscription against the advice, after a question. The list marks that step
   "Revives". A later step that would do so if that one didn't run is marked "Could revive".
 - An event that succeeded twice, or late, can spoil an account too. The page says so, but its advice
-  only makes up for failures. You can write a correction in place of any failure, so an account
-  that has none is only reported.
+  only makes up for failures, so that takes a closing correction.
 - Once a correction or a retry has changed an account's seats, the advice goes by the seats that it
   holds. It skips the failures that those already make up for, and the next takes up any difference.
 - Comparing a different log clears the decisions, after asking. It's proved that nothing replaces
