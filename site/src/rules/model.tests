@@ -2,7 +2,7 @@
 // the rules' types and none of their functions, so that one slip can't change both.
 import ./events { Delivery }
 import ./repairs { Repair }
-import ./subscription { Change, Status, Subscription }
+import ./subscription { Change, Patch, Status, Subscription }
 
 pub fn handled(take state: Subscription, change: Change) -> Subscription {
   match change.kind {
@@ -139,4 +139,33 @@ pub fn renewed_after_canceling(log: [Delivery], account: Str) -> List<Text> {
   }
 
   []
+}
+
+// Whether the account has a signup, reactivation or change of plan that isn't canceled later.
+pub fn came_back(log: [Delivery], account: Str) -> Bool {
+  log.any(
+    line => line.account == account
+      and line.change.kind is :created | :reactivated | :upgraded | :downgraded
+      and not is_canceled_later(log, line.id)
+  )
+}
+
+// All that a closing correction can set, for an account that holds `before` after its other steps.
+pub fn closing(log: [Delivery], before: Subscription, account: Str) -> Patch {
+  goal = proper(log, account)
+  var patch = Patch {}
+  if before.status != goal.status { patch.status = goal.status }
+  if before.plan != goal.plan { patch.plan = goal.plan }
+  if before.paid_through != goal.paid_through { patch.paid_through = goal.paid_through }
+  if before.seats != goal.seats {
+    match (before.seats, goal.seats) {
+      (_, :total(count)) => patch.seats = :total(count)
+      (:shift(held), :shift(due)) => patch.seats = :shift(due - held)
+      (:total(_), :shift(_)) => {}
+    }
+  }
+
+  is_dead = is_canceled(before) or is_canceled(present(log, account))
+  if is_dead and not is_canceled(goal) and not came_back(log, account) { patch.status = none }
+  patch
 }
