@@ -3,8 +3,9 @@ import csv
 import json { Json }
 import time
 import ./log/cells { write_seats }
+import ./rules/closing { Closing }
 import ./rules/repairs { Outcome, Repair }
-import ./rules/subscription { Status }
+import ./rules/subscription { Change, Status, correction }
 import ./words
 
 type Action = replay | correct
@@ -27,22 +28,35 @@ Action is Json
 Step is Json { event_type as "type" }
 
 // One JSON object on each line, for a script to run from the top.
-pub fn repair_script(repairs: [Repair]) -> Text {
-  var text = ""
-  for position, repair in repairs { text.add("{json.encode(step_for(repair, position + 1))}\n") }
+pub fn repair_script(repairs: [Repair], closings: [Closing] = []) -> Text {
+  var steps = List<Step>()
+  for repair in repairs {
+    step = step_for(steps.size + 1, repair.id, repair.event.account, repair.change)
+    steps.push(
+      if repair.is_replay {
+        Step { ..step, action: :replay }
+      } else {
+        Step { ..step, replaces: repair.event.id }
+      }
+    )
+  }
 
-  text
+  for closing in closings {
+    steps.push(step_for(steps.size + 1, closing.id, closing.account, correction(closing.patch)))
+  }
+
+  steps.map(step => "{json.encode(step)}\n").join("")
 }
 
-fn step_for(repair: Repair, step: Int) -> Step {
-  patch = repair.change.patch
+fn step_for(step: Int, id: Str, account: Str, change: Change) -> Step {
+  patch = change.patch
   Step {
     step,
-    action: if repair.is_replay { :replay } else { :correct },
-    id: repair.id,
-    replaces: if repair.is_replay { none } else { repair.event.id },
-    account: repair.event.account,
-    event_type: repair.change.kind.name,
+    action: :correct,
+    id,
+    replaces: none,
+    account,
+    event_type: change.kind.name,
     state: patch.status,
     plan: patch.plan,
     seats: write_seats(patch.seats),

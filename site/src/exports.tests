@@ -1,12 +1,12 @@
 import ./log/reading { read_log }
 import ./log/sample { sample_log }
 import ./rules/advice { Choice }
-import ./rules/subscription { Patch }
+import ./rules/subscription { Patch, correction }
 import ./rules/fixtures { failed, month, ok, signup, upgrade }
 import ./rules/incident { Incident }
-import ./rules/outages { Outage, deliveries_of, whims_of }
+import ./rules/outages { Outage, closings_of, deliveries_of, whims_of }
 import ./rules/queue { with_advice }
-import ./rules/repairs { is_correction_id, outcomes, repair_list }
+import ./rules/repairs { closing_list, is_correction_id, outcomes, repair_list }
 
 test "once the script has run, the new log shows what was promised and needs nothing more" {
   before = Incident(read_log(sample_log()).deliveries)
@@ -46,4 +46,19 @@ test "a correction is written with every value that it sets" {
     == `{"step":1,"action":"correct","id":"fix1_a","replaces":"a","account":"acme","type":"corrected",`
       + `"state":"past_due","plan":"Pro","seats":"0","paid_through":"2027-02-01"}`
       + "\n"
+}
+
+test "closing corrections come last, and once logged they give what was promised" (outage: Outage) {
+  before = Incident(deliveries_of(outage))
+  repairs = repair_list(before, whims_of(outage))
+  promised = outcomes(before, repairs, closings_of(none))
+  closings = closing_list(promised)
+  script = repair_script(repairs, closings)
+  ran = read_log(script.replace("}\n", `,"time":"2027-01-09","result":"ok"}` + "\n")).deliveries
+  expect ran[repairs.size..].map(line => (line.id, line.account, line.change))
+    == closings.map(closing => (closing.id, closing.account, correction(closing.patch)))
+  for position, line in script.lines() { expect line.starts_with(`{"step":` + "{position + 1},") }
+
+  expect outcomes(Incident(before.log + ran), []).map(outcome => (outcome.present, outcome.proper))
+    == promised.map(outcome => (outcome.final, outcome.proper))
 }

@@ -2,9 +2,10 @@
 import ./advice { Choice }
 import ./incident { Incident }
 import ./model
-import ./outages { Outage, deliveries_of, whims_of }
+import ./outages { Outage, closings_of, deliveries_of, whims_of }
 import ./queue { after_taking_all, with_advice }
-import ./repairs { foresee, outcomes, repair_list }
+import ./repairs { closing_list, foresee, outcomes, repair_list }
+import ./subscription { Field, correction }
 
 test "the queue has each event that failed, in order of time and then of the log's lines" (
   outage: Outage,
@@ -76,5 +77,37 @@ test "each preview is what running the list would show after that choice" (outag
       expect foresee(incident, whims, event, choice).final
         == model.after_running(log, repair_list(incident, chosen), event.account)
     }
+  }
+}
+
+test "a closing correction only mends, revives only after a comeback, and has a new id" (
+  outage: Outage,
+  left_out: Field?,
+) {
+  log = deliveries_of(outage)
+  incident = Incident(log)
+  steps = repair_list(incident, whims_of(outage))
+  results = outcomes(incident, steps, closings_of(left_out))
+  closings = closing_list(results)
+  ids = steps.map(step => step.id) + closings.map(closing => closing.id)
+  expect Set.of(ids).size == ids.size and not ids.any(id => model.went_through(log, id))
+  for outcome in results {
+    account = outcome.account
+    (before, proper) = (model.after_running(log, steps, account), model.proper(log, account))
+    var final = copy before
+    for closing in closings.filter(it => it.account == account) {
+      final = model.handled(final, correction(closing.patch))
+      expect final != before
+      for state in [before, model.present(log, account)] {
+        stays_canceled = model.is_canceled(model.handled(state, correction(closing.patch)))
+        expect not model.is_canceled(state) or stays_canceled or model.came_back(log, account)
+      }
+    }
+
+    for field in Field.all {
+      expect final.agrees_on(field, before) or field != left_out and final.agrees_on(field, proper)
+    }
+
+    expect outcome.final == final and (outcome.verdict is :differs) == (final != proper)
   }
 }

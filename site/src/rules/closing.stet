@@ -92,3 +92,33 @@ pub fn closing_patch(history: History, before: Subscription, wanted: [Field]) ->
     paid_through: if fields.has(:paid_through) { whole.paid_through } else { none },
   }
 }
+
+// The values that she wants set, by account. What they're set to is worked out each time, so
+// nothing that's saved can go stale.
+pub type Closings = Map<Text, List<Field>>
+
+pub type Closing { pub readonly id: Text, pub readonly account: Text, pub readonly patch: Patch }
+  claim not @patch.is_empty()
+
+// `taken` are the log's ids.
+pub fn closing_for(
+  history: History,
+  before: Subscription,
+  wanted: [Field],
+  taken: Set<Text>,
+) -> Closing? {
+  patch = closing_patch(history, before, wanted)
+  if patch.is_empty() { return none }
+  Closing { id: unused_id(history.account, taken), account: history.account, patch }
+}
+
+fn unused_id(account: Str, taken: Set<Text>) -> Text {
+  claim not taken.has(result)
+
+  var round = 1
+  loop {
+    id = "close{round}_{account}"
+    if not taken.has(id) { return id }
+    round += 1
+  }
+}

@@ -59,10 +59,13 @@ pub spec fn is_weighed_in(failure: Failure, history: History) -> Bool {
 
 pub type Incident {
   pub readonly log: List<Delivery>,
+  // The id of every line, even one that was left out for its type.
+  pub readonly ids: Set<Text>,
   pub readonly events: List<Event>,
   pub readonly histories: Map<Text, History>,
   pub readonly failures: List<Failure>,
 }
+  claim every delivery in @log { @ids.has(delivery.id) }
   claim have_distinct_ids(@events) and are_in_time_order(@events)
   claim every delivery in @log {
     any event in @events { event.id == delivery.id }
@@ -87,8 +90,11 @@ pub type Incident {
   claim every event in @events { event.successes > 0 or event.failures > 0 }
   claim every failure in @failures { is_weighed_in(failure, @histories[failure.event.account]) }
 
-pub fn Incident.new(lines: [Delivery]) -> Incident {
+pub fn Incident.new(lines: [Delivery], left_out_ids: [Text] = []) -> Incident {
   claim has_retries_placed(lines, result.log) and result.events == gather(result.log)
+  claim every id: Text {
+    result.ids.has(id) == (left_out_ids.has(id) or result.log.any(line => line.id == id))
+  }
 
   log = with_retries_placed(lines)
   events = gather(log)
@@ -104,7 +110,8 @@ pub fn Incident.new(lines: [Delivery]) -> Incident {
     only_own_events_cancel(events, failure.event)
   }
 
-  Incident { log, events, histories, failures }
+  ids = Set.of(log.map(line => line.id) + left_out_ids)
+  Incident { log, ids, events, histories, failures }
 }
 
 proof fn only_own_events_cancel(events: [Event], event: Event) {

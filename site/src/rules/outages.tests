@@ -3,13 +3,14 @@
 import time
 import ../log/cells { write_seats }
 import ./advice { Choice }
+import ./closing { Closings }
 import ./events { Delivery }
 import ./fixtures {
   cancellation, date_only, minute, minutes_a_day, missed_payment, month, more_seats, ok,
   reactivation, renewal, signup, untimed, upgrade,
 }
 import ./repairs { Decisions }
-import ./subscription { Change, Patch, Seats, Status, correction }
+import ./subscription { Change, Field, Patch, Seats, Status, correction }
 
 pub type Small = Int where 1 <= it <= 3
 
@@ -134,6 +135,11 @@ pub fn whims_of(outage: [Twist]) -> Decisions {
   }
 
   decisions
+}
+
+// Closing corrections for both accounts, whether or not they're on offer.
+pub fn closings_of(left_out: Field?) -> Closings {
+  Map.of(["zed", "acme"], account => (account, Field.all.filter(field => field != left_out)))
 }
 
 fn csv_line(line: Delivery) -> Text {

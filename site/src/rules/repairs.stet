@@ -1,10 +1,11 @@
 // Turns decisions into the repair list, and judges each account by what that list would leave.
 import time
 import ./advice { Choice, change_for }
+import ./closing { Closing, Closings, closing_for }
 import ./events { Event, are_in_time_order, has_succeeded, have_distinct_ids }
 import ./history { History }
 import ./incident { Failure, Incident }
-import ./subscription { Change, Status, Subscription, applied, brings_back }
+import ./subscription { Change, Field, Status, Subscription, applied, brings_back, correction }
 
 // What has been chosen for each failure, by its event's id.
 pub type Decisions = Map<Text, Choice>
@@ -135,25 +136,44 @@ pub table Verdict | label: Str {
   already_right   | "Already right"
 }
 
-// Where an account stands once its repairs have run.
+// Where an account stands once its repairs have run, and then its closing correction.
 pub type Outcome {
   pub readonly account: Text,
   pub readonly present: Subscription,
   pub readonly repairs: List<Repair>,
+  pub readonly unclosed: Subscription,
+  pub readonly closing: Closing?,
   pub readonly final: Subscription,
   pub readonly proper: Subscription,
   pub readonly verdict: Verdict,
 }
-  claim @final == applied(@present, @repairs.map(repair => repair.change))
+  claim @unclosed == applied(@present, @repairs.map(repair => repair.change))
+  claim if @closing is some(closing) {
+    closing.account == @account and @final == @unclosed.after(correction(closing.patch))
+  } else {
+    @final == @unclosed
+  }
   claim (@verdict == :differs) == (@final != @proper)
   claim (@verdict == :already_right) == (@present == @proper and @final == @proper)
 
-fn judge(history: History, take repairs: List<Repair>) -> Outcome {
+fn judge(
+  incident: Incident,
+  history: History,
+  take repairs: List<Repair>,
+  closings: Closings,
+) -> Outcome {
   claim result.account == history.account and result.repairs == repairs
   claim result.present == history.present and result.proper == history.proper
 
-  (present, proper) = (history.present, history.proper)
-  final = present.after_all(repairs.map(repair => repair.change))
+  (account, present, proper) = (history.account, history.present, history.proper)
+  unclosed = present.after_all(repairs.map(repair => repair.change))
+  closing: Closing? = if closings.get(account) is some(wanted) {
+    closing_for(history, unclosed, wanted, incident.ids)
+  } else {
+    none
+  }
+
+  final = if closing is some(it) { unclosed.after(correction(it.patch)) } else { unclosed }
   verdict: Verdict = if final != proper {
     :differs
   } else if present != proper {
@@ -162,10 +182,14 @@ fn judge(history: History, take repairs: List<Repair>) -> Outcome {
     :already_right
   }
 
-  Outcome { account: history.account, present, repairs, final, proper, verdict }
+  Outcome { account, present, repairs, unclosed, closing, final, proper, verdict }
 }
 
-pub fn outcomes(incident: Incident, repairs: [Repair]) -> List<Outcome> {
+pub fn outcomes(
+  incident: Incident,
+  repairs: [Repair],
+  closings: Closings = Map(),
+) -> List<Outcome> {
   claim result.map(outcome => outcome.account) == incident.histories.keys()
   claim every outcome in result {
     outcome.present == incident.histories[outcome.account].present
@@ -174,8 +198,22 @@ pub fn outcomes(incident: Incident, repairs: [Repair]) -> List<Outcome> {
   }
 
   by_account = repairs.group_by(repair => repair.event.account)
-  incident.histories.keys()
-    .map(account => judge(incident.histories[account], by_account.get(account) else []))
+  incident.histories.keys().map(
+    account => judge(
+      incident,
+      incident.histories[account],
+      by_account.get(account) else [],
+      closings,
+    )
+  )
+}
+
+// The end of the list, which follows all of `repair_list`.
+pub fn closing_list(results: [Outcome]) -> List<Closing> {
+  claim is_permutation(result, results.filter_map(outcome => outcome.closing))
+  claim result.is_sorted_by(closing => closing.account)
+
+  results.filter_map(outcome => outcome.closing).sorted_by(closing => closing.account)
 }
 
 // Makes a choice. The page and its previews both go through this.
@@ -204,5 +242,5 @@ pub fn foresee(
 
   steps = repair_list(incident, with_choice(decisions, event.id, choice))
   repairs = steps.filter(repair => repair.event.account == event.account)
-  judge(incident.histories[event.account], repairs)
+  judge(incident, incident.histories[event.account], repairs, Map())
 }

@@ -57,3 +57,24 @@ test "a preview includes the account's other repairs, and no other account's" {
   outcome = foresee(incident, decisions, incident.failures[0].event, :replay)
   expect outcome.final.seats == :total(16) and outcome.verdict == :repaired
 }
+
+fn closing_ids(incident: Incident) -> List<Text> {
+  closings: Closings = Map.of(incident.histories.keys(), account => (account, Field.all.list()))
+  closing_list(outcomes(incident, [], closings)).map(closing => closing.id)
+}
+
+test "closing corrections are in order of name, and only for accounts that differ" {
+  log = ["zed", "acme", "Bolt"].map(account => failed("{account}1", 1, signup, account))
+  expect closing_ids(Incident(log + [ok("a", 2, signup, account: "fine")]))
+    == ["close1_Bolt", "close1_acme", "close1_zed"]
+}
+
+test "each takes the first id that no line has, whoever's it is and however it went" {
+  log = [
+    failed("close1_acme", 1, signup, account: "zed"),
+    ok("close2_acme", 2, signup),
+    failed("close5_acme", 3, more_seats(1)),
+    ok("close1_zed2", 4, more_seats(1)),
+  ]
+  expect closing_ids(Incident(log, left_out_ids: ["close3_acme"])) == ["close4_acme", "close1_zed"]
+}
