@@ -20,9 +20,12 @@ live work = storage.slot("work", Work {}, on.outside_change: @history.clear())
 pub live log = @work.value.log
 pub live decisions = @work.value.decisions
 pub live has_failed_to_save = @work.has_failed
-pub live reading = read_log(@log)
+pub live reading = read_log(@log, is_saved: true)
 pub live is_open = @reading.is_usable()
-pub live incident = Incident(if @is_open { @reading.deliveries } else { [] })
+
+pub live incident =
+  Incident(if @is_open { @reading.deliveries } else { [] }, left_out_ids: @reading.left_out_ids)
+
 pub live entries = queue.entries(@incident, @decisions)
 pub live undecided = @entries.count(entry => entry.choice is none)
 pub live left_to_her = @entries.filter(entry => entry.is_left_to_her())

@@ -1,6 +1,7 @@
 // Reads a pasted log into deliveries, and says what's wrong with each line that it can't read.
 import ./cells
 import ./rows { Column, Problem, Row, Unclear, rows_in }
+import ../rules/closing { account_closed_by }
 import ../rules/events { Delivery }
 import ../rules/repairs { is_correction_id }
 import ../rules/subscription { Change, Kind, Patch, Seats, Status }
@@ -10,6 +11,8 @@ pub data Reading {
   problems: List<Problem> = [],
   // How many lines there are of each type that the page doesn't know.
   unknown_types: Map<Text, Int> = Map(),
+  // The ids on those lines.
+  left_out_ids: List<Text> = [],
 }
 
 // A line that's skipped could be the one success or cancellation that matters, so one that can't
@@ -21,11 +24,12 @@ data Unreadable { message: Text }
 // What every line with one id has to agree on. Both are none for a type that isn't known.
 data Content { account: Text?, change: Change? }
 
-pub fn read_log(text: Str) -> Reading {
+// A saved log may be older than closing corrections, and so have their ids for other things.
+pub fn read_log(text: Str, is_saved: Bool = false) -> Reading {
   var reading = Reading {}, first_lines = Map<Text, (Size, Content)>()
   var doubts = Set<Text>()
   for row in rows_in(text, edit reading.problems) {
-    reading.add(row, edit first_lines) catch e {
+    reading.add(row, is_saved, edit first_lines) catch e {
       match e {
         Unreadable(it) => reading.problems.push(Problem { line: row.line, message: it.message })
         // It's about a whole column, so once is enough.
@@ -42,12 +46,13 @@ pub fn read_log(text: Str) -> Reading {
   reading
 }
 
-fn Reading.add(edit self, row: Row, edit first_lines: Map<Text, (Size, Content)>) {
+fn Reading.add(edit self, row: Row, is_saved: Bool, edit first_lines: Map<Text, (Size, Content)>) {
   (id, type_name) = (required(row, :id), required(row, :event_type))
   kind = cells.kind(type_name)
 
   // Left out, it would be sent again under the same id. As the customer's doing, it'd count twice.
-  if is_correction_id(id) and kind is not some(:corrected) {
+  if kind is not some(:corrected)
+      and (is_correction_id(id) or not is_saved and is_closing(row, id)) {
     fail Unreadable { message: "{id} is an earlier correction, so give it the type corrected." }
   }
 
@@ -62,7 +67,12 @@ fn Reading.add(edit self, row: Row, edit first_lines: Map<Text, (Size, Content)>
     @deliveries.push(known)
   } else {
     @unknown_types.get_or_insert(type_name, 0) += 1
+    @left_out_ids.push(id)
   }
+}
+
+fn is_closing(row: Row, id: Str) -> Bool {
+  account_closed_by(id) is some(account) and row.get(:account) == account
 }
 
 fn delivery_in(row: Row, id: Str, kind: Kind) -> Delivery {

@@ -92,6 +92,26 @@ test "a line with a correction's id is read as a correction or not at all, whate
   expect reading.is_usable() == (type_name == "corrected")
 }
 
+test "so is one with its account's closing id, unless the log was saved that way" {
+  type_name = each(Kind.all.map(kind => "{kind.name}") + ["note"])
+  log = """
+    id,time,account,type,result,plan,seats,paid_through
+    a,2027-01-04,acme,upgraded,failed,Pro
+    close12_acme,2027-01-09,acme,{type_name},ok,Pro,5,2027-02-04
+    """
+  expect read_log(log).is_usable() == (type_name == "corrected")
+  expect read_log(log, is_saved: true).is_usable()
+}
+
+test "other ids that begin so are read as before, and those that are left out are kept" {
+  reading = read_lines([
+    "close1_q4,2027-01-04,acme,canceled,ok",
+    "closed_acme,2027-01-05,acme,note,ok",
+    "close1_acme,2027-01-06,,note,ok",
+  ])
+  expect reading.is_usable() and reading.left_out_ids == ["closed_acme", "close1_acme"]
+}
+
 test "a log reads back as the deliveries that it was written from" (outage: Outage) {
   log = deliveries_of(outage).sorted_by(line => line.processed)
   reading = read_log(csv_of(log))

@@ -122,3 +122,9 @@ fn unused_id(account: Str, taken: Set<Text>) -> Text {
     round += 1
   }
 }
+
+// The account that an id would close, if it has the form of a closing correction's.
+pub fn account_closed_by(id: Str) -> Str? {
+  (round, account) = (try id.strip_prefix("close")).cut('_')
+  if round.parse_digits(10) is none { none } else { account }
+}
