@@ -21,7 +21,7 @@ pub fn try_choice(entry: Entry, choice: Choice) -> Bool {
     if not is_sure or not desk.entries.has(entry) { return false }
   }
 
-  desk.decide(entry.id(), choice)
+  desk.decide(entry.failure.event, choice)
 }
 
 pub action choose(entry: Entry, choice: Choice) {

@@ -5,20 +5,23 @@ import extra/undo { History }
 import ./log/reading { read_log }
 import ./rules/incident { Incident }
 import ./rules/advice { Choice }
+import ./rules/closing { Closings }
+import ./rules/events { Event }
 import ./rules/queue
-import ./rules/repairs { Decisions, repair_list, with_choice }
+import ./rules/repairs { Decided, Decisions, closing_list, repair_list, with_choice }
 
-data Work { log: Text = "", decisions: Decisions = Map() }
+data Work { log: Text = "", decisions: Decisions = Map(), closings: Closings = Map() }
 
 Work is Json
 
-pub var history = History<Decisions>.new(max_steps: 200)
+pub var history = History<Decided>.new(max_steps: 200)
 
 // Undoing past another tab's change would erase it.
 live work = storage.slot("work", Work {}, on.outside_change: @history.clear())
 
 pub live log = @work.value.log
 pub live decisions = @work.value.decisions
+pub live decided = Decided { failures: @decisions, closings: @work.value.closings }
 pub live has_failed_to_save = @work.has_failed
 pub live reading = read_log(@log, is_saved: true)
 pub live is_open = @reading.is_usable()
@@ -30,7 +33,8 @@ pub live entries = queue.entries(@incident, @decisions)
 pub live undecided = @entries.count(entry => entry.choice is none)
 pub live left_to_her = @entries.filter(entry => entry.is_left_to_her())
 pub live repair_steps = repair_list(@incident, @decisions)
-pub live outcomes = repairs.outcomes(@incident, @repair_steps)
+pub live outcomes = repairs.outcomes(@incident, @repair_steps, @decided.closings)
+pub live closing_steps = closing_list(@outcomes)
 
 pub fn entries_of(account: Str) -> List<queue.Entry> {
   @entries.filter(entry => entry.failure.event.account == account)
@@ -39,7 +43,7 @@ pub fn entries_of(account: Str) -> List<queue.Entry> {
 // This goes by what's saved, since the tab may have missed decisions that another has made.
 pub fn would_lose_decisions(text: Str) -> Bool {
   @work.read_again()
-  text != @log and not @decisions.is_empty()
+  text != @log and @decided.count() > 0
 }
 
 // Decisions belong to the log that they were made about, so another log starts with none.
@@ -50,30 +54,32 @@ pub fn open(text: Str) {
 }
 
 // Returns false if the tab had to catch up instead.
-pub fn decide(id: Str, choice: Choice) -> Bool { revise(it => it = with_choice(it, id, choice)) }
+pub fn decide(event: Event, choice: Choice) -> Bool {
+  revise(it => it = with_choice(it, event, choice))
+}
 
-pub fn clear_decision(id: Str) { _ = revise(it => _ = it.swap_remove(id)) }
+pub fn clear_decision(event: Event) { _ = revise(it => it = with_choice(it, event, none)) }
 
 pub fn take_advice() {
   advised = queue.after_taking_all(@incident, @decisions)
-  _ = revise(it => it = advised)
+  _ = revise(it => it.failures = advised)
 }
 
 pub fn undo() {
   if not is_up_to_date() { return }
-  var next = copy @decisions
+  var next = copy @decided
   if @history.undo(edit next) { save(next) }
 }
 
 pub fn redo() {
   if not is_up_to_date() { return }
-  var next = copy @decisions
+  var next = copy @decided
   if @history.redo(edit next) { save(next) }
 }
 
-fn revise(change: fn(edit Decisions)) -> Bool {
+fn revise(change: fn(edit Decided)) -> Bool {
   if not is_up_to_date() { return false }
-  var next = copy @decisions
+  var next = copy @decided
   @history.change(edit next, change)
   save(next)
   true
@@ -87,4 +93,6 @@ fn is_up_to_date() -> Bool {
   @work.value == shown
 }
 
-fn save(next: Decisions) { @work.set(Work { log: @log, decisions: next }) }
+fn save(next: Decided) {
+  @work.set(Work { log: @log, decisions: next.failures, closings: next.closings })
+}

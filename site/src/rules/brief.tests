@@ -4,7 +4,7 @@ import ./incident { Incident }
 import ./model
 import ./outages { Outage, closings_of, deliveries_of, whims_of }
 import ./queue { after_taking_all, with_advice }
-import ./repairs { closing_list, foresee, outcomes, repair_list }
+import ./repairs { Decided, closing_list, foresee, outcomes, repair_list }
 import ./subscription { Field, correction }
 
 test "the queue has each event that failed, in order of time and then of the log's lines" (
@@ -74,7 +74,7 @@ test "each preview is what running the list would show after that choice" (outag
     for choice in [Choice.replay, :drop, :correct(entry.correction())] {
       var chosen = copy whims
       chosen[event.id] = choice
-      expect foresee(incident, whims, event, choice).final
+      expect foresee(incident, Decided { failures: whims }, event, choice).final
         == model.after_running(log, repair_list(incident, chosen), event.account)
     }
   }

@@ -6,7 +6,7 @@ import ./incident { Failure, Incident }
 import ./promises { added_steps_never_revive, advised_list_mends }
 import ./mending { is_sure_to_mend }
 import ./renewals { DoubtfulRenewal, is_renewed_after_canceling }
-import ./repairs { Decisions, after_running, foresee, repair_list, would_revive }
+import ./repairs { Decided, Decisions, after_running, foresee, repair_list, would_revive }
 import ./events { Event, have_distinct_ids }
 import ./subscription { Change, Field, Patch, Subscription, applied }
 
@@ -277,8 +277,9 @@ pub fn left_to_others(
     return []
   }
 
-  eventually = foresee(incident, with_advice(incident, decisions), event, choice)
-  for_now = foresee(incident, decisions, event, choice)
+  eventually =
+    foresee(incident, Decided { failures: with_advice(incident, decisions) }, event, choice)
+  for_now = foresee(incident, Decided { failures: decisions }, event, choice)
   for_now.final.differences(for_now.proper)
     .filter(field => eventually.final.agrees_on(field, eventually.proper))
 }

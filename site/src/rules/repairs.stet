@@ -5,10 +5,15 @@ import ./closing { Closing, Closings, closing_for }
 import ./events { Event, are_in_time_order, has_succeeded, have_distinct_ids }
 import ./history { History }
 import ./incident { Failure, Incident }
-import ./subscription { Change, Field, Status, Subscription, applied, brings_back, correction }
+import ./subscription { Change, Status, Subscription, applied, brings_back, correction }
 
 // What has been chosen for each failure, by its event's id.
 pub type Decisions = Map<Text, Choice>
+
+// All that she has decided about a log. Undo goes back over it as one.
+pub data Decided { failures: Decisions = Map(), closings: Closings = Map() }
+
+pub fn Decided.count(self) -> Int { @failures.size + @closings.size }
 
 pub type Repair {
   // The id to send it under. A replay keeps the event's own, and a correction has a new one.
@@ -216,31 +221,47 @@ pub fn closing_list(results: [Outcome]) -> List<Closing> {
   results.filter_map(outcome => outcome.closing).sorted_by(closing => closing.account)
 }
 
-// Makes a choice. The page and its previews both go through this.
-pub fn with_choice(take decisions: Decisions, id: Str, choice: Choice) -> Decisions {
-  claim result.get(id) == choice
+pub fn Decided.results(self, incident: Incident) -> List<Outcome> {
+  outcomes(incident, repair_list(incident, @failures), @closings)
+}
+
+// Makes a choice, or clears it. The page and its previews both go through this.
+pub fn with_choice(take decided: Decided, event: Event, choice: Choice?) -> Decided {
+  claim result.failures.get(event.id) == choice
   claim every other: Text {
-    if other != id { result.get(other) == (old decisions).get(other) }
+    if other != event.id {
+      result.failures.get(other) == (old decided).failures.get(other)
+    }
   }
 
-  decisions[id] = choice
-  decisions
+  // A change removes its account's closing correction, and no other.
+  claim every account: Text {
+    if account == event.account and (old decided).failures.get(event.id) != choice {
+      not result.closings.has(account)
+    } else {
+      result.closings.get(account) == (old decided).closings.get(account)
+    }
+  }
+
+  if decided.failures.get(event.id) == choice { return decided }
+  _ = decided.closings.swap_remove(event.account)
+  if choice is some(made) {
+    decided.failures[event.id] = made
+  } else {
+    _ = decided.failures.swap_remove(event.id)
+  }
+
+  decided
 }
 
 // Where a failure's account would stand with this choice, and the other decisions as they are.
-pub fn foresee(
-  incident: Incident,
-  take decisions: Decisions,
-  event: Event,
-  choice: Choice,
-) -> Outcome {
+pub fn foresee(incident: Incident, take decided: Decided, event: Event, choice: Choice) -> Outcome {
   // It's the very outcome that the account has once the choice is made.
   claim result.account == event.account
-  claim if repair_list(incident, with_choice(old decisions, event.id, choice)) returns list {
-    if outcomes(incident, list) returns all { all.has(result) }
-  }
+  claim if with_choice(old decided, event, choice).results(incident) returns all { all.has(result) }
 
-  steps = repair_list(incident, with_choice(decisions, event.id, choice))
+  next = with_choice(decided, event, choice)
+  steps = repair_list(incident, next.failures)
   repairs = steps.filter(repair => repair.event.account == event.account)
-  judge(incident, incident.histories[event.account], repairs, Map())
+  judge(incident, incident.histories[event.account], repairs, next.closings)
 }

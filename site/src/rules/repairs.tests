@@ -1,5 +1,5 @@
 import ./fixtures { cancellation, failed, month, more_seats, ok, renewal, signup, upgrade }
-import ./subscription { Patch }
+import ./subscription { Field, Patch }
 
 fn decided(choices: [(Text, Choice)]) -> Decisions { Map.of(choices, pair => pair) }
 
@@ -54,7 +54,7 @@ test "a preview includes the account's other repairs, and no other account's" {
     failed("d", 4, more_seats(100), account: "zed"),
   ])
   decisions = decided([("b", :drop), ("c", :replay), ("d", :replay)])
-  outcome = foresee(incident, decisions, incident.failures[0].event, :replay)
+  outcome = foresee(incident, Decided { failures: decisions }, incident.failures[0].event, :replay)
   expect outcome.final.seats == :total(16) and outcome.verdict == :repaired
 }
 
@@ -77,4 +77,25 @@ test "each takes the first id that no line has, whoever's it is and however it w
     ok("close1_zed2", 4, more_seats(1)),
   ]
   expect closing_ids(Incident(log, left_out_ids: ["close3_acme"])) == ["close4_acme", "close1_zed"]
+}
+
+test "only the choice that stands keeps its account's closing correction" {
+  incident = Incident([failed("a", 1, upgrade("Pro")), failed("z", 2, signup, account: "zed")])
+  event = incident.failures[0].event
+  closings: Closings = Map.of(["acme", "zed"], account => (account, Field.all.list()))
+  choices: List<Choice> = [
+    :replay,
+    :drop,
+    :correct(Patch { plan: "Max" }),
+    :correct(Patch { plan: "Team" }),
+  ]
+  chosen = choices[each(0..choices.size)]
+  before = Decided { failures: decided([("a", chosen)]), closings }
+  expect with_choice(before, event, chosen) == before
+  expect with_choice(before, event, none).closings.keys() == ["zed"]
+  expect foresee(incident, before, event, chosen).verdict is :repaired
+  for other in choices.filter(it => it != chosen) {
+    expect with_choice(before, event, other).closings.keys() == ["zed"]
+    expect foresee(incident, before, event, other).closing is none
+  }
 }

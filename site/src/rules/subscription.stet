@@ -147,6 +147,8 @@ pub table Field | label: Str {
   paid_through  | "Paid through"
 }
 
+pub Field is Json
+
 pub fn Subscription.agrees_on(self, field: Field, other: Subscription) -> Bool {
   match field {
     :status => @status == other.status

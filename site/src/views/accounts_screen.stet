@@ -59,7 +59,7 @@ fn line_for(outcome: Outcome, position: Int) -> Line {
   Line {
     account: outcome.account,
     verdict: outcome.verdict.label,
-    repairs: outcome.repairs.size,
+    repairs: outcome.repairs.size + if outcome.closing is none { 0 } else { 1 },
     position,
   }
 }

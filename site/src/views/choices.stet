@@ -66,7 +66,7 @@ pub view Choices(entry: Entry, on.consider: Choice?, on.write) {
 }
 
 view Option(entry: Entry, choice: Choice, on.consider: Choice?, children: view(), ...section) {
-  live outcome = foresee(desk.incident, copy desk.decisions, entry.failure.event, choice)
+  live outcome = foresee(desk.incident, copy desk.decided, entry.failure.event, choice)
   live awaited = left_to_others(desk.incident, copy desk.decisions, entry.failure.event, choice)
   live is_advised = entry.advice.choice == choice
   live is_chosen = entry.choice == choice
@@ -116,7 +116,7 @@ view Footnote(entry: Entry) {
       }
     </small>
     if entry.choice is not none {
-      <button class="small ghost end" on.click={desk.clear_decision(entry.id())}>
+      <button class="small ghost end" on.click={desk.clear_decision(entry.failure.event)}>
         "Clear decision"
       </button>
     }

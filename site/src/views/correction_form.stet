@@ -94,7 +94,7 @@ pub view CorrectionForm(entry: Entry, on.close) {
 }
 
 view Result(entry: Entry, patch: Patch) {
-  live outcome = foresee(desk.incident, copy desk.decisions, entry.failure.event, :correct(patch))
+  live outcome = foresee(desk.incident, copy desk.decided, entry.failure.event, :correct(patch))
 
   <section class="result" aria-label="Result">
     <h3>

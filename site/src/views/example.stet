@@ -2,7 +2,7 @@
 import ./timeline { Timeline }
 import ../log/reading { read_log }
 import ../rules/incident { Incident }
-import ../rules/repairs { foresee }
+import ../rules/repairs { Decided, foresee }
 
 const example_log = """
   id,time,account,type,result,plan
@@ -18,7 +18,7 @@ pub view Example() {
   <div class="stack">
     <Timeline
       history={incident.histories[upgrade.account]}
-      repairs={foresee(incident, Map(), upgrade, :replay).repairs}
+      repairs={foresee(incident, Decided {}, upgrade, :replay).repairs}
     />
     <small class="muted">
       "Replay this upgrade, and a customer who has canceled is active again."

@@ -16,7 +16,7 @@ pub view FailurePane(entry: Entry) {
   var is_writing = false
 
   live shown = @considered else entry.choice else entry.advice.choice
-  live outcome = foresee(desk.incident, copy desk.decisions, entry.failure.event, @shown)
+  live outcome = foresee(desk.incident, copy desk.decided, entry.failure.event, @shown)
 
   event = entry.failure.event
 

@@ -66,7 +66,7 @@ fn may_replace_log(text: Str) -> Bool {
   if not desk.would_lose_decisions(text) { return true }
   await dialog.confirm(
     "Start over with this log?",
-    detail: "You'll lose {desk.decisions.size.with_noun("decision", "decisions")} about the last one.",
+    detail: "You'll lose {desk.decided.count().with_noun("decision", "decisions")} about the last one.",
     accept: "Start over",
     is_destructive: true,
   )

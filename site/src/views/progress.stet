@@ -3,7 +3,7 @@ import icons { Icon }
 import widgets/dialog
 import ../desk
 import ../rules/queue { after_taking_all }
-import ../rules/repairs { Outcome, Verdict, outcomes, repair_list }
+import ../rules/repairs { Decided, Outcome, Verdict }
 import ../screens
 import ../words
 
@@ -66,7 +66,7 @@ table tally_label(verdict: Verdict, count: Int) -> Str {
 
 view AdvicePreview(on.close) {
   live advised = after_taking_all(desk.incident, desk.decisions)
-  live results = outcomes(desk.incident, repair_list(desk.incident, @advised))
+  live results = Decided { ..desk.decided, failures: @advised }.results(desk.incident)
   live new_verbs = @advised
     .filter((id, _) => not desk.decisions.has(id))
     .values()

@@ -4,10 +4,12 @@ import fields
 import icons { Icon }
 import extra/data_table { column }
 import widgets/toasts
+import ./account_dialog { AccountDialog }
 import ./leftovers { Leftovers }
 import ../desk
 import ../exports
 import ../rules/marks { marked }
+import ../rules/subscription { correction }
 import ../screens
 import ../words
 
@@ -17,7 +19,7 @@ data Line {
   account: Text,
   event: Text,
   id: Text,
-  failure: Text,
+  failure: Text?,
   mark: Text?,
 }
 
@@ -26,7 +28,7 @@ Line is fields.Fields
 live steps = marked(desk.incident, desk.repair_steps)
 live reviving = @steps.count(step => step.mark is some(:revives))
 
-live lines = List.filled_by(@steps.size, position => {
+live repair_lines = List.filled_by(@steps.size, position => {
   repair = @steps[position].repair
   Line {
     step: position + 1,
@@ -39,19 +41,34 @@ live lines = List.filled_by(@steps.size, position => {
   }
 })
 
+live closing_lines = List.filled_by(desk.closing_steps.size, position => {
+  closing = desk.closing_steps[position]
+  Line {
+    step: @steps.size + position + 1,
+    action: "Closing",
+    account: closing.account,
+    event: words.change(correction(closing.patch)),
+    id: closing.id,
+    failure: none,
+    mark: none,
+  }
+})
+
+live lines = @repair_lines + @closing_lines
+
+fn whole_script() -> Text { exports.repair_script(desk.repair_steps, desk.closing_steps) }
+
 action copy_script() {
   skip if running
 
-  if await Clipboard.write(exports.repair_script(desk.repair_steps)) {
+  if await Clipboard.write(whole_script()) {
     toasts.show("The repair list is copied.", kind: :success)
   } else {
     toasts.show("This browser wouldn't copy it. Download it instead.", kind: :error)
   }
 }
 
-fn download_script() {
-  Files.download(File([exports.repair_script(desk.repair_steps)], "repairs.jsonl"))
-}
+fn download_script() { Files.download(File([whole_script()], "repairs.jsonl")) }
 
 pub view RepairsScreen() {
   dropped = desk.entries.count(entry => entry.choice is some(:drop))
@@ -124,6 +141,12 @@ view Doubts() {
 
 // The order is the point, so no column can be sorted.
 view Steps() {
+  var opened: Text? = none
+
+  fn open(line: Line) {
+    if line.failure is some(id) { screens.show_failure(id) } else { @opened = line.account }
+  }
+
   live columns = [
     column("step", "Step", sortable: false),
     column("action", "Action", sortable: false),
@@ -144,18 +167,20 @@ view Steps() {
           <span
             class="badge"
             class.primary={line.action == "Replay"}
-            class.hue-3={line.action != "Replay"}
+            class.hue-3={line.action == "Substitute"}
+            class.success={line.action == "Closing"}
           >
             {line.action}
           </span>
           if line.mark is some(mark) { " " <span class="badge danger">{mark}</span> }
         }
-        "id" => <button class="link id" on.click={screens.show_failure(line.failure)}>
-          {line.id}
-        </button>
+        "id" => <button class="link id" on.click={open(line)}>{line.id}</button>
         else => "{@table.cell_text(line, field)}"
       }
     }
   </data_table.Table>
   <data_table.Footer table={@table}/>
+  if @opened is some(account) {
+    <AccountDialog account={account} on.close={@opened = none}/>
+  }
 }
