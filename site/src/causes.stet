@@ -1,4 +1,5 @@
 // Why an account might still differ from its proper order, in sentences.
+import ./rules/closing { closable, obstacle }
 import ./rules/history { History, is_history }
 import ./rules/queue { Entry }
 import ./rules/repairs { Outcome }
@@ -44,4 +45,40 @@ pub fn likely_causes(history: History, entries: [Entry]) -> List<Text> {
   }
 
   found
+}
+
+// Why a closing correction can't set some of the values that differ.
+pub fn left_alone(history: History, outcome: Outcome) -> List<Text> {
+  var found = List<Text>()
+  before = outcome.unclosed
+  wrong = before.differences(outcome.proper)
+  unknown = wrong.filter(field => obstacle(history, before, field) is some(:unknown_in_proper_order))
+  if not unknown.is_empty() {
+    found.push("The proper order leaves the {words.field_names(unknown)} unknown, which no step can restore.")
+  }
+
+  if wrong.any(field => obstacle(history, before, field) is some(:no_comeback)) {
+    found.push(
+      "The status is left alone, since the log doesn't show that the customer came back. "
+        + "That takes a signup, reactivation or change of plan that wasn't canceled later."
+    )
+  }
+
+  found
+}
+
+// Why a differing account has no closing correction on offer, or why one doesn't mend it all.
+pub fn closing_notes(history: History, outcome: Outcome, entries: [Entry]) -> List<Text> {
+  if entries.any(entry => entry.choice is none) {
+    return ["It can't have a closing correction until every failure is decided."]
+  }
+
+  (notes, unset) = (left_alone(history, outcome), closable(history, outcome.final))
+  if outcome.closing is none and unset.is_empty() {
+    ["It can't have a closing correction."] + notes
+  } else if outcome.closing is not none and not unset.is_empty() {
+    ["You left the {words.field_names(unset)} out of its closing correction."] + notes
+  } else {
+    notes
+  }
 }

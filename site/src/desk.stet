@@ -7,8 +7,10 @@ import ./rules/incident { Incident }
 import ./rules/advice { Choice }
 import ./rules/closing { Closings }
 import ./rules/events { Event }
+import ./rules/offers { Offer, offer_for }
 import ./rules/queue
-import ./rules/repairs { Decided, Decisions, closing_list, repair_list, with_choice }
+import ./rules/repairs { Decided, Decisions, closing_list, repair_list, with_choice, with_closing }
+import ./rules/subscription { Field }
 
 data Work { log: Text = "", decisions: Decisions = Map(), closings: Closings = Map() }
 
@@ -40,6 +42,11 @@ pub fn entries_of(account: Str) -> List<queue.Entry> {
   @entries.filter(entry => entry.failure.event.account == account)
 }
 
+pub fn offer_of(account: Str) -> Offer? {
+  outcome = try @outcomes.first_where(it => it.account == account)
+  offer_for(@incident.histories[account], outcome, entries_of(account))
+}
+
 // This goes by what's saved, since the tab may have missed decisions that another has made.
 pub fn would_lose_decisions(text: Str) -> Bool {
   @work.read_again()
@@ -64,6 +71,13 @@ pub fn take_advice() {
   advised = queue.after_taking_all(@incident, @decisions)
   _ = revise(it => it.failures = advised)
 }
+
+// Returns false if the tab had to catch up instead.
+pub fn close(account: Str, wanted: [Field]) -> Bool {
+  revise(it => it = with_closing(it, account, wanted))
+}
+
+pub fn remove_closing(account: Str) { _ = revise(it => _ = it.closings.swap_remove(account)) }
 
 pub fn undo() {
   if not is_up_to_date() { return }

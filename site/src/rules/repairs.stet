@@ -5,7 +5,7 @@ import ./closing { Closing, Closings, closing_for }
 import ./events { Event, are_in_time_order, has_succeeded, have_distinct_ids }
 import ./history { History }
 import ./incident { Failure, Incident }
-import ./subscription { Change, Status, Subscription, applied, brings_back, correction }
+import ./subscription { Change, Field, Status, Subscription, applied, brings_back, correction }
 
 // What has been chosen for each failure, by its event's id.
 pub type Decisions = Map<Text, Choice>
@@ -260,8 +260,30 @@ pub fn foresee(incident: Incident, take decided: Decided, event: Event, choice: 
   claim result.account == event.account
   claim if with_choice(old decided, event, choice).results(incident) returns all { all.has(result) }
 
-  next = with_choice(decided, event, choice)
-  steps = repair_list(incident, next.failures)
-  repairs = steps.filter(repair => repair.event.account == event.account)
-  judge(incident, incident.histories[event.account], repairs, next.closings)
+  outcome_of(incident, with_choice(decided, event, choice), event.account)
+}
+
+// Adds a closing correction. The page and its preview both go through this.
+pub fn with_closing(take decided: Decided, account: Str, wanted: [Field]) -> Decided {
+  decided.closings[account] = wanted
+  decided
+}
+
+// Where an account would stand with a closing correction for these values.
+pub fn foresee_closing(
+  incident: Incident,
+  take decided: Decided,
+  account: Str,
+  wanted: [Field],
+) -> Outcome {
+  claim result.account == account
+  claim if with_closing(old decided, account, wanted).results(incident) returns all { all.has(result) }
+
+  outcome_of(incident, with_closing(decided, account, wanted), account)
+}
+
+fn outcome_of(incident: Incident, decided: Decided, account: Str) -> Outcome {
+  steps = repair_list(incident, decided.failures)
+  repairs = steps.filter(repair => repair.event.account == account)
+  judge(incident, incident.histories[account], repairs, decided.closings)
 }

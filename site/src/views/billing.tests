@@ -69,6 +69,9 @@ test "a cancellation with only a date isn't revived by the advice for a failure 
     "acme",
     "Status: Canceled, should be Active",
     "e2 is on the same day as a cancellation, so check which came first.",
+    "It can't have a closing correction. "
+      + "The status is left alone, since the log doesn't show that the customer came back. "
+      + "That takes a signup, reactivation or change of plan that wasn't canceled later.",
   ]
 }
 

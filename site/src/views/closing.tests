@@ -1,5 +1,5 @@
 // Closing corrections, from the page.
-import test_tabs { BrowserTab, css }
+import test_tabs { BrowserTab, css, open_tab }
 import ./helpers { header, open_log, paste_log, small_log }
 
 with test_tabs
@@ -61,4 +61,148 @@ test "it doesn't take the id of a line that was left out" {
     `"closings":{"acme":["seats"]}`,
   )
   expect steps(tab) == ["1 | Closing | acme | Correction: 8 seats | close2_acme"]
+}
+
+fn open_lines(lines: [Text]) -> BrowserTab { open_log(log_of([signup] + lines)) }
+
+const offer = "Add a closing correction for acme"
+
+fn close_acme(tab: BrowserTab) {
+  tab.click("Repair list")
+  tab.click(offer)
+  tab.click("Add it")
+}
+
+// Why acme isn't offered one, which both screens have to agree on.
+fn refusal(tab: BrowserTab) -> List<Text> {
+  tab.click("Repair list")
+  notes = tab.texts(css(".notes"))
+  expect tab.count(css(".offer")) == 0
+  tab.click("Accounts")
+  tab.click("acme")
+  expect tab.texts(css(".notes")) == notes and not tab.is_visible("Add a closing correction…")
+  tab.click("Close")
+  notes
+}
+
+test "an account that never had a failure is closed, after a look at each value" {
+  tab = open_lines(twice)
+  tab.click("Repair list")
+  tab.click(offer)
+  expect tab.texts(css(".closing label")) == ["Seats: 8"]
+  expect tab.texts(css(".before dd")) == ["Active", "Starter", "11", "4 Jan 2027"]
+  expect tab.texts(css(".after dd")) == ["Active", "Starter", "8", "4 Jan 2027"]
+  expect tab.texts(css(".after .verdict")) == ["Repaired"] and figures(tab) == ["0", "0", "1"]
+  tab.click("Seats: 8")
+  expect tab.is_disabled("Add it") and tab.texts(css(".after .verdict")) == ["Differs in seats"]
+  tab.click("Seats: 8")
+  tab.click("Add it")
+  expect figures(tab) == ["0", "1", "0"] and tab.is_visible("No account still differs")
+  tab.click("Download JSON lines")
+  expect tab.downloads().map(file => file.text()) == [
+    `{"step":1,"action":"correct","id":"close1_acme","account":"acme","type":"corrected","seats":"8"}`
+      + "\n",
+  ]
+  tab.click("Log")
+  paste_log(tab, log_of([signup]))
+  tab.click("Compare accounts")
+  expect tab.is_visible("You'll lose 1 decision about the last one.")
+}
+
+test "she can add one from Accounts, and remove it from the list" {
+  tab = open_lines(twice)
+  tab.click("Accounts")
+  tab.click("acme")
+  tab.click("Add a closing correction…")
+  tab.click("Add it")
+  expect tab.texts(css(".closed > span")) == ["Closing close1_acme: 8 seats"]
+  expect not tab.is_visible("Add a closing correction…")
+  tab.click("Close")
+  tab.click("Repair list")
+  tab.click("close1_acme")
+  tab.click("Remove it")
+  tab.click("Close")
+  expect steps(tab) == [] and figures(tab) == ["0", "0", "1"]
+  tab.press("ctrl+z")
+  expect figures(tab) == ["0", "1", "0"]
+}
+
+test "seats that have no total are closed by a change" {
+  tab = open_log(log_of(twice))
+  close_acme(tab)
+  expect steps(tab) == ["1 | Closing | acme | Correction: -3 seats | close1_acme"]
+  tab.click("close1_acme")
+  expect tab.texts(css(".states section:nth-child(2) dd"))[2] == "Unknown +3"
+  expect tab.texts(css(".states .verdict")) == ["Repaired"]
+}
+
+test "none is offered where no value can be reached" {
+  tab = open_log(log_of(twice + ["fix1_e0,2027-01-03T09:00:00Z,acme,corrected,ok,Team,20,"]))
+  expect refusal(tab) == [
+    "It can't have a closing correction. "
+      + "The proper order leaves the plan and seats unknown, which no step can restore.",
+  ]
+  expect figures(tab) == ["0", "0", "1"]
+}
+
+const logged = "close1_acme,2027-01-09T09:00:00Z,acme,corrected,ok,,8,"
+
+test "once it's logged there's nothing to close, until the event succeeds yet again" {
+  tab = open_lines(twice + [logged])
+  expect refusal(tab) == [] and figures(tab) == ["1", "0", "0"]
+  tab.click("Log")
+  paste_log(
+    tab,
+    log_of([signup] + twice + [logged, "e2,2027-01-10T09:00:00Z,acme,seats_changed,ok,,+3,"]),
+  )
+  tab.click("Compare accounts")
+  close_acme(tab)
+  expect steps(tab) == ["1 | Closing | acme | Correction: 8 seats | close2_acme"]
+}
+
+test "one that failed is in the queue, and is replayed" {
+  tab = open_lines(twice + [logged.replace(",ok,", ",failed,")])
+  expect tab.texts(css(".pane code")) == ["close1_acme"] and tab.count(css(".replay.advised")) == 1
+  tab.click("Replay")
+  expect refusal(tab) == [] and figures(tab) == ["0", "1", "0"]
+}
+
+const no_comeback =
+  "The status is left alone, since the log doesn't show that the customer came back. "
+    + "That takes a signup, reactivation or change of plan that wasn't canceled later."
+
+const locked_out: List<Text> = [
+  "e2,2027-01-04T08:00:00Z,acme,canceled,failed,,,",
+  "e3,2027-01-04T09:00:00Z,acme,reactivated,ok,,,",
+  "e2,2027-01-06T09:00:00Z,acme,canceled,ok,,,",
+]
+
+test "a late cancellation stands after a renewal, or if it could have followed the comeback" {
+  (from, to) = each(("reactivated,ok,,,", "renewed,ok,,,2027-02-04"), ("04T08:00:00Z", "04"))
+  tab = open_lines(locked_out.map(line => line.replace(from, to)))
+  tab.click("Drop")
+  expect refusal(tab) == ["It can't have a closing correction. {no_comeback}"]
+  expect tab.has_text(css("tbody tr > :nth-child(5)"), "Canceled")
+    and figures(tab) == ["0", "0", "1"]
+}
+
+test "a form that's open follows what another tab does" {
+  first = open_lines(locked_out)
+  first.click("Drop")
+  second = open_tab("/")
+  first.click("Repair list")
+  first.click(offer)
+  second.click("Clear decision")
+  expect first.is_disabled("Add it") and first.is_visible("This account is no longer offered one.")
+}
+
+test "a tab that missed a cleared decision catches up, and adds nothing" {
+  tab = open_lines(locked_out)
+  tab.click("Drop")
+  tab.click("Repair list")
+  tab.click(offer)
+  saved = (tab.stored(:local, "work") else "").replace(`"e2":"drop"`, "")
+  tab.store(:local, "work", saved, is_heard: false)
+  tab.click("Add it")
+  expect tab.is_disabled("Add it") and tab.stored(:local, "work") == saved
 }

@@ -19,3 +19,4 @@ li {
 
 .link { font-weight: 600 }
 .gap { color: var(--destructive) }
+.offer { margin-top: 0.4rem }

@@ -2,6 +2,7 @@
 import browser
 import icons { Icon }
 import ./account_dialog { AccountDialog }
+import ./closing_form { ClosingForm }
 import ../causes
 import ../desk
 import ../exports
@@ -9,6 +10,7 @@ import ../rules/repairs { Outcome }
 
 pub view Leftovers() {
   var opened: Text? = none
+  var closing: Text? = none
 
   live differing = desk.outcomes.filter(outcome => outcome.verdict == :differs)
 
@@ -33,25 +35,36 @@ pub view Leftovers() {
         </button>
       </header>
       <ul>
-        for outcome in @differing key outcome.account row_height 90 {
-          <Leftover outcome={outcome} on.open={@opened = outcome.account}/>
+        for outcome in @differing key outcome.account row_height 130 {
+          <Leftover outcome={outcome} on.open={@opened = outcome.account} on.offer={@closing = outcome.account}/>
         }
       </ul>
     }
     if @opened is some(account) {
       <AccountDialog account={account} on.close={@opened = none}/>
     }
+    if @closing is some(account) { <ClosingForm account={account} on.close={@closing = none}/> }
   </section>
 }
 
-view Leftover(outcome: Outcome, on.open) {
+view Leftover(outcome: Outcome, on.open, on.offer) {
   history = desk.incident.histories.get(outcome.account) else return
+  entries = desk.entries_of(outcome.account)
+  notes = causes.closing_notes(history, outcome, entries)
 
   <li>
     <button class="link" on.click={on.open()}>{outcome.account}</button>
     for gap in causes.gaps(outcome) { <span class="gap">{gap}</span> }
-    <small class="muted">
-      {causes.likely_causes(history, desk.entries_of(outcome.account)).join(" ")}
-    </small>
+    <small class="muted">{causes.likely_causes(history, entries).join(" ")}</small>
+    if not notes.is_empty() { <small class="notes">{notes.join(" ")}</small> }
+    if desk.offer_of(outcome.account) is not none {
+      <button
+        class="small offer"
+        aria-label="Add a closing correction for {outcome.account}"
+        on.click={on.offer()}
+      >
+        "Add a closing correction…"
+      </button>
+    }
   </li>
 }

@@ -28,7 +28,7 @@ test "she ends with an ordered list, and the accounts that still differ" {
   expect tab.texts(css("hgroup > *"))
     == ["3 repairs", "Run them from the top. 2 dropped events are left out."]
   expect tab.texts(css(".leftovers li > *"))
-    == ["elm", "Seats: 26, should be 23", "e2 was applied twice."]
+    == ["elm", "Seats: 26, should be 23", "e2 was applied twice.", "Add a closing correction…"]
   expect tab.count(css(".steps .alert")) == 0
 }
 
