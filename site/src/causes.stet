@@ -52,9 +52,12 @@ pub fn left_alone(history: History, outcome: Outcome) -> List<Text> {
   var found = List<Text>()
   before = outcome.unclosed
   wrong = before.differences(outcome.proper)
-  unknown = wrong.filter(field => obstacle(history, before, field) is some(:unknown_in_proper_order))
+  unknown =
+    wrong.filter(field => obstacle(history, before, field) is some(:unknown_in_proper_order))
   if not unknown.is_empty() {
-    found.push("The proper order leaves the {words.field_names(unknown)} unknown, which no step can restore.")
+    found.push(
+      "The proper order leaves the {words.field_names(unknown)} unknown, which no step can restore."
+    )
   }
 
   if wrong.any(field => obstacle(history, before, field) is some(:no_comeback)) {

@@ -1,5 +1,6 @@
-// The one way in which a choice is made for a single failure.
+// The one way in which a choice is made or cleared for a single failure.
 import widgets/dialog
+import widgets/toasts
 import ./desk
 import ./rules/advice { Choice }
 import ./rules/queue { Entry }
@@ -21,7 +22,26 @@ pub fn try_choice(entry: Entry, choice: Choice) -> Bool {
     if not is_sure or not desk.entries.has(entry) { return false }
   }
 
-  desk.decide(entry.failure.event, choice)
+  event = entry.failure.event
+  was_closed = desk.is_closed(event.account)
+  is_made = desk.decide(event, choice)
+  if is_made and was_closed { tell_if_reopened(event.account) }
+  is_made
+}
+
+pub fn clear(entry: Entry) {
+  event = entry.failure.event
+  was_closed = desk.is_closed(event.account)
+  if desk.clear_decision(event) and was_closed { tell_if_reopened(event.account) }
+}
+
+fn tell_if_reopened(account: Str) {
+  if desk.is_closed(account) { return }
+  toasts.show(
+    "That removed the closing correction for {account}. Undo brings it back.",
+    kind: :warning,
+    duration: 10s,
+  )
 }
 
 pub action choose(entry: Entry, choice: Choice) {

@@ -42,6 +42,8 @@ pub fn entries_of(account: Str) -> List<queue.Entry> {
   @entries.filter(entry => entry.failure.event.account == account)
 }
 
+pub fn is_closed(account: Str) -> Bool { @decided.closings.has(account) }
+
 pub fn offer_of(account: Str) -> Offer? {
   outcome = try @outcomes.first_where(it => it.account == account)
   offer_for(@incident.histories[account], outcome, entries_of(account))
@@ -65,7 +67,7 @@ pub fn decide(event: Event, choice: Choice) -> Bool {
   revise(it => it = with_choice(it, event, choice))
 }
 
-pub fn clear_decision(event: Event) { _ = revise(it => it = with_choice(it, event, none)) }
+pub fn clear_decision(event: Event) -> Bool { revise(it => it = with_choice(it, event, none)) }
 
 pub fn take_advice() {
   advised = queue.after_taking_all(@incident, @decisions)

@@ -1,8 +1,9 @@
 // Lays out an account's two histories in columns, for the timeline to draw: the proper order on
 // one track, and on the other what was applied, followed by the repairs.
+import ./rules/closing { Closing }
 import ./rules/history { History, is_history }
 import ./rules/repairs { Repair }
-import ./rules/subscription { Change, Status, Subscription }
+import ./rules/subscription { Change, Status, Subscription, correction }
 
 pub table Arrival | label: Str {
   on_time         | ""
@@ -10,10 +11,11 @@ pub table Arrival | label: Str {
   again           | "Again"
   replayed        | "Replay"
   substituted     | "Substitute"
+  closing         | "Closing"
 }
 
-// An event being applied. `from` is its column in the proper order.
-pub data Landing { id: Text, change: Change, arrival: Arrival, from: Int, column: Int }
+// An event being applied. `from` is its column in the proper order, if it has one.
+pub data Landing { id: Text, change: Change, arrival: Arrival, from: Int?, column: Int }
 
 // A run of columns over which the subscription has one status.
 pub data Band { status: Status?, start: Int, end: Int }
@@ -27,7 +29,13 @@ pub data Tracks {
   width: Int,
 }
 
-pub fn lay_out(history: History, repairs: [Repair]) -> Tracks {
+// `may_close` keeps a column for a closing correction, even if there's none to draw.
+pub fn lay_out(
+  history: History,
+  repairs: [Repair],
+  closing: Closing? = none,
+  may_close: Bool = false,
+) -> Tracks {
   var column_of = Map<Text, Int>(), proper = List<(Int, Change)>()
   for column, event in history.events {
     column_of[event.id] = column
@@ -46,8 +54,14 @@ pub fn lay_out(history: History, repairs: [Repair]) -> Tracks {
     })
   }
 
+  if closing is some(it) {
+    (change, column) = (correction(it.patch), now + repairs.size)
+    landings.push(Landing { id: it.id, change, arrival: :closing, from: none, column })
+  }
+
   // Each failure has a column kept for it, so that the drawing holds still as choices are tried.
-  width = now + max(1, history.events.count(event => event.failures > 0))
+  failures = history.events.count(event => event.failures > 0)
+  width = now + max(1, if may_close or closing is not none { failures + 1 } else { failures })
   applied_bands = bands(landings.map(landing => (landing.column, landing.change)), width)
   Tracks { landings, proper_bands: bands(proper, width), applied_bands, now, width }
 }

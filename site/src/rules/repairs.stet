@@ -277,7 +277,9 @@ pub fn foresee_closing(
   wanted: [Field],
 ) -> Outcome {
   claim result.account == account
-  claim if with_closing(old decided, account, wanted).results(incident) returns all { all.has(result) }
+  claim if with_closing(old decided, account, wanted).results(incident) returns all {
+    all.has(result)
+  }
 
   outcome_of(incident, with_closing(decided, account, wanted), account)
 }

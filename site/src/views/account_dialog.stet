@@ -6,7 +6,6 @@ import ./state_list { StateList, VerdictLine }
 import ./timeline { Timeline }
 import ../causes
 import ../desk
-import ../rules/repairs { Outcome }
 import ../screens
 import ../words
 
@@ -25,7 +24,7 @@ pub view AccountDialog(account: Str, on.close) {
           <Icon name={icons.x}/>
         </button>
       </header>
-      <Timeline history={history} repairs={outcome.repairs}/>
+      <Timeline history={history} outcome={outcome}/>
       <div class="states">
         <section>
           <h3>"Now"</h3><StateList state={outcome.present} proper={outcome.proper}/>
@@ -64,6 +63,8 @@ pub view AccountDialog(account: Str, on.close) {
         }
       </div>
     </div>
-    if @is_closing { <ClosingForm account={account} on.close={@is_closing = false}/> }
+    if @is_closing {
+      <ClosingForm account={account} on.close={@is_closing = false}/>
+    }
   </dialog.Dialog>
 }

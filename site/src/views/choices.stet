@@ -111,14 +111,15 @@ view Footnote(entry: Entry) {
       "Each choice shows where the account ends up"
       if others.size > undecided { ", with its other decisions" }
       "."
+      if desk.is_closed(entry.failure.event.account) {
+        " Only the chosen one has its closing correction, which any change removes."
+      }
       if undecided > 0 {
         " It has {undecided.with_noun("more failure", "more failures")} to decide, and an hourglass marks what waits on that."
       }
     </small>
     if entry.choice is not none {
-      <button class="small ghost end" on.click={desk.clear_decision(entry.failure.event)}>
-        "Clear decision"
-      </button>
+      <button class="small ghost end" on.click={deciding.clear(entry)}>"Clear decision"</button>
     }
   </div>
 }

@@ -206,3 +206,79 @@ test "a tab that missed a cleared decision catches up, and adds nothing" {
   tab.click("Add it")
   expect tab.is_disabled("Add it") and tab.stored(:local, "work") == saved
 }
+
+fn take_all(tab: BrowserTab) {
+  tab.click("Take all the advice…")
+  tab.click("Take the advice")
+}
+
+const revived: List<Text> = [
+  "e2,2027-01-04T09:00:00Z,acme,renewed,failed,,,2027-02-04",
+  "e3,2027-01-04T12:00:00Z,acme,upgraded,failed,Team,,",
+  "e4,2027-01-05T10:00:00Z,acme,canceled,ok,,,",
+  "e2,2027-01-06T09:00:00Z,acme,renewed,ok,,,2027-02-04",
+]
+
+const replay_and_cancel: List<Text> = [
+  "1 | Replay | acme | Upgrade: Team | e3",
+  "2 | Closing | acme | Correction: canceled | close1_acme",
+]
+
+const removal = "That removed the closing correction for acme. Undo brings it back."
+
+fn open_closed() -> BrowserTab {
+  tab = open_lines(revived)
+  take_all(tab)
+  close_acme(tab)
+  tab.click("e3")
+  tab
+}
+
+test "only the chosen card, and its timeline, has the closing correction" {
+  tab = open_closed()
+  expect tab.texts(css(".replay.chosen dd")) == ["Canceled", "Team", "5", "4 Feb 2027"]
+  expect tab.texts(css(".substitute dd")) == ["Active", "Team", "5", "4 Feb 2027"]
+  expect tab.texts(css(".drop dd")) == ["Active", "Starter", "5", "4 Feb 2027"]
+  tab.hover(css(".option.replay"))
+  expect tab.texts(css(".landing strong")) == ["Late", "Replay", "Closing"]
+  expect tab.texts(css(".band.applied")) == ["Active", "Canceled", "Active", "Canceled"]
+  tab.hover(css(".option.drop"))
+  expect tab.texts(css(".landing strong")) == ["Late"]
+
+  // Choosing it again changes nothing.
+  tab.click("Replay")
+  expect not tab.is_visible(removal) and steps(tab) == replay_and_cancel
+}
+
+test "each way of changing a decision removes it and says so, and one undo brings both back" {
+  set_time_limit(120s)
+  tab = open_closed()
+  match each(0..4) {
+    0 => tab.click("Drop")
+    1 => tab.click("Clear decision")
+    2 => tab.press_in("Previous failure", "s")
+    else => {
+      tab.click("Edit the correction")
+      tab.type("Plan", "Hers")
+      expect tab.texts(css(".result dd"))[0] == "Active"
+      tab.click("Substitute this")
+    }
+  }
+
+  expect tab.is_visible(removal) and not steps(tab).any(step => step.contains("Closing"))
+  tab.click("Undo")
+  expect steps(tab) == replay_and_cancel
+}
+
+test "deciding for another account leaves it, and the preview of all the advice counts it" {
+  tab = open_log()
+  tab.click("Repair list")
+  tab.click("Add a closing correction for elm")
+  tab.click("Add it")
+  tab.click("Queue")
+  tab.click("Substitute")
+  tab.click("Take all the advice…")
+  expect tab.texts(css(".preview .tally strong")) == ["2", "3", "0"]
+  tab.click("Take the advice")
+  expect steps(tab)[3..] == ["4 | Closing | elm | Correction: 23 seats | close1_elm"]
+}

@@ -18,7 +18,7 @@ pub view Example() {
   <div class="stack">
     <Timeline
       history={incident.histories[upgrade.account]}
-      repairs={foresee(incident, Decided {}, upgrade, :replay).repairs}
+      outcome={foresee(incident, Decided {}, upgrade, :replay)}
     />
     <small class="muted">
       "Replay this upgrade, and a customer who has canceled is active again."

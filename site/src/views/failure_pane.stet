@@ -50,8 +50,9 @@ pub view FailurePane(entry: Entry) {
     <Choices entry={entry} on.consider={@considered = value} on.write={@is_writing = true}/>
     <Timeline
       history={desk.incident.histories[event.account]}
-      repairs={@outcome.repairs}
+      outcome={@outcome}
       marked={event.id}
+      may_close={desk.is_closed(event.account)}
     />
     <small class="muted caption">
       "The timeline shows “{words.verb(@shown)}”. Point at another choice to see that one."

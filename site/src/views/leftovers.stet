@@ -36,14 +36,20 @@ pub view Leftovers() {
       </header>
       <ul>
         for outcome in @differing key outcome.account row_height 130 {
-          <Leftover outcome={outcome} on.open={@opened = outcome.account} on.offer={@closing = outcome.account}/>
+          <Leftover
+            outcome={outcome}
+            on.open={@opened = outcome.account}
+            on.offer={@closing = outcome.account}
+          />
         }
       </ul>
     }
     if @opened is some(account) {
       <AccountDialog account={account} on.close={@opened = none}/>
     }
-    if @closing is some(account) { <ClosingForm account={account} on.close={@closing = none}/> }
+    if @closing is some(account) {
+      <ClosingForm account={account} on.close={@closing = none}/>
+    }
   </section>
 }
 

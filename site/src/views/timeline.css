@@ -104,3 +104,4 @@ path.arrives-on_time { stroke-width: 1 }
 path.arrives-substituted { stroke-dasharray: 5 4 }
 .arrives-late, .arrives-again { --tone: var(--warning) }
 .arrives-replayed, .arrives-substituted { --tone: var(--primary-text) }
+.arrives-closing { --tone: var(--success) }

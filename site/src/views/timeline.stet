@@ -2,7 +2,7 @@
 // landed. A line that crosses others is an event landing on top of later ones.
 import ../rules/events { Event }
 import ../rules/history { History, is_history }
-import ../rules/repairs { Repair }
+import ../rules/repairs { Outcome }
 import ../tracks { Band, Landing, lay_out }
 import ../words
 
@@ -10,8 +10,8 @@ import ../words
 const column_width = 100
 
 // `marked` is the id of an event to draw attention to.
-pub view Timeline(history: History, repairs: [Repair], marked: Str = "") {
-  live tracks = lay_out(history, repairs)
+pub view Timeline(history: History, outcome: Outcome, marked: Str = "", may_close: Bool = false) {
+  live tracks = lay_out(history, outcome.repairs, outcome.closing, may_close)
 
   task show_marked {
     column = history.events.find_where(event => event.id == marked) else return
@@ -30,7 +30,8 @@ pub view Timeline(history: History, repairs: [Repair], marked: Str = "") {
       for band in @tracks.proper_bands key band.start { <StatusBand band={band} class="proper"/> }
       <svg viewBox="0 0 {@tracks.width * 100} 100" preserveAspectRatio="none" aria-hidden="true">
         for landing in @tracks.landings key landing.column {
-          (from, to) = (landing.from * 100, landing.column * 100)
+          source = landing.from else continue
+          (from, to) = (source * 100, landing.column * 100)
           <path
             class="arrives-{landing.arrival.name}"
             d="M {from} 0 C {from} 80, {to} 20, {to} 100"
