@@ -14,6 +14,22 @@ test "every screen fits a phone, even with a long name" {
   }
 }
 
+test "so does each dialog for closing corrections" {
+  name = "sub_" + "0123456789".repeat(6)
+  tab = open_log(small_log.replace("elm", name))
+  tab.resize(390, 800)
+  tab.click("Repair list")
+  for (button, way_out) in [
+    ("Add a closing correction for {name}", "Not now"),
+    ("Close them all…", "Close them"),
+    ("close1_{name}", "Close"),
+  ] {
+    tab.click(button)
+    expect not tab.overflows_horizontally(css("dialog"))
+    tab.click(way_out)
+  }
+}
+
 test "the keyboard can reach every tooltip" {
   tab = open_log()
   for screen in ["Log", "Queue", "Repair list", "Accounts", "elm"] {

@@ -21,7 +21,7 @@ pub fn likely_causes(history: History, entries: [Entry]) -> List<Text> {
   }
 
   for entry in entries {
-    if entry.choice is some(choice) and choice != entry.advice.choice {
+    if entry.is_against_advice() {
       found.push("The choice for {entry.id()} isn't the advised one.")
     }
 

@@ -7,7 +7,7 @@ import ./rules/incident { Incident }
 import ./rules/advice { Choice }
 import ./rules/closing { Closings }
 import ./rules/events { Event }
-import ./rules/offers { Offer, offer_for }
+import ./rules/offers { Offer, after_closing_all, offers_in }
 import ./rules/queue
 import ./rules/repairs { Decided, Decisions, closing_list, repair_list, with_choice, with_closing }
 import ./rules/subscription { Field }
@@ -37,6 +37,7 @@ pub live left_to_her = @entries.filter(entry => entry.is_left_to_her())
 pub live repair_steps = repair_list(@incident, @decisions)
 pub live outcomes = repairs.outcomes(@incident, @repair_steps, @decided.closings)
 pub live closing_steps = closing_list(@outcomes)
+pub live offers = offers_in(@incident, @entries, @outcomes)
 
 pub fn entries_of(account: Str) -> List<queue.Entry> {
   @entries.filter(entry => entry.failure.event.account == account)
@@ -44,10 +45,7 @@ pub fn entries_of(account: Str) -> List<queue.Entry> {
 
 pub fn is_closed(account: Str) -> Bool { @decided.closings.has(account) }
 
-pub fn offer_of(account: Str) -> Offer? {
-  outcome = try @outcomes.first_where(it => it.account == account)
-  offer_for(@incident.histories[account], outcome, entries_of(account))
-}
+pub fn offer_of(account: Str) -> Offer? { @offers.first_where(offer => offer.account == account) }
 
 // This goes by what's saved, since the tab may have missed decisions that another has made.
 pub fn would_lose_decisions(text: Str) -> Bool {
@@ -77,6 +75,11 @@ pub fn take_advice() {
 // Returns false if the tab had to catch up instead.
 pub fn close(account: Str, wanted: [Field]) -> Bool {
   revise(it => it = with_closing(it, account, wanted))
+}
+
+pub fn close_all() {
+  closed = after_closing_all(@incident, @decided)
+  _ = revise(it => it = closed)
 }
 
 pub fn remove_closing(account: Str) { _ = revise(it => _ = it.closings.swap_remove(account)) }

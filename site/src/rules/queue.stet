@@ -34,6 +34,8 @@ pub fn Entry.id(self) -> Str { @failure.event.id }
 
 pub fn Entry.choice_or_advice(self) -> Choice { @choice else @advice.choice }
 
+pub fn Entry.is_against_advice(self) -> Bool { @choice_or_advice() != @advice.choice }
+
 // Whether it's undecided, and "Take all the advice" would leave it so.
 pub fn Entry.is_left_to_her(self) -> Bool {
   @choice is none and @failure.doubtful_renewal is not none

@@ -282,3 +282,135 @@ test "deciding for another account leaves it, and the preview of all the advice 
   tab.click("Take the advice")
   expect steps(tab)[3..] == ["4 | Closing | elm | Correction: 23 seats | close1_elm"]
 }
+
+// Opens the preview, and gives how many it cancels, makes live and leaves to her.
+fn preview_all(tab: BrowserTab) -> List<Text> {
+  tab.click("Repair list")
+  tab.click("Close them all…")
+  tab.texts(css(".preview dd"))
+}
+
+fn leaves_acme(tab: BrowserTab) -> Bool {
+  is_left = preview_all(tab) == ["0", "0", "1"] and tab.is_disabled("Close them")
+  tab.click("Not now")
+  is_left
+}
+
+fn sheet(tab: BrowserTab) -> List<Text> {
+  tab.click("Download CSV")
+  tab.downloads().flat_map(file => file.text().lines()[1..].map(line => "{line}"))
+}
+
+test "the sample's last four accounts are closed at once, as one undo, and stay so" {
+  set_time_limit(120s)
+  tab = open_tab("/")
+  tab.click("Try a sample outage")
+  take_all(tab)
+  expect preview_all(tab) == ["2", "0", "0"] and figures(tab) == ["62", "114", "4"]
+  expect tab.texts(css(".preview tbody tr > *")).chunks(2).list().map(cells => cells.join(" | "))
+    == [
+      "delta-studio | Seats: 17 → 14",
+      "indigo-freight | Status: Active → Canceled",
+      "juniper-works | Status: Active → Canceled",
+      "willow-studio | Seats: 30 → 25",
+    ]
+  expect tab.texts(css(".preview .tally strong")) == ["62", "118", "0"]
+  tab.click("Close them")
+  expect figures(tab) == ["62", "118", "0"]
+  tab.click("Undo")
+  expect figures(tab) == ["62", "114", "4"] and tab.texts(css("h1")) == ["164 repairs"]
+  tab.click("Redo")
+  tab.reload()
+  tab.click("Repair list")
+  tab.click("Copy")
+  expect figures(tab) == ["62", "118", "0"]
+    and (tab.copied() else "").lines()[164..] == [
+      `{"step":165,"action":"correct","id":"close1_delta-studio","account":"delta-studio","type":"corrected","seats":"14"}`,
+      `{"step":166,"action":"correct","id":"close1_indigo-freight","account":"indigo-freight","type":"corrected","state":"canceled"}`,
+      `{"step":167,"action":"correct","id":"close1_juniper-works","account":"juniper-works","type":"corrected","state":"canceled"}`,
+      `{"step":168,"action":"correct","id":"close1_willow-studio","account":"willow-studio","type":"corrected","seats":"25"}`,
+    ]
+}
+
+test "none is offered while a failure is undecided" {
+  tab = open_lines(revived)
+  tab.click("Open {each("e2", "e3")} of acme")
+  tab.click("Drop")
+  expect refusal(tab) == ["It can't have a closing correction until every failure is decided."]
+  tab.click("Repair list")
+  expect not tab.is_visible("Close them all…")
+}
+
+test "once she goes against the advice the account is hers, and she may leave a value out" {
+  set_time_limit(120s)
+  tab = open_lines(revived)
+  take_all(tab)
+  expect preview_all(tab) == ["1", "0", "0"]
+  tab.click("Close them")
+  expect steps(tab) == replay_and_cancel and figures(tab) == ["0", "1", "0"]
+  tab.click("e3")
+  tab.click("Drop")
+  expect tab.is_visible(removal) and steps(tab) == []
+  tab.click("Undo")
+  expect steps(tab) == replay_and_cancel
+  tab.click("e3")
+  tab.click("Drop")
+  expect leaves_acme(tab)
+  tab.click(offer)
+  expect tab.texts(css(".closing label")) == ["Status: Canceled", "Plan: Team"]
+  tab.click("Plan: Team")
+  expect tab.texts(css(".after dd")) == ["Canceled", "Starter", "5", "4 Feb 2027"]
+  tab.click("Add it")
+  expect refusal(tab) == ["You left the plan out of its closing correction."]
+  expect steps(tab) == ["1 | Closing | acme | Correction: canceled | close1_acme"]
+  expect sheet(tab) == ["acme,plan,Starter,Team"]
+}
+
+test "a customer who came back is made live, with no mark" {
+  tab = open_lines(locked_out)
+  tab.click("Drop")
+  expect preview_all(tab) == ["0", "1", "0"]
+  tab.click("Close them")
+  expect steps(tab) == ["1 | Closing | acme | Correction: active | close1_acme"]
+  expect figures(tab) == ["0", "1", "0"] and tab.count(css(".steps .alert")) == 0
+}
+
+test "a tie with the cancellation leaves the status alone, and the page says why" {
+  tab = open_lines(
+    twice + [
+      "e3,2027-01-05T10:00:00Z,acme,canceled,ok,,,",
+      "e4,2027-01-05T10:00:00Z,acme,upgraded,failed,Team,,",
+    ]
+  )
+  take_all(tab)
+  expect preview_all(tab) == ["0", "0", "0"]
+  tab.click("Close them")
+  expect refusal(tab) == [no_comeback]
+  expect steps(tab) == [
+    "1 | Substitute | acme | Correction: Team | fix1_e4",
+    "2 | Closing | acme | Correction: 8 seats | close1_acme",
+  ]
+  expect sheet(tab) == ["acme,status,Canceled,Active"]
+}
+
+test "an account that was renewed after canceling is hers to close, and isn't revived" {
+  (button, status, verdict) =
+    each(("Drop", "Active", "Repaired"), ("Replay", "Canceled", "Differs in status"))
+  tab = open_lines(
+    twice + [
+      "e3,2027-01-03T10:00:00Z,acme,canceled,failed,,,",
+      "e4,2027-01-04T09:00:00Z,acme,renewed,ok,,,2027-02-04",
+    ]
+  )
+  tab.click(button)
+  expect leaves_acme(tab)
+  tab.click(offer)
+  expect tab.count(css(".closing .caution")) == 1
+    and tab.texts(css(".closing label")) == ["Seats: 8"]
+  tab.click("Add it")
+  expect steps(tab).last()?.ends_with("Closing | acme | Correction: 8 seats | close1_acme")
+    else false
+  tab.click("close1_acme")
+  expect tab.texts(css(".states section:nth-child(2) dd")) == [status, "Starter", "8", "4 Feb 2027"]
+  expect tab.texts(css(".states .verdict")) == [verdict]
+}

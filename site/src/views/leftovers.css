@@ -20,3 +20,4 @@ li {
 .link { font-weight: 600 }
 .gap { color: var(--destructive) }
 .offer { margin-top: 0.4rem }
+.close-all { width: 100% }

@@ -3,6 +3,7 @@ import browser
 import icons { Icon }
 import ./account_dialog { AccountDialog }
 import ./closing_form { ClosingForm }
+import ./closing_preview { ClosingPreview }
 import ../causes
 import ../desk
 import ../exports
@@ -11,6 +12,7 @@ import ../rules/repairs { Outcome }
 pub view Leftovers() {
   var opened: Text? = none
   var closing: Text? = none
+  var is_closing_all = false
 
   live differing = desk.outcomes.filter(outcome => outcome.verdict == :differs)
 
@@ -33,6 +35,11 @@ pub view Leftovers() {
         >
           <Icon name={icons.download}/> "CSV"
         </button>
+        if not desk.offers.is_empty() {
+          <button class="close-all" on.click={@is_closing_all = true}>
+            <Icon name={icons.list_checks}/> "Close them all…"
+          </button>
+        }
       </header>
       <ul>
         for outcome in @differing key outcome.account row_height 130 {
@@ -50,6 +57,7 @@ pub view Leftovers() {
     if @closing is some(account) {
       <ClosingForm account={account} on.close={@closing = none}/>
     }
+    if @is_closing_all { <ClosingPreview on.close={@is_closing_all = false}/> }
   </section>
 }
 

@@ -37,7 +37,7 @@ pub view Progress() {
 
 const verdicts: List<Verdict> = [:already_right, :repaired, :differs]
 
-view Tally(results: [Outcome]) {
+pub view Tally(results: [Outcome]) {
   counts = verdicts.map(verdict => (verdict, results.count(outcome => outcome.verdict == verdict)))
 
   <div class="tally">

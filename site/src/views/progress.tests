@@ -134,6 +134,9 @@ test "no button that saves can erase a decision that its tab has missed" {
     (["Drop"], "Undo"),
     (["Drop", "Undo"], "Redo"),
     (["Take all the advice…"], "Take the advice"),
+    (["Repair list", "Add a closing correction for elm"], "Add it"),
+    (["Repair list", "Close them all…"], "Close them"),
+    (["Repair list", "Close them all…", "Close them", "close1_elm"], "Remove it"),
     (["Log"], "Compare accounts"),
     (["Log"], "Try a sample outage"),
     (["Log"], "Forget this log"),
