@@ -46,7 +46,7 @@ pub view AccountDialog(account: Str, on.close) {
       if outcome.closing is some(closing) {
         <div class="row closed">
           <span>
-            <span class="badge success">"Closing"</span>
+            <span class="badge">"Closing"</span>
             " " <code>{closing.id}</code> ": {words.patch_parts(closing.patch).join(", ")}"
           </span>
           <button class="end" on.click={desk.remove_closing(account)}>"Remove it"</button>
@@ -63,8 +63,8 @@ pub view AccountDialog(account: Str, on.close) {
         }
       </div>
     </div>
-    if @is_closing {
-      <ClosingForm account={account} on.close={@is_closing = false}/>
-    }
   </dialog.Dialog>
+  if @is_closing {
+    <ClosingForm account={account} on.close={@is_closing = false}/>
+  }
 }

@@ -26,7 +26,7 @@ pub view ClosingPreview(on.close) {
   live left = desk.offers.count(offer => offer.is_left_to_her)
   live lines = @closed.map(line_for)
   live columns = [
-    column("account", "Account", sortable: false),
+    column("account", "Account", sortable: false, cell_class: "wrap"),
     column("changes", "What changes", sortable: false, cell_class: "wrap"),
   ]
   live table = data_table.table(@lines, line => line.account, @columns, is_paged: false)
@@ -51,7 +51,7 @@ pub view ClosingPreview(on.close) {
         <div><dt>"Left to you"</dt><dd>{@left.with_commas()}</dd></div>
       </dl>
       if not @lines.is_empty() {
-        <data_table.Table table={@table} label="Accounts to close" style.max-height="35dvh"/>
+        <data_table.Table table={@table} label="Accounts to close" cards={false} style.max-height="35dvh"/>
       }
       <Tally results={@results}/>
       if @left > 0 {

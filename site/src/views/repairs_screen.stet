@@ -168,7 +168,6 @@ view Steps() {
             class="badge"
             class.primary={line.action == "Replay"}
             class.hue-3={line.action == "Substitute"}
-            class.success={line.action == "Closing"}
           >
             {line.action}
           </span>
