@@ -72,16 +72,19 @@ pub spec fn writes(patch: Patch, field: Field) -> Bool {
   }
 }
 
+// The patch writes just the wanted values that can be closed, and makes each of them proper.
+pub spec fn closes(history: History, before: Subscription, wanted: [Field], patch: Patch) -> Bool {
+  every field: Field {
+    is_set = wanted.has(field) and can_close(history, before, field)
+    writes(patch, field) == is_set
+      and before.after(correction(patch))
+        .agrees_on(field, if is_set { history.proper } else { before })
+  }
+}
+
 // Sets those of the wanted values that can be closed. It's empty if there are none.
 pub fn closing_patch(history: History, before: Subscription, wanted: [Field]) -> Patch {
-  claim every field: Field {
-    writes(result, field) == (wanted.has(field) and can_close(history, before, field))
-  }
-
-  claim every field: Field {
-    goal = if writes(result, field) { history.proper } else { before }
-    before.after(correction(result)).agrees_on(field, goal)
-  }
+  claim closes(history, before, wanted, result)
 
   fields = closable(history, before).filter(field => wanted.has(field))
   whole = before.patch_to(history.proper)
@@ -99,6 +102,7 @@ pub type Closings = Map<Text, List<Field>>
 
 pub type Closing { pub readonly id: Text, pub readonly account: Text, pub readonly patch: Patch }
   claim not @patch.is_empty()
+  claim account_closed_by(@id) == @account
 
 // `taken` are the log's ids.
 pub fn closing_for(
@@ -107,16 +111,23 @@ pub fn closing_for(
   wanted: [Field],
   taken: Set<Text>,
 ) -> Closing? {
+  claim closes(history, before, wanted, result?.patch else Patch {})
+  claim if result is some(closing) {
+    closing.account == history.account and not taken.has(closing.id)
+  }
+
   patch = closing_patch(history, before, wanted)
   if patch.is_empty() { return none }
   Closing { id: unused_id(history.account, taken), account: history.account, patch }
 }
 
 fn unused_id(account: Str, taken: Set<Text>) -> Text {
-  claim not taken.has(result)
+  claim not taken.has(result) and account_closed_by(result) == account
 
   var round = 1
   loop {
+    invariant round >= 1
+
     id = "close{round}_{account}"
     if not taken.has(id) { return id }
     round += 1

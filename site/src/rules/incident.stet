@@ -66,6 +66,7 @@ pub type Incident {
   pub readonly failures: List<Failure>,
 }
   claim every delivery in @log { @ids.has(delivery.id) }
+  claim every failure in @failures { @ids.has(failure.event.id) }
   claim have_distinct_ids(@events) and are_in_time_order(@events)
   claim every delivery in @log {
     any event in @events { event.id == delivery.id }

@@ -1,11 +1,13 @@
 // Turns decisions into the repair list, and judges each account by what that list would leave.
 import time
 import ./advice { Choice, change_for }
-import ./closing { Closing, Closings, closing_for }
+import ./closing { Closing, Closings, closes, closing_for }
 import ./events { Event, are_in_time_order, has_succeeded, have_distinct_ids }
 import ./history { History }
 import ./incident { Failure, Incident }
-import ./subscription { Change, Field, Status, Subscription, applied, brings_back, correction }
+import ./subscription {
+  Change, Field, Patch, Status, Subscription, applied, brings_back, correction,
+}
 
 // What has been chosen for each failure, by its event's id.
 pub type Decisions = Map<Text, Choice>
@@ -48,6 +50,9 @@ pub fn repair_list(incident: Incident, decisions: Decisions) -> List<Repair> {
       result[earlier].event.happened <= result[later].event.happened
     }
   }
+
+  // So no closing correction can have one of these ids.
+  claim every repair in result { incident.ids.has(repair.id) or repair.id.starts_with("fix") }
 
   // The list has what was chosen, and nothing else.
   claim every repair in result {
@@ -100,6 +105,7 @@ fn repair_for(failure: Failure, decisions: Decisions, prefix: Str) -> Repair? {
 // The log may hold corrections from an earlier round, whose ids mustn't be used again.
 fn unused_prefix(events: [Event]) -> Text {
   claim every event in events { not event.id.starts_with(result) }
+  claim result.starts_with("fix")
 
   var round = 1
   loop {
@@ -161,6 +167,18 @@ pub type Outcome {
   claim (@verdict == :differs) == (@final != @proper)
   claim (@verdict == :already_right) == (@present == @proper and @final == @proper)
 
+// Its closing correction sets just those of the values that she wants that it can, under a new id.
+spec fn is_closed_as_wanted(
+  incident: Incident,
+  history: History,
+  closings: Closings,
+  outcome: Outcome,
+) -> Bool {
+  wanted = closings.get(outcome.account) else return outcome.closing is none
+  closes(history, outcome.unclosed, wanted, outcome.closing?.patch else Patch {})
+    and (if outcome.closing is some(closing) { not incident.ids.has(closing.id) })
+}
+
 fn judge(
   incident: Incident,
   history: History,
@@ -169,6 +187,7 @@ fn judge(
 ) -> Outcome {
   claim result.account == history.account and result.repairs == repairs
   claim result.present == history.present and result.proper == history.proper
+  claim is_closed_as_wanted(incident, history, closings, result)
 
   (account, present, proper) = (history.account, history.present, history.proper)
   unclosed = present.after_all(repairs.map(repair => repair.change))
@@ -200,6 +219,10 @@ pub fn outcomes(
     outcome.present == incident.histories[outcome.account].present
       and outcome.proper == incident.histories[outcome.account].proper
       and outcome.repairs == repairs.filter(repair => repair.event.account == outcome.account)
+  }
+
+  claim every outcome in result {
+    is_closed_as_wanted(incident, incident.histories[outcome.account], closings, outcome)
   }
 
   by_account = repairs.group_by(repair => repair.event.account)

@@ -21,7 +21,8 @@ fn line_for(outcome: Outcome) -> Line {
 
 pub view ClosingPreview(on.close) {
   live results = after_closing_all(desk.incident, desk.decided).results(desk.incident)
-  live taken = Set.of(desk.offers.filter(offer => not offer.is_left_to_her).map(offer => offer.account))
+  live taken =
+    Set.of(desk.offers.filter(offer => not offer.is_left_to_her).map(offer => offer.account))
   live closed = @results.filter(it => @taken.has(it.account)).sorted_by(it => it.account)
   live left = desk.offers.count(offer => offer.is_left_to_her)
   live lines = @closed.map(line_for)
@@ -51,7 +52,12 @@ pub view ClosingPreview(on.close) {
         <div><dt>"Left to you"</dt><dd>{@left.with_commas()}</dd></div>
       </dl>
       if not @lines.is_empty() {
-        <data_table.Table table={@table} label="Accounts to close" cards={false} style.max-height="35dvh"/>
+        <data_table.Table
+          table={@table}
+          label="Accounts to close"
+          cards={false}
+          style.max-height="35dvh"
+        />
       }
       <Tally results={@results}/>
       if @left > 0 {
