@@ -99,9 +99,7 @@ fn with_offers_taken(closings: Closings, offers: [Offer]) -> Closings {
   claim has_taken(closings, offers, result)
 
   var all = copy closings
-  for done, offer in offers {
-    invariant has_taken(closings, offers[..done], all)
-
+  for offer in offers {
     if not offer.is_left_to_her { all[offer.account] = offer.fields }
   }
 

@@ -163,6 +163,10 @@ pub fn entries(
     prove before == applied(failure.present, changes_for(above, failure.event.account))
     prove after == applied(failure.present, changes_for(found, failure.event.account))
     prove are_in_turn(found)
+
+    // Without these steps, the invariant about the advice takes a long search.
+    prove expected == expected_after(above, failure.event.account, failure.present)
+    prove are_advised_in_turn(found)
     states[failure.event.account] = after
     expectations[failure.event.account] = state_after(failure, expected, choice else advice.choice)
   }
