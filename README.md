@@ -62,8 +62,8 @@ experimental, and it has only been tried in Chromium.
   never had one. Where a differing account can't have one, the page says why.
 - **It sets just the values that would differ** after the account's other steps, to what the proper
   order gives. Seats are a total, or a change such as -3 if neither side has a total. A value that's
-  "Unknown" in the proper order is left alone, and so are seats that have a total only outside it.
-  It's never empty. Like the advice, it may overrule an earlier correction.
+  "Unknown" in the proper order is left alone, and so are seats that only a correction has given a
+  total. It's never empty. Like the advice, it may overrule an earlier correction.
 - **It makes a canceled subscription live only if the customer came back.** That takes a signup,
   reactivation or change of plan that isn't canceled later, whether or not it succeeded. A renewal
   isn't enough. Otherwise it leaves the status alone, and says why.
@@ -148,14 +148,14 @@ end at the list and the figures that the screens are given, and cover calls that
 rests on a check at run time.
 
 **An event that already succeeded under the same identifier is never applied again.** It's proved
-that, whatever is decided, no step of the repair list has an id that succeeded anywhere in the log,
-that no id is on the list twice, and that a replay keeps its event's id and content. The advice for
-such an event is proved to be a drop.
+that, whatever is decided, no step of the repair list, closing corrections included, has an id that
+succeeded anywhere in the log, that no id is on the list twice, and that a replay keeps its event's
+id and content. The advice for such an event is proved to be a drop.
 
 **A replay that would revive a subscription canceled later is never recommended.** "Canceled later"
 means that the account has a cancellation at or after the failure's time, or one with only a date on
-the failure's UTC day, even one that failed too. These are proved, for corrections as well as
-replays:
+the failure's UTC day, even one that failed too. These are proved of the steps for failures, both
+substitutes and replays:
 
 - Each choice is checked for a revival against its account's present state, followed by that
   account's earlier steps on the repair list.
@@ -171,18 +171,33 @@ replays:
 
 **An account is called repaired only when it matches the properly ordered history.** It's proved
 that every account gets a verdict, and that it's "Still differs" exactly when its successful
-deliveries, in the order they were processed, and then its steps of the repair list, give something
-other than its events applied once each in time order. A retry with no time of its own is proved to
-be given the earliest time that's no earlier than its event's, or than any success of its account
-above it, and no other line is changed. That it then runs after those at that same instant is only
-tested.
+deliveries, in the order they were processed, and then its steps of the repair list, with any
+closing correction, give something other than its events applied once each in time order. A retry
+with no time of its own is proved to be given the earliest time that's no earlier than its event's,
+or than any success of its account above it, and no other line is changed. That it then runs after
+those at that same instant is only tested.
+
+**A closing correction changes only what would end up wrong, and only to the proper order's value.**
+What's saved is which values you chose, and what they're set to is worked out each time. So these
+are proved whatever has been decided, undone or saved:
+
+- It writes only values that its account's other steps leave wrong, makes each of them proper, and
+  changes no other. It sets every value that you chose and that it's allowed to, and is never empty.
+- It revives a subscription only if the account has a signup, reactivation or change of plan that
+  isn't canceled later, whether the list is run from the top or that step is run alone.
+- An account has one at most, and they're in order of name.
+- One is offered exactly where there's none yet, no failure is undecided and some value can be set.
+  "Close them all" sets all such values for just those accounts, but for the ones that were renewed
+  after canceling or have a decision against the advice. It changes no decision about a failure.
+- Changing or clearing a decision removes its account's closing correction, and no other.
 
 **A renewal after a cancellation is yours to judge.** It's proved that each failure is given its
 account's first such pair, if there is one, and that "Take all the advice" never decides a failure
 of that account. It's proved to decide every other failure, and to leave your own decisions.
 
 **You see the result first.** It's proved that the outcome previewed for a choice is the one that
-its account has once that choice is made, with the other decisions as they are.
+its account has once that choice is made, with the other decisions as they are. The same is proved
+of adding a closing correction.
 
 **The advice mends what was lost.** If you take all of it for an account, as "Take all the advice"
 does for each that it doesn't leave to you, it's proved that the list leaves these as the proper
@@ -195,11 +210,11 @@ order has them, on any log:
 - The seats after a correction or a retry, if a lost event carries seats, and the account has a
   total both with its corrections and without. So a list that ran in part isn't counted twice.
 
-Also proved: the queue has every event that failed, and the repair list has just what was chosen and
-is in time order. Taking the advice for a failure never spoils a value that's right at its turn, and
-never cancels a subscription that should end up live. A correction is advised only where a replay
-would revive, or would give something else. The last two sentences take it that the account's
-earlier failures are decided, or will be given their advice.
+Also proved: the queue has every event that failed, and the list's steps for those are just what was
+chosen and are in time order. Taking the advice for a failure never spoils a value that's right at
+its turn, and never cancels a subscription that should end up live. A correction is advised only
+where a replay would revive, or would give something else. The last two sentences take it that the
+account's earlier failures are decided, or will be given their advice.
 
 These are only tested:
 
@@ -209,6 +224,8 @@ These are only tested:
 - That the advice on a new log still gets each value that the first list would have, whichever steps
   ran or failed again. A status that something other than a failure spoiled is the exception.
 - Reading a log, which includes which way it runs and whether a time is only a date.
+- That closing corrections come after the other steps on the screen and in the download, that each
+  has the first id that's free, and the counts in the preview of "Close them all".
 - The order of ties, the hourglass, the reasons and cautions given, the two downloads, saving and
   undo, and all that the page draws. The page tests read back its figures, lists and timeline.
 - That the page's JavaScript does what the proved code says. Stet has compared choices wrongly
@@ -222,8 +239,8 @@ retries that fail or have no time of their own, earlier corrections and choices 
 ## The code
 
 In site/src, rules/ has the rules, log/ reads a log, and views/ has the screens. desk.stet holds the
-log and the decisions, and the rest of what's shown is derived from those. rules/promises.stet and
-rules/mending.stet hold only proofs, about the list as a whole.
+log and the decisions, and the rest of what's shown is derived from those. rules/promises.stet,
+rules/closing_promises.stet and rules/mending.stet hold only proofs, about the list as a whole.
 
 It uses Stet's look, data_table, code_view's field, undo, uploads, icons, dialog, toasts, tabs,
 tooltips and shortcuts. It leaves out sortable, since the order of the repairs follows from the
