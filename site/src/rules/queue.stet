@@ -164,7 +164,15 @@ pub fn entries(
     prove after == applied(failure.present, changes_for(found, failure.event.account))
     prove are_in_turn(found)
 
-    // Without these steps, the invariant about the advice takes a long search.
+    // Without these steps, the invariants about the advice take a long search.
+    prove every turn, it in incident.failures {
+      if turn > done
+          and it.event.account == failure.event.account
+          and it.later_cancellation is not none {
+        failure.later_cancellation is not none
+      }
+    }
+
     prove expected == expected_after(above, failure.event.account, failure.present)
     prove are_advised_in_turn(found)
     states[failure.event.account] = after
