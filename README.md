@@ -18,10 +18,11 @@ experimental, and it has only been tried in Chromium.
 
 ## Open questions
 
-- **Should a closing correction set the status of an account that's canceled now, but that your own
-  earlier step revives?** Say the step leaves it Active and the proper order has Past due. If that
-  step didn't run, the closing correction would revive the account. So for now it leaves the status
-  alone there too, unless the customer came back.
+- **Should a substitute be kept once its correction has run?** Say the new log has `fix1_e3` as a
+  success. Kept, it would be sent again as `fix2_e3`, and a change such as +2 seats would count
+  twice. So for now it's lost, like a replay whose event has succeeded.
+- **Should a decision be kept if the new log makes it revive a canceled subscription?** For now it
+  is, like any choice against the advice. The question names it first, and the list marks it.
 
 ## What it takes a log to mean
 
@@ -66,7 +67,8 @@ experimental, and it has only been tried in Chromium.
   total. It's never empty. Like the advice, it may overrule an earlier correction.
 - **It makes a canceled subscription live only if the customer came back.** That takes a signup,
   reactivation or change of plan that isn't canceled later, whether or not it succeeded. A renewal
-  isn't enough. Otherwise it leaves the status alone, and says why.
+  isn't enough. Otherwise it leaves the status alone, and says why. That goes for an account that's
+  canceled now even where your own earlier step revives it, since that step may never run.
 - **You see each value before and after,** and the verdict, and may leave values out. An account has
   one at most, and you can remove it.
 - **Changing or clearing a decision for its account removes it,** and the page tells you. One undo
@@ -78,6 +80,31 @@ experimental, and it has only been tried in Chromium.
   id is `close1_` and the name, or `close2_` and so on: the first that no line of the log has, even
   one that was left out. In the download it's a `correct` step with no `replaces`.
 - **They're saved,** and count as decisions wherever the page asks before losing those.
+
+## Pasting a newer log
+
+If you've decided anything, a different log asks first: "Keep my decisions", "Start over" or
+"Cancel". The question says how many would be kept and how many lost, and names each lost one with
+its reason. If none can be kept, it offers only "Start over" and "Cancel".
+
+- **A decision belongs to its event:** the same id, account, time, type and values. The log's format
+  and the order of its lines don't matter, nor does the event's having failed again. A time that's
+  only a date isn't the same as that midnight written out.
+- **It's kept just as you made it.** A substitute has the values that you gave it, and a choice
+  against the advice is kept like any other. The question warns of each that would now revive a
+  canceled subscription, and didn't before.
+- **It's lost if its event has gone, has changed or is no longer a failure.** So that nothing is
+  applied twice, a replay is also lost if its event has succeeded, and a substitute if a correction
+  for its event, such as `fix1_e3` for e3, has newly succeeded. A drop or a substitute is kept for
+  an event that failed and has since succeeded.
+- **A closing correction is kept for the values that you chose,** if the new log, with the decisions
+  that are kept, would offer its account one for any of them. What they're set to is the new proper
+  order's. One that's lost doesn't come back when you decide the account's failures.
+- **Afterward, all that's shown is the new log's.** A failure whose decision was lost is undecided,
+  as new ones are. What's kept is saved, and you can change it as usual. Undo doesn't reach back to
+  the old log.
+- **If another tab changes the log or a decision while the question is open,** your answer does
+  nothing, and you're asked again about any decisions that there are by then.
 
 ## Three limits
 
@@ -137,8 +164,6 @@ Some things that you may notice:
   only makes up for failures, so that takes a closing correction.
 - Once a correction or a retry has changed an account's seats, the advice goes by the seats that it
   holds. It skips the failures that those already make up for, and the next takes up any difference.
-- Comparing a different log clears the decisions, after asking. It's proved that nothing replaces
-  the log without checking for decisions first, and getting a yes if there are any.
 
 ## The rules, and how they're kept
 
