@@ -115,11 +115,13 @@ fn unused_prefix(events: [Event]) -> Text {
   }
 }
 
-// Whether an id has the form that `repair_list` gives a correction.
-pub fn is_correction_id(id: Str) -> Bool {
-  (round, some(_)) = (id.strip_prefix("fix") else return false).cut('_') else return false
-  round.parse_digits(10) is not none
+// The event that an id would correct, if it has the form that `repair_list` gives a correction.
+pub fn event_corrected_by(id: Str) -> Str? {
+  (round, event) = (try id.strip_prefix("fix")).cut('_')
+  if round.parse_digits(10) is none { none } else { event }
 }
+
+pub fn is_correction_id(id: Str) -> Bool { event_corrected_by(id) is not none }
 
 // What an account holds once these steps have run from the top.
 pub spec fn after_running(incident: Incident, steps: [Repair], account: Str) -> Subscription {
