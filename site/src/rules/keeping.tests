@@ -1,6 +1,10 @@
 import ./events { Delivery }
 import ./fixtures { cancellation, date_only, failed, more_seats, ok, signup, upgrade }
-import ./subscription { Change, Patch, correction }
+import ./model
+import ./outages { Luck, Outage, Twist, closings_of, deliveries_of, whims_of }
+import ./queue { with_advice }
+import ./repairs { closing_list, repair_list, with_closing }
+import ./subscription { Change, Field, Patch, correction }
 
 const start = ok("a", 1, signup)
 const lost_upgrade = failed("b", 2, upgrade("Team"))
@@ -73,4 +77,92 @@ test "but not for one that failed, that's another event's, or that she had seen 
 
 test "a saved choice is lost if the earlier log doesn't show what it was for" {
   expect fate(:drop, [start, lost_upgrade], earlier: []) == "changed"
+}
+
+const counted_twice: List<Delivery> = [start, ok("c", 3, more_seats(1)), ok("c", 4, more_seats(1))]
+
+// She has dropped b, and closed acme. This gives what the new list ends with, or why it's lost.
+fn closing_fate(wanted: [Field], newer: [Delivery]) -> (List<Patch>, Text?) {
+  decided = with_closing(Decided { failures: Map.of_pairs([("b", :drop)]) }, "acme", wanted)
+  carryover = carry_over(Incident(counted_twice + [lost_upgrade]), decided, Incident(newer))
+  loss = carryover.lost_closings.get("acme")
+  if loss is none { expect carryover.kept.closings == decided.closings }
+  closings = closing_list(carryover.kept.results(Incident(newer)))
+  (closings.map(closing => closing.patch), loss.map(it => "{it.name}"))
+}
+
+test "a closing correction sets just the values that she chose, to the new proper order's" {
+  log = counted_twice + [lost_upgrade]
+  expect closing_fate([:seats], log) == ([Patch { seats: :total(6) }], none)
+  expect closing_fate([:seats], log + [ok("d", 5, more_seats(10))])
+    == ([Patch { seats: :total(16) }], none)
+  expect closing_fate([:plan, :seats], log + [ok("d", 5, upgrade("Max"))])
+    == ([Patch { seats: :total(6) }], none)
+}
+
+test "it outlasts a decision whose failure has gone, but not one whose failure is undecided" {
+  expect closing_fate([:seats], counted_twice) == ([Patch { seats: :total(6) }], none)
+  undecided = each(failed("b", 2, upgrade("Max")), failed("d", 5, upgrade("Max")))
+  expect closing_fate([:seats], counted_twice + [undecided]) == ([], "undecided")
+}
+
+test "it's lost if its account has gone, matches, or differs only in what she didn't choose" {
+  ran = ok("close1_acme", 9, correction(Patch { seats: :total(6) }))
+  expect closing_fate([:seats], [ok("z", 1, signup, "zed")]) == ([], "gone")
+  expect closing_fate([:seats], counted_twice + [ran]) == ([], "matches")
+  expect closing_fate([:seats], counted_twice + [lost_upgrade, ran]) == ([], "nothing_to_set")
+}
+
+test "a kept choice is named if the newer log makes it revive, unless it did already" {
+  (log, canceled) = ([start, lost_upgrade], [start, lost_upgrade, ok("c", 3, cancellation)])
+  choice = each(Choice.replay, Choice.correct(Patch { status: :active }))
+  decided = Decided { failures: Map.of_pairs([("b", choice)]) }
+  expect carry_over(Incident(log), decided, Incident(canceled)).new_revivals == ["b"]
+  expect carry_over(Incident(log), decided, Incident(log)).new_revivals == []
+  expect carry_over(Incident(canceled), decided, Incident(canceled)).new_revivals == []
+}
+
+// What a newer export has in place of one event.
+type Revision = the_same | left_out | luck(Luck) | another(Twist)
+
+fn revised(outage: [Twist], revisions: [Revision]) -> List<Delivery> {
+  var twists = outage.list(), missing = List<Text>()
+  for position, revision in revisions.first_items(outage.size) {
+    match revision {
+      :the_same => {}
+      :left_out => missing.push("e{position}")
+      :luck(luck) => twists[position].luck = luck
+      :another(twist) => twists[position] = twist
+    }
+  }
+
+  deliveries_of(twists).filter(line => not missing.has(line.id))
+}
+
+test "just what the plain model would keep is kept, and the rest is counted as lost" (
+  outage: Outage,
+  revisions: List<Revision>,
+  length: u8,
+  left_out: Field?,
+) {
+  log = deliveries_of(outage.first_items(max(0, outage.size - length % 3)))
+  newer = revised(outage, revisions)
+  (before, after) = (Incident(log), Incident(newer))
+  decided = Decided {
+    failures: with_advice(before, whims_of(outage)),
+    closings: closings_of(left_out),
+  }
+
+  carryover = carry_over(before, decided, after)
+  kept = carryover.kept
+  expect kept.count() + carryover.lost_count() == decided.count()
+  expect kept.failures
+    == decided.failures.filter((id, choice) => model.keeps_choice(log, newer, id, choice))
+
+  steps = repair_list(after, kept.failures)
+  expect kept.closings == decided.closings.filter(
+    (account, wanted) => model.keeps_closing(newer, kept.failures.keys(), steps, account, wanted)
+  )
+  expect closing_list(kept.results(after)).size == kept.closings.size
+  expect carry_over(after, kept, after).kept == kept
 }

@@ -1,8 +1,9 @@
 // A slow, plain model of the vendor, written from the brief and the first screen's guide. It shares
 // the rules' types and none of their functions, so that one slip can't change both.
+import ./advice { Choice }
 import ./events { Delivery }
 import ./repairs { Repair }
-import ./subscription { Change, Patch, Status, Subscription }
+import ./subscription { Change, Field, Patch, Status, Subscription }
 
 pub fn handled(take state: Subscription, change: Change) -> Subscription {
   match change.kind {
@@ -168,4 +169,37 @@ pub fn closing(log: [Delivery], before: Subscription, account: Str) -> Patch {
   is_dead = is_canceled(before) or is_canceled(present(log, account))
   if is_dead and not is_canceled(goal) and not came_back(log, account) { patch.status = none }
   patch
+}
+
+// Whether a choice that she made about `log` still stands once she has pasted `newer`.
+pub fn keeps_choice(log: [Delivery], newer: [Delivery], id: Str, choice: Choice) -> Bool {
+  was = first_lines(log).first_where(it => it.id == id) else return false
+  now = first_lines(newer).first_where(it => it.id == id) else return false
+  is_same = (was.account, was.happened, was.change) == (now.account, now.happened, now.change)
+    and at_the_latest(log, was) == at_the_latest(newer, now)
+  has_run = match choice {
+    :replay => went_through(newer, id)
+    :drop => false
+    :correct(_) => went_through(newer, "fix1_{id}") and not went_through(log, "fix1_{id}")
+  }
+
+  is_same and not has_run and newer.any(line => line.id == id and not line.has_succeeded)
+}
+
+// Whether a closing correction for these values does, given the ids and the steps that are kept.
+pub fn keeps_closing(
+  newer: [Delivery],
+  decided: [Text],
+  steps: [Repair],
+  account: Str,
+  wanted: [Field],
+) -> Bool {
+  patch = closing(newer, after_running(newer, steps, account), account)
+  newer.all(line => line.account != account or line.has_succeeded or decided.has(line.id))
+    and wanted.any(field => match field {
+      :status => patch.status is not none
+      :plan => patch.plan is not none
+      :seats => patch.seats is not :shift(0)
+      :paid_through => patch.paid_through is not none
+    })
 }
