@@ -10,6 +10,7 @@ import ./desk
 import ./rules/queue { Entry }
 import ./screens
 import ./views/accounts_screen { AccountsScreen }
+import ./views/log_question { LogQuestion }
 import ./views/log_screen { LogScreen }
 import ./views/progress { Progress }
 import ./views/queue_screen { QueueScreen }
@@ -21,7 +22,9 @@ claim before desk.decide(_, made) {
 
 // Nor can any throw her decisions away with their log, unless she says so.
 claim before desk.open(text) {
-  desk.would_lose_decisions(text) returned false or dialog.confirm returned true
+  desk.would_lose_decisions(text) returned false
+    or dialog.confirm returned true
+    or log_question.ask returned :start_over
 }
 
 view Page() {
@@ -52,6 +55,7 @@ view Page() {
       </tabs.Panel>
     </main>
     if commands.shows_help { <Help/> }
+    <LogQuestion/>
     <dialog.ConfirmDialog/>
     <toasts.ToastList/>
     <tooltips.Tooltips/>

@@ -2,11 +2,12 @@
 import json { Json }
 import storage
 import extra/undo { History }
-import ./log/reading { read_log }
+import ./log/reading { Reading, read_log }
 import ./rules/incident { Incident }
 import ./rules/advice { Choice }
 import ./rules/closing { Closings }
 import ./rules/events { Event }
+import ./rules/keeping { Carryover, carry_over }
 import ./rules/offers { Offer, after_closing_all, offers_in }
 import ./rules/queue
 import ./rules/repairs { Decided, Decisions, closing_list, repair_list, with_choice, with_closing }
@@ -28,9 +29,7 @@ pub live has_failed_to_save = @work.has_failed
 pub live reading = read_log(@log, is_saved: true)
 pub live is_open = @reading.is_usable()
 
-pub live incident =
-  Incident(if @is_open { @reading.deliveries } else { [] }, left_out_ids: @reading.left_out_ids)
-
+pub live incident = incident_in(@reading)
 pub live entries = queue.entries(@incident, @decisions)
 pub live undecided = @entries.count(entry => entry.choice is none)
 pub live left_to_her = @entries.filter(entry => entry.is_left_to_her())
@@ -38,6 +37,10 @@ pub live repair_steps = repair_list(@incident, @decisions)
 pub live outcomes = repairs.outcomes(@incident, @repair_steps, @decided.closings)
 pub live closing_steps = closing_list(@outcomes)
 pub live offers = offers_in(@incident, @entries, @outcomes)
+
+fn incident_in(found: Reading) -> Incident {
+  Incident(if found.is_usable() { found.deliveries } else { [] }, left_out_ids: found.left_out_ids)
+}
 
 pub fn entries_of(account: Str) -> List<queue.Entry> {
   @entries.filter(entry => entry.failure.event.account == account)
@@ -53,11 +56,36 @@ pub fn would_lose_decisions(text: Str) -> Bool {
   text != @log and @decided.count() > 0
 }
 
-// Decisions belong to the log that they were made about, so another log starts with none.
+// Starts over, with no decisions.
 pub fn open(text: Str) {
   if text == @log { return }
   @history.clear()
   @work.set(Work { log: text })
+}
+
+// A change of log that she has yet to agree to, and what it would do to her decisions.
+pub type Move {
+  from: Text,
+  to: Text,
+  pub readonly decided: Decided,
+  pub readonly carryover: Carryover,
+}
+
+pub fn move_to(text: Str) -> Move {
+  newer = incident_in(read_log(text, is_saved: true))
+  Move { from: @log, to: text, decided: @decided, carryover: carry_over(@incident, @decided, newer) }
+}
+
+// Whether what's saved is still what the move was worked out from.
+pub fn is_current(move: Move) -> Bool {
+  @work.read_again()
+  move.from == @log and move.decided == @decided
+}
+
+pub fn open_keeping(move: Move) {
+  kept = move.carryover.kept
+  @history.clear()
+  @work.set(Work { log: move.to, decisions: kept.failures, closings: kept.closings })
 }
 
 // Returns false if the tab had to catch up instead.

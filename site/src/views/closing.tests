@@ -1,6 +1,6 @@
 // Closing corrections, from the page.
 import test_tabs { BrowserTab, css, open_tab }
-import ./helpers { header, open_log, paste_log, small_log }
+import ./helpers { figures, log_of, open_log, paste_log, small_log, steps, take_all }
 
 with test_tabs
 
@@ -10,20 +10,6 @@ const twice: List<Text> = [
   "e2,2027-01-02T09:00:00Z,acme,seats_changed,ok,,+3,",
   "e2,2027-01-02T09:05:00Z,acme,seats_changed,ok,,+3,",
 ]
-
-fn log_of(lines: [Text]) -> Text { "{header}\n{lines.join("\n")}" }
-
-// Already right, repaired and still differing.
-fn figures(tab: BrowserTab) -> List<Text> { tab.texts(css(".progress > .tally strong")) }
-
-fn steps(tab: BrowserTab) -> List<Text> {
-  tab.click("Repair list")
-  tab.texts(css(".steps tbody tr > *"))
-    .chunks(5)
-    .list()
-    .filter(cells => cells.size == 5)
-    .map(cells => cells.join(" | "))
-}
 
 // Opens a log as if it had been saved, with these members after it.
 fn open_saved(lines: [Text], members: Str) -> BrowserTab {
@@ -205,11 +191,6 @@ test "a tab that missed a cleared decision catches up, and adds nothing" {
   tab.store(:local, "work", saved, is_heard: false)
   tab.click("Add it")
   expect tab.is_disabled("Add it") and tab.stored(:local, "work") == saved
-}
-
-fn take_all(tab: BrowserTab) {
-  tab.click("Take all the advice…")
-  tab.click("Take the advice")
 }
 
 const revived: List<Text> = [

@@ -1,4 +1,4 @@
-import test_tabs { BrowserTab, open_tab }
+import test_tabs { BrowserTab, css, open_tab }
 
 pub const header = "id,time,account,type,result,plan,seats,paid_through"
 
@@ -34,4 +34,23 @@ pub fn open_log(log: Str = small_log) -> BrowserTab {
 pub fn paste_log(tab: BrowserTab, log: Str) {
   tab.press_in("Event log", "ctrl+a")
   tab.paste("Event log", log)
+}
+
+pub fn log_of(lines: [Text]) -> Text { "{header}\n{lines.join("\n")}" }
+
+// Already right, repaired and still differing.
+pub fn figures(tab: BrowserTab) -> List<Text> { tab.texts(css(".progress > .tally strong")) }
+
+pub fn steps(tab: BrowserTab) -> List<Text> {
+  tab.click("Repair list")
+  tab.texts(css(".steps tbody tr > *"))
+    .chunks(5)
+    .list()
+    .filter(cells => cells.size == 5)
+    .map(cells => cells.join(" | "))
+}
+
+pub fn take_all(tab: BrowserTab) {
+  tab.click("Take all the advice…")
+  tab.click("Take the advice")
 }

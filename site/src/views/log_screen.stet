@@ -7,6 +7,7 @@ import widgets/dialog
 import widgets/toasts
 import ./example { Example }
 import ./format_guide { FormatGuide }
+import ./log_question
 import ../desk
 import ../log/reading { Reading, read_log }
 import ../log/rows { Problem }
@@ -62,14 +63,23 @@ fn may_replace_draft(text: Str) -> Bool {
   )
 }
 
-fn may_replace_log(text: Str) -> Bool {
-  if not desk.would_lose_decisions(text) { return true }
-  await dialog.confirm(
-    "Start over with this log?",
-    detail: "You'll lose {desk.decided.count().with_noun("decision", "decisions")} about the last one.",
-    accept: "Start over",
-    is_destructive: true,
-  )
+// Returns false if she cancels.
+fn replace_log(text: Str) -> Bool {
+  while desk.would_lose_decisions(text) {
+    move = desk.move_to(text)
+    answer = await log_question.ask(move)
+    if answer is :cancel { return false }
+    if desk.is_current(move) {
+      if answer is :keep { desk.open_keeping(move) } else { desk.open(text) }
+      return true
+    }
+
+    // Her answer was about counts that may no longer be true.
+    toasts.show("Another tab changed your work while the question was open.", kind: :warning)
+  }
+
+  desk.open(text)
+  true
 }
 
 action forget() {
@@ -90,9 +100,8 @@ pub view LogScreen(on.open) {
   action compare(text: Text) {
     skip if running
 
-    if not await may_replace_log(text) { return }
+    if not await replace_log(text) { return }
     @draft = text
-    desk.open(text)
     await on.open()
   }
 

@@ -112,7 +112,8 @@ test "a tab that missed another's decisions asks before a new log throws them aw
   paste_log(tab, small_log.replace("acme", "apex"))
   miss_a_decision(tab)
   tab.click("Compare accounts")
-  expect tab.is_visible("You'll lose 1 decision about the last one.")
+  expect tab.texts(css(".counts"))
+    == ["1 decision would be kept, and none lost. Starting over loses 1 decision."]
 }
 
 test "a correction that she has typed stays in its form while the tab catches up" {

@@ -1,0 +1,3 @@
+.keeping { width: 40rem }
+.stack { display: grid; grid-template-columns: minmax(0, 1fr) }
+.revivals { max-height: 20dvh; overflow: auto; overflow-wrap: anywhere }

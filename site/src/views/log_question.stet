@@ -1,0 +1,116 @@
+// The question that comes before a different log, if she has decided anything about the last one.
+import fields
+import extra/data_table { column }
+import widgets/dialog
+import ../desk { Move }
+import ../rules/keeping { ChoiceLoss, ClosingLoss }
+import ../words
+
+pub type Answer = keep | start_over | cancel
+
+var asked: Move? = none
+var answer: Answer? = none
+
+pub fn ask(move: Move) -> Answer {
+  if move.carryover.kept.count() == 0 {
+    is_sure = await dialog.confirm(
+      "Start over with this log?",
+      detail: "You'll lose {decisions(move.decided.count())} about the last one.",
+      accept: "Start over",
+      is_destructive: true,
+    )
+
+    return if is_sure { :start_over } else { :cancel }
+  }
+
+  (@asked, @answer) = (move, none)
+  on_exit(() => @asked = none)
+  await until @answer is not none
+  @answer else panic("she has answered")
+}
+
+fn decisions(count: Int) -> Text { count.with_noun("decision", "decisions") }
+
+// Draw it once, in a part of the page that's always there.
+pub view LogQuestion() {
+  if @asked is some(move) { <KeepDialog move={move} on.answer={@answer = value}/> }
+}
+
+data Line { decision: Text, reason: Text }
+
+Line is fields.Fields
+
+table choice_reason(loss: ChoiceLoss) -> Str {
+  :gone      => "Its event has gone."
+  :changed   => "Its event has changed."
+  :succeeded => "Its event has succeeded."
+  :corrected => "Its correction has already run."
+}
+
+table closing_reason(loss: ClosingLoss) -> Str {
+  :gone           => "Its account has gone."
+  :undecided      => "Its account has an undecided failure."
+  :matches        => "Its account no longer differs."
+  :nothing_to_set => "It can set none of the values that you chose."
+}
+
+fn lost_lines(move: Move) -> List<Line> {
+  choices = move.carryover.lost_choices.map((id, loss) => Line {
+    decision: "{words.verb(move.decided.failures[id])} {id}",
+    reason: choice_reason(loss),
+  })
+
+  closings = move.carryover.lost_closings.map((account, loss) => Line {
+    decision: "Closing correction for {account}",
+    reason: closing_reason(loss),
+  })
+
+  choices + closings
+}
+
+view KeepDialog(move: Move, on.answer: Answer) {
+  live lines = lost_lines(move)
+  live columns = [
+    column("decision", "Lost", sortable: false, cell_class: "wrap"),
+    column("reason", "Why", sortable: false, cell_class: "wrap"),
+  ]
+  live table = data_table.table(@lines, line => line.decision, @columns, is_paged: false)
+
+  (kept, lost) = (move.carryover.kept.count(), move.carryover.lost_count())
+  revivals = move.carryover.new_revivals
+
+  <dialog.AlertDialog
+    class="keeping"
+    aria-label="Keep your decisions with this log?"
+    on.close={on.answer(:cancel)}
+  >
+    <div class="stack">
+      <hgroup>
+        <h2>"Keep your decisions with this log?"</h2>
+        <p class="counts">
+          "{decisions(kept)} would be kept, and {if lost == 0 { "none" } else { lost.with_commas() }} lost. "
+          "Starting over loses {decisions(move.decided.count())}."
+        </p>
+      </hgroup>
+      if not @lines.is_empty() {
+        <data_table.Table
+          table={@table}
+          label="Decisions that would be lost"
+          cards={false}
+          style.max-height="35dvh"
+        />
+      }
+      if not revivals.is_empty() {
+        <p class="alert danger revivals" tabindex="0">
+          "If kept, your choice for {words.listed(revivals)} would now revive a canceled subscription, "
+          "which could be billed again. You can change that in the queue."
+        </p>
+      }
+      <footer class="row">
+        <button class="end" autofocus on.click={on.answer(:cancel)}>"Cancel"</button>
+        <button class="danger" on.click={on.answer(:start_over)}>"Start over"</button>
+        <button class="primary" on.click={on.answer(:keep)}>"Keep my decisions"</button>
+      </footer>
+    </div>
+  </dialog.AlertDialog>
+}

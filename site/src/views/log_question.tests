@@ -1,0 +1,169 @@
+// Keeping her decisions when she pastes a newer log, from the page.
+import test_tabs { BrowserTab, css, open_tab }
+import ./helpers { figures, log_of, open_log, paste_log, steps, take_all }
+import ../log/sample { sample_log }
+
+with test_tabs
+
+const lines: List<Text> = [
+  "e1,2026-12-04T09:00:00Z,acme,created,ok,Starter,5,2027-01-04",
+  "b1,2026-12-05T09:00:00Z,bolt,created,ok,Team,3,2027-01-05",
+  "c1,2026-12-06T09:00:00Z,cora,created,ok,Team,4,2027-01-06",
+  "e2,2027-01-04T09:00:00Z,acme,upgraded,failed,Team,,",
+  "e3,2027-01-04T10:00:00Z,acme,seats_changed,failed,,+2,",
+  "b2,2027-01-05T09:00:00Z,bolt,renewed,failed,,,2027-02-05",
+  "c2,2027-01-05T11:00:00Z,cora,seats_changed,ok,,+1,",
+  "c2,2027-01-05T11:05:00Z,cora,seats_changed,ok,,+1,",
+]
+
+const with_dune = log_of(lines + ["d1,2027-01-06T09:00:00Z,dune,created,failed,Team,2,2027-02-06"])
+
+const first_list: List<Text> = [
+  "1 | Replay | acme | Upgrade: Team | e2",
+  "2 | Substitute | acme | Correction: 9 seats | fix1_e3",
+  "3 | Closing | cora | Correction: 5 seats | close1_cora",
+]
+
+// She replays e2, substitutes 9 seats for e3, drops b2 and closes cora.
+fn open_decided() -> BrowserTab {
+  tab = open_log(log_of(lines))
+  tab.click("Replay")
+  tab.click("Open e3 of acme")
+  tab.click("Edit the correction")
+  tab.type("Seats", "9")
+  tab.click("Substitute this")
+  tab.click("Open b2 of bolt")
+  tab.click("Drop")
+  tab.click("Repair list")
+  tab.click("Add a closing correction for cora")
+  tab.click("Add it")
+  tab
+}
+
+fn compare(tab: BrowserTab, log: Str) {
+  tab.click("Log")
+  paste_log(tab, log)
+  tab.click("Compare accounts")
+}
+
+// The question's first sentence, and then each decision that it names as lost.
+fn question(tab: BrowserTab) -> List<Text> {
+  counts = tab.texts(css(".counts")).map(text => "{text.cut('.').0}")
+  counts + tab.texts(css(".keeping tbody tr > *")).chunks(2).list().map(cells => cells.join(" | "))
+}
+
+// How many failures are decided, and then the figures.
+fn progress(tab: BrowserTab) -> List<Text> { tab.texts(css(".decided strong")) + figures(tab) }
+
+const all_kept: List<Text> = ["4 decisions would be kept, and none lost"]
+
+test "her decisions are kept beside a new failure, are saved, and can be changed" {
+  tab = open_decided()
+  expect steps(tab) == first_list and progress(tab) == ["3 of 3", "0", "1", "2"]
+  compare(tab, with_dune)
+  expect question(tab) == all_kept and tab.count(css(".revivals")) == 0
+  tab.click("Keep my decisions")
+  for _ in 0..2 {
+    expect steps(tab) == first_list and progress(tab) == ["3 of 4", "0", "1", "3"]
+    expect tab.is_disabled("Undo")
+    tab.reload()
+  }
+
+  expect tab.browser_messages().is_empty()
+  tab.click("Drop")
+  expect steps(tab).size == 2
+  tab.click("Undo")
+  expect steps(tab) == first_list and tab.is_disabled("Undo")
+}
+
+test "canceling leaves the old log and her text, and starting over keeps nothing" {
+  tab = open_decided()
+  compare(tab, with_dune)
+  expect tab.texts(css("dialog footer button")) == ["Cancel", "Start over", "Keep my decisions"]
+  if each(true, false) { tab.click("Cancel") } else { tab.press("escape") }
+  expect steps(tab) == first_list and progress(tab) == ["3 of 3", "0", "1", "2"]
+  tab.click("Log")
+  expect tab.value("Event log") == with_dune
+  tab.click("Compare accounts")
+  tab.click("Start over")
+  expect steps(tab) == [] and progress(tab) == ["0 of 4", "0", "0", "4"]
+}
+
+fn json_line(line: Str) -> Text {
+  names = ["id", "time", "account", "type", "result", "plan", "seats", "paid_through"]
+  var members = List<Text>()
+  for position, cell in line.split(',').list() {
+    if not cell.is_empty() { members.push("\"{names[position]}\":\"{cell}\"") }
+  }
+
+  "\{{members.join(",")}}"
+}
+
+test "it doesn't matter that an event failed again, or how the log is written" {
+  tab = open_decided()
+  again: List<Text> = [
+    "e2,2027-01-06T09:00:00Z,acme,upgraded,failed,Team,,",
+    "e4,2027-01-06T10:00:00Z,acme,renewed,ok,,,2027-02-04",
+  ]
+  compare(tab, each(log_of(lines + again), lines.reversed().map(it => json_line(it)).join("\n")))
+  expect question(tab) == all_kept
+  tab.click("Keep my decisions")
+  expect steps(tab) == first_list and progress(tab) == ["3 of 3", "0", "1", "2"]
+}
+
+test "a decision whose event has gone or changed is named, and then lost" {
+  tab = open_decided()
+  newer = log_of(lines.filter(line => not line.starts_with("b2")))
+  compare(tab, newer.replace("failed,Team", "failed,Max"))
+  expect question(tab) == [
+    "2 decisions would be kept, and 2 lost",
+    "Replay e2 | Its event has changed.",
+    "Drop b2 | Its event has gone.",
+  ]
+  tab.click("Keep my decisions")
+  expect progress(tab) == ["1 of 2", "1", "1", "1"]
+  expect steps(tab) == [
+    "1 | Substitute | acme | Correction: 9 seats | fix1_e3",
+    "2 | Closing | cora | Correction: 5 seats | close1_cora",
+  ]
+}
+
+test "a closing correction is lost to a new failure, and deciding that doesn't bring it back" {
+  tab = open_decided()
+  compare(tab, log_of(lines + ["c3,2027-01-06T09:00:00Z,cora,upgraded,failed,Max,,"]))
+  expect question(tab) == [
+    "3 decisions would be kept, and 1 lost",
+    "Closing correction for cora | Its account has an undecided failure.",
+  ]
+  tab.click("Keep my decisions")
+  expect steps(tab) == first_list[..2] and progress(tab) == ["3 of 4", "0", "0", "3"]
+  tab.click("Queue")
+  tab.click("Open c3 of cora")
+  tab.click("Replay")
+  expect steps(tab) == first_list[..2] + ["3 | Replay | cora | Upgrade: Max | c3"]
+}
+
+fn copied_list(tab: BrowserTab) -> Text {
+  tab.click("Repair list")
+  tab.click("Copy")
+  tab.copied() else panic("it was copied")
+}
+
+test "all of the sample's are kept, and with an unrelated log she can only start over" {
+  set_time_limit(120s)
+  tab = open_tab("/")
+  tab.click("Try a sample outage")
+  take_all(tab)
+  tab.click("Repair list")
+  tab.click("Close them all…")
+  tab.click("Close them")
+  before = copied_list(tab)
+  compare(tab, "{sample_log().trim()}\nn1,2027-01-08T09:00:00Z,newco,created,ok,Team,2,2027-02-08")
+  expect question(tab) == ["214 decisions would be kept, and none lost"]
+  tab.click("Keep my decisions")
+  expect copied_list(tab) == before and before.lines().size == 168
+  expect figures(tab) == ["63", "118", "0"]
+  compare(tab, log_of(lines))
+  expect tab.is_visible("You'll lose 214 decisions about the last one.")
+  expect tab.texts(css("dialog button:not(.toast *)")) == ["Cancel", "Start over"]
+}
