@@ -1,5 +1,5 @@
 import test_tabs { css }
-import ./views/helpers { open_log, small_log }
+import ./views/helpers { open_log, paste_log, small_log, take_all }
 
 with test_tabs
 
@@ -28,6 +28,17 @@ test "so does each dialog for closing corrections" {
     expect not tab.overflows_horizontally(css("dialog"))
     tab.click(way_out)
   }
+}
+
+test "and so does the question before a newer log" {
+  log = small_log.replace("b2,", "evt_{"0123456789".repeat(6)},")
+  tab = open_log(log)
+  tab.resize(390, 800)
+  take_all(tab)
+  tab.click("Log")
+  paste_log(tab, each(small_log, log + "\nb4,2027-01-07 09:00,birch,canceled,ok,,,"))
+  tab.click("Compare accounts")
+  expect tab.is_visible("Keep my decisions") and not tab.overflows_horizontally(css("dialog"))
 }
 
 test "the keyboard can reach every tooltip" {

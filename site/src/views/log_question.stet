@@ -102,12 +102,12 @@ view KeepDialog(move: Move, on.answer: Answer) {
       }
       if not revivals.is_empty() {
         <p class="alert danger revivals" tabindex="0">
-          "If kept, your choice for {words.listed(revivals)} would now revive a canceled subscription, "
-          "which could be billed again. You can change that in the queue."
+          "With this log, {revivals.size.with_noun("kept decision", "kept decisions")} would revive a "
+          "canceled subscription, which could be billed again. Check {words.listed(revivals)} in the queue."
         </p>
       }
       <footer class="row">
-        <button class="end" autofocus on.click={on.answer(:cancel)}>"Cancel"</button>
+        <button autofocus on.click={on.answer(:cancel)}>"Cancel"</button>
         <button class="danger" on.click={on.answer(:start_over)}>"Start over"</button>
         <button class="primary" on.click={on.answer(:keep)}>"Keep my decisions"</button>
       </footer>

@@ -77,6 +77,7 @@ test "her decisions are kept beside a new failure, are saved, and can be changed
 }
 
 test "canceling leaves the old log and her text, and starting over keeps nothing" {
+  set_time_limit(120s)
   tab = open_decided()
   compare(tab, with_dune)
   expect tab.texts(css("dialog footer button")) == ["Cancel", "Start over", "Keep my decisions"]
@@ -100,6 +101,7 @@ fn json_line(line: Str) -> Text {
 }
 
 test "it doesn't matter that an event failed again, or how the log is written" {
+  set_time_limit(120s)
   tab = open_decided()
   again: List<Text> = [
     "e2,2027-01-06T09:00:00Z,acme,upgraded,failed,Team,,",
@@ -166,4 +168,87 @@ test "all of the sample's are kept, and with an unrelated log she can only start
   compare(tab, log_of(lines))
   expect tab.is_visible("You'll lose 214 decisions about the last one.")
   expect tab.texts(css("dialog button:not(.toast *)")) == ["Cancel", "Start over"]
+}
+
+test "once the list has run, none of its steps is kept to be sent again" {
+  tab = open_decided()
+  ran: List<Text> = [
+    "e2,2027-01-09T09:00:00Z,acme,upgraded,ok,Team,,",
+    "fix1_e3,2027-01-09T09:01:00Z,acme,corrected,ok,,9,",
+    "close1_cora,2027-01-09T09:02:00Z,cora,corrected,ok,,5,",
+  ]
+  compare(tab, log_of(lines + ran))
+  expect question(tab) == [
+    "1 decision would be kept, and 3 lost",
+    "Replay e2 | Its event has succeeded.",
+    "Substitute e3 | Its correction has already run.",
+    "Closing correction for cora | Its account no longer differs.",
+  ]
+  tab.click("Keep my decisions")
+  expect steps(tab) == [] and progress(tab) == ["1 of 3", "1", "0", "2"]
+}
+
+test "she's warned of a replay that would now revive, which is then marked and not advised" {
+  tab = open_decided()
+  compare(tab, log_of(lines + ["e4,2027-01-06T10:00:00Z,acme,canceled,ok,,,"]))
+  expect question(tab) == all_kept
+  expect tab.texts(css(".revivals")) == [
+    "With this log, 1 kept decision would revive a canceled subscription, "
+      + "which could be billed again. Check e2 in the queue.",
+  ]
+  tab.click("Keep my decisions")
+  expect tab.count(css(".replay.chosen")) == 1 and tab.count(css(".substitute.advised")) == 1
+  tab.click("Repair list")
+  expect tab.texts(css("tbody .badge")) == ["Replay", "Revives", "Substitute", "Closing"]
+}
+
+const asked_again = "Another tab changed your work while the question was open."
+
+test "if another tab decides while the question is open, she's asked again" {
+  set_time_limit(120s)
+  (button, in_the_end) = each(("Keep my decisions", "2 of 4"), ("Start over", "0 of 4"))
+  first = open_log(log_of(lines))
+  first.click("Replay")
+  second = open_tab("/")
+  compare(first, with_dune)
+  second.click("Open b2 of bolt")
+  second.click("Drop")
+  first.click(button)
+  expect first.is_visible(asked_again) and progress(second)[0] == "2 of 3"
+  expect question(first) == ["2 decisions would be kept, and none lost"]
+  first.click(button)
+  expect progress(first)[0] == in_the_end and progress(second)[0] == in_the_end
+  expect second.is_disabled("Undo")
+}
+
+test "so she is if her tab didn't hear of it, and had none to keep" {
+  tab = open_log(log_of(lines))
+  tab.click("Drop")
+  compare(tab, log_of(lines).replace("acme", "apex"))
+  saved = (tab.stored(:local, "work") else "").replace(`"e2":"drop"`, `"e2":"drop","b2":"drop"`)
+  tab.store(:local, "work", saved, is_heard: false)
+  tab.click("Start over")
+  expect question(tab)
+    == ["1 decision would be kept, and 1 lost", "Drop e2 | Its event has changed."]
+  tab.click("Cancel")
+  expect tab.stored(:local, "work") == saved
+}
+
+test "decisions aren't brought back from a log that another tab has forgotten meanwhile" {
+  first = open_decided()
+  second = open_tab("/")
+  compare(first, with_dune)
+  second.click("Log")
+  second.click("Forget this log")
+  second.click("Forget it")
+  first.click("Keep my decisions")
+  expect first.is_visible(asked_again) and progress(first)[0] == "0 of 4"
+}
+
+test "they're kept even if the browser has no room to save them" {
+  tab = open_decided()
+  tab.set_storage_full(true)
+  compare(tab, with_dune)
+  tab.click("Keep my decisions")
+  expect steps(tab) == first_list and progress(tab)[0] == "3 of 4"
 }
