@@ -27,6 +27,11 @@ claim before desk.open(text) {
     or log_question.ask returned :start_over
 }
 
+// Nor keep any but those that she was told of, and agreed to.
+claim before desk.open_keeping(move) {
+  log_question.ask(move) returned :keep and desk.is_current(move) returned true
+}
+
 view Page() {
   <div class="app" on.keydown={commands.press(event)}>
     <header class="top">

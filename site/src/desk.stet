@@ -73,7 +73,12 @@ pub type Move {
 
 pub fn move_to(text: Str) -> Move {
   newer = incident_in(read_log(text, is_saved: true))
-  Move { from: @log, to: text, decided: @decided, carryover: carry_over(@incident, @decided, newer) }
+  Move {
+    from: @log,
+    to: text,
+    decided: @decided,
+    carryover: carry_over(@incident, @decided, newer),
+  }
 }
 
 // Whether what's saved is still what the move was worked out from.

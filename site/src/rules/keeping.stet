@@ -1,17 +1,62 @@
 // Which of her decisions about one log can be carried over to another.
-import ./advice { Choice }
-import ./closing { Closings }
-import ./events { Event }
+import ./advice { Choice, keeps_canceled }
+import ./closing { Closings, can_close }
+import ./events { Event, has_succeeded }
 import ./incident { Incident }
 import ./offers { offers_in }
 import ./queue { Entry, entries }
 import ./repairs { Decided, Decisions, Outcome, event_corrected_by }
+import ./subscription { Field }
 
 // Why a choice for a failure can't be kept.
 pub type ChoiceLoss = gone | changed | succeeded | corrected
 
 // Why a closing correction can't be.
 pub type ClosingLoss = gone | undecided | matches | nothing_to_set
+
+spec fn is_newly_corrected(earlier: Incident, newer: Incident, id: Str) -> Bool {
+  any event in newer.events {
+    event_corrected_by(event.id) == id
+      and has_succeeded(newer.log, event.id)
+      and not has_succeeded(earlier.log, event.id)
+  }
+}
+
+// The very event is still a failure, and what the choice sends hasn't been applied meanwhile.
+pub spec fn can_keep_choice(earlier: Incident, newer: Incident, id: Str, choice: Choice) -> Bool {
+  has_run = match choice {
+    :replay => has_succeeded(newer.log, id)
+    :drop => false
+    :correct(_) => is_newly_corrected(earlier, newer, id)
+  }
+
+  not has_run and any was in earlier.events {
+    any now in newer.events {
+      was.id == id
+        and now.id == id
+        and now.account == was.account
+        and now.happened == was.happened
+        and now.is_date_only == was.is_date_only
+        and now.change == was.change
+        and now.failures > 0
+    }
+  }
+}
+
+spec fn is_all_decided(queue: [Entry], account: Str) -> Bool {
+  queue.all(entry => entry.failure.event.account != account or entry.choice is not none)
+}
+
+// Its account has no undecided failure, and it can set one of the values that she wants.
+spec fn can_keep_closing(
+  newer: Incident,
+  queue: [Entry],
+  outcome: Outcome,
+  wanted: [Field],
+) -> Bool {
+  is_all_decided(queue, outcome.account)
+    and wanted.any(field => can_close(newer.histories[outcome.account], outcome.unclosed, field))
+}
 
 // Only how often it has failed or succeeded may differ.
 fn is_same_event(earlier: Event, newer: Event) -> Bool {
@@ -20,15 +65,29 @@ fn is_same_event(earlier: Event, newer: Event) -> Bool {
 
 // The events for which a correction has succeeded since the earlier log.
 fn newly_corrected(earlier: Incident, newer: Incident) -> Set<Text> {
+  claim every id: Text { result.has(id) == is_newly_corrected(earlier, newer, id) }
+
   known = Set.of(earlier.events.filter(event => event.successes > 0).map(event => event.id))
-  Set.of(
-    newer.events
-      .filter(event => event.successes > 0 and not known.has(event.id))
-      .filter_map(event => event_corrected_by(event.id).map(id => "{id}"))
-  )
+  prove every id: Text { known.has(id) == has_succeeded(earlier.log, id) }
+  var corrected = Set<Text>()
+  for done, event in newer.events {
+    invariant every id: Text {
+      corrected.has(id) == newer.events[..done].any(
+        it => it.successes > 0 and not known.has(it.id) and event_corrected_by(it.id) == id
+      )
+    }
+
+    if event.successes == 0 or known.has(event.id) { continue }
+    if event_corrected_by(event.id) is some(id) { corrected.add(id) }
+  }
+
+  corrected
 }
 
 fn events_by_id(incident: Incident) -> Map<Text, Event> {
+  claim every event in incident.events { result.get(event.id) == event }
+  claim every id, event in result { event.id == id and incident.events.has(event) }
+
   Map.of(incident.events, event => (event.id, event))
 }
 
@@ -45,6 +104,11 @@ fn choice_loss(choice: Choice, earlier: Event?, newer: Event?, is_corrected: Boo
 
 // The choices that can't be kept, by their events' ids.
 fn choices_lost(earlier: Incident, decisions: Decisions, newer: Incident) -> Map<Text, ChoiceLoss> {
+  claim every id: Text {
+    result.has(id)
+      == (decisions.get(id) is some(choice) and not can_keep_choice(earlier, newer, id, choice))
+  }
+
   (before, after) = (events_by_id(earlier), events_by_id(newer))
   corrected = newly_corrected(earlier, newer)
   var lost = Map<Text, ChoiceLoss>()
@@ -65,11 +129,47 @@ fn closings_lost(
   results: [Outcome],
   closings: Closings,
 ) -> Map<Text, ClosingLoss> {
-  offered = Map.of(offers_in(newer, queue, results), offer => (offer.account, offer.fields))
+  proved require results.map(outcome => outcome.account) == newer.histories.keys()
+  proved require every outcome in results { outcome.closing is none }
+  claim every account, _ in result { closings.has(account) }
+  claim every account, wanted in closings {
+    result.has(account)
+      != results.any(it => it.account == account and can_keep_closing(newer, queue, it, wanted))
+  }
+
+  offers = offers_in(newer, queue, results)
+  offered = Map.of(offers, offer => (offer.account, offer.fields))
   undecided = Set.of(queue.filter(it => it.choice is none).map(it => it.failure.event.account))
   differing = Set.of(results.filter(it => it.verdict is :differs).map(it => it.account))
   var lost = Map<Text, ClosingLoss>()
+  prove results.all_distinct(outcome => outcome.account)
+  prove every offer in offers { offered.has(offer.account) }
+  prove every account, fields in offered {
+    any offer in offers { offer.account == account and offer.fields == fields }
+  }
+
+  prove every outcome in results {
+    every field: Field {
+      (offered.get(outcome.account) is some(fields) and fields.has(field))
+        == (is_all_decided(queue, outcome.account)
+          and can_close(newer.histories[outcome.account], outcome.unclosed, field))
+    }
+  }
+
+  prove every account, wanted in closings {
+    (offered.get(account) is some(fields) and wanted.any(field => fields.has(field)))
+      == results.any(it => it.account == account and can_keep_closing(newer, queue, it, wanted))
+  }
+
   for account, wanted in closings {
+    invariant every it: Text {
+      lost.has(it)
+        == (closings.has(it)
+          and not _rest.has(it)
+          and not (offered.get(it) is some(fields)
+            and closings[it].any(field => fields.has(field))))
+    }
+
     if offered.get(account) is some(fields) and wanted.any(field => fields.has(field)) { continue }
     lost[account] = if not newer.histories.has(account) {
       :gone
@@ -85,9 +185,27 @@ fn closings_lost(
   lost
 }
 
+spec fn is_reviving(queue: [Entry], id: Str) -> Bool {
+  any entry in queue {
+    entry.failure.event.id == id
+      and not keeps_canceled(entry.failure, entry.before, entry.choice else :drop)
+  }
+}
+
 // The failures whose choices revive a subscription that was canceled later.
 fn reviving(queue: [Entry]) -> List<Text> {
+  claim every id: Text { result.has(id) == is_reviving(queue, id) }
+
   queue.filter(entry => entry.revives(entry.choice else :drop)).map(entry => entry.failure.event.id)
+}
+
+fn newly_reviving(old_queue: [Entry], queue: [Entry]) -> List<Text> {
+  claim every id: Text {
+    result.has(id) == (is_reviving(queue, id) and not is_reviving(old_queue, id))
+  }
+
+  known = Set.of(reviving(old_queue))
+  reviving(queue).filter(id => not known.has(id))
 }
 
 // What becomes of her decisions. The question shows this very value, and keeping them saves it.
@@ -102,16 +220,63 @@ pub data Carryover {
 pub fn Carryover.lost_count(self) -> Int { @lost_choices.size + @lost_closings.size }
 
 pub fn carry_over(earlier: Incident, decided: Decided, newer: Incident) -> Carryover {
+  // Just what can be kept is, and it's the very choice that she made.
+  claim every id: Text {
+    made = decided.failures.get(id)
+    is_kept = made is some(choice) and can_keep_choice(earlier, newer, id, choice)
+    result.kept.failures.get(id) == if is_kept { made } else { none }
+  }
+
+  claim if entries(newer, result.kept.failures) returns queue {
+    if (Decided { failures: result.kept.failures }).results(newer) returns results {
+      every account: Text {
+        made = decided.closings.get(account)
+        is_kept = made is some(wanted)
+          and results.any(
+            it => it.account == account and can_keep_closing(newer, queue, it, wanted)
+          )
+        result.kept.closings.get(account) == if is_kept { made } else { none }
+      }
+    }
+  }
+
+  // Each of the rest is named as lost, and nothing else is.
+  claim every id: Text {
+    result.lost_choices.has(id) == (decided.failures.has(id) and not result.kept.failures.has(id))
+  }
+
+  claim every account: Text {
+    result.lost_closings.has(account)
+      == (decided.closings.has(account) and not result.kept.closings.has(account))
+  }
+
+  claim result.kept.count() + result.lost_count() == decided.count()
+
+  // A kept choice is named just if it revives now, and didn't before.
+  claim if entries(newer, result.kept.failures) returns queue {
+    if entries(earlier, decided.failures) returns old_queue {
+      every id: Text {
+        result.new_revivals.has(id) == (is_reviving(queue, id) and not is_reviving(old_queue, id))
+      }
+    }
+  }
+
   lost_choices = choices_lost(earlier, decided.failures, newer)
   failures = decided.failures.filter((id, _) => not lost_choices.has(id))
   queue = entries(newer, failures)
   lost_closings = closings_lost(newer, queue, Decided { failures }.results(newer), decided.closings)
   closings = decided.closings.filter((account, _) => not lost_closings.has(account))
-  known_revivals = Set.of(reviving(entries(earlier, decided.failures)))
-  Carryover {
-    kept: Decided { failures, closings },
-    lost_choices,
-    lost_closings,
-    new_revivals: reviving(queue).filter(id => not known_revivals.has(id)),
-  }
+  proof sizes_add_up(decided.failures, failures, lost_choices)
+  proof sizes_add_up(decided.closings, closings, lost_closings)
+  new_revivals = newly_reviving(entries(earlier, decided.failures), queue)
+  Carryover { kept: Decided { failures, closings }, lost_choices, lost_closings, new_revivals }
+}
+
+proof fn sizes_add_up<V: Copy, L: Copy>(all: Map<Text, V>, kept: Map<Text, V>, lost: Map<Text, L>) {
+  require every id: Text { all.has(id) == (kept.has(id) or lost.has(id)) }
+  require every id: Text { not (kept.has(id) and lost.has(id)) }
+  claim kept.size + lost.size == all.size
+
+  pigeonhole(all.keys(), id => id, kept.keys() + lost.keys())
+  pigeonhole(kept.keys() + lost.keys(), id => id, all.keys())
 }

@@ -54,6 +54,11 @@ pub fn repair_list(incident: Incident, decisions: Decisions) -> List<Repair> {
   // So no closing correction can have one of these ids.
   claim every repair in result { incident.ids.has(repair.id) or repair.id.starts_with("fix") }
 
+  // So a later log shows which event a correction was for.
+  claim every repair in result {
+    repair.is_replay or event_corrected_by(repair.id) == repair.event.id
+  }
+
   // The list has what was chosen, and nothing else.
   claim every repair in result {
     decisions.get(repair.event.id)
@@ -106,9 +111,14 @@ fn repair_for(failure: Failure, decisions: Decisions, prefix: Str) -> Repair? {
 fn unused_prefix(events: [Event]) -> Text {
   claim every event in events { not event.id.starts_with(result) }
   claim result.starts_with("fix")
+  claim every id: Text {
+    if (result + id).size <= Size.max_items() { event_corrected_by(result + id) == id }
+  }
 
   var round = 1
   loop {
+    invariant round >= 1
+
     prefix = "fix{round}_"
     if not events.any(event => event.id.starts_with(prefix)) { return prefix }
     round += 1
