@@ -43,9 +43,6 @@ proof fn is_in_queue(earlier: Incident, newer: Incident, id: Str, choice: Choice
   claim any failure in newer.failures {
     failure.event.id == id and (choice is not :replay or failure.event.successes == 0)
   }
-
-  prove any event in newer.events.filter(it => it.failures > 0) { event.id == id }
-  prove any event in newer.failures.map(it => it.event) { event.id == id }
 }
 
 // So is each closing correction.

@@ -82,6 +82,15 @@ pub fn repair_list(incident: Incident, decisions: Decisions) -> List<Repair> {
   prove every failure in failures { not failure.event.id.starts_with(prefix) }
   repairs = failures.filter_map(failure => repair_for(failure, decisions, prefix))
 
+  // Without this step, the claim about `event_corrected_by` takes a long search.
+  prove every failure in failures {
+    if repair_for(failure, decisions, prefix) returns found {
+      if found is some(repair) and not repair.is_replay {
+        event_corrected_by(repair.id) == repair.event.id
+      }
+    }
+  }
+
   // Without this induction, the claim about `sendings` takes a long search.
   proof sends_in_order(failures, decisions, prefix)
   repairs
