@@ -110,8 +110,9 @@ its reason. If none can be kept, it offers only "Start over" and "Cancel".
 
 Each of these can leave a canceled customer billed.
 
-- **A saved decision is kept even if its account was renewed after canceling.** Its failure has the
-  caution, but the repair list's screen only names an account while something is undecided.
+- **A saved decision is kept even if its account was renewed after canceling,** and so is one that
+  you keep for a newer log. Its failure has the caution, but the repair list's screen only names an
+  account while something is undecided.
 - **A cancellation with only a date stays at midnight,** so a success later that day overtakes it,
   and the proper order can then have the account live.
 - **A log that reads as well either way is taken as pasted.** One such is just a failure, a
@@ -136,7 +137,8 @@ Each of these can leave a canceled customer billed.
    You can close those here, one at a time or all at once. Once you've run the steps, you can paste
    the new log to check. Log a correction, closing or not, with the type `corrected`, and it counts
    toward the present state but not toward the proper order. Log each step with the time at which it
-   ran. It doesn't matter if only some ran, or if one failed again.
+   ran. It doesn't matter if only some ran, or if one failed again. "Start over" lets the advice
+   allow for what ran, while a decision that you keep stays as you made it.
 
 Some things that you may notice:
 
@@ -167,7 +169,7 @@ Some things that you may notice:
 
 ## The rules, and how they're kept
 
-The proofs are about site/src/rules/, apart from the two about asking first. They start from the
+The proofs are about site/src/rules/, apart from those about asking first. They start from the
 log's lines once those have been read, so they don't see a line that was left out or misread. They
 end at the list and the figures that the screens are given, and cover calls that return. No rule
 rests on a check at run time.
@@ -192,7 +194,8 @@ substitutes and replays:
   revive" exactly when it doesn't, but would if run alone. The queue warns of just those choices.
 - No button or key makes a choice for a failure without checking whether to ask you first, and
   getting a yes if so. That it checks the right failure is only tested. Undo, or a decision about
-  an earlier failure, can make a step revive with no question, and the step is then marked.
+  an earlier failure, can make a step revive with no question, and the step is then marked. "Keep
+  my decisions" has a warning of its own instead, as below.
 
 **An account is called repaired only when it matches the properly ordered history.** It's proved
 that every account gets a verdict, and that it's "Still differs" exactly when its successful
@@ -215,6 +218,23 @@ are proved whatever has been decided, undone or saved:
   "Close them all" sets all such values for just those accounts, but for the ones that were renewed
   after canceling or have a decision against the advice. It changes no decision about a failure.
 - Changing or clearing a decision removes its account's closing correction, and no other.
+
+**A kept decision is the very choice that you made, about the very event that you made it for.**
+These are proved for any two logs, whatever has been decided or saved:
+
+- A choice is kept, unchanged, exactly when "Pasting a newer log" says so. So is a closing
+  correction, with the values that you chose. Nothing else is decided in the new log.
+- If the new log shows that a step for a failure has run, from the list as it stood, what's kept has
+  no step for that failure, under any id.
+- The kept choices to warn of are just those that revive a subscription now, and didn't before.
+
+**A change of log loses no decision until you've been told and have agreed, and the question's
+counts are what you get.** It's proved that each decision is either kept or named as lost, and that
+the counts add up. Each kept choice stands in the new queue, and each kept replay, substitute and
+closing correction is on the new list. No button or key replaces the log without checking for
+decisions first, and getting a yes if there are any. That the question shows those counts, that
+keeping saves just those decisions, and that you're asked again after another tab's change are only
+tested, and so is the reason given for each loss.
 
 **A renewal after a cancellation is yours to judge.** It's proved that each failure is given its
 account's first such pair, if there is one, and that "Take all the advice" never decides a failure
@@ -265,7 +285,8 @@ retries that fail or have no time of their own, earlier corrections and choices 
 
 In site/src, rules/ has the rules, log/ reads a log, and views/ has the screens. desk.stet holds the
 log and the decisions, and the rest of what's shown is derived from those. rules/promises.stet,
-rules/closing_promises.stet and rules/mending.stet hold only proofs, about the list as a whole.
+rules/closing_promises.stet, rules/keeping_promises.stet and rules/mending.stet hold only proofs,
+about the list as a whole.
 
 It uses Stet's look, data_table, code_view's field, undo, uploads, icons, dialog, toasts, tabs,
 tooltips and shortcuts. It leaves out sortable, since the order of the repairs follows from the
