@@ -274,8 +274,9 @@ These are only tested:
 - The order of ties, the hourglass, the reasons and cautions given, the two downloads, saving and
   undo, and all that the page draws. The page tests read back its figures, lists and timeline.
 - That the page's JavaScript does what the proved code says. Stet has compared choices wrongly
-  there, so write `x is some(:drop)` and never `x == some(:drop)`. test/as_javascript.sh runs every
-  test that needs no browser as JavaScript, and a page test makes each choice on a tangled log.
+  there, so write `x is some(:drop)` and never `x == some(:drop)`. test/as_javascript.sh runs the
+  tests that need no browser as JavaScript, but for rules/reruns.tests, which are left to
+  slow/reruns_as_javascript.sh. A page test makes each choice on a tangled log.
 
 The rules are also tested against a plain model that shares no function with them, in
 rules/model.tests. Its generated logs have ties, dates with no time, late and repeated successes,

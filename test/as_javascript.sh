@@ -1,5 +1,7 @@
 #!/bin/sh
 # A plain `stet test` runs the rules as native code, but the page ships as JavaScript, and the two
-# have disagreed before. This runs every test that needs no browser on the JavaScript too.
+# have disagreed before. This runs the tests that need no browser on the JavaScript too, apart from
+# those in slow/reruns_as_javascript.sh.
 set -e
-exec stet test --js --quiet
+files=$(grep -L test_tabs site/src/*.tests site/src/*/*.tests | grep -v /reruns.tests)
+exec stet test --js --quiet $files
