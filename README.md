@@ -48,8 +48,8 @@ experimental, and it has only been tried in Chromium.
   revives a subscription across a tie with its cancellation, so such an account can be left
   differing, for you to decide.
 - **A step that another decision makes revive is marked, with no question.** Advice alone never does
-  that, but it can happen once you've gone against the advice for the account. The list warns of the
-  step, and the preview of all the advice doesn't mention it.
+  that on one log, but it can happen once you've gone against the advice for the account. The list
+  warns of the step, and the preview of all the advice doesn't mention it.
 - **An earlier correction that cancels counts as a cancellation,** even if it failed, so no older
   event is advised to revive that account. The advice may overrule what a correction wrote, even a
   plan or a total of seats that you chose on purpose. A total stands only if the log has no other to
@@ -85,18 +85,18 @@ experimental, and it has only been tried in Chromium.
 
 If you've decided anything, a different log asks first: "Keep my decisions", "Start over" or
 "Cancel". The question says how many would be kept and how many lost, and names each lost one with
-its reason. If none can be kept, it offers only "Start over" and "Cancel".
+its reason. If none can be kept, it just counts them, and offers only "Start over" and "Cancel".
 
 - **A decision belongs to its event:** the same id, account, time, type and values. The log's format
   and the order of its lines don't matter, nor does the event's having failed again. A time that's
   only a date isn't the same as that midnight written out.
 - **It's kept just as you made it.** A substitute has the values that you gave it, and a choice
   against the advice is kept like any other. The question warns of each that would now revive a
-  canceled subscription, and didn't before.
-- **It's lost if its event has gone, has changed or is no longer a failure.** So that nothing is
-  applied twice, a replay is also lost if its event has succeeded, and a substitute if a correction
-  for its event, such as `fix1_e3` for e3, has newly succeeded. A drop or a substitute is kept for
-  an event that failed and has since succeeded.
+  subscription that was canceled later, and didn't before.
+- **It's lost if its event has gone, has changed or is no longer a failure.** So that no step runs
+  twice, a replay is also lost if its event has succeeded, and a substitute if a correction for its
+  event, such as `fix1_e3` for e3, has newly succeeded. A drop or a substitute is kept for an event
+  that failed and has since succeeded.
 - **A closing correction is kept for the values that you chose,** if the new log, with the decisions
   that are kept, would offer its account one for any of them. What they're set to is the new proper
   order's. One that's lost doesn't come back when you decide the account's failures.
@@ -169,10 +169,13 @@ Some things that you may notice:
 
 ## The rules, and how they're kept
 
-The proofs are about site/src/rules/, apart from those about asking first. They start from the
-log's lines once those have been read, so they don't see a line that was left out or misread. They
-end at the list and the figures that the screens are given, and cover calls that return. No rule
-rests on a check at run time.
+The proofs start from the log's lines once those have been read, so they don't see a line that was
+left out or misread. They end at the list and the figures that the screens are given, and don't
+rule out a crash or a hang. No rule rests on a check at run time.
+
+Where the page asks first, it's proved only that each button and key makes a check, and gets a yes
+if the check calls for one. That it checks the right failure, that it finds all your decisions, and
+that the yes is the button that you pressed are only tested.
 
 **An event that already succeeded under the same identifier is never applied again.** It's proved
 that, whatever is decided, no step of the repair list, closing corrections included, has an id that
@@ -189,21 +192,23 @@ substitutes and replays:
 - No advised step revives such a subscription, whether the list is run from the top or that step is
   run alone. That includes each step that "Take all the advice" adds, whatever you'd decided before.
 - Taking the advice for some failures changes the advice for none, so an advised step stays advised
-  for as long as you take nothing but advice.
+  for as long as you take nothing but advice, and keep the same log.
 - A step is marked "Revives" exactly when it does so as the list is run from the top, and "Could
   revive" exactly when it doesn't, but would if run alone. The queue warns of just those choices.
-- No button or key makes a choice for a failure without checking whether to ask you first, and
-  getting a yes if so. That it checks the right failure is only tested. Undo, or a decision about
-  an earlier failure, can make a step revive with no question, and the step is then marked. "Keep
-  my decisions" has a warning of its own instead, as below.
+- The page asks first if a choice for a failure would revive. Undo, or a decision about an earlier
+  failure, can make a step revive with no question, and the step is then marked. "Keep my decisions"
+  has a warning of its own instead, as below.
 
 **An account is called repaired only when it matches the properly ordered history.** It's proved
-that every account gets a verdict, and that it's "Still differs" exactly when its successful
-deliveries, in the order they were processed, and then its steps of the repair list, with any
-closing correction, give something other than its events applied once each in time order. A retry
-with no time of its own is proved to be given the earliest time that's no earlier than its event's,
-or than any success of its account above it, and no other line is changed. That it then runs after
-those at that same instant is only tested.
+that every account gets a verdict, which is "Still differs" exactly when these two disagree:
+
+- What it will hold: its successful deliveries in the order they were processed, then its steps of
+  the repair list, then any closing correction.
+- What it should hold: its events applied once each in time order, without earlier corrections.
+
+A retry with no time of its own is proved to get its event's time, or that of its account's latest
+success on an earlier line if that's later. No other line's time is changed. That the retry runs
+after a success at that same instant is only tested.
 
 **A closing correction changes only what would end up wrong, and only to the proper order's value.**
 What's saved is which values you chose, and what they're set to is worked out each time. So these
@@ -222,19 +227,31 @@ are proved whatever has been decided, undone or saved:
 **A kept decision is the very choice that you made, about the very event that you made it for.**
 These are proved for any two logs, whatever has been decided or saved:
 
-- A choice is kept, unchanged, exactly when "Pasting a newer log" says so. So is a closing
-  correction, with the values that you chose. Nothing else is decided in the new log.
-- If the new log shows that a step for a failure has run, from the list as it stood, what's kept has
-  no step for that failure, under any id.
-- The kept choices to warn of are just those that revive a subscription now, and didn't before.
+- A choice is kept, unchanged, exactly when "Pasting a newer log" says so. Nothing else is decided
+  in the new log.
+- So is a closing correction, but what's kept is which values it sets. What it sets them to can
+  change, even from "Canceled" to "Active", and the question doesn't say so.
+- If a failure's step on your current list has succeeded in the new log, no step is kept for it.
+- The question is given, as a warning, just the kept choices that now revive a subscription canceled
+  later, and didn't before.
+
+A kept choice may no longer be a good one, and what's proved of the advice doesn't cover it. It can
+count seats twice, if its event has since succeeded or another step has made up for it. It can also
+cancel a customer who has come back. The question doesn't warn of these, so look at the accounts
+that still differ afterward.
 
 **A change of log loses no decision until you've been told and have agreed, and the question's
-counts are what you get.** It's proved that each decision is either kept or named as lost, and that
-the counts add up. Each kept choice stands in the new queue, and each kept replay, substitute and
-closing correction is on the new list. No button or key replaces the log without checking for
-decisions first, and getting a yes if there are any. That the question shows those counts, that
-keeping saves just those decisions, and that you're asked again after another tab's change are only
-tested, and so is the reason given for each loss.
+counts are what you get.** This is proved of the decisions that the tab knows of:
+
+- Each is either kept or counted as lost, and the counts add up.
+- Each kept choice stands in the new queue, and each kept replay, substitute and closing correction
+  is on the new list.
+- The page asks first, before it replaces their log.
+
+What the question shows, that keeping saves just those decisions, and all that involves another tab
+are only tested. **There the rule has a known bug,** given in REVIEWS.md. A tab that has failed to
+save, as it does with a log over about 5 MB, misses what other tabs decide. Changing its log can
+then erase those decisions without telling you.
 
 **A renewal after a cancellation is yours to judge.** It's proved that each failure is given its
 account's first such pair, if there is one, and that "Take all the advice" never decides a failure
@@ -253,7 +270,8 @@ order has them, on any log:
 - The status likewise, unless the account is canceled now.
 - The seats, if no correction or retry has touched them and only the losses have put them out.
 - The seats after a correction or a retry, if a lost event carries seats, and the account has a
-  total both with its corrections and without. So a list that ran in part isn't counted twice.
+  total both with its corrections and without. So if a list ran in part, the advice on the new log
+  doesn't count it twice.
 
 Also proved: the queue has every event that failed, and the list's steps for those are just what was
 chosen and are in time order. Taking the advice for a failure never spoils a value that's right at
