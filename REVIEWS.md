@@ -72,3 +72,72 @@ otherwise, the account begins with a signup for 5 seats.
     cancellation that has only a date, on the day of a successful upgrade, is dropped by "Take all
     the advice" and is "Already right". A kept replay of a renewal, where the newer log adds an
     earlier cancellation, revives the account and is "Repaired", and the question doesn't name it.
+
+## 2027-01-09, at 09417b1
+
+The code is as it was for the review above, whose bug and ten cases still stand. I tried the built
+page in Chromium, where that one didn't look:
+
+- Logs that are grouped by account or begin after the signups, late cancellations, columns that the
+  page doesn't know, 17 ways to write a time, zero seats, small numbers as ids, and a browser in
+  another time zone.
+- Both downloads, for four random logs of 1,500 accounts. Run through a handler of my own, the list
+  gave the page's figures. Pasted back as having run, it left no step to advise. For the two logs
+  where I checked the CSV, it named just the accounts that differ.
+- About 2,000 random clicks and keys, after which Undo went back through every saved state exactly.
+  Also keys pressed fast, a save from before closing corrections, damaged saves, and scrolling to
+  every differing account on a phone.
+- 40,000 unreadable lines, 30,000 failures, 4,000 failures in one account, 40,000 retries of one
+  event and 15,000 closing corrections. Nothing that I timed took over 5 s.
+
+### One bug
+
+**Another account's line can turn a log round, so that a revived customer is called "Already
+right".** This log is grouped by account, and each account's lines are oldest first:
+
+    id,time,account,type,result,plan,seats,paid_through
+    a1,2027-01-04T09:00:00Z,acme,upgraded,failed,Team,,
+    a2,2027-01-05T09:00:00Z,acme,canceled,ok,,,
+    a1,2027-01-04T09:00:00Z,acme,upgraded,ok,Team,,
+    b1,2027-01-03T09:00:00Z,bolt,created,ok,Team,3,2027-02-03
+
+*The right answer* is that acme is "Active", should be "Canceled", and still differs, since the
+retry ran after the cancellation. The page says just that without bolt's line, or with it at the
+top. README.md turns a log round "if its accounts' own lines mostly run newest first", and no
+account's do. It gives acme's three lines as a case that's "taken as pasted".
+
+*What it did* was show acme as "Canceled" now and "Already right", and say "No account still
+differs", with no warning. If she has closed acme before bolt's line is added, her closing correction
+is lost as "Its account no longer differs", and the customer goes on being billed.
+
+It takes a log in which no account shows the direction, such as a short export of the outage alone.
+With acme's signup at the top, the answer is right. I made six logs of 200 accounts in order of
+name, where ten were like acme and the rest had one renewal each. Two came out as 200 already right.
+Ties turn round too: with a lost upgrade and then a lost cancellation at one instant, bolt's line
+changes the advice for the cancellation from a replay to a drop, and acme is "Repaired" as "Active".
+
+### For the owner to decide
+
+I saw each of these. README.md allows them or says nothing, but each could hurt. Unless it says
+otherwise, the account begins with a signup.
+
+1. **"Take all the advice" can revive a customer who never came back.** A cancellation fails on
+   3 Jan, so a renewal succeeds on the 4th. A missed payment, e4, fails on the 5th, and the
+   cancellation's retry succeeds on the 8th. The advice is fix1_e4, which takes the account from
+   "Canceled" to "Past due", and it's "Repaired". There's no caution, question or mark, though the
+   account had the caution until the retry ran. Should a cancellation that only succeeded after the
+   renewal still count as renewed after canceling?
+2. **A late success can go unseen.** An upgrade of 4 Jan is applied after a cancellation of the 6th,
+   so the account is live. With `processed_at` the page says so. In each of these it says "Canceled"
+   and "Already right":
+   - The column is called `processedAt` or `delivered_at`. Should the page name the columns that it
+     ignores, as it does types?
+   - There's no such column, and the upgrade's only line is below the cancellation's.
+   - The retry's `processed_at` is `2027-01-06`, which is taken as midnight, and the cancellation
+     is at 09:00 that day, on the line above.
+3. **Of two files dropped together, only the first is read,** with no message. If the second has the
+   cancellation, the advice for the first's lost upgrade is a replay. Should it refuse them?
+4. **`acme` and `Acme` are two accounts.** With the cancellation under one and a lost upgrade under
+   the other, the advice is a replay. Should it ask about names that differ only in case?
+5. **`NULL` is read as a plan.** In a database's CSV with no seats or paid_through column, a lost
+   missed payment gets an advised replay with the plan "NULL", and is "Repaired". Should it ask?
