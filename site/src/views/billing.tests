@@ -1,6 +1,6 @@
 // The ways in which a customer who canceled could go on being billed while all looks well.
 import test_tabs { BrowserTab, css }
-import ./helpers { header, open_log }
+import ./helpers { header, log_of, open_log }
 
 with test_tabs
 
@@ -49,6 +49,31 @@ test "it hasn't if its line or its processed_at comes first, or another cancella
   ]
   tab = open_log(logs[each(0..logs.size)].join("\n"))
   expect standing(tab) == ["Canceled", "Canceled", "Canceled", "Already right"]
+}
+
+const revived_by_retry: List<Text> = [
+  "a1,2027-01-04T09:00:00Z,acme,upgraded,failed,Team,,",
+  "a2,2027-01-05T09:00:00Z,acme,canceled,ok,,,",
+  "a1,2027-01-04T09:00:00Z,acme,upgraded,ok,Team,,",
+]
+
+const older_signup = "b1,2027-01-03T09:00:00Z,bolt,created,ok,Team,3,2027-02-03"
+
+test "another account's line doesn't hide that a retry has revived one" {
+  lines = revived_by_retry + [older_signup]
+  tab = open_log(log_of(each(lines, ([signup] + lines).reversed())))
+  expect standing(tab) == ["Active", "Active", "Canceled", "Still differs"]
+  expect figures(tab) == ["0 of 1", "1", "0", "1"]
+}
+
+test "nor does it turn a tie round" {
+  tied = "a2,2027-01-04T09:00:00Z,acme,canceled,failed,,,"
+  tab = open_log(log_of([revived_by_retry[0], tied, older_signup]))
+  take_all(tab)
+  expect steps(tab) == ["Replay", "a1", "Replay", "a2"]
+  expect standing(tab) == ["Unknown", "Canceled", "Canceled", "Repaired"]
+  tab.click("acme")
+  expect tab.texts(css(".states section:nth-child(2) dd"))[..2] == ["Canceled", "Team"]
 }
 
 fn open_upgrade(upgraded: Str, canceled: Str) -> BrowserTab {
