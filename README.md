@@ -115,8 +115,10 @@ Each of these can leave a canceled customer billed.
   account while something is undecided.
 - **A cancellation with only a date stays at midnight,** so a success later that day overtakes it,
   and the proper order can then have the account live.
-- **A log that reads as well either way is taken as pasted.** One such is just a failure, a
-  cancellation and a retry with the failure's time. So paste it oldest first.
+- **A log whose accounts don't show its direction is taken as pasted,** even if the order between
+  accounts shows that it's newest first. Its ties and retries are then read backward. An account
+  shows nothing if it has one line, or lines of one instant, or just a failure, a cancellation and a
+  retry with the failure's time. So paste a short log oldest first.
 
 ## Using it
 
@@ -153,8 +155,9 @@ Some things that you may notice:
 - An event dates from the earliest line with its id. If one such line has only a date and another
   has that midnight written out, the hour counts as unknown. Times are shown in UTC, and one with no
   zone is read as UTC.
-- A log is turned round if its accounts' own lines mostly run newest first, not counting retries
-  that only repeat their event's time.
+- A log is turned round only if its accounts' own lines mostly run newest first, not counting
+  retries that only repeat their event's time. Otherwise it's taken as pasted, whatever the order
+  between accounts. Before you compare, the page says which way it has read the log.
 - A value that the log never gives is "Unknown". Two such values match, since no event touched them.
 - "Repaired" means that the account differs now, and will match once the list has run. One that
   matches both now and afterward is "Already right". An undecided failure counts as not applied.
@@ -287,6 +290,7 @@ These are only tested:
 - That the advice on a new log still gets each value that the first list would have, whichever steps
   ran or failed again. A status that something other than a failure spoiled is the exception.
 - Reading a log, which includes which way it runs and whether a time is only a date.
+- That how accounts' lines are interleaved never changes an account's advice or verdict.
 - That closing corrections come after the other steps on the screen and in the download, that each
   has the first id that's free, and the counts in the preview of "Close them all".
 - The order of ties, the hourglass, the reasons and cautions given, the two downloads, saving and

@@ -13,6 +13,8 @@ pub data Reading {
   unknown_types: Map<Text, Int> = Map(),
   // The ids on those lines.
   left_out_ids: List<Text> = [],
+  // Whether the deliveries are in the reverse of the order of their lines.
+  is_turned_round: Bool = false,
 }
 
 // A line that's skipped could be the one success or cancellation that matters, so one that can't
@@ -42,7 +44,8 @@ pub fn read_log(text: Str, is_saved: Bool = false) -> Reading {
   }
 
   reading.problems.sort_by(problem => problem.line)
-  if is_newest_first(reading.deliveries) { reading.deliveries.reverse() }
+  reading.is_turned_round = is_newest_first(reading.deliveries)
+  if reading.is_turned_round { reading.deliveries.reverse() }
   reading
 }
 
@@ -128,15 +131,14 @@ fn optional<T: Owned>(row: Row, column: Column, expected: Str, parse: fn(Str) ->
 }
 
 // The order of the lines settles ties, so a log that runs backward has to be turned round. It may
-// be grouped by account, and sorted by either time, so the whole log only decides if no account
-// does.
+// be grouped by account, and sorted by either time, so the order between accounts says nothing.
 fn is_newest_first(deliveries: [Delivery]) -> Bool {
   disorder(deliveries) > disorder(deliveries.reversed())
 }
 
-// How often time would run backward if these lines were oldest first: within accounts, and in all.
+// How often time would run backward within an account, if these lines were oldest first.
 // A retry that only repeats its event's time is out of order by nature, so it's left out.
-fn disorder(deliveries: [Delivery]) -> (Int, Int) {
+fn disorder(deliveries: [Delivery]) -> Int {
   var seen = Set<(Text, Moment)>(), lines = List<Delivery>()
   for line in deliveries {
     if not line.has_processed_at {
@@ -150,7 +152,7 @@ fn disorder(deliveries: [Delivery]) -> (Int, Int) {
   accounts = lines.group_by(line => line.account).values()
   happened = steps_back(accounts, line => line.happened)
   processed = steps_back(accounts, line => line.processed)
-  (min(happened, processed), steps_back([lines], line => line.processed))
+  min(happened, processed)
 }
 
 fn steps_back(runs: [List<Delivery>], time_of: fn(Delivery) -> Moment) -> Int {

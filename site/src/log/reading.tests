@@ -163,7 +163,7 @@ test "however a log is laid out, its lines are read oldest first" (
   // It takes two lines with different times to show which way a log runs.
   if own.any(one => own.any(it => one.happened < it.happened and one.processed < it.processed)) {
     reading = read_log(csv_of(if layout.is_newest_first { log.reversed() } else { log }))
-    expect reading.deliveries == log
+    expect reading.deliveries == log and reading.is_turned_round == layout.is_newest_first
   }
 }
 

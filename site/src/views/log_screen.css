@@ -35,6 +35,8 @@
   gap: 0.75rem;
 }
 
+.direction { margin: 0 }
+
 .problems,
 .unknown-types {
   margin: 0;

@@ -161,6 +161,10 @@ pub view LogScreen(on.open) {
 }
 
 view Findings() {
+  if @reading.is_usable() {
+    <p class="muted direction">{direction(@reading.is_turned_round)}</p>
+  }
+
   if not @reading.problems.is_empty() {
     <ul class="problems" aria-label="Problems">
       for position, problem in @reading.problems.first_items(most_problems_shown) key position {
@@ -184,6 +188,11 @@ view Findings() {
       </span>
     </label>
   }
+}
+
+table direction(is_turned_round: Bool) -> Str {
+  true  => "The log is turned round, since its accounts' own lines mostly run newest first."
+  false => "The log is taken as pasted, so each account's oldest line should come first."
 }
 
 fn summary(found: Reading, is_blank: Bool) -> Text {

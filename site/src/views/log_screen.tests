@@ -1,5 +1,5 @@
 import test_tabs { BrowserTab, css, open_tab }
-import ./helpers { header, open_log, paste_log, small_log }
+import ./helpers { header, log_of, open_log, paste_log, small_log }
 
 with test_tabs
 
@@ -9,6 +9,24 @@ test "a pasted log is counted before it's compared" {
   paste_log(tab, small_log)
   expect tab.texts(css(".summary")) == ["15 deliveries, of which 5 failed."]
   expect not tab.is_disabled("Compare accounts")
+}
+
+test "it says which way it has read the log" {
+  lines: List<Text> = [
+    "a1,2027-01-04T09:00:00Z,acme,upgraded,failed,Team,,",
+    "a2,2027-01-05T09:00:00Z,acme,canceled,ok,,,",
+    "a1,2027-01-04T09:00:00Z,acme,upgraded,ok,Team,,",
+    "b1,2027-01-03T09:00:00Z,bolt,created,ok,Team,3,2027-02-03",
+  ]
+  tab = open_tab("/")
+  expect tab.count(css(".direction")) == 0
+  paste_log(tab, log_of(lines))
+  expect tab.texts(css(".direction"))
+    == ["The log is taken as pasted, so each account's oldest line should come first."]
+  signup = "e1,2026-12-04T09:00:00Z,acme,created,ok,Starter,5,2027-01-04"
+  paste_log(tab, log_of(lines.reversed() + [signup]))
+  expect tab.texts(css(".direction"))
+    == ["The log is turned round, since its accounts' own lines mostly run newest first."]
 }
 
 test "a line that can't be read holds up the log until it's mended" {
