@@ -1,6 +1,6 @@
 // The ways in which a customer who canceled could go on being billed while all looks well.
 import test_tabs { BrowserTab, css }
-import ./helpers { header, log_of, open_log }
+import ./helpers { header, log_of, open_log, paste_log }
 
 with test_tabs
 
@@ -276,4 +276,83 @@ test "what the advice decided for such an account before this rule still opens, 
   )
   tab.reload()
   expect figures(tab) == ["2 of 2", "1", "1", "0"] and named(tab) == []
+}
+
+const late_cancellation: List<Text> = [
+  "e2,2027-01-03T09:00:00Z,acme,canceled,failed,,,",
+  "e3,2027-01-04T09:00:00Z,acme,renewed,ok,,,2027-02-04",
+  "e4,2027-01-05T09:00:00Z,acme,payment_failed,failed,,,",
+  "e2,2027-01-08T09:00:00Z,acme,canceled,ok,,,",
+]
+
+test "a cancellation that only succeeded after the renewal leaves its account to her too" {
+  tab = open_lines(late_cancellation + bolt)
+  for id in ["e2", "e4"] {
+    tab.click("Open {id} of acme")
+    expect tab.texts(css(".caution")) == [caution]
+  }
+
+  take_all(tab)
+  expect figures(tab)[0] == "1 of 3" and steps(tab) == ["Replay", "b2"]
+  expect named(tab) == acme_is_named
+  expect standing(tab) == ["Canceled", "Canceled", "Past due", "Still differs"]
+}
+
+test "once all is decided, it's named just if it would end up live" {
+  tab = open_lines(late_cancellation)
+  expect tab.is_visible("See the 2 left to you") and not tab.is_visible("Take all the advice…")
+  tab.click("Drop")
+  tab.click("Open e4 of acme")
+  tab.click("Drop")
+  expect named(tab) == []
+  tab.click("Queue")
+  expect tab.count(css(".substitute.advised")) == 1
+  tab.click("Substitute")
+  expect standing(tab) == ["Canceled", "Past due", "Past due", "Repaired"]
+  expect named(tab) == acme_is_named
+}
+
+test "a renewal that found it canceled on the day is in no doubt" {
+  tab = open_lines([late_cancellation[0].replace("failed", "ok")] + late_cancellation[1..3])
+  expect tab.count(css(".caution")) == 0
+  take_all(tab)
+  expect steps(tab) == ["Replay", "e4"] and named(tab) == []
+}
+
+test "a customer whom a retry revived, and who is then billed again, is named" {
+  lines: List<Text> = [
+    "e2,2027-01-03T09:00:00Z,acme,upgraded,failed,Team,,",
+    "e3,2027-01-04T09:00:00Z,acme,canceled,ok,,,",
+    "e2,2027-01-05T09:00:00Z,acme,upgraded,ok,Team,,",
+  ]
+  tab = open_lines(lines)
+  tab.click("Drop")
+  tab.click("Repair list")
+  tab.click("Add a closing correction for acme")
+  tab.click("Add it")
+  tab.click("Log")
+  renewed = "e4,2027-01-06T09:00:00Z,acme,renewed,ok,,,2027-02-04"
+  paste_log(tab, log_of([signup] + lines + [renewed]))
+  tab.click("Compare accounts")
+  expect tab.texts(css(".keeping tbody tr > *"))
+    == ["Closing correction for acme", "Its account no longer differs."]
+  tab.click("Keep my decisions")
+  expect tab.count(css(".drop.chosen")) == 1
+  expect tab.texts(css(".caution")) == [caution.replace("e3", "e4").replace("e2", "e3")]
+  expect standing(tab) == ["Active", "Active", "Active", "Already right"]
+  expect named(tab) == ["acme has a renewal, e4, after the cancellation e3."]
+}
+
+test "so is one who has no failure at all, and the name leads to the account" {
+  tab = open_log(
+    [
+      "{header},processed_at",
+      "e1,2027-01-02T09:00:00Z,acme,upgraded,ok,Team,,,2027-01-03T12:00:00Z",
+      "e2,2027-01-03T09:00:00Z,acme,canceled,ok",
+      "e3,2027-01-04T09:00:00Z,acme,renewed,ok,,,2027-02-04",
+    ].join("\n")
+  )
+  expect named(tab) == acme_is_named
+  tab.click(css(".doubts button"))
+  expect tab.texts(css("dialog h2")) == ["acme"]
 }
