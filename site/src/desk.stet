@@ -6,6 +6,7 @@ import ./log/reading { Reading, read_log }
 import ./rules/incident { Incident }
 import ./rules/advice { Choice }
 import ./rules/closing { Closings }
+import ./rules/doubts { doubts_in }
 import ./rules/events { Event }
 import ./rules/keeping { Carryover, carry_over }
 import ./rules/offers { Offer, after_closing_all, offers_in }
@@ -37,6 +38,7 @@ pub live repair_steps = repair_list(@incident, @decisions)
 pub live outcomes = repairs.outcomes(@incident, @repair_steps, @decided.closings)
 pub live closing_steps = closing_list(@outcomes)
 pub live offers = offers_in(@incident, @entries, @outcomes)
+pub live doubts = doubts_in(@incident, @entries, @outcomes)
 
 fn incident_in(found: Reading) -> Incident {
   Incident(if found.is_usable() { found.deliveries } else { [] }, left_out_ids: found.left_out_ids)

@@ -27,7 +27,7 @@ pub type History {
   claim @restored[0]
     == applied(Subscription {}, history_of(@events.filter(event => event.successes > 0)))
   claim is_first_owed(@events, @restored, @present.seats, @seats_owed_from)
-  claim is_first_doubtful(@events, @doubtful_renewal)
+  claim is_first_doubtful(@events, @successes, @doubtful_renewal)
 
 pub fn History.new(account: Str, take events: List<Event>, deliveries: [Delivery]) -> History {
   proved require are_in_time_order(events)
@@ -40,7 +40,7 @@ pub fn History.new(account: Str, take events: List<Event>, deliveries: [Delivery
   proper = state_from(events)
   restored = restored_in_turn(events)
   seats_owed_from = first_owed(events, restored, present.seats)
-  doubtful_renewal = first_doubtful_renewal(events)
+  doubtful_renewal = first_doubtful_renewal(events, successes)
   History {
     account,
     events,

@@ -137,6 +137,10 @@ pub fn renewed_after_canceling(log: [Delivery], account: Str) -> List<Text> {
     if not (went_through(log, last.id) and went_through(log, event.id)) {
       return [last.id, event.id]
     }
+
+    ran = as_run(log, account)
+    first = ran.find_where(it => it.id == event.id) else panic("it went through")
+    if not is_canceled(played(ran[..first], account)) { return [last.id, event.id] }
   }
 
   []

@@ -19,7 +19,8 @@ spec fn is_offered(incident: Incident, own: [Entry], outcome: Outcome) -> Bool {
 }
 
 spec fn is_hers(incident: Incident, own: [Entry], account: Str) -> Bool {
-  is_renewed_after_canceling(incident.histories[account].events)
+  history = incident.histories[account]
+  is_renewed_after_canceling(history.events, history.successes)
     or own.any(entry => entry.choice != entry.advice.choice)
 }
 

@@ -84,6 +84,24 @@ pub data Twist {
 // corrections.
 pub type Outage = List<Twist> where it.size <= 12
 
+// An outage seldom has a renewal straight after a cancellation, so these are drawn from fewer deeds.
+pub type Billing = cancels | renews | upgrades | is_closed
+
+pub type BillingOutage = List<(Billing, Luck, Whim?)> where it.size <= 6
+
+pub fn twists_of(outage: BillingOutage) -> List<Twist> {
+  outage.map(((billing, luck, whim)) => Twist {
+    source: match billing {
+      :cancels => :customer(:cancels)
+      :renews => :customer(:renews(2))
+      :upgrades => :customer(:upgrades(false))
+      :is_closed => :earlier_repair(:canceled)
+    },
+    luck,
+    whim,
+  })
+}
+
 pub fn deliveries_of(outage: [Twist]) -> List<Delivery> {
   var log = List<Delivery>(), backlog = List<Delivery>(), at = 0
   for position, twist in outage {

@@ -190,7 +190,8 @@ pub fn after_taking_all(incident: Incident, decisions: Decisions) -> Decisions {
   // It decides nothing for an account that was renewed after canceling, and all for any other.
   claim every failure in incident.failures {
     id = failure.event.id
-    if is_renewed_after_canceling(incident.histories[failure.event.account].events) {
+    history = incident.histories[failure.event.account]
+    if is_renewed_after_canceling(history.events, history.successes) {
       result.get(id) == decisions.get(id)
     } else {
       result.has(id)

@@ -1,6 +1,6 @@
 // A renewal after a cancellation may be a customer who came back, or one who went on being billed.
 // If either event was lost, the log can't say which.
-import ./events { Event }
+import ./events { Delivery, Event }
 import ./history { is_history }
 import ./restoring { history_of }
 import ./subscription { Subscription, applied }
@@ -11,36 +11,51 @@ spec fn last_cancellation(events: [Event]) -> Event? {
   events.last_where(event => event.change.kind == :canceled)
 }
 
-spec fn is_doubtful(earlier: [Event], event: Event) -> Bool {
-  cancellation = last_cancellation(earlier) else return false
-  event.change.kind == :renewed
-    and applied(Subscription {}, history_of(earlier)).is_canceled()
-    and (event.successes == 0 or cancellation.successes == 0)
-}
-
-// The events are one account's, in the proper order.
-pub spec fn is_renewed_after_canceling(events: [Event]) -> Bool {
-  any position, event in events { is_doubtful(events[..position], event) }
-}
-
-pub spec fn is_first_doubtful(events: [Event], found: DoubtfulRenewal?) -> Bool {
-  pair = found else return not is_renewed_after_canceling(events)
-  any position, event in events {
-    event == pair.renewal
-      and is_doubtful(events[..position], event)
-      and last_cancellation(events[..position]) == pair.cancellation
-      and not is_renewed_after_canceling(events[..position])
+// Whether the subscription was canceled when this event first succeeded.
+spec fn found_it_canceled(successes: [Delivery], id: Str) -> Bool {
+  any position, success in successes {
+    success.id == id
+      and not successes[..position].any(it => it.id == id)
+      and applied(Subscription {}, successes[..position].map(it => it.change)).is_canceled()
   }
 }
 
-pub fn first_doubtful_renewal(events: [Event]) -> DoubtfulRenewal? {
-  claim is_first_doubtful(events, result)
+spec fn is_doubtful(earlier: [Event], event: Event, successes: [Delivery]) -> Bool {
+  cancellation = last_cancellation(earlier) else return false
+  event.change.kind == :renewed
+    and applied(Subscription {}, history_of(earlier)).is_canceled()
+    and (event.successes == 0
+      or cancellation.successes == 0
+      or not found_it_canceled(successes, event.id))
+}
+
+// The events are one account's, in the proper order, and its successes are in the order they ran.
+pub spec fn is_renewed_after_canceling(events: [Event], successes: [Delivery]) -> Bool {
+  any position, event in events { is_doubtful(events[..position], event, successes) }
+}
+
+pub spec fn is_first_doubtful(
+  events: [Event],
+  successes: [Delivery],
+  found: DoubtfulRenewal?,
+) -> Bool {
+  pair = found else return not is_renewed_after_canceling(events, successes)
+  any position, event in events {
+    event == pair.renewal
+      and is_doubtful(events[..position], event, successes)
+      and last_cancellation(events[..position]) == pair.cancellation
+      and not is_renewed_after_canceling(events[..position], successes)
+  }
+}
+
+pub fn first_doubtful_renewal(events: [Event], successes: [Delivery]) -> DoubtfulRenewal? {
+  claim is_first_doubtful(events, successes, result)
 
   var state = Subscription {}, latest: Event? = none
   for done, event in events {
     invariant state == applied(Subscription {}, history_of(events[..done]))
     invariant latest == last_cancellation(events[..done])
-    invariant not is_renewed_after_canceling(events[..done])
+    invariant not is_renewed_after_canceling(events[..done], successes)
 
     if event.change.kind == :renewed and state.is_canceled() and latest is some(cancellation) {
       if event.successes == 0 or cancellation.successes == 0 {

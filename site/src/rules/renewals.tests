@@ -1,8 +1,8 @@
-import ./events { Delivery, gather }
+import ./events { Delivery }
 import ./fixtures { cancellation, failed, missed_payment, ok, reactivation, renewal, upgrade }
 import ./incident { Incident }
 import ./model
-import ./outages { Outage, deliveries_of }
+import ./outages { BillingOutage, Outage, deliveries_of, twists_of }
 import ./subscription { Patch, correction }
 
 fn ids_of(found: DoubtfulRenewal?) -> List<Text> {
@@ -10,7 +10,9 @@ fn ids_of(found: DoubtfulRenewal?) -> List<Text> {
   [pair.cancellation.id, pair.renewal.id]
 }
 
-fn pair_in(log: [Delivery]) -> List<Text> { ids_of(first_doubtful_renewal(gather(log))) }
+fn pair_in(log: [Delivery]) -> List<Text> {
+  ids_of(Incident(log).histories["acme"].doubtful_renewal)
+}
 
 test "a renewal after a cancellation is in doubt if either has never succeeded" {
   expect pair_in([failed("a", 1, cancellation), ok("b", 2, renewal(2))]) == ["a", "b"]
@@ -51,10 +53,14 @@ test "the first pair that's in doubt is the one that's named" {
   ]) == ["c", "d"]
 }
 
-test "each failure has the pair that the plain model finds for its account" (outage: Outage) {
-  log = deliveries_of(outage)
-  for failure in Incident(log).failures {
-    expect ids_of(failure.doubtful_renewal)
-      == model.renewed_after_canceling(log, failure.event.account)
+test "each failure has the pair that the plain model finds for its account" (
+  outage: Outage,
+  billing: BillingOutage,
+) {
+  for log in [deliveries_of(outage), deliveries_of(twists_of(billing))] {
+    for failure in Incident(log).failures {
+      expect ids_of(failure.doubtful_renewal)
+        == model.renewed_after_canceling(log, failure.event.account)
+    }
   }
 }

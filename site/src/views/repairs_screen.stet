@@ -8,6 +8,7 @@ import ./account_dialog { AccountDialog }
 import ./leftovers { Leftovers }
 import ../desk
 import ../exports
+import ../rules/doubts { Doubt }
 import ../rules/marks { marked }
 import ../rules/subscription { correction }
 import ../screens
@@ -105,7 +106,7 @@ view Warnings() {
       </span>
     </p>
   }
-  if not desk.left_to_her.is_empty() { <Doubts/> }
+  if not desk.doubts.is_empty() { <Doubts/> }
   if @reviving > 0 {
     <p class="alert danger">
       "{@reviving.with_noun("step revives", "steps revive")} a subscription that was canceled later."
@@ -115,28 +116,30 @@ view Warnings() {
 
 // Such an account may well be "Already right", so nothing else on this screen would name it.
 view Doubts() {
-  live firsts = desk.left_to_her
-    .group_by(entry => entry.failure.event.account)
-    .map((_, entries) => entries[0].failure)
+  var opened: Text? = none
+
+  fn open(doubt: Doubt) {
+    if doubt.undecided is some(id) { screens.show_failure(id) } else { @opened = doubt.account }
+  }
 
   <div class="alert warning doubts">
     <div>
       <strong>
-        "Check that {@firsts.size.with_noun("customer", "customers")} came back, or they may be billed by mistake."
+        "Check that {desk.doubts.size.with_noun("customer", "customers")} came back, or they may be billed by mistake."
       </strong>
       <ul>
-        for failure in @firsts key failure.event.account row_height 24 {
-          pair = failure.doubtful_renewal else continue
+        for doubt in desk.doubts row_height 24 {
           <li>
-            <button class="link" on.click={screens.show_failure(failure.event.id)}>
-              {failure.event.account}
-            </button>
-            " has {words.doubt(pair)}."
+            <button class="link" on.click={open(doubt)}>{doubt.account}</button>
+            " has {words.doubt(doubt.pair)}."
           </li>
         }
       </ul>
     </div>
   </div>
+  if @opened is some(account) {
+    <AccountDialog account={account} on.close={@opened = none}/>
+  }
 }
 
 // The order is the point, so no column can be sorted.

@@ -1,0 +1,43 @@
+import ./model
+import ./outages { BillingOutage, Outage, closings_of, deliveries_of, twists_of, whims_of }
+import ./queue { entries, with_advice }
+import ./repairs { Decided, repair_list }
+import ./subscription { Field, correction }
+
+test "an account that was renewed after canceling is named while it's undecided or ends up live" (
+  billing: BillingOutage,
+  afterward: Outage?,
+  takes_advice: Bool,
+  closes: Bool,
+  left_out: Field?,
+) {
+  outage = twists_of(billing) + (afterward else [])
+  (log, whims) = (deliveries_of(outage), whims_of(outage))
+  incident = Incident(log)
+  decided = Decided {
+    failures: if takes_advice { with_advice(incident, whims) } else { whims },
+    closings: if closes { closings_of(left_out) } else { Map() },
+  }
+
+  results = decided.results(incident)
+  doubts = doubts_in(incident, entries(incident, decided.failures), results)
+  for outcome in results {
+    account = outcome.account
+    var final = model.after_running(log, repair_list(incident, decided.failures), account)
+    if outcome.closing is some(closing) { final = model.handled(final, correction(closing.patch)) }
+    undecided = model.first_lines(log).first_where(
+      event => event.account == account
+        and not decided.failures.has(event.id)
+        and log.any(line => line.id == event.id and not line.has_succeeded)
+    )
+
+    pair = model.renewed_after_canceling(log, account)
+    is_named = not pair.is_empty() and (undecided is not none or not model.is_canceled(final))
+    own = doubts.filter(doubt => doubt.account == account)
+    expect own.size == if is_named { 1 } else { 0 }
+    for doubt in own {
+      expect pair == [doubt.pair.cancellation.id, doubt.pair.renewal.id]
+      expect doubt.undecided == undecided?.id
+    }
+  }
+}
