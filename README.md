@@ -33,9 +33,11 @@ experimental, and it has only been tried in Chromium.
 - **A renewal after a cancellation is yours to judge,** since the log can't say whether the customer
   came back. An account is *renewed after canceling* if, in its proper order, a renewal finds the
   subscription canceled, and either that renewal or the last cancellation before it has never
-  succeeded. Each of its failures has a caution that names the first such pair. "Take all the
-  advice" decides none of them, whatever you've decided for the account, and the repair list's
-  screen names it for as long as one is undecided. Its advice and its verdict are as for any other.
+  succeeded, or the renewal didn't find it canceled when it first succeeded. Each of its failures
+  has a caution that names the first such pair. "Take all the advice" decides none of them, whatever
+  you've decided for the account. The repair list's screen names it while one is undecided, and
+  whenever it would end up live, even if it has no failure. A status that's "Unknown" counts as
+  live. Its advice and its verdict are as for any other.
 - **A retry ran where its line stands.** A success that has no `processed_at`, and has the same time
   as an earlier line with its id, ran after every success of its account on an earlier line, and
   otherwise as early as its time allows. "Earlier" means once the log runs oldest first. The event
@@ -106,13 +108,10 @@ its reason. If none can be kept, it just counts them, and offers only "Start ove
 - **If another tab changes the log or a decision while the question is open,** your answer does
   nothing, and you're asked again about any decisions that there are by then.
 
-## Three limits
+## Two limits
 
 Each of these can leave a canceled customer billed.
 
-- **A saved decision is kept even if its account was renewed after canceling,** and so is one that
-  you keep for a newer log. Its failure has the caution, but the repair list's screen only names an
-  account while something is undecided.
 - **A cancellation with only a date stays at midnight,** so a success later that day overtakes it,
   and the proper order can then have the account live.
 - **A log whose accounts don't show its direction is taken as pasted,** even if the order between
@@ -259,6 +258,10 @@ then erase those decisions without telling you.
 **A renewal after a cancellation is yours to judge.** It's proved that each failure is given its
 account's first such pair, if there is one, and that "Take all the advice" never decides a failure
 of that account. It's proved to decide every other failure, and to leave your own decisions.
+
+**No account that was renewed after canceling ends up live without being named.** It's proved that,
+whatever is decided, the repair list's screen is given just those of them that have an undecided
+failure or don't end up canceled, each with its first pair.
 
 **You see the result first.** It's proved that the outcome previewed for a choice is the one that
 its account has once that choice is made, with the other decisions as they are. The same is proved

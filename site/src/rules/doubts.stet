@@ -4,28 +4,60 @@ import ./queue { Entry }
 import ./renewals { DoubtfulRenewal, is_renewed_after_canceling }
 import ./repairs { Outcome }
 
-// `undecided` is the id of the account's first failure that's left to her.
+// `undecided` is the id of the account's first undecided failure.
 pub data Doubt { key account: Text, pair: DoubtfulRenewal, undecided: Text? }
 
-spec fn is_in_doubt(incident: Incident, queue: [Entry], outcome: Outcome) -> Bool {
-  history = incident.histories.get(outcome.account) else return false
-  is_renewed_after_canceling(history.events, history.successes)
-    and (not outcome.final.is_canceled()
-      or queue.any(it => it.failure.event.account == outcome.account and it.choice is none))
+spec fn undecided_in(queue: [Entry], account: Str) -> [Entry] {
+  queue.filter(entry => entry.choice is none).filter(it => it.failure.event.account == account)
 }
 
+spec fn is_in_doubt(incident: Incident, outcome: Outcome, undecided: [Entry]) -> Bool {
+  history = incident.histories.get(outcome.account) else return false
+  is_renewed_after_canceling(history.events, history.successes)
+    and (not outcome.final.is_canceled() or not undecided.is_empty())
+}
+
+spec fn is_about(incident: Incident, outcome: Outcome, doubt: Doubt) -> Bool {
+  doubt.account == outcome.account
+    and incident.histories.get(outcome.account)?.doubtful_renewal == doubt.pair
+}
+
+// `undecided` are the account's own.
+fn doubt_about(incident: Incident, outcome: Outcome, undecided: [Entry]) -> Doubt? {
+  claim (result is not none) == is_in_doubt(incident, outcome, undecided)
+  claim if result is some(doubt) { is_about(incident, outcome, doubt) }
+
+  pair = try incident.histories[outcome.account].doubtful_renewal
+  if outcome.final.is_canceled() and undecided.is_empty() { return none }
+  Doubt { account: outcome.account, pair, undecided: undecided.first()?.failure.event.id }
+}
+
+// Those with an undecided failure come first, in the queue's order.
 pub fn doubts_in(incident: Incident, queue: [Entry], results: [Outcome]) -> List<Doubt> {
   claim every outcome in results {
-    if is_in_doubt(incident, queue, outcome) { result.any(it => it.account == outcome.account) }
+    if is_in_doubt(incident, outcome, undecided_in(queue, outcome.account)) {
+      any doubt in result { doubt.account == outcome.account }
+    }
   }
 
-  queue
-    .filter(entry => entry.is_left_to_her())
-    .group_by(entry => entry.failure.event.account)
-    .values()
-    .filter_map(own => Doubt {
-      account: own[0].failure.event.account,
-      pair: try own[0].failure.doubtful_renewal,
-      undecided: own[0].id(),
-    })
+  claim every doubt in result {
+    any outcome in results {
+      is_about(incident, outcome, doubt)
+        and is_in_doubt(incident, outcome, undecided_in(queue, outcome.account))
+    }
+  }
+
+  waiting = queue.filter(entry => entry.choice is none).group_by(it => it.failure.event.account)
+  prove every account: Text {
+    (waiting.get(account) else []) == undecided_in(queue, account)
+  }
+
+  doubts = results.filter_map(it => doubt_about(incident, it, waiting.get(it.account) else []))
+  prove every outcome in results {
+    if is_in_doubt(incident, outcome, undecided_in(queue, outcome.account)) {
+      any doubt in doubts { doubt.account == outcome.account }
+    }
+  }
+
+  doubts.sorted_by(doubt => waiting.position(doubt.account) else waiting.size)
 }

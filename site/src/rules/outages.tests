@@ -84,7 +84,7 @@ pub data Twist {
 // corrections.
 pub type Outage = List<Twist> where it.size <= 12
 
-// An outage seldom has a renewal straight after a cancellation, so these are drawn from fewer deeds.
+// An Outage seldom has a renewal straight after a cancellation, so this has fewer deeds.
 pub type Billing = cancels | renews | upgrades | is_closed
 
 pub type BillingOutage = List<(Billing, Luck, Whim?)> where it.size <= 6

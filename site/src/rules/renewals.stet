@@ -1,5 +1,5 @@
 // A renewal after a cancellation may be a customer who came back, or one who went on being billed.
-// If either event was lost, the log can't say which.
+// If either event was lost, or the renewal found the subscription live, the log can't say which.
 import ./events { Delivery, Event }
 import ./history { is_history }
 import ./restoring { history_of }
@@ -48,9 +48,31 @@ pub spec fn is_first_doubtful(
   }
 }
 
+// For each event that has succeeded, whether its first success found the subscription canceled.
+fn first_findings(successes: [Delivery]) -> Map<Text, Bool> {
+  claim every id: Text {
+    (result.get(id) else false) == found_it_canceled(successes, id)
+  }
+
+  var state = Subscription {}, findings = Map<Text, Bool>()
+  for done, success in successes {
+    invariant state == applied(Subscription {}, successes[..done].map(it => it.change))
+    invariant every id: Text { findings.has(id) == successes[..done].any(it => it.id == id) }
+    invariant every id: Text {
+      (findings.get(id) else false) == found_it_canceled(successes[..done], id)
+    }
+
+    if not findings.has(success.id) { findings[success.id] = state.is_canceled() }
+    state = state.after(success.change)
+  }
+
+  findings
+}
+
 pub fn first_doubtful_renewal(events: [Event], successes: [Delivery]) -> DoubtfulRenewal? {
   claim is_first_doubtful(events, successes, result)
 
+  was_canceled = first_findings(successes)
   var state = Subscription {}, latest: Event? = none
   for done, event in events {
     invariant state == applied(Subscription {}, history_of(events[..done]))
@@ -58,7 +80,8 @@ pub fn first_doubtful_renewal(events: [Event], successes: [Delivery]) -> Doubtfu
     invariant not is_renewed_after_canceling(events[..done], successes)
 
     if event.change.kind == :renewed and state.is_canceled() and latest is some(cancellation) {
-      if event.successes == 0 or cancellation.successes == 0 {
+      is_lost = event.successes == 0 or cancellation.successes == 0
+      if is_lost or not (was_canceled.get(event.id) else false) {
         return DoubtfulRenewal { cancellation, renewal: event }
       }
     }

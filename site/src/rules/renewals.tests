@@ -20,8 +20,21 @@ test "a renewal after a cancellation is in doubt if either has never succeeded" 
   expect pair_in([failed("a", 1, cancellation), failed("b", 2, renewal(2))]) == ["a", "b"]
   expect pair_in([ok("a", 1, cancellation), ok("b", 2, renewal(2)), failed("c", 3, renewal(3))])
     == []
-  expect pair_in([failed("a", 1, cancellation), ok("b", 2, renewal(2)), ok("a", 3, cancellation)])
-    == []
+}
+
+test "or if the renewal didn't find the subscription canceled when it first succeeded" {
+  (lost, renewed) = (failed("a", 1, cancellation), ok("b", 4, renewal(2)))
+  expect pair_in([lost, renewed, ok("a", 5, cancellation)]) == ["a", "b"]
+  expect pair_in([lost, ok("a", 3, cancellation), renewed]) == []
+  expect pair_in([lost, renewed, ok("a", 5, cancellation), ok("b", 6, renewal(2))]) == ["a", "b"]
+  expect pair_in([ok("a", 1, cancellation), renewed, ok("b", 6, renewal(2))]) == []
+}
+
+test "what a retry or a correction did to it counts toward that" {
+  revived = [failed("u", 0, upgrade("Pro")), ok("a", 1, cancellation), ok("u", 2, upgrade("Pro"))]
+  renewed = ok("b", 4, renewal(2))
+  expect pair_in(revived + [renewed]) == ["a", "b"]
+  expect pair_in(revived + [ok("fix", 3, correction(Patch { status: :canceled })), renewed]) == []
 }
 
 test "it has to find the subscription canceled, in the proper order" {

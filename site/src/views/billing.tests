@@ -235,12 +235,15 @@ fn named(tab: BrowserTab) -> List<Text> {
 
 const acme_is_named: List<Text> = ["acme has a renewal, e3, after the cancellation e2."]
 
-test "the repair list's screen names such an account until it's decided, though it looks right" {
+test "the repair list's screen names such an account until it's canceled, though it looks right" {
   tab = open_lines(lost_cancellation)
   take_all(tab)
   expect named(tab) == acme_is_named and tab.is_visible("No account still differs")
   tab.click("acme")
   tab.click("Drop")
+  expect named(tab) == acme_is_named
+  tab.click("Queue")
+  tab.click("Replay")
   expect named(tab) == [] and tab.count(css(".steps .alert")) == 0
   tab.click("Undo")
   expect named(tab) == acme_is_named
@@ -275,7 +278,7 @@ test "what the advice decided for such an account before this rule still opens, 
     saved.replace(`"decisions":{}`, `"decisions":{"b2":"replay","e2":"drop"}`),
   )
   tab.reload()
-  expect figures(tab) == ["2 of 2", "1", "1", "0"] and named(tab) == []
+  expect figures(tab) == ["2 of 2", "1", "1", "0"] and named(tab) == acme_is_named
 }
 
 const late_cancellation: List<Text> = [

@@ -129,6 +129,7 @@ test "the whole sample comes out as its stories say" {
   expect tab.texts(css(".tally strong")) == ["62", "114", "4"]
   expect tab.texts(css("hgroup > *"))
     == ["164 repairs", "Run them from the top. 46 dropped events are left out."]
+  expect tab.count(css(".steps .alert")) == 0
   tab.click("Copy")
   expect (tab.copied() else "").lines().size == 164
 }
