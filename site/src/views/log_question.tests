@@ -202,6 +202,71 @@ test "she's warned of a replay that would now revive, which is then marked and n
   expect tab.texts(css("tbody .badge")) == ["Replay", "Revives", "Substitute", "Closing"]
 }
 
+const one_each: List<Text> = lines[..3] + [
+  "e2,2027-01-04T09:00:00Z,acme,seats_changed,failed,,+2,",
+  "b2,2027-01-05T09:00:00Z,bolt,canceled,failed,,,",
+  "c2,2027-01-06T09:00:00Z,cora,renewed,failed,,,2027-02-06",
+]
+
+const seats_went_through = "e2,2027-01-07T09:00:00Z,acme,seats_changed,ok,,+2,"
+
+fn substitute_two_seats(tab: BrowserTab) {
+  tab.click("Edit the correction")
+  tab.type("Seats", "+2")
+  tab.click("Substitute this")
+}
+
+test "a substitute is lost once its event succeeds, and advice that has gone stale is named" {
+  tab = open_log(log_of(one_each))
+  substitute_two_seats(tab)
+  take_all(tab)
+  came_back = "b3,2027-01-07T10:00:00Z,bolt,reactivated,ok,,,"
+  compare(tab, log_of(one_each + [seats_went_through, came_back]))
+  expect question(tab)
+    == ["2 decisions would be kept, and 1 lost", "Substitute e2 | Its event has succeeded."]
+  expect tab.texts(css(".unadvised"))
+    == ["With this log, 1 kept decision is no longer advised: Replay b2."]
+  tab.click("Keep my decisions")
+  expect tab.texts(css(".now dd"))[2] == "7" and progress(tab) == ["2 of 3", "1", "1", "1"]
+  expect steps(tab) == [
+    "1 | Replay | bolt | Cancellation | b2",
+    "2 | Replay | cora | Renewal: paid to 6 Feb 2027 | c2",
+  ]
+}
+
+test "she's given that reason even if the substitute was her only decision" {
+  tab = open_log(log_of(one_each))
+  substitute_two_seats(tab)
+  compare(tab, log_of(one_each + [seats_went_through]))
+  expect tab.is_visible(
+    "You'll lose 1 decision about the last one. A substitute is lost once its event has succeeded, as e2 has."
+  )
+  expect tab.texts(css("dialog button:not(.toast *)")) == ["Cancel", "Start over"]
+}
+
+test "a replay is named if a correction that has run already makes up for it" {
+  log = lines[..1] + [
+    "e2,2027-01-04T09:00:00Z,acme,seats_changed,failed,,+2,",
+    "e3,2027-01-04T10:00:00Z,acme,upgraded,failed,Team,+1,",
+    "e4,2027-01-05T09:00:00Z,acme,upgraded,ok,Max,,",
+  ]
+  tab = open_log(log_of(log))
+  take_all(tab)
+  expect steps(tab) == [
+    "1 | Replay | acme | Seat change: +2 seats | e2",
+    "2 | Substitute | acme | Correction: 8 seats | fix1_e3",
+  ]
+  ran: List<Text> = [
+    "e2,2027-01-06T09:00:00Z,acme,seats_changed,failed,,+2,",
+    "fix1_e3,2027-01-06T09:01:00Z,acme,corrected,ok,,8,",
+  ]
+  compare(tab, log_of(log + ran))
+  expect question(tab)
+    == ["1 decision would be kept, and 1 lost", "Substitute e3 | Its correction has already run."]
+  expect tab.texts(css(".unadvised"))
+    == ["With this log, 1 kept decision is no longer advised: Replay e2."]
+}
+
 const asked_again = "Another tab changed your work while the question was open."
 
 test "if another tab decides while the question is open, she's asked again" {
