@@ -28,6 +28,7 @@ pub spec fn can_keep_choice(earlier: Incident, newer: Incident, id: Str, choice:
     :replay => has_succeeded(newer.log, id)
     :drop => false
     :correct(_) => is_newly_corrected(earlier, newer, id)
+      or has_succeeded(newer.log, id) and not has_succeeded(earlier.log, id)
   }
 
   not has_run and any was in earlier.events {
@@ -208,6 +209,12 @@ fn newly_reviving(old_queue: [Entry], queue: [Entry]) -> List<Text> {
   reviving(queue).filter(id => not known.has(id))
 }
 
+spec fn is_advised(queue: [Entry], id: Str) -> Bool {
+  any entry in queue {
+    entry.failure.event.id == id and entry.choice == entry.advice.choice
+  }
+}
+
 // What becomes of her decisions. The question shows this very value, and keeping them saves it.
 pub data Carryover {
   kept: Decided,
@@ -215,6 +222,8 @@ pub data Carryover {
   lost_closings: Map<Text, ClosingLoss>,
   // The kept choices that revive a subscription now and didn't before, so she was never asked.
   new_revivals: List<Text>,
+  // The other kept choices that were the advised ones, and no longer are.
+  no_longer_advised: List<Text>,
 }
 
 pub fn Carryover.lost_count(self) -> Int { @lost_choices.size + @lost_closings.size }
@@ -252,11 +261,16 @@ pub fn carry_over(earlier: Incident, decided: Decided, newer: Incident) -> Carry
 
   claim result.kept.count() + result.lost_count() == decided.count()
 
-  // A kept choice is named just if it revives now, and didn't before.
+  // A kept choice is named just if it has begun to revive, or else has ceased to be advised.
   claim if entries(newer, result.kept.failures) returns queue {
     if entries(earlier, decided.failures) returns old_queue {
       every id: Text {
         result.new_revivals.has(id) == (is_reviving(queue, id) and not is_reviving(old_queue, id))
+          and result.no_longer_advised.has(id)
+            == (result.kept.failures.has(id)
+              and is_advised(old_queue, id)
+              and not is_advised(queue, id)
+              and not result.new_revivals.has(id))
       }
     }
   }
@@ -269,7 +283,13 @@ pub fn carry_over(earlier: Incident, decided: Decided, newer: Incident) -> Carry
   proof sizes_add_up(decided.failures, failures, lost_choices)
   proof sizes_add_up(decided.closings, closings, lost_closings)
   new_revivals = newly_reviving(entries(earlier, decided.failures), queue)
-  Carryover { kept: Decided { failures, closings }, lost_choices, lost_closings, new_revivals }
+  Carryover {
+    kept: Decided { failures, closings },
+    lost_choices,
+    lost_closings,
+    new_revivals,
+    no_longer_advised: [],
+  }
 }
 
 proof fn sizes_add_up<V: Copy, L: Copy>(all: Map<Text, V>, kept: Map<Text, V>, lost: Map<Text, L>) {

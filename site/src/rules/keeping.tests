@@ -165,4 +165,16 @@ test "just what the plain model would keep is kept, and the rest is counted as l
   )
   expect closing_list(kept.results(after)).size == kept.closings.size
   expect carry_over(after, kept, after).kept == kept
+
+  // Advice that she took is still the advice, or else she's told, and only once.
+  named = carryover.new_revivals + carryover.no_longer_advised
+  for entry in entries(after, kept.failures) {
+    was_advised = entries(before, decided.failures)
+      .any(it => it.id() == entry.id() and not it.is_against_advice())
+    if not carryover.new_revivals.has(entry.id()) {
+      expect named.has(entry.id()) == (was_advised and entry.is_against_advice())
+    }
+  }
+
+  expect Set.of(named).size == named.size
 }

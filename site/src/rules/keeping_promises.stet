@@ -101,3 +101,14 @@ pub proof fn no_step_runs_twice(earlier: Incident, decided: Decided, newer: Inci
     }
   }
 }
+
+// Nor has it one for an event that has gone through meanwhile, whose change would count twice.
+pub proof fn no_step_follows_a_new_success(earlier: Incident, decided: Decided, newer: Incident) {
+  claim if carry_over(earlier, decided, newer) returns carryover {
+    if repair_list(newer, carryover.kept.failures) returns steps {
+      every step in steps {
+        has_succeeded(earlier.log, step.event.id) or not has_succeeded(newer.log, step.event.id)
+      }
+    }
+  }
+}

@@ -184,7 +184,7 @@ pub fn keeps_choice(log: [Delivery], newer: [Delivery], id: Str, choice: Choice)
   has_run = match choice {
     :replay => went_through(newer, id)
     :drop => false
-    :correct(_) => went_through(newer, "fix1_{id}") and not went_through(log, "fix1_{id}")
+    :correct(_) => [id, "fix1_{id}"].any(it => went_through(newer, it) and not went_through(log, it))
   }
 
   is_same and not has_run and newer.any(line => line.id == id and not line.has_succeeded)
