@@ -16,14 +16,6 @@ experimental, and it has only been tried in Chromium.
     stet prove          # proves the claims
     stet release        # writes the site to site/dist
 
-## Open questions
-
-- **Should a substitute be kept once its correction has run?** Say the new log has `fix1_e3` as a
-  success. Kept, it would be sent again as `fix2_e3`, and a change such as +2 seats would count
-  twice. So for now it's lost, like a replay whose event has succeeded.
-- **Should a decision be kept if the new log makes it revive a canceled subscription?** For now it
-  is, like any choice against the advice. The question names it first, and the list marks it.
-
 ## What it takes a log to mean
 
 - **The vendor's handler ignores dates.** An event writes whatever plan, seats or date it carries,
@@ -87,18 +79,23 @@ experimental, and it has only been tried in Chromium.
 
 If you've decided anything, a different log asks first: "Keep my decisions", "Start over" or
 "Cancel". The question says how many would be kept and how many lost, and names each lost one with
-its reason. If none can be kept, it just counts them, and offers only "Start over" and "Cancel".
+its reason. If none can be kept, it offers only "Start over" and "Cancel". It then just counts them,
+but for naming any substitute whose event has succeeded.
 
 - **A decision belongs to its event:** the same id, account, time, type and values. The log's format
   and the order of its lines don't matter, nor does the event's having failed again. A time that's
   only a date isn't the same as that midnight written out.
 - **It's kept just as you made it.** A substitute has the values that you gave it, and a choice
-  against the advice is kept like any other. The question warns of each that would now revive a
-  subscription that was canceled later, and didn't before.
+  against the advice is kept like any other.
+- **One that would now revive is kept too.** The question warns of each that would revive a
+  subscription that was canceled later, and didn't before, and the list marks it.
+- **So is one that's no longer advised.** The question names each other kept choice that was the
+  advised one, and wouldn't be once the decisions are kept. That includes a drop, and a substitute
+  whose values are no longer the advised ones.
 - **It's lost if its event has gone, has changed or is no longer a failure.** So that no step runs
-  twice, a replay is also lost if its event has succeeded, and a substitute if a correction for its
-  event, such as `fix1_e3` for e3, has newly succeeded. A drop or a substitute is kept for an event
-  that failed and has since succeeded.
+  twice, a replay is also lost if its event has succeeded. A substitute is lost if its event has
+  newly succeeded, or a correction for its event has, such as `fix1_e3` for e3. "Newly" means that
+  the old log had no success with that id. A drop is kept for an event that has since succeeded.
 - **A closing correction is kept for the values that you chose,** if the new log, with the decisions
   that are kept, would offer its account one for any of them. What they're set to is the new proper
   order's. One that's lost doesn't come back when you decide the account's failures.
@@ -234,13 +231,13 @@ These are proved for any two logs, whatever has been decided or saved:
 - So is a closing correction, but what's kept is which values it sets. What it sets them to can
   change, even from "Canceled" to "Active", and the question doesn't say so.
 - If a failure's step on your current list has succeeded in the new log, no step is kept for it.
+- Nor is one kept for an event that has newly succeeded.
 - The question is given, as a warning, just the kept choices that now revive a subscription canceled
-  later, and didn't before.
+  later, and didn't before. It's also given just the others that were advised, and no longer are.
 
-A kept choice may no longer be a good one, and what's proved of the advice doesn't cover it. It can
-count seats twice, if its event has since succeeded or another step has made up for it. It can also
-cancel a customer who has come back. The question doesn't warn of these, so look at the accounts
-that still differ afterward.
+A kept choice may no longer be a good one, and what's proved of the advice doesn't cover it. One
+that already went against the advice is only named if it now revives, so look at the accounts that
+still differ afterward.
 
 **A change of log loses no decision until you've been told and have agreed, and the question's
 counts are what you get.** This is proved of the decisions that the tab knows of:

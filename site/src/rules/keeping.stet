@@ -94,10 +94,16 @@ fn events_by_id(incident: Incident) -> Map<Text, Event> {
 
 fn choice_loss(choice: Choice, earlier: Event?, newer: Event?, is_corrected: Bool) -> ChoiceLoss? {
   event = newer else return ChoiceLoss.gone
-  if not (earlier is some(it) and is_same_event(it, event)) { return ChoiceLoss.changed }
-  if event.failures == 0 or choice is :replay and event.successes > 0 {
-    return ChoiceLoss.succeeded
+  was = earlier else return ChoiceLoss.changed
+  if not is_same_event(was, event) { return ChoiceLoss.changed }
+  has_gone_through = match choice {
+    :replay => event.successes > 0
+    :drop => false
+    // One that she made in spite of a success was never meant to stand in for the event.
+    :correct(_) => event.successes > 0 and was.successes == 0
   }
+
+  if event.failures == 0 or has_gone_through { return ChoiceLoss.succeeded }
 
   // The list would give the correction a new id, and so send it a second time.
   if choice is :correct(_) and is_corrected { ChoiceLoss.corrected } else { none }
@@ -215,6 +221,26 @@ spec fn is_advised(queue: [Entry], id: Str) -> Bool {
   }
 }
 
+spec fn is_unadvised(queue: [Entry], id: Str) -> Bool {
+  any entry in queue {
+    entry.failure.event.id == id and entry.choice is some(choice) and choice != entry.advice.choice
+  }
+}
+
+// The failures whose choices were advised, and now go against the advice.
+fn newly_unadvised(old_queue: [Entry], queue: [Entry]) -> List<Text> {
+  claim every id: Text {
+    result.has(id) == (is_advised(old_queue, id) and is_unadvised(queue, id))
+  }
+
+  advised = old_queue.filter(it => it.choice is not none and not it.is_against_advice())
+  known = Set.of(advised.map(it => it.failure.event.id))
+  queue
+    .filter(it => it.is_against_advice())
+    .map(it => it.failure.event.id)
+    .filter(id => known.has(id))
+}
+
 // What becomes of her decisions. The question shows this very value, and keeping them saves it.
 pub data Carryover {
   kept: Decided,
@@ -267,9 +293,8 @@ pub fn carry_over(earlier: Incident, decided: Decided, newer: Incident) -> Carry
       every id: Text {
         result.new_revivals.has(id) == (is_reviving(queue, id) and not is_reviving(old_queue, id))
           and result.no_longer_advised.has(id)
-            == (result.kept.failures.has(id)
-              and is_advised(old_queue, id)
-              and not is_advised(queue, id)
+            == (is_advised(old_queue, id)
+              and is_unadvised(queue, id)
               and not result.new_revivals.has(id))
       }
     }
@@ -282,13 +307,15 @@ pub fn carry_over(earlier: Incident, decided: Decided, newer: Incident) -> Carry
   closings = decided.closings.filter((account, _) => not lost_closings.has(account))
   proof sizes_add_up(decided.failures, failures, lost_choices)
   proof sizes_add_up(decided.closings, closings, lost_closings)
-  new_revivals = newly_reviving(entries(earlier, decided.failures), queue)
+  old_queue = entries(earlier, decided.failures)
+  new_revivals = newly_reviving(old_queue, queue)
+  warned = Set.of(new_revivals)
   Carryover {
     kept: Decided { failures, closings },
     lost_choices,
     lost_closings,
     new_revivals,
-    no_longer_advised: [],
+    no_longer_advised: newly_unadvised(old_queue, queue).filter(id => not warned.has(id)),
   }
 }
 

@@ -56,8 +56,10 @@ test "a date with no hour isn't the same time as its midnight" {
   expect fate(:drop, [date_only(midnight)], earlier: [date_only(midnight)]) == "kept"
 }
 
-test "a replay is lost once its event succeeds, and any choice once it's no longer a failure" {
-  expect fates([start, lost_upgrade, ok("b", 9, upgrade("Team"))]) == ["succeeded", "kept", "kept"]
+test "only a drop is kept once its event succeeds, and no choice once it's no longer a failure" {
+  retried = [start, lost_upgrade, ok("b", 9, upgrade("Team"))]
+  expect fates(retried) == ["succeeded", "kept", "succeeded"]
+  expect fate(:correct(two_more), retried, earlier: retried) == "kept"
   expect fates([start, ok("b", 2, upgrade("Team"))]) == ["succeeded", "succeeded", "succeeded"]
 }
 
@@ -120,6 +122,20 @@ test "a kept choice is named if the newer log makes it revive, unless it did alr
   expect carry_over(Incident(log), decided, Incident(canceled)).new_revivals == ["b"]
   expect carry_over(Incident(log), decided, Incident(log)).new_revivals == []
   expect carry_over(Incident(canceled), decided, Incident(canceled)).new_revivals == []
+}
+
+fn unadvised(choice: Choice, earlier: [Delivery], newer: [Delivery]) -> List<Text> {
+  decided = Decided { failures: Map.of_pairs([("b", choice)]) }
+  carry_over(Incident(earlier), decided, Incident(newer)).no_longer_advised
+}
+
+test "one that's no longer advised is named, unless it never was, or is named for reviving" {
+  log: List<Delivery> = [start, lost_upgrade]
+  overtaken = log + [ok("c", 3, upgrade("Max"))]
+  expect unadvised(:replay, log, overtaken) == ["b"] and unadvised(:drop, overtaken, log) == ["b"]
+  expect unadvised(:replay, log, log) == [] and unadvised(:drop, log, overtaken) == []
+  expect unadvised(:correct(two_more), log, overtaken) == []
+  expect unadvised(:replay, log, log + [ok("c", 3, cancellation)]) == []
 }
 
 // What a newer export has in place of one event.

@@ -15,7 +15,7 @@ pub fn ask(move: Move) -> Answer {
   if move.carryover.kept.count() == 0 {
     is_sure = await dialog.confirm(
       "Start over with this log?",
-      detail: "You'll lose {decisions(move.decided.count())} about the last one.",
+      detail: "You'll lose {decisions(move.decided.count())} about the last one.{why_no_substitutes(move)}",
       accept: "Start over",
       is_destructive: true,
     )
@@ -30,6 +30,18 @@ pub fn ask(move: Move) -> Answer {
 }
 
 fn decisions(count: Int) -> Text { count.with_noun("decision", "decisions") }
+
+// Where nothing can be kept, this is the one reason that's given.
+fn why_no_substitutes(move: Move) -> Text {
+  ids = move.carryover.lost_choices
+    .filter((id, loss) => loss is :succeeded and move.decided.failures[id] is :correct(_))
+    .keys()
+  if ids.is_empty() { return "" }
+  " A substitute is lost once its event has succeeded, as {words.listed(ids)} "
+    + if ids.size == 1 { "has." } else { "have." }
+}
+
+fn choice_name(move: Move, id: Str) -> Text { "{words.verb(move.decided.failures[id])} {id}" }
 
 // Draw it once, in a part of the page that's always there.
 pub view LogQuestion() {
@@ -56,7 +68,7 @@ table closing_reason(loss: ClosingLoss) -> Str {
 
 fn lost_lines(move: Move) -> List<Line> {
   choices = move.carryover.lost_choices.map((id, loss) => Line {
-    decision: "{words.verb(move.decided.failures[id])} {id}",
+    decision: choice_name(move, id),
     reason: choice_reason(loss),
   })
 
@@ -78,6 +90,7 @@ view KeepDialog(move: Move, on.answer: Answer) {
 
   (kept, lost) = (move.carryover.kept.count(), move.carryover.lost_count())
   revivals = move.carryover.new_revivals
+  unadvised = move.carryover.no_longer_advised.map(id => choice_name(move, id))
 
   <dialog.AlertDialog
     class="keeping"
@@ -104,6 +117,12 @@ view KeepDialog(move: Move, on.answer: Answer) {
         <p class="alert danger revivals" tabindex="0">
           "With this log, {revivals.size.with_noun("kept decision", "kept decisions")} would revive a "
           "canceled subscription, which could be billed again. Check {words.listed(revivals)} in the queue."
+        </p>
+      }
+      if not unadvised.is_empty() {
+        <p class="alert warning unadvised" tabindex="0">
+          "With this log, {unadvised.size.with_noun("kept decision is", "kept decisions are")} "
+          "no longer advised: {words.listed(unadvised)}."
         </p>
       }
       <footer class="row">

@@ -61,7 +61,7 @@ test "her decisions are kept beside a new failure, are saved, and can be changed
   tab = open_decided()
   expect steps(tab) == first_list and progress(tab) == ["3 of 3", "0", "1", "2"]
   compare(tab, with_dune)
-  expect question(tab) == all_kept and tab.count(css(".revivals")) == 0
+  expect question(tab) == all_kept and tab.count(css(".revivals, .unadvised")) == 0
   tab.click("Keep my decisions")
   for _ in 0..2 {
     expect steps(tab) == first_list and progress(tab) == ["3 of 4", "0", "1", "3"]
@@ -196,6 +196,7 @@ test "she's warned of a replay that would now revive, which is then marked and n
     "With this log, 1 kept decision would revive a canceled subscription, "
       + "which could be billed again. Check e2 in the queue.",
   ]
+  expect tab.count(css(".unadvised")) == 0
   tab.click("Keep my decisions")
   expect tab.count(css(".replay.chosen")) == 1 and tab.count(css(".substitute.advised")) == 1
   tab.click("Repair list")
