@@ -102,3 +102,18 @@ test "what isn't read can't hold up a log" {
     ].join("\n")
   ).is_usable()
 }
+
+// The plain log with one more column, which has this value on its last line.
+fn with_column(name: Str, value: Str) -> List<List<Text>> {
+  [plain[0] + [name], plain[1] + [""], plain[2] + [value]]
+}
+
+test "a column is named as ignored just if what it holds makes no difference" {
+  others: List<Text> = ["plan", "processed_at", "Processed At", "state", "processedAt", "Note"]
+  all = names.flat_map(groups => groups.flat_map(group => group)) + others
+  format = each(Format.csv, Format.json)
+  for name in all.filter(it => not plain[0].has(it)) {
+    reading = read_table(with_column(name, "2027-09-09"), format)
+    expect reading.ignored == if is_read_truly(reading) { [name] } else { [] }
+  }
+}

@@ -13,6 +13,8 @@ pub data Reading {
   unknown_types: Map<Text, Int> = Map(),
   // The ids on those lines.
   left_out_ids: List<Text> = [],
+  // The columns or JSON keys that aren't read, each as it's first written.
+  ignored: List<Text> = [],
   // Whether the deliveries are in the reverse of the order of their lines.
   is_turned_round: Bool = false,
 }
