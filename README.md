@@ -148,6 +148,9 @@ Some things that you may notice:
   column and they differ, the log is held up until you rename one. But `customer`, `kind`, `status`,
   `quantity` and `period_end` just give way to a better name, and then can't stand in for it on
   another line. A JSON value has to be text or a number.
+- Before you compare, the page names each column or JSON key that it ignores, once, which holds
+  nothing up. That includes a name that only ever gives way to a better one, and `state` if it has
+  values but none on a correction. A column with no heading goes by its number, unless it's empty.
 - An event dates from the earliest line with its id. If one such line has only a date and another
   has that midnight written out, the hour counts as unknown. Times are shown in UTC, and one with no
   zone is read as UTC.
@@ -289,7 +292,8 @@ These are only tested:
 - What all the advice achieves for an account that's canceled now, or whose seats have no total.
 - That the advice on a new log still gets each value that the first list would have, whichever steps
   ran or failed again. A status that something other than a failure spoiled is the exception.
-- Reading a log, which includes which way it runs and whether a time is only a date.
+- Reading a log, which includes which way it runs, which columns are ignored and whether a time is
+  only a date.
 - That how accounts' lines are interleaved never changes an account's advice or verdict.
 - That closing corrections come after the other steps on the screen and in the download, that each
   has the first id that's free, and the counts in the preview of "Close them all".

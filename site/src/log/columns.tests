@@ -117,3 +117,36 @@ test "a column is named as ignored just if what it holds makes no difference" {
     expect reading.ignored == if is_read_truly(reading) { [name] } else { [] }
   }
 }
+
+fn ignored_in(lines: [Text]) -> List<Text> {
+  reading = read_log(lines.join("\n"))
+  expect reading.is_usable()
+  reading.ignored
+}
+
+test "an empty column is named if it's unknown, and one with no heading if it has a value" {
+  expect ignored_in([
+    "id,time,account,type,result,state,plan, Note ,,",
+    "a,2027-01-04,acme,canceled,ok,,,,x,",
+  ]) == ["Note", "column 9"]
+}
+
+const cancellation = `"time":"2027-01-04","type":"canceled","result":"ok"`
+
+test "a JSON key is named once, whatever its value, its spelling or its line" {
+  expect ignored_in([
+    `{"id":"a","account":"acme","plan":null,"Note":1,` + cancellation + "}",
+    `{"id":"b","account":"acme","note":2,"data":{"plan":"Pro"},` + cancellation + "}",
+    `{"id":"c","type":"invoice.sent","amount":null,"":1}`,
+  ]) == ["Note", "data", "amount", `""`]
+}
+
+test "a lesser name isn't named if some line goes by it, nor a state that a correction has" {
+  both = `{"id":"a","subscription":"s","customer":"s",` + cancellation + "}"
+  expect ignored_in([both]) == ["customer"]
+  expect ignored_in([both, `{"id":"b","customer":"s",` + cancellation + "}"]) == []
+  expect ignored_in([both.replace(`r":"s"`, `r":"c"`), `{"id":"b","customer":"c","type":"note"}`])
+    == ["customer"]
+  expect ignored_in(["id,time,account,type,result,state", "a,2027-01-04,acme,corrected,ok,active"])
+    == []
+}

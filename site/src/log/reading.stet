@@ -1,6 +1,6 @@
 // Reads a pasted log into deliveries, and says what's wrong with each line that it can't read.
 import ./cells
-import ./rows { Column, Problem, Row, Unclear, rows_in }
+import ./rows { Column, Problem, Row, Sheet, Unclear, sheet_in }
 import ../rules/closing { account_closed_by }
 import ../rules/events { Delivery }
 import ../rules/repairs { is_correction_id }
@@ -32,7 +32,8 @@ data Content { account: Text?, change: Change? }
 pub fn read_log(text: Str, is_saved: Bool = false) -> Reading {
   var reading = Reading {}, first_lines = Map<Text, (Size, Content)>()
   var doubts = Set<Text>()
-  for row in rows_in(text, edit reading.problems) {
+  sheet = sheet_in(text, edit reading.problems)
+  for row in sheet.rows {
     reading.add(row, is_saved, edit first_lines) catch e {
       match e {
         Unreadable(it) => reading.problems.push(Problem { line: row.line, message: it.message })
@@ -46,9 +47,19 @@ pub fn read_log(text: Str, is_saved: Bool = false) -> Reading {
   }
 
   reading.problems.sort_by(problem => problem.line)
+  reading.ignored = sheet.headings.filter((name, _) => is_ignored(name, sheet, reading)).values()
   reading.is_turned_round = is_newest_first(reading.deliveries)
   if reading.is_turned_round { reading.deliveries.reverse() }
   reading
+}
+
+fn is_ignored(name: Str, sheet: Sheet, reading: Reading) -> Bool {
+  if name != Column.state.title() { return sheet.ignores(name) }
+
+  // Only a correction's state is read.
+  reading.is_usable()
+    and reading.deliveries.all(line => line.change.patch.status is none)
+    and sheet.rows.any(row => row.cells.get(name) is some(cell) and not cell.is_empty())
 }
 
 fn Reading.add(edit self, row: Row, is_saved: Bool, edit first_lines: Map<Text, (Size, Content)>) {

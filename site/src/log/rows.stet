@@ -57,6 +57,29 @@ fn Row.contradicts(self, other: Str, name: Str) -> Bool {
   not @cells[other].is_empty() and @cells[other] != @cells[name]
 }
 
+pub data Sheet {
+  rows: List<Row> = [],
+  // Each column or JSON key as it's first written, by its plain name.
+  headings: Map<Text, Text> = Map(),
+}
+
+// Whether no column goes by this name, or it's a stand-in that never gets to stand in.
+pub fn Sheet.ignores(self, name: Str) -> Bool {
+  column = Column.all.first_where(it => it.goes_by(name)) else return true
+  if not column.stand_ins.words().list().any(it => it == name) { return false }
+  var has_given_way = false
+  for row in @rows {
+    if not row.cells.has(name) { continue }
+    if not row.among(column.names).is_empty() {
+      has_given_way = true
+    } else if not row.doubts.has(name) {
+      return false
+    }
+  }
+
+  has_given_way
+}
+
 // Once any line shows that a stand-in means something else, it can't stand in on another.
 fn doubt_stand_ins(edit rows: [Row]) {
   var doubts = Map<Text, Text>()
@@ -75,7 +98,7 @@ fn doubt_stand_ins(edit rows: [Row]) {
   }
 }
 
-pub fn rows_in(text: Str, edit problems: List<Problem>) -> List<Row> {
+pub fn sheet_in(text: Str, edit problems: List<Problem>) -> Sheet {
   start = text.trim()
   if start.starts_with("[") {
     problems.push(Problem {
@@ -83,36 +106,40 @@ pub fn rows_in(text: Str, edit problems: List<Problem>) -> List<Row> {
       message: "This is a JSON array. Put one event on each line, as jq -c '.[]' does.",
     })
 
-    return []
+    return Sheet {}
   }
 
-  var rows = if start.starts_with("\{") {
-    json_rows(text, edit problems)
+  var sheet = if start.starts_with("\{") {
+    json_sheet(text, edit problems)
   } else {
-    csv_rows(text, edit problems) catch e {
+    csv_sheet(text, edit problems) catch e {
       problems.push(Problem { line: e.line, message: "This isn't CSV: {e.kind.message()}." })
-      []
+      Sheet {}
     }
   }
 
-  doubt_stand_ins(edit rows)
-  rows
+  doubt_stand_ins(edit sheet.rows)
+  sheet
 }
 
 pub fn plain_name(name: Str) -> Text {
   name.trim().lower_ascii().replace(" ", "_").replace("-", "_")
 }
 
-fn csv_rows(text: Str, edit problems: List<Problem>) -> List<Row> {
+fn csv_sheet(text: Str, edit problems: List<Problem>) -> Sheet {
   var reader = csv.reader(text, csv.guess_separator(text))
-  if not reader.next() { return [] }
+  if not reader.next() { return Sheet {} }
   header = reader.row.map(plain_name)
   if header_fault(header) is some(message) {
     problems.push(Problem { line: reader.line, message })
-    return []
+    return Sheet {}
   }
 
-  var rows = List<Row>()
+  var sheet = Sheet {}
+  for position, name in header {
+    if not name.is_empty() { sheet.headings[name] = reader.row[position].trim() }
+  }
+
   while reader.next() {
     if reader.row.all(cell => cell.is_blank()) { continue }
     if reader.row.size > header.size {
@@ -121,11 +148,19 @@ fn csv_rows(text: Str, edit problems: List<Problem>) -> List<Row> {
     }
 
     var cells = Map<Text, Text>()
-    for position, cell in reader.row { cells[header[position]] = cell.trim() }
-    rows.push(Row { line: reader.line, cells })
+    for position, cell in reader.row {
+      cells[header[position]] = cell.trim()
+
+      // A comma at the end of each line isn't worth a mention, so this waits for a value.
+      if header[position].is_empty() and not cell.is_blank() {
+        sheet.headings["column {position + 1}"] = "column {position + 1}"
+      }
+    }
+
+    sheet.rows.push(Row { line: reader.line, cells })
   }
 
-  rows
+  sheet
 }
 
 fn header_fault(header: [Text]) -> Text? {
@@ -143,26 +178,30 @@ fn header_fault(header: [Text]) -> Text? {
 
 fn named_twice(name: Str) -> Text { "Two columns are called {name}." }
 
-fn json_rows(text: Str, edit problems: List<Problem>) -> List<Row> {
-  var rows = List<Row>()
+fn json_sheet(text: Str, edit problems: List<Problem>) -> Sheet {
+  var sheet = Sheet {}
   for index, line in text.lines() {
     if line.is_blank() { continue }
-    row = json_row(line, index + 1) catch _ {
+    row = json_row(line, index + 1, edit sheet.headings) catch _ {
       problems.push(Problem { line: index + 1, message: "This isn't a whole JSON object." })
       continue
     }
 
-    rows.push(row)
+    sheet.rows.push(row)
   }
 
-  rows
+  sheet
 }
 
-fn json_row(text: Str, line: Size) -> Row {
+fn json_row(text: Str, line: Size, edit headings: Map<Text, Text>) -> Row {
   var row = Row { line }
   document = json.parse(text)
   for member in document.root().entries() {
     (name, value) = (plain_name(member.name), member.value)
+    if not headings.has(name) {
+      headings[name] = if name.is_empty() { `""` } else { member.name.trim() }
+    }
+
     if not value.has_value() { continue }
     if row.cells.has(name) { row.doubts[name] = named_twice(name) }
     if value.value() is not :text(_) | :number(_) {

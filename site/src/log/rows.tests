@@ -2,14 +2,14 @@ const header = "id,time,account,type,result"
 
 fn accounts_in(text: Str) -> List<(Int, Text?)> {
   var problems = List<Problem>()
-  rows = rows_in(text, edit problems)
+  rows = sheet_in(text, edit problems).rows
   expect problems.is_empty()
   rows.map(row => (Int(row.line), row.get(:account)))
 }
 
 fn problems_in(text: Str) -> List<Text> {
   var problems = List<Problem>()
-  _ = rows_in(text, edit problems)
+  _ = sheet_in(text, edit problems)
   problems.map(problem => "{problem.line}: {problem.message}")
 }
 

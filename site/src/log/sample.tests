@@ -5,7 +5,7 @@ import ../rules/repairs { outcomes, repair_list }
 
 test "the advice repairs the whole sample, but for the accounts that a retry spoiled" {
   reading = read_log(sample_log())
-  expect reading.is_usable() and reading.unknown_types.is_empty()
+  expect reading.is_usable() and reading.unknown_types.is_empty() and reading.ignored.is_empty()
   incident = Incident(reading.deliveries)
   expect (incident.histories.size, incident.failures.size) == (180, 210)
   decisions = after_taking_all(incident, Map())

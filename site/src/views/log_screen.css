@@ -38,6 +38,7 @@
 .direction { margin: 0 }
 
 .problems,
+.ignored,
 .unknown-types {
   margin: 0;
   padding: 0.75rem 1rem;
@@ -51,7 +52,8 @@
 }
 
 .problems strong { color: var(--destructive) }
-.unknown-types { background: var(--warning-soft) }
+.ignored, .unknown-types { background: var(--warning-soft) }
+.ignored { max-height: 10rem; overflow: auto }
 
 @media (width < 56rem) {
   .intro { grid-template-columns: minmax(0, 1fr); gap: 1.5rem }

@@ -173,6 +173,14 @@ view Findings() {
     </ul>
   }
 
+  if not @reading.ignored.is_empty() {
+    <p class="ignored" tabindex="0">
+      "The page ignores {@reading.ignored.size.with_noun("column", "columns")}: "
+      <strong>{@reading.ignored.join(", ")}</strong>
+      ". To have one read, give it a name from the list below."
+    </p>
+  }
+
   if not @reading.unknown_types.is_empty() {
     <label class="unknown-types">
       <input
