@@ -54,3 +54,34 @@ pub fn take_all(tab: BrowserTab) {
   tab.click("Take all the advice…")
   tab.click("Take the advice")
 }
+
+pub fn compare(tab: BrowserTab, log: Str) {
+  tab.click("Log")
+  paste_log(tab, log)
+  tab.click("Compare accounts")
+}
+
+// The question's first sentence, and then each decision that it names as lost.
+pub fn question(tab: BrowserTab) -> List<Text> {
+  counts = tab.texts(css(".counts")).map(text => "{text.cut('.').0}")
+  counts + tab.texts(css(".keeping tbody tr > *")).chunks(2).list().map(cells => cells.join(" | "))
+}
+
+// How many failures are decided, and then the figures.
+pub fn progress(tab: BrowserTab) -> List<Text> { tab.texts(css(".decided strong")) + figures(tab) }
+
+// Three accounts, with a failure each.
+pub const one_each: List<Text> = [
+  "e1,2026-12-04T09:00:00Z,acme,created,ok,Starter,5,2027-01-04",
+  "b1,2026-12-05T09:00:00Z,bolt,created,ok,Team,3,2027-01-05",
+  "c1,2026-12-06T09:00:00Z,cora,created,ok,Team,4,2027-01-06",
+  "e2,2027-01-04T09:00:00Z,acme,seats_changed,failed,,+2,",
+  "b2,2027-01-05T09:00:00Z,bolt,canceled,failed,,,",
+  "c2,2027-01-06T09:00:00Z,cora,renewed,failed,,,2027-02-06",
+]
+
+pub fn substitute_two_seats(tab: BrowserTab) {
+  tab.click("Edit the correction")
+  tab.type("Seats", "+2")
+  tab.click("Substitute this")
+}

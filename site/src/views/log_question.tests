@@ -1,6 +1,6 @@
 // Keeping her decisions when she pastes a newer log, from the page.
 import test_tabs { BrowserTab, css, open_tab }
-import ./helpers { figures, log_of, open_log, paste_log, steps, take_all }
+import ./helpers { compare, figures, log_of, one_each, open_log, progress, question, steps, substitute_two_seats, take_all }
 import ../log/sample { sample_log }
 
 with test_tabs
@@ -39,21 +39,6 @@ fn open_decided() -> BrowserTab {
   tab.click("Add it")
   tab
 }
-
-fn compare(tab: BrowserTab, log: Str) {
-  tab.click("Log")
-  paste_log(tab, log)
-  tab.click("Compare accounts")
-}
-
-// The question's first sentence, and then each decision that it names as lost.
-fn question(tab: BrowserTab) -> List<Text> {
-  counts = tab.texts(css(".counts")).map(text => "{text.cut('.').0}")
-  counts + tab.texts(css(".keeping tbody tr > *")).chunks(2).list().map(cells => cells.join(" | "))
-}
-
-// How many failures are decided, and then the figures.
-fn progress(tab: BrowserTab) -> List<Text> { tab.texts(css(".decided strong")) + figures(tab) }
 
 const all_kept: List<Text> = ["4 decisions would be kept, and none lost"]
 
@@ -203,19 +188,7 @@ test "she's warned of a replay that would now revive, which is then marked and n
   expect tab.texts(css("tbody .badge")) == ["Replay", "Revives", "Substitute", "Closing"]
 }
 
-const one_each: List<Text> = lines[..3] + [
-  "e2,2027-01-04T09:00:00Z,acme,seats_changed,failed,,+2,",
-  "b2,2027-01-05T09:00:00Z,bolt,canceled,failed,,,",
-  "c2,2027-01-06T09:00:00Z,cora,renewed,failed,,,2027-02-06",
-]
-
 const seats_went_through = "e2,2027-01-07T09:00:00Z,acme,seats_changed,ok,,+2,"
-
-fn substitute_two_seats(tab: BrowserTab) {
-  tab.click("Edit the correction")
-  tab.type("Seats", "+2")
-  tab.click("Substitute this")
-}
 
 test "a substitute is lost once its event succeeds, and advice that has gone stale is named" {
   tab = open_log(log_of(one_each))
