@@ -128,7 +128,7 @@ test "a correction that she has typed stays in its form while the tab catches up
 }
 
 test "no button that saves can erase a decision that its tab has missed" {
-  set_time_limit(120s)
+  set_time_limit(5m)
   ways: List<(List<Text>, Text)> = [
     ([], "Drop"),
     (["Drop"], "Clear decision"),
@@ -144,13 +144,21 @@ test "no button that saves can erase a decision that its tab has missed" {
   ]
   (before, button) = ways[each(0..ways.size)]
   tab = open_log(small_log + "\n")
+  has_failed_to_save = each(false, true)
+  if has_failed_to_save {
+    tab.set_storage_full(true)
+    tab.click("Substitute")
+  }
+
   for step in before { tab.click(step) }
 
   if before == ["Log"] {
     paste_log(tab, if button == "Compare accounts" { small_log } else { " " })
   }
 
+  tab.set_storage_full(false)
   miss_a_decision(tab)
+  saved = tab.stored(:local, "work") else ""
   tab.click(button)
-  expect (tab.stored(:local, "work") else "").contains(`"d2":"drop"`)
+  expect saved.contains(`"d2":"drop"`) and tab.stored(:local, "work") == saved
 }
