@@ -104,6 +104,11 @@ but for naming any substitute whose event has succeeded.
   the old log.
 - **If another tab changes the log or a decision while the question is open,** your answer does
   nothing, and you're asked again about any decisions that there are by then.
+- **A tab that couldn't save goes its own way,** as it does with a log over about 5 MB. If another
+  tab then saves decisions, this one stops saving, so as not to erase them, and says so. Comparing
+  any log in it, even the same one, asks about both tabs' decisions.
+- **Where both tabs have decided one failure, or closed one account,** the very same decision counts
+  once. Otherwise this tab's is kept or lost as usual, and the other's is named as lost.
 
 ## Two limits
 
@@ -233,7 +238,7 @@ These are proved for any two logs, whatever has been decided or saved:
   in the new log.
 - So is a closing correction, but what's kept is which values it sets. What it sets them to can
   change, even from "Canceled" to "Active", and the question doesn't say so.
-- If a failure's step on your current list has succeeded in the new log, no step is kept for it.
+- If a failure's step on this tab's list has succeeded in the new log, no step is kept for it.
 - Nor is one kept for an event that has newly succeeded.
 - The question is given, as a warning, just the kept choices that now revive a subscription canceled
   later, and didn't before. It's also given just the others that were advised, and no longer are.
@@ -243,17 +248,16 @@ that already went against the advice is only named if it now revives, so look at
 still differ afterward.
 
 **A change of log loses no decision until you've been told and have agreed, and the question's
-counts are what you get.** This is proved of the decisions that the tab knows of:
+counts are what you get.** This is proved of the tab's own decisions, together with any of another
+tab's that it has found saved:
 
-- Each is either kept or counted as lost, and the counts add up.
+- Each is either kept as it was made or counted as lost, and the counts add up.
 - Each kept choice stands in the new queue, and each kept replay, substitute and closing correction
   is on the new list.
 - The page asks first, before it replaces their log.
 
-What the question shows, that keeping saves just those decisions, and all that involves another tab
-are only tested. **There the rule has a known bug,** given in REVIEWS.md. A tab that has failed to
-save, as it does with a log over about 5 MB, misses what other tabs decide. Changing its log can
-then erase those decisions without telling you.
+What the question shows, that keeping saves just those decisions, and that a tab finds what another
+has saved and doesn't save over it are only tested.
 
 **A renewal after a cancellation is yours to judge.** It's proved that each failure is given its
 account's first such pair, if there is one, and that "Take all the advice" never decides a failure

@@ -2,6 +2,7 @@
 import json { Json }
 import storage
 import extra/undo { History }
+import widgets/toasts
 import ./log/reading { Reading, read_log }
 import ./rules/incident { Incident }
 import ./rules/advice { Choice }
@@ -10,6 +11,7 @@ import ./rules/doubts { doubts_in }
 import ./rules/events { Event }
 import ./rules/keeping { Carryover, carry_over }
 import ./rules/offers { Offer, after_closing_all, offers_in }
+import ./rules/pool { Pool, Tab }
 import ./rules/queue
 import ./rules/repairs { Decided, Decisions, closing_list, repair_list, with_choice, with_closing }
 import ./rules/subscription { Field }
@@ -18,15 +20,29 @@ data Work { log: Text = "", decisions: Decisions = Map(), closings: Closings = M
 
 Work is Json
 
+fn Work.decided(self) -> Decided { Decided { failures: @decisions, closings: @closings } }
+
+// Work that only this tab has, since a save has failed.
+data Unsaved {
+  work: Work,
+  // The saved text that it was to replace. Any other text there is another tab's doing.
+  superseded: Text?,
+  is_held_back: Bool = false,
+}
+
+const storage_key = "work"
+
 pub var history = History<Decided>.new(max_steps: 200)
 
 // Undoing past another tab's change would erase it.
-live work = storage.slot("work", Work {}, on.outside_change: @history.clear())
+live slot = storage.slot(storage_key, Work {}, on.outside_change: @history.clear())
+var unsaved: Unsaved? = none
+live work = @unsaved?.work else @slot.value
 
-pub live log = @work.value.log
-pub live decisions = @work.value.decisions
-pub live decided = Decided { failures: @decisions, closings: @work.value.closings }
-pub live has_failed_to_save = @work.has_failed
+pub live log = @work.log
+pub live decisions = @work.decisions
+pub live decided = @work.decided()
+pub live has_failed_to_save = @unsaved is not none
 pub live reading = read_log(@log, is_saved: true)
 pub live is_open = @reading.is_usable()
 
@@ -52,47 +68,61 @@ pub fn is_closed(account: Str) -> Bool { @decided.closings.has(account) }
 
 pub fn offer_of(account: Str) -> Offer? { @offers.first_where(offer => offer.account == account) }
 
+// What another tab has saved since this one failed to, which the slot doesn't follow.
+fn missed_work() -> Work {
+  own = @unsaved else return Work {}
+  text = Storage.get(:local, storage_key) else return Work {}
+  if text == own.superseded { return Work {} }
+  json.try_decode<Work>(text) else Work {}
+}
+
+pub fn missed_count() -> Int { missed_work().decided().count() }
+
 // This goes by what's saved, since the tab may have missed decisions that another has made.
 pub fn would_lose_decisions(text: Str) -> Bool {
-  @work.read_again()
-  text != @log and @decided.count() > 0
+  @slot.read_again()
+  missed_count() > 0 or text != @log and @decided.count() > 0
 }
 
 // Starts over, with no decisions.
 pub fn open(text: Str) {
-  if text == @log { return }
+  if text == @log and missed_count() == 0 { return }
   @history.clear()
-  @work.set(Work { log: text })
+  store(Work { log: text })
 }
 
 // A change of log that she has yet to agree to, and what it would do to her decisions.
 pub type Move {
-  from: Text,
+  from: Work,
+  missed: Work,
   to: Text,
   pub readonly decided: Decided,
   pub readonly carryover: Carryover,
 }
 
+pub fn Move.has_missed_decisions(self) -> Bool { @missed.decided().count() > 0 }
+
 pub fn move_to(text: Str) -> Move {
-  newer = incident_in(read_log(text, is_saved: true))
-  Move {
-    from: @log,
-    to: text,
-    decided: @decided,
-    carryover: carry_over(@incident, @decided, newer),
-  }
+  missed = missed_work()
+  theirs = incident_in(read_log(missed.log, is_saved: true))
+  pool = Pool(
+    Tab { incident: @incident, decided: @decided },
+    Tab { incident: theirs, decided: missed.decided() },
+  )
+  carryover = carry_over(pool, incident_in(read_log(text, is_saved: true)))
+  Move { from: @work, missed, to: text, decided: pool.decided, carryover }
 }
 
 // Whether what's saved is still what the move was worked out from.
 pub fn is_current(move: Move) -> Bool {
-  @work.read_again()
-  move.from == @log and move.decided == @decided
+  @slot.read_again()
+  move.from == @work and move.missed == missed_work()
 }
 
 pub fn open_keeping(move: Move) {
   kept = move.carryover.kept
   @history.clear()
-  @work.set(Work { log: move.to, decisions: kept.failures, closings: kept.closings })
+  store(Work { log: move.to, decisions: kept.failures, closings: kept.closings })
 }
 
 // Returns false if the tab had to catch up instead.
@@ -142,11 +172,34 @@ fn revise(change: fn(edit Decided)) -> Bool {
 // A tab that was asleep may have missed another's saves. If so, it catches up and does no more,
 // since what she saw was out of date.
 fn is_up_to_date() -> Bool {
-  shown = copy @work.value
-  @work.read_again()
-  @work.value == shown
+  shown = copy @work
+  @slot.read_again()
+  @work == shown
 }
 
 fn save(next: Decided) {
-  @work.set(Work { log: @log, decisions: next.failures, closings: next.closings })
+  revised = Work { log: @log, decisions: next.failures, closings: next.closings }
+  if missed_count() > 0 { hold_back(revised) } else { store(revised) }
+}
+
+// A tab with unsaved work can't catch up without losing it, nor save without erasing the other's.
+fn hold_back(revised: Work) {
+  before = copy @unsaved else panic("only a tab with unsaved work misses another's")
+  @unsaved = Unsaved { ..before, work: revised, is_held_back: true }
+  if before.is_held_back { return }
+  toasts.show(
+    "This tab isn't saving, since that would erase another tab's decisions. Compare your log again to keep both.",
+    kind: :warning,
+    duration: 20s,
+  )
+}
+
+// Replaces whatever is saved.
+fn store(next: Work) {
+  @slot.set(next)
+  @unsaved = if @slot.has_failed {
+    Unsaved { work: next, superseded: Storage.get(:local, storage_key) }
+  } else {
+    none
+  }
 }

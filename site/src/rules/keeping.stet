@@ -4,6 +4,7 @@ import ./closing { Closings, can_close }
 import ./events { Event, has_succeeded }
 import ./incident { Incident }
 import ./offers { offers_in }
+import ./pool { Pool, events_by_id, is_same_event, joined, log_behind }
 import ./queue { Entry, entries }
 import ./repairs { Decided, Decisions, Outcome, event_corrected_by }
 import ./subscription { Field }
@@ -59,11 +60,6 @@ spec fn can_keep_closing(
     and wanted.any(field => can_close(newer.histories[outcome.account], outcome.unclosed, field))
 }
 
-// Only how often it has failed or succeeded may differ.
-fn is_same_event(earlier: Event, newer: Event) -> Bool {
-  Event { ..earlier, failures: newer.failures, successes: newer.successes } == newer
-}
-
 // The events for which a correction has succeeded since the earlier log.
 fn newly_corrected(earlier: Incident, newer: Incident) -> Set<Text> {
   claim every id: Text { result.has(id) == is_newly_corrected(earlier, newer, id) }
@@ -83,13 +79,6 @@ fn newly_corrected(earlier: Incident, newer: Incident) -> Set<Text> {
   }
 
   corrected
-}
-
-fn events_by_id(incident: Incident) -> Map<Text, Event> {
-  claim every event in incident.events { result.get(event.id) == event }
-  claim every id, event in result { event.id == id and incident.events.has(event) }
-
-  Map.of(incident.events, event => (event.id, event))
 }
 
 fn choice_loss(choice: Choice, earlier: Event?, newer: Event?, is_corrected: Bool) -> ChoiceLoss? {
@@ -126,6 +115,22 @@ fn choices_lost(earlier: Incident, decisions: Decisions, newer: Incident) -> Map
   }
 
   lost
+}
+
+// Each choice is weighed against the log of the tab that it comes from.
+fn pooled_choices_lost(pool: Pool, newer: Incident) -> Map<Text, ChoiceLoss> {
+  claim every id: Text {
+    result.has(id)
+      == (pool.decided.failures.get(id) is some(choice)
+        and not can_keep_choice(log_behind(pool, id), newer, id, choice))
+  }
+
+  mine = pool.own.decided.failures
+  theirs = pool.other.decided.failures.filter((id, _) => not mine.has(id))
+  joined(
+    choices_lost(pool.own.incident, mine, newer),
+    choices_lost(pool.other.incident, theirs, newer),
+  )
 }
 
 // The closing corrections that can't be kept, by account. `queue` is the newer log's, with just
@@ -241,31 +246,42 @@ fn newly_unadvised(old_queue: [Entry], queue: [Entry]) -> List<Text> {
     .filter(id => known.has(id))
 }
 
+// Both tabs' queues as she saw them, without the choices that are overruled.
+fn queue_as_seen(pool: Pool) -> List<Entry> {
+  theirs = entries(pool.other.incident, pool.other.decided.failures)
+  entries(pool.own.incident, pool.own.decided.failures)
+    + theirs.filter(entry => not pool.overruled.failures.has(entry.failure.event.id))
+}
+
 // What becomes of her decisions. The question shows this very value, and keeping them saves it.
 pub data Carryover {
   kept: Decided,
   lost_choices: Map<Text, ChoiceLoss>,
   lost_closings: Map<Text, ClosingLoss>,
+  // The other tab's decisions that give way to this one's, and so are lost too.
+  overruled: Decided,
   // The kept choices that revive a subscription now and didn't before, so she was never asked.
   new_revivals: List<Text>,
   // The other kept choices that were the advised ones, and no longer are.
   no_longer_advised: List<Text>,
 }
 
-pub fn Carryover.lost_count(self) -> Int { @lost_choices.size + @lost_closings.size }
+pub fn Carryover.lost_count(self) -> Int {
+  @lost_choices.size + @lost_closings.size + @overruled.count()
+}
 
-pub fn carry_over(earlier: Incident, decided: Decided, newer: Incident) -> Carryover {
+pub fn carry_over(pool: Pool, newer: Incident) -> Carryover {
   // Just what can be kept is, and it's the very choice that she made.
   claim every id: Text {
-    made = decided.failures.get(id)
-    is_kept = made is some(choice) and can_keep_choice(earlier, newer, id, choice)
+    made = pool.decided.failures.get(id)
+    is_kept = made is some(choice) and can_keep_choice(log_behind(pool, id), newer, id, choice)
     result.kept.failures.get(id) == if is_kept { made } else { none }
   }
 
   claim if entries(newer, result.kept.failures) returns queue {
     if (Decided { failures: result.kept.failures }).results(newer) returns results {
       every account: Text {
-        made = decided.closings.get(account)
+        made = pool.decided.closings.get(account)
         is_kept = made is some(wanted)
           and results.any(
             it => it.account == account and can_keep_closing(newer, queue, it, wanted)
@@ -277,19 +293,21 @@ pub fn carry_over(earlier: Incident, decided: Decided, newer: Incident) -> Carry
 
   // Each of the rest is named as lost, and nothing else is.
   claim every id: Text {
-    result.lost_choices.has(id) == (decided.failures.has(id) and not result.kept.failures.has(id))
+    result.lost_choices.has(id)
+      == (pool.decided.failures.has(id) and not result.kept.failures.has(id))
   }
 
   claim every account: Text {
     result.lost_closings.has(account)
-      == (decided.closings.has(account) and not result.kept.closings.has(account))
+      == (pool.decided.closings.has(account) and not result.kept.closings.has(account))
   }
 
-  claim result.kept.count() + result.lost_count() == decided.count()
+  claim result.overruled == pool.overruled
+  claim result.kept.count() + result.lost_count() == pool.decided.count() + pool.overruled.count()
 
   // A kept choice is named just if it has begun to revive, or else has ceased to be advised.
   claim if entries(newer, result.kept.failures) returns queue {
-    if entries(earlier, decided.failures) returns old_queue {
+    if queue_as_seen(pool) returns old_queue {
       every id: Text {
         result.new_revivals.has(id) == (is_reviving(queue, id) and not is_reviving(old_queue, id))
           and result.no_longer_advised.has(id)
@@ -300,20 +318,22 @@ pub fn carry_over(earlier: Incident, decided: Decided, newer: Incident) -> Carry
     }
   }
 
-  lost_choices = choices_lost(earlier, decided.failures, newer)
+  decided = pool.decided
+  lost_choices = pooled_choices_lost(pool, newer)
   failures = decided.failures.filter((id, _) => not lost_choices.has(id))
   queue = entries(newer, failures)
   lost_closings = closings_lost(newer, queue, Decided { failures }.results(newer), decided.closings)
   closings = decided.closings.filter((account, _) => not lost_closings.has(account))
   proof sizes_add_up(decided.failures, failures, lost_choices)
   proof sizes_add_up(decided.closings, closings, lost_closings)
-  old_queue = entries(earlier, decided.failures)
+  old_queue = queue_as_seen(pool)
   new_revivals = newly_reviving(old_queue, queue)
   warned = Set.of(new_revivals)
   Carryover {
     kept: Decided { failures, closings },
     lost_choices,
     lost_closings,
+    overruled: pool.overruled,
     new_revivals,
     no_longer_advised: newly_unadvised(old_queue, queue).filter(id => not warned.has(id)),
   }

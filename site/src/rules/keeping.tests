@@ -2,6 +2,7 @@ import ./events { Delivery }
 import ./fixtures { cancellation, date_only, failed, more_seats, ok, signup, upgrade }
 import ./model
 import ./outages { Luck, Outage, Twist, closings_of, deliveries_of, whims_of }
+import ./pool { Tab }
 import ./queue { with_advice }
 import ./repairs { closing_list, repair_list, with_closing }
 import ./subscription { Change, Field, Patch, correction }
@@ -11,10 +12,19 @@ const lost_upgrade = failed("b", 2, upgrade("Team"))
 const two_more = Patch { seats: :shift(2) }
 const choices: List<Choice> = [:replay, :drop, :correct(two_more)]
 
+// With no other tab.
+fn carried(earlier: Incident, decided: Decided, newer: Incident) -> Carryover {
+  no_log = Incident([])
+  carry_over(
+    Pool(Tab { incident: earlier, decided }, Tab { incident: no_log, decided: Decided {} }),
+    newer,
+  )
+}
+
 // What becomes of a choice for b: "kept", or why it's lost.
 fn fate(choice: Choice, newer: [Delivery], earlier: [Delivery] = [start, lost_upgrade]) -> Text {
   decided = Decided { failures: Map.of_pairs([("b", choice)]) }
-  carryover = carry_over(Incident(earlier), decided, Incident(newer))
+  carryover = carried(Incident(earlier), decided, Incident(newer))
   if carryover.lost_choices.get("b") is some(loss) {
     expect carryover.kept.count() == 0
     return loss.name
@@ -86,7 +96,7 @@ const counted_twice: List<Delivery> = [start, ok("c", 3, more_seats(1)), ok("c",
 // She has dropped b, and closed acme. This gives what the new list ends with, or why it's lost.
 fn closing_fate(wanted: [Field], newer: [Delivery]) -> (List<Patch>, Text?) {
   decided = with_closing(Decided { failures: Map.of_pairs([("b", :drop)]) }, "acme", wanted)
-  carryover = carry_over(Incident(counted_twice + [lost_upgrade]), decided, Incident(newer))
+  carryover = carried(Incident(counted_twice + [lost_upgrade]), decided, Incident(newer))
   loss = carryover.lost_closings.get("acme")
   if loss is none { expect carryover.kept.closings == decided.closings }
   closings = closing_list(carryover.kept.results(Incident(newer)))
@@ -119,14 +129,14 @@ test "a kept choice is named if the newer log makes it revive, unless it did alr
   (log, canceled) = ([start, lost_upgrade], [start, lost_upgrade, ok("c", 3, cancellation)])
   choice = each(Choice.replay, Choice.correct(Patch { status: :active }))
   decided = Decided { failures: Map.of_pairs([("b", choice)]) }
-  expect carry_over(Incident(log), decided, Incident(canceled)).new_revivals == ["b"]
-  expect carry_over(Incident(log), decided, Incident(log)).new_revivals == []
-  expect carry_over(Incident(canceled), decided, Incident(canceled)).new_revivals == []
+  expect carried(Incident(log), decided, Incident(canceled)).new_revivals == ["b"]
+  expect carried(Incident(log), decided, Incident(log)).new_revivals == []
+  expect carried(Incident(canceled), decided, Incident(canceled)).new_revivals == []
 }
 
 fn unadvised(choice: Choice, earlier: [Delivery], newer: [Delivery]) -> List<Text> {
   decided = Decided { failures: Map.of_pairs([("b", choice)]) }
-  carry_over(Incident(earlier), decided, Incident(newer)).no_longer_advised
+  carried(Incident(earlier), decided, Incident(newer)).no_longer_advised
 }
 
 test "one that's no longer advised is named, unless it never was, or is named for reviving" {
@@ -169,7 +179,7 @@ test "just what the plain model would keep is kept, and the rest is counted as l
     closings: closings_of(left_out),
   }
 
-  carryover = carry_over(before, decided, after)
+  carryover = carried(before, decided, after)
   kept = carryover.kept
   expect kept.count() + carryover.lost_count() == decided.count()
   expect kept.failures
@@ -180,7 +190,7 @@ test "just what the plain model would keep is kept, and the rest is counted as l
     (account, wanted) => model.keeps_closing(newer, kept.failures.keys(), steps, account, wanted)
   )
   expect closing_list(kept.results(after)).size == kept.closings.size
-  expect carry_over(after, kept, after).kept == kept
+  expect carried(after, kept, after).kept == kept
 
   // Advice that she took is still the advice, or else she's told, and only once.
   named = carryover.new_revivals + carryover.no_longer_advised
@@ -193,4 +203,47 @@ test "just what the plain model would keep is kept, and the rest is counted as l
   }
 
   expect Set.of(named).size == named.size
+}
+
+test "of two tabs, each decision is kept or counted as lost, and this tab's comes first" (
+  outage: Outage,
+  their_revisions: List<Revision>,
+  their_whims: Outage,
+  revisions: List<Revision>,
+  left_out: (Field?, Field?),
+) {
+  (my_log, their_log) = (deliveries_of(outage), revised(outage, their_revisions))
+  newer = revised(outage, revisions)
+  (my_incident, their_incident) = (Incident(my_log), Incident(their_log))
+  mine = Decided {
+    failures: whims_of(outage),
+    closings: closings_of(left_out.0).filter((account, _) => account == "acme"),
+  }
+
+  theirs = Decided {
+    failures: with_advice(their_incident, whims_of(their_whims)),
+    closings: closings_of(left_out.1),
+  }
+
+  pool = Pool(
+    Tab { incident: my_incident, decided: mine },
+    Tab { incident: their_incident, decided: theirs },
+  )
+  carryover = carry_over(pool, Incident(newer))
+  var kept = mine.failures.filter((id, choice) => model.keeps_choice(my_log, newer, id, choice))
+  var total = mine.count() + theirs.count()
+  for id, choice in theirs.failures {
+    if mine.failures.get(id) is some(made) {
+      if made == choice and model.is_same_event(my_log, their_log, id) { total -= 1 }
+    } else if model.keeps_choice(their_log, newer, id, choice) {
+      kept[id] = choice
+    }
+  }
+
+  if mine.closings["acme"] == theirs.closings["acme"] { total -= 1 }
+  expect carryover.kept.failures == kept
+  expect carryover.kept.count() + carryover.lost_count() == total
+  for account, wanted in carryover.kept.closings {
+    expect wanted == (mine.closings.get(account) else theirs.closings[account])
+  }
 }

@@ -4,14 +4,15 @@ import ./closing { can_close }
 import ./events { has_succeeded }
 import ./incident { Incident }
 import ./keeping { can_keep_choice, carry_over }
+import ./pool { Pool, log_behind }
 import ./queue { entries }
 import ./repairs { Decided, repair_list }
 import ./subscription { Field }
 
 // Nothing that's counted as kept is idle. Each choice stands in the queue, and each replay and
 // substitute is on the list.
-pub proof fn kept_choices_stand(earlier: Incident, decided: Decided, newer: Incident) {
-  claim if carry_over(earlier, decided, newer) returns carryover {
+pub proof fn kept_choices_stand(pool: Pool, newer: Incident) {
+  claim if carry_over(pool, newer) returns carryover {
     if entries(newer, carryover.kept.failures) returns queue {
       every id, choice in carryover.kept.failures {
         any entry in queue { entry.id() == id and entry.choice == choice }
@@ -19,7 +20,7 @@ pub proof fn kept_choices_stand(earlier: Incident, decided: Decided, newer: Inci
     }
   }
 
-  claim if carry_over(earlier, decided, newer) returns carryover {
+  claim if carry_over(pool, newer) returns carryover {
     if repair_list(newer, carryover.kept.failures) returns steps {
       every id, choice in carryover.kept.failures {
         choice is :drop or any step in steps { step.event.id == id }
@@ -27,13 +28,13 @@ pub proof fn kept_choices_stand(earlier: Incident, decided: Decided, newer: Inci
     }
   }
 
-  if carry_over(earlier, decided, newer) returns carryover {
+  if carry_over(pool, newer) returns carryover {
     prove every id, choice in carryover.kept.failures {
       any failure in newer.failures {
         failure.event.id == id and (choice is not :replay or failure.event.successes == 0)
       }
     } by {
-      is_in_queue(earlier, newer, id, choice)
+      is_in_queue(log_behind(pool, id), newer, id, choice)
     }
   }
 }
@@ -46,8 +47,8 @@ proof fn is_in_queue(earlier: Incident, newer: Incident, id: Str, choice: Choice
 }
 
 // So is each closing correction.
-pub proof fn kept_closings_stand(earlier: Incident, decided: Decided, newer: Incident) {
-  claim if carry_over(earlier, decided, newer) returns carryover {
+pub proof fn kept_closings_stand(pool: Pool, newer: Incident) {
+  claim if carry_over(pool, newer) returns carryover {
     if carryover.kept.results(newer) returns results {
       every account, _ in carryover.kept.closings {
         any outcome in results { outcome.account == account and outcome.closing is not none }
@@ -55,7 +56,7 @@ pub proof fn kept_closings_stand(earlier: Incident, decided: Decided, newer: Inc
     }
   }
 
-  if carry_over(earlier, decided, newer) returns carryover {
+  if carry_over(pool, newer) returns carryover {
     kept = carryover.kept
     if (Decided { failures: kept.failures }).results(newer) returns unclosed {
       if kept.results(newer) returns results {
@@ -86,11 +87,11 @@ pub proof fn kept_closings_stand(earlier: Incident, decided: Decided, newer: Inc
   }
 }
 
-// If the newer log shows that a step of the earlier list has run, the new list has no step for that
+// If the newer log shows that a step of this tab's list has run, the new list has no step for that
 // failure, under any id.
-pub proof fn no_step_runs_twice(earlier: Incident, decided: Decided, newer: Incident) {
-  claim if carry_over(earlier, decided, newer) returns carryover {
-    if repair_list(earlier, decided.failures) returns old_steps {
+pub proof fn no_step_runs_twice(pool: Pool, newer: Incident) {
+  claim if carry_over(pool, newer) returns carryover {
+    if repair_list(pool.own.incident, pool.own.decided.failures) returns old_steps {
       if repair_list(newer, carryover.kept.failures) returns steps {
         every sent in old_steps {
           if has_succeeded(newer.log, sent.id) {
@@ -103,11 +104,35 @@ pub proof fn no_step_runs_twice(earlier: Incident, decided: Decided, newer: Inci
 }
 
 // Nor has it one for an event that has gone through meanwhile, whose change would count twice.
-pub proof fn no_step_follows_a_new_success(earlier: Incident, decided: Decided, newer: Incident) {
-  claim if carry_over(earlier, decided, newer) returns carryover {
+pub proof fn no_step_follows_a_new_success(pool: Pool, newer: Incident) {
+  claim if carry_over(pool, newer) returns carryover {
     if repair_list(newer, carryover.kept.failures) returns steps {
       every step in steps {
-        has_succeeded(earlier.log, step.event.id) or not has_succeeded(newer.log, step.event.id)
+        has_succeeded(log_behind(pool, step.event.id).log, step.event.id)
+          or not has_succeeded(newer.log, step.event.id)
+      }
+    }
+  }
+}
+
+// No decision of either tab goes without a word. It's kept as it was made, or it's named as lost.
+pub proof fn none_is_lost_unsaid(pool: Pool, newer: Incident) {
+  claim if carry_over(pool, newer) returns carryover {
+    every tab in [pool.own, pool.other] {
+      every id, choice in tab.decided.failures {
+        carryover.kept.failures.get(id) == choice
+          or carryover.lost_choices.has(id) and pool.decided.failures.get(id) == choice
+          or carryover.overruled.failures.get(id) == choice
+      }
+    }
+  }
+
+  claim if carry_over(pool, newer) returns carryover {
+    every tab in [pool.own, pool.other] {
+      every account, wanted in tab.decided.closings {
+        carryover.kept.closings.get(account) == wanted
+          or carryover.lost_closings.has(account) and pool.decided.closings.get(account) == wanted
+          or carryover.overruled.closings.get(account) == wanted
       }
     }
   }

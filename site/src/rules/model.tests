@@ -175,19 +175,26 @@ pub fn closing(log: [Delivery], before: Subscription, account: Str) -> Patch {
   patch
 }
 
-// Whether a choice that she made about `log` still stands once she has pasted `newer`.
-pub fn keeps_choice(log: [Delivery], newer: [Delivery], id: Str, choice: Choice) -> Bool {
+// Whether the id stands for one event in both logs.
+pub fn is_same_event(log: [Delivery], newer: [Delivery], id: Str) -> Bool {
   was = first_lines(log).first_where(it => it.id == id) else return false
   now = first_lines(newer).first_where(it => it.id == id) else return false
-  is_same = (was.account, was.happened, was.change) == (now.account, now.happened, now.change)
+  (was.account, was.happened, was.change) == (now.account, now.happened, now.change)
     and at_the_latest(log, was) == at_the_latest(newer, now)
+}
+
+// Whether a choice that she made about `log` still stands once she has pasted `newer`.
+pub fn keeps_choice(log: [Delivery], newer: [Delivery], id: Str, choice: Choice) -> Bool {
   has_run = match choice {
     :replay => went_through(newer, id)
     :drop => false
-    :correct(_) => [id, "fix1_{id}"].any(it => went_through(newer, it) and not went_through(log, it))
+    :correct(_) =>
+      [id, "fix1_{id}"].any(it => went_through(newer, it) and not went_through(log, it))
   }
 
-  is_same and not has_run and newer.any(line => line.id == id and not line.has_succeeded)
+  is_same_event(log, newer, id)
+    and not has_run
+    and newer.any(line => line.id == id and not line.has_succeeded)
 }
 
 // Whether a closing correction for these values does, given the ids and the steps that are kept.

@@ -11,11 +11,15 @@ pub type Answer = keep | start_over | cancel
 var asked: Move? = none
 var answer: Answer? = none
 
+pub const other_tab_note = "That includes what you've decided in another tab."
+
 pub fn ask(move: Move) -> Answer {
   if move.carryover.kept.count() == 0 {
     is_sure = await dialog.confirm(
       "Start over with this log?",
-      detail: "You'll lose {decisions(move.decided.count())} about the last one.{why_no_substitutes(move)}",
+      detail: "You'll lose {decisions(total(move))} about the last one."
+        + (if move.has_missed_decisions() { " {other_tab_note}" } else { "" })
+        + why_no_substitutes(move),
       accept: "Start over",
       is_destructive: true,
     )
@@ -30,6 +34,8 @@ pub fn ask(move: Move) -> Answer {
 }
 
 fn decisions(count: Int) -> Text { count.with_noun("decision", "decisions") }
+
+fn total(move: Move) -> Int { move.carryover.kept.count() + move.carryover.lost_count() }
 
 // Where nothing can be kept, this is the one reason that's given.
 fn why_no_substitutes(move: Move) -> Text {
@@ -77,7 +83,13 @@ fn lost_lines(move: Move) -> List<Line> {
     reason: closing_reason(loss),
   })
 
-  choices + closings
+  overruled = move.carryover.overruled
+  their_decisions = overruled.failures.map((id, choice) => "{words.verb(choice)} {id}")
+    + overruled.closings.map((account, _) => "Closing correction for {account}")
+  choices + closings + their_decisions.map(name => Line {
+    decision: "{name}, in the other tab",
+    reason: "This tab has its own decision for it.",
+  })
 }
 
 view KeepDialog(move: Move, on.answer: Answer) {
@@ -102,8 +114,9 @@ view KeepDialog(move: Move, on.answer: Answer) {
         <h2>"Keep your decisions with this log?"</h2>
         <p class="counts">
           "{decisions(kept)} would be kept, and {if lost == 0 { "none" } else { lost.with_commas() }} lost. "
-          "Starting over loses {decisions(move.decided.count())}."
+          "Starting over loses {decisions(total(move))}."
         </p>
+        if move.has_missed_decisions() { <p class="other-tab">{other_tab_note}</p> }
       </hgroup>
       if not @lines.is_empty() {
         <data_table.Table

@@ -1,6 +1,9 @@
 // Keeping her decisions when she pastes a newer log, from the page.
 import test_tabs { BrowserTab, css, open_tab }
-import ./helpers { compare, figures, log_of, one_each, open_log, progress, question, steps, substitute_two_seats, take_all }
+import ./helpers {
+  compare, figures, log_of, one_each, open_log, progress, question, steps, substitute_two_seats,
+  take_all,
+}
 import ../log/sample { sample_log }
 
 with test_tabs

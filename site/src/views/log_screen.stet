@@ -87,7 +87,8 @@ action forget() {
 
   is_sure = await dialog.confirm(
     "Forget this log?",
-    detail: "The log and your decisions will be erased from this browser.",
+    detail: "The log and your decisions will be erased from this browser."
+      + if desk.missed_count() > 0 { " {log_question.other_tab_note}" } else { "" },
     accept: "Forget it",
     is_destructive: true,
   )
