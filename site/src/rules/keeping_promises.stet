@@ -6,7 +6,7 @@ import ./incident { Incident }
 import ./keeping { can_keep_choice, carry_over }
 import ./pool { Pool, log_behind }
 import ./queue { entries }
-import ./repairs { Decided, repair_list }
+import ./repairs { Decided, Outcome, repair_list }
 import ./subscription { Field }
 
 // Nothing that's counted as kept is idle. Each choice stands in the queue, and each replay and
@@ -59,29 +59,44 @@ pub proof fn kept_closings_stand(pool: Pool, newer: Incident) {
   if carry_over(pool, newer) returns carryover {
     kept = carryover.kept
     if (Decided { failures: kept.failures }).results(newer) returns unclosed {
-      if kept.results(newer) returns results {
-        prove every one in unclosed {
-          any other in results {
-            other.account == one.account and other.unclosed == one.unclosed
-          }
-        }
+      if kept.results(newer) returns results { closable_ones_stand(newer, kept, unclosed, results) }
+    }
+  }
+}
 
-        prove every account, wanted in kept.closings {
-          any outcome in results {
-            outcome.account == account
-              and wanted.any(field => can_close(newer.histories[account], outcome.unclosed, field))
-          }
-        }
+proof fn closable_ones_stand(
+  newer: Incident,
+  kept: Decided,
+  unclosed: [Outcome],
+  results: [Outcome],
+) {
+  require (Decided { failures: kept.failures }).results(newer) == unclosed
+  require kept.results(newer) == results
+  require every account, wanted in kept.closings {
+    any outcome in unclosed {
+      outcome.account == account
+        and wanted.any(
+          field => can_close(newer.histories[outcome.account], outcome.unclosed, field)
+        )
+    }
+  }
 
-        prove every outcome in results {
-          every field: Field {
-            if kept.closings.get(outcome.account) is some(wanted)
-                and wanted.has(field)
-                and can_close(newer.histories[outcome.account], outcome.unclosed, field) {
-              outcome.closing is not none
-            }
-          }
-        }
+  claim every account, _ in kept.closings {
+    any outcome in results { outcome.account == account and outcome.closing is not none }
+  }
+
+  prove every one in unclosed {
+    any other in results {
+      other.account == one.account and other.unclosed == one.unclosed
+    }
+  }
+
+  prove every outcome in results {
+    every field: Field {
+      if kept.closings.get(outcome.account) is some(wanted)
+          and wanted.has(field)
+          and can_close(newer.histories[outcome.account], outcome.unclosed, field) {
+        outcome.closing is not none
       }
     }
   }
