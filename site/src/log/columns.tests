@@ -124,11 +124,11 @@ fn ignored_in(lines: [Text]) -> List<Text> {
   reading.ignored
 }
 
-test "an empty column is named if it's unknown, and one with no heading if it has a value" {
+test "an empty column is named if it wouldn't be read, and one with no heading if it has a value" {
   expect ignored_in([
-    "id,time,account,type,result,state,plan, Note ,,",
+    "id,time,account,type,result,state,plan, Note ,,,status",
     "a,2027-01-04,acme,canceled,ok,,,,x,",
-  ]) == ["Note", "column 9"]
+  ]) == ["Note", "status", "column 9"]
 }
 
 const cancellation = `"time":"2027-01-04","type":"canceled","result":"ok"`

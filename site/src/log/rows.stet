@@ -66,18 +66,11 @@ pub data Sheet {
 // Whether no column goes by this name, or it's a stand-in that never gets to stand in.
 pub fn Sheet.ignores(self, name: Str) -> Bool {
   column = Column.all.first_where(it => it.goes_by(name)) else return true
-  if not column.stand_ins.words().list().any(it => it == name) { return false }
-  var has_given_way = false
-  for row in @rows {
-    if not row.cells.has(name) { continue }
-    if not row.among(column.names).is_empty() {
-      has_given_way = true
-    } else if not row.doubts.has(name) {
-      return false
-    }
-  }
-
-  has_given_way
+  better = column.names.words().list()
+  if better.any(it => it == name) or not better.any(it => @headings.has(it)) { return false }
+  not @rows.any(
+    row => row.cells.has(name) and row.among(column.names).is_empty() and not row.doubts.has(name)
+  )
 }
 
 // Once any line shows that a stand-in means something else, it can't stand in on another.
