@@ -30,6 +30,7 @@
 .tools { display: flex; margin-inline-start: auto }
 
 main { display: flex; flex-direction: column }
+.held-back { margin: 0; padding-inline: var(--gutter); border-radius: 0 }
 .screen { flex: 1 1 0; margin: 0; padding: 0; overflow: auto }
 
 @media (width < 48rem) {

@@ -49,6 +49,12 @@ view Page() {
     </header>
     // The key starts each screen at its top.
     <main key={screens.current}>
+      if desk.is_held_back {
+        <p class="alert warning held-back" role="status">
+          "This tab isn't saving, since that would erase another tab's decisions. "
+          "Compare your log again to keep both."
+        </p>
+      }
       if screens.current != :log { <Progress/> }
       <tabs.Panel id="screens" class="screen">
         match screens.current {

@@ -2,7 +2,6 @@
 import json { Json }
 import storage
 import extra/undo { History }
-import widgets/toasts
 import ./log/reading { Reading, read_log }
 import ./rules/incident { Incident }
 import ./rules/advice { Choice }
@@ -27,6 +26,7 @@ data Unsaved {
   work: Work,
   // The saved text that it was to replace. Any other text there is another tab's doing.
   superseded: Text?,
+  // Whether its latest change wasn't even tried, for the sake of another tab's decisions.
   is_held_back: Bool = false,
 }
 
@@ -43,6 +43,7 @@ pub live log = @work.log
 pub live decisions = @work.decisions
 pub live decided = @work.decided()
 pub live has_failed_to_save = @unsaved is not none
+pub live is_held_back = @unsaved?.is_held_back else false
 pub live reading = read_log(@log, is_saved: true)
 pub live is_open = @reading.is_usable()
 
@@ -179,19 +180,13 @@ fn is_up_to_date() -> Bool {
 
 fn save(next: Decided) {
   revised = Work { log: @log, decisions: next.failures, closings: next.closings }
-  if missed_count() > 0 { hold_back(revised) } else { store(revised) }
-}
 
-// A tab with unsaved work can't catch up without losing it, nor save without erasing the other's.
-fn hold_back(revised: Work) {
-  before = copy @unsaved else panic("only a tab with unsaved work misses another's")
-  @unsaved = Unsaved { ..before, work: revised, is_held_back: true }
-  if before.is_held_back { return }
-  toasts.show(
-    "This tab isn't saving, since that would erase another tab's decisions. Compare your log again to keep both.",
-    kind: :warning,
-    duration: 20s,
-  )
+  // A tab with unsaved work can't catch up without losing it, nor save without erasing the other's.
+  if @unsaved is some(own) and missed_count() > 0 {
+    @unsaved = Unsaved { work: revised, superseded: own.superseded, is_held_back: true }
+  } else {
+    store(revised)
+  }
 }
 
 // Replaces whatever is saved.

@@ -94,13 +94,14 @@ test "a decision in such a tab isn't saved over the other's, and comparing again
   second = decide_in_new_tab()
   first.click("Open d1 of dune")
   first.click("Replay")
-  expect first.has_text(css("body"), "This tab isn't saving")
+  expect first.has_text(css(".held-back"), "This tab isn't saving")
   expect progress(first)[0] == "1 of 4" and progress(second)[0] == "3 of 3"
   first.click("Log")
   first.click("Compare accounts")
   expect question(first) == ["4 decisions would be kept, and none lost"]
   first.click("Keep my decisions")
   expect progress(first)[0] == "4 of 4" and progress(second)[0] == "4 of 4"
+  expect first.count(css(".held-back")) == 0
 }
 
 test "she's asked again if the other tab decides while the question is open" {
