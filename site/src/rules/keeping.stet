@@ -248,6 +248,16 @@ fn newly_unadvised(old_queue: [Entry], queue: [Entry]) -> List<Text> {
 
 // Both tabs' queues as she saw them, without the choices that are overruled.
 fn queue_as_seen(pool: Pool) -> List<Entry> {
+  claim if entries(pool.own.incident, pool.own.decided.failures) returns mine {
+    if entries(pool.other.incident, pool.other.decided.failures) returns others {
+      every id: Text {
+        counts = not pool.overruled.failures.has(id)
+        is_reviving(result, id) == (is_reviving(mine, id) or counts and is_reviving(others, id))
+          and is_advised(result, id) == (is_advised(mine, id) or counts and is_advised(others, id))
+      }
+    }
+  }
+
   theirs = entries(pool.other.incident, pool.other.decided.failures)
   entries(pool.own.incident, pool.own.decided.failures)
     + theirs.filter(entry => not pool.overruled.failures.has(entry.failure.event.id))

@@ -104,6 +104,22 @@ test "a decision in such a tab isn't saved over the other's, and comparing again
   expect first.count(css(".held-back")) == 0
 }
 
+test "the other tab's choices are weighed against its own log, and get the same warnings" {
+  first = open_unsaved(log_of(one_each[..3]))
+  first.set_storage_full(false)
+  _ = decide_in_new_tab()
+  since: List<Text> = [
+    "e2,2027-01-07T09:00:00Z,acme,seats_changed,ok,,+2,",
+    "b3,2027-01-07T10:00:00Z,bolt,reactivated,ok,,,",
+    "c3,2027-01-07T11:00:00Z,cora,canceled,ok,,,",
+  ]
+  compare(first, log_of(one_each + since))
+  expect question(first)
+    == ["2 decisions would be kept, and 1 lost", "Substitute e2 | Its event has succeeded."]
+  expect first.has_text(css(".revivals"), "Check c2 in the queue.")
+  expect first.has_text(css(".unadvised"), "no longer advised: Replay b2.")
+}
+
 test "she's asked again if the other tab decides while the question is open" {
   first = open_unsaved()
   first.set_storage_full(false)
