@@ -1,5 +1,9 @@
 # Reviews
 
+Each review describes the commit that it names. Both bugs have since been fixed, and the owner has
+decided cases 1 to 3 of the first review, and case 1 and the ignored columns of the second.
+README.md says what holds today.
+
 ## 2027-01-09, at ed8adea
 
 I tried the built page in Chromium:
