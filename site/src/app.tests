@@ -1,5 +1,5 @@
 import test_tabs { css }
-import ./views/helpers { open_log, paste_log, small_log, take_all }
+import ./views/helpers { compare, open_log, small_log, take_all }
 
 with test_tabs
 
@@ -35,9 +35,7 @@ test "and so does the question before a newer log" {
   tab = open_log(log)
   tab.resize(390, 800)
   take_all(tab)
-  tab.click("Log")
-  paste_log(tab, each(small_log, log + "\nb4,2027-01-07 09:00,birch,canceled,ok,,,"))
-  tab.click("Compare accounts")
+  compare(tab, each(small_log, log + "\nb4,2027-01-07 09:00,birch,canceled,ok,,,"))
   expect tab.is_visible("Keep my decisions") and not tab.overflows_horizontally(css("dialog"))
 }
 

@@ -1,12 +1,11 @@
 // The ways in which a customer who canceled could go on being billed while all looks well.
 import test_tabs { BrowserTab, css, open_tab }
-import ./helpers { header, log_of, open_log, paste_log }
+import ./helpers {
+  close, compare, header, log_of, open_lines, open_log, paste_log, progress, signup, steps,
+  take_all,
+}
 
 with test_tabs
-
-const signup = "e1,2026-12-04T09:00:00Z,acme,created,ok,Starter,5,2027-01-04"
-
-fn open_lines(lines: [Text]) -> BrowserTab { open_log("{header}\n{signup}\n{lines.join("\n")}") }
 
 // The status of acme now, after the repairs and in the proper order, and then the verdict.
 fn standing(tab: BrowserTab) -> List<Text> {
@@ -25,7 +24,7 @@ const retry = "e2,2027-01-04T09:00:00Z,acme,renewed,ok,,,2027-02-04"
 
 test "a retry below a cancellation has revived it, whichever way the log runs" {
   lines: List<Text> = [signup, lost_renewal, cancellation, retry]
-  tab = open_log("{header}\n{each(lines, lines.reversed()).join("\n")}")
+  tab = open_log(log_of(each(lines, lines.reversed())))
   expect tab.texts(css(".advice"))
     == ["Drop it. Another delivery of e2 succeeded, so it's never applied again."]
   expect tab.count(css(".replay button")) == 0
@@ -63,14 +62,15 @@ test "another account's line doesn't hide that a retry has revived one" {
   lines = revived_by_retry + [older_signup]
   tab = open_log(log_of(each(lines, ([signup] + lines).reversed())))
   expect standing(tab) == ["Active", "Active", "Canceled", "Still differs"]
-  expect figures(tab) == ["0 of 1", "1", "0", "1"]
+  expect progress(tab) == ["0 of 1", "1", "0", "1"]
 }
 
 test "nor does it turn a tie round" {
   tied = "a2,2027-01-04T09:00:00Z,acme,canceled,failed,,,"
   tab = open_log(log_of([revived_by_retry[0], tied, older_signup]))
   take_all(tab)
-  expect steps(tab) == ["Replay", "a1", "Replay", "a2"]
+  expect steps(tab)
+    == ["1 | Replay | acme | Upgrade: Team | a1", "2 | Replay | acme | Cancellation | a2"]
   expect standing(tab) == ["Unknown", "Canceled", "Canceled", "Repaired"]
   tab.click("acme")
   expect tab.texts(css(".states section:nth-child(2) dd"))[..2] == ["Canceled", "Team"]
@@ -116,9 +116,7 @@ test "a cancellation with only a date isn't revived by the advice for a failure 
   ]
   tab.click("Substitute")
   expect standing(tab) == ["Canceled", "Canceled", "Active", "Still differs"]
-  tab.click("Repair list")
-  expect tab.texts(css("tbody tr > *"))
-    == ["1", "Substitute", "acme", "Correction: Team", "fix1_e2"]
+  expect steps(tab) == ["1 | Substitute | acme | Correction: Team | fix1_e2"]
   expect tab.texts(css(".leftovers li > *")) == [
     "acme",
     "Status: Canceled, should be Active",
@@ -153,6 +151,8 @@ const bolt: List<Text> = [
   "b1,2026-12-05T09:00:00Z,bolt,created,ok,Starter,2,2027-01-05",
   "b2,2027-01-03T09:00:00Z,bolt,upgraded,failed,Team,,",
 ]
+
+const bolt_is_replayed = "1 | Replay | bolt | Upgrade: Team | b2"
 
 const lost_cancellation: List<Text> = bolt + [
   "e2,2027-01-03T10:00:00Z,acme,canceled,failed,,,",
@@ -191,20 +191,6 @@ test "a renewal after a reactivation has no caution" {
   expect tab.count(css(".caution")) == 0
 }
 
-fn figures(tab: BrowserTab) -> List<Text> {
-  tab.texts(css(".decided strong, .progress > .tally strong"))
-}
-
-fn take_all(tab: BrowserTab) {
-  tab.click("Take all the advice…")
-  tab.click("Take the advice")
-}
-
-fn steps(tab: BrowserTab) -> List<Text> {
-  tab.click("Repair list")
-  tab.texts(css("tbody .badge, tbody .id"))
-}
-
 test "all the advice leaves such an account to her, as its preview says" {
   tab = open_lines(lost_cancellation)
   tab.click("Take all the advice…")
@@ -216,7 +202,7 @@ test "all the advice leaves such an account to her, as its preview says" {
       + "the log can't say whether the customer came back.",
   ]
   tab.click("Take the advice")
-  expect figures(tab) == ["1 of 2", "1", "1", "0"] and steps(tab) == ["Replay", "b2"]
+  expect progress(tab) == ["1 of 2", "1", "1", "0"] and steps(tab) == [bolt_is_replayed]
   expect not tab.is_visible("Take all the advice…")
   tab.click("See the 1 left to you")
   expect tab.texts(css(".failure strong")) == ["acme"] and tab.texts(css(".caution")) == [caution]
@@ -238,7 +224,7 @@ test "it leaves the account's other failures too, once she has decided one" {
   tab.click("Open e3 of acme")
   tab.click("Drop")
   take_all(tab)
-  expect figures(tab) == ["2 of 3", "0", "1", "1"] and steps(tab) == ["Replay", "b2"]
+  expect progress(tab) == ["2 of 3", "0", "1", "1"] and steps(tab) == [bolt_is_replayed]
   expect standing(tab) == ["Canceled", "Canceled", "Active", "Still differs"]
 }
 
@@ -253,8 +239,8 @@ test "all the advice replays a renewal that follows a reactivation" {
   tab.click("Take all the advice…")
   expect tab.count(css(".preview .alert")) == 0
   tab.click("Take the advice")
-  expect figures(tab) == ["2 of 2", "0", "2", "0"]
-  expect steps(tab) == ["Replay", "b2", "Replay", "e3"]
+  expect progress(tab) == ["2 of 2", "0", "2", "0"]
+  expect steps(tab) == [bolt_is_replayed, "2 | Replay | acme | Renewal: paid to 4 Feb 2027 | e3"]
 }
 
 fn named(tab: BrowserTab) -> List<Text> {
@@ -307,7 +293,7 @@ test "what the advice decided for such an account before this rule still opens, 
     saved.replace(`"decisions":{}`, `"decisions":{"b2":"replay","e2":"drop"}`),
   )
   tab.reload()
-  expect figures(tab) == ["2 of 2", "1", "1", "0"] and named(tab) == acme_is_named
+  expect progress(tab) == ["2 of 2", "1", "1", "0"] and named(tab) == acme_is_named
 }
 
 const late_cancellation: List<Text> = [
@@ -325,7 +311,7 @@ test "a cancellation that only succeeded after the renewal leaves its account to
   }
 
   take_all(tab)
-  expect figures(tab)[0] == "1 of 3" and steps(tab) == ["Replay", "b2"]
+  expect progress(tab)[0] == "1 of 3" and steps(tab) == [bolt_is_replayed]
   expect named(tab) == acme_is_named
   expect standing(tab) == ["Canceled", "Canceled", "Past due", "Still differs"]
 }
@@ -348,7 +334,7 @@ test "a renewal that found it canceled on the day is in no doubt" {
   tab = open_lines([late_cancellation[0].replace("failed", "ok")] + late_cancellation[1..3])
   expect tab.count(css(".caution")) == 0
   take_all(tab)
-  expect steps(tab) == ["Replay", "e4"] and named(tab) == []
+  expect steps(tab) == ["1 | Replay | acme | Missed payment | e4"] and named(tab) == []
 }
 
 test "a customer whom a retry revived, and who is then billed again, is named" {
@@ -359,13 +345,9 @@ test "a customer whom a retry revived, and who is then billed again, is named" {
   ]
   tab = open_lines(lines)
   tab.click("Drop")
-  tab.click("Repair list")
-  tab.click("Add a closing correction for acme")
-  tab.click("Add it")
-  tab.click("Log")
+  close(tab, "acme")
   renewed = "e4,2027-01-06T09:00:00Z,acme,renewed,ok,,,2027-02-04"
-  paste_log(tab, log_of([signup] + lines + [renewed]))
-  tab.click("Compare accounts")
+  compare(tab, log_of([signup] + lines + [renewed]))
   expect tab.texts(css(".keeping tbody tr > *"))
     == ["Closing correction for acme", "Its account no longer differs."]
   tab.click("Keep my decisions")

@@ -1,10 +1,8 @@
 // Closing corrections, from the page.
 import test_tabs { BrowserTab, css, open_tab }
-import ./helpers { figures, log_of, open_log, paste_log, small_log, steps, take_all }
+import ./helpers { close, compare, figures, log_of, open_lines, open_log, signup, steps, take_all }
 
 with test_tabs
-
-const signup = "e1,2026-12-04T09:00:00Z,acme,created,ok,Starter,5,2027-01-04"
 
 const twice: List<Text> = [
   "e2,2027-01-02T09:00:00Z,acme,seats_changed,ok,,+3,",
@@ -49,15 +47,7 @@ test "it doesn't take the id of a line that was left out" {
   expect steps(tab) == ["1 | Closing | acme | Correction: 8 seats | close2_acme"]
 }
 
-fn open_lines(lines: [Text]) -> BrowserTab { open_log(log_of([signup] + lines)) }
-
 const offer = "Add a closing correction for acme"
-
-fn close_acme(tab: BrowserTab) {
-  tab.click("Repair list")
-  tab.click(offer)
-  tab.click("Add it")
-}
 
 // Why acme isn't offered one, which both screens have to agree on.
 fn refusal(tab: BrowserTab) -> List<Text> {
@@ -89,9 +79,7 @@ test "an account that never had a failure is closed, after a look at each value"
     `{"step":1,"action":"correct","id":"close1_acme","account":"acme","type":"corrected","seats":"8"}`
       + "\n",
   ]
-  tab.click("Log")
-  paste_log(tab, log_of([signup]))
-  tab.click("Compare accounts")
+  compare(tab, log_of([signup]))
   expect tab.is_visible("You'll lose 1 decision about the last one.")
 }
 
@@ -115,7 +103,7 @@ test "she can add one from Accounts, and remove it from the list" {
 
 test "seats that have no total are closed by a change" {
   tab = open_log(log_of(twice))
-  close_acme(tab)
+  close(tab, "acme")
   expect steps(tab) == ["1 | Closing | acme | Correction: -3 seats | close1_acme"]
   tab.click("close1_acme")
   expect tab.texts(css(".states section:nth-child(2) dd"))[2] == "Unknown +3"
@@ -136,13 +124,11 @@ const logged = "close1_acme,2027-01-09T09:00:00Z,acme,corrected,ok,,8,"
 test "once it's logged there's nothing to close, until the event succeeds yet again" {
   tab = open_lines(twice + [logged])
   expect refusal(tab) == [] and figures(tab) == ["1", "0", "0"]
-  tab.click("Log")
-  paste_log(
+  compare(
     tab,
     log_of([signup] + twice + [logged, "e2,2027-01-10T09:00:00Z,acme,seats_changed,ok,,+3,"]),
   )
-  tab.click("Compare accounts")
-  close_acme(tab)
+  close(tab, "acme")
   expect steps(tab) == ["1 | Closing | acme | Correction: 8 seats | close2_acme"]
 }
 
@@ -210,7 +196,7 @@ const removal = "That removed the closing correction for acme. Undo brings it ba
 fn open_closed() -> BrowserTab {
   tab = open_lines(revived)
   take_all(tab)
-  close_acme(tab)
+  close(tab, "acme")
   tab.click("e3")
   tab
 }
@@ -253,9 +239,7 @@ test "each way of changing a decision removes it and says so, and one undo bring
 
 test "deciding for another account leaves it, and the preview of all the advice counts it" {
   tab = open_log()
-  tab.click("Repair list")
-  tab.click("Add a closing correction for elm")
-  tab.click("Add it")
+  close(tab, "elm")
   tab.click("Queue")
   tab.click("Substitute")
   tab.click("Take all the advice…")

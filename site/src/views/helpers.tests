@@ -1,6 +1,8 @@
+// The logs, steps and readings that the page tests share.
 import test_tabs { BrowserTab, css, open_tab }
 
 pub const header = "id,time,account,type,result,plan,seats,paid_through"
+pub const signup = "e1,2026-12-04T09:00:00Z,acme,created,ok,Starter,5,2027-01-04"
 
 // Each account needs something different: acme a correction, birch two replays, cedar and dune a
 // drop. Nothing in the queue can mend elm, whose seats were added twice.
@@ -30,6 +32,9 @@ pub fn open_log(log: Str = small_log) -> BrowserTab {
   tab
 }
 
+// Opens a log that has acme's signup, and then these lines.
+pub fn open_lines(lines: [Text]) -> BrowserTab { open_log(log_of([signup] + lines)) }
+
 // Replaces what's in the field.
 pub fn paste_log(tab: BrowserTab, log: Str) {
   tab.press_in("Event log", "ctrl+a")
@@ -41,6 +46,7 @@ pub fn log_of(lines: [Text]) -> Text { "{header}\n{lines.join("\n")}" }
 // Already right, repaired and still differing.
 pub fn figures(tab: BrowserTab) -> List<Text> { tab.texts(css(".progress > .tally strong")) }
 
+// Goes to the repair list, and gives each of its rows.
 pub fn steps(tab: BrowserTab) -> List<Text> {
   tab.click("Repair list")
   tab.texts(css(".steps tbody tr > *"))
@@ -53,6 +59,13 @@ pub fn steps(tab: BrowserTab) -> List<Text> {
 pub fn take_all(tab: BrowserTab) {
   tab.click("Take all the advice…")
   tab.click("Take the advice")
+}
+
+// Adds a closing correction for all the values on offer.
+pub fn close(tab: BrowserTab, account: Str) {
+  tab.click("Repair list")
+  tab.click("Add a closing correction for {account}")
+  tab.click("Add it")
 }
 
 pub fn compare(tab: BrowserTab, log: Str) {
@@ -72,7 +85,7 @@ pub fn progress(tab: BrowserTab) -> List<Text> { tab.texts(css(".decided strong"
 
 // Three accounts, with a failure each.
 pub const one_each: List<Text> = [
-  "e1,2026-12-04T09:00:00Z,acme,created,ok,Starter,5,2027-01-04",
+  signup,
   "b1,2026-12-05T09:00:00Z,bolt,created,ok,Team,3,2027-01-05",
   "c1,2026-12-06T09:00:00Z,cora,created,ok,Team,4,2027-01-06",
   "e2,2027-01-04T09:00:00Z,acme,seats_changed,failed,,+2,",

@@ -1,15 +1,15 @@
 // Keeping her decisions when she pastes a newer log, from the page.
 import test_tabs { BrowserTab, css, open_tab }
 import ./helpers {
-  compare, figures, log_of, one_each, open_log, progress, question, steps, substitute_two_seats,
-  take_all,
+  close, compare, figures, log_of, one_each, open_log, progress, question, signup, steps,
+  substitute_two_seats, take_all,
 }
 import ../log/sample { sample_log }
 
 with test_tabs
 
 const lines: List<Text> = [
-  "e1,2026-12-04T09:00:00Z,acme,created,ok,Starter,5,2027-01-04",
+  signup,
   "b1,2026-12-05T09:00:00Z,bolt,created,ok,Team,3,2027-01-05",
   "c1,2026-12-06T09:00:00Z,cora,created,ok,Team,4,2027-01-06",
   "e2,2027-01-04T09:00:00Z,acme,upgraded,failed,Team,,",
@@ -37,9 +37,7 @@ fn open_decided() -> BrowserTab {
   tab.click("Substitute this")
   tab.click("Open b2 of bolt")
   tab.click("Drop")
-  tab.click("Repair list")
-  tab.click("Add a closing correction for cora")
-  tab.click("Add it")
+  close(tab, "cora")
   tab
 }
 

@@ -1,5 +1,5 @@
 import test_tabs { BrowserTab, css, open_tab }
-import ./helpers { header, log_of, open_log, paste_log, small_log }
+import ./helpers { header, log_of, open_log, paste_log, signup, small_log }
 
 with test_tabs
 
@@ -23,7 +23,6 @@ test "it says which way it has read the log" {
   paste_log(tab, log_of(lines))
   expect tab.texts(css(".direction"))
     == ["The log is taken as pasted, so each account's oldest line should come first."]
-  signup = "e1,2026-12-04T09:00:00Z,acme,created,ok,Starter,5,2027-01-04"
   paste_log(tab, log_of(lines.reversed() + [signup]))
   expect tab.texts(css(".direction"))
     == ["The log is turned round, since its accounts' own lines mostly run newest first."]

@@ -1,22 +1,18 @@
 import test_tabs { BrowserTab, css, open_tab }
-import ./helpers { open_log, paste_log, small_log }
+import ./helpers { compare, open_log, paste_log, progress, small_log, take_all }
 
 with test_tabs
-
-fn figures(tab: BrowserTab) -> List<Text> {
-  tab.texts(css(".decided strong, .progress > .tally strong"))
-}
 
 test "the figures follow each decision" {
   tab = open_log()
   expect tab.texts(css(".tally li")) == ["2 accounts already right", "0 repaired", "3 still differ"]
   tab.click("Drop")
-  expect figures(tab) == ["1 of 5", "2", "0", "3"]
+  expect progress(tab) == ["1 of 5", "2", "0", "3"]
   tab.click("Substitute")
-  expect figures(tab) == ["1 of 5", "2", "1", "2"]
+  expect progress(tab) == ["1 of 5", "2", "1", "2"]
   tab.click("Open d2 of dune")
   tab.click("Replay")
-  expect figures(tab) == ["2 of 5", "1", "1", "3"]
+  expect progress(tab) == ["2 of 5", "1", "1", "3"]
 }
 
 test "all the advice is previewed before it's taken, and leaves her own decisions" {
@@ -26,22 +22,20 @@ test "all the advice is previewed before it's taken, and leaves her own decision
   expect tab.texts(css(".preview dd")) == ["2", "2", "0"]
   expect tab.texts(css(".preview .tally strong")) == ["2", "1", "2"]
   tab.click("Not now")
-  expect figures(tab) == ["1 of 5", "2", "0", "3"]
-  tab.click("Take all the advice…")
-  tab.click("Take the advice")
-  expect figures(tab) == ["5 of 5", "2", "1", "2"]
+  expect progress(tab) == ["1 of 5", "2", "0", "3"]
+  take_all(tab)
+  expect progress(tab) == ["5 of 5", "2", "1", "2"]
   expect tab.texts(css(".failure .badge")) == ["Drop", "Replay", "Drop", "Drop", "Replay"]
 }
 
 test "undo takes back one step at a time, and a repeated click isn't a step" {
   tab = open_log()
   tab.double_click("Drop")
-  tab.click("Take all the advice…")
-  tab.click("Take the advice")
+  take_all(tab)
   tab.click("Undo")
-  expect figures(tab)[0] == "1 of 5"
+  expect progress(tab)[0] == "1 of 5"
   tab.click("Undo")
-  expect figures(tab)[0] == "0 of 5" and tab.is_disabled("Undo")
+  expect progress(tab)[0] == "0 of 5" and tab.is_disabled("Undo")
   tab.click("Redo")
   expect tab.count(css(".drop.chosen")) == 1
 }
@@ -50,9 +44,7 @@ test "undo can't carry decisions over to another log" {
   tab = open_log()
   tab.click("Drop")
   tab.click("Clear decision")
-  tab.click("Log")
-  paste_log(tab, small_log.replace("acme", "apex"))
-  tab.click("Compare accounts")
+  compare(tab, small_log.replace("acme", "apex"))
   expect tab.is_disabled("Undo")
 }
 
@@ -62,7 +54,7 @@ test "two tabs share their decisions, and neither can undo the other's" {
   first.click("Substitute")
   second.click("Open b2 of birch")
   second.click("Replay")
-  expect figures(first)[0] == "2 of 5" and figures(second)[0] == "2 of 5"
+  expect progress(first)[0] == "2 of 5" and progress(second)[0] == "2 of 5"
   expect first.is_disabled("Undo")
 }
 
@@ -70,22 +62,19 @@ test "a revival isn't confirmed for a log that another tab has replaced meanwhil
   first = open_log()
   second = open_tab("/")
   first.click("Replay")
-  second.click("Log")
-  paste_log(second, small_log.replace("acme", "apex"))
-  second.click("Compare accounts")
+  compare(second, small_log.replace("acme", "apex"))
   first.click("Revive it anyway")
-  expect figures(first)[0] == "0 of 5"
+  expect progress(first)[0] == "0 of 5"
 }
 
 test "the work goes on when the browser has no room to save it" {
   tab = open_tab("/")
   tab.set_storage_full(true)
-  paste_log(tab, small_log)
-  tab.click("Compare accounts")
+  compare(tab, small_log)
   tab.click("Substitute")
   tab.click("Open b2 of birch")
   tab.click("Replay")
-  expect figures(tab) == ["2 of 5", "2", "1", "2"]
+  expect progress(tab) == ["2 of 5", "2", "1", "2"]
 }
 
 test "a tab that missed another's save catches up, and doesn't overwrite it" {
@@ -124,7 +113,7 @@ test "a correction that she has typed stays in its form while the tab catches up
   tab.click("Substitute this")
   expect tab.is_visible("Substitute this") and tab.value("Plan") == "Hers"
   tab.click("Substitute this")
-  expect tab.texts(css(".substitute.chosen dd"))[1] == "Hers" and figures(tab)[0] == "2 of 5"
+  expect tab.texts(css(".substitute.chosen dd"))[1] == "Hers" and progress(tab)[0] == "2 of 5"
 }
 
 test "no button that saves can erase a decision that its tab has missed" {

@@ -1,5 +1,5 @@
 import test_tabs { BrowserTab, css, open_tab }
-import ./helpers { header, open_log, paste_log, small_log }
+import ./helpers { compare, header, open_log, small_log }
 
 with test_tabs
 
@@ -108,9 +108,7 @@ test "another log asks before it throws decisions away, and the same one keeps t
   tab.click("Log")
   tab.click("Compare accounts")
   expect tab.count(css(".drop.chosen")) == 1
-  tab.click("Log")
-  paste_log(tab, small_log.replace("acme", "apex"))
-  tab.click("Compare accounts")
+  compare(tab, small_log.replace("acme", "apex"))
   tab.click("Start over")
   expect accounts(tab)[0] == "apex" and tab.count(css(".chosen")) == 0
 }

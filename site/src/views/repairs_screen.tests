@@ -1,12 +1,11 @@
 import test_tabs { BrowserTab, css, open_tab }
-import ./helpers { header, open_log, paste_log, small_log }
+import ./helpers { compare, header, open_log, small_log, steps, take_all }
 
 with test_tabs
 
 fn finish(log: Str = small_log) -> BrowserTab {
   tab = open_log(log)
-  tab.click("Take all the advice…")
-  tab.click("Take the advice")
+  take_all(tab)
   tab.click("See the repair list")
   tab
 }
@@ -20,7 +19,7 @@ const script = """
 
 test "she ends with an ordered list, and the accounts that still differ" {
   tab = finish()
-  expect tab.texts(css("tbody tr > *")).chunks(5).list().map(cells => cells.join(" | ")) == [
+  expect steps(tab) == [
     "1 | Substitute | acme | Correction: Team | fix1_a2",
     "2 | Replay | birch | Renewal: paid to 4 Feb 2027 | b2",
     "3 | Replay | birch | Seat change: +4 seats | b3",
@@ -87,12 +86,9 @@ test "a new log in which only the correction has run is left with just the repla
   tab = finish(log)
   expect tab.texts(css("tbody tr > :nth-child(4)"))
     == ["Correction: 7 seats", "Seat change: +3 seats"]
-  tab.click("Log")
-  paste_log(tab, "{log}\nfix1_b,2027-01-09,acme,corrected,ok,,7")
-  tab.click("Compare accounts")
+  compare(tab, "{log}\nfix1_b,2027-01-09,acme,corrected,ok,,7")
   tab.click("Start over")
-  tab.click("Take all the advice…")
-  tab.click("Take the advice")
+  take_all(tab)
   tab.click("See the repair list")
   expect tab.texts(css("tbody tr > :nth-child(4)")) == ["Seat change: +3 seats"]
   expect tab.is_visible("No account still differs")
