@@ -1,6 +1,8 @@
 // Closing corrections, from the page.
 import test_tabs { BrowserTab, css, open_tab }
-import ./helpers { close, compare, figures, log_of, open_lines, open_log, signup, steps, take_all }
+import ./helpers {
+  close, compare, figures, locked_out, log_of, open_lines, open_log, signup, steps, take_all,
+}
 
 with test_tabs
 
@@ -143,12 +145,6 @@ const no_comeback =
   "The status is left alone, since the log doesn't show that the customer came back. "
     + "That takes a signup, reactivation or change of plan that wasn't canceled later."
 
-const locked_out: List<Text> = [
-  "e2,2027-01-04T08:00:00Z,acme,canceled,failed,,,",
-  "e3,2027-01-04T09:00:00Z,acme,reactivated,ok,,,",
-  "e2,2027-01-06T09:00:00Z,acme,canceled,ok,,,",
-]
-
 test "a late cancellation stands after a renewal, or if it could have followed the comeback" {
   (from, to) = each(("reactivated,ok,,,", "renewed,ok,,,2027-02-04"), ("04T08:00:00Z", "04"))
   tab = open_lines(locked_out.map(line => line.replace(from, to)))
@@ -156,27 +152,6 @@ test "a late cancellation stands after a renewal, or if it could have followed t
   expect refusal(tab) == ["It can't have a closing correction. {no_comeback}"]
   expect tab.has_text(css("tbody tr > :nth-child(5)"), "Canceled")
     and figures(tab) == ["0", "0", "1"]
-}
-
-test "a form that's open follows what another tab does" {
-  first = open_lines(locked_out)
-  first.click("Drop")
-  second = open_tab("/")
-  first.click("Repair list")
-  first.click(offer)
-  second.click("Clear decision")
-  expect first.is_disabled("Add it") and first.is_visible("This account is no longer offered one.")
-}
-
-test "a tab that missed a cleared decision catches up, and adds nothing" {
-  tab = open_lines(locked_out)
-  tab.click("Drop")
-  tab.click("Repair list")
-  tab.click(offer)
-  saved = (tab.stored(:local, "work") else "").replace(`"e2":"drop"`, "")
-  tab.store(:local, "work", saved, is_heard: false)
-  tab.click("Add it")
-  expect tab.is_disabled("Add it") and tab.stored(:local, "work") == saved
 }
 
 const revived: List<Text> = [

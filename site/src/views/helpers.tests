@@ -98,3 +98,48 @@ pub fn substitute_two_seats(tab: BrowserTab) {
   tab.type("Seats", "+2")
   tab.click("Substitute this")
 }
+
+// One more account, whose signup failed.
+pub const dune = "d1,2027-01-06T09:00:00Z,dune,created,failed,Team,2,2027-02-06"
+
+// There's room here for each kind of decision: three failures, and cora's seats added twice.
+pub const varied: List<Text> = [
+  signup,
+  "b1,2026-12-05T09:00:00Z,bolt,created,ok,Team,3,2027-01-05",
+  "c1,2026-12-06T09:00:00Z,cora,created,ok,Team,4,2027-01-06",
+  "e2,2027-01-04T09:00:00Z,acme,upgraded,failed,Team,,",
+  "e3,2027-01-04T10:00:00Z,acme,seats_changed,failed,,+2,",
+  "b2,2027-01-05T09:00:00Z,bolt,renewed,failed,,,2027-02-05",
+  "c2,2027-01-05T11:00:00Z,cora,seats_changed,ok,,+1,",
+  "c2,2027-01-05T11:05:00Z,cora,seats_changed,ok,,+1,",
+]
+
+pub const varied_with_dune = log_of(varied + [dune])
+
+// The repair list that `open_varied_decided` leaves.
+pub const varied_list: List<Text> = [
+  "1 | Replay | acme | Upgrade: Team | e2",
+  "2 | Substitute | acme | Correction: 9 seats | fix1_e3",
+  "3 | Closing | cora | Correction: 5 seats | close1_cora",
+]
+
+// She replays e2, substitutes 9 seats for e3, drops b2 and closes cora.
+pub fn open_varied_decided() -> BrowserTab {
+  tab = open_log(log_of(varied))
+  tab.click("Replay")
+  tab.click("Open e3 of acme")
+  tab.click("Edit the correction")
+  tab.type("Seats", "9")
+  tab.click("Substitute this")
+  tab.click("Open b2 of bolt")
+  tab.click("Drop")
+  close(tab, "cora")
+  tab
+}
+
+// The customer came back, and then a retry of the cancellation locked her out.
+pub const locked_out: List<Text> = [
+  "e2,2027-01-04T08:00:00Z,acme,canceled,failed,,,",
+  "e3,2027-01-04T09:00:00Z,acme,reactivated,ok,,,",
+  "e2,2027-01-06T09:00:00Z,acme,canceled,ok,,,",
+]

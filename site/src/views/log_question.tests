@@ -1,56 +1,23 @@
 // Keeping her decisions when she pastes a newer log, from the page.
 import test_tabs { BrowserTab, css, open_tab }
 import ./helpers {
-  close, compare, figures, log_of, one_each, open_log, progress, question, signup, steps,
-  substitute_two_seats, take_all,
+  compare, figures, log_of, one_each, open_log, open_varied_decided, progress, question, steps,
+  substitute_two_seats, take_all, varied, varied_list, varied_with_dune,
 }
 import ../log/sample { sample_log }
 
 with test_tabs
 
-const lines: List<Text> = [
-  signup,
-  "b1,2026-12-05T09:00:00Z,bolt,created,ok,Team,3,2027-01-05",
-  "c1,2026-12-06T09:00:00Z,cora,created,ok,Team,4,2027-01-06",
-  "e2,2027-01-04T09:00:00Z,acme,upgraded,failed,Team,,",
-  "e3,2027-01-04T10:00:00Z,acme,seats_changed,failed,,+2,",
-  "b2,2027-01-05T09:00:00Z,bolt,renewed,failed,,,2027-02-05",
-  "c2,2027-01-05T11:00:00Z,cora,seats_changed,ok,,+1,",
-  "c2,2027-01-05T11:05:00Z,cora,seats_changed,ok,,+1,",
-]
-
-const with_dune = log_of(lines + ["d1,2027-01-06T09:00:00Z,dune,created,failed,Team,2,2027-02-06"])
-
-const first_list: List<Text> = [
-  "1 | Replay | acme | Upgrade: Team | e2",
-  "2 | Substitute | acme | Correction: 9 seats | fix1_e3",
-  "3 | Closing | cora | Correction: 5 seats | close1_cora",
-]
-
-// She replays e2, substitutes 9 seats for e3, drops b2 and closes cora.
-fn open_decided() -> BrowserTab {
-  tab = open_log(log_of(lines))
-  tab.click("Replay")
-  tab.click("Open e3 of acme")
-  tab.click("Edit the correction")
-  tab.type("Seats", "9")
-  tab.click("Substitute this")
-  tab.click("Open b2 of bolt")
-  tab.click("Drop")
-  close(tab, "cora")
-  tab
-}
-
 const all_kept: List<Text> = ["4 decisions would be kept, and none lost"]
 
 test "her decisions are kept beside a new failure, are saved, and can be changed" {
-  tab = open_decided()
-  expect steps(tab) == first_list and progress(tab) == ["3 of 3", "0", "1", "2"]
-  compare(tab, with_dune)
+  tab = open_varied_decided()
+  expect steps(tab) == varied_list and progress(tab) == ["3 of 3", "0", "1", "2"]
+  compare(tab, varied_with_dune)
   expect question(tab) == all_kept and tab.count(css(".revivals, .unadvised")) == 0
   tab.click("Keep my decisions")
   for _ in 0..2 {
-    expect steps(tab) == first_list and progress(tab) == ["3 of 4", "0", "1", "3"]
+    expect steps(tab) == varied_list and progress(tab) == ["3 of 4", "0", "1", "3"]
     expect tab.is_disabled("Undo")
     tab.reload()
   }
@@ -59,18 +26,18 @@ test "her decisions are kept beside a new failure, are saved, and can be changed
   tab.click("Drop")
   expect steps(tab).size == 2
   tab.click("Undo")
-  expect steps(tab) == first_list and tab.is_disabled("Undo")
+  expect steps(tab) == varied_list and tab.is_disabled("Undo")
 }
 
 test "canceling leaves the old log and her text, and starting over keeps nothing" {
   set_time_limit(120s)
-  tab = open_decided()
-  compare(tab, with_dune)
+  tab = open_varied_decided()
+  compare(tab, varied_with_dune)
   expect tab.texts(css("dialog footer button")) == ["Cancel", "Start over", "Keep my decisions"]
   if each(true, false) { tab.click("Cancel") } else { tab.press("escape") }
-  expect steps(tab) == first_list and progress(tab) == ["3 of 3", "0", "1", "2"]
+  expect steps(tab) == varied_list and progress(tab) == ["3 of 3", "0", "1", "2"]
   tab.click("Log")
-  expect tab.value("Event log") == with_dune
+  expect tab.value("Event log") == varied_with_dune
   tab.click("Compare accounts")
   tab.click("Start over")
   expect steps(tab) == [] and progress(tab) == ["0 of 4", "0", "0", "4"]
@@ -88,20 +55,20 @@ fn json_line(line: Str) -> Text {
 
 test "it doesn't matter that an event failed again, or how the log is written" {
   set_time_limit(120s)
-  tab = open_decided()
+  tab = open_varied_decided()
   again: List<Text> = [
     "e2,2027-01-06T09:00:00Z,acme,upgraded,failed,Team,,",
     "e4,2027-01-06T10:00:00Z,acme,renewed,ok,,,2027-02-04",
   ]
-  compare(tab, each(log_of(lines + again), lines.reversed().map(it => json_line(it)).join("\n")))
+  compare(tab, each(log_of(varied + again), varied.reversed().map(it => json_line(it)).join("\n")))
   expect question(tab) == all_kept
   tab.click("Keep my decisions")
-  expect steps(tab) == first_list and progress(tab) == ["3 of 3", "0", "1", "2"]
+  expect steps(tab) == varied_list and progress(tab) == ["3 of 3", "0", "1", "2"]
 }
 
 test "a decision whose event has gone or changed is named, and then lost" {
-  tab = open_decided()
-  newer = log_of(lines.filter(line => not line.starts_with("b2")))
+  tab = open_varied_decided()
+  newer = log_of(varied.filter(line => not line.starts_with("b2")))
   compare(tab, newer.replace("failed,Team", "failed,Max"))
   expect question(tab) == [
     "2 decisions would be kept, and 2 lost",
@@ -117,18 +84,18 @@ test "a decision whose event has gone or changed is named, and then lost" {
 }
 
 test "a closing correction is lost to a new failure, and deciding that doesn't bring it back" {
-  tab = open_decided()
-  compare(tab, log_of(lines + ["c3,2027-01-06T09:00:00Z,cora,upgraded,failed,Max,,"]))
+  tab = open_varied_decided()
+  compare(tab, log_of(varied + ["c3,2027-01-06T09:00:00Z,cora,upgraded,failed,Max,,"]))
   expect question(tab) == [
     "3 decisions would be kept, and 1 lost",
     "Closing correction for cora | Its account has an undecided failure.",
   ]
   tab.click("Keep my decisions")
-  expect steps(tab) == first_list[..2] and progress(tab) == ["3 of 4", "0", "0", "3"]
+  expect steps(tab) == varied_list[..2] and progress(tab) == ["3 of 4", "0", "0", "3"]
   tab.click("Queue")
   tab.click("Open c3 of cora")
   tab.click("Replay")
-  expect steps(tab) == first_list[..2] + ["3 | Replay | cora | Upgrade: Max | c3"]
+  expect steps(tab) == varied_list[..2] + ["3 | Replay | cora | Upgrade: Max | c3"]
 }
 
 fn copied_list(tab: BrowserTab) -> Text {
@@ -151,19 +118,19 @@ test "all of the sample's are kept, and with an unrelated log she can only start
   tab.click("Keep my decisions")
   expect copied_list(tab) == before and before.lines().size == 168
   expect figures(tab) == ["63", "118", "0"]
-  compare(tab, log_of(lines))
+  compare(tab, log_of(varied))
   expect tab.is_visible("You'll lose 214 decisions about the last one.")
   expect tab.texts(css("dialog button:not(.toast *)")) == ["Cancel", "Start over"]
 }
 
 test "once the list has run, none of its steps is kept to be sent again" {
-  tab = open_decided()
+  tab = open_varied_decided()
   ran: List<Text> = [
     "e2,2027-01-09T09:00:00Z,acme,upgraded,ok,Team,,",
     "fix1_e3,2027-01-09T09:01:00Z,acme,corrected,ok,,9,",
     "close1_cora,2027-01-09T09:02:00Z,cora,corrected,ok,,5,",
   ]
-  compare(tab, log_of(lines + ran))
+  compare(tab, log_of(varied + ran))
   expect question(tab) == [
     "1 decision would be kept, and 3 lost",
     "Replay e2 | Its event has succeeded.",
@@ -175,8 +142,8 @@ test "once the list has run, none of its steps is kept to be sent again" {
 }
 
 test "she's warned of a replay that would now revive, which is then marked and not advised" {
-  tab = open_decided()
-  compare(tab, log_of(lines + ["e4,2027-01-06T10:00:00Z,acme,canceled,ok,,,"]))
+  tab = open_varied_decided()
+  compare(tab, log_of(varied + ["e4,2027-01-06T10:00:00Z,acme,canceled,ok,,,"]))
   expect question(tab) == all_kept
   expect tab.texts(css(".revivals")) == [
     "With this log, 1 kept decision would revive a canceled subscription, "
@@ -220,7 +187,7 @@ test "she's given that reason even if the substitute was her only decision" {
 }
 
 test "a replay is named if a correction that has run already makes up for it" {
-  log = lines[..1] + [
+  log = varied[..1] + [
     "e2,2027-01-04T09:00:00Z,acme,seats_changed,failed,,+2,",
     "e3,2027-01-04T10:00:00Z,acme,upgraded,failed,Team,+1,",
     "e4,2027-01-05T09:00:00Z,acme,upgraded,ok,Max,,",
@@ -240,55 +207,4 @@ test "a replay is named if a correction that has run already makes up for it" {
     == ["1 decision would be kept, and 1 lost", "Substitute e3 | Its correction has already run."]
   expect tab.texts(css(".unadvised"))
     == ["With this log, 1 kept decision is no longer advised: Replay e2."]
-}
-
-const asked_again = "Another tab changed your work while the question was open."
-
-test "if another tab decides while the question is open, she's asked again" {
-  set_time_limit(120s)
-  (button, in_the_end) = each(("Keep my decisions", "2 of 4"), ("Start over", "0 of 4"))
-  first = open_log(log_of(lines))
-  first.click("Replay")
-  second = open_tab("/")
-  compare(first, with_dune)
-  second.click("Open b2 of bolt")
-  second.click("Drop")
-  first.click(button)
-  expect first.is_visible(asked_again) and progress(second)[0] == "2 of 3"
-  expect question(first) == ["2 decisions would be kept, and none lost"]
-  first.click(button)
-  expect progress(first)[0] == in_the_end and progress(second)[0] == in_the_end
-  expect second.is_disabled("Undo")
-}
-
-test "so she is if her tab didn't hear of it, and had none to keep" {
-  tab = open_log(log_of(lines))
-  tab.click("Drop")
-  compare(tab, log_of(lines).replace("acme", "apex"))
-  saved = (tab.stored(:local, "work") else "").replace(`"e2":"drop"`, `"e2":"drop","b2":"drop"`)
-  tab.store(:local, "work", saved, is_heard: false)
-  tab.click("Start over")
-  expect question(tab)
-    == ["1 decision would be kept, and 1 lost", "Drop e2 | Its event has changed."]
-  tab.click("Cancel")
-  expect tab.stored(:local, "work") == saved
-}
-
-test "decisions aren't brought back from a log that another tab has forgotten meanwhile" {
-  first = open_decided()
-  second = open_tab("/")
-  compare(first, with_dune)
-  second.click("Log")
-  second.click("Forget this log")
-  second.click("Forget it")
-  first.click("Keep my decisions")
-  expect first.is_visible(asked_again) and progress(first)[0] == "0 of 4"
-}
-
-test "they're kept even if the browser has no room to save them" {
-  tab = open_decided()
-  tab.set_storage_full(true)
-  compare(tab, with_dune)
-  tab.click("Keep my decisions")
-  expect steps(tab) == first_list and progress(tab)[0] == "3 of 4"
 }
