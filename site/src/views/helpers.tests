@@ -83,6 +83,17 @@ pub fn question(tab: BrowserTab) -> List<Text> {
 // How many failures are decided, and then the figures.
 pub fn progress(tab: BrowserTab) -> List<Text> { tab.texts(css(".decided strong")) + figures(tab) }
 
+// The status of acme now, after the repairs and in the proper order, and then the verdict.
+pub fn standing(tab: BrowserTab) -> List<Text> {
+  tab.click("Accounts")
+  row = tab.texts(css("tbody .link")).find("acme") else panic("acme is listed")
+  verdict = tab.texts(css("tbody .badge"))[row]
+  tab.click("acme")
+  statuses = tab.texts(css(".states dl > :first-child dd"))
+  tab.click("Close")
+  statuses + [verdict]
+}
+
 // Three accounts, with a failure each.
 pub const one_each: List<Text> = [
   signup,

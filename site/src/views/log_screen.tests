@@ -1,5 +1,5 @@
 import test_tabs { BrowserTab, css, open_tab }
-import ./helpers { header, log_of, open_log, paste_log, signup, small_log }
+import ./helpers { header, log_of, open_log, paste_log, signup, small_log, standing }
 
 with test_tabs
 
@@ -54,6 +54,35 @@ test "each unknown type has to be agreed to" {
   paste_log(tab, small_log + "\nx,,,invoice.sent\ny,,,cancled")
   expect tab.texts(css(".unknown-types strong")) == ["invoice.sent (1), cancled (1)"]
   expect tab.is_disabled("Compare accounts")
+}
+
+const late_upgrade = """
+  {header},processedAt
+  {signup},
+  e2,2027-01-04T09:00:00Z,acme,upgraded,ok,Team,,,2027-01-07T09:00:00Z
+  e3,2027-01-06T09:00:00Z,acme,canceled,ok,,,,2027-01-06T09:00:00Z
+  """
+
+const late_upgrade_as_json = [
+  `{"id":"e1","time":"2026-12-04T09:00:00Z","account":"acme","type":"created","result":"ok"}`,
+  `{"id":"e2","time":"2027-01-04T09:00:00Z","account":"acme","type":"upgraded","result":"ok",`
+    + `"plan":"Team","processedAt":"2027-01-07T09:00:00Z"}`,
+  `{"id":"e3","time":"2027-01-06T09:00:00Z","account":"acme","type":"canceled","result":"ok",`
+    + `"processedAt":"2027-01-06T09:00:00Z"}`,
+].join("\n")
+
+test "a column that shows a late success is named as ignored, until she renames it" {
+  log = each(late_upgrade, late_upgrade_as_json)
+  tab = open_tab("/")
+  paste_log(tab, log)
+  expect tab.texts(css(".ignored strong")) == ["processedAt"]
+  tab.click("Compare accounts")
+  expect standing(tab) == ["Canceled", "Canceled", "Canceled", "Already right"]
+  tab.click("Log")
+  paste_log(tab, log.replace("processedAt", "processed_at"))
+  expect tab.count(css(".ignored")) == 0
+  tab.click("Compare accounts")
+  expect standing(tab) == ["Active", "Active", "Canceled", "Still differs"]
 }
 
 test "a dropped file fills the field, unless it isn't text" {

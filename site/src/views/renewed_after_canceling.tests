@@ -1,151 +1,10 @@
-// The ways in which a customer who canceled could go on being billed while all looks well.
-import test_tabs { BrowserTab, css, open_tab }
+// An account that was renewed after canceling could go on being billed while all looks well.
+import test_tabs { BrowserTab, css }
 import ./helpers {
-  close, compare, header, log_of, open_lines, open_log, paste_log, progress, signup, steps,
-  take_all,
+  close, compare, header, log_of, open_lines, open_log, progress, signup, standing, steps, take_all,
 }
 
 with test_tabs
-
-// The status of acme now, after the repairs and in the proper order, and then the verdict.
-fn standing(tab: BrowserTab) -> List<Text> {
-  tab.click("Accounts")
-  row = tab.texts(css("tbody .link")).find("acme") else panic("acme is listed")
-  verdict = tab.texts(css("tbody .badge"))[row]
-  tab.click("acme")
-  statuses = tab.texts(css(".states dl > :first-child dd"))
-  tab.click("Close")
-  statuses + [verdict]
-}
-
-const lost_renewal = "e2,2027-01-04T09:00:00Z,acme,renewed,failed,,,2027-02-04"
-const cancellation = "e3,2027-01-05T10:00:00Z,acme,canceled,ok,,,"
-const retry = "e2,2027-01-04T09:00:00Z,acme,renewed,ok,,,2027-02-04"
-
-test "a retry below a cancellation has revived it, whichever way the log runs" {
-  lines: List<Text> = [signup, lost_renewal, cancellation, retry]
-  tab = open_log(log_of(each(lines, lines.reversed())))
-  expect tab.texts(css(".advice"))
-    == ["Drop it. Another delivery of e2 succeeded, so it's never applied again."]
-  expect tab.count(css(".replay button")) == 0
-  expect standing(tab) == ["Active", "Active", "Canceled", "Still differs"]
-  tab.click("Repair list")
-  expect tab.has_text(css(".leftovers li"), "e2 was applied after later events.")
-}
-
-test "it hasn't if its line or its processed_at comes first, or another cancellation follows" {
-  logs: List<List<Text>> = [
-    [header, signup, lost_renewal, retry, cancellation],
-    ["{header},processed_at", signup, lost_renewal, cancellation, "{retry},2027-01-04T09:05:00Z"],
-    [
-      header,
-      signup,
-      lost_renewal,
-      cancellation,
-      retry,
-      "e4,2027-01-06T10:00:00Z,acme,canceled,ok,,,",
-    ],
-  ]
-  tab = open_log(logs[each(0..logs.size)].join("\n"))
-  expect standing(tab) == ["Canceled", "Canceled", "Canceled", "Already right"]
-}
-
-const revived_by_retry: List<Text> = [
-  "a1,2027-01-04T09:00:00Z,acme,upgraded,failed,Team,,",
-  "a2,2027-01-05T09:00:00Z,acme,canceled,ok,,,",
-  "a1,2027-01-04T09:00:00Z,acme,upgraded,ok,Team,,",
-]
-
-const older_signup = "b1,2027-01-03T09:00:00Z,bolt,created,ok,Team,3,2027-02-03"
-
-test "another account's line doesn't hide that a retry has revived one" {
-  lines = revived_by_retry + [older_signup]
-  tab = open_log(log_of(each(lines, ([signup] + lines).reversed())))
-  expect standing(tab) == ["Active", "Active", "Canceled", "Still differs"]
-  expect progress(tab) == ["0 of 1", "1", "0", "1"]
-}
-
-test "nor does it turn a tie round" {
-  tied = "a2,2027-01-04T09:00:00Z,acme,canceled,failed,,,"
-  tab = open_log(log_of([revived_by_retry[0], tied, older_signup]))
-  take_all(tab)
-  expect steps(tab)
-    == ["1 | Replay | acme | Upgrade: Team | a1", "2 | Replay | acme | Cancellation | a2"]
-  expect standing(tab) == ["Unknown", "Canceled", "Canceled", "Repaired"]
-  tab.click("acme")
-  expect tab.texts(css(".states section:nth-child(2) dd"))[..2] == ["Canceled", "Team"]
-}
-
-const late_upgrade = """
-  {header},processedAt
-  {signup},
-  e2,2027-01-04T09:00:00Z,acme,upgraded,ok,Team,,,2027-01-07T09:00:00Z
-  e3,2027-01-06T09:00:00Z,acme,canceled,ok,,,,2027-01-06T09:00:00Z
-  """
-
-const late_upgrade_as_json = [
-  `{"id":"e1","time":"2026-12-04T09:00:00Z","account":"acme","type":"created","result":"ok"}`,
-  `{"id":"e2","time":"2027-01-04T09:00:00Z","account":"acme","type":"upgraded","result":"ok",`
-    + `"plan":"Team","processedAt":"2027-01-07T09:00:00Z"}`,
-  `{"id":"e3","time":"2027-01-06T09:00:00Z","account":"acme","type":"canceled","result":"ok",`
-    + `"processedAt":"2027-01-06T09:00:00Z"}`,
-].join("\n")
-
-test "a column that shows a late success is named as ignored, until she renames it" {
-  log = each(late_upgrade, late_upgrade_as_json)
-  tab = open_tab("/")
-  paste_log(tab, log)
-  expect tab.texts(css(".ignored strong")) == ["processedAt"]
-  tab.click("Compare accounts")
-  expect standing(tab) == ["Canceled", "Canceled", "Canceled", "Already right"]
-  tab.click("Log")
-  paste_log(tab, log.replace("processedAt", "processed_at"))
-  expect tab.count(css(".ignored")) == 0
-  tab.click("Compare accounts")
-  expect standing(tab) == ["Active", "Active", "Canceled", "Still differs"]
-}
-
-fn open_upgrade(upgraded: Str, canceled: Str) -> BrowserTab {
-  open_lines(["e2,{upgraded},acme,upgraded,failed,Team,,", "e3,{canceled},acme,canceled,ok,,,"])
-}
-
-test "a cancellation with only a date isn't revived by the advice for a failure of that day" {
-  tab = open_upgrade(each("2027-01-05T09:30:00Z", "2027-01-05T23:59:59.999Z"), "2027-01-05")
-  expect tab.texts(css(".advice")) == [
-    "Substitute a correction. A replay would revive a subscription that e3 canceled the same day.",
-  ]
-  tab.click("Substitute")
-  expect standing(tab) == ["Canceled", "Canceled", "Active", "Still differs"]
-  expect steps(tab) == ["1 | Substitute | acme | Correction: Team | fix1_e2"]
-  expect tab.texts(css(".leftovers li > *")) == [
-    "acme",
-    "Status: Canceled, should be Active",
-    "e2 is on the same day as a cancellation, so check which came first.",
-    "It can't have a closing correction. "
-      + "The status is left alone, since the log doesn't show that the customer came back. "
-      + "That takes a signup, reactivation or change of plan that wasn't canceled later.",
-  ]
-}
-
-test "a replay from that day asks first, and is marked" {
-  tab = open_upgrade("2027-01-05T09:30:00Z", "2027-01-05")
-  tab.click("Replay")
-  expect tab.count(css(".chosen")) == 0
-  tab.click("Revive it anyway")
-  tab.click("Repair list")
-  expect tab.texts(css("tbody .badge")) == ["Replay", "Revives"]
-}
-
-test "a replay is advised from the next day on, or if midnight is written out" {
-  (upgraded, canceled) =
-    each(("2027-01-06T00:00:00Z", "2027-01-05"), ("2027-01-05T09:30:00Z", "2027-01-05T00:00:00Z"))
-  tab = open_upgrade(upgraded, canceled)
-  expect tab.count(css(".replay.advised")) == 1
-  tab.click("Replay")
-  expect standing(tab) == ["Canceled", "Active", "Active", "Repaired"]
-  tab.click("Repair list")
-  expect tab.texts(css("tbody .badge")) == ["Replay"]
-}
 
 const bolt: List<Text> = [
   "b1,2026-12-05T09:00:00Z,bolt,created,ok,Starter,2,2027-01-05",
