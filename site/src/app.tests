@@ -14,7 +14,7 @@ test "every screen fits a phone, even with a long name" {
   }
 }
 
-test "so does each dialog for closing corrections" {
+test "each dialog for closing corrections fits a phone" {
   name = "sub_" + "0123456789".repeat(6)
   tab = open_log(small_log.replace("elm", name))
   tab.resize(390, 800)
@@ -30,7 +30,7 @@ test "so does each dialog for closing corrections" {
   }
 }
 
-test "and so does the question before a newer log" {
+test "the question before a newer log fits a phone" {
   log = small_log.replace("b2,", "evt_{"0123456789".repeat(6)},")
   tab = open_log(log)
   tab.resize(390, 800)

@@ -92,7 +92,7 @@ test "a line with a correction's id is read as a correction or not at all, whate
   expect reading.is_usable() == (type_name == "corrected")
 }
 
-test "so is one with its account's closing id, unless the log was saved that way" {
+test "a line with its account's closing id has to be a correction, unless it was saved that way" {
   type_name = each(Kind.all.map(kind => "{kind.name}") + ["note"])
   log = """
     id,time,account,type,result,plan,seats,paid_through
@@ -103,7 +103,7 @@ test "so is one with its account's closing id, unless the log was saved that way
   expect read_log(log, is_saved: true).is_usable()
 }
 
-test "other ids that begin so are read as before, and those that are left out are kept" {
+test "an id that only resembles a closing correction's is read like any other" {
   reading = read_lines([
     "close1_q4,2027-01-04,acme,canceled,ok",
     "closed_acme,2027-01-05,acme,note,ok",
@@ -139,7 +139,7 @@ test "retries that keep their events' times don't make a log seem to run the oth
   expect read_log(csv_of(each(log, log.reversed()))).deliveries == log
 }
 
-test "a first attempt isn't taken for such a retry when it's the retry that has a processed_at" {
+test "a first attempt isn't taken for a retry when it's the retry that has a processed_at" {
   lines = [untimed(failed("a", 1, signup)), ok("b", 2, cancellation), ok("a", 1, signup)]
   expect read_log(csv_of(lines)).deliveries == lines
 }

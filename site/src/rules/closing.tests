@@ -28,7 +28,7 @@ test "a value that's unknown in the proper order is left alone" {
   expect patch_for(twice + [ok("fix1_a", 4, correction(patch))]).is_empty()
 }
 
-test "it sets only what's wanted and wrong, and may overrule an earlier correction" {
+test "a closing correction sets only what's wanted and wrong, and may overrule an earlier one" {
   log = [ok("a", 1, signup), ok("fix1_x", 4, correction(Patch { plan: "Team" }))] + twice
   expect patch_for(log) == Patch { plan: "Basic", seats: :total(8) }
   expect patch_for(log, [:status, :plan]) == Patch { plan: "Basic" }
@@ -48,7 +48,7 @@ test "a signup, reactivation or change of plan is a comeback, even one that fail
   expect status_set(failed("b", noon, cancellation), comeback) is some(:active)
 }
 
-test "a renewal isn't one, and nor is what a cancellation could have followed" {
+test "a renewal isn't a comeback, and nor is what a cancellation could have followed" {
   lost = failed("b", noon, cancellation)
   expect status_set(lost, ok("c", noon + 1, renewal(2))) is none
   expect status_set(lost, ok("c", noon, reactivation)) is none
@@ -62,7 +62,7 @@ test "an earlier correction that cancels isn't undone, and one that revives is n
   expect patch_for([ok("a", 1, signup), cancels, revives]).is_empty()
 }
 
-test "it doesn't set a status that would revive the account if the step above didn't run" {
+test "a closing correction sets no status that would revive if the step above didn't run" {
   log = [ok("a", 1, cancellation), failed("b", 2, renewal(2)), ok("c", 3, missed_payment)]
   history = Incident(log).histories["acme"]
   replayed = history.present.after(renewal(2))
@@ -70,7 +70,7 @@ test "it doesn't set a status that would revive the account if the step above di
   expect obstacle(history, replayed, :status) is some(:no_comeback)
 }
 
-test "it sets what the plain model does, whatever was decided" (outage: Outage) {
+test "a closing correction sets what the plain model does, whatever was decided" (outage: Outage) {
   log = deliveries_of(outage)
   incident = Incident(log)
   steps = repair_list(incident, whims_of(outage))

@@ -48,7 +48,7 @@ test "a choice is kept whatever the order, and whatever else has happened" {
   expect fates(newer) == ["kept", "kept", "kept"]
 }
 
-test "it's lost if its event has gone, or has another account, time, type or value" {
+test "a choice is lost if its event has gone, or has another account, time, type or value" {
   expect fates([start, Delivery { ..lost_upgrade, id: "c" }]) == ["gone", "gone", "gone"]
   other = each(
     failed("b", 2, upgrade("Team"), "zed"),
@@ -78,7 +78,7 @@ test "a substitute is lost once its correction succeeds, so that it isn't sent t
   expect fates([start, lost_upgrade, ran]) == ["kept", "kept", "corrected"]
 }
 
-test "but not for one that failed, that's another event's, or that she had seen already" {
+test "a substitute outlasts a correction that failed, is another event's, or was known already" {
   (log, ran) = ([start, lost_upgrade], ok("fix1_b", 9, correction(two_more)))
   tried = Delivery { ..ran, has_succeeded: false }
   expect fate(:correct(two_more), log + [tried]) == "kept"
@@ -112,13 +112,13 @@ test "a closing correction sets just the values that she chose, to the new prope
     == ([Patch { seats: :total(6) }], none)
 }
 
-test "it outlasts a decision whose failure has gone, but not one whose failure is undecided" {
+test "a closing correction outlasts a failure that has gone, but not one that's undecided" {
   expect closing_fate([:seats], counted_twice) == ([Patch { seats: :total(6) }], none)
   undecided = each(failed("b", 2, upgrade("Max")), failed("d", 5, upgrade("Max")))
   expect closing_fate([:seats], counted_twice + [undecided]) == ([], "undecided")
 }
 
-test "it's lost if its account has gone, matches, or differs only in what she didn't choose" {
+test "a closing correction is lost if its account has gone, matches, or differs in other values" {
   ran = ok("close1_acme", 9, correction(Patch { seats: :total(6) }))
   expect closing_fate([:seats], [ok("z", 1, signup, "zed")]) == ([], "gone")
   expect closing_fate([:seats], counted_twice + [ran]) == ([], "matches")
@@ -139,7 +139,7 @@ fn unadvised(choice: Choice, earlier: [Delivery], newer: [Delivery]) -> List<Tex
   carried(Incident(earlier), decided, Incident(newer)).no_longer_advised
 }
 
-test "one that's no longer advised is named, unless it never was, or is named for reviving" {
+test "a kept choice that's no longer advised is named, unless it never was, or now revives" {
   log: List<Delivery> = [start, lost_upgrade]
   overtaken = log + [ok("c", 3, upgrade("Max"))]
   expect unadvised(:replay, log, overtaken) == ["b"] and unadvised(:drop, overtaken, log) == ["b"]

@@ -55,7 +55,7 @@ test "all the advice gives each account what it would have had with no outage" (
   expect_advice_to_repair(happenings)
 }
 
-test "it does so for every run of four events that bear on the status" {
+test "all the advice undoes the outage for every run of four events that bear on the status" {
   set_time_limit(120s)
   deeds: List<Deed> = [:upgrades(true), :renews(2), :misses, :cancels, :comes_back]
   steps = deeds.flat_map(deed => [Fate.goes_through, Fate.is_lost].map(fate => Happening {

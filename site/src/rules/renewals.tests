@@ -22,7 +22,7 @@ test "a renewal after a cancellation is in doubt if either has never succeeded" 
     == []
 }
 
-test "or if the renewal didn't find the subscription canceled when it first succeeded" {
+test "a renewal is in doubt if it didn't find the subscription canceled when it first succeeded" {
   (lost, renewed) = (failed("a", 1, cancellation), ok("b", 4, renewal(2)))
   expect pair_in([lost, renewed, ok("a", 5, cancellation)]) == ["a", "b"]
   expect pair_in([lost, ok("a", 3, cancellation), renewed]) == []
@@ -30,14 +30,14 @@ test "or if the renewal didn't find the subscription canceled when it first succ
   expect pair_in([ok("a", 1, cancellation), renewed, ok("b", 6, renewal(2))]) == []
 }
 
-test "what a retry or a correction did to it counts toward that" {
+test "retries and corrections count toward whether a renewal found the subscription canceled" {
   revived = [failed("u", 0, upgrade("Pro")), ok("a", 1, cancellation), ok("u", 2, upgrade("Pro"))]
   renewed = ok("b", 4, renewal(2))
   expect pair_in(revived + [renewed]) == ["a", "b"]
   expect pair_in(revived + [ok("fix", 3, correction(Patch { status: :canceled })), renewed]) == []
 }
 
-test "it has to find the subscription canceled, in the proper order" {
+test "a renewal is only in doubt if it finds the subscription canceled in the proper order" {
   (lost, renewed) = (failed("a", 1, cancellation), ok("c", 3, renewal(2)))
   expect pair_in([lost, ok("b", 2, each(reactivation, upgrade("Pro"))), renewed]) == []
   expect pair_in([renewed, ok("b", 2, missed_payment), lost]) == ["a", "c"]
@@ -45,7 +45,7 @@ test "it has to find the subscription canceled, in the proper order" {
   expect pair_in([renewed, failed("a", 3, cancellation)]) == []
 }
 
-test "only the last cancellation before it counts, and a correction has no part in that order" {
+test "only the last cancellation before a renewal counts, and a correction isn't one" {
   (lost, renewed) = (failed("a", 1, cancellation), ok("c", 3, renewal(2)))
   expect pair_in([lost, ok("b", 2, cancellation), renewed]) == []
   expect pair_in([ok("a", 1, cancellation), failed("b", 2, cancellation), renewed]) == ["b", "c"]

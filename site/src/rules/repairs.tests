@@ -69,7 +69,7 @@ test "closing corrections are in order of name, and only for accounts that diffe
     == ["close1_Bolt", "close1_acme", "close1_zed"]
 }
 
-test "each takes the first id that no line has, whoever's it is and however it went" {
+test "a closing correction takes the first id that no line has, whoever's and however it went" {
   log = [
     failed("close1_acme", 1, signup, account: "zed"),
     ok("close2_acme", 2, signup),

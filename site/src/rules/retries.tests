@@ -16,7 +16,7 @@ test "a retry with its event's time runs after the successes above it, and befor
   expect Incident(log).events.map(event => event.id) == ["a", "b", "c"]
 }
 
-test "it waits for a success above it that was itself late, or a retry" {
+test "a retry waits for a success above it that was itself late, or a retry" {
   late = Delivery { ..ok("b", 0, cancellation), processed: minute(9) }
   expect order_of([late, lost, ok("c", 5, more_seats(1)), retry]) == ["c", "b", "a"]
   other = ok("b", 2, cancellation)
@@ -24,7 +24,7 @@ test "it waits for a success above it that was itself late, or a retry" {
     == ["b", "c", "b", "a"]
 }
 
-test "it doesn't wait for a failure, or for another account" {
+test "a retry doesn't wait for a failure, or for another account" {
   above = each(failed("b", 9, cancellation), ok("b", 9, cancellation, account: "zed"))
   expect order_of([lost, above, retry, ok("c", 5, cancellation)]) == ["a", "c"]
 }

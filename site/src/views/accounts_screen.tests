@@ -37,7 +37,7 @@ test "an account leads to its failures, even ones that the queue was hiding" {
   expect tab.texts(css("h1")) == ["Seat change: +4 seats"]
 }
 
-test "its three states are each the right one" {
+test "an account's dialog shows it now, after the repairs and in the proper order" {
   tab = open_log()
   tab.click("Open b2 of birch")
   tab.click("Replay")

@@ -27,7 +27,7 @@ test "a saved closing correction is on the list, in the figures and in Accounts"
   expect tab.texts(css("tbody tr > :nth-child(4)")) == ["1"]
 }
 
-test "whatever was saved, it sets only what's wrong, and is never empty" {
+test "whatever was saved, a closing correction sets only what's wrong, and is never empty" {
   closings = `"closings":{"acme":["status","plan","seats"],"bolt":["plan"],"gone":["plan"]}`
   tab = open_saved([signup, "b1,2027-01-03T09:00:00Z,bolt,created,ok,Team,2,"] + twice, closings)
   expect steps(tab) == ["1 | Closing | acme | Correction: 8 seats | close1_acme"]
@@ -41,7 +41,7 @@ test "work that was saved earlier still opens, even with a closing correction's 
   expect steps(tab) == ["1 | Replay | acme | Cancellation | close1_acme"]
 }
 
-test "it doesn't take the id of a line that was left out" {
+test "a closing correction doesn't take the id of a line that was left out" {
   tab = open_saved(
     [signup] + twice + ["close1_acme,2027-01-03T09:00:00Z,acme,note,ok,,,"],
     `"closings":{"acme":["seats"]}`,
@@ -85,7 +85,7 @@ test "an account that never had a failure is closed, after a look at each value"
   expect tab.is_visible("You'll lose 1 decision about the last one.")
 }
 
-test "she can add one from Accounts, and remove it from the list" {
+test "she can add a closing correction from Accounts, and remove it from the list" {
   tab = open_lines(twice)
   tab.click("Accounts")
   tab.click("acme")
@@ -112,7 +112,7 @@ test "seats that have no total are closed by a change" {
   expect tab.texts(css(".states .verdict")) == ["Repaired"]
 }
 
-test "none is offered where no value can be reached" {
+test "no closing correction is offered where no value can be reached" {
   tab = open_log(log_of(twice + ["fix1_e0,2027-01-03T09:00:00Z,acme,corrected,ok,Team,20,"]))
   expect refusal(tab) == [
     "It can't have a closing correction. "
@@ -123,7 +123,7 @@ test "none is offered where no value can be reached" {
 
 const logged = "close1_acme,2027-01-09T09:00:00Z,acme,corrected,ok,,8,"
 
-test "once it's logged there's nothing to close, until the event succeeds yet again" {
+test "a closing correction that has run leaves nothing to close, until the event repeats" {
   tab = open_lines(twice + [logged])
   expect refusal(tab) == [] and figures(tab) == ["1", "0", "0"]
   compare(
@@ -134,7 +134,7 @@ test "once it's logged there's nothing to close, until the event succeeds yet ag
   expect steps(tab) == ["1 | Closing | acme | Correction: 8 seats | close2_acme"]
 }
 
-test "one that failed is in the queue, and is replayed" {
+test "a closing correction that failed is in the queue, and is replayed" {
   tab = open_lines(twice + [logged.replace(",ok,", ",failed,")])
   expect tab.texts(css(".pane code")) == ["close1_acme"] and tab.count(css(".replay.advised")) == 1
   tab.click("Replay")
@@ -192,7 +192,7 @@ test "only the chosen card, and its timeline, has the closing correction" {
   expect not tab.is_visible(removal) and steps(tab) == replay_and_cancel
 }
 
-test "each way of changing a decision removes it and says so, and one undo brings both back" {
+test "any change of decision removes the closing correction and says so, and undo restores it" {
   set_time_limit(120s)
   tab = open_closed()
   match each(0..4) {
@@ -212,7 +212,7 @@ test "each way of changing a decision removes it and says so, and one undo bring
   expect steps(tab) == replay_and_cancel
 }
 
-test "deciding for another account leaves it, and the preview of all the advice counts it" {
+test "a closing correction outlasts other accounts' decisions, and the preview counts it" {
   tab = open_log()
   close(tab, "elm")
   tab.click("Queue")
@@ -272,7 +272,7 @@ test "the sample's last four accounts are closed at once, as one undo, and stay 
     ]
 }
 
-test "none is offered while a failure is undecided" {
+test "no closing correction is offered while a failure is undecided" {
   tab = open_lines(revived)
   tab.click("Open {each("e2", "e3")} of acme")
   tab.click("Drop")

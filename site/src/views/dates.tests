@@ -26,7 +26,7 @@ test "a cancellation with only a date isn't revived by the advice for a failure 
   ]
 }
 
-test "a replay from that day asks first, and is marked" {
+test "a replay from the day of a cancellation with only a date asks first, and is marked" {
   tab = open_upgrade("2027-01-05T09:30:00Z", "2027-01-05")
   tab.click("Replay")
   expect tab.count(css(".chosen")) == 0
@@ -35,7 +35,7 @@ test "a replay from that day asks first, and is marked" {
   expect tab.texts(css("tbody .badge")) == ["Replay", "Revives"]
 }
 
-test "a replay is advised from the next day on, or if midnight is written out" {
+test "a replay is advised the day after a cancellation, or if its midnight is written out" {
   (upgraded, canceled) =
     each(("2027-01-06T00:00:00Z", "2027-01-05"), ("2027-01-05T09:30:00Z", "2027-01-05T00:00:00Z"))
   tab = open_upgrade(upgraded, canceled)

@@ -17,7 +17,7 @@ test "the work goes on when the browser has no room to save it" {
   expect progress(tab) == ["2 of 5", "2", "1", "2"]
 }
 
-test "they're kept even if the browser has no room to save them" {
+test "decisions are kept for a newer log even if the browser has no room to save them" {
   tab = open_varied_decided()
   tab.set_storage_full(true)
   compare(tab, varied_with_dune)

@@ -53,7 +53,7 @@ fn json_line(line: Str) -> Text {
   "\{{members.join(",")}}"
 }
 
-test "it doesn't matter that an event failed again, or how the log is written" {
+test "decisions are kept though an event failed again, or the log is written another way" {
   set_time_limit(120s)
   tab = open_varied_decided()
   again: List<Text> = [
@@ -104,7 +104,7 @@ fn copied_list(tab: BrowserTab) -> Text {
   tab.copied() else panic("it was copied")
 }
 
-test "all of the sample's are kept, and with an unrelated log she can only start over" {
+test "all of the sample's decisions are kept, and with an unrelated log she can only start over" {
   set_time_limit(120s)
   tab = open_tab("/")
   tab.click("Try a sample outage")
@@ -176,7 +176,7 @@ test "a substitute is lost once its event succeeds, and advice that has gone sta
   ]
 }
 
-test "she's given that reason even if the substitute was her only decision" {
+test "she's told why a substitute is lost even if it was her only decision" {
   tab = open_log(log_of(one_each))
   substitute_two_seats(tab)
   compare(tab, log_of(one_each + [seats_went_through]))

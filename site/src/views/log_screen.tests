@@ -11,7 +11,7 @@ test "a pasted log is counted before it's compared" {
   expect not tab.is_disabled("Compare accounts")
 }
 
-test "it says which way it has read the log" {
+test "the page says which way it has read the log" {
   lines: List<Text> = [
     "a1,2027-01-04T09:00:00Z,acme,upgraded,failed,Team,,",
     "a2,2027-01-05T09:00:00Z,acme,canceled,ok,,,",
@@ -125,7 +125,7 @@ test "a log that she's still mending isn't lost to a reload without a word" {
   expect tab.browser_messages() == ["Leave site?"]
 }
 
-test "nor to a file that's dropped on it" {
+test "a log that she's still mending isn't lost to a dropped file without a word" {
   tab = open_tab("/")
   paste_log(tab, header)
   tab.add_file("log.csv", "text/csv", small_log.bytes)

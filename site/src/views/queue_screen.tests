@@ -136,7 +136,7 @@ test "dropping a cancellation that a renewal followed comes with a caution" {
   expect not tab.has_text(css(".advice"), "Check that the customer came back")
 }
 
-test "so does dropping one that a reactivation followed" {
+test "dropping a cancellation that a reactivation followed comes with a caution" {
   tab = open_log("{header}\na,2027-01-04,acme,canceled,failed\nb,2027-01-06,acme,reactivated,ok")
   expect tab.has_text(css(".advice"), "Check that the customer came back")
   expect tab.count(css(".caution")) == 0

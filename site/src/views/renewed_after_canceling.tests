@@ -1,4 +1,5 @@
-// An account that was renewed after canceling could go on being billed while all looks well.
+// An account that was renewed after canceling is in doubt, since it could go on being billed while
+// all looks well.
 import test_tabs { BrowserTab, css }
 import ./helpers {
   close, compare, header, log_of, open_lines, open_log, progress, signup, standing, steps, take_all,
@@ -50,7 +51,7 @@ test "a renewal after a reactivation has no caution" {
   expect tab.count(css(".caution")) == 0
 }
 
-test "all the advice leaves such an account to her, as its preview says" {
+test "all the advice leaves her an account that was renewed after canceling, as its preview says" {
   tab = open_lines(lost_cancellation)
   tab.click("Take all the advice…")
   expect tab.texts(css(".preview h2")) == ["Take the advice for 1 failure?"]
@@ -67,7 +68,7 @@ test "all the advice leaves such an account to her, as its preview says" {
   expect tab.texts(css(".failure strong")) == ["acme"] and tab.texts(css(".caution")) == [caution]
 }
 
-test "she can then decide it either way, with no question" {
+test "she can drop or replay a cancellation that a renewal followed, with no question" {
   (button, after, verdict) =
     each(("Drop", "Active", "Already right"), ("Replay", "Canceled", "Still differs"))
   tab = open_lines(lost_cancellation)
@@ -78,7 +79,7 @@ test "she can then decide it either way, with no question" {
   expect standing(tab) == ["Active", after, "Active", verdict]
 }
 
-test "it leaves the account's other failures too, once she has decided one" {
+test "all the advice skips an account in doubt even once she has decided one of its failures" {
   tab = open_lines(lost_renewals)
   tab.click("Open e3 of acme")
   tab.click("Drop")
@@ -87,7 +88,7 @@ test "it leaves the account's other failures too, once she has decided one" {
   expect standing(tab) == ["Canceled", "Canceled", "Active", "Still differs"]
 }
 
-test "the hourglass still marks what such an account's other failures would mend" {
+test "the hourglass marks what would be mended, even where all the advice skips the account" {
   tab = open_lines(lost_renewals)
   tab.click("Open e3 of acme")
   expect tab.texts(css(".replay .awaited dd")) == ["4 Feb 2027"]
@@ -109,7 +110,7 @@ fn named(tab: BrowserTab) -> List<Text> {
 
 const acme_is_named: List<Text> = ["acme has a renewal, e3, after the cancellation e2."]
 
-test "the repair list's screen names such an account until it's canceled, though it looks right" {
+test "the list's screen names an account in doubt until it's canceled, though it looks right" {
   tab = open_lines(lost_cancellation)
   take_all(tab)
   expect named(tab) == acme_is_named and tab.is_visible("No account still differs")
@@ -123,7 +124,7 @@ test "the repair list's screen names such an account until it's canceled, though
   expect named(tab) == acme_is_named
 }
 
-test "it names each account once, and leads to its first failure that's undecided" {
+test "each account in doubt is named once, and leads to its first undecided failure" {
   tab = open_lines(
     lost_renewals + [
       "b3,2027-01-06T09:00:00Z,bolt,canceled,failed,,,",
@@ -143,7 +144,7 @@ test "it names each account once, and leads to its first failure that's undecide
     and tab.has_text(css(".doubts strong"), "Check that 1 customer came back")
 }
 
-test "what the advice decided for such an account before this rule still opens, and stands" {
+test "saved advice for an account that was renewed after canceling still opens, and stands" {
   tab = open_lines(lost_cancellation)
   saved = tab.stored(:local, "work") else ""
   tab.store(
@@ -162,7 +163,7 @@ const late_cancellation: List<Text> = [
   "e2,2027-01-08T09:00:00Z,acme,canceled,ok,,,",
 ]
 
-test "a cancellation that only succeeded after the renewal leaves its account to her too" {
+test "a cancellation that only succeeded after the renewal leaves its account to her" {
   tab = open_lines(late_cancellation + bolt)
   for id in ["e2", "e4"] {
     tab.click("Open {id} of acme")
@@ -175,7 +176,7 @@ test "a cancellation that only succeeded after the renewal leaves its account to
   expect standing(tab) == ["Canceled", "Canceled", "Past due", "Still differs"]
 }
 
-test "once all is decided, it's named just if it would end up live" {
+test "once all is decided, an account in doubt is named just if it would end up live" {
   tab = open_lines(late_cancellation)
   expect tab.is_visible("See the 2 left to you") and not tab.is_visible("Take all the advice…")
   tab.click("Drop")
@@ -216,7 +217,7 @@ test "a customer whom a retry revived, and who is then billed again, is named" {
   expect named(tab) == ["acme has a renewal, e4, after the cancellation e3."]
 }
 
-test "so is one who has no failure at all, and the name leads to the account" {
+test "an account in doubt is named even with no failure, and its name opens it" {
   tab = open_log(
     [
       "{header},processed_at",

@@ -107,7 +107,7 @@ test "an empty list has nothing to download" {
   expect tab.is_visible("3 accounts still differ")
 }
 
-test "it says so when every account matches" {
+test "the list's screen says so when every account matches" {
   tab = finish(
     small_log.lines().filter(line => not line.contains("elm")).map(line => "{line}").join("\n")
   )

@@ -19,7 +19,7 @@ test "a retry below a cancellation has revived it, whichever way the log runs" {
   expect tab.has_text(css(".leftovers li"), "e2 was applied after later events.")
 }
 
-test "it hasn't if its line or its processed_at comes first, or another cancellation follows" {
+test "a retry hasn't revived an account if it ran first, or another cancellation follows" {
   logs: List<List<Text>> = [
     [header, signup, lost_renewal, retry, cancellation],
     ["{header},processed_at", signup, lost_renewal, cancellation, "{retry},2027-01-04T09:05:00Z"],
@@ -51,7 +51,7 @@ test "another account's line doesn't hide that a retry has revived one" {
   expect progress(tab) == ["0 of 1", "1", "0", "1"]
 }
 
-test "nor does it turn a tie round" {
+test "another account's line doesn't turn a tie round" {
   tied = "a2,2027-01-04T09:00:00Z,acme,canceled,failed,,,"
   tab = open_log(log_of([revived_by_retry[0], tied, older_signup]))
   take_all(tab)

@@ -28,7 +28,7 @@ test "a revival isn't confirmed for a log that another tab has replaced meanwhil
   expect progress(first)[0] == "0 of 5"
 }
 
-test "a form that's open follows what another tab does" {
+test "a closing correction's form follows what another tab does" {
   first = open_lines(locked_out)
   first.click("Drop")
   second = open_tab("/")
@@ -120,7 +120,7 @@ test "a tab that missed a cleared decision catches up, and adds nothing" {
   expect tab.is_disabled("Add it") and tab.stored(:local, "work") == saved
 }
 
-test "so she is if her tab didn't hear of it, and had none to keep" {
+test "she's asked again if her tab missed a decision during the question, and had none to keep" {
   tab = open_log(log_of(varied))
   tab.click("Drop")
   compare(tab, log_of(varied).replace("acme", "apex"))
@@ -252,7 +252,7 @@ test "each decision from either tab is kept or counted as lost, and a shared one
   expect first.browser_messages().is_empty()
 }
 
-test "a decision in such a tab isn't saved over the other's, and comparing again keeps both" {
+test "a tab that couldn't save doesn't save over another's, and comparing again keeps both" {
   first = open_unsaved(one_each_with_dune)
   first.set_storage_full(false)
   second = decide_in_new_tab()
@@ -284,7 +284,7 @@ test "the other tab's choices are weighed against its own log, and get the same 
   expect first.has_text(css(".unadvised"), "no longer advised: Replay b2.")
 }
 
-test "she's asked again if the other tab decides while the question is open" {
+test "a tab that couldn't save asks again if the other decides while the question is open" {
   first = open_unsaved()
   first.set_storage_full(false)
   second = decide_in_new_tab()
