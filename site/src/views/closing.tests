@@ -1,15 +1,10 @@
 // Closing corrections, from the page.
 import test_tabs { BrowserTab, css, open_tab }
 import ./helpers {
-  close, compare, figures, locked_out, log_of, open_lines, open_log, signup, steps, take_all,
+  close, compare, figures, locked_out, log_of, open_lines, open_log, signup, steps, take_all, twice,
 }
 
 with test_tabs
-
-const twice: List<Text> = [
-  "e2,2027-01-02T09:00:00Z,acme,seats_changed,ok,,+3,",
-  "e2,2027-01-02T09:05:00Z,acme,seats_changed,ok,,+3,",
-]
 
 // Opens a log as if it had been saved, with these members after it.
 fn open_saved(lines: [Text], members: Str) -> BrowserTab {
@@ -39,6 +34,16 @@ test "work that was saved earlier still opens, even with a closing correction's 
     `"decisions":{"close1_acme":"replay"}`,
   )
   expect steps(tab) == ["1 | Replay | acme | Cancellation | close1_acme"]
+}
+
+test "work is saved under the names that earlier versions of the page gave it" {
+  tab = open_lines(twice + ["e3,2027-01-03T09:00:00Z,acme,upgraded,failed,Team,,"])
+  tab.click("Substitute")
+  close(tab, "acme")
+  saved = tab.stored(:local, "work") else ""
+  expect saved.starts_with(`{"log":"id,time,`)
+  expect saved.cut_text("Team,,").1
+    == `","decisions":{"e3":{"correct":{"plan":"Team","seats":{"shift":0}}}},"closings":{"acme":["seats"]}}`
 }
 
 test "a closing correction doesn't take the id of a line that was left out" {

@@ -1,6 +1,6 @@
 // Times that are only a date, and dates that are written as a time.
 import test_tabs { BrowserTab, css }
-import ./helpers { open_lines, standing, steps }
+import ./helpers { download, open_lines, standing, steps, take_all }
 
 with test_tabs
 
@@ -44,4 +44,12 @@ test "a replay is advised the day after a cancellation, or if its midnight is wr
   expect standing(tab) == ["Canceled", "Active", "Active", "Repaired"]
   tab.click("Repair list")
   expect tab.texts(css("tbody .badge")) == ["Replay"]
+}
+
+test "a paid-through time goes by its UTC day" {
+  tab = open_lines(["e2,2027-01-04T09:00:00Z,acme,renewed,failed,,,2027-02-04T00:00:00+01:00"])
+  take_all(tab)
+  expect download(tab) == [
+    `{"step":1,"action":"replay","id":"e2","account":"acme","type":"renewed","paid_through":"2027-02-03"}`,
+  ]
 }

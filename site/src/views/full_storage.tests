@@ -34,3 +34,15 @@ test "a decision that she has cleared doesn't come back just because that wasn't
   compare(tab, log_of(one_each + [dune]))
   expect progress(tab)[0] == "0 of 4"
 }
+
+test "once there's room again, the next decision saves the one that didn't fit too" {
+  tab = open_log(log_of(one_each))
+  tab.set_storage_full(true)
+  tab.click("Replay")
+  tab.set_storage_full(false)
+  tab.click("Open b2 of bolt")
+  tab.click("Drop")
+  tab.reload()
+  expect tab.browser_messages().is_empty() and progress(tab)[0] == "2 of 3"
+  expect steps(tab) == ["1 | Replay | acme | Seat change: +2 seats | e2"]
+}

@@ -56,6 +56,13 @@ pub fn steps(tab: BrowserTab) -> List<Text> {
     .map(cells => cells.join(" | "))
 }
 
+// Downloads the repair list, and gives its lines.
+pub fn download(tab: BrowserTab) -> List<Text> {
+  tab.click("Repair list")
+  tab.click("Download JSON lines")
+  tab.downloads().flat_map(file => file.text().lines().map(line => "{line}"))
+}
+
 pub fn take_all(tab: BrowserTab) {
   tab.click("Take all the advice…")
   tab.click("Take the advice")
@@ -153,4 +160,10 @@ pub const locked_out: List<Text> = [
   "e2,2027-01-04T08:00:00Z,acme,canceled,failed,,,",
   "e3,2027-01-04T09:00:00Z,acme,reactivated,ok,,,",
   "e2,2027-01-06T09:00:00Z,acme,canceled,ok,,,",
+]
+
+// A change of acme's seats that succeeded twice.
+pub const twice: List<Text> = [
+  "e2,2027-01-02T09:00:00Z,acme,seats_changed,ok,,+3,",
+  "e2,2027-01-02T09:05:00Z,acme,seats_changed,ok,,+3,",
 ]

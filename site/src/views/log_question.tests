@@ -1,8 +1,8 @@
 // Keeping her decisions when she pastes a newer log, from the page.
 import test_tabs { BrowserTab, css, open_tab }
 import ./helpers {
-  compare, figures, log_of, one_each, open_log, open_varied_decided, progress, question, steps,
-  substitute_two_seats, take_all, varied, varied_list, varied_with_dune,
+  close, compare, figures, log_of, one_each, open_lines, open_log, open_varied_decided, progress,
+  question, signup, steps, substitute_two_seats, take_all, varied, varied_list, varied_with_dune,
 }
 import ../log/sample { sample_log }
 
@@ -98,6 +98,28 @@ test "a closing correction is lost to a new failure, and deciding that doesn't b
   expect steps(tab) == varied_list[..2] + ["3 | Replay | cora | Upgrade: Max | c3"]
 }
 
+test "a kept closing correction sets the new proper status, even if that's the opposite" {
+  log: List<Text> = [
+    signup,
+    "e2,2027-01-03T09:00:00Z,acme,upgraded,failed,Team,,",
+    "e3,2027-01-04T09:00:00Z,acme,canceled,ok,,,",
+    "e2,2027-01-05T09:00:00Z,acme,upgraded,ok,Team,,",
+  ]
+  tab = open_log(log_of(log))
+  tab.click("Drop")
+  close(tab, "acme")
+  expect steps(tab) == ["1 | Closing | acme | Correction: canceled | close1_acme"]
+  since: List<Text> = [
+    "e4,2027-01-06T09:00:00Z,acme,reactivated,ok,,,",
+    "e3,2027-01-07T09:00:00Z,acme,canceled,ok,,,",
+  ]
+  compare(tab, log_of(log + since))
+  expect question(tab) == ["2 decisions would be kept, and none lost"]
+  tab.click("Keep my decisions")
+  expect steps(tab) == ["1 | Closing | acme | Correction: active | close1_acme"]
+  expect figures(tab) == ["0", "1", "0"]
+}
+
 fn copied_list(tab: BrowserTab) -> Text {
   tab.click("Repair list")
   tab.click("Copy")
@@ -182,6 +204,26 @@ test "she's told why a substitute is lost even if it was her only decision" {
   compare(tab, log_of(one_each + [seats_went_through]))
   expect tab.is_visible(
     "You'll lose 1 decision about the last one. A substitute is lost once its event has succeeded, as e2 has."
+  )
+  expect tab.texts(css("dialog button:not(.toast *)")) == ["Cancel", "Start over"]
+}
+
+test "if nothing can be kept, each substitute whose event has succeeded is named" {
+  failures: List<Text> = [
+    "e2,2027-01-04T09:00:00Z,acme,seats_changed,failed,,+2,",
+    "e3,2027-01-04T10:00:00Z,acme,upgraded,failed,Team,,",
+  ]
+  tab = open_lines(failures)
+  for id in ["e2", "e3"] {
+    tab.click("Open {id} of acme")
+    tab.click("Substitute")
+  }
+
+  successes = failures.map(line => line.replace("01-04", "01-05").replace("failed", "ok"))
+  compare(tab, log_of([signup] + failures + successes))
+  expect tab.is_visible(
+    "You'll lose 2 decisions about the last one. "
+      + "A substitute is lost once its event has succeeded, as e2 and e3 have."
   )
   expect tab.texts(css("dialog button:not(.toast *)")) == ["Cancel", "Start over"]
 }

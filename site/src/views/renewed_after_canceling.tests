@@ -144,6 +144,26 @@ test "each account in doubt is named once, and leads to its first undecided fail
     and tab.has_text(css(".doubts strong"), "Check that 1 customer came back")
 }
 
+test "accounts in doubt come first while undecided, and a decided one's name opens the account" {
+  tab = open_lines([
+    "b1,2026-12-05T09:00:00Z,bolt,created,ok,Team,3,2027-01-05",
+    "e2,2027-01-03T09:00:00Z,acme,canceled,failed,,,",
+    "b2,2027-01-03T10:00:00Z,bolt,canceled,failed,,,",
+    "e3,2027-01-04T09:00:00Z,acme,renewed,ok,,,2027-02-04",
+    "b3,2027-01-05T09:00:00Z,bolt,renewed,ok,,,2027-02-05",
+  ])
+  bolt_is_named: List<Text> = ["bolt has a renewal, b3, after the cancellation b2."]
+  expect named(tab) == acme_is_named + bolt_is_named
+  tab.click("Queue")
+  tab.click("Drop")
+  expect named(tab) == bolt_is_named + acme_is_named
+  tab.click(css(".doubts button", text: "acme"))
+  expect tab.texts(css("dialog h2")) == ["acme"]
+  tab.click("Close")
+  tab.click(css(".doubts button", text: "bolt"))
+  expect tab.texts(css(".pane code")) == ["b2"]
+}
+
 test "saved advice for an account that was renewed after canceling still opens, and stands" {
   tab = open_lines(lost_cancellation)
   saved = tab.stored(:local, "work") else ""

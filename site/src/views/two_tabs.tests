@@ -1,8 +1,9 @@
 // Two tabs that share one browser's storage.
 import test_tabs { BrowserTab, css, open_tab }
 import ./helpers {
-  compare, dune, locked_out, log_of, one_each, open_lines, open_log, open_varied_decided, paste_log,
-  progress, question, small_log, steps, substitute_two_seats, take_all, varied, varied_with_dune,
+  close, compare, dune, figures, locked_out, log_of, one_each, open_lines, open_log,
+  open_varied_decided, paste_log, progress, question, signup, small_log, steps,
+  substitute_two_seats, take_all, twice, varied, varied_with_dune,
 }
 
 with test_tabs
@@ -308,4 +309,51 @@ test "she's told of the other tab's decisions if none can be kept, or if she for
   first.click("Forget this log")
   expect first.is_visible("The log and your decisions will be erased from this browser. {note}")
   expect progress(second)[0] == "3 of 3"
+}
+
+test "undo and redo work in a tab that isn't saving, and leave the other's decision alone" {
+  set_time_limit(120s)
+  first = open_unsaved(log_of(one_each))
+  first.set_storage_full(false)
+  second = open_log(log_of(one_each))
+  second.click("Replay")
+  first.click("Open b2 of bolt")
+  for (button, decided) in [("Drop", "1 of 3"), ("Undo", "0 of 3"), ("Redo", "1 of 3")] {
+    first.click(button)
+    expect progress(first)[0] == decided
+    expect first.has_text(css(".held-back"), "This tab isn't saving")
+  }
+
+  second.reload()
+  expect progress(second)[0] == "1 of 3"
+  expect steps(second) == ["1 | Replay | acme | Seat change: +2 seats | e2"]
+  compare(first, log_of(one_each))
+  expect question(first) == ["2 decisions would be kept, and none lost"]
+  first.click("Keep my decisions")
+  expect progress(first)[0] == "2 of 3" and first.count(css(".held-back")) == 0
+}
+
+test "where two tabs have closed one account differently, the other's is named as lost" {
+  set_time_limit(120s)
+  log = log_of([signup] + twice + ["e3,2027-01-03T09:00:00Z,acme,upgraded,failed,Team,,"])
+  first = open_unsaved(log)
+  first.click("Drop")
+  first.click("Repair list")
+  first.click("Add a closing correction for acme")
+  first.click("Plan: Team")
+  first.click("Add it")
+  first.set_storage_full(false)
+  second = open_log(log)
+  second.click("Drop")
+  close(second, "acme")
+  compare(first, log)
+  expect question(first) == [
+    "2 decisions would be kept, and 1 lost",
+    "Closing correction for acme, in the other tab | This tab has its own decision for it.",
+  ]
+  first.click("Keep my decisions")
+  for tab in [first, second] {
+    expect steps(tab) == ["1 | Closing | acme | Correction: 8 seats | close1_acme"]
+    expect figures(tab) == ["0", "0", "1"]
+  }
 }
