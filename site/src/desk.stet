@@ -3,23 +3,23 @@ import json { Json }
 import storage
 import extra/undo { History }
 import ./log/reading { Reading, read_log }
-import ./rules/incident { Incident }
 import ./rules/advice { Choice }
 import ./rules/closing { Closings }
 import ./rules/doubts { doubts_in }
 import ./rules/events { Event }
+import ./rules/incident { Incident }
 import ./rules/keeping { Carryover, carry_over }
 import ./rules/offers { Offer, after_closing_all, offers_in }
 import ./rules/pool { Pool, Tab }
 import ./rules/queue
-import ./rules/repairs { Decided, Decisions, closing_list, repair_list, with_choice, with_closing }
+import ./rules/repairs { Choices, Decided, closing_list, repair_list, with_choice, with_closing }
 import ./rules/subscription { Field }
 
-data Work { log: Text = "", decisions: Decisions = Map(), closings: Closings = Map() }
+data Work { log: Text = "", decisions: Choices = Map(), closings: Closings = Map() }
 
 Work is Json
 
-fn Work.decided(self) -> Decided { Decided { failures: @decisions, closings: @closings } }
+fn Work.decided(self) -> Decided { Decided { choices: @decisions, closings: @closings } }
 
 // Work that only this tab has, since a save has failed.
 data Unsaved {
@@ -40,7 +40,7 @@ var unsaved: Unsaved? = none
 live work = @unsaved?.work else @slot.value
 
 pub live log = @work.log
-pub live decisions = @work.decisions
+pub live choices = @work.decisions
 pub live decided = @work.decided()
 pub live has_failed_to_save = @unsaved is not none
 pub live is_held_back = @unsaved?.is_held_back else false
@@ -48,10 +48,10 @@ pub live reading = read_log(@log, is_saved: true)
 pub live is_open = @reading.is_usable()
 
 pub live incident = incident_in(@reading)
-pub live entries = queue.entries(@incident, @decisions)
+pub live entries = queue.entries(@incident, @choices)
 pub live undecided = @entries.count(entry => entry.choice is none)
 pub live left_to_her = @entries.filter(entry => entry.is_left_to_her())
-pub live repair_steps = repair_list(@incident, @decisions)
+pub live repair_steps = repair_list(@incident, @choices)
 pub live outcomes = repairs.outcomes(@incident, @repair_steps, @decided.closings)
 pub live closing_steps = closing_list(@outcomes)
 pub live offers = offers_in(@incident, @entries, @outcomes)
@@ -123,7 +123,7 @@ pub fn is_current(move: Move) -> Bool {
 pub fn open_keeping(move: Move) {
   kept = move.carryover.kept
   @history.clear()
-  store(Work { log: move.to, decisions: kept.failures, closings: kept.closings })
+  store(Work { log: move.to, decisions: kept.choices, closings: kept.closings })
 }
 
 // Returns false if the tab had to catch up instead.
@@ -134,8 +134,8 @@ pub fn decide(event: Event, choice: Choice) -> Bool {
 pub fn clear_decision(event: Event) -> Bool { revise(it => it = with_choice(it, event, none)) }
 
 pub fn take_advice() {
-  advised = queue.after_taking_all(@incident, @decisions)
-  _ = revise(it => it.failures = advised)
+  advised = queue.after_taking_all(@incident, @choices)
+  _ = revise(it => it.choices = advised)
 }
 
 // Returns false if the tab had to catch up instead.
@@ -179,7 +179,7 @@ fn is_up_to_date() -> Bool {
 }
 
 fn save(next: Decided) {
-  revised = Work { log: @log, decisions: next.failures, closings: next.closings }
+  revised = Work { log: @log, decisions: next.choices, closings: next.closings }
 
   // A tab with unsaved work can't catch up without losing it, nor save without erasing the other's.
   if @unsaved is some(own) and missed_count() > 0 {

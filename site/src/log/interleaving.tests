@@ -24,7 +24,7 @@ fn interleaved(log: [Delivery], picks: [u8]) -> List<Delivery> {
 // The advice for each failure, and each account's outcome before and after all of it is taken.
 fn answers(log: [Delivery]) -> (Map<Text, Advice>, List<Outcome>) {
   incident = Incident(read_log(csv_of(log)).deliveries)
-  advised = Decided { failures: after_taking_all(incident, Map()) }
+  advised = Decided { choices: after_taking_all(incident, Map()) }
   (
     Map.of(entries(incident, Map()), entry => (entry.failure.event.id, entry.advice)),
     (Decided {}.results(incident) + advised.results(incident)).sorted_by(it => it.account[..]),

@@ -8,8 +8,8 @@ test "the advice repairs the whole sample, but for the accounts that a retry spo
   expect reading.is_usable() and reading.unknown_types.is_empty() and reading.ignored.is_empty()
   incident = Incident(reading.deliveries)
   expect (incident.histories.size, incident.failures.size) == (180, 210)
-  decisions = after_taking_all(incident, Map())
-  expect decisions.size == 210
-  results = outcomes(incident, repair_list(incident, decisions))
+  choices = after_taking_all(incident, Map())
+  expect choices.size == 210
+  results = outcomes(incident, repair_list(incident, choices))
   expect results.count(outcome => outcome.verdict == :differs) == 4
 }

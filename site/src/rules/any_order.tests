@@ -5,18 +5,18 @@ import ./incident { Incident }
 import ./model
 import ./outages { Outage, deliveries_of, whims_of }
 import ./queue { entries, with_advice }
-import ./repairs { Decisions, Repair, repair_list }
+import ./repairs { Choices, Repair, repair_list }
 import ./subscription { Change, Patch }
 
 // The list, once she has taken the advice that's shown for this failure, and then all the rest.
 fn list_starting_with(id: Str, log: [Delivery]) -> List<Repair> {
   incident = Incident(log)
-  var decisions = Decisions()
+  var choices = Choices()
   for entry in entries(incident, Map()) {
-    if entry.id() == id { decisions[id] = entry.advice.choice }
+    if entry.id() == id { choices[id] = entry.advice.choice }
   }
 
-  repair_list(incident, with_advice(incident, decisions))
+  repair_list(incident, with_advice(incident, choices))
 }
 
 test "a replay isn't advised if the advice for an earlier failure would make it a revival" {
@@ -48,14 +48,14 @@ test "advice that's taken in any order gives the list that taking it all at once
   picks: [u8; 12],
 ) {
   incident = Incident(deliveries_of(outage))
-  var decisions = whims_of(outage)
-  at_once = repair_list(incident, with_advice(incident, decisions))
+  var choices = whims_of(outage)
+  at_once = repair_list(incident, with_advice(incident, choices))
   for pick in picks {
-    undecided = entries(incident, decisions).filter(entry => entry.choice is none)
+    undecided = entries(incident, choices).filter(entry => entry.choice is none)
     if undecided.is_empty() { break }
     entry = undecided[Int(pick) % undecided.size]
-    decisions[entry.id()] = entry.advice.choice
+    choices[entry.id()] = entry.advice.choice
   }
 
-  expect repair_list(incident, decisions) == at_once
+  expect repair_list(incident, choices) == at_once
 }

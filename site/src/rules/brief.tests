@@ -74,7 +74,7 @@ test "each preview is what running the list would show after that choice" (outag
     for choice in [Choice.replay, :drop, :correct(entry.correction())] {
       var chosen = copy whims
       chosen[event.id] = choice
-      expect foresee(incident, Decided { failures: whims }, event, choice).final
+      expect foresee(incident, Decided { choices: whims }, event, choice).final
         == model.after_running(log, repair_list(incident, chosen), event.account)
     }
   }

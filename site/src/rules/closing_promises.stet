@@ -35,7 +35,7 @@ spec fn has_new_id(incident: Incident, steps: [Repair], closing: Closing) -> Boo
 }
 
 pub proof fn closings_do_no_harm(incident: Incident, decided: Decided) {
-  claim if repair_list(incident, decided.failures) returns steps {
+  claim if repair_list(incident, decided.choices) returns steps {
     if closing_list(decided.results(incident)) returns closings {
       every closing in closings {
         incident.histories.has(closing.account)
@@ -79,7 +79,7 @@ proof fn each_closes_its_own(results: [Outcome]) {
 
 // Each verdict goes by what the whole list leaves.
 pub proof fn verdicts_follow_list(incident: Incident, decided: Decided) {
-  claim if repair_list(incident, decided.failures) returns steps {
+  claim if repair_list(incident, decided.choices) returns steps {
     if decided.results(incident) returns results {
       if closing_list(results) returns closings {
         every outcome in results {

@@ -15,19 +15,19 @@ test "an account that was renewed after canceling is named while it's undecided 
   (log, whims) = (deliveries_of(outage), whims_of(outage))
   incident = Incident(log)
   decided = Decided {
-    failures: if takes_advice { with_advice(incident, whims) } else { whims },
+    choices: if takes_advice { with_advice(incident, whims) } else { whims },
     closings: if closes { closings_of(left_out) } else { Map() },
   }
 
   results = decided.results(incident)
-  doubts = doubts_in(incident, entries(incident, decided.failures), results)
+  doubts = doubts_in(incident, entries(incident, decided.choices), results)
   for outcome in results {
     account = outcome.account
-    var final = model.after_running(log, repair_list(incident, decided.failures), account)
+    var final = model.after_running(log, repair_list(incident, decided.choices), account)
     if outcome.closing is some(closing) { final = model.handled(final, correction(closing.patch)) }
     undecided = model.first_lines(log).first_where(
       event => event.account == account
-        and not decided.failures.has(event.id)
+        and not decided.choices.has(event.id)
         and log.any(line => line.id == event.id and not line.has_succeeded)
     )
 

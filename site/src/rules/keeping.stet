@@ -6,7 +6,7 @@ import ./incident { Incident }
 import ./offers { offers_in }
 import ./pool { Pool, events_by_id, is_same_event, joined, log_behind }
 import ./queue { Entry, entries }
-import ./repairs { Decided, Decisions, Outcome, event_corrected_by }
+import ./repairs { Choices, Decided, Outcome, event_corrected_by }
 import ./subscription { Field }
 
 // Why a choice for a failure can't be kept.
@@ -99,16 +99,16 @@ fn choice_loss(choice: Choice, earlier: Event?, newer: Event?, is_corrected: Boo
 }
 
 // The choices that can't be kept, by their events' ids.
-fn choices_lost(earlier: Incident, decisions: Decisions, newer: Incident) -> Map<Text, ChoiceLoss> {
+fn choices_lost(earlier: Incident, choices: Choices, newer: Incident) -> Map<Text, ChoiceLoss> {
   claim every id: Text {
     result.has(id)
-      == (decisions.get(id) is some(choice) and not can_keep_choice(earlier, newer, id, choice))
+      == (choices.get(id) is some(choice) and not can_keep_choice(earlier, newer, id, choice))
   }
 
   (before, after) = (events_by_id(earlier), events_by_id(newer))
   corrected = newly_corrected(earlier, newer)
   var lost = Map<Text, ChoiceLoss>()
-  for id, choice in decisions {
+  for id, choice in choices {
     if choice_loss(choice, before.get(id), after.get(id), corrected.has(id)) is some(loss) {
       lost[id] = loss
     }
@@ -121,12 +121,12 @@ fn choices_lost(earlier: Incident, decisions: Decisions, newer: Incident) -> Map
 fn pooled_choices_lost(pool: Pool, newer: Incident) -> Map<Text, ChoiceLoss> {
   claim every id: Text {
     result.has(id)
-      == (pool.decided.failures.get(id) is some(choice)
+      == (pool.decided.choices.get(id) is some(choice)
         and not can_keep_choice(log_behind(pool, id), newer, id, choice))
   }
 
-  mine = pool.own.decided.failures
-  theirs = pool.other.decided.failures.filter((id, _) => not mine.has(id))
+  mine = pool.own.decided.choices
+  theirs = pool.other.decided.choices.filter((id, _) => not mine.has(id))
   joined(
     choices_lost(pool.own.incident, mine, newer),
     choices_lost(pool.other.incident, theirs, newer),
@@ -248,19 +248,19 @@ fn newly_unadvised(old_queue: [Entry], queue: [Entry]) -> List<Text> {
 
 // Both tabs' queues as she saw them, without the choices that are overruled.
 fn queue_as_seen(pool: Pool) -> List<Entry> {
-  claim if entries(pool.own.incident, pool.own.decided.failures) returns mine {
-    if entries(pool.other.incident, pool.other.decided.failures) returns others {
+  claim if entries(pool.own.incident, pool.own.decided.choices) returns mine {
+    if entries(pool.other.incident, pool.other.decided.choices) returns others {
       every id: Text {
-        counts = not pool.overruled.failures.has(id)
+        counts = not pool.overruled.choices.has(id)
         is_reviving(result, id) == (is_reviving(mine, id) or counts and is_reviving(others, id))
           and is_advised(result, id) == (is_advised(mine, id) or counts and is_advised(others, id))
       }
     }
   }
 
-  theirs = entries(pool.other.incident, pool.other.decided.failures)
-  entries(pool.own.incident, pool.own.decided.failures)
-    + theirs.filter(entry => not pool.overruled.failures.has(entry.failure.event.id))
+  theirs = entries(pool.other.incident, pool.other.decided.choices)
+  entries(pool.own.incident, pool.own.decided.choices)
+    + theirs.filter(entry => not pool.overruled.choices.has(entry.failure.event.id))
 }
 
 // What becomes of her decisions. The question shows this very value, and keeping them saves it.
@@ -283,13 +283,13 @@ pub fn Carryover.lost_count(self) -> Int {
 pub fn carry_over(pool: Pool, newer: Incident) -> Carryover {
   // Just what can be kept is, and it's the very choice that she made.
   claim every id: Text {
-    made = pool.decided.failures.get(id)
+    made = pool.decided.choices.get(id)
     is_kept = made is some(choice) and can_keep_choice(log_behind(pool, id), newer, id, choice)
-    result.kept.failures.get(id) == if is_kept { made } else { none }
+    result.kept.choices.get(id) == if is_kept { made } else { none }
   }
 
-  claim if entries(newer, result.kept.failures) returns queue {
-    if (Decided { failures: result.kept.failures }).results(newer) returns results {
+  claim if entries(newer, result.kept.choices) returns queue {
+    if (Decided { choices: result.kept.choices }).results(newer) returns results {
       every account: Text {
         made = pool.decided.closings.get(account)
         is_kept = made is some(wanted)
@@ -304,7 +304,7 @@ pub fn carry_over(pool: Pool, newer: Incident) -> Carryover {
   // Each of the rest is named as lost, and nothing else is.
   claim every id: Text {
     result.lost_choices.has(id)
-      == (pool.decided.failures.has(id) and not result.kept.failures.has(id))
+      == (pool.decided.choices.has(id) and not result.kept.choices.has(id))
   }
 
   claim every account: Text {
@@ -316,7 +316,7 @@ pub fn carry_over(pool: Pool, newer: Incident) -> Carryover {
   claim result.kept.count() + result.lost_count() == pool.decided.count() + pool.overruled.count()
 
   // A kept choice is named just if it has begun to revive, or else has ceased to be advised.
-  claim if entries(newer, result.kept.failures) returns queue {
+  claim if entries(newer, result.kept.choices) returns queue {
     if queue_as_seen(pool) returns old_queue {
       every id: Text {
         result.new_revivals.has(id) == (is_reviving(queue, id) and not is_reviving(old_queue, id))
@@ -330,17 +330,17 @@ pub fn carry_over(pool: Pool, newer: Incident) -> Carryover {
 
   decided = pool.decided
   lost_choices = pooled_choices_lost(pool, newer)
-  failures = decided.failures.filter((id, _) => not lost_choices.has(id))
-  queue = entries(newer, failures)
-  lost_closings = closings_lost(newer, queue, Decided { failures }.results(newer), decided.closings)
+  choices = decided.choices.filter((id, _) => not lost_choices.has(id))
+  queue = entries(newer, choices)
+  lost_closings = closings_lost(newer, queue, Decided { choices }.results(newer), decided.closings)
   closings = decided.closings.filter((account, _) => not lost_closings.has(account))
-  proof sizes_add_up(decided.failures, failures, lost_choices)
+  proof sizes_add_up(decided.choices, choices, lost_choices)
   proof sizes_add_up(decided.closings, closings, lost_closings)
   old_queue = queue_as_seen(pool)
   new_revivals = newly_reviving(old_queue, queue)
   warned = Set.of(new_revivals)
   Carryover {
-    kept: Decided { failures, closings },
+    kept: Decided { choices, closings },
     lost_choices,
     lost_closings,
     overruled: pool.overruled,

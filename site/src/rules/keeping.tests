@@ -23,7 +23,7 @@ fn carried(earlier: Incident, decided: Decided, newer: Incident) -> Carryover {
 
 // What becomes of a choice for b: "kept", or why it's lost.
 fn fate(choice: Choice, newer: [Delivery], earlier: [Delivery] = [start, lost_upgrade]) -> Text {
-  decided = Decided { failures: Map.of_pairs([("b", choice)]) }
+  decided = Decided { choices: Map.of_pairs([("b", choice)]) }
   carryover = carried(Incident(earlier), decided, Incident(newer))
   if carryover.lost_choices.get("b") is some(loss) {
     expect carryover.kept.count() == 0
@@ -95,7 +95,7 @@ const counted_twice: List<Delivery> = [start, ok("c", 3, more_seats(1)), ok("c",
 
 // She has dropped b, and closed acme. This gives what the new list ends with, or why it's lost.
 fn closing_fate(wanted: [Field], newer: [Delivery]) -> (List<Patch>, Text?) {
-  decided = with_closing(Decided { failures: Map.of_pairs([("b", :drop)]) }, "acme", wanted)
+  decided = with_closing(Decided { choices: Map.of_pairs([("b", :drop)]) }, "acme", wanted)
   carryover = carried(Incident(counted_twice + [lost_upgrade]), decided, Incident(newer))
   loss = carryover.lost_closings.get("acme")
   if loss is none { expect carryover.kept.closings == decided.closings }
@@ -128,14 +128,14 @@ test "a closing correction is lost if its account has gone, matches, or differs 
 test "a kept choice is named if the newer log makes it revive, unless it did already" {
   (log, canceled) = ([start, lost_upgrade], [start, lost_upgrade, ok("c", 3, cancellation)])
   choice = each(Choice.replay, Choice.correct(Patch { status: :active }))
-  decided = Decided { failures: Map.of_pairs([("b", choice)]) }
+  decided = Decided { choices: Map.of_pairs([("b", choice)]) }
   expect carried(Incident(log), decided, Incident(canceled)).new_revivals == ["b"]
   expect carried(Incident(log), decided, Incident(log)).new_revivals == []
   expect carried(Incident(canceled), decided, Incident(canceled)).new_revivals == []
 }
 
 fn unadvised(choice: Choice, earlier: [Delivery], newer: [Delivery]) -> List<Text> {
-  decided = Decided { failures: Map.of_pairs([("b", choice)]) }
+  decided = Decided { choices: Map.of_pairs([("b", choice)]) }
   carried(Incident(earlier), decided, Incident(newer)).no_longer_advised
 }
 
@@ -175,27 +175,27 @@ test "just what the plain model would keep is kept, and the rest is counted as l
   newer = revised(outage, revisions)
   (before, after) = (Incident(log), Incident(newer))
   decided = Decided {
-    failures: with_advice(before, whims_of(outage)),
+    choices: with_advice(before, whims_of(outage)),
     closings: closings_of(left_out),
   }
 
   carryover = carried(before, decided, after)
   kept = carryover.kept
   expect kept.count() + carryover.lost_count() == decided.count()
-  expect kept.failures
-    == decided.failures.filter((id, choice) => model.keeps_choice(log, newer, id, choice))
+  expect kept.choices
+    == decided.choices.filter((id, choice) => model.keeps_choice(log, newer, id, choice))
 
-  steps = repair_list(after, kept.failures)
+  steps = repair_list(after, kept.choices)
   expect kept.closings == decided.closings.filter(
-    (account, wanted) => model.keeps_closing(newer, kept.failures.keys(), steps, account, wanted)
+    (account, wanted) => model.keeps_closing(newer, kept.choices.keys(), steps, account, wanted)
   )
   expect closing_list(kept.results(after)).size == kept.closings.size
   expect carried(after, kept, after).kept == kept
 
   // Advice that she took is still the advice, or else she's told, and only once.
   named = carryover.new_revivals + carryover.no_longer_advised
-  for entry in entries(after, kept.failures) {
-    was_advised = entries(before, decided.failures)
+  for entry in entries(after, kept.choices) {
+    was_advised = entries(before, decided.choices)
       .any(it => it.id() == entry.id() and not it.is_against_advice())
     if not carryover.new_revivals.has(entry.id()) {
       expect named.has(entry.id()) == (was_advised and entry.is_against_advice())
@@ -216,12 +216,12 @@ test "of two tabs, each decision is kept or counted as lost, and this tab's come
   newer = revised(outage, revisions)
   (my_incident, their_incident) = (Incident(my_log), Incident(their_log))
   mine = Decided {
-    failures: whims_of(outage),
+    choices: whims_of(outage),
     closings: closings_of(left_out.0).filter((account, _) => account == "acme"),
   }
 
   theirs = Decided {
-    failures: with_advice(their_incident, whims_of(their_whims)),
+    choices: with_advice(their_incident, whims_of(their_whims)),
     closings: closings_of(left_out.1),
   }
 
@@ -230,10 +230,10 @@ test "of two tabs, each decision is kept or counted as lost, and this tab's come
     Tab { incident: their_incident, decided: theirs },
   )
   carryover = carry_over(pool, Incident(newer))
-  var kept = mine.failures.filter((id, choice) => model.keeps_choice(my_log, newer, id, choice))
+  var kept = mine.choices.filter((id, choice) => model.keeps_choice(my_log, newer, id, choice))
   var total = mine.count() + theirs.count()
-  for id, choice in theirs.failures {
-    if mine.failures.get(id) is some(made) {
+  for id, choice in theirs.choices {
+    if mine.choices.get(id) is some(made) {
       if made == choice and model.is_same_event(my_log, their_log, id) { total -= 1 }
     } else if model.keeps_choice(their_log, newer, id, choice) {
       kept[id] = choice
@@ -241,7 +241,7 @@ test "of two tabs, each decision is kept or counted as lost, and this tab's come
   }
 
   if mine.closings["acme"] == theirs.closings["acme"] { total -= 1 }
-  expect carryover.kept.failures == kept
+  expect carryover.kept.choices == kept
   expect carryover.kept.count() + carryover.lost_count() == total
   for account, wanted in carryover.kept.closings {
     expect wanted == (mine.closings.get(account) else theirs.closings[account])

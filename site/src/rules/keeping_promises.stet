@@ -13,23 +13,23 @@ import ./subscription { Field }
 // substitute is on the list.
 pub proof fn kept_choices_stand(pool: Pool, newer: Incident) {
   claim if carry_over(pool, newer) returns carryover {
-    if entries(newer, carryover.kept.failures) returns queue {
-      every id, choice in carryover.kept.failures {
+    if entries(newer, carryover.kept.choices) returns queue {
+      every id, choice in carryover.kept.choices {
         any entry in queue { entry.id() == id and entry.choice == choice }
       }
     }
   }
 
   claim if carry_over(pool, newer) returns carryover {
-    if repair_list(newer, carryover.kept.failures) returns steps {
-      every id, choice in carryover.kept.failures {
+    if repair_list(newer, carryover.kept.choices) returns steps {
+      every id, choice in carryover.kept.choices {
         choice is :drop or any step in steps { step.event.id == id }
       }
     }
   }
 
   if carry_over(pool, newer) returns carryover {
-    prove every id, choice in carryover.kept.failures {
+    prove every id, choice in carryover.kept.choices {
       any failure in newer.failures {
         failure.event.id == id and (choice is not :replay or failure.event.successes == 0)
       }
@@ -58,7 +58,7 @@ pub proof fn kept_closings_stand(pool: Pool, newer: Incident) {
 
   if carry_over(pool, newer) returns carryover {
     kept = carryover.kept
-    if (Decided { failures: kept.failures }).results(newer) returns unclosed {
+    if (Decided { choices: kept.choices }).results(newer) returns unclosed {
       if kept.results(newer) returns results { closable_ones_stand(newer, kept, unclosed, results) }
     }
   }
@@ -70,7 +70,7 @@ proof fn closable_ones_stand(
   unclosed: [Outcome],
   results: [Outcome],
 ) {
-  require (Decided { failures: kept.failures }).results(newer) == unclosed
+  require (Decided { choices: kept.choices }).results(newer) == unclosed
   require kept.results(newer) == results
   require every account, wanted in kept.closings {
     any outcome in unclosed {
@@ -106,8 +106,8 @@ proof fn closable_ones_stand(
 // failure, under any id.
 pub proof fn no_step_runs_twice(pool: Pool, newer: Incident) {
   claim if carry_over(pool, newer) returns carryover {
-    if repair_list(pool.own.incident, pool.own.decided.failures) returns old_steps {
-      if repair_list(newer, carryover.kept.failures) returns steps {
+    if repair_list(pool.own.incident, pool.own.decided.choices) returns old_steps {
+      if repair_list(newer, carryover.kept.choices) returns steps {
         every sent in old_steps {
           if has_succeeded(newer.log, sent.id) {
             every step in steps { step.event.id != sent.event.id }
@@ -121,7 +121,7 @@ pub proof fn no_step_runs_twice(pool: Pool, newer: Incident) {
 // Nor has it one for an event that has gone through meanwhile, whose change would count twice.
 pub proof fn no_step_follows_a_new_success(pool: Pool, newer: Incident) {
   claim if carry_over(pool, newer) returns carryover {
-    if repair_list(newer, carryover.kept.failures) returns steps {
+    if repair_list(newer, carryover.kept.choices) returns steps {
       every step in steps {
         has_succeeded(log_behind(pool, step.event.id).log, step.event.id)
           or not has_succeeded(newer.log, step.event.id)
@@ -134,10 +134,10 @@ pub proof fn no_step_follows_a_new_success(pool: Pool, newer: Incident) {
 pub proof fn none_is_lost_unsaid(pool: Pool, newer: Incident) {
   claim if carry_over(pool, newer) returns carryover {
     every tab in [pool.own, pool.other] {
-      every id, choice in tab.decided.failures {
-        carryover.kept.failures.get(id) == choice
-          or carryover.lost_choices.has(id) and pool.decided.failures.get(id) == choice
-          or carryover.overruled.failures.get(id) == choice
+      every id, choice in tab.decided.choices {
+        carryover.kept.choices.get(id) == choice
+          or carryover.lost_choices.has(id) and pool.decided.choices.get(id) == choice
+          or carryover.overruled.choices.get(id) == choice
       }
     }
   }

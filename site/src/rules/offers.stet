@@ -74,10 +74,10 @@ pub fn offers_in(incident: Incident, queue: [Entry], results: [Outcome]) -> List
 
 // What "Close them all" does, and what its preview shows.
 pub fn after_closing_all(incident: Incident, decided: Decided) -> Decided {
-  claim result.failures == decided.failures
+  claim result.choices == decided.choices
 
   // It closes all that it can of each account that's offered one and isn't hers, and no other.
-  claim if entries(incident, decided.failures) returns queue {
+  claim if entries(incident, decided.choices) returns queue {
     if decided.results(incident) returns results {
       every outcome in results {
         account = outcome.account
@@ -92,7 +92,7 @@ pub fn after_closing_all(incident: Incident, decided: Decided) -> Decided {
     }
   }
 
-  offers = offers_in(incident, entries(incident, decided.failures), decided.results(incident))
+  offers = offers_in(incident, entries(incident, decided.choices), decided.results(incident))
   Decided { ..decided, closings: with_offers_taken(decided.closings, offers) }
 }
 

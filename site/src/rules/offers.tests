@@ -12,15 +12,15 @@ test "closing them all adds the model's to each account that it doesn't leave to
   log = deliveries_of(outage)
   incident = Incident(log)
   whims = if has_whims { whims_of(outage) } else { Map() }
-  var before = Decided { failures: if takes_advice { with_advice(incident, whims) } else { whims } }
+  var before = Decided { choices: if takes_advice { with_advice(incident, whims) } else { whims } }
   if has_closed_zed { before.closings["zed"] = [:seats] }
 
   after = after_closing_all(incident, before)
-  expect after.failures == before.failures and after_closing_all(incident, after) == after
-  steps = repair_list(incident, before.failures)
+  expect after.choices == before.choices and after_closing_all(incident, after) == after
+  steps = repair_list(incident, before.choices)
   for position, outcome in before.results(incident) {
     account = outcome.account
-    own = entries(incident, before.failures).filter(it => it.failure.event.account == account)
+    own = entries(incident, before.choices).filter(it => it.failure.event.account == account)
     patch = model.closing(log, model.after_running(log, steps, account), account)
     is_taken = outcome.closing is none
       and not patch.is_empty()

@@ -1,7 +1,6 @@
 // Makes up logs for the tests. Few values are drawn, so that events often overwrite and undo each
 // other.
 import time
-import ../log/cells { write_seats }
 import ./advice { Choice }
 import ./closing { Closings }
 import ./events { Delivery }
@@ -9,8 +8,9 @@ import ./fixtures {
   cancellation, date_only, minute, minutes_a_day, missed_payment, month, more_seats, ok,
   reactivation, renewal, signup, untimed, upgrade,
 }
-import ./repairs { Decisions }
+import ./repairs { Choices }
 import ./subscription { Change, Field, Patch, Seats, Status, correction }
+import ../log/cells { write_seats }
 
 pub type Small = Int where 1 <= it <= 3
 
@@ -141,18 +141,18 @@ fn restamped(delivery: Delivery, at: Int) -> Delivery {
 }
 
 // Some of these are about events that never failed, or that succeeded in the end.
-pub fn whims_of(outage: [Twist]) -> Decisions {
-  var decisions = Decisions()
+pub fn whims_of(outage: [Twist]) -> Choices {
+  var choices = Choices()
   for position, twist in outage {
     whim = twist.whim else continue
-    decisions["e{position}"] = match whim {
+    choices["e{position}"] = match whim {
       :replays => Choice.replay
       :drops => Choice.drop
       :writes(status, extra) => Choice.correct(with_extra(Patch { status }, extra))
     }
   }
 
-  decisions
+  choices
 }
 
 // Closing corrections for both accounts, whether or not they're on offer.

@@ -20,10 +20,9 @@ pub fn events_by_id(incident: Incident) -> Map<Text, Event> {
 }
 
 spec fn is_shared_choice(own: Tab, other: Tab, id: Str) -> Bool {
-  own.decided.failures.get(id) == other.decided.failures.get(id)
-    and any mine in own.incident.events {
-      any theirs in other.incident.events { mine.id == id and is_same_event(mine, theirs) }
-    }
+  own.decided.choices.get(id) == other.decided.choices.get(id) and any mine in own.incident.events {
+    any theirs in other.incident.events { mine.id == id and is_same_event(mine, theirs) }
+  }
 }
 
 pub type Pool {
@@ -34,11 +33,11 @@ pub type Pool {
   // The rest of the other's, but for those that are the very same as this one's.
   pub readonly overruled: Decided,
 }
-  claim is_joined(@own.decided.failures, @other.decided.failures, @decided.failures)
+  claim is_joined(@own.decided.choices, @other.decided.choices, @decided.choices)
   claim is_joined(@own.decided.closings, @other.decided.closings, @decided.closings)
   claim every id: Text {
-    is_overruled = @own.decided.failures.has(id) and not is_shared_choice(@own, @other, id)
-    @overruled.failures.get(id) == if is_overruled { @other.decided.failures.get(id) } else { none }
+    is_overruled = @own.decided.choices.has(id) and not is_shared_choice(@own, @other, id)
+    @overruled.choices.get(id) == if is_overruled { @other.decided.choices.get(id) } else { none }
   }
   claim every account: Text {
     (mine, theirs) = (@own.decided.closings.get(account), @other.decided.closings.get(account))
@@ -52,13 +51,13 @@ pub fn Pool.new(take own: Tab, take other: Tab) -> Pool {
   (mine, theirs) = (own.decided, other.decided)
   (my_events, their_events) = (events_by_id(own.incident), events_by_id(other.incident))
   decided = Decided {
-    failures: joined(mine.failures, theirs.failures),
+    choices: joined(mine.choices, theirs.choices),
     closings: joined(mine.closings, theirs.closings),
   }
 
   overruled = Decided {
-    failures: theirs.failures.filter(
-      (id, choice) => mine.failures.get(id) is some(made)
+    choices: theirs.choices.filter(
+      (id, choice) => mine.choices.get(id) is some(made)
         and not (made == choice and are_one_event(my_events.get(id), their_events.get(id)))
     ),
     closings: theirs.closings.filter(
@@ -75,7 +74,7 @@ fn are_one_event(mine: Event?, theirs: Event?) -> Bool {
 
 // The log about which this choice was made.
 pub spec fn log_behind(pool: Pool, id: Str) -> Incident {
-  if pool.own.decided.failures.has(id) { pool.own.incident } else { pool.other.incident }
+  if pool.own.decided.choices.has(id) { pool.own.incident } else { pool.other.incident }
 }
 
 spec fn is_joined<V: Copy + Equal>(

@@ -6,18 +6,18 @@ import ./mending { all_the_advice_mends, is_sure_to_mend, takes_all_advice }
 import ./queue {
   Entry, are_advised_in_turn, are_in_turn, changes_for, entries, expected_after, with_advice,
 }
-import ./repairs { Decisions, Repair, Sending, after_running, repair_list, sendings, would_revive }
+import ./repairs { Choices, Repair, Sending, after_running, repair_list, sendings, would_revive }
 import ./subscription { Field, Subscription }
 
 // Each step of the list finds its account in just the state that the queue showed for its failure.
-pub proof fn steps_find_what_was_shown(incident: Incident, decisions: Decisions) {
-  claim if entries(incident, decisions) returns queue {
-    if repair_list(incident, decisions) returns steps { are_as_shown(incident, queue, steps) }
+pub proof fn steps_find_what_was_shown(incident: Incident, choices: Choices) {
+  claim if entries(incident, choices) returns queue {
+    if repair_list(incident, choices) returns steps { are_as_shown(incident, queue, steps) }
   }
 
-  if entries(incident, decisions) returns queue {
-    if repair_list(incident, decisions) returns steps {
-      list_follows_queue(incident, decisions, queue, steps)
+  if entries(incident, choices) returns queue {
+    if repair_list(incident, choices) returns steps {
+      list_follows_queue(incident, choices, queue, steps)
     }
   }
 }
@@ -32,21 +32,16 @@ spec fn are_as_shown(incident: Incident, queue: [Entry], steps: [Repair]) -> Boo
   }
 }
 
-proof fn list_follows_queue(
-  incident: Incident,
-  decisions: Decisions,
-  queue: [Entry],
-  steps: [Repair],
-) {
+proof fn list_follows_queue(incident: Incident, choices: Choices, queue: [Entry], steps: [Repair]) {
   require are_in_turn(queue)
   require every entry in queue {
-    entry.choice == decisions.get(entry.failure.event.id)
+    entry.choice == choices.get(entry.failure.event.id)
       and incident.histories.has(entry.failure.event.account)
       and entry.failure.present == incident.histories[entry.failure.event.account].present
   }
 
   require steps.map(step => Sending { event: step.event, change: step.change })
-    == sendings(queue.map(entry => entry.failure), decisions)
+    == sendings(queue.map(entry => entry.failure), choices)
   claim are_as_shown(incident, queue, steps)
   claim every account, _ in incident.histories {
     steps.filter(step => step.event.account == account).map(step => step.change)
@@ -57,7 +52,7 @@ proof fn list_follows_queue(
     is_sent = change_for(last.failure, last.choice else :drop) is not none
     list_follows_queue(
       incident,
-      decisions,
+      choices,
       queue[..queue.size - 1],
       if is_sent { steps[..steps.size - 1] } else { steps },
     )
@@ -66,9 +61,9 @@ proof fn list_follows_queue(
 
 // A step that's the advised one for its failure revives nothing that was canceled later, whether
 // the list is run from the top or that step is run alone.
-pub proof fn advised_steps_never_revive(incident: Incident, decisions: Decisions) {
-  claim if entries(incident, decisions) returns queue {
-    if repair_list(incident, decisions) returns steps {
+pub proof fn advised_steps_never_revive(incident: Incident, choices: Choices) {
+  claim if entries(incident, choices) returns queue {
+    if repair_list(incident, choices) returns steps {
       every position, step in steps {
         every entry in queue {
           if entry.failure.event.id == step.event.id and entry.choice == entry.advice.choice {
@@ -79,9 +74,9 @@ pub proof fn advised_steps_never_revive(incident: Incident, decisions: Decisions
     }
   }
 
-  if entries(incident, decisions) returns queue {
-    if repair_list(incident, decisions) returns steps {
-      list_follows_queue(incident, decisions, queue, steps)
+  if entries(incident, choices) returns queue {
+    if repair_list(incident, choices) returns steps {
+      list_follows_queue(incident, choices, queue, steps)
       warnings_hold_on_list(incident, queue, steps)
     }
   }
@@ -89,14 +84,14 @@ pub proof fn advised_steps_never_revive(incident: Incident, decisions: Decisions
 
 // The queue warns of a choice just when its step is marked on the list. `revives` gives the
 // warning, and claims to be the opposite of `keeps_canceled`.
-pub proof fn queue_warns_of_marked_steps(incident: Incident, decisions: Decisions) {
-  claim if entries(incident, decisions) returns queue {
-    if repair_list(incident, decisions) returns steps { are_warnings_true(incident, queue, steps) }
+pub proof fn queue_warns_of_marked_steps(incident: Incident, choices: Choices) {
+  claim if entries(incident, choices) returns queue {
+    if repair_list(incident, choices) returns steps { are_warnings_true(incident, queue, steps) }
   }
 
-  if entries(incident, decisions) returns queue {
-    if repair_list(incident, decisions) returns steps {
-      list_follows_queue(incident, decisions, queue, steps)
+  if entries(incident, choices) returns queue {
+    if repair_list(incident, choices) returns steps {
+      list_follows_queue(incident, choices, queue, steps)
       warnings_hold_on_list(incident, queue, steps)
     }
   }
@@ -125,11 +120,11 @@ proof fn warnings_hold_on_list(incident: Incident, queue: [Entry], steps: [Repai
   prove have_distinct_ids(incident.failures.map(failure => failure.event))
 }
 
-// The lemma behind `with_advice`'s claim. `all` has her decisions, and besides them only advice.
+// The lemma behind `with_advice`'s claim. `all` has her choices, and besides them only advice.
 pub proof fn added_steps_never_revive(
   incident: Incident,
-  hers: Decisions,
-  all: Decisions,
+  hers: Choices,
+  all: Choices,
   queue: [Entry],
 ) {
   require queue.map(entry => entry.failure) == incident.failures and are_in_turn(queue)
@@ -155,27 +150,27 @@ pub proof fn added_steps_never_revive(
 // that `is_sure_to_mend` names.
 pub proof fn advised_list_mends(
   incident: Incident,
-  decisions: Decisions,
+  choices: Choices,
   queue: [Entry],
   account: Str,
   field: Field,
 ) {
   require queue.map(entry => entry.failure) == incident.failures and are_in_turn(queue)
-  require every entry in queue { entry.choice == decisions.get(entry.failure.event.id) }
+  require every entry in queue { entry.choice == choices.get(entry.failure.event.id) }
   require incident.histories.has(account) and takes_all_advice(queue, account)
   require is_sure_to_mend(incident.histories[account], field)
-  claim if repair_list(incident, decisions) returns steps {
+  claim if repair_list(incident, choices) returns steps {
     after_running(incident, steps, account).agrees_on(field, incident.histories[account].proper)
   }
 
   all_the_advice_mends(incident, queue, incident.histories[account], field)
-  if repair_list(incident, decisions) returns steps {
-    list_follows_queue(incident, decisions, queue, steps)
+  if repair_list(incident, choices) returns steps {
+    list_follows_queue(incident, choices, queue, steps)
   }
 }
 
 // Taking the advice for some failures changes the advice for none, so she can take it in any order.
-pub proof fn advice_stands(incident: Incident, earlier: Decisions, later: Decisions) {
+pub proof fn advice_stands(incident: Incident, earlier: Choices, later: Choices) {
   claim if entries(incident, earlier) returns shown {
     if entries(incident, later) returns next {
       if has_only_taken_advice(shown, next) {

@@ -2,12 +2,12 @@
 import ./advice {
   Advice, Choice, advise, change_for, keeps_canceled, makes_up_for, revives, state_after,
 }
-import ./incident { Failure, Incident }
-import ./promises { added_steps_never_revive, advised_list_mends }
-import ./mending { is_sure_to_mend }
-import ./renewals { DoubtfulRenewal, is_renewed_after_canceling }
-import ./repairs { Decided, Decisions, after_running, foresee, repair_list, would_revive }
 import ./events { Event, have_distinct_ids }
+import ./incident { Failure, Incident }
+import ./mending { is_sure_to_mend }
+import ./promises { added_steps_never_revive, advised_list_mends }
+import ./renewals { DoubtfulRenewal, is_renewed_after_canceling }
+import ./repairs { Choices, Decided, after_running, foresee, repair_list, would_revive }
 import ./subscription { Change, Field, Patch, Subscription, applied }
 
 pub type Entry {
@@ -102,11 +102,7 @@ table reaches(sweep: Sweep, doubt: DoubtfulRenewal?) -> Bool {
 
 // An undecided failure is left out of the accounts, unless the sweep decides it. The advice below
 // it counts on its advice either way, so that she can take them in any order.
-pub fn entries(
-  incident: Incident,
-  decisions: Decisions,
-  sweep: Sweep = :no_account,
-) -> List<Entry> {
+pub fn entries(incident: Incident, choices: Choices, sweep: Sweep = :no_account) -> List<Entry> {
   claim result.map(entry => entry.failure) == incident.failures
   claim are_in_turn(result) and are_advised_in_turn(result)
   claim every entry in result {
@@ -115,10 +111,10 @@ pub fn entries(
 
   claim every entry in result {
     entry.choice
-      == if reaches(sweep, entry.failure.doubtful_renewal) and not decisions.has(entry.id()) {
+      == if reaches(sweep, entry.failure.doubtful_renewal) and not choices.has(entry.id()) {
         some(entry.advice.choice)
       } else {
-        decisions.get(entry.id())
+        choices.get(entry.id())
       }
   }
 
@@ -155,7 +151,7 @@ pub fn entries(
     before = states.get(failure.event.account) else failure.present
     expected = expectations.get(failure.event.account) else failure.present
     advice = advise(failure, expected)
-    var choice: Choice? = decisions.get(failure.event.id)
+    var choice: Choice? = choices.get(failure.event.id)
     if choice is none and reaches(sweep, failure.doubtful_renewal) { choice = advice.choice }
     after = state_after(failure, before, choice else :drop)
     spec above = found
@@ -183,45 +179,41 @@ pub fn entries(
 }
 
 // What "Take all the advice" does, and what its preview shows.
-pub fn after_taking_all(incident: Incident, decisions: Decisions) -> Decisions {
+pub fn after_taking_all(incident: Incident, choices: Choices) -> Choices {
   // This ties the button to all that's proved below about reviving and mending.
-  claim result == with_advice(incident, decisions, sweep: :undoubted_accounts)
+  claim result == with_advice(incident, choices, sweep: :undoubted_accounts)
 
   // It decides nothing for an account that was renewed after canceling, and all for any other.
   claim every failure in incident.failures {
     id = failure.event.id
     history = incident.histories[failure.event.account]
     if is_renewed_after_canceling(history.events, history.successes) {
-      result.get(id) == decisions.get(id)
+      result.get(id) == choices.get(id)
     } else {
       result.has(id)
     }
   }
 
-  with_advice(incident, decisions, sweep: :undoubted_accounts)
+  with_advice(incident, choices, sweep: :undoubted_accounts)
 }
 
-// These decisions, with the advice taken for every failure that has none and that the sweep
+// These choices, with the advice taken for every failure that has none and that the sweep
 // reaches.
-pub fn with_advice(
-  incident: Incident,
-  decisions: Decisions,
-  sweep: Sweep = :every_account,
-) -> Decisions {
+pub fn with_advice(incident: Incident, choices: Choices, sweep: Sweep = :every_account) -> Choices {
   // What she had decided stands, and just those other failures get a choice.
   claim every failure in incident.failures {
     id = failure.event.id
-    if reaches(sweep, failure.doubtful_renewal) and not decisions.has(id) {
+    if reaches(sweep, failure.doubtful_renewal) and not choices.has(id) {
       result.has(id)
     } else {
-      result.get(id) == decisions.get(id)
+      result.get(id) == choices.get(id)
     }
   }
 
   // Whatever she had decided, no step that this adds revives a later cancellation.
   claim if repair_list(incident, result) returns steps {
     every position, step in steps {
-      if not decisions.has(step.event.id) {
+      if not choices.has(step.event.id) {
         not would_revive(incident, steps[..position], step) and not would_revive(incident, [], step)
       }
     }
@@ -234,21 +226,21 @@ pub fn with_advice(
       every field: Field {
         if reaches(sweep, history.doubtful_renewal)
             and is_sure_to_mend(history, field)
-            and not history.events.any(it => decisions.has(it.id)) {
+            and not history.events.any(it => choices.has(it.id)) {
           after_running(incident, steps, account).agrees_on(field, history.proper)
         }
       }
     }
   }
 
-  queue = entries(incident, decisions, sweep)
+  queue = entries(incident, choices, sweep)
   all = choices_of(queue)
-  proof added_steps_never_revive(incident, decisions, all, queue)
+  proof added_steps_never_revive(incident, choices, all, queue)
   prove every account, history in incident.histories {
     every field: Field {
       if reaches(sweep, history.doubtful_renewal)
           and is_sure_to_mend(history, field)
-          and not history.events.any(it => decisions.has(it.id)) {
+          and not history.events.any(it => choices.has(it.id)) {
         if repair_list(incident, all) returns steps {
           after_running(incident, steps, account).agrees_on(field, history.proper)
         }
@@ -261,11 +253,11 @@ pub fn with_advice(
   all
 }
 
-fn choices_of(queue: [Entry]) -> Decisions {
+fn choices_of(queue: [Entry]) -> Choices {
   proved require have_distinct_ids(queue.map(entry => entry.failure.event))
   claim every entry in queue { result.get(entry.failure.event.id) == entry.choice }
 
-  var all = Decisions()
+  var all = Choices()
   for done, entry in queue {
     invariant every turn, it in queue {
       all.get(it.failure.event.id) == if turn < done { it.choice } else { none }
@@ -281,20 +273,19 @@ fn choices_of(queue: [Entry]) -> Decisions {
 // failures would go on to mend.
 pub fn left_to_others(
   incident: Incident,
-  take decisions: Decisions,
+  take choices: Choices,
   event: Event,
   choice: Choice,
 ) -> List<Field> {
-  decisions[event.id] = choice
+  choices[event.id] = choice
   if not incident.failures.any(
-    it => it.event.account == event.account and not decisions.has(it.event.id)
+    it => it.event.account == event.account and not choices.has(it.event.id)
   ) {
     return []
   }
 
-  eventually =
-    foresee(incident, Decided { failures: with_advice(incident, decisions) }, event, choice)
-  for_now = foresee(incident, Decided { failures: decisions }, event, choice)
+  eventually = foresee(incident, Decided { choices: with_advice(incident, choices) }, event, choice)
+  for_now = foresee(incident, Decided { choices }, event, choice)
   for_now.final.differences(for_now.proper)
     .filter(field => eventually.final.agrees_on(field, eventually.proper))
 }

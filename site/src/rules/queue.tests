@@ -20,8 +20,8 @@ test "an earlier decision changes the advice for a later failure" {
 test "taking the advice keeps what was already decided" {
   incident =
     Incident([ok("a", 1, signup), failed("b", 2, more_seats(1)), failed("c", 3, more_seats(2))])
-  decisions = with_advice(incident, Map.of(["b"], id => (id, Choice.drop)))
-  expect decisions.values() == [:drop, :replay]
+  choices = with_advice(incident, Map.of(["b"], id => (id, Choice.drop)))
+  expect choices.values() == [:drop, :replay]
 }
 
 type Fate = goes_through | is_lost | is_retried
@@ -78,12 +78,12 @@ test "whatever else is chosen, the advice revives nothing that was canceled late
   happenings: List<Happening>,
 ) {
   incident = Incident(log_of(happenings))
-  var decisions = Decisions()
+  var choices = Choices()
   for at, happening in happenings {
-    if happening.replays_anyway { decisions["e{at}"] = :replay }
+    if happening.replays_anyway { choices["e{at}"] = :replay }
   }
 
-  repairs = repair_list(incident, with_advice(incident, decisions))
+  repairs = repair_list(incident, with_advice(incident, choices))
   for outcome in outcomes(incident, repairs) {
     var state = outcome.present
     for repair in outcome.repairs {
@@ -92,7 +92,7 @@ test "whatever else is chosen, the advice revives nothing that was canceled late
           and it.happened > repair.event.happened
           and it.change == cancellation
       )
-      if is_canceled_later and not decisions.has(repair.event.id) {
+      if is_canceled_later and not choices.has(repair.event.id) {
         expect not state.is_revived_by(repair.change)
       }
 

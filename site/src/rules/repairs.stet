@@ -10,12 +10,12 @@ import ./subscription {
 }
 
 // What has been chosen for each failure, by its event's id.
-pub type Decisions = Map<Text, Choice>
+pub type Choices = Map<Text, Choice>
 
 // All that she has decided about a log. Undo goes back over it as one.
-pub data Decided { failures: Decisions = Map(), closings: Closings = Map() }
+pub data Decided { choices: Choices = Map(), closings: Closings = Map() }
 
-pub fn Decided.count(self) -> Int { @failures.size + @closings.size }
+pub fn Decided.count(self) -> Int { @choices.size + @closings.size }
 
 pub type Repair {
   // The id to send it under. A replay keeps the event's own, and a correction has a new one.
@@ -30,15 +30,15 @@ pub type Repair {
 // An event, and what's sent to its account in order to repair it.
 pub spec data Sending { event: Event, change: Change }
 
-// What these decisions send for these failures, in order.
-pub spec fn sendings(failures: [Failure], decisions: Decisions) -> [Sending] {
+// What these choices send for these failures, in order.
+pub spec fn sendings(failures: [Failure], choices: Choices) -> [Sending] {
   last = failures.last() else return []
-  earlier = sendings(failures[..failures.size - 1], decisions)
-  change = change_for(last, decisions.get(last.event.id) else :drop) else return earlier
+  earlier = sendings(failures[..failures.size - 1], choices)
+  change = change_for(last, choices.get(last.event.id) else :drop) else return earlier
   earlier + [Sending { event: last.event, change }]
 }
 
-pub fn repair_list(incident: Incident, decisions: Decisions) -> List<Repair> {
+pub fn repair_list(incident: Incident, choices: Choices) -> List<Repair> {
   // Whatever has been decided, nothing is sent under an id that has succeeded, or sent twice.
   claim every repair in result { not has_succeeded(incident.log, repair.id) }
   claim every later in 0..result.size {
@@ -61,30 +61,30 @@ pub fn repair_list(incident: Incident, decisions: Decisions) -> List<Repair> {
 
   // The list has what was chosen, and nothing else.
   claim every repair in result {
-    decisions.get(repair.event.id)
+    choices.get(repair.event.id)
       == if repair.is_replay { Choice.replay } else { Choice.correct(repair.change.patch) }
   }
 
   claim every failure in incident.failures {
-    if decisions.get(failure.event.id) is some(choice)
+    if choices.get(failure.event.id) is some(choice)
         and change_for(failure, choice) is some(change) {
       any repair in result { repair.event == failure.event and repair.change == change }
     }
   }
 
   claim result.map(repair => Sending { event: repair.event, change: repair.change })
-    == sendings(incident.failures, decisions)
+    == sendings(incident.failures, choices)
 
   prefix = unused_prefix(incident.events)
   failures = incident.failures
   prove have_distinct_ids(failures.map(failure => failure.event))
   prove are_in_time_order(failures.map(failure => failure.event))
   prove every failure in failures { not failure.event.id.starts_with(prefix) }
-  repairs = failures.filter_map(failure => repair_for(failure, decisions, prefix))
+  repairs = failures.filter_map(failure => repair_for(failure, choices, prefix))
 
   // Without this step, the claim about `event_corrected_by` takes a long search.
   prove every failure in failures {
-    if repair_for(failure, decisions, prefix) returns found {
+    if repair_for(failure, choices, prefix) returns found {
       if found is some(repair) and not repair.is_replay {
         event_corrected_by(repair.id) == repair.event.id
       }
@@ -92,25 +92,25 @@ pub fn repair_list(incident: Incident, decisions: Decisions) -> List<Repair> {
   }
 
   // Without this induction, the claim about `sendings` takes a long search.
-  proof sends_in_order(failures, decisions, prefix)
+  proof sends_in_order(failures, choices, prefix)
   repairs
 }
 
-proof fn sends_in_order(failures: [Failure], decisions: Decisions, prefix: Str) {
-  require every failure in failures { repair_for(failure, decisions, prefix) returns _ }
+proof fn sends_in_order(failures: [Failure], choices: Choices, prefix: Str) {
+  require every failure in failures { repair_for(failure, choices, prefix) returns _ }
   claim failures
-      .filter_map(failure => repair_for(failure, decisions, prefix))
+      .filter_map(failure => repair_for(failure, choices, prefix))
       .map(repair => Sending { event: repair.event, change: repair.change })
-    == sendings(failures, decisions)
+    == sendings(failures, choices)
 
   if failures.size > 0 {
-    sends_in_order(failures[..failures.size - 1], decisions, prefix)
+    sends_in_order(failures[..failures.size - 1], choices, prefix)
   }
 }
 
-fn repair_for(failure: Failure, decisions: Decisions, prefix: Str) -> Repair? {
+fn repair_for(failure: Failure, choices: Choices, prefix: Str) -> Repair? {
   event = failure.event
-  choice = try decisions.get(event.id)
+  choice = try choices.get(event.id)
   change = try change_for(failure, choice)
   is_replay = choice == :replay
   Repair { id: if is_replay { event.id } else { prefix + event.id }, event, change, is_replay }
@@ -266,33 +266,33 @@ pub fn closing_list(results: [Outcome]) -> List<Closing> {
 }
 
 pub fn Decided.results(self, incident: Incident) -> List<Outcome> {
-  outcomes(incident, repair_list(incident, @failures), @closings)
+  outcomes(incident, repair_list(incident, @choices), @closings)
 }
 
 // Makes a choice, or clears it. The page and its previews both go through this.
 pub fn with_choice(take decided: Decided, event: Event, choice: Choice?) -> Decided {
-  claim result.failures.get(event.id) == choice
+  claim result.choices.get(event.id) == choice
   claim every other: Text {
     if other != event.id {
-      result.failures.get(other) == (old decided).failures.get(other)
+      result.choices.get(other) == (old decided).choices.get(other)
     }
   }
 
   // A change removes its account's closing correction, and no other.
   claim every account: Text {
-    if account == event.account and (old decided).failures.get(event.id) != choice {
+    if account == event.account and (old decided).choices.get(event.id) != choice {
       not result.closings.has(account)
     } else {
       result.closings.get(account) == (old decided).closings.get(account)
     }
   }
 
-  if decided.failures.get(event.id) == choice { return decided }
+  if decided.choices.get(event.id) == choice { return decided }
   _ = decided.closings.swap_remove(event.account)
   if choice is some(made) {
-    decided.failures[event.id] = made
+    decided.choices[event.id] = made
   } else {
-    _ = decided.failures.swap_remove(event.id)
+    _ = decided.choices.swap_remove(event.id)
   }
 
   decided
@@ -329,7 +329,7 @@ pub fn foresee_closing(
 }
 
 fn outcome_of(incident: Incident, decided: Decided, account: Str) -> Outcome {
-  steps = repair_list(incident, decided.failures)
+  steps = repair_list(incident, decided.choices)
   repairs = steps.filter(repair => repair.event.account == account)
   judge(incident, incident.histories[account], repairs, decided.closings)
 }

@@ -1,10 +1,10 @@
 import ./fixtures { cancellation, failed, month, more_seats, ok, renewal, signup, upgrade }
 import ./subscription { Field, Patch }
 
-fn decided(choices: [(Text, Choice)]) -> Decisions { Map.of(choices, pair => pair) }
+fn choices_from(pairs: [(Text, Choice)]) -> Choices { Map.of(pairs, pair => pair) }
 
-fn verdicts(incident: Incident, choices: [(Text, Choice)]) -> List<Verdict> {
-  outcomes(incident, repair_list(incident, decided(choices))).map(outcome => outcome.verdict)
+fn verdicts(incident: Incident, pairs: [(Text, Choice)]) -> List<Verdict> {
+  outcomes(incident, repair_list(incident, choices_from(pairs))).map(outcome => outcome.verdict)
 }
 
 test "the list is in the order of the events, whatever order they were decided in" {
@@ -15,20 +15,24 @@ test "the list is in the order of the events, whatever order they were decided i
     failed("e", 5, renewal(3)),
     failed("b", 2, renewal(2), account: "zed"),
   ])
-  decisions =
-    decided([("c", :replay), ("d", :drop), ("b", :correct(Patch { plan: "Pro" })), ("a", :replay)])
-  expect repair_list(incident, decisions).map(repair => repair.id) == ["a", "fix1_b", "c"]
+  choices = choices_from([
+    ("c", :replay),
+    ("d", :drop),
+    ("b", :correct(Patch { plan: "Pro" })),
+    ("a", :replay),
+  ])
+  expect repair_list(incident, choices).map(repair => repair.id) == ["a", "fix1_b", "c"]
 }
 
 test "a decision to replay an event that has succeeded sends nothing" {
   incident = Incident([failed("a", 1, more_seats(2)), ok("a", 2, more_seats(2))])
-  expect repair_list(incident, decided([("a", :replay)])).is_empty()
+  expect repair_list(incident, choices_from([("a", :replay)])).is_empty()
 }
 
 test "a correction doesn't take the id of an earlier one" {
   incident = Incident([failed("a", 1, renewal(2)), ok("fix1_a", 2, upgrade("Pro"))])
-  decisions = decided([("a", :correct(Patch { paid_through: month(2) }))])
-  expect repair_list(incident, decisions).map(repair => repair.id) == ["fix2_a"]
+  choices = choices_from([("a", :correct(Patch { paid_through: month(2) }))])
+  expect repair_list(incident, choices).map(repair => repair.id) == ["fix2_a"]
 }
 
 test "an account is repaired only if every value matches" {
@@ -53,8 +57,8 @@ test "a preview includes the account's other repairs, and no other account's" {
     failed("c", 3, more_seats(10)),
     failed("d", 4, more_seats(100), account: "zed"),
   ])
-  decisions = decided([("b", :drop), ("c", :replay), ("d", :replay)])
-  outcome = foresee(incident, Decided { failures: decisions }, incident.failures[0].event, :replay)
+  choices = choices_from([("b", :drop), ("c", :replay), ("d", :replay)])
+  outcome = foresee(incident, Decided { choices }, incident.failures[0].event, :replay)
   expect outcome.final.seats == :total(16) and outcome.verdict == :repaired
 }
 
@@ -83,18 +87,18 @@ test "only the choice that stands keeps its account's closing correction" {
   incident = Incident([failed("a", 1, upgrade("Pro")), failed("z", 2, signup, account: "zed")])
   event = incident.failures[0].event
   closings: Closings = Map.of(["acme", "zed"], account => (account, Field.all.list()))
-  choices: List<Choice> = [
+  options: List<Choice> = [
     :replay,
     :drop,
     :correct(Patch { plan: "Max" }),
     :correct(Patch { plan: "Team" }),
   ]
-  chosen = choices[each(0..choices.size)]
-  before = Decided { failures: decided([("a", chosen)]), closings }
+  chosen = options[each(0..options.size)]
+  before = Decided { choices: choices_from([("a", chosen)]), closings }
   expect with_choice(before, event, chosen) == before
   expect with_choice(before, event, none).closings.keys() == ["zed"]
   expect foresee(incident, before, event, chosen).verdict is :repaired
-  for other in choices.filter(it => it != chosen) {
+  for other in options.filter(it => it != chosen) {
     expect with_choice(before, event, other).closings.keys() == ["zed"]
     expect foresee(incident, before, event, other).closing is none
   }

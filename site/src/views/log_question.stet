@@ -40,14 +40,14 @@ fn total(move: Move) -> Int { move.carryover.kept.count() + move.carryover.lost_
 // Where nothing can be kept, this is the one reason that's given.
 fn why_no_substitutes(move: Move) -> Text {
   ids = move.carryover.lost_choices
-    .filter((id, loss) => loss is :succeeded and move.decided.failures[id] is :correct(_))
+    .filter((id, loss) => loss is :succeeded and move.decided.choices[id] is :correct(_))
     .keys()
   if ids.is_empty() { return "" }
   " A substitute is lost once its event has succeeded, as {words.listed(ids)} "
     + if ids.size == 1 { "has." } else { "have." }
 }
 
-fn choice_name(move: Move, id: Str) -> Text { "{words.verb(move.decided.failures[id])} {id}" }
+fn choice_name(move: Move, id: Str) -> Text { "{words.verb(move.decided.choices[id])} {id}" }
 
 // Draw it once, in a part of the page that's always there.
 pub view LogQuestion() {
@@ -84,7 +84,7 @@ fn lost_lines(move: Move) -> List<Line> {
   })
 
   overruled = move.carryover.overruled
-  their_decisions = overruled.failures.map((id, choice) => "{words.verb(choice)} {id}")
+  their_decisions = overruled.choices.map((id, choice) => "{words.verb(choice)} {id}")
     + overruled.closings.map((account, _) => "Closing correction for {account}")
   choices + closings + their_decisions.map(name => Line {
     decision: "{name}, in the other tab",

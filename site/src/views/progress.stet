@@ -65,10 +65,10 @@ table tally_label(verdict: Verdict, count: Int) -> Str {
 }
 
 view AdvicePreview(on.close) {
-  live advised = after_taking_all(desk.incident, desk.decisions)
-  live results = Decided { ..desk.decided, failures: @advised }.results(desk.incident)
+  live advised = after_taking_all(desk.incident, desk.choices)
+  live results = Decided { ..desk.decided, choices: @advised }.results(desk.incident)
   live new_verbs = @advised
-    .filter((id, _) => not desk.decisions.has(id))
+    .filter((id, _) => not desk.choices.has(id))
     .values()
     .map(choice => "{words.verb(choice)}")
 

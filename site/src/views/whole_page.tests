@@ -9,7 +9,7 @@ import ../rules/incident { Incident }
 import ../rules/model
 import ../rules/outages { Twist, csv_of, deliveries_of }
 import ../rules/queue { Entry, entries }
-import ../rules/repairs { Decisions, repair_list }
+import ../rules/repairs { Choices, repair_list }
 import ../rules/subscription { Field, Subscription }
 import ../words
 
@@ -34,38 +34,38 @@ type Pick = first | last | advised
 fn work_through(log: [Delivery], pick: Pick) {
   incident = Incident(log)
   tab = open_log(csv_of(log))
-  var decisions = Decisions()
+  var choices = Choices()
   for turn, failure in incident.failures {
     event = failure.event
-    entry = entries(incident, decisions)[turn]
+    entry = entries(incident, choices)[turn]
     tab.click("Open {event.id} of {event.account}")
     expect tab.texts(css(".option.advised button[aria-pressed]"))
       == [words.verb(entry.advice.choice)]
-    choices = offered(entry)
-    previews = choices.map(((column, _)) => tab.texts(css(".choices .{column} dd")))
+    on_offer = offered(entry)
+    previews = on_offer.map(((column, _)) => tab.texts(css(".choices .{column} dd")))
     picked = match pick {
       :first => 0
-      :last => choices.size - 1
+      :last => on_offer.size - 1
       :advised =>
-        choices.find_where(((_, it)) => it == entry.advice.choice) else panic("it's offered")
+        on_offer.find_where(((_, it)) => it == entry.advice.choice) else panic("it's offered")
     }
 
-    for position in List.filled_by(choices.size, it => it).filter(it => it != picked) + [picked] {
-      (column, choice) = choices[position]
+    for position in List.filled_by(on_offer.size, it => it).filter(it => it != picked) + [picked] {
+      (column, choice) = on_offer[position]
       tab.click(words.verb(choice))
       if entry.revives(choice) { tab.click("Revive it anyway") }
       expect tab.count(css(".chosen")) == 1 and tab.count(css(".{column}.chosen")) == 1
-      decisions[event.id] = choice
-      final = model.after_running(log, repair_list(incident, decisions), event.account)
+      choices[event.id] = choice
+      final = model.after_running(log, repair_list(incident, choices), event.account)
       expect previews[position] == values_of(final)
     }
   }
 
-  expect_result(tab, log, decisions)
+  expect_result(tab, log, choices)
 }
 
-fn expect_result(tab: BrowserTab, log: [Delivery], decisions: Decisions) {
-  steps = repair_list(Incident(log), decisions)
+fn expect_result(tab: BrowserTab, log: [Delivery], choices: Choices) {
+  steps = repair_list(Incident(log), choices)
   tab.click("Repair list")
   var badges = List<Text>()
   for position, step in steps {
