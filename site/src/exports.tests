@@ -1,12 +1,13 @@
 import ./log/reading { read_log }
 import ./log/sample { sample_log }
 import ./rules/advice { Choice }
-import ./rules/subscription { Patch, correction }
+import ./rules/correction_ids { is_substitute_id }
 import ./rules/fixtures { failed, month, ok, signup, upgrade }
 import ./rules/incident { Incident }
 import ./rules/outages { Outage, closings_of, deliveries_of, whims_of }
 import ./rules/queue { with_advice }
-import ./rules/repairs { closing_list, is_correction_id, outcomes, repair_list }
+import ./rules/repairs { closing_list, outcomes, repair_list }
+import ./rules/subscription { Patch, correction }
 
 test "once the script has run, the new log shows what was promised and needs nothing more" {
   before = Incident(read_log(sample_log()).deliveries)
@@ -30,7 +31,7 @@ test "the script has each step of the list, in order, under its id" (outage: Out
   )
   expect ran.deliveries.map(line => (line.id, line.account, line.change))
     == repairs.map(repair => (repair.id, repair.event.account, repair.change))
-  expect repairs.all(repair => is_correction_id(repair.id) == not repair.is_replay)
+  expect repairs.all(repair => is_substitute_id(repair.id) == not repair.is_replay)
 }
 
 test "a spreadsheet won't run an account's name as a formula" {

@@ -1,9 +1,8 @@
 // Reads a pasted log into deliveries, and says what's wrong with each line that it can't read.
 import ./cells
 import ./rows { Column, Problem, Row, Sheet, Unclear, sheet_in }
-import ../rules/closing { account_closed_by }
+import ../rules/correction_ids { account_closed_by, is_substitute_id }
 import ../rules/events { Delivery }
-import ../rules/repairs { is_correction_id }
 import ../rules/subscription { Change, Kind, Patch, Seats, Status }
 
 pub data Reading {
@@ -68,7 +67,7 @@ fn Reading.add(edit self, row: Row, is_saved: Bool, edit first_lines: Map<Text, 
 
   // Left out, it would be sent again under the same id. As the customer's doing, it'd count twice.
   if kind is not some(:corrected)
-      and (is_correction_id(id) or not is_saved and is_closing(row, id)) {
+      and (is_substitute_id(id) or not is_saved and is_closing(row, id)) {
     fail Unreadable { message: "{id} is an earlier correction, so give it the type corrected." }
   }
 

@@ -1,5 +1,6 @@
 // What a closing correction may set, once an account's other steps have left it differing.
 import time
+import ./correction_ids { account_closed_by, unused_closing_id }
 import ./events { Event }
 import ./history { History }
 import ./incident { is_canceled_by }
@@ -118,24 +119,5 @@ pub fn closing_for(
 
   patch = closing_patch(history, before, wanted)
   if patch.is_empty() { return none }
-  Closing { id: unused_id(history.account, taken), account: history.account, patch }
-}
-
-fn unused_id(account: Str, taken: Set<Text>) -> Text {
-  claim not taken.has(result) and account_closed_by(result) == account
-
-  var round = 1
-  loop {
-    invariant round >= 1
-
-    id = "close{round}_{account}"
-    if not taken.has(id) { return id }
-    round += 1
-  }
-}
-
-// The account that an id would close, if it has the form of a closing correction's.
-pub fn account_closed_by(id: Str) -> Str? {
-  (round, account) = (try id.strip_prefix("close")).cut('_')
-  if round.parse_digits(10) is none { none } else { account }
+  Closing { id: unused_closing_id(history.account, taken), account: history.account, patch }
 }

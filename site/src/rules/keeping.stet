@@ -1,12 +1,13 @@
 // Which of her decisions about one log can be carried over to another.
 import ./advice { Choice, keeps_canceled }
 import ./closing { Closings, can_close }
+import ./correction_ids { event_corrected_by }
 import ./events { Event, has_succeeded }
 import ./incident { Incident }
 import ./offers { offers_in }
 import ./pool { Pool, events_by_id, is_same_event, joined, log_behind }
 import ./queue { Entry, entries }
-import ./repairs { Choices, Decided, Outcome, event_corrected_by }
+import ./repairs { Choices, Decided, Outcome }
 import ./subscription { Field }
 
 // Why a choice for a failure can't be kept.

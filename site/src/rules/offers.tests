@@ -1,5 +1,5 @@
 import ./model
-import ./outages { Outage, closings_of, deliveries_of, whims_of }
+import ./outages { Outage, deliveries_of, whims_of }
 import ./queue { with_advice }
 import ./repairs { repair_list }
 

@@ -9,7 +9,7 @@ import ./fixtures {
   reactivation, renewal, signup, untimed, upgrade,
 }
 import ./repairs { Choices }
-import ./subscription { Change, Field, Patch, Seats, Status, correction }
+import ./subscription { Change, Field, Patch, Status, correction }
 import ../log/cells { write_seats }
 
 pub type Small = Int where 1 <= it <= 3

@@ -2,6 +2,7 @@
 import time
 import ./advice { Choice, change_for }
 import ./closing { Closing, Closings, closes, closing_for }
+import ./correction_ids { event_corrected_by, unused_substitute_prefix }
 import ./events { Event, are_in_time_order, has_succeeded, have_distinct_ids }
 import ./history { History }
 import ./incident { Failure, Incident }
@@ -75,7 +76,7 @@ pub fn repair_list(incident: Incident, choices: Choices) -> List<Repair> {
   claim result.map(repair => Sending { event: repair.event, change: repair.change })
     == sendings(incident.failures, choices)
 
-  prefix = unused_prefix(incident.events)
+  prefix = unused_substitute_prefix(incident.events)
   failures = incident.failures
   prove have_distinct_ids(failures.map(failure => failure.event))
   prove are_in_time_order(failures.map(failure => failure.event))
@@ -115,32 +116,6 @@ fn repair_for(failure: Failure, choices: Choices, prefix: Str) -> Repair? {
   is_replay = choice == :replay
   Repair { id: if is_replay { event.id } else { prefix + event.id }, event, change, is_replay }
 }
-
-// The log may hold corrections from an earlier round, whose ids mustn't be used again.
-fn unused_prefix(events: [Event]) -> Text {
-  claim every event in events { not event.id.starts_with(result) }
-  claim result.starts_with("fix")
-  claim every id: Text {
-    if (result + id).size <= Size.max_items() { event_corrected_by(result + id) == id }
-  }
-
-  var round = 1
-  loop {
-    invariant round >= 1
-
-    prefix = "fix{round}_"
-    if not events.any(event => event.id.starts_with(prefix)) { return prefix }
-    round += 1
-  }
-}
-
-// The event that an id would correct, if it has the form that `repair_list` gives a correction.
-pub fn event_corrected_by(id: Str) -> Str? {
-  (round, event) = (try id.strip_prefix("fix")).cut('_')
-  if round.parse_digits(10) is none { none } else { event }
-}
-
-pub fn is_correction_id(id: Str) -> Bool { event_corrected_by(id) is not none }
 
 // What an account holds once these steps have run from the top.
 pub spec fn after_running(incident: Incident, steps: [Repair], account: Str) -> Subscription {
