@@ -2,7 +2,7 @@
 import ./rules/closing { closable, obstacle }
 import ./rules/history { History, is_history }
 import ./rules/queue { Entry }
-import ./rules/repairs { Outcome }
+import ./rules/verdicts { Outcome }
 import ./words
 
 // Each value that's wrong, such as "Seats: 26, should be 23".

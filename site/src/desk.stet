@@ -5,6 +5,7 @@ import extra/undo { History }
 import ./log/reading { Reading, read_log }
 import ./rules/advice { Choice }
 import ./rules/closing { Closings }
+import ./rules/decisions { Choices, Decided, with_choice, with_closing }
 import ./rules/doubts { doubts_in }
 import ./rules/events { Event }
 import ./rules/incident { Incident }
@@ -12,8 +13,9 @@ import ./rules/keeping { Carryover, carry_over }
 import ./rules/offers { Offer, after_closing_all, offers_in }
 import ./rules/pool { Pool, Tab }
 import ./rules/queue
-import ./rules/repairs { Choices, Decided, closing_list, repair_list, with_choice, with_closing }
+import ./rules/repairs { repair_list }
 import ./rules/subscription { Field }
+import ./rules/verdicts { closing_list }
 
 data Work { log: Text = "", decisions: Choices = Map(), closings: Closings = Map() }
 
@@ -52,7 +54,7 @@ pub live entries = queue.entries(@incident, @choices)
 pub live undecided = @entries.count(entry => entry.choice is none)
 pub live left_to_her = @entries.filter(entry => entry.is_left_to_her())
 pub live repair_steps = repair_list(@incident, @choices)
-pub live outcomes = repairs.outcomes(@incident, @repair_steps, @decided.closings)
+pub live outcomes = verdicts.outcomes(@incident, @repair_steps, @decided.closings)
 pub live closing_steps = closing_list(@outcomes)
 pub live offers = offers_in(@incident, @entries, @outcomes)
 pub live doubts = doubts_in(@incident, @entries, @outcomes)

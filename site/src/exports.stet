@@ -4,8 +4,9 @@ import json { Json }
 import time
 import ./log/cells { write_seats }
 import ./rules/closing { Closing }
-import ./rules/repairs { Outcome, Repair }
+import ./rules/repairs { Repair }
 import ./rules/subscription { Change, Status, correction }
+import ./rules/verdicts { Outcome }
 import ./words
 
 type Action = replay | correct

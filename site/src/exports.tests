@@ -6,8 +6,9 @@ import ./rules/fixtures { failed, month, ok, signup, upgrade }
 import ./rules/incident { Incident }
 import ./rules/outages { Outage, closings_of, deliveries_of, whims_of }
 import ./rules/queue { with_advice }
-import ./rules/repairs { closing_list, outcomes, repair_list }
+import ./rules/repairs { repair_list }
 import ./rules/subscription { Patch, correction }
+import ./rules/verdicts { closing_list, outcomes }
 
 test "once the script has run, the new log shows what was promised and needs nothing more" {
   before = Incident(read_log(sample_log()).deliveries)

@@ -1,8 +1,9 @@
 import ./rules/advice { Choice }
 import ./rules/fixtures { cancellation, failed, more_seats, ok, renewal, signup }
 import ./rules/incident { Incident }
-import ./rules/repairs { outcomes, repair_list }
+import ./rules/repairs { repair_list }
 import ./rules/subscription { Field }
+import ./rules/verdicts { outcomes }
 
 test "a replay lands after the cancellation, and its band is active again" {
   incident = Incident([ok("a", 1, signup), failed("b", 2, renewal(2)), ok("c", 3, cancellation)])

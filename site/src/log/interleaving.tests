@@ -1,12 +1,13 @@
 // Only an account's own lines say anything about it, so the order between accounts can't matter.
 import ./reading { read_log }
 import ../rules/advice { Advice }
+import ../rules/decisions { Decided }
 import ../rules/events { Delivery }
 import ../rules/fixtures { ok, signup }
 import ../rules/incident { Incident }
 import ../rules/outages { Outage, csv_of, deliveries_of }
 import ../rules/queue { after_taking_all, entries }
-import ../rules/repairs { Decided, Outcome }
+import ../rules/verdicts { Outcome, results_of }
 
 // Takes each next line from the account that `picks` names, so each keeps its own order.
 fn interleaved(log: [Delivery], picks: [u8]) -> List<Delivery> {
@@ -27,7 +28,9 @@ fn answers(log: [Delivery]) -> (Map<Text, Advice>, List<Outcome>) {
   advised = Decided { choices: after_taking_all(incident, Map()) }
   (
     Map.of(entries(incident, Map()), entry => (entry.failure.event.id, entry.advice)),
-    (Decided {}.results(incident) + advised.results(incident)).sorted_by(it => it.account[..]),
+    (results_of(incident, Decided {}) + results_of(incident, advised)).sorted_by(
+      it => it.account[..]
+    ),
   )
 }
 

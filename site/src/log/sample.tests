@@ -1,7 +1,8 @@
 import ./reading { read_log }
 import ../rules/incident { Incident }
 import ../rules/queue { after_taking_all }
-import ../rules/repairs { outcomes, repair_list }
+import ../rules/repairs { repair_list }
+import ../rules/verdicts { outcomes }
 
 test "the advice repairs the whole sample, but for the accounts that a retry spoiled" {
   reading = read_log(sample_log())

@@ -1,11 +1,12 @@
 // A search, a filter or a click lets her take the failures in any order.
+import ./decisions { Choices }
 import ./events { Delivery }
 import ./fixtures { cancellation, failed, more_seats, ok, signup, upgrade }
 import ./incident { Incident }
 import ./model
 import ./outages { Outage, deliveries_of, whims_of }
 import ./queue { entries, with_advice }
-import ./repairs { Choices, Repair, repair_list }
+import ./repairs { Repair, repair_list }
 import ./subscription { Change, Patch }
 
 // The list, once she has taken the advice that's shown for this failure, and then all the rest.

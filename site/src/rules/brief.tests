@@ -1,11 +1,14 @@
 // The brief's rules, tried against the plain model on logs in which anything may have gone wrong.
 import ./advice { Choice }
+import ./decisions { Decided }
 import ./incident { Incident }
 import ./model
 import ./outages { Outage, closings_of, deliveries_of, whims_of }
+import ./previews { foresee }
 import ./queue { after_taking_all, with_advice }
-import ./repairs { Decided, closing_list, foresee, outcomes, repair_list }
+import ./repairs { repair_list }
 import ./subscription { Field, correction }
+import ./verdicts { closing_list, outcomes }
 
 test "the queue has each event that failed, in order of time and then of the log's lines" (
   outage: Outage,

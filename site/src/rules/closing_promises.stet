@@ -1,10 +1,12 @@
 // What's proved of the whole list, with its closing corrections, whatever has been decided or
 // saved.
-import ./closing { Closing, came_back, can_close, writes }
+import ./closing { Closing, came_back, writes }
+import ./decisions { Decided }
 import ./events { has_succeeded }
 import ./incident { Incident }
-import ./repairs { Decided, Outcome, Repair, after_running, closing_list, repair_list }
-import ./subscription { Field, Subscription, correction }
+import ./repairs { Repair, after_running, repair_list }
+import ./subscription { Field, correction }
+import ./verdicts { Outcome, closing_list, results_of }
 
 // It changes only values that the steps above leave wrong, and only to the proper order's.
 spec fn only_mends(incident: Incident, steps: [Repair], closing: Closing) -> Bool {
@@ -36,7 +38,7 @@ spec fn has_new_id(incident: Incident, steps: [Repair], closing: Closing) -> Boo
 
 pub proof fn closings_do_no_harm(incident: Incident, decided: Decided) {
   claim if repair_list(incident, decided.choices) returns steps {
-    if closing_list(decided.results(incident)) returns closings {
+    if closing_list(results_of(incident, decided)) returns closings {
       every closing in closings {
         incident.histories.has(closing.account)
           and only_mends(incident, steps, closing)
@@ -49,7 +51,7 @@ pub proof fn closings_do_no_harm(incident: Incident, decided: Decided) {
 
 // An account has one at most, and no two share an id.
 pub proof fn closings_are_distinct(incident: Incident, decided: Decided) {
-  claim if closing_list(decided.results(incident)) returns closings {
+  claim if closing_list(results_of(incident, decided)) returns closings {
     every later in 0..closings.size {
       every earlier in 0..later {
         closings[earlier].account != closings[later].account
@@ -58,7 +60,7 @@ pub proof fn closings_are_distinct(incident: Incident, decided: Decided) {
     }
   }
 
-  if decided.results(incident) returns results {
+  if results_of(incident, decided) returns results {
     each_closes_its_own(results)
     if closing_list(results) returns closings {
       permutation_distinct(
@@ -80,7 +82,7 @@ proof fn each_closes_its_own(results: [Outcome]) {
 // Each verdict goes by what the whole list leaves.
 pub proof fn verdicts_follow_list(incident: Incident, decided: Decided) {
   claim if repair_list(incident, decided.choices) returns steps {
-    if decided.results(incident) returns results {
+    if results_of(incident, decided) returns results {
       if closing_list(results) returns closings {
         every outcome in results {
           before = after_running(incident, steps, outcome.account)
@@ -94,7 +96,7 @@ pub proof fn verdicts_follow_list(incident: Incident, decided: Decided) {
     }
   }
 
-  if decided.results(incident) returns results {
+  if results_of(incident, decided) returns results {
     prove results.all_distinct(outcome => outcome.account)
     if closing_list(results) returns closings {
       prove every closing in closings {

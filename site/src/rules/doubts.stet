@@ -2,7 +2,7 @@
 import ./incident { Incident }
 import ./queue { Entry }
 import ./renewals { DoubtfulRenewal, is_renewed_after_canceling }
-import ./repairs { Outcome }
+import ./verdicts { Outcome }
 
 // `undecided` is the id of the account's first undecided failure.
 pub data Doubt { key account: Text, pair: DoubtfulRenewal, undecided: Text? }

@@ -1,8 +1,10 @@
+import ./decisions { Decided }
 import ./model
 import ./outages { BillingOutage, Outage, closings_of, deliveries_of, twists_of, whims_of }
 import ./queue { entries, with_advice }
-import ./repairs { Decided, repair_list }
+import ./repairs { repair_list }
 import ./subscription { Field, correction }
+import ./verdicts { results_of }
 
 test "an account that was renewed after canceling is named while it's undecided or ends up live" (
   billing: BillingOutage,
@@ -19,7 +21,7 @@ test "an account that was renewed after canceling is named while it's undecided 
     closings: if closes { closings_of(left_out) } else { Map() },
   }
 
-  results = decided.results(incident)
+  results = results_of(incident, decided)
   doubts = doubts_in(incident, entries(incident, decided.choices), results)
   for outcome in results {
     account = outcome.account

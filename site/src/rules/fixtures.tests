@@ -1,5 +1,7 @@
 // Short ways to write deliveries in the rules' tests. Times are in minutes.
 import time
+import ./advice { Choice }
+import ./decisions { Choices }
 import ./events { Delivery }
 import ./subscription { Change, Patch }
 
@@ -55,3 +57,5 @@ pub fn date_only(line: Delivery) -> Delivery {
 pub fn untimed(line: Delivery) -> Delivery {
   Delivery { ..line, processed: line.happened, has_processed_at: false }
 }
+
+pub fn choices_from(pairs: [(Text, Choice)]) -> Choices { Map.of(pairs, pair => pair) }

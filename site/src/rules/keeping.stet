@@ -2,13 +2,14 @@
 import ./advice { Choice, keeps_canceled }
 import ./closing { Closings, can_close }
 import ./correction_ids { event_corrected_by }
+import ./decisions { Choices, Decided }
 import ./events { Event, has_succeeded }
 import ./incident { Incident }
 import ./offers { offers_in }
 import ./pool { Pool, events_by_id, is_same_event, joined, log_behind }
 import ./queue { Entry, entries }
-import ./repairs { Choices, Decided, Outcome }
 import ./subscription { Field }
+import ./verdicts { Outcome, results_of }
 
 // Why a choice for a failure can't be kept.
 pub type ChoiceLoss = gone | changed | succeeded | corrected
@@ -290,7 +291,7 @@ pub fn carry_over(pool: Pool, newer: Incident) -> Carryover {
   }
 
   claim if entries(newer, result.kept.choices) returns queue {
-    if (Decided { choices: result.kept.choices }).results(newer) returns results {
+    if results_of(newer, Decided { choices: result.kept.choices }) returns results {
       every account: Text {
         made = pool.decided.closings.get(account)
         is_kept = made is some(wanted)
@@ -333,7 +334,8 @@ pub fn carry_over(pool: Pool, newer: Incident) -> Carryover {
   lost_choices = pooled_choices_lost(pool, newer)
   choices = decided.choices.filter((id, _) => not lost_choices.has(id))
   queue = entries(newer, choices)
-  lost_closings = closings_lost(newer, queue, Decided { choices }.results(newer), decided.closings)
+  lost_closings =
+    closings_lost(newer, queue, results_of(newer, Decided { choices }), decided.closings)
   closings = decided.closings.filter((account, _) => not lost_closings.has(account))
   proof sizes_add_up(decided.choices, choices, lost_choices)
   proof sizes_add_up(decided.closings, closings, lost_closings)

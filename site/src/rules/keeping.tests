@@ -1,11 +1,13 @@
+import ./decisions { with_closing }
 import ./events { Delivery }
 import ./fixtures { cancellation, date_only, failed, more_seats, ok, signup, upgrade }
 import ./model
 import ./outages { Luck, Outage, Twist, closings_of, deliveries_of, whims_of }
 import ./pool { Tab }
 import ./queue { with_advice }
-import ./repairs { closing_list, repair_list, with_closing }
+import ./repairs { repair_list }
 import ./subscription { Change, Field, Patch, correction }
+import ./verdicts { closing_list }
 
 const start = ok("a", 1, signup)
 const lost_upgrade = failed("b", 2, upgrade("Team"))
@@ -99,7 +101,7 @@ fn closing_fate(wanted: [Field], newer: [Delivery]) -> (List<Patch>, Text?) {
   carryover = carried(Incident(counted_twice + [lost_upgrade]), decided, Incident(newer))
   loss = carryover.lost_closings.get("acme")
   if loss is none { expect carryover.kept.closings == decided.closings }
-  closings = closing_list(carryover.kept.results(Incident(newer)))
+  closings = closing_list(results_of(Incident(newer), carryover.kept))
   (closings.map(closing => closing.patch), loss.map(it => "{it.name}"))
 }
 
@@ -189,7 +191,7 @@ test "just what the plain model would keep is kept, and the rest is counted as l
   expect kept.closings == decided.closings.filter(
     (account, wanted) => model.keeps_closing(newer, kept.choices.keys(), steps, account, wanted)
   )
-  expect closing_list(kept.results(after)).size == kept.closings.size
+  expect closing_list(results_of(after, kept)).size == kept.closings.size
   expect carried(after, kept, after).kept == kept
 
   // Advice that she took is still the advice, or else she's told, and only once.

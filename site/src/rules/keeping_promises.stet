@@ -1,13 +1,15 @@
 // What's proved of the newer log's queue and list, once she has kept her decisions.
 import ./advice { Choice }
 import ./closing { can_close }
+import ./decisions { Decided }
 import ./events { has_succeeded }
 import ./incident { Incident }
 import ./keeping { can_keep_choice, carry_over }
 import ./pool { Pool, log_behind }
 import ./queue { entries }
-import ./repairs { Decided, Outcome, repair_list }
+import ./repairs { repair_list }
 import ./subscription { Field }
+import ./verdicts { Outcome, results_of }
 
 // Nothing that's counted as kept is idle. Each choice stands in the queue, and each replay and
 // substitute is on the list.
@@ -49,7 +51,7 @@ proof fn is_in_queue(earlier: Incident, newer: Incident, id: Str, choice: Choice
 // So is each closing correction.
 pub proof fn kept_closings_stand(pool: Pool, newer: Incident) {
   claim if carry_over(pool, newer) returns carryover {
-    if carryover.kept.results(newer) returns results {
+    if results_of(newer, carryover.kept) returns results {
       every account, _ in carryover.kept.closings {
         any outcome in results { outcome.account == account and outcome.closing is not none }
       }
@@ -58,8 +60,10 @@ pub proof fn kept_closings_stand(pool: Pool, newer: Incident) {
 
   if carry_over(pool, newer) returns carryover {
     kept = carryover.kept
-    if (Decided { choices: kept.choices }).results(newer) returns unclosed {
-      if kept.results(newer) returns results { closable_ones_stand(newer, kept, unclosed, results) }
+    if results_of(newer, Decided { choices: kept.choices }) returns unclosed {
+      if results_of(newer, kept) returns results {
+        closable_ones_stand(newer, kept, unclosed, results)
+      }
     }
   }
 }
@@ -70,8 +74,8 @@ proof fn closable_ones_stand(
   unclosed: [Outcome],
   results: [Outcome],
 ) {
-  require (Decided { choices: kept.choices }).results(newer) == unclosed
-  require kept.results(newer) == results
+  require results_of(newer, Decided { choices: kept.choices }) == unclosed
+  require results_of(newer, kept) == results
   require every account, wanted in kept.closings {
     any outcome in unclosed {
       outcome.account == account

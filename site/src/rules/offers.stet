@@ -1,10 +1,11 @@
 // Which accounts are offered a closing correction, and which of them "Close them all" takes.
 import ./closing { Closings, can_close, closable }
+import ./decisions { Decided }
 import ./incident { Incident }
 import ./queue { Entry, entries }
 import ./renewals { is_renewed_after_canceling }
-import ./repairs { Decided, Outcome }
 import ./subscription { Field }
+import ./verdicts { Outcome, results_of }
 
 pub data Offer { account: Text, fields: List<Field>, is_left_to_her: Bool }
 
@@ -78,7 +79,7 @@ pub fn after_closing_all(incident: Incident, decided: Decided) -> Decided {
 
   // It closes all that it can of each account that's offered one and isn't hers, and no other.
   claim if entries(incident, decided.choices) returns queue {
-    if decided.results(incident) returns results {
+    if results_of(incident, decided) returns results {
       every outcome in results {
         account = outcome.account
         own = entries_of(queue, account)
@@ -92,7 +93,7 @@ pub fn after_closing_all(incident: Incident, decided: Decided) -> Decided {
     }
   }
 
-  offers = offers_in(incident, entries(incident, decided.choices), decided.results(incident))
+  offers = offers_in(incident, entries(incident, decided.choices), results_of(incident, decided))
   Decided { ..decided, closings: with_offers_taken(decided.closings, offers) }
 }
 

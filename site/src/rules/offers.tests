@@ -18,7 +18,7 @@ test "closing them all adds the model's to each account that it doesn't leave to
   after = after_closing_all(incident, before)
   expect after.choices == before.choices and after_closing_all(incident, after) == after
   steps = repair_list(incident, before.choices)
-  for position, outcome in before.results(incident) {
+  for position, outcome in results_of(incident, before) {
     account = outcome.account
     own = entries(incident, before.choices).filter(it => it.failure.event.account == account)
     patch = model.closing(log, model.after_running(log, steps, account), account)
@@ -26,7 +26,7 @@ test "closing them all adds the model's to each account that it doesn't leave to
       and not patch.is_empty()
       and own.all(entry => entry.choice is some(choice) and choice == entry.advice.choice)
       and model.renewed_after_canceling(log, account).is_empty()
-    closed = after.results(incident)[position]
+    closed = results_of(incident, after)[position]
     if is_taken { expect closed.closing?.patch == patch } else { expect closed == outcome }
   }
 }

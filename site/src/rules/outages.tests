@@ -3,12 +3,12 @@
 import time
 import ./advice { Choice }
 import ./closing { Closings }
+import ./decisions { Choices }
 import ./events { Delivery }
 import ./fixtures {
   cancellation, date_only, minute, minutes_a_day, missed_payment, month, more_seats, ok,
   reactivation, renewal, signup, untimed, upgrade,
 }
-import ./repairs { Choices }
 import ./subscription { Change, Field, Patch, Status, correction }
 import ../log/cells { write_seats }
 

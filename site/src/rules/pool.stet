@@ -1,8 +1,8 @@
 // A tab that has failed to save goes its own way, so a change of log may have two tabs' decisions
 // to allow for. This makes one set of them.
+import ./decisions { Decided }
 import ./events { Event }
 import ./incident { Incident }
-import ./repairs { Decided }
 
 // A log, and what one tab has decided about it.
 pub data Tab { incident: read Incident, decided: Decided }

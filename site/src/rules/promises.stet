@@ -1,12 +1,13 @@
 // What's proved of the repair list that she runs. Each rule here ties several functions together.
 import ./advice { change_for, keeps_canceled }
+import ./decisions { Choices }
 import ./events { have_distinct_ids }
 import ./incident { Incident }
 import ./mending { all_the_advice_mends, is_sure_to_mend, takes_all_advice }
 import ./queue {
   Entry, are_advised_in_turn, are_in_turn, changes_for, entries, expected_after, with_advice,
 }
-import ./repairs { Choices, Repair, Sending, after_running, repair_list, sendings, would_revive }
+import ./repairs { Repair, Sending, after_running, repair_list, sendings, would_revive }
 import ./subscription { Field, Subscription }
 
 // Each step of the list finds its account in just the state that the queue showed for its failure.

@@ -2,12 +2,13 @@
 import ./advice {
   Advice, Choice, advise, change_for, keeps_canceled, makes_up_for, revives, state_after,
 }
-import ./events { Event, have_distinct_ids }
+import ./decisions { Choices }
+import ./events { have_distinct_ids }
 import ./incident { Failure, Incident }
 import ./mending { is_sure_to_mend }
 import ./promises { added_steps_never_revive, advised_list_mends }
 import ./renewals { DoubtfulRenewal, is_renewed_after_canceling }
-import ./repairs { Choices, Decided, after_running, foresee, repair_list, would_revive }
+import ./repairs { after_running, repair_list, would_revive }
 import ./subscription { Change, Field, Patch, Subscription, applied }
 
 pub type Entry {
@@ -267,25 +268,4 @@ fn choices_of(queue: [Entry]) -> Choices {
   }
 
   all
-}
-
-// The values that this choice leaves wrong, but that the advice for the account's undecided
-// failures would go on to mend.
-pub fn left_to_others(
-  incident: Incident,
-  take choices: Choices,
-  event: Event,
-  choice: Choice,
-) -> List<Field> {
-  choices[event.id] = choice
-  if not incident.failures.any(
-    it => it.event.account == event.account and not choices.has(it.event.id)
-  ) {
-    return []
-  }
-
-  eventually = foresee(incident, Decided { choices: with_advice(incident, choices) }, event, choice)
-  for_now = foresee(incident, Decided { choices }, event, choice)
-  for_now.final.differences(for_now.proper)
-    .filter(field => eventually.final.agrees_on(field, eventually.proper))
 }

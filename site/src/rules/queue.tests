@@ -1,8 +1,9 @@
 import ./events { Delivery }
 import ./fixtures { cancellation, failed, month, more_seats, ok, renewal, signup }
 import ./outages { Deed, change_of }
-import ./repairs { outcomes, repair_list }
+import ./repairs { repair_list }
 import ./subscription { Patch }
+import ./verdicts { outcomes }
 
 test "an earlier decision changes the advice for a later failure" {
   incident = Incident([

@@ -1,22 +1,11 @@
-// Turns decisions into the repair list, and judges each account by what that list would leave.
+// Turns her choices into the steps of the repair list, and says what running those would do.
 import time
 import ./advice { Choice, change_for }
-import ./closing { Closing, Closings, closes, closing_for }
 import ./correction_ids { event_corrected_by, unused_substitute_prefix }
+import ./decisions { Choices }
 import ./events { Event, are_in_time_order, has_succeeded, have_distinct_ids }
-import ./history { History }
 import ./incident { Failure, Incident }
-import ./subscription {
-  Change, Field, Patch, Status, Subscription, applied, brings_back, correction,
-}
-
-// What has been chosen for each failure, by its event's id.
-pub type Choices = Map<Text, Choice>
-
-// All that she has decided about a log. Undo goes back over it as one.
-pub data Decided { choices: Choices = Map(), closings: Closings = Map() }
-
-pub fn Decided.count(self) -> Int { @choices.size + @closings.size }
+import ./subscription { Change, Status, Subscription, applied, brings_back }
 
 pub type Repair {
   // The id to send it under. A replay keeps the event's own, and a correction has a new one.
@@ -135,176 +124,4 @@ pub spec fn would_revive(incident: Incident, earlier: [Repair], step: Repair) ->
           or other.is_date_only and time.date(other.happened) == time.date(step.event.happened))
         and (other.change.kind == :canceled or other.change.patch.status == Status.canceled)
     }
-}
-
-pub table Verdict | label: Str {
-  differs         | "Still differs"
-  repaired        | "Repaired"
-  already_right   | "Already right"
-}
-
-// Where an account stands once its repairs have run, and then its closing correction.
-pub type Outcome {
-  pub readonly account: Text,
-  pub readonly present: Subscription,
-  pub readonly repairs: List<Repair>,
-  pub readonly unclosed: Subscription,
-  pub readonly closing: Closing?,
-  pub readonly final: Subscription,
-  pub readonly proper: Subscription,
-  pub readonly verdict: Verdict,
-}
-  claim @unclosed == applied(@present, @repairs.map(repair => repair.change))
-  claim if @closing is some(closing) {
-    closing.account == @account and @final == @unclosed.after(correction(closing.patch))
-  } else {
-    @final == @unclosed
-  }
-  claim (@verdict == :differs) == (@final != @proper)
-  claim (@verdict == :already_right) == (@present == @proper and @final == @proper)
-
-// Its closing correction sets just those of the values that she wants that it can, under a new id.
-spec fn is_closed_as_wanted(
-  incident: Incident,
-  history: History,
-  closings: Closings,
-  outcome: Outcome,
-) -> Bool {
-  wanted = closings.get(outcome.account) else return outcome.closing is none
-  closes(history, outcome.unclosed, wanted, outcome.closing?.patch else Patch {})
-    and (if outcome.closing is some(closing) { not incident.ids.has(closing.id) })
-}
-
-fn judge(
-  incident: Incident,
-  history: History,
-  take repairs: List<Repair>,
-  closings: Closings,
-) -> Outcome {
-  claim result.account == history.account and result.repairs == repairs
-  claim result.present == history.present and result.proper == history.proper
-  claim is_closed_as_wanted(incident, history, closings, result)
-
-  (account, present, proper) = (history.account, history.present, history.proper)
-  unclosed = present.after_all(repairs.map(repair => repair.change))
-  closing: Closing? = if closings.get(account) is some(wanted) {
-    closing_for(history, unclosed, wanted, incident.ids)
-  } else {
-    none
-  }
-
-  final = if closing is some(it) { unclosed.after(correction(it.patch)) } else { unclosed }
-  verdict: Verdict = if final != proper {
-    :differs
-  } else if present != proper {
-    :repaired
-  } else {
-    :already_right
-  }
-
-  Outcome { account, present, repairs, unclosed, closing, final, proper, verdict }
-}
-
-pub fn outcomes(
-  incident: Incident,
-  repairs: [Repair],
-  closings: Closings = Map(),
-) -> List<Outcome> {
-  claim result.map(outcome => outcome.account) == incident.histories.keys()
-  claim every outcome in result {
-    outcome.present == incident.histories[outcome.account].present
-      and outcome.proper == incident.histories[outcome.account].proper
-      and outcome.repairs == repairs.filter(repair => repair.event.account == outcome.account)
-  }
-
-  claim every outcome in result {
-    is_closed_as_wanted(incident, incident.histories[outcome.account], closings, outcome)
-  }
-
-  by_account = repairs.group_by(repair => repair.event.account)
-  incident.histories.keys().map(
-    account => judge(
-      incident,
-      incident.histories[account],
-      by_account.get(account) else [],
-      closings,
-    )
-  )
-}
-
-// The end of the list, which follows all of `repair_list`.
-pub fn closing_list(results: [Outcome]) -> List<Closing> {
-  claim is_permutation(result, results.filter_map(outcome => outcome.closing))
-  claim result.is_sorted_by(closing => closing.account)
-
-  results.filter_map(outcome => outcome.closing).sorted_by(closing => closing.account)
-}
-
-pub fn Decided.results(self, incident: Incident) -> List<Outcome> {
-  outcomes(incident, repair_list(incident, @choices), @closings)
-}
-
-// Makes a choice, or clears it. The page and its previews both go through this.
-pub fn with_choice(take decided: Decided, event: Event, choice: Choice?) -> Decided {
-  claim result.choices.get(event.id) == choice
-  claim every other: Text {
-    if other != event.id {
-      result.choices.get(other) == (old decided).choices.get(other)
-    }
-  }
-
-  // A change removes its account's closing correction, and no other.
-  claim every account: Text {
-    if account == event.account and (old decided).choices.get(event.id) != choice {
-      not result.closings.has(account)
-    } else {
-      result.closings.get(account) == (old decided).closings.get(account)
-    }
-  }
-
-  if decided.choices.get(event.id) == choice { return decided }
-  _ = decided.closings.swap_remove(event.account)
-  if choice is some(made) {
-    decided.choices[event.id] = made
-  } else {
-    _ = decided.choices.swap_remove(event.id)
-  }
-
-  decided
-}
-
-// Where a failure's account would stand with this choice, and the other decisions as they are.
-pub fn foresee(incident: Incident, take decided: Decided, event: Event, choice: Choice) -> Outcome {
-  // It's the very outcome that the account has once the choice is made.
-  claim result.account == event.account
-  claim if with_choice(old decided, event, choice).results(incident) returns all { all.has(result) }
-
-  outcome_of(incident, with_choice(decided, event, choice), event.account)
-}
-
-// Adds a closing correction. The page and its preview both go through this.
-pub fn with_closing(take decided: Decided, account: Str, wanted: [Field]) -> Decided {
-  decided.closings[account] = wanted
-  decided
-}
-
-// Where an account would stand with a closing correction for these values.
-pub fn foresee_closing(
-  incident: Incident,
-  take decided: Decided,
-  account: Str,
-  wanted: [Field],
-) -> Outcome {
-  claim result.account == account
-  claim if with_closing(old decided, account, wanted).results(incident) returns all {
-    all.has(result)
-  }
-
-  outcome_of(incident, with_closing(decided, account, wanted), account)
-}
-
-fn outcome_of(incident: Incident, decided: Decided, account: Str) -> Outcome {
-  steps = repair_list(incident, decided.choices)
-  repairs = steps.filter(repair => repair.event.account == account)
-  judge(incident, incident.histories[account], repairs, decided.closings)
 }

@@ -5,8 +5,9 @@ import ./incident { Incident }
 import ./model
 import ./outages { Outage, deliveries_of }
 import ./queue { with_advice }
-import ./repairs { Repair, outcomes, repair_list }
+import ./repairs { Repair, repair_list }
 import ./subscription { Change, Field, Patch, Seats, correction }
+import ./verdicts { outcomes }
 
 type Run = succeeds | fails_again | is_skipped
 

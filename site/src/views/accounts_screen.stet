@@ -3,8 +3,8 @@ import fields
 import extra/data_table { DataTable, column }
 import ./account_dialog { AccountDialog }
 import ../desk
-import ../rules/repairs { Outcome }
 import ../rules/subscription { Field, Subscription }
+import ../rules/verdicts { Outcome }
 import ../words
 
 data Line { account: Text, verdict: Text, repairs: Int, position: Int }

@@ -4,8 +4,8 @@ import ./state_list { StateList, VerdictLine }
 import ../deciding
 import ../desk
 import ../rules/advice { Choice }
-import ../rules/queue { Entry, left_to_others }
-import ../rules/repairs { foresee }
+import ../rules/previews { foresee, left_to_others }
+import ../rules/queue { Entry }
 import ../rules/subscription { Field }
 import ../selection
 import ../words

@@ -3,7 +3,7 @@ import widgets/dialog
 import ./state_list { StateList, VerdictLine }
 import ../causes
 import ../desk
-import ../rules/repairs { foresee_closing }
+import ../rules/previews { foresee_closing }
 import ../rules/subscription { Field }
 import ../words
 

@@ -5,7 +5,7 @@ import widgets/dialog
 import ./progress { Tally }
 import ../desk
 import ../rules/offers { after_closing_all }
-import ../rules/repairs { Outcome }
+import ../rules/verdicts { Outcome, results_of }
 import ../words
 
 data Line { account: Text, changes: Text }
@@ -20,7 +20,7 @@ fn line_for(outcome: Outcome) -> Line {
 }
 
 pub view ClosingPreview(on.close) {
-  live results = after_closing_all(desk.incident, desk.decided).results(desk.incident)
+  live results = results_of(desk.incident, after_closing_all(desk.incident, desk.decided))
   live taken =
     Set.of(desk.offers.filter(offer => not offer.is_left_to_her).map(offer => offer.account))
   live closed = @results.filter(it => @taken.has(it.account)).sorted_by(it => it.account)

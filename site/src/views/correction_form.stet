@@ -5,8 +5,8 @@ import ./state_list { StateList, VerdictLine }
 import ../deciding
 import ../desk
 import ../log/cells
+import ../rules/previews { foresee }
 import ../rules/queue { Entry }
-import ../rules/repairs { foresee }
 import ../rules/subscription { Patch, Seats, Status }
 
 // The seats are kept as they're typed, since a sign changes their meaning.

@@ -1,8 +1,9 @@
 // The danger in one picture, for the first screen. It's worked out as any other log would be.
 import ./timeline { Timeline }
 import ../log/reading { read_log }
+import ../rules/decisions { Decided }
 import ../rules/incident { Incident }
-import ../rules/repairs { Decided, foresee }
+import ../rules/previews { foresee }
 
 const example_log = """
   id,time,account,type,result,plan

@@ -5,8 +5,8 @@ import ./correction_form { CorrectionForm }
 import ./timeline { Timeline }
 import ../desk
 import ../rules/advice { Choice }
+import ../rules/previews { foresee }
 import ../rules/queue { Entry }
-import ../rules/repairs { foresee }
 import ../selection
 import ../words
 

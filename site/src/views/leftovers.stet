@@ -7,7 +7,7 @@ import ./closing_preview { ClosingPreview }
 import ../causes
 import ../desk
 import ../exports
-import ../rules/repairs { Outcome }
+import ../rules/verdicts { Outcome }
 
 pub view Leftovers() {
   var opened: Text? = none

@@ -2,8 +2,9 @@
 import icons { Icon }
 import widgets/dialog
 import ../desk
+import ../rules/decisions { Decided }
 import ../rules/queue { after_taking_all }
-import ../rules/repairs { Decided, Outcome, Verdict }
+import ../rules/verdicts { Outcome, Verdict, results_of }
 import ../screens
 import ../words
 
@@ -35,10 +36,11 @@ pub view Progress() {
   </section>
 }
 
-const verdicts: List<Verdict> = [:already_right, :repaired, :differs]
+const tally_order: List<Verdict> = [:already_right, :repaired, :differs]
 
 pub view Tally(results: [Outcome]) {
-  counts = verdicts.map(verdict => (verdict, results.count(outcome => outcome.verdict == verdict)))
+  counts =
+    tally_order.map(verdict => (verdict, results.count(outcome => outcome.verdict == verdict)))
 
   <div class="tally">
     <ul aria-label="Accounts">
@@ -66,7 +68,7 @@ table tally_label(verdict: Verdict, count: Int) -> Str {
 
 view AdvicePreview(on.close) {
   live advised = after_taking_all(desk.incident, desk.choices)
-  live results = Decided { ..desk.decided, choices: @advised }.results(desk.incident)
+  live results = results_of(desk.incident, Decided { ..desk.decided, choices: @advised })
   live new_verbs = @advised
     .filter((id, _) => not desk.choices.has(id))
     .values()

@@ -1,7 +1,7 @@
 // A subscription's values, with each one that differs from the proper order marked.
 import icons { Icon }
-import ../rules/repairs { Outcome }
 import ../rules/subscription { Field, Subscription }
+import ../rules/verdicts { Outcome }
 import ../words
 
 // `awaited` are the fields that another failure has yet to put right.

@@ -2,7 +2,7 @@
 // landed. A line that crosses others is an event landing on top of later ones.
 import ../rules/events { Event }
 import ../rules/history { History, is_history }
-import ../rules/repairs { Outcome }
+import ../rules/verdicts { Outcome }
 import ../tracks { Band, Landing, lay_out }
 import ../words
 

@@ -4,12 +4,13 @@ import test_tabs { BrowserTab, css }
 import ./helpers { open_log }
 import ../exports
 import ../rules/advice { Choice }
+import ../rules/decisions { Choices }
 import ../rules/events { Delivery }
 import ../rules/incident { Incident }
 import ../rules/model
 import ../rules/outages { Twist, csv_of, deliveries_of }
 import ../rules/queue { Entry, entries }
-import ../rules/repairs { Choices, repair_list }
+import ../rules/repairs { repair_list }
 import ../rules/subscription { Field, Subscription }
 import ../words
 
