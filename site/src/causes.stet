@@ -1,6 +1,6 @@
 // Why an account might still differ from its proper order, in sentences.
 import ./rules/closing { closable, obstacle }
-import ./rules/history { History, is_history }
+import ./rules/history { History }
 import ./rules/queue { Entry }
 import ./rules/verdicts { Outcome }
 import ./words
@@ -39,7 +39,7 @@ pub fn likely_causes(history: History, entries: [Entry]) -> List<Text> {
 
   for event in history.overtaken() { found.push("{event.id} was applied after later events.") }
   for event in history.events {
-    if event.successes > 0 and not is_history(event.change) {
+    if event.successes > 0 and event.change.is_correction() {
       found.push("{event.id} is an earlier correction.")
     }
   }

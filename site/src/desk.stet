@@ -6,7 +6,7 @@ import ./log/reading { Reading, read_log }
 import ./rules/advice { Choice }
 import ./rules/closing { Closings }
 import ./rules/decisions { Choices, Decided, with_choice, with_closing }
-import ./rules/doubts { doubts_in }
+import ./rules/doubtful_accounts { doubtful_accounts_in }
 import ./rules/events { Event }
 import ./rules/incident { Incident }
 import ./rules/keeping { Carryover, carry_over }
@@ -57,7 +57,7 @@ pub live repair_steps = repair_list(@incident, @choices)
 pub live outcomes = verdicts.outcomes(@incident, @repair_steps, @decided.closings)
 pub live closing_steps = closing_list(@outcomes)
 pub live offers = offers_in(@incident, @entries, @outcomes)
-pub live doubts = doubts_in(@incident, @entries, @outcomes)
+pub live doubtful_accounts = doubtful_accounts_in(@incident, @entries, @outcomes)
 
 fn incident_in(found: Reading) -> Incident {
   Incident(if found.is_usable() { found.deliveries } else { [] }, left_out_ids: found.left_out_ids)

@@ -1,7 +1,7 @@
 // Lays out an account's two histories in columns, for the timeline to draw: the proper order on
 // one track, and on the other what was applied, followed by the repairs.
 import ./rules/closing { Closing }
-import ./rules/history { History, is_history }
+import ./rules/history { History }
 import ./rules/repairs { Repair }
 import ./rules/subscription { Change, Status, Subscription, correction }
 
@@ -39,7 +39,7 @@ pub fn lay_out(
   var column_of = Map<Text, Int>(), proper = List<(Int, Change)>()
   for column, event in history.events {
     column_of[event.id] = column
-    if is_history(event.change) { proper.push((column, event.change)) }
+    if not event.change.is_correction() { proper.push((column, event.change)) }
   }
 
   var landings = past_landings(history, column_of)

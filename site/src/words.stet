@@ -94,7 +94,7 @@ pub table headline(choice: Choice) -> Str {
 const comeback_caution =
   " Check that the customer came back, and wasn't billed only because this was lost."
 
-pub fn doubt(pair: DoubtfulRenewal) -> Text {
+pub fn doubtful_renewal(pair: DoubtfulRenewal) -> Text {
   "a renewal, {pair.renewal.id}, after the cancellation {pair.cancellation.id}"
 }
 

@@ -30,15 +30,15 @@ data Content { account: Text?, change: Change? }
 // A saved log may be older than closing corrections, and so have their ids for other things.
 pub fn read_log(text: Str, is_saved: Bool = false) -> Reading {
   var reading = Reading {}, first_lines = Map<Text, (Size, Content)>()
-  var doubts = Set<Text>()
+  var reported = Set<Text>()
   sheet = sheet_in(text, edit reading.problems)
   for row in sheet.rows {
     reading.add(row, is_saved, edit first_lines) catch e {
       match e {
         Unreadable(it) => reading.problems.push(Problem { line: row.line, message: it.message })
         // It's about a whole column, so once is enough.
-        Unclear(it) => if not doubts.has(it.message) {
-          doubts.add(it.message)
+        Unclear(it) => if not reported.has(it.message) {
+          reported.add(it.message)
           reading.problems.push(Problem { line: row.line, message: it.message })
         }
       }

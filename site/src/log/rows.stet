@@ -28,7 +28,7 @@ pub data Row {
   line: Size,
   cells: Map<Text, Text> = Map(),
   // Why a cell can't be trusted, by its name. That only matters if it's read.
-  doubts: Map<Text, Text> = Map(),
+  faults: Map<Text, Text> = Map(),
 }
 
 // Reading a cell would take a guess, and a wrong one could hide a success or a cancellation.
@@ -39,7 +39,7 @@ pub fn Row.get(self, column: Column) -> Text? {
   own = @among(column.names)
   names = if own.is_empty() { @among(column.stand_ins) } else { own }
   name = try names.first()
-  if @doubts.get(name) is some(message) { fail Unclear { message } }
+  if @faults.get(name) is some(message) { fail Unclear { message } }
   if names.first_where(other => @contradicts(other, name)) is some(rival) {
     fail Unclear {
       message: "Either {name} or {rival} could be the {column.title()}. Rename the one that isn't.",
@@ -69,25 +69,25 @@ pub fn Sheet.ignores(self, name: Str) -> Bool {
   better = column.names.words().list()
   if better.any(it => it == name) or not better.any(it => @headings.has(it)) { return false }
   not @rows.any(
-    row => row.cells.has(name) and row.among(column.names).is_empty() and not row.doubts.has(name)
+    row => row.cells.has(name) and row.among(column.names).is_empty() and not row.faults.has(name)
   )
 }
 
 // Once any line shows that a stand-in means something else, it can't stand in on another.
-fn doubt_stand_ins(edit rows: [Row]) {
-  var doubts = Map<Text, Text>()
+fn distrust_stand_ins(edit rows: [Row]) {
+  var faults = Map<Text, Text>()
   for row in rows {
     for column in Column.all {
       name = row.among(column.names).first() else continue
       for stand_in in row.among(column.stand_ins) {
-        if doubts.has(stand_in) or not row.contradicts(stand_in, name) { continue }
-        doubts[stand_in] = "It has {stand_in} but no {name}, which line {row.line} goes by."
+        if faults.has(stand_in) or not row.contradicts(stand_in, name) { continue }
+        faults[stand_in] = "It has {stand_in} but no {name}, which line {row.line} goes by."
       }
     }
   }
 
   for edit row in rows {
-    for name, doubt in doubts { row.doubts[name] = doubt }
+    for name, fault in faults { row.faults[name] = fault }
   }
 }
 
@@ -111,7 +111,7 @@ pub fn sheet_in(text: Str, edit problems: List<Problem>) -> Sheet {
     }
   }
 
-  doubt_stand_ins(edit sheet.rows)
+  distrust_stand_ins(edit sheet.rows)
   sheet
 }
 
@@ -196,9 +196,9 @@ fn json_row(text: Str, line: Size, edit headings: Map<Text, Text>) -> Row {
     }
 
     if not value.has_value() { continue }
-    if row.cells.has(name) { row.doubts[name] = named_twice(name) }
+    if row.cells.has(name) { row.faults[name] = named_twice(name) }
     if value.value() is not :text(_) | :number(_) {
-      row.doubts[name] = "Its {name} isn't text or a number."
+      row.faults[name] = "Its {name} isn't text or a number."
     }
 
     row.cells[name] = if value.as_text() is some(cell) { cell.trim() } else { value.json() }

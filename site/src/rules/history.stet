@@ -2,8 +2,8 @@
 import ./events { Delivery, Event, are_in_time_order }
 import ./owed { first_owed, is_first_owed }
 import ./renewals { DoubtfulRenewal, first_doubtful_renewal, is_first_doubtful }
-import ./restoring { history_of, is_restored_in_turn, restored_in_turn }
-import ./subscription { Change, Subscription, applied }
+import ./restoring { is_restored_in_turn, restored_in_turn, without_corrections }
+import ./subscription { Subscription, applied }
 
 pub type History {
   pub readonly account: Text,
@@ -22,10 +22,10 @@ pub type History {
   claim are_in_time_order(@events)
   claim @successes.is_sorted_by(delivery => delivery.processed)
   claim @present == applied(Subscription {}, @successes.map(delivery => delivery.change))
-  claim @proper == applied(Subscription {}, @events.map(event => event.change).filter(is_history))
+  claim @proper == applied(Subscription {}, without_corrections(@events))
   claim is_restored_in_turn(@events, @restored) and @restored[@events.size] == @proper
   claim @restored[0]
-    == applied(Subscription {}, history_of(@events.filter(event => event.successes > 0)))
+    == applied(Subscription {}, without_corrections(@events.filter(event => event.successes > 0)))
   claim is_first_owed(@events, @restored, @present.seats, @seats_owed_from)
   claim is_first_doubtful(@events, @successes, @doubtful_renewal)
 
@@ -53,15 +53,13 @@ pub fn History.new(account: Str, take events: List<Event>, deliveries: [Delivery
   }
 }
 
-// A correction from an earlier repair has changed the account, but it isn't something that the
-// customer did, so it has no say in what the account should hold.
-pub fn is_history(change: Change) -> Bool { change.kind != :corrected }
-
 // What these events give a new account, when each is applied once and in this order.
 pub fn state_from(events: [Event]) -> Subscription {
-  claim result == applied(Subscription {}, events.map(event => event.change).filter(is_history))
+  claim result == applied(Subscription {}, without_corrections(events))
 
-  Subscription {}.after_all(events.map(event => event.change).filter(is_history))
+  Subscription {}.after_all(
+    events.map(event => event.change).filter(change => not change.is_correction())
+  )
 }
 
 // The events that were applied only after one that happened later.
@@ -71,7 +69,7 @@ pub fn History.overtaken(self) -> List<Event> {
 
   var latest = 0, seen = Set<Text>(), late = List<Event>()
   for delivery in @successes {
-    if seen.has(delivery.id) or not is_history(delivery.change) { continue }
+    if seen.has(delivery.id) or delivery.change.is_correction() { continue }
     seen.add(delivery.id)
     position = position_of.get(delivery.id) else continue
     if position < latest { late.push(@events[position]) }

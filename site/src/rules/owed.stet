@@ -1,7 +1,7 @@
 // How many seats an account is still owed for a lost event. Writing a plan or a date twice does no
 // harm, but adding seats twice does, so this has to see what earlier repairs have made up for.
 import ./events { Event }
-import ./history { History, is_history }
+import ./history { History }
 import ./restoring { is_restored_in_turn }
 import ./subscription { Seats, Subscription }
 
@@ -9,7 +9,7 @@ fn touches_seats(event: Event) -> Bool { event.change.patch.seats != :shift(0) }
 
 // A correction that ran, or an event that ran after it had failed.
 fn is_repair(event: Event) -> Bool {
-  event.successes > 0 and (event.failures > 0 or not is_history(event.change))
+  event.successes > 0 and (event.failures > 0 or event.change.is_correction())
 }
 
 fn is_lost_seats(event: Event) -> Bool { event.successes == 0 and touches_seats(event) }

@@ -95,7 +95,7 @@ pub spec fn are_advised_in_turn(queue: [Entry]) -> Bool {
 // Whose undecided failures are given their advice.
 pub type Sweep = no_account | undoubted_accounts | every_account
 
-table reaches(sweep: Sweep, doubt: DoubtfulRenewal?) -> Bool {
+table reaches(sweep: Sweep, renewal: DoubtfulRenewal?) -> Bool {
   :every_account      | _    => true
   :undoubted_accounts | none => true
   _                   | _    => false

@@ -1,8 +1,7 @@
 // A renewal after a cancellation may be a customer who came back, or one who went on being billed.
 // If either event was lost, or the renewal found the subscription live, the log can't say which.
 import ./events { Delivery, Event }
-import ./history { is_history }
-import ./restoring { history_of }
+import ./restoring { without_corrections }
 import ./subscription { Subscription, applied }
 
 pub data DoubtfulRenewal { cancellation: Event, renewal: Event }
@@ -23,7 +22,7 @@ spec fn found_it_canceled(successes: [Delivery], id: Str) -> Bool {
 spec fn is_doubtful(earlier: [Event], event: Event, successes: [Delivery]) -> Bool {
   cancellation = last_cancellation(earlier) else return false
   event.change.kind == :renewed
-    and applied(Subscription {}, history_of(earlier)).is_canceled()
+    and applied(Subscription {}, without_corrections(earlier)).is_canceled()
     and (event.successes == 0
       or cancellation.successes == 0
       or not found_it_canceled(successes, event.id))
@@ -75,7 +74,7 @@ pub fn first_doubtful_renewal(events: [Event], successes: [Delivery]) -> Doubtfu
   was_canceled = first_findings(successes)
   var state = Subscription {}, latest: Event? = none
   for done, event in events {
-    invariant state == applied(Subscription {}, history_of(events[..done]))
+    invariant state == applied(Subscription {}, without_corrections(events[..done]))
     invariant latest == last_cancellation(events[..done])
     invariant not is_renewed_after_canceling(events[..done], successes)
 
@@ -87,7 +86,7 @@ pub fn first_doubtful_renewal(events: [Event], successes: [Delivery]) -> Doubtfu
     }
 
     if event.change.kind == :canceled { latest = event }
-    if is_history(event.change) { state = state.after(event.change) }
+    if not event.change.is_correction() { state = state.after(event.change) }
   }
 
   none

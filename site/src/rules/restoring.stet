@@ -1,10 +1,9 @@
 // Puts an account's lost events back one at a time, which shows what each of them is worth.
 import ./events { Event }
-import ./history { is_history }
 import ./subscription { Change, Field, Subscription, applied, gives, is_known }
 
-pub spec fn history_of(events: [Event]) -> [Change] {
-  events.map(event => event.change).filter(is_history)
+pub spec fn without_corrections(events: [Event]) -> [Change] {
+  events.map(event => event.change).filter(change => not change.is_correction())
 }
 
 // Only a lost event makes a difference, and it can give a value but never make one unknown.
@@ -13,7 +12,8 @@ pub spec fn is_restored_in_turn(events: [Event], restored: [Subscription]) -> Bo
     (without_it, with_it) = (restored[position], restored[position + 1])
     (event.successes == 0 or with_it == without_it) and every field: Field {
       is_known(with_it, field)
-        == (is_known(without_it, field) or is_history(event.change) and gives(event.change, field))
+        == (is_known(without_it, field)
+          or not event.change.is_correction() and gives(event.change, field))
     }
   }
 }
@@ -22,8 +22,8 @@ pub spec fn is_restored_in_turn(events: [Event], restored: [Subscription]) -> Bo
 pub fn restored_in_turn(events: [Event]) -> List<Subscription> {
   claim is_restored_in_turn(events, result)
   claim result[0]
-    == applied(Subscription {}, history_of(events.filter(event => event.successes > 0)))
-  claim result[events.size] == applied(Subscription {}, history_of(events))
+    == applied(Subscription {}, without_corrections(events.filter(event => event.successes > 0)))
+  claim result[events.size] == applied(Subscription {}, without_corrections(events))
 
   var found: List<Subscription> = [state_restored(events, 0)]
   for position, event in events {
@@ -49,7 +49,7 @@ fn state_restored(events: [Event], cut: Size) -> Subscription {
   for position, event in events {
     invariant state == applied(Subscription {}, counted(events[..position], cut))
 
-    if is_history(event.change) and (position < cut or event.successes > 0) {
+    if not event.change.is_correction() and (position < cut or event.successes > 0) {
       state = state.after(event.change)
     }
   }
@@ -58,7 +58,7 @@ fn state_restored(events: [Event], cut: Size) -> Subscription {
 }
 
 spec fn counts(event: Event, position: Int, cut: Int) -> Bool {
-  is_history(event.change) and (position < cut or event.successes > 0)
+  not event.change.is_correction() and (position < cut or event.successes > 0)
 }
 
 spec fn counted(events: [Event], cut: Int) -> [Change] {
@@ -86,8 +86,8 @@ proof fn success_counts_anyway(events: [Event], cut: Int) {
 
 proof fn counts_at_the_ends(events: [Event], end: Int) {
   require end >= events.size
-  claim counted(events, 0) == history_of(events.filter(event => event.successes > 0))
-  claim counted(events, end) == history_of(events)
+  claim counted(events, 0) == without_corrections(events.filter(event => event.successes > 0))
+  claim counted(events, end) == without_corrections(events)
 
   if events.size > 0 { counts_at_the_ends(events[..events.size - 1], end) }
 }

@@ -84,6 +84,10 @@ pub data Change { kind: Kind, patch: Patch = Patch {} }
 
 pub fn correction(patch: Patch) -> Change { Change { kind: :corrected, patch } }
 
+// A correction from an earlier repair has changed the account, but it isn't something that the
+// customer did, so it has no say in what the account should hold.
+pub fn Change.is_correction(self) -> Bool { @kind == :corrected }
+
 pub fn Change.cancels(self) -> Bool { @kind == :canceled or @patch.status == Status.canceled }
 
 // A handler doesn't look at an event's date, which is what makes a late replay dangerous.

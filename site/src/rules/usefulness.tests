@@ -16,7 +16,7 @@ fn advised_result(log: [Delivery], account: Str) -> Subscription {
 // Whether the rule against reviving may keep the account canceled, though the proper order doesn't.
 fn may_stay_canceled(log: [Delivery], account: Str) -> Bool {
   events = model.first_lines(log).filter(event => event.account == account)
-  is_in_doubt = events.any(
+  is_held_back = events.any(
     lost => not model.went_through(log, lost.id)
       and events.any(
         other => other.id != lost.id
@@ -26,7 +26,7 @@ fn may_stay_canceled(log: [Delivery], account: Str) -> Bool {
       )
   )
   model.is_canceled(model.present(log, account))
-    and (is_in_doubt or not model.is_canceled(model.with_only_losses(log, account)))
+    and (is_held_back or not model.is_canceled(model.with_only_losses(log, account)))
 }
 
 // Whether a late or repeated success has put the seats out, and no repair has touched them since.

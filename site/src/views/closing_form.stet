@@ -33,7 +33,7 @@ pub view ClosingForm(account: Str, on.close) {
       </hgroup>
       if history.doubtful_renewal is some(pair) {
         <p class="alert warning caution">
-          "This account has {words.doubt(pair)}. Check that the customer came back."
+          "This account has {words.doubtful_renewal(pair)}. Check that the customer came back."
         </p>
       }
       <div class="values">

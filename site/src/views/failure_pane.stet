@@ -35,7 +35,7 @@ pub view FailurePane(entry: Entry) {
       <p class="alert warning caution">
         <span>
           <strong>"Check that the customer came back."</strong>
-          " This account has {words.doubt(pair)}, and may be billed by mistake."
+          " This account has {words.doubtful_renewal(pair)}, and may be billed by mistake."
         </span>
       </p>
     }

@@ -8,7 +8,7 @@ import ./account_dialog { AccountDialog }
 import ./leftovers { Leftovers }
 import ../desk
 import ../exports
-import ../rules/doubts { Doubt }
+import ../rules/doubtful_accounts { DoubtfulAccount }
 import ../rules/marks { marked }
 import ../rules/subscription { correction }
 import ../screens
@@ -106,7 +106,7 @@ view Warnings() {
       </span>
     </p>
   }
-  if not desk.doubts.is_empty() { <Doubts/> }
+  if not desk.doubtful_accounts.is_empty() { <DoubtfulAccounts/> }
   if @reviving > 0 {
     <p class="alert danger">
       "{@reviving.with_noun("step revives", "steps revive")} a subscription that was canceled later."
@@ -115,23 +115,23 @@ view Warnings() {
 }
 
 // Such an account may well be "Already right", so nothing else on this screen would name it.
-view Doubts() {
+view DoubtfulAccounts() {
   var opened: Text? = none
 
-  fn open(doubt: Doubt) {
-    if doubt.undecided is some(id) { screens.show_failure(id) } else { @opened = doubt.account }
+  fn open(named: DoubtfulAccount) {
+    if named.undecided is some(id) { screens.show_failure(id) } else { @opened = named.account }
   }
 
   <div class="alert warning doubts">
     <div>
       <strong>
-        "Check that {desk.doubts.size.with_noun("customer", "customers")} came back, or they may be billed by mistake."
+        "Check that {desk.doubtful_accounts.size.with_noun("customer", "customers")} came back, or they may be billed by mistake."
       </strong>
       <ul>
-        for doubt in desk.doubts row_height 24 {
+        for named in desk.doubtful_accounts row_height 24 {
           <li>
-            <button class="link" on.click={open(doubt)}>{doubt.account}</button>
-            " has {words.doubt(doubt.pair)}."
+            <button class="link" on.click={open(named)}>{named.account}</button>
+            " has {words.doubtful_renewal(named.pair)}."
           </li>
         }
       </ul>

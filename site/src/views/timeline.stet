@@ -1,7 +1,7 @@
 // An account's proper order above what was really applied, with a line from each event to where it
 // landed. A line that crosses others is an event landing on top of later ones.
 import ../rules/events { Event }
-import ../rules/history { History, is_history }
+import ../rules/history { History }
 import ../rules/verdicts { Outcome }
 import ../tracks { Band, Landing, lay_out }
 import ../words
@@ -62,7 +62,7 @@ view EventMark(event: Event, column: Int, is_marked: Bool) {
   <i class="dot proper" class.lost={is_lost} style.--start="{column}"></i>
   if is_lost {
     <span class="stub danger" style.--start="{column}">"Failed"</span>
-  } else if not is_history(event.change) {
+  } else if event.change.is_correction() {
     <span class="stub muted" style.--start="{column}">"Left out"</span>
   }
 }
@@ -73,7 +73,7 @@ view LandingMark(landing: Landing) {
     <div class="landing arrives-{landing.arrival.name}" style.--start="{landing.column}">
       <strong>{landing.arrival.label}</strong>
       <span>
-        if landing.change.kind == :corrected {
+        if landing.change.is_correction() {
           {words.patch_parts(landing.change.patch).join(", ")}
         } else {
           {landing.change.kind.label}

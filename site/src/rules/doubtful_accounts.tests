@@ -22,7 +22,7 @@ test "an account that was renewed after canceling is named while it's undecided 
   }
 
   results = results_of(incident, decided)
-  doubts = doubts_in(incident, entries(incident, decided.choices), results)
+  all_named = doubtful_accounts_in(incident, entries(incident, decided.choices), results)
   for outcome in results {
     account = outcome.account
     var final = model.after_running(log, repair_list(incident, decided.choices), account)
@@ -35,11 +35,11 @@ test "an account that was renewed after canceling is named while it's undecided 
 
     pair = model.renewed_after_canceling(log, account)
     is_named = not pair.is_empty() and (undecided is not none or not model.is_canceled(final))
-    own = doubts.filter(doubt => doubt.account == account)
+    own = all_named.filter(named => named.account == account)
     expect own.size == if is_named { 1 } else { 0 }
-    for doubt in own {
-      expect pair == [doubt.pair.cancellation.id, doubt.pair.renewal.id]
-      expect doubt.undecided == undecided?.id
+    for named in own {
+      expect pair == [named.pair.cancellation.id, named.pair.renewal.id]
+      expect named.undecided == undecided?.id
     }
   }
 }
