@@ -52,7 +52,7 @@ pub live is_open = @reading.is_usable()
 pub live incident = incident_in(@reading)
 pub live entries = queue.entries(@incident, @choices)
 pub live undecided = @entries.count(entry => entry.choice is none)
-pub live left_to_her = @entries.filter(entry => entry.is_left_to_her())
+pub live skipped_by_take_all = @entries.filter(entry => entry.is_skipped_by_take_all())
 pub live repair_steps = repair_list(@incident, @choices)
 pub live outcomes = verdicts.outcomes(@incident, @repair_steps, @decided.closings)
 pub live closing_steps = closing_list(@outcomes)

@@ -12,7 +12,7 @@ import ./rules/verdicts { closing_list, outcomes }
 
 test "once the script has run, the new log shows what was promised and needs nothing more" {
   before = Incident(read_log(sample_log()).deliveries)
-  repairs = repair_list(before, with_advice(before, Map()))
+  repairs = repair_list(before, with_advice(before, Map(), :every_account))
   promised = outcomes(before, repairs).map(outcome => (outcome.final, outcome.proper))
 
   ran = read_log(
@@ -21,12 +21,12 @@ test "once the script has run, the new log shows what was promised and needs not
   expect ran.is_usable() and ran.deliveries.size == repairs.size
   after = Incident(before.log + ran.deliveries)
   expect outcomes(after, []).map(outcome => (outcome.present, outcome.proper)) == promised
-  expect repair_list(after, with_advice(after, Map())).is_empty()
+  expect repair_list(after, with_advice(after, Map(), :every_account)).is_empty()
 }
 
 test "the script has each step of the list, in order, under its id" (outage: Outage) {
   incident = Incident(deliveries_of(outage))
-  repairs = repair_list(incident, with_advice(incident, whims_of(outage)))
+  repairs = repair_list(incident, with_advice(incident, whims_of(outage), :every_account))
   ran = read_log(
     repair_script(repairs).replace("}\n", `,"time":"2027-01-09","result":"ok"}` + "\n")
   )

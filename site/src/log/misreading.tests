@@ -12,7 +12,7 @@ fn answer_to(lines: [Text]) -> List<Text> {
   }
 
   incident = Incident(reading.deliveries)
-  repair_list(incident, with_advice(incident, Map())).map(step => step.id)
+  repair_list(incident, with_advice(incident, Map(), :every_account)).map(step => step.id)
 }
 
 test "a line's own id doesn't hide that its event has succeeded" {

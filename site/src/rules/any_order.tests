@@ -17,7 +17,7 @@ fn list_starting_with(id: Str, log: [Delivery]) -> List<Repair> {
     if entry.id() == id { choices[id] = entry.advice.choice }
   }
 
-  repair_list(incident, with_advice(incident, choices))
+  repair_list(incident, with_advice(incident, choices, :every_account))
 }
 
 test "a replay isn't advised if the advice for an earlier failure would make it a revival" {
@@ -50,7 +50,7 @@ test "advice that's taken in any order gives the list that taking it all at once
 ) {
   incident = Incident(deliveries_of(outage))
   var choices = whims_of(outage)
-  at_once = repair_list(incident, with_advice(incident, choices))
+  at_once = repair_list(incident, with_advice(incident, choices, :every_account))
   for pick in picks {
     undecided = entries(incident, choices).filter(entry => entry.choice is none)
     if undecided.is_empty() { break }

@@ -22,7 +22,7 @@ test "the queue has each event that failed, in order of time and then of the log
 test "whatever is decided, no step repeats an event that has succeeded" (outage: Outage) {
   log = deliveries_of(outage)
   incident = Incident(log)
-  steps = repair_list(incident, with_advice(incident, whims_of(outage)))
+  steps = repair_list(incident, with_advice(incident, whims_of(outage), :every_account))
   for step in steps {
     expect not model.went_through(log, step.id)
     expect steps.count(other => other.id == step.id) == 1
@@ -32,7 +32,7 @@ test "whatever is decided, no step repeats an event that has succeeded" (outage:
 test "no advised step revives a later cancellation, from the top or by itself" (outage: Outage) {
   (log, whims) = (deliveries_of(outage), whims_of(outage))
   incident = Incident(log)
-  steps = repair_list(incident, with_advice(incident, whims))
+  steps = repair_list(incident, with_advice(incident, whims, :every_account))
   for position, step in steps {
     if whims.has(step.event.id) { continue }
     expect not model.revives_after(log, steps[..position], step)
@@ -50,14 +50,17 @@ test "taking all the advice leaves just the accounts that were renewed after can
     is_hers = not model.renewed_after_canceling(log, entry.failure.event.account).is_empty()
     expected: Choice? = if is_hers { entry.choice } else { entry.choice_or_advice() }
     expect taken.get(entry.id()) == expected
-    expect entry.is_left_to_her() == not taken.has(entry.id())
+    expect entry.is_skipped_by_take_all() == not taken.has(entry.id())
   }
 }
 
 test "each verdict is what running the list would show" (outage: Outage, takes_advice: Bool) {
   (log, whims) = (deliveries_of(outage), whims_of(outage))
   incident = Incident(log)
-  steps = repair_list(incident, if takes_advice { with_advice(incident, whims) } else { whims })
+  steps = repair_list(
+    incident,
+    if takes_advice { with_advice(incident, whims, :every_account) } else { whims },
+  )
   results = outcomes(incident, steps)
   expect results.size == Set.of(log.map(line => line.account)).size
   for outcome in results {

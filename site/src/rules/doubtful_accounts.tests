@@ -17,7 +17,7 @@ test "an account that was renewed after canceling is named while it's undecided 
   (log, whims) = (deliveries_of(outage), whims_of(outage))
   incident = Incident(log)
   decided = Decided {
-    choices: if takes_advice { with_advice(incident, whims) } else { whims },
+    choices: if takes_advice { with_advice(incident, whims, :every_account) } else { whims },
     closings: if closes { closings_of(left_out) } else { Map() },
   }
 

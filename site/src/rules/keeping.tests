@@ -177,7 +177,7 @@ test "just what the plain model would keep is kept, and the rest is counted as l
   newer = revised(outage, revisions)
   (before, after) = (Incident(log), Incident(newer))
   decided = Decided {
-    choices: with_advice(before, whims_of(outage)),
+    choices: with_advice(before, whims_of(outage), :every_account),
     closings: closings_of(left_out),
   }
 
@@ -223,7 +223,7 @@ test "of two tabs, each decision is kept or counted as lost, and this tab's come
   }
 
   theirs = Decided {
-    choices: with_advice(their_incident, whims_of(their_whims)),
+    choices: with_advice(their_incident, whims_of(their_whims), :every_account),
     closings: closings_of(left_out.1),
   }
 

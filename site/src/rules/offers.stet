@@ -7,7 +7,7 @@ import ./renewals { is_renewed_after_canceling }
 import ./subscription { Field }
 import ./verdicts { Outcome, results_of }
 
-pub data Offer { account: Text, fields: List<Field>, is_left_to_her: Bool }
+pub data Offer { account: Text, fields: List<Field>, is_skipped_by_close_all: Bool }
 
 spec fn entries_of(queue: [Entry], account: Str) -> [Entry] {
   queue.filter(entry => entry.failure.event.account == account)
@@ -19,7 +19,8 @@ spec fn is_offered(incident: Incident, own: [Entry], outcome: Outcome) -> Bool {
   }
 }
 
-spec fn is_hers(incident: Incident, own: [Entry], account: Str) -> Bool {
+// It was renewed after canceling, or one of her choices for it goes against the advice.
+spec fn needs_her_judgment(incident: Incident, own: [Entry], account: Str) -> Bool {
   history = incident.histories[account]
   is_renewed_after_canceling(history.events, history.successes)
     or own.any(entry => entry.choice != entry.advice.choice)
@@ -35,7 +36,7 @@ spec fn is_offer_for(incident: Incident, own: [Entry], outcome: Outcome, offer: 
   is_offered(incident, own, outcome)
     and offer.account == outcome.account
     and are_all_closable(incident, outcome, offer.fields)
-    and offer.is_left_to_her == is_hers(incident, own, outcome.account)
+    and offer.is_skipped_by_close_all == needs_her_judgment(incident, own, outcome.account)
 }
 
 // `own` are the account's entries.
@@ -51,9 +52,9 @@ fn offer_for(incident: Incident, outcome: Outcome, own: [Entry]) -> Offer? {
   fields = closable(history, outcome.unclosed)
   if fields.is_empty() { return none }
   prove can_close(history, outcome.unclosed, fields[0])
-  is_left_to_her =
+  is_skipped_by_close_all =
     history.doubtful_renewal is not none or own.any(entry => entry.is_against_advice())
-  Offer { account: outcome.account, fields, is_left_to_her }
+  Offer { account: outcome.account, fields, is_skipped_by_close_all }
 }
 
 pub fn offers_in(incident: Incident, queue: [Entry], results: [Outcome]) -> List<Offer> {
@@ -77,13 +78,14 @@ pub fn offers_in(incident: Incident, queue: [Entry], results: [Outcome]) -> List
 pub fn after_closing_all(incident: Incident, decided: Decided) -> Decided {
   claim result.choices == decided.choices
 
-  // It closes all that it can of each account that's offered one and isn't hers, and no other.
+  // It closes all that it can of each account that's offered one, unless that needs her
+  // judgment, and no other.
   claim if entries(incident, decided.choices) returns queue {
     if results_of(incident, decided) returns results {
       every outcome in results {
         account = outcome.account
         own = entries_of(queue, account)
-        if is_offered(incident, own, outcome) and not is_hers(incident, own, account) {
+        if is_offered(incident, own, outcome) and not needs_her_judgment(incident, own, account) {
           result.closings.has(account)
             and are_all_closable(incident, outcome, result.closings[account])
         } else {
@@ -102,7 +104,7 @@ fn with_offers_taken(closings: Closings, offers: [Offer]) -> Closings {
 
   var all = copy closings
   for offer in offers {
-    if not offer.is_left_to_her { all[offer.account] = offer.fields }
+    if not offer.is_skipped_by_close_all { all[offer.account] = offer.fields }
   }
 
   all
@@ -110,7 +112,7 @@ fn with_offers_taken(closings: Closings, offers: [Offer]) -> Closings {
 
 spec fn has_taken(before: Closings, offers: [Offer], after: Closings) -> Bool {
   every account: Text {
-    if offers.any(it => it.account == account and not it.is_left_to_her) {
+    if offers.any(it => it.account == account and not it.is_skipped_by_close_all) {
       offers.any(it => it.account == account and after.get(account) == it.fields)
     } else {
       after.get(account) == before.get(account)

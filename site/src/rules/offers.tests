@@ -12,7 +12,10 @@ test "closing them all adds the model's to each account that it doesn't leave to
   log = deliveries_of(outage)
   incident = Incident(log)
   whims = if has_whims { whims_of(outage) } else { Map() }
-  var before = Decided { choices: if takes_advice { with_advice(incident, whims) } else { whims } }
+  var before = Decided {
+    choices: if takes_advice { with_advice(incident, whims, :every_account) } else { whims },
+  }
+
   if has_closed_zed { before.closings["zed"] = [:seats] }
 
   after = after_closing_all(incident, before)

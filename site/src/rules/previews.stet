@@ -34,8 +34,8 @@ pub fn foresee_closing(
 }
 
 // The values that this choice leaves wrong, but that the advice for the account's undecided
-// failures would go on to mend.
-pub fn left_to_others(
+// failures would go on to mend. The queue marks them with an hourglass.
+pub fn awaited_fields(
   incident: Incident,
   take choices: Choices,
   event: Event,
@@ -48,7 +48,12 @@ pub fn left_to_others(
     return []
   }
 
-  eventually = foresee(incident, Decided { choices: with_advice(incident, choices) }, event, choice)
+  eventually = foresee(
+    incident,
+    Decided { choices: with_advice(incident, choices, :every_account) },
+    event,
+    choice,
+  )
   for_now = foresee(incident, Decided { choices }, event, choice)
   for_now.final.differences(for_now.proper)
     .filter(field => eventually.final.agrees_on(field, eventually.proper))

@@ -38,7 +38,7 @@ pub fn Entry.choice_or_advice(self) -> Choice { @choice else @advice.choice }
 pub fn Entry.is_against_advice(self) -> Bool { @choice_or_advice() != @advice.choice }
 
 // Whether it's undecided, and "Take all the advice" would leave it so.
-pub fn Entry.is_left_to_her(self) -> Bool {
+pub fn Entry.is_skipped_by_take_all(self) -> Bool {
   @choice is none and @failure.doubtful_renewal is not none
 }
 
@@ -93,7 +93,14 @@ pub spec fn are_advised_in_turn(queue: [Entry]) -> Bool {
 }
 
 // Whose undecided failures are given their advice.
-pub type Sweep = no_account | undoubted_accounts | every_account
+pub type Sweep =
+  // The queue itself, which shows only what she has decided.
+  | no_account
+  // "Take all the advice", which skips an account that was renewed after canceling.
+  | undoubted_accounts
+  // She can still take such an account's advice one failure at a time. No button does that for her,
+  // but the hourglass shows where it would lead, and the tests of the advice cover it.
+  | every_account
 
 table reaches(sweep: Sweep, renewal: DoubtfulRenewal?) -> Bool {
   :every_account      | _    => true
@@ -182,7 +189,7 @@ pub fn entries(incident: Incident, choices: Choices, sweep: Sweep = :no_account)
 // What "Take all the advice" does, and what its preview shows.
 pub fn after_taking_all(incident: Incident, choices: Choices) -> Choices {
   // This ties the button to all that's proved below about reviving and mending.
-  claim result == with_advice(incident, choices, sweep: :undoubted_accounts)
+  claim result == with_advice(incident, choices, :undoubted_accounts)
 
   // It decides nothing for an account that was renewed after canceling, and all for any other.
   claim every failure in incident.failures {
@@ -195,12 +202,12 @@ pub fn after_taking_all(incident: Incident, choices: Choices) -> Choices {
     }
   }
 
-  with_advice(incident, choices, sweep: :undoubted_accounts)
+  with_advice(incident, choices, :undoubted_accounts)
 }
 
 // These choices, with the advice taken for every failure that has none and that the sweep
 // reaches.
-pub fn with_advice(incident: Incident, choices: Choices, sweep: Sweep = :every_account) -> Choices {
+pub fn with_advice(incident: Incident, choices: Choices, sweep: Sweep) -> Choices {
   // What she had decided stands, and just those other failures get a choice.
   claim every failure in incident.failures {
     id = failure.event.id

@@ -21,7 +21,7 @@ test "an earlier decision changes the advice for a later failure" {
 test "taking the advice keeps what was already decided" {
   incident =
     Incident([ok("a", 1, signup), failed("b", 2, more_seats(1)), failed("c", 3, more_seats(2))])
-  choices = with_advice(incident, Map.of(["b"], id => (id, Choice.drop)))
+  choices = with_advice(incident, Map.of(["b"], id => (id, Choice.drop)), :every_account)
   expect choices.values() == [:drop, :replay]
 }
 
@@ -42,7 +42,7 @@ fn log_of(happenings: [Happening]) -> List<Delivery> {
 
 fn expect_advice_to_repair(happenings: [Happening]) {
   incident = Incident(log_of(happenings))
-  repairs = repair_list(incident, with_advice(incident, Map()))
+  repairs = repair_list(incident, with_advice(incident, Map(), :every_account))
   for outcome in outcomes(incident, repairs) {
     own = happenings.filter(it => it.is_acme == (outcome.account == "acme"))
     expect outcome.final == Subscription {}.after_all(own.map(it => change_of(it.deed)))
@@ -84,7 +84,7 @@ test "whatever else is chosen, the advice revives nothing that was canceled late
     if happening.replays_anyway { choices["e{at}"] = :replay }
   }
 
-  repairs = repair_list(incident, with_advice(incident, choices))
+  repairs = repair_list(incident, with_advice(incident, choices, :every_account))
   for outcome in outcomes(incident, repairs) {
     var state = outcome.present
     for repair in outcome.repairs {

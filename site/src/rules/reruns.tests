@@ -13,7 +13,7 @@ type Run = succeeds | fails_again | is_skipped
 
 fn advised_steps(log: [Delivery]) -> List<Repair> {
   incident = Incident(log)
-  repair_list(incident, with_advice(incident, Map()))
+  repair_list(incident, with_advice(incident, Map(), :every_account))
 }
 
 // The log, once each step has gone as `runs` says. Any steps beyond those are skipped.

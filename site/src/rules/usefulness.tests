@@ -10,7 +10,11 @@ import ./subscription { Field, Subscription }
 
 fn advised_result(log: [Delivery], account: Str) -> Subscription {
   incident = Incident(log)
-  model.after_running(log, repair_list(incident, with_advice(incident, Map())), account)
+  model.after_running(
+    log,
+    repair_list(incident, with_advice(incident, Map(), :every_account)),
+    account,
+  )
 }
 
 // Whether the rule against reviving may keep the account canceled, though the proper order doesn't.

@@ -4,7 +4,7 @@ import ./state_list { StateList, VerdictLine }
 import ../deciding
 import ../desk
 import ../rules/advice { Choice }
-import ../rules/previews { foresee, left_to_others }
+import ../rules/previews { awaited_fields, foresee }
 import ../rules/queue { Entry }
 import ../rules/subscription { Field }
 import ../selection
@@ -67,7 +67,7 @@ pub view Choices(entry: Entry, on.consider: Choice?, on.write) {
 
 view Option(entry: Entry, choice: Choice, on.consider: Choice?, children: view(), ...section) {
   live outcome = foresee(desk.incident, copy desk.decided, entry.failure.event, choice)
-  live awaited = left_to_others(desk.incident, copy desk.choices, entry.failure.event, choice)
+  live awaited = awaited_fields(desk.incident, copy desk.choices, entry.failure.event, choice)
   live is_advised = entry.advice.choice == choice
   live is_chosen = entry.choice == choice
 

@@ -21,10 +21,11 @@ fn line_for(outcome: Outcome) -> Line {
 
 pub view ClosingPreview(on.close) {
   live results = results_of(desk.incident, after_closing_all(desk.incident, desk.decided))
-  live taken =
-    Set.of(desk.offers.filter(offer => not offer.is_left_to_her).map(offer => offer.account))
+  live taken = Set.of(
+    desk.offers.filter(offer => not offer.is_skipped_by_close_all).map(offer => offer.account)
+  )
   live closed = @results.filter(it => @taken.has(it.account)).sorted_by(it => it.account)
-  live left = desk.offers.count(offer => offer.is_left_to_her)
+  live left = desk.offers.count(offer => offer.is_skipped_by_close_all)
   live lines = @closed.map(line_for)
   live columns = [
     column("account", "Account", sortable: false, cell_class: "wrap"),

@@ -19,7 +19,7 @@ pub view Progress() {
       " failures decided"
     </p>
     <Tally results={desk.outcomes}/>
-    if desk.undecided > desk.left_to_her.size {
+    if desk.undecided > desk.skipped_by_take_all.size {
       <button on.click={@is_asking = true}>
         <Icon name={icons.list_checks}/> "Take all the advice…"
       </button>
@@ -91,9 +91,9 @@ view AdvicePreview(on.close) {
         }
       </dl>
       <Tally results={@results}/>
-      if not desk.left_to_her.is_empty() {
+      if not desk.skipped_by_take_all.is_empty() {
         <p class="alert warning">
-          "It leaves {desk.left_to_her.size.with_noun("failure", "failures")} to you. "
+          "It leaves {desk.skipped_by_take_all.size.with_noun("failure", "failures")} to you. "
           "Where an account was renewed after canceling, the log can't say whether the customer came back."
         </p>
       }
