@@ -5,10 +5,10 @@ import ./advice {
 import ./decisions { Choices }
 import ./events { have_distinct_ids }
 import ./incident { Failure, Incident }
-import ./mending { is_sure_to_mend }
-import ./promises { added_steps_never_revive, advised_list_mends }
+import ./mending_promises { advised_list_mends, is_sure_to_mend }
 import ./renewals { DoubtfulRenewal, is_renewed_after_canceling }
 import ./repairs { after_running, repair_list, would_revive }
+import ./revival_promises { added_steps_never_revive }
 import ./subscription { Change, Field, Patch, Subscription, applied }
 
 pub type Entry {

@@ -1,10 +1,13 @@
 // The proof that taking all the advice mends an account. It follows the account's events in order,
 // and shows that each value is then either proper or what the losses restored so far would give.
 import ./advice { makes_up_for }
+import ./decisions { Choices }
 import ./events { Event, have_distinct_ids }
 import ./history { History }
 import ./incident { Failure, Incident, is_weighed_in }
 import ./queue { Entry, are_in_turn, changes_for }
+import ./queue_promises { list_follows_queue }
+import ./repairs { after_running, repair_list }
 import ./subscription { Field, Subscription, applied, is_known }
 
 // Whether all the advice is sure to leave this value proper.
@@ -90,7 +93,7 @@ proof fn state_is_applied(queue: [Entry], turn: Int, history: History) {
   if turn > 0 { state_is_applied(queue, turn - 1, history) }
 }
 
-pub spec fn takes_all_advice(queue: [Entry], account: Str) -> Bool {
+spec fn takes_all_advice(queue: [Entry], account: Str) -> Bool {
   every entry in queue {
     entry.failure.event.account != account
       or entry.choice == entry.advice.choice and entry.expected == entry.before
@@ -156,12 +159,7 @@ proof fn stays_on_course(
   }
 }
 
-pub proof fn all_the_advice_mends(
-  incident: Incident,
-  queue: [Entry],
-  history: History,
-  field: Field,
-) {
+proof fn all_the_advice_mends(incident: Incident, queue: [Entry], history: History, field: Field) {
   require queue.map(entry => entry.failure) == incident.failures and are_in_turn(queue)
   require incident.histories.get(history.account) == history
     and takes_all_advice(queue, history.account)
@@ -173,4 +171,27 @@ pub proof fn all_the_advice_mends(
   prove incident.events.count(it => it.failures > 0) == queue.size
   state_is_applied(queue, queue.size, history)
   course_ends_proper(history, state_at(queue, queue.size, history), field)
+}
+
+// If she takes the advice for each of an account's failures, the list leaves every value proper
+// that `is_sure_to_mend` names.
+pub proof fn advised_list_mends(
+  incident: Incident,
+  choices: Choices,
+  queue: [Entry],
+  account: Str,
+  field: Field,
+) {
+  require queue.map(entry => entry.failure) == incident.failures and are_in_turn(queue)
+  require every entry in queue { entry.choice == choices.get(entry.failure.event.id) }
+  require incident.histories.has(account) and takes_all_advice(queue, account)
+  require is_sure_to_mend(incident.histories[account], field)
+  claim if repair_list(incident, choices) returns steps {
+    after_running(incident, steps, account).agrees_on(field, incident.histories[account].proper)
+  }
+
+  all_the_advice_mends(incident, queue, incident.histories[account], field)
+  if repair_list(incident, choices) returns steps {
+    list_follows_queue(incident, choices, queue, steps)
+  }
 }
