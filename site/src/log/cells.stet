@@ -1,6 +1,5 @@
 // Reads what's in one cell of a log. Each function gives none for text that it doesn't understand.
 import time
-import ./rows { plain_name }
 import ../rules/subscription { Kind, Seats }
 
 // No subscription comes near this, and it keeps every sum of seats far from overflowing.
@@ -68,4 +67,9 @@ pub fn kind(text: Str) -> Kind? {
     "invoice_payment_failed" => :payment_failed
     else => Kind.from_name(short)
   }
+}
+
+// A heading or a word, without the differences of spelling that don't matter.
+pub fn plain_name(name: Str) -> Text {
+  name.trim().lower_ascii().replace(" ", "_").replace("-", "_")
 }

@@ -1,6 +1,7 @@
 // Reads a pasted log into deliveries, and says what's wrong with each line that it can't read.
 import ./cells
-import ./rows { Column, Problem, Row, Sheet, Unclear, sheet_in }
+import ./columns { Column, Row, Unclear }
+import ./rows { Problem, sheet_in }
 import ../rules/correction_ids { account_closed_by, is_substitute_id }
 import ../rules/events { Delivery }
 import ../rules/subscription { Change, Kind, Patch, Seats, Status }
@@ -46,19 +47,10 @@ pub fn read_log(text: Str, is_saved: Bool = false) -> Reading {
   }
 
   reading.problems.sort_by(problem => problem.line)
-  reading.ignored = sheet.headings.filter((name, _) => is_ignored(name, sheet, reading)).values()
+  reading.ignored = sheet.ignored(reading.is_usable())
   reading.is_turned_round = is_newest_first(reading.deliveries)
   if reading.is_turned_round { reading.deliveries.reverse() }
   reading
-}
-
-fn is_ignored(name: Str, sheet: Sheet, reading: Reading) -> Bool {
-  if name != Column.state.title() { return sheet.ignores(name) }
-
-  // Only a correction's state is read.
-  reading.is_usable()
-    and reading.deliveries.all(line => line.change.patch.status is none)
-    and sheet.rows.any(row => row.cells.get(name) is some(cell) and not cell.is_empty())
 }
 
 fn Reading.add(edit self, row: Row, is_saved: Bool, edit first_lines: Map<Text, (Size, Content)>) {
@@ -116,7 +108,7 @@ table essential_column(kind: Kind) -> Column? {
 fn change_in(row: Row, kind: Kind) -> Change {
   if essential_column(kind) is some(column) and row.get(column) is none { fail missing(column) }
   patch = Patch {
-    status: if kind == :corrected {
+    status: if Column.state.is_read_for(kind) {
       optional(row, :state, "active, past_due or canceled", it => Status.from_name(it))
     } else {
       none
