@@ -1,10 +1,11 @@
 // Which of her decisions about one log can be carried over to another.
-import ./advice { Choice, keeps_canceled }
+import ./advice { Choice }
 import ./closing { Closings, can_close }
 import ./correction_ids { event_corrected_by }
 import ./decisions { Choices, Decided }
 import ./events { Event, has_succeeded }
 import ./incident { Incident }
+import ./keeping_warnings { Warnings, are_due, warnings_for }
 import ./offers { offers_in }
 import ./pool { Pool, events_by_id, is_same_event, joined, log_behind }
 import ./queue { Entry, entries }
@@ -199,72 +200,6 @@ fn closings_lost(
   lost
 }
 
-spec fn is_reviving(queue: [Entry], id: Str) -> Bool {
-  any entry in queue {
-    entry.failure.event.id == id
-      and not keeps_canceled(entry.failure, entry.before, entry.choice else :drop)
-  }
-}
-
-// The failures whose choices revive a subscription that was canceled later.
-fn reviving(queue: [Entry]) -> List<Text> {
-  claim every id: Text { result.has(id) == is_reviving(queue, id) }
-
-  queue.filter(entry => entry.revives(entry.choice else :drop)).map(entry => entry.failure.event.id)
-}
-
-fn newly_reviving(old_queue: [Entry], queue: [Entry]) -> List<Text> {
-  claim every id: Text {
-    result.has(id) == (is_reviving(queue, id) and not is_reviving(old_queue, id))
-  }
-
-  known = Set.of(reviving(old_queue))
-  reviving(queue).filter(id => not known.has(id))
-}
-
-spec fn is_advised(queue: [Entry], id: Str) -> Bool {
-  any entry in queue {
-    entry.failure.event.id == id and entry.choice == entry.advice.choice
-  }
-}
-
-spec fn is_unadvised(queue: [Entry], id: Str) -> Bool {
-  any entry in queue {
-    entry.failure.event.id == id and entry.choice is some(choice) and choice != entry.advice.choice
-  }
-}
-
-// The failures whose choices were advised, and now go against the advice.
-fn newly_unadvised(old_queue: [Entry], queue: [Entry]) -> List<Text> {
-  claim every id: Text {
-    result.has(id) == (is_advised(old_queue, id) and is_unadvised(queue, id))
-  }
-
-  advised = old_queue.filter(it => it.choice is not none and not it.is_against_advice())
-  known = Set.of(advised.map(it => it.failure.event.id))
-  queue
-    .filter(it => it.is_against_advice())
-    .map(it => it.failure.event.id)
-    .filter(id => known.has(id))
-}
-
-// Both tabs' queues as she saw them, without the choices that are overruled.
-fn queue_as_seen(pool: Pool) -> List<Entry> {
-  claim if entries(pool.own.incident, pool.own.decided.choices) returns mine {
-    if entries(pool.other.incident, pool.other.decided.choices) returns others {
-      every id: Text {
-        counts = not pool.overruled.choices.has(id)
-        is_reviving(result, id) == (is_reviving(mine, id) or counts and is_reviving(others, id))
-          and is_advised(result, id) == (is_advised(mine, id) or counts and is_advised(others, id))
-      }
-    }
-  }
-
-  theirs = entries(pool.other.incident, pool.other.decided.choices)
-  entries(pool.own.incident, pool.own.decided.choices)
-    + theirs.filter(entry => not pool.overruled.choices.has(entry.failure.event.id))
-}
-
 // What becomes of her decisions. The question shows this very value, and keeping them saves it.
 pub data Carryover {
   kept: Decided,
@@ -272,10 +207,7 @@ pub data Carryover {
   lost_closings: Map<Text, ClosingLoss>,
   // The other tab's decisions that give way to this one's, and so are lost too.
   overruled: Decided,
-  // The kept choices that revive a subscription now and didn't before, so she was never asked.
-  new_revivals: List<Text>,
-  // The other kept choices that were the advised ones, and no longer are.
-  no_longer_advised: List<Text>,
+  warnings: Warnings,
 }
 
 pub fn Carryover.lost_count(self) -> Int {
@@ -317,17 +249,8 @@ pub fn carry_over(pool: Pool, newer: Incident) -> Carryover {
   claim result.overruled == pool.overruled
   claim result.kept.count() + result.lost_count() == pool.decided.count() + pool.overruled.count()
 
-  // A kept choice is named just if it has begun to revive, or else has ceased to be advised.
   claim if entries(newer, result.kept.choices) returns queue {
-    if queue_as_seen(pool) returns old_queue {
-      every id: Text {
-        result.new_revivals.has(id) == (is_reviving(queue, id) and not is_reviving(old_queue, id))
-          and result.no_longer_advised.has(id)
-            == (is_advised(old_queue, id)
-              and is_unadvised(queue, id)
-              and not result.new_revivals.has(id))
-      }
-    }
+    if pool.queue_as_seen() returns old_queue { are_due(old_queue, queue, result.warnings) }
   }
 
   decided = pool.decided
@@ -339,16 +262,12 @@ pub fn carry_over(pool: Pool, newer: Incident) -> Carryover {
   closings = decided.closings.filter((account, _) => not lost_closings.has(account))
   proof sizes_add_up(decided.choices, choices, lost_choices)
   proof sizes_add_up(decided.closings, closings, lost_closings)
-  old_queue = queue_as_seen(pool)
-  new_revivals = newly_reviving(old_queue, queue)
-  warned = Set.of(new_revivals)
   Carryover {
     kept: Decided { choices, closings },
     lost_choices,
     lost_closings,
     overruled: pool.overruled,
-    new_revivals,
-    no_longer_advised: newly_unadvised(old_queue, queue).filter(id => not warned.has(id)),
+    warnings: warnings_for(pool.queue_as_seen(), queue),
   }
 }
 

@@ -131,14 +131,14 @@ test "a kept choice is named if the newer log makes it revive, unless it did alr
   (log, canceled) = ([start, lost_upgrade], [start, lost_upgrade, ok("c", 3, cancellation)])
   choice = each(Choice.replay, Choice.correct(Patch { status: :active }))
   decided = Decided { choices: Map.of_pairs([("b", choice)]) }
-  expect carried(Incident(log), decided, Incident(canceled)).new_revivals == ["b"]
-  expect carried(Incident(log), decided, Incident(log)).new_revivals == []
-  expect carried(Incident(canceled), decided, Incident(canceled)).new_revivals == []
+  expect carried(Incident(log), decided, Incident(canceled)).warnings.new_revivals == ["b"]
+  expect carried(Incident(log), decided, Incident(log)).warnings.new_revivals == []
+  expect carried(Incident(canceled), decided, Incident(canceled)).warnings.new_revivals == []
 }
 
 fn unadvised(choice: Choice, earlier: [Delivery], newer: [Delivery]) -> List<Text> {
   decided = Decided { choices: Map.of_pairs([("b", choice)]) }
-  carried(Incident(earlier), decided, Incident(newer)).no_longer_advised
+  carried(Incident(earlier), decided, Incident(newer)).warnings.no_longer_advised
 }
 
 test "a kept choice that's no longer advised is named, unless it never was, or now revives" {
@@ -195,11 +195,11 @@ test "just what the plain model would keep is kept, and the rest is counted as l
   expect carried(after, kept, after).kept == kept
 
   // Advice that she took is still the advice, or else she's told, and only once.
-  named = carryover.new_revivals + carryover.no_longer_advised
+  named = carryover.warnings.new_revivals + carryover.warnings.no_longer_advised
   for entry in entries(after, kept.choices) {
     was_advised = entries(before, decided.choices)
       .any(it => it.id() == entry.id() and not it.is_against_advice())
-    if not carryover.new_revivals.has(entry.id()) {
+    if not carryover.warnings.new_revivals.has(entry.id()) {
       expect named.has(entry.id()) == (was_advised and entry.is_against_advice())
     }
   }

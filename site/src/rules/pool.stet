@@ -3,6 +3,7 @@
 import ./decisions { Decided }
 import ./events { Event }
 import ./incident { Incident }
+import ./queue { Entry, entries }
 
 // A log, and what one tab has decided about it.
 pub data Tab { incident: read Incident, decided: Decided }
@@ -70,6 +71,22 @@ pub fn Pool.new(take own: Tab, take other: Tab) -> Pool {
 
 fn are_one_event(mine: Event?, theirs: Event?) -> Bool {
   is_same_event(mine else return false, theirs else return false)
+}
+
+// Both tabs' queues as she saw them, without the choices that are overruled.
+pub fn Pool.queue_as_seen(self) -> List<Entry> {
+  claim if entries(@own.incident, @own.decided.choices) returns mine {
+    if entries(@other.incident, @other.decided.choices) returns others {
+      every entry: Entry {
+        result.has(entry)
+          == (mine.has(entry) or others.has(entry) and not @overruled.choices.has(entry.id()))
+      }
+    }
+  }
+
+  theirs = entries(@other.incident, @other.decided.choices)
+  entries(@own.incident, @own.decided.choices)
+    + theirs.filter(entry => not @overruled.choices.has(entry.id()))
 }
 
 // The log about which this choice was made.

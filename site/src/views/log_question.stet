@@ -101,8 +101,8 @@ view KeepDialog(move: Move, on.answer: Answer) {
   live table = data_table.table(@lines, line => line.decision, @columns, is_paged: false)
 
   (kept, lost) = (move.carryover.kept.count(), move.carryover.lost_count())
-  revivals = move.carryover.new_revivals
-  unadvised = move.carryover.no_longer_advised.map(id => choice_name(move, id))
+  revivals = move.carryover.warnings.new_revivals
+  unadvised = move.carryover.warnings.no_longer_advised.map(id => choice_name(move, id))
 
   <dialog.AlertDialog
     class="keeping"
