@@ -95,13 +95,7 @@ pub fn open(text: Str) {
 }
 
 // A change of log that she has yet to agree to, and what it would do to her decisions.
-pub type Move {
-  from: Work,
-  missed: Work,
-  to: Text,
-  pub readonly decided: Decided,
-  pub readonly carryover: Carryover,
-}
+pub type Move { from: Work, missed: Work, to: Text, pub readonly carryover: Carryover }
 
 pub fn Move.has_missed_decisions(self) -> Bool { @missed.decided().count() > 0 }
 
@@ -113,7 +107,7 @@ pub fn move_to(text: Str) -> Move {
     Tab { incident: theirs, decided: missed.decided() },
   )
   carryover = carry_over(pool, incident_in(read_log(text, is_saved: true)))
-  Move { from: @work, missed, to: text, decided: pool.decided, carryover }
+  Move { from: @work, missed, to: text, carryover }
 }
 
 // Whether what's saved is still what the move was worked out from.

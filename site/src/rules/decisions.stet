@@ -12,6 +12,16 @@ pub data Decided { choices: Choices = Map(), closings: Closings = Map() }
 
 pub fn Decided.count(self) -> Int { @choices.size + @closings.size }
 
+// Any one of her decisions.
+pub type Decision = choice(id: Text, choice: Choice) | closing(account: Text, wanted: List<Field>)
+
+pub spec fn is_among(decided: Decided, decision: Decision) -> Bool {
+  match decision {
+    :choice(id, choice) => decided.choices.get(id) == choice
+    :closing(account, wanted) => decided.closings.get(account) == wanted
+  }
+}
+
 // Makes a choice, or clears it. The page and its previews both go through this.
 pub fn with_choice(take decided: Decided, event: Event, choice: Choice?) -> Decided {
   claim result.choices.get(event.id) == choice

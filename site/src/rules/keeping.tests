@@ -1,3 +1,4 @@
+import ./advice { Choice }
 import ./decisions { with_closing }
 import ./events { Delivery }
 import ./fixtures { cancellation, date_only, failed, more_seats, ok, signup, upgrade }
@@ -27,9 +28,9 @@ fn carried(earlier: Incident, decided: Decided, newer: Incident) -> Carryover {
 fn fate(choice: Choice, newer: [Delivery], earlier: [Delivery] = [start, lost_upgrade]) -> Text {
   decided = Decided { choices: Map.of_pairs([("b", choice)]) }
   carryover = carried(Incident(earlier), decided, Incident(newer))
-  if carryover.lost_choices.get("b") is some(loss) {
-    expect carryover.kept.count() == 0
-    return loss.name
+  if carryover.lost is [loss] {
+    expect carryover.kept.count() == 0 and loss.decision == :choice("b", choice)
+    return loss.reason.name
   }
 
   expect carryover.kept == decided
@@ -51,7 +52,8 @@ test "a choice is kept whatever the order, and whatever else has happened" {
 }
 
 test "a choice is lost if its event has gone, or has another account, time, type or value" {
-  expect fates([start, Delivery { ..lost_upgrade, id: "c" }]) == ["gone", "gone", "gone"]
+  expect fates([start, Delivery { ..lost_upgrade, id: "c" }])
+    == ["event_gone", "event_gone", "event_gone"]
   other = each(
     failed("b", 2, upgrade("Team"), "zed"),
     failed("b", 3, upgrade("Team")),
@@ -59,12 +61,12 @@ test "a choice is lost if its event has gone, or has another account, time, type
     failed("b", 2, upgrade("Max")),
     failed("b", 2, Change { kind: :upgraded, patch: Patch { ..two_more, plan: "Team" } }),
   )
-  expect fates([start, other]) == ["changed", "changed", "changed"]
+  expect fates([start, other]) == ["event_changed", "event_changed", "event_changed"]
 }
 
 test "a date with no hour isn't the same time as its midnight" {
   midnight = failed("b", 0, more_seats(1))
-  expect fate(:drop, [date_only(midnight)], earlier: [midnight]) == "changed"
+  expect fate(:drop, [date_only(midnight)], earlier: [midnight]) == "event_changed"
   expect fate(:drop, [date_only(midnight)], earlier: [date_only(midnight)]) == "kept"
 }
 
@@ -90,7 +92,7 @@ test "a substitute outlasts a correction that failed, is another event's, or was
 }
 
 test "a saved choice is lost if the earlier log doesn't show what it was for" {
-  expect fate(:drop, [start, lost_upgrade], earlier: []) == "changed"
+  expect fate(:drop, [start, lost_upgrade], earlier: []) == "event_changed"
 }
 
 const counted_twice: List<Delivery> = [start, ok("c", 3, more_seats(1)), ok("c", 4, more_seats(1))]
@@ -99,10 +101,10 @@ const counted_twice: List<Delivery> = [start, ok("c", 3, more_seats(1)), ok("c",
 fn closing_fate(wanted: [Field], newer: [Delivery]) -> (List<Patch>, Text?) {
   decided = with_closing(Decided { choices: Map.of_pairs([("b", :drop)]) }, "acme", wanted)
   carryover = carried(Incident(counted_twice + [lost_upgrade]), decided, Incident(newer))
-  loss = carryover.lost_closings.get("acme")
+  loss = carryover.lost.first_where(it => it.decision == :closing("acme", wanted))
   if loss is none { expect carryover.kept.closings == decided.closings }
   closings = closing_list(results_of(Incident(newer), carryover.kept))
-  (closings.map(closing => closing.patch), loss.map(it => "{it.name}"))
+  (closings.map(closing => closing.patch), loss.map(it => "{it.reason.name}"))
 }
 
 test "a closing correction sets just the values that she chose, to the new proper order's" {
@@ -122,7 +124,7 @@ test "a closing correction outlasts a failure that has gone, but not one that's 
 
 test "a closing correction is lost if its account has gone, matches, or differs in other values" {
   ran = ok("close1_acme", 9, correction(Patch { seats: :total(6) }))
-  expect closing_fate([:seats], [ok("z", 1, signup, "zed")]) == ([], "gone")
+  expect closing_fate([:seats], [ok("z", 1, signup, "zed")]) == ([], "account_gone")
   expect closing_fate([:seats], counted_twice + [ran]) == ([], "matches")
   expect closing_fate([:seats], counted_twice + [lost_upgrade, ran]) == ([], "nothing_to_set")
 }
@@ -183,7 +185,7 @@ test "just what the plain model would keep is kept, and the rest is counted as l
 
   carryover = carried(before, decided, after)
   kept = carryover.kept
-  expect kept.count() + carryover.lost_count() == decided.count()
+  expect kept.count() + carryover.lost.size == decided.count()
   expect kept.choices
     == decided.choices.filter((id, choice) => model.keeps_choice(log, newer, id, choice))
 
@@ -244,7 +246,7 @@ test "of two tabs, each decision is kept or counted as lost, and this tab's come
 
   if mine.closings["acme"] == theirs.closings["acme"] { total -= 1 }
   expect carryover.kept.choices == kept
-  expect carryover.kept.count() + carryover.lost_count() == total
+  expect carryover.kept.count() + carryover.lost.size == total
   for account, wanted in carryover.kept.closings {
     expect wanted == (mine.closings.get(account) else theirs.closings[account])
   }

@@ -1,10 +1,11 @@
 // What's proved of the newer log's queue and list, once she has kept her decisions.
 import ./advice { Choice }
 import ./closing { can_close }
-import ./decisions { Decided }
+import ./decisions { Decided, Decision, is_among }
 import ./events { has_succeeded }
 import ./incident { Incident }
-import ./keeping { can_keep_choice, carry_over }
+import ./keeping { carry_over }
+import ./losses { can_keep_choice }
 import ./pool { Pool, log_behind }
 import ./queue { entries }
 import ./repairs { repair_list }
@@ -138,20 +139,10 @@ pub proof fn no_step_follows_a_new_success(pool: Pool, newer: Incident) {
 pub proof fn none_is_lost_unsaid(pool: Pool, newer: Incident) {
   claim if carry_over(pool, newer) returns carryover {
     every tab in [pool.own, pool.other] {
-      every id, choice in tab.decided.choices {
-        carryover.kept.choices.get(id) == choice
-          or carryover.lost_choices.has(id) and pool.decided.choices.get(id) == choice
-          or carryover.overruled.choices.get(id) == choice
-      }
-    }
-  }
-
-  claim if carry_over(pool, newer) returns carryover {
-    every tab in [pool.own, pool.other] {
-      every account, wanted in tab.decided.closings {
-        carryover.kept.closings.get(account) == wanted
-          or carryover.lost_closings.has(account) and pool.decided.closings.get(account) == wanted
-          or carryover.overruled.closings.get(account) == wanted
+      every decision: Decision {
+        if is_among(tab.decided, decision) {
+          is_among(carryover.kept, decision) or carryover.lost.any(it => it.decision == decision)
+        }
       }
     }
   }

@@ -104,7 +104,7 @@ spec fn is_joined<V: Copy + Equal>(
   }
 }
 
-pub fn joined<V: Copy + Equal>(first: Map<Text, V>, second: Map<Text, V>) -> Map<Text, V> {
+fn joined<V: Copy + Equal>(first: Map<Text, V>, second: Map<Text, V>) -> Map<Text, V> {
   claim is_joined(first, second, result)
 
   var all = copy first

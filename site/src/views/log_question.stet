@@ -3,7 +3,8 @@ import fields
 import extra/data_table { column }
 import widgets/dialog
 import ../desk { Move }
-import ../rules/keeping { ChoiceLoss, ClosingLoss }
+import ../rules/decisions { Decision }
+import ../rules/losses { Loss, LossReason }
 import ../words
 
 pub type Answer = keep | start_over | cancel
@@ -17,9 +18,9 @@ pub fn ask(move: Move) -> Answer {
   if move.carryover.kept.count() == 0 {
     is_sure = await dialog.confirm(
       "Start over with this log?",
-      detail: "You'll lose {decisions(total(move))} about the last one."
+      detail: "You'll lose {decisions(move.carryover.total())} about the last one."
         + (if move.has_missed_decisions() { " {other_tab_note}" } else { "" })
-        + why_no_substitutes(move),
+        + why_no_substitutes(move.carryover.lost),
       accept: "Start over",
       is_destructive: true,
     )
@@ -35,19 +36,24 @@ pub fn ask(move: Move) -> Answer {
 
 fn decisions(count: Int) -> Text { count.with_noun("decision", "decisions") }
 
-fn total(move: Move) -> Int { move.carryover.kept.count() + move.carryover.lost_count() }
-
 // Where nothing can be kept, this is the one reason that's given.
-fn why_no_substitutes(move: Move) -> Text {
-  ids = move.carryover.lost_choices
-    .filter((id, loss) => loss is :succeeded and move.decided.choices[id] is :correct(_))
-    .keys()
+fn why_no_substitutes(lost: [Loss]) -> Text {
+  var ids = List<Text>()
+  for loss in lost {
+    if loss.reason is :succeeded and loss.decision is :choice(id, :correct(_)) { ids.push(id) }
+  }
+
   if ids.is_empty() { return "" }
   " A substitute is lost once its event has succeeded, as {words.listed(ids)} "
     + if ids.size == 1 { "has." } else { "have." }
 }
 
-fn choice_name(move: Move, id: Str) -> Text { "{words.verb(move.decided.choices[id])} {id}" }
+fn name_of(decision: Decision) -> Text {
+  match decision {
+    :choice(id, choice) => "{words.verb(choice)} {id}"
+    :closing(account, _) => "Closing correction for {account}"
+  }
+}
 
 // Draw it once, in a part of the page that's always there.
 pub view LogQuestion() {
@@ -58,51 +64,36 @@ data Line { decision: Text, reason: Text }
 
 Line is fields.Fields
 
-table choice_reason(loss: ChoiceLoss) -> Str {
-  :gone      => "Its event has gone."
-  :changed   => "Its event has changed."
-  :succeeded => "Its event has succeeded."
-  :corrected => "Its correction has already run."
-}
-
-table closing_reason(loss: ClosingLoss) -> Str {
-  :gone           => "Its account has gone."
+table explanation(reason: LossReason) -> Str {
+  :event_gone     => "Its event has gone."
+  :event_changed  => "Its event has changed."
+  :succeeded      => "Its event has succeeded."
+  :corrected      => "Its correction has already run."
+  :account_gone   => "Its account has gone."
   :undecided      => "Its account has an undecided failure."
   :matches        => "Its account no longer differs."
   :nothing_to_set => "It can set none of the values that you chose."
+  :overruled      => "This tab has its own decision for it."
 }
 
-fn lost_lines(move: Move) -> List<Line> {
-  choices = move.carryover.lost_choices.map((id, loss) => Line {
-    decision: choice_name(move, id),
-    reason: choice_reason(loss),
-  })
-
-  closings = move.carryover.lost_closings.map((account, loss) => Line {
-    decision: "Closing correction for {account}",
-    reason: closing_reason(loss),
-  })
-
-  overruled = move.carryover.overruled
-  their_decisions = overruled.choices.map((id, choice) => "{words.verb(choice)} {id}")
-    + overruled.closings.map((account, _) => "Closing correction for {account}")
-  choices + closings + their_decisions.map(name => Line {
-    decision: "{name}, in the other tab",
-    reason: "This tab has its own decision for it.",
-  })
+fn line_for(loss: Loss) -> Line {
+  whose = if loss.reason is :overruled { ", in the other tab" } else { "" }
+  Line { decision: name_of(loss.decision) + whose, reason: explanation(loss.reason) }
 }
 
 view KeepDialog(move: Move, on.answer: Answer) {
-  live lines = lost_lines(move)
+  live lines = move.carryover.lost.map(line_for)
   live columns = [
     column("decision", "Lost", sortable: false, cell_class: "wrap"),
     column("reason", "Why", sortable: false, cell_class: "wrap"),
   ]
   live table = data_table.table(@lines, line => line.decision, @columns, is_paged: false)
 
-  (kept, lost) = (move.carryover.kept.count(), move.carryover.lost_count())
+  (kept, lost) = (move.carryover.kept.count(), move.carryover.lost.size)
   revivals = move.carryover.warnings.new_revivals
-  unadvised = move.carryover.warnings.no_longer_advised.map(id => choice_name(move, id))
+  unadvised = move.carryover.warnings.no_longer_advised.map(
+    id => name_of(:choice(id, move.carryover.kept.choices[id]))
+  )
 
   <dialog.AlertDialog
     class="keeping"
@@ -114,7 +105,7 @@ view KeepDialog(move: Move, on.answer: Answer) {
         <h2>"Keep your decisions with this log?"</h2>
         <p class="counts">
           "{decisions(kept)} would be kept, and {if lost == 0 { "none" } else { lost.with_commas() }} lost. "
-          "Starting over loses {decisions(total(move))}."
+          "Starting over loses {decisions(move.carryover.total())}."
         </p>
         if move.has_missed_decisions() { <p class="other-tab">{other_tab_note}</p> }
       </hgroup>
