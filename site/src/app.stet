@@ -4,16 +4,18 @@ import widgets/shortcuts
 import widgets/tabs
 import widgets/toasts
 import widgets/tooltips
-import ./views/repairs_screen { RepairsScreen }
 import ./commands
 import ./desk
+import ./moving
 import ./rules/queue { Entry }
+import ./saving
 import ./screens
 import ./views/accounts_screen { AccountsScreen }
 import ./views/log_question { LogQuestion }
 import ./views/log_screen { LogScreen }
 import ./views/progress { Progress }
 import ./views/queue_screen { QueueScreen }
+import ./views/repairs_screen { RepairsScreen }
 
 // No screen or key can go around the question that comes before a revival.
 claim before desk.decide(_, made) {
@@ -21,16 +23,28 @@ claim before desk.decide(_, made) {
 }
 
 // Nor can any throw her decisions away with their log, unless she says so.
-claim before desk.open(text) {
-  desk.would_lose_decisions(text) returned false
+claim before moving.open(text) {
+  moving.catch_up_and_plan(text) returned none
     or dialog.confirm returned true
     or log_question.ask returned :start_over
 }
 
 // Nor keep any but those that she was told of, and agreed to.
-claim before desk.open_keeping(move) {
-  log_question.ask(move) returned :keep and desk.is_current(move) returned true
+claim before moving.open_keeping(move) {
+  log_question.ask(move) returned :keep and moving.catch_up_and_recheck(move) returned true
 }
+
+// Nor go around those three by saving for itself.
+claim never uses saving.revise except [
+  desk.decide,
+  desk.clear_decision,
+  desk.take_advice,
+  desk.close,
+  desk.close_all,
+  desk.remove_closing,
+]
+
+claim never uses saving.replace_work except [moving.open, moving.open_keeping]
 
 view Page() {
   <div class="app" on.keydown={commands.press(event)}>
@@ -49,7 +63,7 @@ view Page() {
     </header>
     // The key starts each screen at its top.
     <main key={screens.current}>
-      if desk.is_held_back {
+      if saving.is_held_back {
         <p class="alert warning held-back" role="status">
           "This tab isn't saving, since that would erase another tab's decisions. "
           "Compare your log again to keep both."
@@ -79,8 +93,8 @@ view Tools() {
       class="ghost icon"
       aria-label="Undo"
       data-tip="Undo"
-      disabled={not desk.history.can_undo()}
-      on.click={desk.undo()}
+      disabled={not saving.history.can_undo()}
+      on.click={saving.undo()}
     >
       <Icon name={icons.undo_2}/>
     </button>
@@ -88,8 +102,8 @@ view Tools() {
       class="ghost icon"
       aria-label="Redo"
       data-tip="Redo"
-      disabled={not desk.history.can_redo()}
-      on.click={desk.redo()}
+      disabled={not saving.history.can_redo()}
+      on.click={saving.redo()}
     >
       <Icon name={icons.redo_2}/>
     </button>

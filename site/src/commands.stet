@@ -1,8 +1,8 @@
 // What the keys do.
 import widgets/shortcuts { Command, Listener }
 import ./deciding
-import ./desk
 import ./rules/advice { Choice }
+import ./saving
 import ./screens
 import ./selection
 
@@ -46,8 +46,8 @@ pub fn press(event: KeyEvent) {
     :replay => choose(:replay)
     :drop => choose(:drop)
     :substitute => substitute()
-    :undo => desk.undo()
-    :redo => desk.redo()
+    :undo => saving.undo()
+    :redo => saving.redo()
     :help => show_help(true)
   }
 }

@@ -1,4 +1,5 @@
 // What she has decided about a log, and the ways in which that changes.
+import json { Json }
 import ./advice { Choice }
 import ./closing { Closings }
 import ./events { Event }
@@ -9,6 +10,8 @@ pub type Choices = Map<Text, Choice>
 
 // All that she has decided about a log. Undo goes back over it as one.
 pub data Decided { choices: Choices = Map(), closings: Closings = Map() }
+
+pub Decided is Json { choices as "decisions" }
 
 pub fn Decided.count(self) -> Int { @choices.size + @closings.size }
 

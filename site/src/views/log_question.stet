@@ -2,7 +2,7 @@
 import fields
 import extra/data_table { column }
 import widgets/dialog
-import ../desk { Move }
+import ../moving { Move }
 import ../rules/decisions { Decision }
 import ../rules/losses { Loss, LossReason }
 import ../words

@@ -12,6 +12,8 @@ import ../desk
 import ../log/reading { Reading, read_log }
 import ../log/rows { Problem }
 import ../log/sample { sample_log }
+import ../moving
+import ../saving
 
 const most_problems_shown = 8
 
@@ -32,7 +34,7 @@ task follow_saved_log {
 }
 
 task guard_unsaved_work {
-  run while @has_unsaved_draft or desk.has_failed_to_save
+  run while @has_unsaved_draft or saving.has_failed_to_save
 
   await router.ask_before_leaving("Leave, and lose what hasn't been saved?")
 }
@@ -65,12 +67,11 @@ fn may_replace_draft(text: Str) -> Bool {
 
 // Returns false if she cancels.
 fn replace_log(text: Str) -> Bool {
-  while desk.would_lose_decisions(text) {
-    move = desk.move_to(text)
+  while moving.catch_up_and_plan(text) is some(move) {
     answer = await log_question.ask(move)
     if answer is :cancel { return false }
-    if desk.is_current(move) {
-      if answer is :keep { desk.open_keeping(move) } else { desk.open(text) }
+    if moving.catch_up_and_recheck(move) {
+      if answer is :keep { moving.open_keeping(move) } else { moving.open(text) }
       return true
     }
 
@@ -78,7 +79,7 @@ fn replace_log(text: Str) -> Bool {
     toasts.show("Another tab changed your work while the question was open.", kind: :warning)
   }
 
-  desk.open(text)
+  moving.open(text)
   true
 }
 
@@ -88,12 +89,12 @@ action forget() {
   is_sure = await dialog.confirm(
     "Forget this log?",
     detail: "The log and your decisions will be erased from this browser."
-      + if desk.missed_count() > 0 { " {log_question.other_tab_note}" } else { "" },
+      + if saving.has_missed_decisions() { " {log_question.other_tab_note}" } else { "" },
     accept: "Forget it",
     is_destructive: true,
   )
   if not is_sure { return }
-  desk.open("")
+  moving.open("")
   @draft = ""
 }
 
