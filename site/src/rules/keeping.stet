@@ -27,17 +27,16 @@ spec fn is_all_named(pool: Pool, carryover: Carryover) -> Bool {
 
 pub fn carry_over(pool: Pool, newer: Incident) -> Carryover {
   claim are_kept_choices(pool, newer, result.kept.choices)
-  claim if entries(newer, result.kept.choices) returns queue {
-    if results_of(newer, Decided { choices: result.kept.choices }) returns results {
-      are_kept_closings(newer, queue, results, pool.decided.closings, result.kept.closings)
-    }
-  }
-
+  claim are_kept_closings(
+    newer,
+    entries(newer, result.kept.choices),
+    results_of(newer, Decided { choices: result.kept.choices }),
+    pool.decided.closings,
+    result.kept.closings,
+  )
   claim is_all_named(pool, result)
   claim result.total() == pool.decided.count() + pool.overruled.count()
-  claim if entries(newer, result.kept.choices) returns queue {
-    if pool.queue_as_seen() returns old_queue { are_due(old_queue, queue, result.warnings) }
-  }
+  claim are_due(pool.queue_as_seen(), entries(newer, result.kept.choices), result.warnings)
 
   (choices, lost_choices) = sift_choices(pool, newer)
   (queue, results) = (entries(newer, choices), results_of(newer, Decided { choices }))
