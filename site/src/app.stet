@@ -1,3 +1,4 @@
+// The page's frame, and the claims that it asks before it revives or loses anything.
 import icons { Icon }
 import widgets/dialog
 import widgets/shortcuts
