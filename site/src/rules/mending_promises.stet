@@ -93,7 +93,7 @@ proof fn state_is_applied(queue: [Entry], turn: Int, history: History) {
   if turn > 0 { state_is_applied(queue, turn - 1, history) }
 }
 
-spec fn takes_all_advice(queue: [Entry], account: Str) -> Bool {
+pub spec fn takes_all_advice(queue: [Entry], account: Str) -> Bool {
   every entry in queue {
     entry.failure.event.account != account
       or entry.choice == entry.advice.choice and entry.expected == entry.before
@@ -159,7 +159,12 @@ proof fn stays_on_course(
   }
 }
 
-proof fn all_the_advice_mends(incident: Incident, queue: [Entry], history: History, field: Field) {
+pub proof fn all_the_advice_mends(
+  incident: Incident,
+  queue: [Entry],
+  history: History,
+  field: Field,
+) {
   require queue.map(entry => entry.failure) == incident.failures and are_in_turn(queue)
   require incident.histories.get(history.account) == history
     and takes_all_advice(queue, history.account)

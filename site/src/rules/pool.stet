@@ -77,10 +77,11 @@ fn are_one_event(mine: Event?, theirs: Event?) -> Bool {
 pub fn Pool.queue_as_seen(self) -> List<Entry> {
   claim if entries(@own.incident, @own.decided.choices) returns mine {
     if entries(@other.incident, @other.decided.choices) returns others {
-      every entry: Entry {
-        result.has(entry)
-          == (mine.has(entry) or others.has(entry) and not @overruled.choices.has(entry.id()))
-      }
+      mine.all(entry => result.has(entry))
+        and others.all(entry => result.has(entry) or @overruled.choices.has(entry.id()))
+        and result.all(
+          entry => mine.has(entry) or others.has(entry) and not @overruled.choices.has(entry.id())
+        )
     }
   }
 
